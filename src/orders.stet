@@ -1,6 +1,6 @@
 // An order: the rolls on hand and the sails to cut from them.
 import json { Json }
-import ./cloth { Area, Extent }
+import ./cloth { Area, Extent, Position }
 
 // Names are printed in the report and the log, so they can't hold control characters.
 pub type Name = Text where is_name(it), "must be printable, and not blank"
@@ -38,6 +38,10 @@ pub fn Panel.roll_length(self) -> Extent {
 // The room that the panel takes across a roll.
 pub fn Panel.roll_width(self) -> Extent {
   if @thread is :length { @width } else { @length }
+}
+
+pub fn Panel.area_at(self, along: Position, across: Position) -> Area {
+  Area { along, across, length: @roll_length(), width: @roll_width() }
 }
 
 // Whether any of the area is on the roll. A flaw may be measured generously, past the edge.

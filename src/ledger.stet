@@ -1,0 +1,175 @@
+// The record of what has happened to the cloth. Every piece passes through here before a table
+// hears of it, so the rules in NOTES.md are claims on this type.
+import ./cloth { Area, Position }
+import ./orders { Order, Panel }
+
+pub table ScrapReason | description: Str {
+  flawed              | "it crosses a flaw"
+  jammed              | "a jam ruined it"
+  unmatched           | "its pair moved to another roll"
+  unreported          | "its table never reported it cut"
+}
+
+pub type State = uncut | cut | scrapped(ScrapReason)
+
+// One attempt at a panel. A recut is a new piece.
+pub data Piece { panel: Size, roll: Size, area: Area, state: State = :uncut }
+
+pub fn Piece.is_good(self) -> Bool { @state is not :scrapped(_) }
+
+// Where a panel's corner is to go. The panel's own sizes give the rest.
+pub data Spot { panel: Size, along: Position, across: Position }
+
+spec fn follows_thread(area: Area, panel: Panel) -> Bool {
+  match panel.thread {
+    :length => area.length == panel.length and area.width == panel.width
+    :width => area.length == panel.width and area.width == panel.length
+  }
+}
+
+// `used` and `flaws` have an item for each roll.
+pub type Ledger {
+  pub readonly order: Order,
+  pub readonly used: List<Position>,
+  pub readonly flaws: List<List<Area>>,
+  pub readonly pieces: List<Piece> = [],
+}
+  claim @used.size == @order.rolls.size and @flaws.size == @order.rolls.size
+  claim every roll, used in @used { used <= @order.rolls[roll].length }
+  claim every piece in @pieces { piece.roll < @used.size and piece.panel < @order.panels.size }
+
+  // Every piece, even a scrapped one, lies in the used part of its roll, the right way round.
+  claim every piece in @pieces {
+    piece.area.end() <= @used[piece.roll]
+      and piece.area.right() <= @order.rolls[piece.roll].width
+      and follows_thread(piece.area, @order.panels[piece.panel])
+  }
+
+  // No cloth goes into two pieces.
+  claim every i, a in @pieces {
+    every j, b in @pieces {
+      if i != j and a.roll == b.roll { not a.area.overlaps(b.area) }
+    }
+  }
+
+  // No good piece crosses a known flaw.
+  claim every piece in @pieces {
+    if piece.is_good() {
+      every flaw in @flaws[piece.roll] { not piece.area.overlaps(flaw) }
+    }
+  }
+
+  // A panel has at most one good piece, and those of a matched pair are on the same roll.
+  claim every i, a in @pieces {
+    every j, b in @pieces {
+      if i != j and a.is_good() and b.is_good() {
+        a.panel != b.panel and if @order.panels[a.panel].mate == b.panel { a.roll == b.roll }
+      }
+    }
+  }
+
+  // The order stays as it was given, and used cloth never comes back.
+  claim every method { identical(@order, old @order) }
+  claim every method {
+    every roll, used in @used { used >= (old @used)[roll] }
+  }
+
+pub fn Ledger.new(take order: Order) -> Ledger {
+  claim identical(result.order, old order) and result.pieces.is_empty()
+  claim every roll, given in result.order.rolls {
+    result.used[roll] == 0 and result.flaws[roll] == given.flaws
+  }
+
+  used = List.filled(order.rolls.size, Position(0))
+  flaws = order.rolls.map(roll => roll.flaws)
+  Ledger { order, used, flaws }
+}
+
+pub fn Ledger.remaining(self, roll: Size) -> Int {
+  require roll < @used.size
+  claim result >= 0 and @used[roll] + result == @order.rolls[roll].length
+
+  @order.rolls[roll].length - @used[roll]
+}
+
+// Parts the cloth up to the end of these panels from the roll, and adds a piece for each. A piece
+// replaces any earlier one of its panel, and its mate's if that's on another roll.
+pub fn Ledger.take_row(edit self, roll: Size, spots: [Spot]) {
+  require roll < @used.size and spots.all(spot => spot.along >= @used[roll])
+  claim @flaws == old @flaws and @pieces.size == (old @pieces).size + spots.size
+
+  for spot in spots { @lay(roll, spot) }
+}
+
+fn Ledger.lay(edit self, roll: Size, spot: Spot) {
+  require roll < @used.size and spot.panel < @order.panels.size
+  claim @flaws == old @flaws and @pieces.size == (old @pieces).size + 1
+
+  panel = @order.panels[spot.panel]
+  area = panel.area_at(spot.along, spot.across)
+  if not @has_room(roll, area) { panic("the layout put a panel where there's no room") }
+
+  for edit piece in @pieces {
+    is_mate = panel.mate == piece.panel or @order.panels[piece.panel].mate == spot.panel
+    if piece.is_good() and (piece.panel == spot.panel or (is_mate and piece.roll != roll)) {
+      piece.state = :scrapped(:unmatched)
+    }
+  }
+
+  @used[roll] = max(@used[roll], area.end())
+  @pieces.push(Piece { panel: spot.panel, roll, area })
+}
+
+fn Ledger.has_room(self, roll: Size, area: Area) -> Bool {
+  area.end() <= @order.rolls[roll].length
+    and area.right() <= @order.rolls[roll].width
+    and @flaws[roll].all(flaw => not area.overlaps(flaw))
+    and @pieces.all(piece => piece.roll != roll or not area.overlaps(piece.area))
+}
+
+// Scraps the pieces that the flaw crosses, whether or not they've been cut.
+pub fn Ledger.add_flaw(edit self, roll: Size, flaw: Area) {
+  require roll < @flaws.size
+  claim @flaws[roll].has(flaw) and @used == old @used
+  claim every other, known in old @flaws {
+    every area in known { @flaws[other].has(area) }
+  }
+
+  // No other piece is thrown away.
+  claim @pieces.size == (old @pieces).size
+  claim every i, piece in old @pieces {
+    if piece.roll != roll or not piece.area.overlaps(flaw) { @pieces[i] == piece }
+  }
+
+  for edit piece in @pieces {
+    if piece.is_good() and piece.roll == roll and piece.area.overlaps(flaw) {
+      piece.state = :scrapped(:flawed)
+    }
+  }
+
+  @flaws[roll].push_unique(flaw)
+}
+
+// A piece that was scrapped while its table was cutting it stays scrapped.
+pub fn Ledger.mark_cut(edit self, piece: Size) {
+  require piece < @pieces.size
+  claim @flaws == old @flaws and @used == old @used
+  claim (@pieces[piece].state is :cut) == (old @pieces)[piece].is_good()
+
+  if @pieces[piece].state is :uncut { @pieces[piece].state = :cut }
+}
+
+pub fn Ledger.scrap(edit self, piece: Size, reason: ScrapReason) {
+  require piece < @pieces.size
+  claim @flaws == old @flaws and @used == old @used and not @pieces[piece].is_good()
+
+  if @pieces[piece].is_good() { @pieces[piece].state = :scrapped(reason) }
+}
+
+// Finds the piece that's ready to be sewn as this panel.
+pub fn Ledger.cut_piece(self, panel: Size) -> Size? {
+  claim if result is some(i) { @pieces[i].panel == panel and @pieces[i].state is :cut }
+  claim (result is none) == not @pieces.any(piece => piece.panel == panel and piece.state is :cut)
+
+  @pieces.find_where(piece => piece.panel == panel and piece.state is :cut)
+}
