@@ -32,3 +32,36 @@ pub fn order_of(rolls: [Sizes], sails: [List<Sizes>], pairs: [(Size, Size)] = []
 pub fn area(along: Int, across: Int, length: Int, width: Int) -> Area {
   Area { along, across, length, width }
 }
+
+// Generated orders use small numbers, so that panels, flaws and the ends of rolls often meet.
+pub type Side = Int where 1 <= it <= 6
+pub type Along = Int where 0 <= it < 40
+pub data SampleFlaw { along: Along, across: Side, length: Side, width: Side }
+pub data SampleRoll { length: Along, width: Side, flaws: List<SampleFlaw> }
+pub data SamplePanel { length: Side, width: Side, thread: orders.Thread, role: Role }
+pub type Role = begins_sail | plain | pairs_with_last
+pub data Sample { rolls: List<SampleRoll>, panels: List<SamplePanel> }
+
+pub fn SampleFlaw.area(self) -> Area { area(@along, @across - 1, @length, @width) }
+
+pub fn Sample.order(self) -> Order {
+  var sails = List<List<Sizes>>(), pairs = List<(Size, Size)>()
+  for index, panel in @panels {
+    if index == 0 or panel.role is :begins_sail {
+      sails.push([])
+    } else if panel.role is :pairs_with_last and pairs.last()?.1 != index - 1 {
+      pairs.push((index - 1, index))
+    }
+
+    sails[sails.size - 1].push((panel.length, panel.width))
+  }
+
+  rolls = @rolls.first_items(4)
+  var order = order_of(rolls.map(roll => Sizes((roll.length + 10, roll.width + 4))), sails, pairs)
+  for index, panel in @panels { order.panels[index].thread = panel.thread }
+  for index, edit roll in order.rolls {
+    roll.flaws = rolls[index].flaws.first_items(4).map(flaw => flaw.area())
+  }
+
+  order
+}

@@ -1,0 +1,155 @@
+// Lays out all that's still to be cut, over all the rolls. A layout is only a proposal: the ledger
+// checks each row as it's taken.
+import ./ledger { Ledger }
+import ./orders { Order }
+import ./strip { Row, Strip }
+
+// `strips` has one for each roll. `left_out` has the sails that don't fit, each with a panel that
+// found no room.
+pub type Layout { pub readonly strips: List<Strip>, pub readonly left_out: Map<Size, Size> = Map() }
+
+// What a sail still needs. `rejoin` is a panel whose mate already has a good piece on `roll`.
+type Need =
+  | single(panel: Size)
+  | pair(panel: Size, mate: Size)
+  | rejoin(panel: Size, mate: Size, roll: Size)
+
+fn Need.panel(self) -> Size {
+  match self {
+    :single(panel) | :pair(panel, _) | :rejoin(panel, _, _) => panel
+  }
+}
+
+// The orders in which to try a sail's panels. The first usually makes the tightest rows. The others
+// rescue a sail where that gives away the only place for some other panel.
+table Sorting | rejoins_first: Bool {
+  longest     | true
+  widest      | true
+  largest     | false
+}
+
+fn Sorting.key(self, order: Order, need: Need) -> (Bool, Int, Int) {
+  panel = order.panels[need.panel()]
+  (length, width) = (Int(panel.roll_length()), Int(panel.roll_width()))
+  can_wait = not (@rejoins_first and need is :rejoin(_, _, _))
+  match self {
+    :longest => (can_wait, -length, -width)
+    :widest => (can_wait, -width, -length)
+    :largest => (can_wait, -length * width, -length)
+  }
+}
+
+// The roll and row of each panel that has been placed, so that it can be taken back.
+type Trail = List<(Size, Size)>
+
+// Sails get cloth in the order's own sequence, and each gets all that it needs or none.
+pub fn Layout.new(book: Ledger) -> Layout {
+  var good_rolls = List<Size?>.filled(book.order.panels.size, none)
+  for piece in book.pieces {
+    if piece.is_good() { good_rolls[piece.panel] = piece.roll }
+  }
+
+  var layout = Layout { strips: List.filled_by(book.used.size, roll => Strip.new(book, roll)) }
+  for index, sail in book.order.sails {
+    needs = sail.panels.filter_map(panel => need_of(book.order, good_rolls, panel))
+    if layout.place_sail(book.order, needs) is some(panel) { layout.left_out[index] = panel }
+  }
+
+  layout
+}
+
+fn need_of(order: Order, good_rolls: [Size?], panel: Size) -> Need? {
+  if good_rolls[panel] is not none { return none }
+  mate = order.panels[panel].mate else return :single(panel)
+  if good_rolls[mate] is some(roll) { return :rejoin(panel, mate, roll) }
+  if panel < mate { :pair(panel, mate) } else { none }
+}
+
+// Places all of the needs, or else none of them and returns a panel that found no room.
+fn Layout.place_sail(edit self, order: Order, needs: [Need]) -> Size? {
+  var stuck: Size? = none
+  for sorting in Sorting.all {
+    var trail = Trail(), is_placed = true
+    for need in needs.sorted_by(need => sorting.key(order, need)) {
+      if @place_need(order, need, edit trail) { continue }
+      stuck = stuck else need.panel()
+      is_placed = false
+      break
+    }
+
+    if is_placed { return none }
+    @take_back(trail)
+  }
+
+  stuck
+}
+
+fn Layout.place_need(edit self, order: Order, need: Need, edit trail: Trail) -> Bool {
+  match need {
+    :single(panel) => @place_cheapest(order, [[panel]], edit trail)
+    :pair(panel, mate) => @place_cheapest(order, [[panel, mate], [mate, panel]], edit trail)
+    :rejoin(panel, mate, roll) => {
+      // If the mate's roll has no room, both are cut again from another.
+      @place_on(order, roll, panel, edit trail) is not none
+        or @place_need(order, :pair(panel, mate), edit trail)
+    }
+  }
+}
+
+// Tries each sequence of panels on each roll, and keeps the one that takes the least cloth.
+fn Layout.place_cheapest(
+  edit self,
+  order: Order,
+  sequences: [List<Size>],
+  edit trail: Trail,
+) -> Bool {
+  var best: (Int, Size, Size)? = none
+  for roll in 0..@strips.size {
+    for index, panels in sequences {
+      cost = @cost_on(order, roll, panels) else continue
+      if best is none or best is some(other) and cost < other.0 { best = (cost, roll, index) }
+    }
+  }
+
+  (_, roll, index) = best else return false
+  for panel in sequences[index] {
+    _ = @place_on(order, roll, panel, edit trail) else panic("it fitted a moment ago")
+  }
+
+  true
+}
+
+// The cloth that these panels would take from a roll, or none if they don't all fit on it.
+fn Layout.cost_on(edit self, order: Order, roll: Size, panels: [Size]) -> Int? {
+  var trial = Trail(), cost = 0
+  for panel in panels { cost += @place_on(order, roll, panel, edit trial) else break }
+  @take_back(trial)
+  if trial.size == panels.size { cost } else { none }
+}
+
+// Returns the cloth that the panel took, or none if there's no room for it.
+fn Layout.place_on(edit self, order: Order, roll: Size, panel: Size, edit trail: Trail) -> Int? {
+  room = try @strips[roll].find_room(order.panels[panel])
+  @strips[roll].place(panel, room)
+  trail.push((roll, room.row))
+  room.cost
+}
+
+fn Layout.take_back(edit self, trail: Trail) {
+  for (roll, row) in reverse trail { @strips[roll].unplace(row) }
+}
+
+pub fn Layout.is_empty(self) -> Bool { @strips.all(each => each.rows.is_empty()) }
+
+// Removes the next row to cut, and returns it with its roll. Only a roll's first row can come off
+// it, and among those, the one for the earliest sail goes first.
+pub fn Layout.take_next_row(edit self) -> (Size, Row)? {
+  var firsts = List<(Size, Size)>()
+  for roll, each in @strips {
+    row = each.rows.first() else continue
+    for (panel, _) in row.panels { firsts.push((panel, roll)) }
+  }
+
+  (_, roll) = try firsts.min()
+  (roll, @strips[roll].take_first_row())
+}

@@ -1,0 +1,76 @@
+import ./samples { Sizes, area, order_of }
+
+fn ledger_of(rolls: [Sizes], sails: [List<Sizes>], pairs: [(Size, Size)] = []) -> Ledger {
+  Ledger.new(order_of(rolls, sails, pairs))
+}
+
+// The panels that are planned on each roll.
+fn planned(book: Ledger) -> List<List<Size>> {
+  Layout.new(book).strips.map(each => {
+    each.rows.flat_map(row => row.panels.map(((panel, _)) => panel)).sorted()
+  })
+}
+
+fn cut_all(edit book: Ledger) {
+  var layout = Layout.new(book)
+  while layout.take_next_row() is some((roll, row)) { book.take_row(roll, row.spots()) }
+  for piece in 0..book.pieces.size { book.mark_cut(piece) }
+}
+
+test "a narrow panel leaves the wide roll alone, unless it can share a row there" {
+  rolls: [Sizes] = [(1000, 150), (1000, 60)]
+  expect planned(ledger_of(rolls, [[(100, 60)]])) == [[], [0]]
+  expect planned(ledger_of(rolls, [[(100, 60), (200, 90)]])) == [[0, 1], []]
+}
+
+test "a sail still fits if its longer panels would take the widest one's only place" {
+  book = ledger_of([(100, 90), (100, 50)], [[(100, 20), (99, 20), (98, 30), (50, 70)]])
+  expect planned(book) == [[1, 3], [0, 2]]
+}
+
+test "a sail that doesn't fit takes no cloth from those after it" {
+  book = ledger_of([(250, 100)], [[(100, 100)], [(100, 100), (60, 100)], [(150, 100)]])
+  expect planned(book) == [[0, 3]]
+  expect Layout.new(book).left_out == Map.of_pairs([(Size(1), Size(2))])
+}
+
+test "a pair isn't split, even if each half would fit on a roll of its own" {
+  sails: [List<Sizes>] = [[(100, 100), (100, 100)]]
+  expect planned(ledger_of([(199, 100), (199, 100)], sails)) == [[0], [1]]
+  expect planned(ledger_of([(199, 100), (199, 100)], sails, [(0, 1)])) == [[], []]
+  expect planned(ledger_of([(199, 100), (200, 100)], sails, [(0, 1)])) == [[], [0, 1]]
+}
+
+test "half of a pair is recut alone if its roll has room, and otherwise with its mate" {
+  (length, expected) = each((300, [List<Size>.filled(1, 0), []]), (299, [[], [0, 1]]))
+  var book = ledger_of([(length, 100), (500, 100)], [[(100, 100), (100, 100)]], [(0, 1)])
+  cut_all(edit book)
+  book.add_flaw(0, area(5, 5, 1, 1))
+  expect planned(book) == expected
+}
+
+test "a good mate is kept if the pair has nowhere to move to" {
+  var book = ledger_of([(200, 100), (199, 100)], [[(100, 100), (100, 100)]], [(0, 1)])
+  cut_all(edit book)
+  book.add_flaw(0, area(5, 5, 1, 1))
+  cut_all(edit book)
+  expect book.cut_piece(0) is none and book.cut_piece(1) == 1 and book.used == [200, 0]
+}
+
+test "the earliest sail's row is cut first" {
+  var layout = Layout.new(ledger_of([(100, 100), (100, 50)], [[(100, 50)], [(100, 100)]]))
+  expect layout.take_next_row()?.0 == 1 and layout.take_next_row()?.0 == 0
+  expect layout.is_empty() and layout.take_next_row() is none
+}
+
+test "the ledger accepts every row, and each sail is cut whole or not at all" (
+  sample: samples.Sample,
+) {
+  var book = Ledger.new(sample.order())
+  left_out = Layout.new(book).left_out
+  cut_all(edit book)
+  expect book.pieces.all(piece => piece.is_good())
+  for index, panel in book.order.panels {
+    expect (book.cut_piece(index) is none) == left_out.has(panel.sail)
+  }
+}
