@@ -173,3 +173,7 @@ pub fn Ledger.cut_piece(self, panel: Size) -> Size? {
 
   @pieces.find_where(piece => piece.panel == panel and piece.state is :cut)
 }
+
+pub fn Ledger.describe(self, piece: Size) -> Text {
+  "piece {piece + 1} ({@order.label(@pieces[piece].panel)})"
+}

@@ -1,0 +1,204 @@
+// Decides what each table does next. It hears reports and answers with actions, but does no input
+// or output itself.
+import ./cloth { Position }
+import ./layout { Layout }
+import ./ledger { Ledger, ScrapReason }
+import ./orders { Order }
+import ./protocol { Flaw, Instruction, Outline, PieceNumber, Report }
+
+pub type Action = send(station: Size, Instruction) | hang_up(station: Size) | log(Text)
+
+// Cloth that has left its roll. `pieces` has all that were laid on it, and `to_cut` has those that
+// haven't been cut or scrapped.
+data Section {
+  number: protocol.Number,
+  roll: Size,
+  from: Position,
+  to: Position,
+  pieces: List<Size>,
+  to_cut: List<Size>,
+}
+
+// A table is `away` until it first says that it's ready, and again after a jam.
+type Status = away | idle | cutting(Section) | dropped
+
+// A cutting table.
+data Station { status: Status = :away }
+
+// A table broke the protocol, so what it does can't be relied on.
+data Violation { message: Text }
+
+// `plan` is out of date while `needs_replan` is set. `good` has the pieces that haven't been
+// announced as scrap, and `loose` has the sections that jammed tables gave back.
+pub type Foreman {
+  pub readonly book: Ledger,
+  plan: Layout,
+  needs_replan: Bool = false,
+  stations: List<Station>,
+  good: List<Size> = [],
+  loose: List<Section> = [],
+  sections_made: Size = 0,
+  actions: List<Action> = [],
+}
+
+pub fn Foreman.new(take order: Order, tables: Size) -> Foreman {
+  book = Ledger.new(order)
+  Foreman { plan: Layout.new(book), book, stations: List.filled(tables, Station {}) }
+}
+
+pub fn Foreman.take_actions(edit self) -> List<Action> { replace(edit @actions, []) }
+
+fn Foreman.log(edit self, station: Size, message: Str) {
+  @actions.push(:log("table {station + 1}: {message}"))
+}
+
+pub fn Foreman.hear(edit self, station: Size, report: Report) {
+  // A flaw is worth knowing about, whoever reports it.
+  if @stations[station].status is :dropped and report is not :flaw(_) { return }
+
+  @handle(station, report) catch e { @drop_table(station, e.message) }
+}
+
+fn Foreman.handle(edit self, station: Size, report: Report) {
+  match report {
+    :ready => @handle_ready(station)
+    :cut(cut) => @handle_cut(station, cut.piece - 1)
+    :flaw(flaw) => @handle_flaw(station, flaw)
+    :jam(jam) => @handle_jam(station, jam.ruined.map(number => number - 1))
+  }
+}
+
+fn Foreman.handle_ready(edit self, station: Size) {
+  // Recutting what it skipped and sending it more would let one broken table use up every roll.
+  if @stations[station].status is :cutting(section) and section.to_cut.first() is some(piece) {
+    fail Violation { message: "it finished without cutting piece {piece + 1}" }
+  }
+
+  @stations[station].status = :idle
+}
+
+fn Foreman.check_holds(self, station: Size, piece: Size) {
+  if @stations[station].status is :cutting(section) and section.pieces.has(piece) { return }
+  fail Violation { message: "it reported piece {piece + 1}, which it doesn't have" }
+}
+
+fn Foreman.handle_cut(edit self, station: Size, piece: Size) {
+  @check_holds(station, piece)
+  @book.mark_cut(piece)
+  if edit @stations[station].status is :cutting(section) { section.to_cut.retain(p => p != piece) }
+  @log(station, "cut {@book.describe(piece)}")
+}
+
+fn Foreman.handle_flaw(edit self, station: Size, flaw: Flaw) {
+  roll = @book.order.rolls.find_where(roll => roll.name == flaw.roll and roll.meets(flaw.area))
+    else fail Violation {
+      message: "its flaw at {flaw.area.describe()} isn't on a roll {flaw.roll}",
+    }
+
+  @log(station, "flaw on roll {flaw.roll} at {flaw.area.describe()}")
+  @book.add_flaw(roll, flaw.area)
+  @needs_replan = true
+  @announce_scrap()
+}
+
+// The rest of the section waits for the next table that's free.
+fn Foreman.handle_jam(edit self, station: Size, ruined: Size?) {
+  if ruined is some(piece) { @check_holds(station, piece) }
+  :cutting(section) = @stations[station].status
+    else fail Violation { message: "it reported a jam, but has no section" }
+  @loose.push(section)
+  @stations[station].status = :away
+  @log(station, "jammed")
+  if ruined is some(piece) { @scrap([piece], :jammed) }
+}
+
+// Gives up on a table for the rest of the run. Nobody knows what became of the pieces that it
+// hadn't reported, so they're laid again on new cloth.
+pub fn Foreman.drop_table(edit self, station: Size, why: Str) {
+  status = replace(edit @stations[station].status, :dropped)
+  if status is :dropped { return }
+
+  @log(station, "dropped: {why}")
+  @actions.push(:hang_up(station))
+  if status is :cutting(section) { @scrap(section.to_cut, :unreported) }
+}
+
+fn Foreman.scrap(edit self, pieces: [Size], reason: ScrapReason) {
+  for piece in pieces { @book.scrap(piece, reason) }
+  @needs_replan = true
+  @announce_scrap()
+}
+
+// Logs each piece that has become scrap, and takes it off its section's list.
+fn Foreman.announce_scrap(edit self) {
+  for piece in @good {
+    :scrapped(reason) = @book.pieces[piece].state else continue
+    @actions.push(:log("scrapped {@book.describe(piece)}: {reason.description}"))
+    for edit section in @loose { section.to_cut.retain(other => other != piece) }
+    for index, edit station in @stations {
+      if edit station.status is :cutting(section) and section.to_cut.find(piece) is some(at) {
+        _ = section.to_cut.remove(at)
+        @actions.push(:send(index, :skip(PieceNumber { piece: piece + 1 })))
+      }
+    }
+  }
+
+  @good.retain(piece => @book.pieces[piece].is_good())
+}
+
+// Gives a section to each idle table, for as long as there's work.
+pub fn Foreman.dispatch(edit self) {
+  for station in 0..@stations.size {
+    if @stations[station].status is not :idle { continue }
+    section = @next_section() else return
+    roll = @book.order.rolls[section.roll].name
+    @log(station, "section {section.number}, roll {roll} at {section.from}-{section.to} mm")
+    @actions.push(:send(station, instruction_for(@book, section)))
+    @stations[station].status = :cutting(section)
+  }
+}
+
+fn Foreman.next_section(edit self) -> Section? {
+  @loose.retain(section => not section.to_cut.is_empty())
+  if not @loose.is_empty() { return @loose.remove(0) }
+
+  @replan()
+  (roll, row) = try @plan.take_next_row()
+  from = @book.used[roll]
+  first = @book.pieces.size
+  @book.take_row(roll, row.spots())
+  pieces = List.filled_by(row.panels.size, offset => Size(first + offset))
+  @good.extend(pieces)
+  @announce_scrap()  // Moving a pair scraps the half that was left behind.
+
+  @sections_made += 1
+  Section { number: @sections_made, roll, from, to: @book.used[roll], pieces, to_cut: pieces }
+}
+
+// This waits until the plan is needed, so that a burst of flaws costs one new layout.
+fn Foreman.replan(edit self) {
+  if @needs_replan { @plan = Layout.new(@book) }
+  @needs_replan = false
+}
+
+fn instruction_for(book: Ledger, section: Section) -> Instruction {
+  order = book.order
+  pieces = section.to_cut.map(index => {
+    piece = book.pieces[index]
+    panel = order.panels[piece.panel]
+    sail = order.sails[panel.sail].name
+    Outline { piece: index + 1, sail, panel: panel.name, area: piece.area }
+  })
+
+  Section { number, roll, from, to, .. } = section
+  :section(protocol.Section { section: number, roll: order.rolls[roll].name, from, to, pieces })
+}
+
+// A run is over when no table holds cloth, and there's no work left or no table to do it.
+pub fn Foreman.is_finished(edit self) -> Bool {
+  if @stations.any(station => station.status is :cutting(_)) { return false }
+  if @stations.all(station => station.status is :dropped) { return true }
+
+  @replan()
+  @plan.is_empty() and @loose.all(section => section.to_cut.is_empty())
+}

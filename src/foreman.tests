@@ -1,0 +1,89 @@
+import ./protocol { Jam }
+import ./samples { area, order_of }
+
+fn cut(piece: Int) -> Report { :cut(PieceNumber { piece }) }
+
+fn flaw(roll: Str, along: Int, across: Int) -> Report {
+  :flaw(Flaw { roll, area: area(along, across, 1, 1) })
+}
+
+// Passes on a table's reports, and describes all that the tables are told in return.
+fn Foreman.after(edit self, station: Size, reports: [Report]) -> Text {
+  for report in reports { @hear(station, report) }
+  @dispatch()
+  @take_actions()
+    .filter_map(action => match action {
+      :send(to, :section(s)) => "{to} gets {s.roll} {s.from}-{s.to} {s.pieces.map(p => p.piece)}"
+      :send(to, :skip(skip)) => "{to} skips {skip.piece}"
+      :hang_up(to) => "{to} is dropped"
+      :log(_) => none
+    })
+    .join(", ")
+}
+
+// Two tables each have a row of two pieces, from a roll with room for one more row.
+fn busy_tables() -> Foreman {
+  var foreman = Foreman(order_of([(300, 100)], [List.filled(4, samples.Sizes((100, 50)))]), 2)
+  expect foreman.after(0, [:ready]) == "0 gets A 0-100 [1, 2]"
+  expect foreman.after(1, [:ready]) == "1 gets A 100-200 [3, 4]"
+  foreman
+}
+
+test "the run isn't over until each table has finished, since it may yet find a flaw" {
+  var foreman = busy_tables()
+  expect foreman.after(0, [cut(1), cut(2), cut(2), :ready]) == ""
+  expect foreman.after(1, [cut(4), cut(3)]) == "" and not foreman.is_finished()
+  expect foreman.after(1, [:ready]) == "" and foreman.is_finished()
+}
+
+test "a flaw stops a piece on another table, and an idle table recuts it" {
+  var foreman = busy_tables()
+  expect foreman.after(0, [cut(1), cut(2), :ready, flaw("A", 150, 60)])
+    == "1 skips 4, 0 gets A 200-300 [5]"
+  expect foreman.after(1, [cut(3), cut(4), :ready]) == ""  // The skip came too late.
+  expect foreman.book.cut_piece(3) is none
+}
+
+test "a flaw in cloth that's still on the roll moves the rows that were planned there" {
+  var foreman = Foreman(order_of([(300, 100)], [[(100, 100), (100, 100)]]), 1)
+  _ = foreman.after(0, [:ready])
+  expect foreman.after(0, [flaw("A", 120, 0), cut(1), :ready]) == "0 gets A 100-221 [2]"
+}
+
+test "a jam costs one piece, and another table cuts the rest of the section" {
+  var foreman = busy_tables()
+  expect foreman.after(0, [:jam(Jam { ruined: 1 })]) == ""
+  expect foreman.after(1, [cut(3), cut(4), :ready]) == "1 gets A 0-100 [2]"
+  expect foreman.after(0, [:ready]) == "0 gets A 200-300 [5]"
+}
+
+test "a jammed section isn't sent again if nothing on it is still wanted" {
+  var foreman = busy_tables()
+  expect foreman.after(0, [cut(1), :jam(Jam {}), flaw("A", 0, 60), :ready])
+    == "0 gets A 200-300 [5]"
+}
+
+test "when a pair moves to another roll, the table with its other half is stopped" {
+  order = order_of([(200, 100), (300, 101)], [[(100, 100), (100, 100)]], [(0, 1)])
+  var foreman = Foreman(order, 2)
+  expect foreman.after(0, [:ready]) == "0 gets A 0-100 [1]"
+  expect foreman.after(1, [:ready]) == "1 gets A 100-200 [2]"
+  expect foreman.after(0, [flaw("A", 5, 5), :ready]) == "0 skips 1, 1 skips 2, 0 gets B 0-100 [3]"
+  expect foreman.after(1, [:ready]) == "1 gets B 100-200 [4]"
+}
+
+test "a table that breaks the protocol is dropped, and what it hadn't cut is laid again" {
+  var foreman = busy_tables()
+  report: Report =
+    each(:ready, cut(3), cut(99), :jam(Jam { ruined: 3 }), flaw("Z", 0, 0), flaw("A", 300, 0))
+  expect foreman.after(0, [cut(1), report, cut(2), :ready]) == "0 is dropped"
+  expect foreman.after(1, [cut(3), cut(4), :ready]) == "1 gets A 200-300 [5]"
+  expect foreman.book.cut_piece(0) == 0 and foreman.book.cut_piece(1) is none
+}
+
+test "the run waits for a jammed table, but not once every table is dropped" {
+  var foreman = busy_tables()
+  foreman.drop_table(1, "it hung up")
+  expect foreman.after(0, [:jam(Jam {})]) == "1 is dropped" and not foreman.is_finished()
+  expect foreman.after(0, [:jam(Jam {})]) == "0 is dropped" and foreman.is_finished()
+}
