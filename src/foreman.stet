@@ -124,6 +124,8 @@ pub fn Foreman.drop_table(edit self, station: Size, why: Str) {
 }
 
 fn Foreman.scrap(edit self, pieces: [Size], reason: ScrapReason) {
+  if pieces.is_empty() { return }
+
   for piece in pieces { @book.scrap(piece, reason) }
   @needs_replan = true
   @announce_scrap()
@@ -201,4 +203,19 @@ pub fn Foreman.is_finished(edit self) -> Bool {
 
   @replan()
   @plan.is_empty() and @loose.all(section => section.to_cut.is_empty())
+}
+
+// How a run ended. `left_out` has the sails that the cloth ran out for, each with a panel that
+// found no room.
+pub data Outcome { book: Ledger, left_out: Map<Size, Size> }
+
+pub fn Outcome.is_complete(self) -> Bool {
+  @book.order.sails.all(sail => @book.bundle(sail.panels) is not none)
+}
+
+// Ends the run. If it's cut short, the pieces that are still out count as scrap.
+pub fn Foreman.finish(take self) -> Outcome {
+  @scrap(@good.filter(piece => @book.pieces[piece].state is :uncut), :unreported)
+  @replan()
+  Outcome { book: @book, left_out: @plan.left_out }
 }

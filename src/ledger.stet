@@ -174,6 +174,20 @@ pub fn Ledger.cut_piece(self, panel: Size) -> Size? {
   @pieces.find_where(piece => piece.panel == panel and piece.state is :cut)
 }
 
+// Returns a cut piece for each of these panels, or none if any of them is missing.
+pub fn Ledger.bundle(self, panels: [Size]) -> List<Size>? {
+  claim (result is not none) == every panel in panels { @cut_piece(panel) is not none }
+  claim if result is some(pieces) {
+    pieces.size == panels.size and every i, piece in pieces {
+      @pieces[piece].panel == panels[i] and @pieces[piece].state is :cut
+    }
+  }
+
+  var pieces = List<Size>()
+  for panel in panels { pieces.push(try @cut_piece(panel)) }
+  pieces
+}
+
 pub fn Ledger.describe(self, piece: Size) -> Text {
   "piece {piece + 1} ({@order.label(@pieces[piece].panel)})"
 }

@@ -1,4 +1,6 @@
 // What the command prints for people to read.
+import ./cloth { Area }
+import ./foreman { Outcome }
 import ./layout { Layout }
 import ./ledger { Ledger }
 
@@ -17,6 +19,82 @@ pub fn plan(book: Ledger, proposed: Layout) -> Text {
 
   for sail, panel in proposed.left_out {
     text.add("Left out: {order.sails[sail].name}, with no room for {order.panels[panel].name}\n")
+  }
+
+  text
+}
+
+// Lists the bundles, the incomplete sails, the scrap and the cloth that's left.
+pub fn outcome(ending: Outcome) -> Text {
+  book = ending.book
+  var bundles = "", incomplete = ""
+  for index, sail in book.order.sails {
+    if book.bundle(sail.panels) is some(pieces) {
+      bundles.add("  {sail.name}\n")
+      for piece in pieces { bundles.add(piece_line(book, piece)) }
+    } else {
+      incomplete.add(incomplete_sail(ending, index))
+    }
+  }
+
+  part("Ready for sewing", bundles)
+    + part("Incomplete", incomplete)
+    + part("Scrap, not to be sewn", scrap(book))
+    + part("Cloth", cloth_left(book))
+}
+
+fn part(title: Str, lines: Str) -> Text {
+  if lines.is_empty() { "{title}: none\n" } else { "{title}:\n{lines}" }
+}
+
+fn piece_line(book: Ledger, index: Size) -> Text {
+  piece = book.pieces[index]
+  panel = book.order.panels[piece.panel].name
+  roll = book.order.rolls[piece.roll].name
+  "    {panel}: piece {index + 1}, roll {roll}, {piece.area.describe()}\n"
+}
+
+fn incomplete_sail(ending: Outcome, index: Size) -> Text {
+  book = ending.book
+  sail = book.order.sails[index]
+  why = match ending.left_out.get(index) {
+    some(panel) => "no room for {book.order.panels[panel].name}"
+    none => "the run stopped early"
+  }
+
+  var text = "  {sail.name} ({why})\n"
+  for panel in sail.panels {
+    text.add(match book.cut_piece(panel) {
+      some(piece) => piece_line(book, piece)
+      none => "    {book.order.panels[panel].name}: missing\n"
+    })
+  }
+
+  text
+}
+
+fn scrap(book: Ledger) -> Text {
+  var text = ""
+  for index, piece in book.pieces {
+    :scrapped(reason) = piece.state else continue
+    text.add("  {book.describe(index)}: {reason.description}\n")
+  }
+
+  text
+}
+
+// The flaws that remain are measured from the roll's new end, as the next order will need them.
+fn cloth_left(book: Ledger) -> Text {
+  var text = ""
+  for index, roll in book.order.rolls {
+    used = book.used[index]
+    text.add("  {roll.name}: {used} mm used + {book.remaining(index)} mm left = {roll.length} mm\n")
+    for flaw in book.flaws[index] {
+      if flaw.end() <= used or used == roll.length { continue }
+      along = max(flaw.along - used, 0)
+      rest = Area { ..flaw, along, length: flaw.end() - used - along }
+      text.add("    flaw at {rest.describe()}, from the new end\n")
+    }
   }
 
   text

@@ -1,0 +1,54 @@
+import ./foreman { Foreman }
+import ./protocol { Flaw, PieceNumber, Report }
+import ./samples { area, order_of }
+
+// Runs two sails on one table, which makes these reports after it gets the first section.
+fn report_after(reports: [Report]) -> Text {
+  var boss = Foreman(order_of([(350, 100)], [[(100, 100)], [(100, 50), (100, 50)]]), 1)
+  for report in [Report.ready] + reports {
+    boss.hear(0, report)
+    boss.dispatch()
+  }
+
+  outcome(boss.finish())
+}
+
+fn cut(piece: Int) -> Report { :cut(PieceNumber { piece }) }
+
+test "the report has bundles, incomplete sails, scrap, and the cloth left with its flaws" {
+  flaw = Report.flaw(Flaw { roll: "A", area: area(190, 70, 100, 5) })
+  across_roll = Report.flaw(Flaw { roll: "A", area: area(260, 0, 1, 100) })
+  expect report_after([cut(1), :ready, cut(2), cut(3), flaw, across_roll, :ready]) == """
+    Ready for sewing:
+      s0
+        p0: piece 1, roll A, 0-100 mm along, 0-100 mm across
+    Incomplete:
+      s1 (no room for p2)
+        p1: piece 2, roll A, 100-200 mm along, 0-50 mm across
+        p2: missing
+    Scrap, not to be sewn:
+      piece 3 (s1/p2): it crosses a flaw
+    Cloth:
+      A: 200 mm used + 150 mm left = 350 mm
+        flaw at 0-90 mm along, 70-75 mm across, from the new end
+        flaw at 60-61 mm along, 0-100 mm across, from the new end
+
+    """
+}
+
+test "a piece that's still on a table when the run stops isn't bundled" {
+  expect report_after([]) == """
+    Ready for sewing: none
+    Incomplete:
+      s0 (the run stopped early)
+        p0: missing
+      s1 (the run stopped early)
+        p1: missing
+        p2: missing
+    Scrap, not to be sewn:
+      piece 1 (s0/p0): its table never reported it cut
+    Cloth:
+      A: 100 mm used + 250 mm left = 350 mm
+
+    """
+}
