@@ -1,5 +1,5 @@
 // Decides what each table does next. It hears reports and answers with actions, but does no input
-// or output itself.
+// or output itself. Each `now` is the time since the run began.
 import ./cloth { Position }
 import ./layout { Layout }
 import ./ledger { Ledger, ScrapReason }
@@ -22,8 +22,16 @@ data Section {
 // A table is `away` until it first says that it's ready, and again after a jam.
 type Status = away | idle | cutting(Section) | dropped
 
-// A cutting table.
-data Station { status: Status = :away }
+// A cutting table. `quiet_since` is when it last spoke or was given a section.
+data Station { status: Status = :away, quiet_since: Duration = 0s }
+
+// An idle table is waiting for the run, so it may be quiet for any time.
+fn Station.deadline(self, patience: Duration) -> Duration? {
+  match @status {
+    :away | :cutting(_) => @quiet_since + patience
+    :idle | :dropped => none
+  }
+}
 
 // A table broke the protocol, so what it does can't be relied on.
 data Violation { message: Text }
@@ -52,10 +60,11 @@ fn Foreman.log(edit self, station: Size, message: Str) {
   @actions.push(:log("table {station + 1}: {message}"))
 }
 
-pub fn Foreman.hear(edit self, station: Size, report: Report) {
+pub fn Foreman.hear(edit self, station: Size, report: Report, now: Duration) {
   // A flaw is worth knowing about, whoever reports it.
   if @stations[station].status is :dropped and report is not :flaw(_) { return }
 
+  @stations[station].quiet_since = now
   @handle(station, report) catch e { @drop_table(station, e.message) }
 }
 
@@ -123,6 +132,18 @@ pub fn Foreman.drop_table(edit self, station: Size, why: Str) {
   if status is :cutting(section) { @scrap(section.to_cut, :unreported) }
 }
 
+pub fn Foreman.next_deadline(self, patience: Duration) -> Duration? {
+  @stations.filter_map(station => station.deadline(patience)).min()
+}
+
+pub fn Foreman.drop_quiet_tables(edit self, patience: Duration, now: Duration) {
+  for station in 0..@stations.size {
+    if @stations[station].deadline(patience) is some(deadline) and deadline <= now {
+      @drop_table(station, "it said nothing for {patience}")
+    }
+  }
+}
+
 fn Foreman.scrap(edit self, pieces: [Size], reason: ScrapReason) {
   if pieces.is_empty() { return }
 
@@ -149,14 +170,14 @@ fn Foreman.announce_scrap(edit self) {
 }
 
 // Gives a section to each idle table, for as long as there's work.
-pub fn Foreman.dispatch(edit self) {
+pub fn Foreman.dispatch(edit self, now: Duration) {
   for station in 0..@stations.size {
     if @stations[station].status is not :idle { continue }
     section = @next_section() else return
     roll = @book.order.rolls[section.roll].name
     @log(station, "section {section.number}, roll {roll} at {section.from}-{section.to} mm")
     @actions.push(:send(station, instruction_for(@book, section)))
-    @stations[station].status = :cutting(section)
+    @stations[station] = Station { status: :cutting(section), quiet_since: now }
   }
 }
 

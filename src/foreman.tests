@@ -8,9 +8,10 @@ fn flaw(roll: Str, along: Int, across: Int) -> Report {
 }
 
 // Passes on a table's reports, and describes all that the tables are told in return.
-fn Foreman.after(edit self, station: Size, reports: [Report]) -> Text {
-  for report in reports { @hear(station, report) }
-  @dispatch()
+fn Foreman.after(edit self, station: Size, reports: [Report], now: Duration = 0s) -> Text {
+  for report in reports { @hear(station, report, now) }
+  @drop_quiet_tables(1m, now)
+  @dispatch(now)
   @take_actions()
     .filter_map(action => match action {
       :send(to, :section(s)) => "{to} gets {s.roll} {s.from}-{s.to} {s.pieces.map(p => p.piece)}"
@@ -86,4 +87,13 @@ test "the run waits for a jammed table, but not once every table is dropped" {
   foreman.drop_table(1, "it hung up")
   expect foreman.after(0, [:jam(Jam {})]) == "1 is dropped" and not foreman.is_finished()
   expect foreman.after(0, [:jam(Jam {})]) == "0 is dropped" and foreman.is_finished()
+}
+
+test "a table is dropped once it has been quiet for too long, unless it's waiting for work" {
+  var foreman = busy_tables()
+  expect foreman.after(0, [cut(1), cut(2), :ready], 1s) == ""
+  expect foreman.after(1, [cut(3)], 59s) == "" and foreman.next_deadline(1m) == 119s
+  expect foreman.after(1, [], 118s) == ""
+  expect foreman.after(1, [], 119s) == "1 is dropped, 0 gets A 200-300 [5]"
+  expect foreman.next_deadline(1m) == 179s
 }

@@ -6,8 +6,8 @@ import ./samples { area, order_of }
 fn report_after(reports: [Report]) -> Text {
   var boss = Foreman(order_of([(350, 100)], [[(100, 100)], [(100, 50), (100, 50)]]), 1)
   for report in [Report.ready] + reports {
-    boss.hear(0, report)
-    boss.dispatch()
+    boss.hear(0, report, 0s)
+    boss.dispatch(0s)
   }
 
   outcome(boss.finish())
