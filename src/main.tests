@@ -1,5 +1,7 @@
 // These tests run the real main on a simulated machine.
-import server/scenarios { CommandResult, run_command, write_file }
+import server/scenarios {
+  CommandResult, HostProcess, listen_at, run_command, start_command, write_file,
+}
 
 // Each panel takes the roll's whole width, so each is a section of its own.
 const small_order = """
@@ -47,5 +49,95 @@ test "an order that's missing or wrong exits with 2" with scenarios {
       exit_code: 2,
       stderr: "sailcut: order: two panels of jib are named foot\n",
     }
+  })
+}
+
+// Starts a run on two tables, "one" and "two", which the test plays by hand.
+fn start_run(options: Str = "") -> HostProcess {
+  listen_at("one", 7001)
+  listen_at("two", 7002)
+  start_command("run order --table 127.0.0.1:7001 --table 127.0.0.1:7002 {options}")
+}
+
+// Sends a report from a table, and returns what the run says to it within a second.
+fn say(table: Str, report: Str) -> Text { scenarios.write_bytes(table, "{report}\n", 1s).body }
+
+const ready = `{"type":"ready"}`
+
+fn finish_piece(table: Str, piece: Int) -> Text {
+  say(table, "\{\"type\":\"cut\",\"piece\":{piece}}\n{ready}")
+}
+
+test "two tables hold sections at the same time, and a flaw leads to a recut" with scenarios {
+  with_tool(() => {
+    run = start_run()
+    expect say("one", ready).contains(`"piece":1,"sail":"jib","panel":"foot"`)
+    expect say("two", ready).contains(`"piece":2,"sail":"jib","panel":"head"`)
+    flaw = `{"type":"flaw","roll":"A","area":{"along":250,"across":0,"length":60,"width":20}}`
+    expect say("two", flaw) == `{"type":"skip","piece":2}` + "\n"
+    expect say("two", ready).contains(`"from":300,"to":410`)
+    _ = finish_piece("two", 3)
+    _ = finish_piece("one", 1)
+
+    expect run.wait_for_exit(1s) == 0
+    expect run.stdout() == """
+      Ready for sewing:
+        jib
+          foot: piece 1, roll A, 0-200 mm along, 0-100 mm across
+          head: piece 3, roll A, 310-410 mm along, 0-90 mm across
+      Incomplete: none
+      Scrap, not to be sewn:
+        piece 2 (jib/head): it crosses a flaw
+      Cloth:
+        A: 410 mm used + 90 mm left = 500 mm
+
+      """
+  })
+}
+
+type Trouble = hangs_up | talks_nonsense | goes_quiet
+
+test "another table takes over from one that fails" with scenarios {
+  with_tool(() => {
+    run = start_run("--patience 1m")
+    _ = say("one", ready)
+    _ = say("two", ready)
+    _ = finish_piece("two", 2)
+    (trouble, why) = each(
+      (Trouble.hangs_up, "it hung up"),
+      (:talks_nonsense, "its report can't be read"),
+      (:goes_quiet, "it said nothing for 60s"),
+    )
+    match trouble {
+      :hangs_up => scenarios.close("one")
+      :talks_nonsense => _ = say("one", "hello")
+      :goes_quiet => scenarios.wait(1m)
+    }
+
+    expect scenarios.write_bytes("two", "", 1s).contains(`"piece":3,"sail":"jib","panel":"foot"`)
+    _ = finish_piece("two", 3)
+    expect run.wait_for_exit(1s) == 0 and run.stderr().contains("table 1: dropped: {why}")
+    expect run.stdout().contains("A: 500 mm used + 0 mm left")
+  })
+}
+
+test "with no table to be reached, no cloth is used" with scenarios {
+  with_tool(() => {
+    result = run_command("run order --table 127.0.0.1:7001")
+    expect result.exit_code == 1 and result.stderr.starts_with("table 1: dropped:")
+    expect result.stdout.contains("A: 0 mm used + 500 mm left")
+    expect run_command("run order").exit_code == 2
+  })
+}
+
+test "Ctrl-C still reports what was cut and how much cloth is gone" with scenarios {
+  with_tool(() => {
+    run = start_run()
+    _ = say("one", ready)
+    _ = finish_piece("one", 1)
+    run.signal(:int)
+    expect run.wait_for_exit(1s) == 130
+    expect run.stdout().contains("foot: piece 1") and run.stdout().contains("head: missing")
+    expect run.stdout().contains("A: 300 mm used + 200 mm left")
   })
 }

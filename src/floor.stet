@@ -1,0 +1,157 @@
+// Runs the tables at once. Each has a task that minds its connection, so that a slow one holds up
+// no other. One more task owns the Foreman, and hears from them all through one queue.
+import io
+import net
+import queue { Queue, Request, Response }
+import settings { Peer }
+import streams
+import tasks
+import ./foreman { Foreman, Outcome }
+import ./orders { Order }
+import ./protocol { Instruction, Report }
+
+// A table that's switched on along with the run gets this long to begin listening.
+const time_to_connect = 10s
+
+// No report comes near this. It stops a table that never ends its line from filling memory.
+const max_report_bytes = 1 << 20
+
+const inbox_size = 1024
+
+type News = report(station: Size, Report) | gone(station: Size, why: Text)
+
+// The instructions that haven't been written to each table yet.
+shared port Outboxes = Mailroom { post, next, close, is_closed }
+
+type Mailroom { waiting: List<Deque<Instruction>>, closed: Set<Size> = Set() }
+
+const mail_changed = tasks.Notify.new()
+
+fn Mailroom.post(edit self, station: Size, take instruction: Instruction) {
+  @waiting[station].push_back(instruction)
+  mail_changed.derive(station).wake_all()
+}
+
+fn Mailroom.next(edit self, station: Size) -> Instruction? { @waiting[station].pop_front() }
+
+fn Mailroom.close(edit self, station: Size) {
+  @closed.add(station)
+  mail_changed.derive(station).wake_all()
+}
+
+fn Mailroom.is_closed(self, station: Size) -> Bool { @closed.has(station) }
+
+// Cuts as much of the order as it can. If it's canceled, it returns what has been done so far.
+pub fn run(order: Order, tables: [Peer], patience: Duration) -> Outcome {
+  with Outboxes = Mailroom { waiting: List.filled(tables.size, Deque<Instruction>()) } {
+    (outcome, _) = Queue<News>.new(inbox_size).with_handle(
+      inbox => tasks.all(
+        () => direct(order, tables.size, patience, inbox),
+        () => tasks.each_index(tables.size, station => attend(station, tables[station], inbox)),
+      )
+    )
+    outcome
+  }
+}
+
+fn direct(
+  order: Order,
+  tables: Size,
+  patience: Duration,
+  inbox: fn(take Request<News>) -> Response<News>,
+) -> Outcome {
+  var boss = Foreman(order, tables)
+  began = Clock.monotonic()
+  while not boss.is_finished() and not tasks.is_canceled() {
+    deadline = boss.next_deadline(patience) else panic("an unfinished run is waiting for a table")
+    _ = tasks.limit_waits(deadline - (Clock.monotonic() - began), () => queue.wait_for_item(inbox))
+
+    // All the news comes first, so that no section is laid over a flaw that's waiting to be read.
+    now = Clock.monotonic() - began
+    for news in queue.drain(inbox) {
+      match news {
+        :report(station, report) => boss.hear(station, report, now)
+        :gone(station, why) => boss.drop_table(station, why)
+      }
+    }
+
+    boss.drop_quiet_tables(patience, now)
+    if not tasks.is_canceled() { boss.dispatch(now) }
+    carry_out(boss.take_actions())
+  }
+
+  for station in 0..tables { Outboxes.close(station) }
+  boss.finish()
+}
+
+fn carry_out(take actions: List<foreman.Action>) {
+  for action in take actions {
+    match take action {
+      :send(station, instruction) => Outboxes.post(station, instruction)
+      :hang_up(station) => Outboxes.close(station)
+      :log(line) => io.print_error(line)
+    }
+  }
+}
+
+// Minds one table until it's gone or its outbox is closed.
+fn attend(station: Size, table: Peer, inbox: concurrent fn(take Request<News>) -> Response<News>) {
+  tasks.cancel_when(
+    () => {
+      why = converse(station, table, inbox) catch e { "{e}" }
+      if not tasks.is_canceled() { _ = queue.put(inbox, :gone(station, why)) }
+    },
+    () => {
+      _ = mail_changed.derive(station).wait_until(forever, () => Outboxes.is_closed(station))
+    },
+  )
+}
+
+// Returns why the conversation ended.
+fn converse(
+  station: Size,
+  table: Peer,
+  inbox: concurrent fn(take Request<News>) -> Response<News>,
+) -> Text {
+  connection = connect(table)
+  why = tasks.cancel_when(
+    () => read_reports(station, connection, inbox) catch e { "{e}" },
+    () => write_instructions(station, connection),
+  )
+  Net.shutdown(connection)
+  why
+}
+
+fn connect(table: Peer) -> net.Conn {
+  give_up = Clock.monotonic() + time_to_connect
+  loop {
+    return net.connect(table.host, table.port) catch e {
+      if Clock.monotonic() >= give_up or tasks.sleep(100ms) is not :woke { fail e }
+      continue
+    }
+  }
+}
+
+fn read_reports(
+  station: Size,
+  connection: net.Conn,
+  inbox: fn(take Request<News>) -> Response<News>,
+) -> Text {
+  var lines = streams.LineReader.new_fail_fast(max_report_bytes)
+  while connection.next_line(edit lines) {
+    report = Report.parse(lines.line()) catch e { return "its report can't be read: {e}" }
+    if not queue.put(inbox, :report(station, report)) { return "the run has stopped" }
+  }
+
+  "it hung up"
+}
+
+fn write_instructions(station: Size, connection: net.Conn) {
+  while mail_changed.derive(station).wait_for_item(() => Outboxes.next(station)) is :ok(next) {
+    connection.add(next.line()) catch _ {
+      // The reader will meet the same failure, but only after the table's last reports. Returning
+      // would cancel it, and lose them.
+      _ = tasks.sleep(forever)
+    }
+  }
+}
