@@ -1,7 +1,10 @@
 // sailcut plan ORDER
 // sailcut run ORDER --table HOST:PORT...
+// sailcut table --listen HOST:PORT
 import cli
 import io
+import json
+import net
 import settings
 import sockets
 import system
@@ -9,7 +12,9 @@ import ./floor
 import ./layout { Layout }
 import ./ledger { Ledger }
 import ./orders { Order }
+import ./protocol { Flaw }
 import ./report
+import ./stand_in
 
 // Cuts an order of sails from rolls of cloth, on several tables at once.
 data Options { command: Command }
@@ -17,20 +22,30 @@ data Options { command: Command }
 type Command =
   | plan(order: cli.File)      // show the rows that a run would cut
   | run(order: cli.File, Run)  // cut the order, and report what came of it
+  | table(Table)               // pretend to be a cutting table, for one run
 
 data Run {
-  tables: Tables,            // a cutting table; repeat this for each
-  patience: Patience = 30m,  // drop a busy or jammed table that says nothing for this long
+  tables: Tables,          // a cutting table
+  patience: Period = 30m,  // drop a busy or jammed table that says nothing for this long
+}
+
+data Table {
+  listen: net.Address,               // where to wait for the run
+  flaws: cli.File?,                  // flaws to find in the cloth
+  jam_every: stand_in.JamInterval?,  // jam on every Nth piece
+  pace: Period = 200ms,              // the time to cut a piece
 }
 
 type Tables = List<settings.Peer> where it.size > 0, "is needed at least once"
-type Patience = Duration where it > 0s, "must be above zero"
+type Period = Duration where it > 0s, "must be above zero"
 
 Options is cli.Cli { command as "COMMAND" }
 
 Run is cli.Cli {
   tables as "--table HOST:PORT", patience as "--patience DURATION"
 }
+
+Table is cli.Cli { listen as "--listen HOST:PORT", pace as "--pace DURATION" }
 
 const complete: u8 = 0
 const incomplete: u8 = 1
@@ -66,10 +81,23 @@ fn cut_order(file: cli.File, options: Run) -> u8 {
   if outcome.is_complete() { complete } else { incomplete }
 }
 
+fn read_flaws(file: cli.File) -> List<Flaw> {
+  text = io.read(file.path()) catch e { fail Failure.cannot_start("{e}") }
+  json.decode_strict<List<Flaw>>(text) catch e { fail Failure.cannot_start("{file}: {e}") }
+}
+
+fn play_table(options: Table) -> u8 {
+  flaws = if options.flaws is some(file) { read_flaws(file) } else { [] }
+  habits = stand_in.Habits { flaws, jam_every: options.jam_every, pace: options.pace }
+  stand_in.serve(options.listen, habits) catch e { return io.report(incomplete, "sailcut: {e}") }
+  complete
+}
+
 fn perform(command: Command) -> u8 {
   match command {
     :plan(file) => show_plan(file)
     :run(file, options) => cut_order(file, options)
+    :table(options) => play_table(options)
   }
 }
 

@@ -141,3 +141,44 @@ test "Ctrl-C still reports what was cut and how much cloth is gone" with scenari
     expect run.stdout().contains("A: 300 mm used + 200 mm left")
   })
 }
+
+// Runs the order on a stand-in table for each of these sets of options.
+fn run_on_stand_ins(options: [Str]) -> CommandResult {
+  var command = "run order --patience 1m", tables = List<HostProcess>()
+  for index, extra in options {
+    tables.push(start_command("table --listen 127.0.0.1:{7001 + index} {extra}"))
+    command.add(" --table 127.0.0.1:{7001 + index}")
+  }
+
+  result = run_command(command)
+  for table in tables { expect table.wait_for_exit(1s) == 0 }
+  result
+}
+
+test "stand-in tables work at the same time" with scenarios {
+  with_tool(() => {
+    began = Clock.monotonic()
+    expect run_on_stand_ins(["--pace 30s", "--pace 30s"]).exit_code == 0
+    expect 30s <= Clock.monotonic() - began < 35s
+  })
+}
+
+test "a stand-in finds its flaws and jams when it's told to" with scenarios {
+  with_tool(() => {
+    write_file("flaws", `[{"roll":"A","area":{"along":5,"across":5,"length":1,"width":1}}]`)
+    result = run_on_stand_ins(["--flaws flaws --jam-every 2"])
+    expect result.exit_code == 1 and result.stdout == """
+      Ready for sewing: none
+      Incomplete:
+        jib (no room for head)
+          foot: piece 2, roll A, 200-400 mm along, 0-100 mm across
+          head: missing
+      Scrap, not to be sewn:
+        piece 1 (jib/foot): it crosses a flaw
+        piece 3 (jib/head): a jam ruined it
+      Cloth:
+        A: 500 mm used + 0 mm left = 500 mm
+
+      """
+  })
+}

@@ -27,6 +27,7 @@ pub data Jam { ruined: Number? = none }
 
 pub Instruction is Json { tag = :member("type") }
 pub Report is Json { tag = :member("type") }
+pub Flaw is Json
 
 pub fn Instruction.line(self) -> Text { "{json.encode(self)}\n" }
 
