@@ -1,6 +1,6 @@
 // These tests run the real main on a simulated machine.
 import server/scenarios {
-  CommandResult, HostProcess, listen_at, run_command, start_command, write_file,
+  CommandResult, HostProcess, host, listen_at, run_command, start_command, write_file,
 }
 
 // Each panel takes the roll's whole width, so each is a section of its own.
@@ -180,5 +180,38 @@ test "a stand-in finds its flaws and jams when it's told to" with scenarios {
         A: 500 mm used + 0 mm left = 500 mm
 
       """
+  })
+}
+
+test "whatever happens to the network, the run ends and accounts for the cloth" with scenarios {
+  with_tool(() => {
+    for name in ["one", "two"] {
+      _ = host(name).start_command("table --listen 0.0.0.0:7001 --jam-every 2")
+    }
+
+    // A run that's killed prints no report.
+    result = simulate(except: [:crash, :process_crash, :power_loss], () => {
+      run_command("run order --patience 1m --table one:7001 --table two:7001")
+    })
+
+    // Two of the faults are that the order can't be read, and that the report can't be written.
+    if result.stderr.starts_with(`sailcut: "order": `) {
+      expect result.exit_code == 2 and result.stdout == "" and result.stderr.count("\n") == 1
+      return
+    }
+
+    is_report_lost = result.stderr.contains("sailcut: the output is incomplete")
+    expect is_report_lost == (result.exit_code == 3)
+    if is_report_lost { return }
+
+    expect result.exit_code == if result.stdout.contains(": missing") { 1 } else { 0 }
+
+    // Each attempt at a panel takes a section of its own, and is listed as good or as scrap.
+    var used = 0
+    for (panel, length) in [("foot", 200), ("head", 100)] {
+      used += length * (result.stdout.count("{panel}: piece") + result.stdout.count("/{panel})"))
+    }
+
+    expect result.stdout.contains("A: {used} mm used + {500 - used} mm left = 500 mm")
   })
 }

@@ -1,0 +1,210 @@
+// Plays whole runs against tables that do things in any order, and judges each from the shop
+// floor: by the messages that were sent, a millimeter at a time, without asking the ledger.
+import random
+import ./cloth { Area }
+import ./foreman { Foreman, Outcome }
+import ./ledger { ScrapReason }
+import ./orders { Order }
+import ./protocol { Flaw, Jam, Outline, PieceNumber, Section }
+import ./samples { Sample, SampleFlaw, Sizes }
+
+type Station = Int where 0 <= it < 3
+type Move = work | work_despite_skip | find_flaw(Station, SampleFlaw) | jam(ruins: Bool) | vanish
+
+// A square millimeter: its roll, and how far along and across it is.
+type Cell = (Text, Int, Int)
+
+fn cells(roll: Str, area: Area) -> Set<Cell> {
+  var all = Set<Cell>()
+  for along in 0..area.length {
+    for across in 0..area.width { all.add((roll, area.along + along, area.across + across)) }
+  }
+
+  all
+}
+
+// `queues` has the pieces that each table has yet to cut, or none if it holds no section.
+type Shift {
+  order: Order,
+  boss: Foreman,
+  queues: List<List<Int>?> = [none, none, none],
+  gone: Set<Int> = Set(),
+  sections: Set<Int> = Set(),
+  unrolled: Map<Text, Int> = Map(),
+  outlines: Map<Int, (Text, Outline)> = Map(),
+  taken: Set<Cell> = Set(),
+  flawed: Set<Cell> = Set(),
+  skipped: Set<Int> = Set(),
+  cut: Set<Int> = Set(),
+  ruined: Set<Int> = Set(),
+}
+
+fn Shift.new(order: Order) -> Shift {
+  var shift = Shift { order, boss: Foreman(order, 3) }
+  for roll in order.rolls {
+    for flaw in roll.flaws { shift.flawed.add_all(cells(roll.name, flaw)) }
+  }
+
+  shift
+}
+
+fn Shift.play(edit self, station: Station, move: Move) {
+  if @gone.has(station) { return }
+
+  match move {
+    :work => @work(station, heeds_skips: true)
+    :work_despite_skip => @work(station, heeds_skips: false)
+    :find_flaw(index, found) => {
+      roll = @order.rolls.get(index) else return
+      if not roll.meets(found.area()) { return }
+      @flawed.add_all(cells(roll.name, found.area()))
+      @boss.hear(station, :flaw(Flaw { roll: roll.name, area: found.area() }), 0s)
+    }
+    :jam(ruins) => {
+      queue = @queues[station].take() else return
+      ruined = if ruins { queue.last() } else { none }
+      if ruined is some(piece) { @ruined.add(piece) }
+      @boss.hear(station, :jam(Jam { ruined }), 0s)
+    }
+    :vanish => if station > 0 {  // One table always stays, to finish the order.
+      @gone.add(station)
+      @queues[station] = none
+      @boss.drop_table(station, "it hung up")
+    }
+  }
+
+  @boss.dispatch(0s)
+  for action in @boss.take_actions() {
+    match action {
+      :send(to, :section(section)) => @receive(to, section)
+      :send(_, :skip(skip)) => _ = @skipped.add(skip.piece)
+      :hang_up(to) => expect @gone.has(to)  // A table that keeps to the protocol is never dropped.
+      :log(_) => {}
+    }
+  }
+}
+
+fn Shift.work(edit self, station: Station, heeds_skips: Bool) {
+  if edit @queues[station] is some(queue) and queue.pop() is some(piece) {
+    if heeds_skips and @skipped.has(piece) { return }
+    expect @cut.add(piece) and not @ruined.has(piece)
+    @boss.hear(station, :cut(PieceNumber { piece }), 0s)
+  } else {
+    @queues[station] = none
+    @boss.hear(station, :ready, 0s)
+  }
+}
+
+fn Shift.receive(edit self, station: Size, section: Section) {
+  expect @queues[station] is none and not @gone.has(station) and not section.pieces.is_empty()
+  roll = @order.rolls.first_where(roll => roll.name == section.roll) else panic("no such roll")
+  is_new = @sections.add(section.section)
+  if is_new {
+    expect section.from == (@unrolled.get(roll.name) else 0) and section.to <= roll.length
+    @unrolled[roll.name] = section.to
+  }
+
+  for outline in section.pieces {
+    area = outline.area
+    panel = @order.panels.first_where(panel => panel.name == outline.panel) else panic("no panel")
+    sides = (area.length, area.width)
+    expect (if panel.thread is :length { sides } else { (sides.1, sides.0) })
+      == (panel.length, panel.width)
+    expect section.from <= area.along and area.along + area.length <= section.to
+    expect area.across + area.width <= roll.width
+    expect not @flawed.has_any(cells(roll.name, area))
+    expect @queues.all(
+      queue => queue is none or queue is some(held) and not held.has(outline.piece)
+    )
+    if is_new {
+      expect not @taken.has_any(cells(roll.name, area))
+      @taken.add_all(cells(roll.name, area))
+      @outlines[outline.piece] = (roll.name, outline)
+    } else {
+      expect @outlines[outline.piece] == (roll.name, outline)
+    }
+  }
+
+  @queues[station] = section.pieces.map(outline => Int(outline.piece))
+}
+
+fn Shift.check_ending(self, ending: Outcome) {
+  book = ending.book
+  for index, roll in @order.rolls {
+    expect book.remaining(index) == roll.length - (@unrolled.get(roll.name) else 0)
+  }
+
+  for index, sail in @order.sails {
+    // A table was working to the end, so only a lack of cloth can leave a sail incomplete.
+    expect (book.bundle(sail.panels) is none) == ending.left_out.has(index)
+  }
+
+  for index, panel in @order.panels {
+    number = (book.cut_piece(index) else continue) + 1
+    (roll, outline) = @outlines[number]
+    expect outline.panel == panel.name and outline.sail == @order.sails[panel.sail].name
+    expect @cut.has(number) and not @ruined.has(number) and not @skipped.has(number)
+    expect not @flawed.has_any(cells(roll, outline.area))
+    if panel.mate is some(mate) and book.cut_piece(mate) is some(other) {
+      expect @outlines[other + 1].0 == roll
+    }
+  }
+}
+
+fn play_shift(order: Order, moves: [(Station, Move)]) -> Outcome {
+  var shift = Shift(order)
+  for station in 0..3 { shift.play(station, :work) }
+  for (station, move) in moves { shift.play(station, move) }
+  while not shift.boss.is_finished() {
+    for station in 0..3 { shift.play(station, :work) }
+  }
+
+  ending = shift.boss.finish()
+  shift.check_ending(ending)
+  ending
+}
+
+test "whatever the tables do, the rules hold" (sample: Sample, moves: List<(Station, Move)>) {
+  _ = play_shift(sample.order(), moves)
+}
+
+// Generated lists are mostly short, so this makes runs that are long and busy from a seed.
+fn busy_shift(seed: Int, roll_length: Int) -> Outcome {
+  var rng = random.new(seed)
+  sails =
+    List.filled_by(5, _ => List.filled_by(4, _ => Sizes((1 + rng.below(6), 1 + rng.below(6)))))
+  pairs = List.filled_by(5, sail => (Size(4 * sail), Size(4 * sail + 1 + sail % 3)))
+  var order =
+    samples.order_of([(roll_length, 6), (roll_length, 8), (roll_length, 11)], sails, pairs)
+  for edit panel in order.panels {
+    if rng.below(2) == 0 { panel.thread = :width }
+  }
+
+  moves = List.filled_by(80, _ => {
+    flaw = SampleFlaw { along: rng.below(25), across: 1 + rng.below(6), length: 1, width: 2 }
+    move: Move = match rng.below(50) {
+      0 => :vanish
+      1..=4 => :jam(rng.below(2) == 0)
+      5..=12 => :find_flaw(rng.below(3), flaw)
+      13..=20 => :work_despite_skip
+      else => :work
+    }
+
+    (Station(rng.below(3)), move)
+  })
+
+  play_shift(order, moves)
+}
+
+test "the rules hold on busy runs that are short of cloth" {
+  endings = List.filled_by(200, seed => busy_shift(seed, 20))
+  expect endings.any(ending => ending.is_complete())
+    and endings.any(ending => not ending.is_complete())
+  for reason in ScrapReason.all {
+    expect endings.any(ending => ending.book.pieces.any(piece => piece.state == :scrapped(reason)))
+  }
+}
+
+test "with cloth to spare, every sail is finished" {
+  for seed in 0..100 { expect busy_shift(seed, 500).is_complete() }
+}
