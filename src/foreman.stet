@@ -200,7 +200,7 @@ fn Foreman.next_section(edit self) -> Section? {
 
 // This waits until the plan is needed, so that a burst of flaws costs one new layout.
 fn Foreman.replan(edit self) {
-  if @needs_replan { @plan = Layout.new(@book) }
+  if @needs_replan { @plan.revise(@book) }
   @needs_replan = false
 }
 

@@ -42,20 +42,67 @@ fn Sorting.key(self, order: Order, need: Need) -> (Bool, Int, Int) {
 // The roll and row of each panel that has been placed, so that it can be taken back.
 type Trail = List<(Size, Size)>
 
-// Sails get cloth in the order's own sequence, and each gets all that it needs or none.
 pub fn Layout.new(book: Ledger) -> Layout {
-  var good_rolls = List<Size?>.filled(book.order.panels.size, none)
+  var layout = Layout { strips: List.filled_by(book.used.size, roll => Strip.new(book, roll)) }
+  layout.fill(book)
+  layout
+}
+
+// Brings the layout up to date after a flaw or a lost piece. Starting afresh usually saves cloth,
+// and lets an early sail's recut take a later sail's room. But the search isn't exhaustive, so it
+// may miss a tight fit that the old layout had. Then the old one is mended instead.
+pub fn Layout.revise(edit self, book: Ledger) {
+  fresh = Layout.new(book)
+  if not fresh.left_out.is_empty() {
+    for roll, edit each in @strips { each.avoid(book.flaws[roll]) }
+    @fill(book)
+    if @shortages(book.order) < fresh.shortages(book.order) { return }
+  }
+
+  self = fresh
+}
+
+// Whether each sail is left out. The lesser of two such lists favors the earlier sails.
+fn Layout.shortages(self, order: Order) -> List<Bool> {
+  List.filled_by(order.sails.size, sail => @left_out.has(sail))
+}
+
+// Adds the panels that are missing. Sails get cloth in the order's own sequence, and each gets all
+// that it needs or none.
+fn Layout.fill(edit self, book: Ledger) {
+  order = book.order
+  var good_rolls = List<Size?>.filled(order.panels.size, none)
   for piece in book.pieces {
     if piece.is_good() { good_rolls[piece.panel] = piece.roll }
   }
 
-  var layout = Layout { strips: List.filled_by(book.used.size, roll => Strip.new(book, roll)) }
-  for index, sail in book.order.sails {
-    needs = sail.panels.filter_map(panel => need_of(book.order, good_rolls, panel))
-    if layout.place_sail(book.order, needs) is some(panel) { layout.left_out[index] = panel }
+  is_settled = @settled_panels(order, good_rolls)
+  @retain(panel => is_settled[panel])
+  @left_out.clear()
+  for index, sail in order.sails {
+    missing = sail.panels.filter(panel => not is_settled[panel])
+    needs = missing.filter_map(panel => need_of(order, good_rolls, panel))
+    @left_out[index] = @place_sail(order, needs) else continue
+    if missing.size < sail.panels.size { @retain(panel => order.panels[panel].sail != index) }
+  }
+}
+
+// Whether each panel is planned or has a good piece, on the same roll as any mate.
+fn Layout.settled_panels(self, order: Order, good_rolls: [Size?]) -> List<Bool> {
+  var rolls = copy good_rolls
+  for roll, each in @strips {
+    for row in each.rows {
+      for (panel, _) in row.panels { rolls[panel] = roll }
+    }
   }
 
-  layout
+  List.filled_by(rolls.size, panel => {
+    rolls[panel] is not none and rolls[order.panels[panel].mate else panel] == rolls[panel]
+  })
+}
+
+fn Layout.retain(edit self, keep: fn(Size) -> Bool) {
+  for edit each in @strips { each.retain((panel, _) => keep(panel)) }
 }
 
 fn need_of(order: Order, good_rolls: [Size?], panel: Size) -> Need? {

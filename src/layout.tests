@@ -74,3 +74,13 @@ test "the ledger accepts every row, and each sail is cut whole or not at all" (
     expect (book.cut_piece(index) is none) == left_out.has(panel.sail)
   }
 }
+
+test "an early sail's recut takes a later sail's room" {
+  var book = ledger_of([(200, 100)], [[(100, 100)], [(100, 100)]])
+  var layout = Layout.new(book)
+  (roll, row) = layout.take_next_row() else panic("there are two rows")
+  book.take_row(roll, row.spots())
+  book.scrap(0, :jammed)
+  layout.revise(book)
+  expect layout.left_out.keys() == [1] and layout.take_next_row()?.1.spots()[0].panel == 0
+}

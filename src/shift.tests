@@ -168,9 +168,8 @@ test "whatever the tables do, the rules hold" (sample: Sample, moves: List<(Stat
   _ = play_shift(sample.order(), moves)
 }
 
-// Generated lists are mostly short, so this makes runs that are long and busy from a seed.
-fn busy_shift(seed: Int, roll_length: Int) -> Outcome {
-  var rng = random.new(seed)
+// Generated lists are mostly short, so larger orders and busier runs are made from a seed.
+fn random_order(edit rng: random.Rng, roll_length: Int) -> Order {
   sails =
     List.filled_by(5, _ => List.filled_by(4, _ => Sizes((1 + rng.below(6), 1 + rng.below(6)))))
   pairs = List.filled_by(5, sail => (Size(4 * sail), Size(4 * sail + 1 + sail % 3)))
@@ -180,6 +179,12 @@ fn busy_shift(seed: Int, roll_length: Int) -> Outcome {
     if rng.below(2) == 0 { panel.thread = :width }
   }
 
+  order
+}
+
+fn busy_shift(seed: Int, roll_length: Int) -> Outcome {
+  var rng = random.new(seed)
+  order = random_order(edit rng, roll_length)
   moves = List.filled_by(80, _ => {
     flaw = SampleFlaw { along: rng.below(25), across: 1 + rng.below(6), length: 1, width: 2 }
     move: Move = match rng.below(50) {
@@ -207,4 +212,25 @@ test "the rules hold on busy runs that are short of cloth" {
 
 test "with cloth to spare, every sail is finished" {
   for seed in 0..100 { expect busy_shift(seed, 500).is_complete() }
+}
+
+fn shortages(ending: Outcome) -> List<Bool> {
+  List.filled_by(ending.book.order.sails.size, sail => ending.left_out.has(sail))
+}
+
+test "a flaw that touches no panel costs no sail its cloth" {
+  for seed in 0..300 {
+    var rng = random.new(seed)
+    var order = random_order(edit rng, 14)
+
+    // This flaw is already known, so finding it again is sure to touch nothing.
+    flaw = SampleFlaw { along: 0, across: 1, length: 1, width: 1 }
+    order.rolls[0].flaws.push(flaw.area())
+    moves = List.filled_by(60, turn => {
+      (Station(0), if turn % 2 == 0 { Move.work } else { Move.find_flaw(0, flaw) })
+    })
+
+    // Earlier sails come first, so these compare as words do in a dictionary.
+    expect shortages(play_shift(order, moves)) <= shortages(play_shift(order, []))
+  }
 }

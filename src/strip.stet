@@ -121,6 +121,23 @@ pub fn Strip.unplace(edit self, index: Size) {
   }
 }
 
+// Removes some panels, and leaves the others where they are.
+pub fn Strip.retain(edit self, keep: fn(Size, Area) -> Bool) {
+  for edit row in @rows {
+    row.panels.retain(((panel, area)) => keep(panel, area))
+    row.filled = row.panels.sum(((_, area)) => Int(area.width))
+    row.end = row.panels.map(((_, area)) => area.end()).max() else row.start
+  }
+
+  @rows.retain(row => not row.panels.is_empty())
+}
+
+// Takes in all of the roll's flaws, and removes the panels that cross one.
+pub fn Strip.avoid(edit self, flaws: [Area]) {
+  @flaws = flaws.filter(flaw => flaw.end() > @start)
+  @retain((_, area) => not flaws.any(flaw => flaw.overlaps(area)))
+}
+
 pub fn Strip.take_first_row(edit self) -> Row {
   row = @rows.remove(0)
   @start = row.end
