@@ -60,14 +60,12 @@ fn direct(
   patience: Duration,
   inbox: fn(take Request<News>) -> Response<News>,
 ) -> Outcome {
-  var boss = Foreman(order, tables)
-  began = Clock.monotonic()
+  var boss = Foreman(order, tables), now = 0s
   while not boss.is_finished() and not tasks.is_canceled() {
     deadline = boss.next_deadline(patience) else panic("an unfinished run is waiting for a table")
-    _ = tasks.limit_waits(deadline - (Clock.monotonic() - began), () => queue.wait_for_item(inbox))
+    now += listen(inbox, min(deadline - now, 1s))
 
     // All the news comes first, so that no section is laid over a flaw that's waiting to be read.
-    now = Clock.monotonic() - began
     for news in queue.drain(inbox) {
       match news {
         :report(station, report) => boss.hear(station, report, now)
@@ -82,6 +80,14 @@ fn direct(
 
   for station in 0..tables { Outboxes.close(station) }
   boss.finish()
+}
+
+// Waits for news, and returns how long it listened. Only that time counts against a quiet table,
+// so that none is dropped because the run was busy, suspended or stuck writing its log.
+fn listen(inbox: fn(take Request<News>) -> Response<News>, limit: Duration) -> Duration {
+  began = Clock.monotonic()
+  _ = tasks.limit_waits(limit, () => queue.wait_for_item(inbox))
+  min(Clock.monotonic() - began, limit)
 }
 
 fn carry_out(take actions: List<foreman.Action>) {

@@ -1,5 +1,5 @@
 // Decides what each table does next. It hears reports and answers with actions, but does no input
-// or output itself. Each `now` is the time since the run began.
+// or output itself. Each `now` is the time that the run has spent listening to the tables.
 import ./cloth { Position }
 import ./layout { Layout }
 import ./ledger { Ledger, ScrapReason }

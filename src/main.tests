@@ -215,3 +215,16 @@ test "whatever happens to the network, the run ends and accounts for the cloth" 
     expect result.stdout.contains("A: {used} mm used + {500 - used} mm left = 500 mm")
   })
 }
+
+test "time that the run spends suspended isn't held against a table" with scenarios {
+  with_tool(() => {
+    run = start_run("--patience 1m")
+    _ = say("one", ready)
+    _ = say("two", ready)
+    scenarios.main_host().pause(2m)
+    scenarios.wait(130s)
+    _ = finish_piece("one", 1)
+    _ = finish_piece("two", 2)
+    expect run.wait_for_exit(1s) == 0 and not run.stderr().contains("dropped")
+  })
+}
