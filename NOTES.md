@@ -22,3 +22,23 @@ The spec is a short brief. These are the choices that the owner is likeliest to 
 5. Used and remaining millimeters add up to each roll's starting length, and nothing has been cut
    from the remaining part.
 6. A bundle has exactly one piece for each panel of its sail, and a table said that it cut each.
+
+## Other rules
+- A length, width or position is at most 1,000,000,000 mm, so that no sum or area can overflow.
+- A table's report is at most 1 MiB, and an unknown field in it or in the order is refused.
+- Rolls, sails and each sail's panels have distinct names, which are printable and not blank. A sail
+  has at least one panel, and a panel is in at most one pair.
+- A flaw may overhang its roll, but one that's wholly off it is refused.
+- Panels may touch each other and a flaw. No margin is added.
+- Cloth that's skipped to pass a flaw goes with the next section, and counts as used. Offcuts and
+  the cloth of scrapped pieces are never laid on again.
+- The good half of a pair is kept if the other can be recut from its roll. Otherwise it's scrapped
+  when the first of the new pair is sent, and not at all if the pair has nowhere to go.
+- An earlier sail's recut may take the room of a later sail, even one that's partly cut.
+- A section that a jam gave back is sent before any new cloth.
+- Saying `ready` with a wanted piece uncut breaks the protocol, as does naming a piece outside the
+  table's section, or a jam with no section. Repeating a flaw, or a cut in that section, is harmless.
+- A dropped table isn't called again during that run. Tables are numbered in the order of `--table`.
+- Time that the run spends suspended or busy doesn't count toward `--patience`.
+- When a run stops early, the pieces that are still out are listed as scrap.
+- The report measures the flaws in the remaining cloth from the roll's new end, for the next order.
