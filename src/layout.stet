@@ -134,13 +134,17 @@ fn Layout.place_sail(edit self, order: Order, needs: [Need]) -> Size? {
 fn Layout.place_need(edit self, order: Order, need: Need, edit trail: Trail) -> Bool {
   match need {
     :single(panel) => @place_cheapest(order, [[panel]], edit trail)
-    :pair(panel, mate) => @place_cheapest(order, [[panel, mate], [mate, panel]], edit trail)
+    :pair(panel, mate) => @place_pair(order, panel, mate, edit trail)
     :rejoin(panel, mate, roll) => {
       // If the mate's roll has no room, both are cut again from another.
       @place_on(order, roll, panel, edit trail) is not none
-        or @place_need(order, :pair(panel, mate), edit trail)
+        or @place_pair(order, panel, mate, edit trail)
     }
   }
+}
+
+fn Layout.place_pair(edit self, order: Order, panel: Size, mate: Size, edit trail: Trail) -> Bool {
+  @place_cheapest(order, [[panel, mate], [mate, panel]], edit trail)
 }
 
 // Tries each sequence of panels on each roll, and keeps the one that takes the least cloth.
