@@ -71,9 +71,9 @@ pub fn Foreman.hear(edit self, station: Size, report: Report, now: Duration) {
 fn Foreman.handle(edit self, station: Size, report: Report) {
   match report {
     :ready => @handle_ready(station)
-    :cut(cut) => @handle_cut(station, cut.piece - 1)
+    :cut(cut) => @handle_cut(station, cut.piece)
     :flaw(flaw) => @handle_flaw(station, flaw)
-    :jam(jam) => @handle_jam(station, jam.ruined.map(number => number - 1))
+    :jam(jam) => @handle_jam(station, jam.ruined)
   }
 }
 
@@ -86,13 +86,17 @@ fn Foreman.handle_ready(edit self, station: Size) {
   @stations[station].status = :idle
 }
 
-fn Foreman.check_holds(self, station: Size, piece: Size) {
-  if @stations[station].status is :cutting(section) and section.pieces.has(piece) { return }
-  fail Violation { message: "it reported piece {piece + 1}, which it doesn't have" }
+// Finds the piece that a table means by this number, which may be any size.
+fn Foreman.held_piece(self, station: Size, number: protocol.Number) -> Size {
+  if @stations[station].status is :cutting(section) and Size.of(number - 1) is some(piece) {
+    if section.pieces.has(piece) { return piece }
+  }
+
+  fail Violation { message: "it reported piece {number}, which it doesn't have" }
 }
 
-fn Foreman.handle_cut(edit self, station: Size, piece: Size) {
-  @check_holds(station, piece)
+fn Foreman.handle_cut(edit self, station: Size, number: protocol.Number) {
+  piece = @held_piece(station, number)
   @book.mark_cut(piece)
   if edit @stations[station].status is :cutting(section) { section.to_cut.retain(p => p != piece) }
   @log(station, "cut {@book.describe(piece)}")
@@ -111,14 +115,14 @@ fn Foreman.handle_flaw(edit self, station: Size, flaw: Flaw) {
 }
 
 // The rest of the section waits for the next table that's free.
-fn Foreman.handle_jam(edit self, station: Size, ruined: Size?) {
-  if ruined is some(piece) { @check_holds(station, piece) }
+fn Foreman.handle_jam(edit self, station: Size, ruined: protocol.Number?) {
+  lost: Size? = if ruined is some(number) { @held_piece(station, number) } else { none }
   :cutting(section) = @stations[station].status
     else fail Violation { message: "it reported a jam, but has no section" }
   @loose.push(section)
   @stations[station].status = :away
   @log(station, "jammed")
-  if ruined is some(piece) { @scrap([piece], :jammed) }
+  if lost is some(piece) { @scrap([piece], :jammed) }
 }
 
 // Gives up on a table for the rest of the run. Nobody knows what became of the pieces that it

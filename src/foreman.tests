@@ -82,6 +82,13 @@ test "a table that breaks the protocol is dropped, and what it hadn't cut is lai
   expect foreman.book.cut_piece(0) == 0 and foreman.book.cut_piece(1) is none
 }
 
+test "a table that names the largest piece number is dropped, and the run goes on" {
+  var foreman = busy_tables()
+  report: Report = each(cut(Int.max_value()), :jam(Jam { ruined: Int.max_value() }))
+  expect foreman.after(0, [report]) == "0 is dropped"
+  expect foreman.after(1, [cut(3), cut(4), :ready]) == "1 gets A 200-300 [5, 6]"
+}
+
 test "the run waits for a jammed table, but not once every table is dropped" {
   var foreman = busy_tables()
   foreman.drop_table(1, "it hung up")
