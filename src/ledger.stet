@@ -15,7 +15,25 @@ pub type State = uncut | cut | scrapped(ScrapReason)
 // One attempt at a panel. A recut is a new piece.
 pub data Piece { panel: Size, roll: Size, area: Area, state: State = :uncut }
 
-pub fn Piece.is_good(self) -> Bool { @state is not :scrapped(_) }
+pub fn Piece.is_good(self) -> Bool {
+  claim result == (@state is :uncut | :cut)
+
+  @state is not :scrapped(_)
+}
+
+// Whether this is the earlier piece at the same stage or a later one: uncut, cut, and then scrap.
+pub spec fn comes_from(piece: Piece, earlier: Piece) -> Bool {
+  piece == Piece { ..earlier, state: piece.state } and match earlier.state {
+    :uncut => true
+    :cut => piece.state is not :uncut
+    :scrapped(_) => piece.state == earlier.state
+  }
+}
+
+// Scrap keeps the reason that it was first scrapped for.
+pub spec fn as_scrap(piece: Piece, reason: ScrapReason) -> Piece {
+  if piece.state is :scrapped(_) { piece } else { Piece { ..piece, state: :scrapped(reason) } }
+}
 
 // Where a panel's corner is to go. The panel's own sizes give the rest.
 pub data Spot { panel: Size, along: Position, across: Position }
@@ -72,6 +90,26 @@ pub type Ledger {
   claim every method { identical(@order, old @order) }
   claim every method {
     every roll, used in @used { used >= (old @used)[roll] }
+  }
+
+  // No piece is forgotten, moved or renumbered, and scrap stays scrap.
+  claim every method {
+    @pieces.size >= (old @pieces).size
+      and every i, piece in old @pieces { comes_from(@pieces[i], piece) }
+  }
+
+  // Nothing but `mark_cut` makes a piece count as cut.
+  claim every method except [mark_cut] {
+    every i, piece in @pieces {
+      if piece.state is :cut { (old @pieces).get(i) == piece }
+    }
+  }
+
+  // No flaw is forgotten.
+  claim every method {
+    every roll, known in old @flaws {
+      every flaw in known { @flaws[roll].has(flaw) }
+    }
   }
 
 pub fn Ledger.new(take order: Order) -> Ledger {
@@ -131,14 +169,18 @@ fn Ledger.has_room(self, roll: Size, area: Area) -> Bool {
 pub fn Ledger.add_flaw(edit self, roll: Size, flaw: Area) {
   require roll < @flaws.size
   claim @flaws[roll].has(flaw) and @used == old @used
-  claim every other, known in old @flaws {
-    every area in known { @flaws[other].has(area) }
+
+  // No other flaw appears, and no other piece is thrown away.
+  claim every other, known in @flaws {
+    every area in known {
+      (old @flaws)[other].has(area) or (other == roll and area == flaw)
+    }
   }
 
-  // No other piece is thrown away.
   claim @pieces.size == (old @pieces).size
   claim every i, piece in old @pieces {
-    if piece.roll != roll or not piece.area.overlaps(flaw) { @pieces[i] == piece }
+    is_crossed = piece.roll == roll and piece.area.overlaps(flaw)
+    @pieces[i] == if is_crossed { as_scrap(piece, :flawed) } else { piece }
   }
 
   for edit piece in @pieces {
@@ -155,6 +197,7 @@ pub fn Ledger.mark_cut(edit self, piece: Size) {
   require piece < @pieces.size
   claim @flaws == old @flaws and @used == old @used
   claim (@pieces[piece].state is :cut) == (old @pieces)[piece].is_good()
+  claim @pieces == (old @pieces).with_item_at(piece, @pieces[piece])
 
   if @pieces[piece].state is :uncut { @pieces[piece].state = :cut }
 }
@@ -162,6 +205,7 @@ pub fn Ledger.mark_cut(edit self, piece: Size) {
 pub fn Ledger.scrap(edit self, piece: Size, reason: ScrapReason) {
   require piece < @pieces.size
   claim @flaws == old @flaws and @used == old @used and not @pieces[piece].is_good()
+  claim @pieces == (old @pieces).with_item_at(piece, as_scrap((old @pieces)[piece], reason))
 
   if @pieces[piece].is_good() { @pieces[piece].state = :scrapped(reason) }
 }
