@@ -28,7 +28,36 @@ pub data Panel {
 // `panels` has indexes into the order's panels.
 pub data Sail { name: Name, panels: List<Size> }
 
-pub data Order { rolls: List<Roll>, sails: List<Sail>, panels: List<Panel> }
+pub type Order {
+  pub rolls: List<Roll>,
+  pub readonly sails: List<Sail> = [],
+  pub readonly panels: List<Panel> = [],
+}
+  // A sail lists each of its own panels once, and no others.
+  claim every index, sail in @sails {
+    not sail.panels.is_empty()
+      and every panel in sail.panels { panel < @panels.size and @panels[panel].sail == index }
+  }
+  claim every index, panel in @panels {
+    panel.sail < @sails.size and @sails[panel.sail].panels.has(index)
+  }
+  claim every sail in @sails {
+    every i, a in sail.panels {
+      every j, b in sail.panels {
+        if i != j { a != b }
+      }
+    }
+  }
+
+  // Mates are two panels of one sail, and each names the other.
+  claim every index, panel in @panels {
+    if panel.mate is some(mate) {
+      mate < @panels.size
+        and mate != index
+        and @panels[mate].mate == index
+        and @panels[mate].sail == panel.sail
+    }
+  }
 
 // The room that the panel takes along a roll.
 pub fn Panel.roll_length(self) -> Extent {
@@ -51,14 +80,18 @@ pub fn Order.label(self, panel: Size) -> Text {
   "{@sails[@panels[panel].sail].name}/{@panels[panel].name}"
 }
 
-data OrderFile is Json { rolls: List<Roll>, sails: List<SailEntry> }
-data SailEntry { name: Name, panels: List<PanelEntry>, pairs: List<(Name, Name)> = [] }
-data PanelEntry { name: Name, length: Extent, width: Extent, thread: Thread }
+pub data OrderFile is Json { rolls: List<Roll>, sails: List<SailEntry> }
+pub data SailEntry { name: Name, panels: List<PanelEntry>, pairs: List<(Name, Name)> = [] }
+pub data PanelEntry { name: Name, length: Extent, width: Extent, thread: Thread }
 
 pub data InvalidOrder { message: Text }
 
 pub fn parse(text: [u8]) -> Order {
   file = json.decode_strict<OrderFile>(text) catch e { fail InvalidOrder { message: "{e}" } }
+  Order.of(file)
+}
+
+pub fn Order.of(file: OrderFile) -> Order {
   check_unique(file.rolls.map(roll => roll.name), "two rolls")
   check_unique(file.sails.map(sail => sail.name), "two sails")
   for roll in file.rolls {
@@ -67,12 +100,20 @@ pub fn parse(text: [u8]) -> Order {
     }
   }
 
-  var order = Order { rolls: file.rolls, sails: [], panels: [] }
+  var order = Order { rolls: file.rolls }
   for sail in file.sails { order.add_sail(sail) }
   order
 }
 
+spec fn are_distinct(names: [Name]) -> Bool {
+  every j, name in names {
+    every i in 0..j { names[i] != name }
+  }
+}
+
 fn check_unique(names: [Name], subject: Str) {
+  claim succeeds == are_distinct(names)
+
   var seen = Set<Text>()
   for name in names {
     if not seen.add(name) { fail InvalidOrder { message: "{subject} are named {name}" } }
@@ -85,25 +126,61 @@ fn Order.add_sail(edit self, sail: SailEntry) {
   }
 
   check_unique(sail.panels.map(panel => panel.name), "two panels of {sail.name}")
+  mates = find_mates(sail)
+  first = @panels.size
+  panels = List.filled_by(mates.size, index => {
+    PanelEntry { name, length, width, thread } = sail.panels[index]
+    mate = mates[index].map(other => Size(first + other))
+    Panel { name, sail: @sails.size, length, width, thread, mate }
+  })
 
-  var indexes = Map<Text, Size>()
-  for entry in sail.panels {
-    PanelEntry { name, length, width, thread } = entry
-    indexes[name] = @panels.size
-    @panels.push(Panel { name, sail: @sails.size, length, width, thread })
-  }
+  indexes = List.filled_by(panels.size, index => Size(first + index))
+  prove every index in first..first + panels.size { indexes[index - first] == index }
+  prove every index in first..first + panels.size { indexes.has(index) }
+  @panels.append(panels)
+  @sails.push(Sail { name: sail.name, panels: indexes })
+}
 
-  for (first, second) in sail.pairs {
-    for (name, mate) in [(first, second), (second, first)] {
-      index = indexes.get(name)
-        else fail InvalidOrder { message: "sail {sail.name} has no panel {name} to pair" }
-      if @panels[index].mate is not none {
-        fail InvalidOrder { message: "{sail.name}/{name} is paired twice" }
-      }
-
-      @panels[index].mate = indexes.get(mate)
+spec fn are_mutual(mates: [Size?]) -> Bool {
+  every index, mate in mates {
+    if mate is some(other) {
+      other < mates.size and other != index and mates[other] == index
     }
   }
+}
 
-  @sails.push(Sail { name: sail.name, panels: indexes.values() })
+// Returns each panel's mate, as an index into the sail's own panels.
+fn find_mates(sail: SailEntry) -> List<Size?> {
+  claim if succeeds { result.size == sail.panels.size and are_mutual(result) }
+
+  indexes = indexes_by_name(sail.panels)
+  var mates = List<Size?>.filled(sail.panels.size, none)
+  for (first, second) in sail.pairs {
+    invariant mates.size == sail.panels.size and are_mutual(mates)
+
+    a = indexes.get(first) else fail sail.unknown_panel(first)
+    b = indexes.get(second) else fail sail.unknown_panel(second)
+    if mates[a] is not none or mates[b] is not none or a == b {
+      name = if mates[a] is not none { first } else { second }
+      fail InvalidOrder { message: "{sail.name}/{name} is paired twice" }
+    }
+
+    mates[a] = b
+    mates[b] = a
+  }
+
+  mates
+}
+
+fn indexes_by_name(panels: [PanelEntry]) -> Map<Text, Size> {
+  claim every name, index in result { index < panels.size and panels[index].name == name }
+  claim every panel in panels { result.has(panel.name) }
+
+  var indexes = Map<Text, Size>()
+  for index, panel in panels { indexes[panel.name] = index }
+  indexes
+}
+
+fn SailEntry.unknown_panel(self, name: Name) -> InvalidOrder {
+  InvalidOrder { message: "sail {@name} has no panel {name} to pair" }
 }

@@ -1,32 +1,44 @@
 // Small orders for the tests of several modules.
 import ./cloth { Area, Extent }
-import ./orders { Order, Panel, Roll, Sail }
+import ./orders { Order, OrderFile, PanelEntry, Roll, SailEntry }
 
 pub type Sizes = (Extent, Extent)
 
-// Builds an order from lengths and widths. The rolls are named A, B and so on, the sails s0, s1,
+// Writes an order from lengths and widths. The rolls are named A, B and so on, the sails s0, s1,
 // and the panels p0, p1 through the whole order.
-pub fn order_of(rolls: [Sizes], sails: [List<Sizes>], pairs: [(Size, Size)] = []) -> Order {
-  var order = Order { rolls: [], sails: [], panels: [] }
+pub fn file_of(rolls: [Sizes], sails: [List<Sizes>], pairs: [(Size, Size)] = []) -> OrderFile {
+  var file = OrderFile { rolls: [], sails: [] }, sail_of = List<Size>()
   for i, (length, width) in rolls {
-    order.rolls.push(Roll { name: "{Char(u8('A' + i))}", length, width })
+    file.rolls.push(Roll { name: "{Char(u8('A' + i))}", length, width })
   }
 
   for sail, sizes in sails {
-    order.sails.push(Sail { name: "s{sail}", panels: [] })
+    file.sails.push(SailEntry { name: "s{sail}", panels: [] })
     for (length, width) in sizes {
-      order.sails[sail].panels.push(order.panels.size)
-      name = "p{order.panels.size}"
-      order.panels.push(Panel { name, sail, length, width, thread: :length })
+      file.sails[sail].panels.push(PanelEntry {
+        name: "p{sail_of.size}",
+        length,
+        width,
+        thread: :length,
+      })
+
+      sail_of.push(sail)
     }
   }
 
   for (first, second) in pairs {
-    order.panels[first].mate = second
-    order.panels[second].mate = first
+    file.sails[sail_of[first]].pairs.push(("p{first}", "p{second}"))
   }
 
-  order
+  file
+}
+
+pub fn read_order(file: OrderFile) -> Order {
+  Order.of(file) catch e { panic("{e.message}") }
+}
+
+pub fn order_of(rolls: [Sizes], sails: [List<Sizes>], pairs: [(Size, Size)] = []) -> Order {
+  read_order(file_of(rolls, sails, pairs))
 }
 
 pub fn area(along: Int, across: Int, length: Int, width: Int) -> Area {
@@ -57,8 +69,13 @@ pub fn Sample.order(self) -> Order {
   }
 
   rolls = @rolls.first_items(4)
-  var order = order_of(rolls.map(roll => Sizes((roll.length + 10, roll.width + 4))), sails, pairs)
-  for index, panel in @panels { order.panels[index].thread = panel.thread }
+  var file = file_of(rolls.map(roll => Sizes((roll.length + 10, roll.width + 4))), sails, pairs)
+  var threads = @panels.map(panel => panel.thread)
+  for edit sail in file.sails {
+    for edit panel in sail.panels { panel.thread = threads.remove(0) }
+  }
+
+  var order = read_order(file)
   for index, edit roll in order.rolls {
     roll.flaws = rolls[index].flaws.first_items(4).map(flaw => flaw.area())
   }

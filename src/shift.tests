@@ -173,13 +173,14 @@ fn random_order(edit rng: random.Rng, roll_length: Int) -> Order {
   sails =
     List.filled_by(5, _ => List.filled_by(4, _ => Sizes((1 + rng.below(6), 1 + rng.below(6)))))
   pairs = List.filled_by(5, sail => (Size(4 * sail), Size(4 * sail + 1 + sail % 3)))
-  var order =
-    samples.order_of([(roll_length, 6), (roll_length, 8), (roll_length, 11)], sails, pairs)
-  for edit panel in order.panels {
-    if rng.below(2) == 0 { panel.thread = :width }
+  var file = samples.file_of([(roll_length, 6), (roll_length, 8), (roll_length, 11)], sails, pairs)
+  for edit sail in file.sails {
+    for edit panel in sail.panels {
+      if rng.below(2) == 0 { panel.thread = :width }
+    }
   }
 
-  order
+  samples.read_order(file)
 }
 
 fn busy_shift(seed: Int, roll_length: Int) -> Outcome {
