@@ -86,12 +86,82 @@ pub data PanelEntry { name: Name, length: Extent, width: Extent, thread: Thread 
 
 pub data InvalidOrder { message: Text }
 
+spec fn are_distinct(names: [Name]) -> Bool {
+  every j, name in names {
+    every i in 0..j { names[i] != name }
+  }
+}
+
+spec fn names_panel(pair: (Name, Name), name: Name) -> Bool { pair.0 == name or pair.1 == name }
+
+// Whether the sail lists these two as a pair, either way round.
+spec fn are_paired(pairs: [(Name, Name)], a: Name, b: Name) -> Bool {
+  any pair in pairs {
+    (pair.0 == a and pair.1 == b) or (pair.0 == b and pair.1 == a)
+  }
+}
+
+// Each pair names two of the sail's panels, and no other pair names either.
+spec fn has_valid_pairs(panels: [PanelEntry], pairs: [(Name, Name)]) -> Bool {
+  every j, pair in pairs {
+    pair.0 != pair.1
+      and panels.any(panel => panel.name == pair.0)
+      and panels.any(panel => panel.name == pair.1)
+      and every i in 0..j {
+        not names_panel(pairs[i], pair.0) and not names_panel(pairs[i], pair.1)
+      }
+  }
+}
+
+spec fn is_valid_sail(sail: SailEntry) -> Bool {
+  not sail.panels.is_empty()
+    and are_distinct(sail.panels.map(panel => panel.name))
+    and has_valid_pairs(sail.panels, sail.pairs)
+}
+
+spec fn is_valid(file: OrderFile) -> Bool {
+  are_distinct(file.rolls.map(roll => roll.name))
+    and are_distinct(file.sails.map(sail => sail.name))
+    and (every roll in file.rolls {
+      every flaw in roll.flaws { flaw.along < roll.length and flaw.across < roll.width }
+    })
+    and every sail in file.sails { is_valid_sail(sail) }
+}
+
+// Whether the sail has the entry's panels in the same order, and just its pairs are mates.
+spec fn is_sail_of(entry: SailEntry, sail: Sail, panels: [Panel]) -> Bool {
+  sail.name == entry.name
+    and sail.panels.size == entry.panels.size
+    and every i, given in entry.panels {
+      panels.get(sail.panels[i]) is some(panel)
+        and panel.name == given.name
+        and panel.length == given.length
+        and panel.width == given.width
+        and panel.thread == given.thread
+        and every j, other in entry.panels {
+          (panel.mate == sail.panels[j]) == are_paired(entry.pairs, given.name, other.name)
+        }
+    }
+}
+
+spec fn is_order_of(file: OrderFile, order: Order) -> Bool {
+  order.rolls == file.rolls
+    and order.sails.size == file.sails.size
+    and every i, entry in file.sails { is_sail_of(entry, order.sails[i], order.panels) }
+}
+
 pub fn parse(text: [u8]) -> Order {
+  claim succeeds == (json.decode_strict<OrderFile>(text) returns file and is_valid(file))
+  claim if succeeds { is_order_of(json.decode_strict<OrderFile>(text), result) }
+
   file = json.decode_strict<OrderFile>(text) catch e { fail InvalidOrder { message: "{e}" } }
   Order.of(file)
 }
 
 pub fn Order.of(file: OrderFile) -> Order {
+  claim succeeds == is_valid(file)
+  claim if succeeds { is_order_of(file, result) }
+
   check_unique(file.rolls.map(roll => roll.name), "two rolls")
   check_unique(file.sails.map(sail => sail.name), "two sails")
   for roll in file.rolls {
@@ -101,14 +171,16 @@ pub fn Order.of(file: OrderFile) -> Order {
   }
 
   var order = Order { rolls: file.rolls }
-  for sail in file.sails { order.add_sail(sail) }
-  order
-}
+  for done, sail in file.sails {
+    invariant order.rolls == file.rolls and order.sails.size == done
+    invariant every i in 0..done {
+      is_valid_sail(file.sails[i]) and is_sail_of(file.sails[i], order.sails[i], order.panels)
+    }
 
-spec fn are_distinct(names: [Name]) -> Bool {
-  every j, name in names {
-    every i in 0..j { names[i] != name }
+    order.add_sail(sail)
   }
+
+  order
 }
 
 fn check_unique(names: [Name], subject: Str) {
@@ -121,6 +193,14 @@ fn check_unique(names: [Name], subject: Str) {
 }
 
 fn Order.add_sail(edit self, sail: SailEntry) {
+  claim succeeds == is_valid_sail(sail)
+  claim @rolls == old @rolls and (old @panels).is_prefix_of(@panels)
+  claim if succeeds {
+    @sails.last() is some(added)
+      and @sails == old @sails + [added]
+      and is_sail_of(sail, added, @panels)
+  }
+
   if sail.panels.is_empty() {
     fail InvalidOrder { message: "sail {sail.name} has no panels" }
   }
@@ -141,22 +221,27 @@ fn Order.add_sail(edit self, sail: SailEntry) {
   @sails.push(Sail { name: sail.name, panels: indexes })
 }
 
-spec fn are_mutual(mates: [Size?]) -> Bool {
-  every index, mate in mates {
-    if mate is some(other) {
-      other < mates.size and other != index and mates[other] == index
-    }
+spec fn are_mates_of(panels: [PanelEntry], pairs: [(Name, Name)], mates: [Size?]) -> Bool {
+  mates.size == panels.size and every i, mate in mates {
+    (if mate is some(other) { other < mates.size and other != i and mates[other] == i })
+      and every j, panel in panels { (mate == j) == are_paired(pairs, panels[i].name, panel.name) }
   }
 }
 
 // Returns each panel's mate, as an index into the sail's own panels.
 fn find_mates(sail: SailEntry) -> List<Size?> {
-  claim if succeeds { result.size == sail.panels.size and are_mutual(result) }
+  proved require are_distinct(sail.panels.map(panel => panel.name))
+  claim succeeds == has_valid_pairs(sail.panels, sail.pairs)
+  claim if succeeds { are_mates_of(sail.panels, sail.pairs, result) }
 
   indexes = indexes_by_name(sail.panels)
   var mates = List<Size?>.filled(sail.panels.size, none)
-  for (first, second) in sail.pairs {
-    invariant mates.size == sail.panels.size and are_mutual(mates)
+  for done, (first, second) in sail.pairs {
+    invariant are_mates_of(sail.panels, sail.pairs[..done], mates)
+    invariant has_valid_pairs(sail.panels, sail.pairs[..done])
+    invariant every i, panel in sail.panels {
+      (mates[i] is none) == every k in 0..done { not names_panel(sail.pairs[k], panel.name) }
+    }
 
     a = indexes.get(first) else fail sail.unknown_panel(first)
     b = indexes.get(second) else fail sail.unknown_panel(second)
