@@ -130,25 +130,87 @@ pub fn Ledger.remaining(self, roll: Size) -> Int {
   @order.rolls[roll].length - @used[roll]
 }
 
+// Whether a new piece for this panel, on this roll, takes the place of an earlier one.
+spec fn replaces(order: Order, panel: Size, roll: Size, earlier: Piece) -> Bool {
+  earlier.panel == panel
+    or (order.panels.get(panel)?.mate == earlier.panel and earlier.roll != roll)
+}
+
+spec fn is_laid_at(piece: Piece, roll: Size, spot: Spot) -> Bool {
+  piece.panel == spot.panel
+    and piece.roll == roll
+    and piece.area.along == spot.along
+    and piece.area.across == spot.across
+}
+
 // Parts the cloth up to the end of these panels from the roll, and adds a piece for each. A piece
 // replaces any earlier one of its panel, and its mate's if that's on another roll.
 pub fn Ledger.take_row(edit self, roll: Size, spots: [Spot]) {
   require roll < @used.size and spots.all(spot => spot.along >= @used[roll])
   claim @flaws == old @flaws and @pieces.size == (old @pieces).size + spots.size
 
-  for spot in spots { @lay(roll, spot) }
+  // The new pieces are the panels and places that were given. Each starts uncut, unless the row has
+  // its panel again.
+  claim every i, spot in spots {
+    piece = @pieces[(old @pieces).size + i]
+    is_repeated = any j in i + 1..spots.size { spots[j].panel == spot.panel }
+    is_laid_at(piece, roll, spot)
+      and piece.state == if is_repeated { :scrapped(:unmatched) } else { :uncut }
+  }
+
+  // It scraps just the pieces that it replaces.
+  claim every i, piece in old @pieces {
+    is_replaced = any spot in spots { replaces(@order, spot.panel, roll, piece) }
+    @pieces[i] == if is_replaced { as_scrap(piece, :unmatched) } else { piece }
+  }
+
+  // Only this roll is used, and only as far as the end of one of the new pieces.
+  claim @used == (old @used).with_item_at(roll, @used[roll])
+  claim @used[roll] == (old @used)[roll]
+    or any i in (old @pieces).size..@pieces.size { @used[roll] == @pieces[i].area.end() }
+
+  spec first = @pieces.size
+  for done, spot in spots {
+    invariant @flaws == old @flaws
+      and @pieces.size == first + done
+      and identical(@order, old @order)
+    invariant every i in 0..done {
+      is_repeated = any j in i + 1..done { spots[j].panel == spots[i].panel }
+      is_laid_at(@pieces[first + i], roll, spots[i])
+        and @pieces[first + i].state == if is_repeated { :scrapped(:unmatched) } else { :uncut }
+    }
+
+    invariant every i, piece in old @pieces {
+      is_replaced = any j in 0..done { replaces(@order, spots[j].panel, roll, piece) }
+      @pieces[i] == if is_replaced { as_scrap(piece, :unmatched) } else { piece }
+    }
+
+    invariant @used == (old @used).with_item_at(roll, @used[roll])
+    invariant @used[roll] == (old @used)[roll]
+      or any i in first..@pieces.size { @used[roll] == @pieces[i].area.end() }
+
+    @lay(roll, spot)
+  }
 }
 
 fn Ledger.lay(edit self, roll: Size, spot: Spot) {
   require roll < @used.size and spot.panel < @order.panels.size
   claim @flaws == old @flaws and @pieces.size == (old @pieces).size + 1
+  claim @pieces.last() is some(piece)
+    and is_laid_at(piece, roll, spot)
+    and piece.state is :uncut
+    and @used == (old @used).with_item_at(roll, Position(max((old @used)[roll], piece.area.end())))
+  claim every i, piece in old @pieces {
+    @pieces[i]
+      == if replaces(@order, spot.panel, roll, piece) { as_scrap(piece, :unmatched) } else { piece }
+  }
 
   panel = @order.panels[spot.panel]
   area = panel.area_at(spot.along, spot.across)
   if not @has_room(roll, area) { panic("the layout put a panel where there's no room") }
 
   for edit piece in @pieces {
-    is_mate = panel.mate == piece.panel or @order.panels[piece.panel].mate == spot.panel
+    is_mate = panel.mate == piece.panel
     if piece.is_good() and (piece.panel == spot.panel or (is_mate and piece.roll != roll)) {
       piece.state = :scrapped(:unmatched)
     }
