@@ -48,6 +48,7 @@ pub type Foreman {
   sections_made: Size = 0,
   actions: List<Action> = [],
 }
+  claim @plan.is_for(@book.order)
 
 pub fn Foreman.new(take order: Order, tables: Size) -> Foreman {
   book = Ledger.new(order)

@@ -7,6 +7,16 @@ import ./strip { Row, Strip }
 // `strips` has one for each roll. `left_out` has the sails that don't fit, each with a panel that
 // found no room.
 pub type Layout { pub readonly strips: List<Strip>, pub readonly left_out: Map<Size, Size> = Map() }
+  // The search only moves panels about.
+  claim every method except [revise, take_next_row] { have_same_cloth(@strips, old @strips) }
+
+spec fn have_same_cloth(strips: [Strip], others: [Strip]) -> Bool {
+  strips.size == others.size and every roll, each in strips { each.has_cloth_of(others[roll]) }
+}
+
+pub spec fn Layout.is_for(self, order: Order) -> Bool {
+  @strips.size == order.rolls.size and every each in @strips { each.shapes == order.panels }
+}
 
 // What a sail still needs. `rejoin` is a panel whose mate already has a good piece on `roll`.
 type Need =
@@ -43,6 +53,8 @@ fn Sorting.key(self, order: Order, need: Need) -> (Bool, Int, Int) {
 type Trail = List<(Size, Size)>
 
 pub fn Layout.new(book: Ledger) -> Layout {
+  claim result.is_for(book.order)
+
   var layout = Layout { strips: List.filled_by(book.used.size, roll => Strip.new(book, roll)) }
   layout.fill(book)
   layout
@@ -52,6 +64,9 @@ pub fn Layout.new(book: Ledger) -> Layout {
 // and lets an early sail's recut take a later sail's room. But the search isn't exhaustive, so it
 // may miss a tight fit that the old layout had. Then the old one is mended instead.
 pub fn Layout.revise(edit self, book: Ledger) {
+  proved require @is_for(book.order)
+  claim @is_for(book.order)
+
   fresh = Layout.new(book)
   if not fresh.left_out.is_empty() {
     for roll, edit each in @strips { each.avoid(book.flaws[roll]) }
@@ -70,6 +85,8 @@ fn Layout.shortages(self, order: Order) -> List<Bool> {
 // Adds the panels that are missing. Sails get cloth in the order's own sequence, and each gets all
 // that it needs or none.
 fn Layout.fill(edit self, book: Ledger) {
+  proved require @is_for(book.order)
+
   order = book.order
   var good_rolls = List<Size?>.filled(order.panels.size, none)
   for piece in book.pieces {
@@ -114,6 +131,8 @@ fn need_of(order: Order, good_rolls: [Size?], panel: Size) -> Need? {
 
 // Places all of the needs, or else none of them and returns a panel that found no room.
 fn Layout.place_sail(edit self, order: Order, needs: [Need]) -> Size? {
+  proved require @is_for(order)
+
   var stuck: Size? = none
   for sorting in Sorting.all {
     var trail = Trail(), is_placed = true
@@ -132,6 +151,8 @@ fn Layout.place_sail(edit self, order: Order, needs: [Need]) -> Size? {
 }
 
 fn Layout.place_need(edit self, order: Order, need: Need, edit trail: Trail) -> Bool {
+  proved require @is_for(order)
+
   match need {
     :single(panel) => @place_cheapest(order, [[panel]], edit trail)
     :pair(panel, mate) => @place_pair(order, panel, mate, edit trail)
@@ -144,6 +165,8 @@ fn Layout.place_need(edit self, order: Order, need: Need, edit trail: Trail) -> 
 }
 
 fn Layout.place_pair(edit self, order: Order, panel: Size, mate: Size, edit trail: Trail) -> Bool {
+  proved require @is_for(order)
+
   @place_cheapest(order, [[panel, mate], [mate, panel]], edit trail)
 }
 
@@ -154,6 +177,8 @@ fn Layout.place_cheapest(
   sequences: [List<Size>],
   edit trail: Trail,
 ) -> Bool {
+  proved require @is_for(order)
+
   var best: (Int, Size, Size)? = none
   for roll in 0..@strips.size {
     for index, panels in sequences {
@@ -172,6 +197,8 @@ fn Layout.place_cheapest(
 
 // The cloth that these panels would take from a roll, or none if they don't all fit on it.
 fn Layout.cost_on(edit self, order: Order, roll: Size, panels: [Size]) -> Int? {
+  proved require @is_for(order)
+
   var trial = Trail(), cost = 0
   for panel in panels { cost += @place_on(order, roll, panel, edit trial) else break }
   @take_back(trial)
@@ -180,6 +207,8 @@ fn Layout.cost_on(edit self, order: Order, roll: Size, panels: [Size]) -> Int? {
 
 // Returns the cloth that the panel took, or none if there's no room for it.
 fn Layout.place_on(edit self, order: Order, roll: Size, panel: Size, edit trail: Trail) -> Int? {
+  proved require @is_for(order)
+
   room = try @strips[roll].find_room(order.panels[panel])
   @strips[roll].place(panel, room)
   trail.push((roll, room.row))

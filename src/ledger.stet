@@ -38,7 +38,7 @@ pub spec fn as_scrap(piece: Piece, reason: ScrapReason) -> Piece {
 // Where a panel's corner is to go. The panel's own sizes give the rest.
 pub data Spot { panel: Size, along: Position, across: Position }
 
-spec fn follows_thread(area: Area, panel: Panel) -> Bool {
+pub spec fn follows_thread(area: Area, panel: Panel) -> Bool {
   match panel.thread {
     :length => area.length == panel.length and area.width == panel.width
     :width => area.length == panel.width and area.width == panel.length

@@ -1,6 +1,6 @@
 // The rows that are planned on the unused part of one roll.
-import ./cloth { Area, Position }
-import ./ledger { Ledger, Spot }
+import ./cloth { Area, Extent, Position }
+import ./ledger { Ledger, Spot, follows_thread }
 import ./orders { Panel }
 
 // Panels side by side, which all begin at `start`. `filled` is the sum of their widths.
@@ -10,32 +10,134 @@ pub type Row {
   filled: Int,
   pub readonly panels: List<(Size, Area)>,
 }
+  claim every (_, area) in @panels { area.along == @start and area.end() <= @end }
+  claim if @panels.is_empty() {
+    @end == @start
+  } else {
+    any (_, area) in @panels { area.end() == @end }
+  }
+  claim @filled == @panels.sum(((_, area)) => Int(area.width))
+
+  // No two of them overlap.
+  claim every j, (_, area) in @panels {
+    every i in 0..j { not @panels[i].1.overlaps(area) }
+  }
+
+fn Row.push(edit self, panel: Size, area: Area) {
+  proved require area.along == @start and every (_, other) in @panels { not other.overlaps(area) }
+  claim @start == old @start and @panels == old @panels + [(panel, area)]
+  claim @end == max(old @end, area.end()) and @filled == old @filled + area.width
+
+  @panels.push((panel, area))
+  @filled += area.width
+  @end = max(@end, area.end())
+}
+
+fn Row.pop(edit self) {
+  claim @start == old @start and @end <= old @end and @filled <= old @filled
+  claim @panels == (old @panels)[..(old @panels).size - 1]
+
+  (_, area) = @panels.pop() else panic("a row is never empty")
+  @filled -= area.width
+  @end = furthest_end(@start, @panels)
+}
+
+fn Row.retain(edit self, keep: fn(Size, Area) -> Bool) {
+  claim @start == old @start and @end <= old @end and @filled <= old @filled
+  claim every (panel, area) in @panels { keep(panel, area) and (old @panels).has((panel, area)) }
+
+  @panels.retain(((panel, area)) => keep(panel, area))
+  @filled = @panels.sum(((_, area)) => Int(area.width))
+  @end = furthest_end(@start, @panels)
+}
+
+fn furthest_end(start: Position, panels: [(Size, Area)]) -> Int {
+  claim every (_, area) in panels { area.end() <= result }
+  claim if panels.is_empty() {
+    result == start
+  } else {
+    any (_, area) in panels { area.end() == result }
+  }
+
+  panels.map(((_, area)) => area.end()).max() else start
+}
 
 pub fn Row.spots(self) -> List<Spot> {
   @panels.map(((panel, area)) => Spot { panel, along: area.along, across: area.across })
 }
 
 // The rows are in order along the roll, from `start`. There's a gap before one that had to skip a
-// flaw, which a smaller panel may still use.
+// flaw, which a smaller panel may still use. `shapes` is the order's panels.
 pub type Strip {
   start: Position,
-  length: Int,
-  width: Int,
+  length: Extent,
+  width: Extent,
   flaws: List<Area>,
+  pub readonly shapes: ProofOnly<List<Panel>>,
   pub readonly rows: List<Row> = [],
+}
+  // The rows lie one after another on the unused cloth.
+  claim every row in @rows {
+    @start <= row.start < row.end <= @length and row.filled <= @width
+  }
+  claim every j, row in @rows {
+    every i in 0..j { @rows[i].end <= row.start }
+  }
+
+  // Each panel has its own sizes, and is on the roll and clear of the flaws.
+  claim every row in @rows {
+    every (panel, area) in row.panels {
+      panel < @shapes.size and follows_thread(area, @shapes[panel]) and @is_clear(area)
+    }
+  }
+
+  claim every method except [avoid, take_first_row] { @has_cloth_of(old self) }
+
+// Whether the two differ only in their rows.
+pub spec fn Strip.has_cloth_of(self, other: Strip) -> Bool {
+  @start == other.start
+    and @length == other.length
+    and @width == other.width
+    and @flaws == other.flaws
+    and @shapes == other.shapes
+}
+
+spec fn Strip.is_clear(self, area: Area) -> Bool {
+  area.right() <= @width and every flaw in @flaws { not flaw.overlaps(area) }
 }
 
 // A place for a panel, in the row at this index or in a new row that goes before it. `cost` is the
 // cloth that this adds to the plan, in square millimeters.
 pub data Room { row: Size, is_new_row: Bool, area: Area, cost: Int }
 
+// Whether the room is clear, and is taken by no other panel or row.
+pub spec fn Strip.is_free(self, room: Room) -> Bool {
+  area = room.area
+  next = if room.is_new_row { room.row } else { room.row + 1 }
+  @is_clear(area)
+    and @start <= area.along
+    and area.end() <= @length
+    and next <= @rows.size
+    and (room.row == 0 or @rows[room.row - 1].end <= area.along)
+    and (next == @rows.size or area.end() <= @rows[next].start)
+    and if not room.is_new_row {
+      row = @rows[room.row]
+      area.along == row.start
+        and row.filled + area.width <= @width
+        and every (_, other) in row.panels { not other.overlaps(area) }
+    }
+}
+
 pub fn Strip.new(book: Ledger, roll: Size) -> Strip {
+  claim result.shapes == book.order.panels
+
   start = book.used[roll]
   Strip {
     start,
     length: book.order.rolls[roll].length,
     width: book.order.rolls[roll].width,
     flaws: book.flaws[roll].filter(flaw => flaw.end() > start),
+    shapes: proof_only(book.order.panels),
   }
 }
 
@@ -44,10 +146,14 @@ pub fn Strip.end(self) -> Int { @rows.last()?.end else @start }
 
 // Finds the first place for the panel, which is also the one that uses the least cloth.
 pub fn Strip.find_room(self, panel: Panel) -> Room? {
+  claim if result is some(room) { @is_free(room) and follows_thread(room.area, panel) }
+
   if panel.roll_width() > @width { return none }
 
   var gap_start: Int = @start
   for index, row in @rows {
+    invariant gap_start == if index == 0 { @start } else { @rows[index - 1].end }
+
     if @fit_between(panel, gap_start, row.start) is some(area) { return @room(index, true, area) }
 
     // A row may grow as far as the next one.
@@ -70,8 +176,14 @@ fn Strip.room(self, row: Size, is_new_row: Bool, area: Area) -> Room {
 
 // Finds the earliest start for a new row that holds the panel.
 fn Strip.fit_between(self, panel: Panel, from: Int, to: Int) -> Area? {
+  claim if result is some(area) {
+    from <= area.along and area.end() <= to and follows_thread(area, panel) and @is_clear(area)
+  }
+
   var along = from
   while along + panel.roll_length() <= to {
+    invariant along >= from
+
     if @fit_across(panel, along, []) is some(area) { return area }
 
     // Nothing improves until the row has passed one of the flaws that are in its way.
@@ -85,6 +197,13 @@ fn Strip.fit_between(self, panel: Panel, from: Int, to: Int) -> Area? {
 
 // Slides the panel in from the left edge, past its neighbors and any flaws.
 fn Strip.fit_across(self, panel: Panel, along: Position, neighbors: [(Size, Area)]) -> Area? {
+  claim if result is some(area) {
+    area.along == along
+      and follows_thread(area, panel)
+      and @is_clear(area)
+      and every (_, other) in neighbors { not other.overlaps(area) }
+  }
+
   var across = 0
   while across + panel.roll_width() <= @width {
     area = panel.area_at(along, across)
@@ -98,44 +217,40 @@ fn Strip.fit_across(self, panel: Panel, along: Position, neighbors: [(Size, Area
 }
 
 pub fn Strip.place(edit self, panel: Size, room: Room) {
+  proved require @is_free(room)
+    and panel < @shapes.size
+    and follows_thread(room.area, @shapes[panel])
+
   area = room.area
   if room.is_new_row {
-    @rows.insert(room.row, Row { start: area.along, end: area.end(), filled: 0, panels: [] })
+    @rows.insert(room.row, Row { start: area.along, end: area.along, filled: 0, panels: [] })
   }
 
-  edit row = @rows[room.row]
-  row.panels.push((panel, area))
-  row.filled += area.width
-  row.end = max(row.end, area.end())
+  @rows[room.row].push(panel, area)
 }
 
 // Undoes the latest `place`, which was in this row.
 pub fn Strip.unplace(edit self, index: Size) {
-  edit row = @rows[index]
-  (_, area) = row.panels.pop() else panic("a row is never empty")
-  row.filled -= area.width
-  if row.panels.map(((_, other)) => other.end()).max() is some(end) {
-    row.end = end
-  } else {
-    _ = @rows.remove(index)
-  }
+  @rows[index].pop()
+  if @rows[index].panels.is_empty() { _ = @rows.remove(index) }
 }
 
 // Removes some panels, and leaves the others where they are.
 pub fn Strip.retain(edit self, keep: fn(Size, Area) -> Bool) {
-  for edit row in @rows {
-    row.panels.retain(((panel, area)) => keep(panel, area))
-    row.filled = row.panels.sum(((_, area)) => Int(area.width))
-    row.end = row.panels.map(((_, area)) => area.end()).max() else row.start
+  claim every row in @rows {
+    every (panel, area) in row.panels { keep(panel, area) }
   }
 
+  for edit row in @rows { row.retain(keep) }
   @rows.retain(row => not row.panels.is_empty())
 }
 
 // Takes in all of the roll's flaws, and removes the panels that cross one.
 pub fn Strip.avoid(edit self, flaws: [Area]) {
-  @flaws = flaws.filter(flaw => flaw.end() > @start)
+  claim @shapes == old @shapes
+
   @retain((_, area) => not flaws.any(flaw => flaw.overlaps(area)))
+  @flaws = flaws.filter(flaw => flaw.end() > @start)
 }
 
 pub fn Strip.take_first_row(edit self) -> Row {

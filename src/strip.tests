@@ -46,7 +46,8 @@ test "the last row grows for a longer panel, and shrinks when that's taken back"
   expect strip.find_room(panel_of((130, 50)))?.cost == 30 * 100
   expect strip.add((130, 50)) == (0, 50) and strip.end() == 130
   strip.unplace(0)
-  expect strip == before
+  expect (strip.start, strip.length, strip.width) == (before.start, before.length, before.width)
+  expect strip.flaws == before.flaws and strip.rows == before.rows
 }
 
 type Small = Int where 1 <= it <= 8
