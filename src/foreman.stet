@@ -5,6 +5,7 @@ import ./layout { Layout }
 import ./ledger { Ledger, ScrapReason }
 import ./orders { Order }
 import ./protocol { Flaw, Instruction, Outline, PieceNumber, Report }
+import ./strip
 
 pub type Action = send(station: Size, Instruction) | hang_up(station: Size) | log(Text)
 
@@ -48,7 +49,9 @@ pub type Foreman {
   sections_made: Size = 0,
   actions: List<Action> = [],
 }
-  claim @plan.is_for(@book.order)
+  // The plan is on unused cloth, and is never followed while there's a flaw that it hasn't seen.
+  claim @plan.is_rest_of(@book)
+  claim @needs_replan or @plan.knows(@book.flaws)
 
 pub fn Foreman.new(take order: Order, tables: Size) -> Foreman {
   book = Ledger.new(order)
@@ -191,9 +194,11 @@ fn Foreman.next_section(edit self) -> Section? {
   if not @loose.is_empty() { return @loose.remove(0) }
 
   @replan()
+  spec strips = @plan.strips
   (roll, row) = try @plan.take_next_row()
   from = @book.used[roll]
   first = @book.pieces.size
+  proof strip.first_row_is_accepted(strips[roll], @book, roll)
   @book.take_row(roll, row.spots())
   pieces = List.filled_by(row.panels.size, offset => Size(first + offset))
   @good.extend(pieces)

@@ -1,5 +1,6 @@
 // Lays out all that's still to be cut, over all the rolls. A layout is only a proposal: the ledger
 // checks each row as it's taken.
+import ./cloth { Area }
 import ./ledger { Ledger }
 import ./orders { Order }
 import ./strip { Row, Strip }
@@ -14,8 +15,17 @@ spec fn have_same_cloth(strips: [Strip], others: [Strip]) -> Bool {
   strips.size == others.size and every roll, each in strips { each.has_cloth_of(others[roll]) }
 }
 
-pub spec fn Layout.is_for(self, order: Order) -> Bool {
-  @strips.size == order.rolls.size and every each in @strips { each.shapes == order.panels }
+spec fn Layout.is_for(self, order: Order) -> Bool {
+  @strips.size == order.rolls.size and every each in @strips { each.is_for(order) }
+}
+
+// Whether it plans only on the cloth that the ledger has left.
+pub spec fn Layout.is_rest_of(self, book: Ledger) -> Bool {
+  @strips.size == book.used.size and every roll, each in @strips { each.is_rest_of(book, roll) }
+}
+
+pub spec fn Layout.knows(self, flaws: [List<Area>]) -> Bool {
+  @strips.size == flaws.size and every roll, each in @strips { each.knows(flaws[roll]) }
 }
 
 // What a sail still needs. `rejoin` is a panel whose mate already has a good piece on `roll`.
@@ -53,7 +63,7 @@ fn Sorting.key(self, order: Order, need: Need) -> (Bool, Int, Int) {
 type Trail = List<(Size, Size)>
 
 pub fn Layout.new(book: Ledger) -> Layout {
-  claim result.is_for(book.order)
+  claim result.is_rest_of(book) and result.knows(book.flaws)
 
   var layout = Layout { strips: List.filled_by(book.used.size, roll => Strip.new(book, roll)) }
   layout.fill(book)
@@ -64,8 +74,8 @@ pub fn Layout.new(book: Ledger) -> Layout {
 // and lets an early sail's recut take a later sail's room. But the search isn't exhaustive, so it
 // may miss a tight fit that the old layout had. Then the old one is mended instead.
 pub fn Layout.revise(edit self, book: Ledger) {
-  proved require @is_for(book.order)
-  claim @is_for(book.order)
+  proved require @is_rest_of(book)
+  claim @is_rest_of(book) and @knows(book.flaws)
 
   fresh = Layout.new(book)
   if not fresh.left_out.is_empty() {
@@ -224,6 +234,14 @@ pub fn Layout.is_empty(self) -> Bool { @strips.all(each => each.rows.is_empty())
 // Removes the next row to cut, and returns it with its roll. Only a roll's first row can come off
 // it, and among those, the one for the earliest sail goes first.
 pub fn Layout.take_next_row(edit self) -> (Size, Row)? {
+  claim (result is none) == (old self).is_empty()
+  claim if result is none { @strips == old @strips }
+  claim if result is some((roll, row)) {
+    roll < @strips.size
+      and @strips == (old @strips).with_item_at(roll, @strips[roll])
+      and @strips[roll].is_after(row, (old @strips)[roll])
+  }
+
   var firsts = List<(Size, Size)>()
   for roll, each in @strips {
     row = each.rows.first() else continue

@@ -143,10 +143,32 @@ spec fn is_laid_at(piece: Piece, roll: Size, spot: Spot) -> Bool {
     and piece.area.across == spot.across
 }
 
+// Whether these are panels of the order, on unused cloth, and clear of the flaws and each other.
+pub spec fn Ledger.can_take(self, roll: Size, spots: [Spot]) -> Bool {
+  roll < @used.size
+    and (every spot in spots { spot.panel < @order.panels.size })
+    and every j, spot in spots {
+      area = @area_of(spot)
+      @used[roll] <= area.along
+        and area.end() <= @order.rolls[roll].length
+        and area.right() <= @order.rolls[roll].width
+        and (every flaw in @flaws[roll] { not area.overlaps(flaw) })
+        and every i in 0..j { not area.overlaps(@area_of(spots[i])) }
+    }
+}
+
+fn Ledger.area_of(self, spot: Spot) -> Area {
+  require spot.panel < @order.panels.size
+
+  @order.panels[spot.panel].area_at(spot.along, spot.across)
+}
+
 // Parts the cloth up to the end of these panels from the roll, and adds a piece for each. A piece
 // replaces any earlier one of its panel, and its mate's if that's on another roll.
 pub fn Ledger.take_row(edit self, roll: Size, spots: [Spot]) {
   require roll < @used.size and spots.all(spot => spot.along >= @used[roll])
+  proved require @can_take(roll, spots)
+  claim never panics
   claim @flaws == old @flaws and @pieces.size == (old @pieces).size + spots.size
 
   // The new pieces are the panels and places that were given. Each starts uncut, unless the row has
@@ -195,6 +217,8 @@ pub fn Ledger.take_row(edit self, roll: Size, spots: [Spot]) {
 
 fn Ledger.lay(edit self, roll: Size, spot: Spot) {
   require roll < @used.size and spot.panel < @order.panels.size
+  proved require @has_room(roll, @area_of(spot))
+  claim never panics
   claim @flaws == old @flaws and @pieces.size == (old @pieces).size + 1
   claim @pieces.last() is some(piece)
     and is_laid_at(piece, roll, spot)
@@ -206,7 +230,9 @@ fn Ledger.lay(edit self, roll: Size, spot: Spot) {
   }
 
   panel = @order.panels[spot.panel]
-  area = panel.area_at(spot.along, spot.across)
+  area = @area_of(spot)
+
+  // This is proved never to happen. It stays for builds that skip the proofs.
   if not @has_room(roll, area) { panic("the layout put a panel where there's no room") }
 
   for edit piece in @pieces {

@@ -1,7 +1,7 @@
 // The rows that are planned on the unused part of one roll.
 import ./cloth { Area, Extent, Position }
 import ./ledger { Ledger, Spot, follows_thread }
-import ./orders { Panel }
+import ./orders { Order, Panel }
 
 // Panels side by side, which all begin at `start`. `filled` is the sum of their widths.
 pub type Row {
@@ -73,7 +73,7 @@ pub type Strip {
   length: Extent,
   width: Extent,
   flaws: List<Area>,
-  pub readonly shapes: ProofOnly<List<Panel>>,
+  shapes: ProofOnly<List<Panel>>,
   pub readonly rows: List<Row> = [],
 }
   // The rows lie one after another on the unused cloth.
@@ -100,6 +100,28 @@ pub spec fn Strip.has_cloth_of(self, other: Strip) -> Bool {
     and @width == other.width
     and @flaws == other.flaws
     and @shapes == other.shapes
+}
+
+pub spec fn Strip.is_for(self, order: Order) -> Bool { @shapes == order.panels }
+
+// Whether it's on this roll, and has none of the cloth that has been used.
+pub spec fn Strip.is_rest_of(self, book: Ledger, roll: Int) -> Bool {
+  0 <= roll < book.used.size
+    and @is_for(book.order)
+    and @start >= book.used[roll]
+    and @length == book.order.rolls[roll].length
+    and @width == book.order.rolls[roll].width
+}
+
+// Whether it has each of these flaws that it hasn't passed.
+pub spec fn Strip.knows(self, flaws: [Area]) -> Bool {
+  every flaw in flaws { flaw.end() <= @start or @flaws.has(flaw) }
+}
+
+// The ledger accepts the next row of a strip that's up to date.
+pub proof fn first_row_is_accepted(strip: Strip, book: Ledger, roll: Size) {
+  require strip.is_rest_of(book, roll), strip.knows(book.flaws[roll]), strip.rows.size > 0
+  claim book.can_take(roll, strip.rows[0].spots())
 }
 
 spec fn Strip.is_clear(self, area: Area) -> Bool {
@@ -129,7 +151,7 @@ pub spec fn Strip.is_free(self, room: Room) -> Bool {
 }
 
 pub fn Strip.new(book: Ledger, roll: Size) -> Strip {
-  claim result.shapes == book.order.panels
+  claim result.is_rest_of(book, roll) and result.knows(book.flaws[roll])
 
   start = book.used[roll]
   Strip {
@@ -247,13 +269,26 @@ pub fn Strip.retain(edit self, keep: fn(Size, Area) -> Bool) {
 
 // Takes in all of the roll's flaws, and removes the panels that cross one.
 pub fn Strip.avoid(edit self, flaws: [Area]) {
-  claim @shapes == old @shapes
+  claim @has_cloth_of(Strip { ..old self, flaws: @flaws, rows: [] }) and @knows(flaws)
 
   @retain((_, area) => not flaws.any(flaw => flaw.overlaps(area)))
   @flaws = flaws.filter(flaw => flaw.end() > @start)
 }
 
+// Whether this is what's left of the earlier strip once this row, its first, has been taken.
+pub spec fn Strip.is_after(self, row: Row, earlier: Strip) -> Bool {
+  earlier.rows == [row] + @rows
+    and @start == row.end
+    and @length == earlier.length
+    and @width == earlier.width
+    and @flaws == earlier.flaws
+    and @shapes == earlier.shapes
+}
+
 pub fn Strip.take_first_row(edit self) -> Row {
+  require @rows.size > 0
+  claim @is_after(result, old self)
+
   row = @rows.remove(0)
   @start = row.end
   row
