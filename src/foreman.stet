@@ -53,7 +53,43 @@ pub type Foreman {
   claim @plan.is_rest_of(@book)
   claim @needs_replan or @plan.knows(@book.flaws)
 
+  claim every method {
+    @book.follows(old @book) and @stations.size == (old @stations).size
+  }
+
+  // Only a report makes a piece count as cut, and only sending a section uses cloth.
+  claim every method except [hear, handle, handle_cut] { @book.has_no_cuts_since(old @book) }
+  claim every method except [dispatch, next_section] { @book.used == old @book.used }
+
+// Whether the piece is in the section that this table has.
+spec fn Foreman.holds(self, station: Size, piece: Int) -> Bool {
+  @stations.get(station)?.status is :cutting(section)
+    and any held in section.pieces { held == piece }
+}
+
+// Whether the ledger has taken in this report, which the earlier foreman was given.
+spec fn Foreman.has_recorded(self, station: Size, report: Report, earlier: Foreman) -> Bool {
+  // A piece becomes cut just when the table that has it says so, unless it's scrap.
+  (every index, piece in @book.pieces {
+    is_reported = report is :cut(cut) and cut.piece == index + 1 and earlier.holds(station, index)
+    (piece.state is :cut) == (piece.is_good() and (is_reported or earlier.book.is_cut(index)))
+  })
+    and match report {
+      :flaw(flaw) => every index, roll in @book.order.rolls {
+        if roll.name == flaw.roll and roll.meets(flaw.area) {
+          @book.flaws.get(index) is some(known) and known.has(flaw.area)
+        }
+      }
+      :jam(jam) => every index, piece in @book.pieces {
+        if jam.ruined == index + 1 and earlier.holds(station, index) { not piece.is_good() }
+      }
+      :ready | :cut(_) => true
+    }
+}
+
 pub fn Foreman.new(take order: Order, tables: Size) -> Foreman {
+  claim identical(result.book, Ledger.new(order)) and result.stations.size == tables
+
   book = Ledger.new(order)
   Foreman { plan: Layout.new(book), book, stations: List.filled(tables, Station {}) }
 }
@@ -65,6 +101,8 @@ fn Foreman.log(edit self, station: Size, message: Str) {
 }
 
 pub fn Foreman.hear(edit self, station: Size, report: Report, now: Duration) {
+  claim @has_recorded(station, report, old self)
+
   // A flaw is worth knowing about, whoever reports it.
   if @stations[station].status is :dropped and report is not :flaw(_) { return }
 
@@ -73,6 +111,8 @@ pub fn Foreman.hear(edit self, station: Size, report: Report, now: Duration) {
 }
 
 fn Foreman.handle(edit self, station: Size, report: Report) {
+  claim @has_recorded(station, report, old self)
+
   match report {
     :ready => @handle_ready(station)
     :cut(cut) => @handle_cut(station, cut.piece)
@@ -246,6 +286,10 @@ pub fn Outcome.is_complete(self) -> Bool {
 
 // Ends the run. If it's cut short, the pieces that are still out count as scrap.
 pub fn Foreman.finish(take self) -> Outcome {
+  claim result.book.follows(@book)
+    and result.book.has_no_cuts_since(@book)
+    and result.book.used == @book.used
+
   @scrap(@good.filter(piece => @book.pieces[piece].state is :uncut), :unreported)
   @replan()
   Outcome { book: @book, left_out: @plan.left_out }

@@ -22,7 +22,7 @@ pub fn Piece.is_good(self) -> Bool {
 }
 
 // Whether this is the earlier piece at the same stage or a later one: uncut, cut, and then scrap.
-pub spec fn comes_from(piece: Piece, earlier: Piece) -> Bool {
+spec fn comes_from(piece: Piece, earlier: Piece) -> Bool {
   piece == Piece { ..earlier, state: piece.state } and match earlier.state {
     :uncut => true
     :cut => piece.state is not :uncut
@@ -86,31 +86,32 @@ pub type Ledger {
     }
   }
 
-  // The order stays as it was given, and used cloth never comes back.
-  claim every method { identical(@order, old @order) }
-  claim every method {
-    every roll, used in @used { used >= (old @used)[roll] }
-  }
-
-  // No piece is forgotten, moved or renumbered, and scrap stays scrap.
-  claim every method {
-    @pieces.size >= (old @pieces).size
-      and every i, piece in old @pieces { comes_from(@pieces[i], piece) }
-  }
+  claim every method { @follows(old self) }
 
   // Nothing but `mark_cut` makes a piece count as cut.
-  claim every method except [mark_cut] {
-    every i, piece in @pieces {
-      if piece.state is :cut { (old @pieces).get(i) == piece }
-    }
-  }
+  claim every method except [mark_cut] { @has_no_cuts_since(old self) }
 
-  // No flaw is forgotten.
-  claim every method {
-    every roll, known in old @flaws {
+// The order stays as it was given, used cloth never comes back, and no flaw is forgotten. No piece
+// is forgotten, moved or renumbered, and scrap stays scrap.
+pub spec fn Ledger.follows(self, earlier: Ledger) -> Bool {
+  identical(@order, earlier.order)
+    and (every roll, used in earlier.used { @used[roll] >= used })
+    and (every roll, known in earlier.flaws {
       every flaw in known { @flaws[roll].has(flaw) }
-    }
+    })
+    and @pieces.size >= earlier.pieces.size
+    and every i, piece in earlier.pieces { comes_from(@pieces[i], piece) }
+}
+
+pub spec fn Ledger.is_cut(self, piece: Int) -> Bool {
+  0 <= piece < @pieces.size and @pieces[piece].state is :cut
+}
+
+pub spec fn Ledger.has_no_cuts_since(self, earlier: Ledger) -> Bool {
+  every piece in 0..@pieces.size {
+    if @is_cut(piece) { earlier.is_cut(piece) }
   }
+}
 
 pub fn Ledger.new(take order: Order) -> Ledger {
   claim identical(result.order, old order) and result.pieces.is_empty()

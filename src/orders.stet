@@ -29,10 +29,15 @@ pub data Panel {
 pub data Sail { name: Name, panels: List<Size> }
 
 pub type Order {
-  pub rolls: List<Roll>,
+  pub readonly rolls: List<Roll>,
   pub readonly sails: List<Sail> = [],
   pub readonly panels: List<Panel> = [],
 }
+  // A table names the roll that has a flaw.
+  claim every j, roll in @rolls {
+    every i in 0..j { @rolls[i].name != roll.name }
+  }
+
   // A sail lists each of its own panels once, and no others.
   claim every index, sail in @sails {
     not sail.panels.is_empty()

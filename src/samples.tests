@@ -75,10 +75,11 @@ pub fn Sample.order(self) -> Order {
     for edit panel in sail.panels { panel.thread = threads.remove(0) }
   }
 
-  var order = read_order(file)
-  for index, edit roll in order.rolls {
-    roll.flaws = rolls[index].flaws.first_items(4).map(flaw => flaw.area())
+  // An order that has a flaw wholly off its roll is refused.
+  for index, edit roll in file.rolls {
+    roll.flaws = rolls[index].flaws.map(flaw => flaw.area()).filter(flaw => roll.meets(flaw))
+    roll.flaws.truncate(4)
   }
 
-  order
+  read_order(file)
 }

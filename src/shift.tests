@@ -4,7 +4,7 @@ import random
 import ./cloth { Area }
 import ./foreman { Foreman, Outcome }
 import ./ledger { ScrapReason }
-import ./orders { Order }
+import ./orders { Order, OrderFile }
 import ./protocol { Flaw, Jam, Outline, PieceNumber, Section }
 import ./samples { Sample, SampleFlaw, Sizes }
 
@@ -169,7 +169,7 @@ test "whatever the tables do, the rules hold" (sample: Sample, moves: List<(Stat
 }
 
 // Generated lists are mostly short, so larger orders and busier runs are made from a seed.
-fn random_order(edit rng: random.Rng, roll_length: Int) -> Order {
+fn random_file(edit rng: random.Rng, roll_length: Int) -> OrderFile {
   sails =
     List.filled_by(5, _ => List.filled_by(4, _ => Sizes((1 + rng.below(6), 1 + rng.below(6)))))
   pairs = List.filled_by(5, sail => (Size(4 * sail), Size(4 * sail + 1 + sail % 3)))
@@ -180,12 +180,12 @@ fn random_order(edit rng: random.Rng, roll_length: Int) -> Order {
     }
   }
 
-  samples.read_order(file)
+  file
 }
 
 fn busy_shift(seed: Int, roll_length: Int) -> Outcome {
   var rng = random.new(seed)
-  order = random_order(edit rng, roll_length)
+  order = samples.read_order(random_file(edit rng, roll_length))
   moves = List.filled_by(80, _ => {
     flaw = SampleFlaw { along: rng.below(25), across: 1 + rng.below(6), length: 1, width: 2 }
     move: Move = match rng.below(50) {
@@ -222,11 +222,12 @@ fn shortages(ending: Outcome) -> List<Bool> {
 test "a flaw that touches no panel costs no sail its cloth" {
   for seed in 0..300 {
     var rng = random.new(seed)
-    var order = random_order(edit rng, 14)
+    var file = random_file(edit rng, 14)
 
     // This flaw is already known, so finding it again is sure to touch nothing.
     flaw = SampleFlaw { along: 0, across: 1, length: 1, width: 1 }
-    order.rolls[0].flaws.push(flaw.area())
+    file.rolls[0].flaws.push(flaw.area())
+    order = samples.read_order(file)
     moves = List.filled_by(60, turn => {
       (Station(0), if turn % 2 == 0 { Move.work } else { Move.find_flaw(0, flaw) })
     })

@@ -1,9 +1,9 @@
 import ./samples { Sizes, area, order_of }
 
 fn strip_of(roll: Sizes, flaws: [Area] = []) -> Strip {
-  var order = order_of([roll], [])
-  order.rolls[0].flaws = flaws
-  Strip.new(Ledger.new(order), 0)
+  var file = samples.file_of([roll], [])
+  file.rolls[0].flaws = flaws
+  Strip.new(Ledger.new(samples.read_order(file)), 0)
 }
 
 fn panel_of(sizes: Sizes) -> Panel { order_of([], [[sizes]]).panels[0] }
