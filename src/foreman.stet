@@ -20,6 +20,33 @@ data Section {
   to_cut: List<Size>,
 }
 
+// Whether the section is used cloth, and its pieces are ones that the ledger has on that cloth.
+spec fn Section.is_recorded(self, book: Ledger) -> Bool {
+  @roll < book.used.size
+    and @to <= book.used[@roll]
+    and (every index in @to_cut { @pieces.has(index) })
+    and every index in @pieces {
+      book.pieces.get(index) is some(piece)
+        and piece.roll == @roll
+        and @from <= piece.area.along
+        and piece.area.end() <= @to
+    }
+}
+
+// Whether a message tells a table to cut only pieces that the ledger has, just as it has them.
+pub spec fn agrees_with(book: Ledger, section: protocol.Section) -> Bool {
+  every outline in section.pieces {
+    book.pieces.get(outline.piece - 1) is some(piece)
+      and outline.area == piece.area
+      and outline.panel == book.order.panels[piece.panel].name
+      and outline.sail == book.order.sails[book.order.panels[piece.panel].sail].name
+      and section.roll == book.order.rolls[piece.roll].name
+      and section.from <= outline.area.along
+      and outline.area.end() <= section.to
+      and section.to <= book.used[piece.roll]
+  }
+}
+
 // A table is `away` until it first says that it's ready, and again after a jam.
 type Status = away | idle | cutting(Section) | dropped
 
@@ -52,6 +79,15 @@ pub type Foreman {
   // The plan is on unused cloth, and is never followed while there's a flaw that it hasn't seen.
   claim @plan.is_rest_of(@book)
   claim @needs_replan or @plan.knows(@book.flaws)
+
+  claim every piece in @good { piece < @book.pieces.size }
+  claim every section in @loose { section.is_recorded(@book) }
+  claim every station in @stations {
+    if station.status is :cutting(section) { section.is_recorded(@book) }
+  }
+  claim every action in @actions {
+    if action is :send(_, :section(section)) { agrees_with(@book, section) }
+  }
 
   claim every method {
     @book.follows(old @book) and @stations.size == (old @stations).size
@@ -94,7 +130,14 @@ pub fn Foreman.new(take order: Order, tables: Size) -> Foreman {
   Foreman { plan: Layout.new(book), book, stations: List.filled(tables, Station {}) }
 }
 
-pub fn Foreman.take_actions(edit self) -> List<Action> { replace(edit @actions, []) }
+pub fn Foreman.take_actions(edit self) -> List<Action> {
+  claim result == old @actions and @actions.is_empty()
+  claim every action in result {
+    if action is :send(_, :section(section)) { agrees_with(@book, section) }
+  }
+
+  replace(edit @actions, [])
+}
 
 fn Foreman.log(edit self, station: Size, message: Str) {
   @actions.push(:log("table {station + 1}: {message}"))
@@ -230,6 +273,14 @@ pub fn Foreman.dispatch(edit self, now: Duration) {
 }
 
 fn Foreman.next_section(edit self) -> Section? {
+  claim if result is some(section) { section.is_recorded(@book) }
+
+  // Cloth is used only for a new section, which is exactly that cloth.
+  claim @book.used == old @book.used
+    or (result is some(section)
+      and section.from == (old @book.used)[section.roll]
+      and @book.used == (old @book.used).with_item_at(section.roll, section.to))
+
   @loose.retain(section => not section.to_cut.is_empty())
   if not @loose.is_empty() { return @loose.remove(0) }
 
@@ -255,6 +306,14 @@ fn Foreman.replan(edit self) {
 }
 
 fn instruction_for(book: Ledger, section: Section) -> Instruction {
+  proved require section.is_recorded(book)
+  claim result is :section(sent)
+    and agrees_with(book, sent)
+    and sent.from == section.from
+    and sent.to == section.to
+    and sent.pieces.size == section.to_cut.size
+    and every i, piece in section.to_cut { sent.pieces[i].piece == piece + 1 }
+
   order = book.order
   pieces = section.to_cut.map(index => {
     piece = book.pieces[index]
