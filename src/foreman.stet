@@ -33,6 +33,10 @@ spec fn Section.is_recorded(self, book: Ledger) -> Bool {
     }
 }
 
+spec fn Section.is_flawless(self, book: Ledger) -> Bool {
+  every piece in @to_cut { book.is_flawless(piece) }
+}
+
 // Whether a message tells a table to cut only pieces that the ledger has, just as it has them.
 pub spec fn agrees_with(book: Ledger, section: protocol.Section) -> Bool {
   every outline in section.pieces {
@@ -45,6 +49,18 @@ pub spec fn agrees_with(book: Ledger, section: protocol.Section) -> Bool {
       and outline.area.end() <= section.to
       and section.to <= book.used[piece.roll]
   }
+}
+
+spec fn is_flawless(book: Ledger, action: Action) -> Bool {
+  if action is :send(_, :section(section)) {
+    every outline in section.pieces { book.is_flawless(outline.piece - 1) }
+  }
+}
+
+// Whether the actions are the earlier ones, and perhaps more, but with no other section.
+spec fn adds_no_section(actions: [Action], earlier: [Action]) -> Bool {
+  earlier.is_prefix_of(actions)
+    and every at in earlier.size..actions.size { actions[at] is not :send(_, :section(_)) }
 }
 
 // A table is `away` until it first says that it's ready, and again after a jam.
@@ -97,6 +113,20 @@ pub type Foreman {
   claim every method except [hear, handle, handle_cut] { @book.has_no_cuts_since(old @book) }
   claim every method except [dispatch, next_section] { @book.used == old @book.used }
 
+  claim every method except [dispatch, take_actions] { adds_no_section(@actions, old @actions) }
+  claim every method except [hear, handle, handle_flaw] { @book.flaws == old @book.flaws }
+
+  // This can't be a claim on the type, as it's false between a flaw and its `announce_scrap`.
+  claim every method {
+    if (old self).wants_no_flawed_piece() { @wants_no_flawed_piece() }
+  }
+
+pub spec fn Foreman.wants_no_flawed_piece(self) -> Bool {
+  (every section in @loose { section.is_flawless(@book) }) and every station in @stations {
+    if station.status is :cutting(section) { section.is_flawless(@book) }
+  }
+}
+
 // Whether the piece is in the section that this table has.
 spec fn Foreman.holds(self, station: Size, piece: Int) -> Bool {
   @stations.get(station)?.status is :cutting(section)
@@ -125,6 +155,7 @@ spec fn Foreman.has_recorded(self, station: Size, report: Report, earlier: Forem
 
 pub fn Foreman.new(take order: Order, tables: Size) -> Foreman {
   claim identical(result.book, Ledger.new(order)) and result.stations.size == tables
+  claim result.wants_no_flawed_piece()
 
   book = Ledger.new(order)
   Foreman { plan: Layout.new(book), book, stations: List.filled(tables, Station {}) }
@@ -245,24 +276,44 @@ fn Foreman.scrap(edit self, pieces: [Size], reason: ScrapReason) {
 
 // Logs each piece that has become scrap, and takes it off its section's list.
 fn Foreman.announce_scrap(edit self) {
+  claim @wants_no_flawed_piece()
+
   for piece in @good {
     :scrapped(reason) = @book.pieces[piece].state else continue
     @actions.push(:log("scrapped {@book.describe(piece)}: {reason.description}"))
-    for edit section in @loose { section.to_cut.retain(other => other != piece) }
-    for index, edit station in @stations {
-      if edit station.status is :cutting(section) and section.to_cut.find(piece) is some(at) {
-        _ = section.to_cut.remove(at)
+  }
+
+  @good.retain(piece => @book.pieces[piece].is_good())
+  for edit section in @loose { _ = section.remove_scrap(@book) }
+  for index, edit station in @stations {
+    if edit station.status is :cutting(section) {
+      for piece in section.remove_scrap(@book) {
         @actions.push(:send(index, :skip(PieceNumber { piece: piece + 1 })))
       }
     }
   }
+}
 
-  @good.retain(piece => @book.pieces[piece].is_good())
+// Returns the pieces that no longer have to be cut.
+fn Section.remove_scrap(edit self, book: Ledger) -> List<Size> {
+  proved require @is_recorded(book)
+  claim @is_recorded(book) and @is_flawless(book)
+
+  scrap = @to_cut.filter(piece => not book.pieces[piece].is_good())
+  @to_cut.retain(piece => book.pieces[piece].is_good())
+  scrap
 }
 
 // Gives a section to each idle table, for as long as there's work.
 pub fn Foreman.dispatch(edit self, now: Duration) {
+  proved require @wants_no_flawed_piece()
+
+  // No section goes out with a piece that crosses a known flaw, even one that a jam gave back.
+  claim every at in (old @actions).size..@actions.size { is_flawless(@book, @actions[at]) }
+
   for station in 0..@stations.size {
+    invariant every at in (old @actions).size..@actions.size { is_flawless(@book, @actions[at]) }
+
     if @stations[station].status is not :idle { continue }
     section = @next_section() else return
     roll = @book.order.rolls[section.roll].name
@@ -273,7 +324,8 @@ pub fn Foreman.dispatch(edit self, now: Duration) {
 }
 
 fn Foreman.next_section(edit self) -> Section? {
-  claim if result is some(section) { section.is_recorded(@book) }
+  proved require @wants_no_flawed_piece()
+  claim if result is some(section) { section.is_recorded(@book) and section.is_flawless(@book) }
 
   // Cloth is used only for a new section, which is exactly that cloth.
   claim @book.used == old @book.used

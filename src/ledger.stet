@@ -107,6 +107,12 @@ pub spec fn Ledger.is_cut(self, piece: Int) -> Bool {
   0 <= piece < @pieces.size and @pieces[piece].state is :cut
 }
 
+// Whether there's such a piece, and it crosses no known flaw.
+pub spec fn Ledger.is_flawless(self, index: Int) -> Bool {
+  @pieces.get(index) is some(piece)
+    and every flaw in @flaws[piece.roll] { not piece.area.overlaps(flaw) }
+}
+
 pub spec fn Ledger.has_no_cuts_since(self, earlier: Ledger) -> Bool {
   every piece in 0..@pieces.size {
     if @is_cut(piece) { earlier.is_cut(piece) }
