@@ -59,8 +59,25 @@ fn Sorting.key(self, order: Order, need: Need) -> (Bool, Int, Int) {
   }
 }
 
-// The roll and row of each panel that has been placed, so that it can be taken back.
-type Trail = List<(Size, Size)>
+// The roll and row of each panel that has been placed, so that it can be taken back. `states` has
+// the strips as they were at first, and after each step.
+type Trail { steps: List<(Size, Size)> = [], states: ProofOnly<List<List<Strip>>> }
+  claim @states.size == @steps.size + 1
+  claim every i, (roll, row) in @steps {
+    (before, after) = (@states[i], @states[i + 1])
+    roll < before.size
+      and after.size == before.size
+      and after == before.with_item_at(roll, after[roll])
+      and after[roll].adds_to(before[roll], row)
+  }
+
+fn Trail.new(strips: [Strip]) -> Trail { Trail { states: proof_only([strips]) } }
+
+spec fn Trail.leads_to(self, strips: [Strip]) -> Bool { @states[@steps.size] == strips }
+
+spec fn Trail.continues(self, earlier: Trail, strips: [Strip]) -> Bool {
+  @states[0] == earlier.states[0] and @leads_to(strips)
+}
 
 pub fn Layout.new(book: Ledger) -> Layout {
   claim result.is_rest_of(book) and result.knows(book.flaws)
@@ -142,11 +159,16 @@ fn need_of(order: Order, good_rolls: [Size?], panel: Size) -> Need? {
 // Places all of the needs, or else none of them and returns a panel that found no room.
 fn Layout.place_sail(edit self, order: Order, needs: [Need]) -> Size? {
   proved require @is_for(order)
+  claim if result is not none { @strips == old @strips }
 
   var stuck: Size? = none
   for sorting in Sorting.all {
-    var trail = Trail(), is_placed = true
+    invariant @strips == old @strips
+
+    var trail = Trail(@strips), is_placed = true
     for need in needs.sorted_by(need => sorting.key(order, need)) {
+      invariant trail.states[0] == old @strips and trail.leads_to(@strips)
+
       if @place_need(order, need, edit trail) { continue }
       stuck = stuck else need.panel()
       is_placed = false
@@ -161,7 +183,8 @@ fn Layout.place_sail(edit self, order: Order, needs: [Need]) -> Size? {
 }
 
 fn Layout.place_need(edit self, order: Order, need: Need, edit trail: Trail) -> Bool {
-  proved require @is_for(order)
+  proved require @is_for(order) and trail.leads_to(@strips)
+  claim trail.continues(old trail, @strips)
 
   match need {
     :single(panel) => @place_cheapest(order, [[panel]], edit trail)
@@ -175,7 +198,8 @@ fn Layout.place_need(edit self, order: Order, need: Need, edit trail: Trail) -> 
 }
 
 fn Layout.place_pair(edit self, order: Order, panel: Size, mate: Size, edit trail: Trail) -> Bool {
-  proved require @is_for(order)
+  proved require @is_for(order) and trail.leads_to(@strips)
+  claim trail.continues(old trail, @strips)
 
   @place_cheapest(order, [[panel, mate], [mate, panel]], edit trail)
 }
@@ -187,7 +211,8 @@ fn Layout.place_cheapest(
   sequences: [List<Size>],
   edit trail: Trail,
 ) -> Bool {
-  proved require @is_for(order)
+  proved require @is_for(order) and trail.leads_to(@strips)
+  claim trail.continues(old trail, @strips)
 
   var best: (Int, Size, Size)? = none
   for roll in 0..@strips.size {
@@ -208,25 +233,35 @@ fn Layout.place_cheapest(
 // The cloth that these panels would take from a roll, or none if they don't all fit on it.
 fn Layout.cost_on(edit self, order: Order, roll: Size, panels: [Size]) -> Int? {
   proved require @is_for(order)
+  claim @strips == old @strips
 
-  var trial = Trail(), cost = 0
+  var trial = Trail(@strips), cost = 0
   for panel in panels { cost += @place_on(order, roll, panel, edit trial) else break }
   @take_back(trial)
-  if trial.size == panels.size { cost } else { none }
+  if trial.steps.size == panels.size { cost } else { none }
 }
 
 // Returns the cloth that the panel took, or none if there's no room for it.
 fn Layout.place_on(edit self, order: Order, roll: Size, panel: Size, edit trail: Trail) -> Int? {
-  proved require @is_for(order)
+  proved require @is_for(order) and trail.leads_to(@strips)
+  claim trail.continues(old trail, @strips)
 
   room = try @strips[roll].find_room(order.panels[panel])
   @strips[roll].place(panel, room)
-  trail.push((roll, room.row))
+  trail.steps.push((roll, room.row))
+  trail.states = proof_only(trail.states + [@strips])
   room.cost
 }
 
 fn Layout.take_back(edit self, trail: Trail) {
-  for (roll, row) in reverse trail { @strips[roll].unplace(row) }
+  proved require trail.leads_to(@strips)
+  claim @strips == trail.states[0]
+
+  for at, (roll, row) in reverse trail.steps {
+    invariant @strips == trail.states[at]
+
+    @strips[roll].unplace(row)
+  }
 }
 
 pub fn Layout.is_empty(self) -> Bool { @strips.all(each => each.rows.is_empty()) }

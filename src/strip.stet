@@ -238,10 +238,22 @@ fn Strip.fit_across(self, panel: Panel, along: Position, neighbors: [(Size, Area
   none
 }
 
+// Whether this is the earlier strip with one more panel, in the row at this index.
+pub spec fn Strip.adds_to(self, earlier: Strip, index: Size) -> Bool {
+  if index >= @rows.size or not @has_cloth_of(earlier) { return false }
+
+  row = @rows[index]
+  if row.panels.size == 1 { return earlier.rows == @rows.without(index) }
+  earlier.rows.size == @rows.size
+    and earlier.rows.with_item_at(index, row) == @rows
+    and earlier.rows[index].panels == row.panels[..row.panels.size - 1]
+}
+
 pub fn Strip.place(edit self, panel: Size, room: Room) {
   proved require @is_free(room)
     and panel < @shapes.size
     and follows_thread(room.area, @shapes[panel])
+  claim @adds_to(old self, room.row)
 
   area = room.area
   if room.is_new_row {
@@ -253,6 +265,10 @@ pub fn Strip.place(edit self, panel: Size, room: Room) {
 
 // Undoes the latest `place`, which was in this row.
 pub fn Strip.unplace(edit self, index: Size) {
+  claim every earlier: Strip {
+    if (old self).adds_to(earlier, index) { self == earlier }
+  }
+
   @rows[index].pop()
   if @rows[index].panels.is_empty() { _ = @rows.remove(index) }
 }
