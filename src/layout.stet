@@ -121,18 +121,21 @@ fn Layout.fill(edit self, book: Ledger) {
   }
 
   is_settled = @settled_panels(order, good_rolls)
-  @retain(panel => is_settled[panel])
+  @retain(is_settled)
   @left_out.clear()
   for index, sail in order.sails {
     missing = sail.panels.filter(panel => not is_settled[panel])
     needs = missing.filter_map(panel => need_of(order, good_rolls, panel))
     @left_out[index] = @place_sail(order, needs) else continue
-    if missing.size < sail.panels.size { @retain(panel => order.panels[panel].sail != index) }
+    if missing.size < sail.panels.size { @retain(order.panels.map(panel => panel.sail != index)) }
   }
 }
 
 // Whether each panel is planned or has a good piece, on the same roll as any mate.
 fn Layout.settled_panels(self, order: Order, good_rolls: [Size?]) -> List<Bool> {
+  proved require @is_for(order) and good_rolls.size == order.panels.size
+  claim result.size == order.panels.size
+
   var rolls = copy good_rolls
   for roll, each in @strips {
     for row in each.rows {
@@ -145,8 +148,10 @@ fn Layout.settled_panels(self, order: Order, good_rolls: [Size?]) -> List<Bool> 
   })
 }
 
-fn Layout.retain(edit self, keep: fn(Size) -> Bool) {
-  for edit each in @strips { each.retain((panel, _) => keep(panel)) }
+fn Layout.retain(edit self, is_kept: [Bool]) {
+  proved require every each in @strips { each.shapes.size == is_kept.size }
+
+  for edit each in @strips { each.retain(is_kept) }
 }
 
 fn need_of(order: Order, good_rolls: [Size?], panel: Size) -> Need? {

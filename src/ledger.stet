@@ -1,5 +1,7 @@
 // The record of what has happened to the cloth. Every piece passes through here before a table
 // hears of it, so the rules in NOTES.md are claims on this type.
+must not panic
+
 import ./cloth { Area, Position }
 import ./orders { Order, Panel }
 
@@ -254,6 +256,8 @@ fn Ledger.lay(edit self, roll: Size, spot: Spot) {
 }
 
 fn Ledger.has_room(self, roll: Size, area: Area) -> Bool {
+  require roll < @used.size
+
   area.end() <= @order.rolls[roll].length
     and area.right() <= @order.rolls[roll].width
     and @flaws[roll].all(flaw => not area.overlaps(flaw))
@@ -328,5 +332,7 @@ pub fn Ledger.bundle(self, panels: [Size]) -> List<Size>? {
 }
 
 pub fn Ledger.describe(self, piece: Size) -> Text {
+  require piece < @pieces.size
+
   "piece {piece + 1} ({@order.label(@pieces[piece].panel)})"
 }

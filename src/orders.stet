@@ -1,4 +1,6 @@
 // An order: the rolls on hand and the sails to cut from them.
+must not panic
+
 import json { Json }
 import ./cloth { Area, Extent, Position }
 
@@ -82,6 +84,8 @@ pub fn Panel.area_at(self, along: Position, across: Position) -> Area {
 pub fn Roll.meets(self, area: Area) -> Bool { area.along < @length and area.across < @width }
 
 pub fn Order.label(self, panel: Size) -> Text {
+  require panel < @panels.size
+
   "{@sails[@panels[panel].sail].name}/{@panels[panel].name}"
 }
 

@@ -1,4 +1,6 @@
 // The rows that are planned on the unused part of one roll.
+must not panic
+
 import ./cloth { Area, Extent, Position }
 import ./ledger { Ledger, Spot, follows_thread }
 import ./orders { Order, Panel }
@@ -24,6 +26,7 @@ pub type Row {
   }
 
 fn Row.push(edit self, panel: Size, area: Area) {
+  proved require @filled <= cloth.max_mm
   proved require area.along == @start and every (_, other) in @panels { not other.overlaps(area) }
   claim @start == old @start and @panels == old @panels + [(panel, area)]
   claim @end == max(old @end, area.end()) and @filled == old @filled + area.width
@@ -34,6 +37,7 @@ fn Row.push(edit self, panel: Size, area: Area) {
 }
 
 fn Row.pop(edit self) {
+  proved require not @panels.is_empty()
   claim @start == old @start and @end <= old @end and @filled <= old @filled
   claim @panels == (old @panels)[..(old @panels).size - 1]
 
@@ -42,7 +46,7 @@ fn Row.pop(edit self) {
   @end = furthest_end(@start, @panels)
 }
 
-fn Row.retain(edit self, keep: fn(Size, Area) -> Bool) {
+inline fn Row.retain(edit self, keep: fn(Size, Area) -> Bool) {
   claim @start == old @start and @end <= old @end and @filled <= old @filled
   claim every (panel, area) in @panels { keep(panel, area) and (old @panels).has((panel, area)) }
 
@@ -73,7 +77,7 @@ pub type Strip {
   length: Extent,
   width: Extent,
   flaws: List<Area>,
-  shapes: ProofOnly<List<Panel>>,
+  pub readonly shapes: ProofOnly<List<Panel>>,
   pub readonly rows: List<Row> = [],
 }
   // The rows lie one after another on the unused cloth.
@@ -151,6 +155,7 @@ pub spec fn Strip.is_free(self, room: Room) -> Bool {
 }
 
 pub fn Strip.new(book: Ledger, roll: Size) -> Strip {
+  require roll < book.used.size
   claim result.is_rest_of(book, roll) and result.knows(book.flaws[roll])
 
   start = book.used[roll]
@@ -169,6 +174,8 @@ pub fn Strip.end(self) -> Int { @rows.last()?.end else @start }
 // Finds the first place for the panel, which is also the one that uses the least cloth.
 pub fn Strip.find_room(self, panel: Panel) -> Room? {
   claim if result is some(room) { @is_free(room) and follows_thread(room.area, panel) }
+  claim if result is some(room) { 0 <= room.cost <= cloth.max_mm * cloth.max_mm }
+  claim terminates
 
   if panel.roll_width() > @width { return none }
 
@@ -198,13 +205,14 @@ fn Strip.room(self, row: Size, is_new_row: Bool, area: Area) -> Room {
 
 // Finds the earliest start for a new row that holds the panel.
 fn Strip.fit_between(self, panel: Panel, from: Int, to: Int) -> Area? {
+  proved require 0 <= from <= cloth.max_mm and to <= @length and panel.roll_width() <= @width
   claim if result is some(area) {
     from <= area.along and area.end() <= to and follows_thread(area, panel) and @is_clear(area)
   }
 
   var along = from
   while along + panel.roll_length() <= to {
-    invariant along >= from
+    invariant from <= along <= 2 * cloth.max_mm
 
     if @fit_across(panel, along, []) is some(area) { return area }
 
@@ -224,6 +232,10 @@ fn Strip.fit_across(self, panel: Panel, along: Position, neighbors: [(Size, Area
       and follows_thread(area, panel)
       and @is_clear(area)
       and every (_, other) in neighbors { not other.overlaps(area) }
+  }
+
+  claim if result is none and neighbors.is_empty() and panel.roll_width() <= @width {
+    any flaw in @flaws { flaw.overlaps(panel.area_at(along, 0)) }
   }
 
   var across = 0
@@ -265,6 +277,7 @@ pub fn Strip.place(edit self, panel: Size, room: Room) {
 
 // Undoes the latest `place`, which was in this row.
 pub fn Strip.unplace(edit self, index: Size) {
+  require index < @rows.size
   claim every earlier: Strip {
     if (old self).adds_to(earlier, index) { self == earlier }
   }
@@ -273,13 +286,12 @@ pub fn Strip.unplace(edit self, index: Size) {
   if @rows[index].panels.is_empty() { _ = @rows.remove(index) }
 }
 
-// Removes some panels, and leaves the others where they are.
-pub fn Strip.retain(edit self, keep: fn(Size, Area) -> Bool) {
-  claim every row in @rows {
-    every (panel, area) in row.panels { keep(panel, area) }
-  }
+// Removes some panels, and leaves the others where they are. `is_kept` has an item for each of the
+// order's.
+pub fn Strip.retain(edit self, is_kept: [Bool]) {
+  proved require is_kept.size == @shapes.size
 
-  for edit row in @rows { row.retain(keep) }
+  for edit row in @rows { row.retain((panel, _) => is_kept[panel]) }
   @rows.retain(row => not row.panels.is_empty())
 }
 
@@ -287,7 +299,11 @@ pub fn Strip.retain(edit self, keep: fn(Size, Area) -> Bool) {
 pub fn Strip.avoid(edit self, flaws: [Area]) {
   claim @has_cloth_of(Strip { ..old self, flaws: @flaws, rows: [] }) and @knows(flaws)
 
-  @retain((_, area) => not flaws.any(flaw => flaw.overlaps(area)))
+  for edit row in @rows {
+    row.retain((_, area) => not flaws.any(flaw => flaw.overlaps(area)))
+  }
+
+  @rows.retain(row => not row.panels.is_empty())
   @flaws = flaws.filter(flaw => flaw.end() > @start)
 }
 
