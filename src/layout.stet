@@ -1,5 +1,7 @@
 // Lays out all that's still to be cut, over all the rolls. A layout is only a proposal: the ledger
 // checks each row as it's taken.
+must not panic
+
 import ./cloth { Area }
 import ./ledger { Ledger }
 import ./orders { Order }
@@ -40,6 +42,15 @@ fn Need.panel(self) -> Size {
   }
 }
 
+spec fn Need.is_in(self, order: Order) -> Bool {
+  count = order.panels.size
+  match self {
+    :single(panel) => panel < count
+    :pair(panel, mate) => panel < count and mate < count
+    :rejoin(panel, mate, roll) => panel < count and mate < count and roll < order.rolls.size
+  }
+}
+
 // The orders in which to try a sail's panels. The first usually makes the tightest rows. The others
 // rescue a sail where that gives away the only place for some other panel.
 table Sorting | rejoins_first: Bool {
@@ -49,6 +60,8 @@ table Sorting | rejoins_first: Bool {
 }
 
 fn Sorting.key(self, order: Order, need: Need) -> (Bool, Int, Int) {
+  proved require need.is_in(order)
+
   panel = order.panels[need.panel()]
   (length, width) = (Int(panel.roll_length()), Int(panel.roll_width()))
   can_wait = not (@rejoins_first and need is :rejoin(_, _, _))
@@ -155,6 +168,13 @@ fn Layout.retain(edit self, is_kept: [Bool]) {
 }
 
 fn need_of(order: Order, good_rolls: [Size?], panel: Size) -> Need? {
+  proved require panel < order.panels.size and good_rolls.size == order.panels.size
+  proved require every good in good_rolls {
+    if good is some(roll) { roll < order.rolls.size }
+  }
+
+  claim if result is some(need) { need.is_in(order) }
+
   if good_rolls[panel] is not none { return none }
   mate = order.panels[panel].mate else return :single(panel)
   if good_rolls[mate] is some(roll) { return :rejoin(panel, mate, roll) }
@@ -163,7 +183,8 @@ fn need_of(order: Order, good_rolls: [Size?], panel: Size) -> Need? {
 
 // Places all of the needs, or else none of them and returns a panel that found no room.
 fn Layout.place_sail(edit self, order: Order, needs: [Need]) -> Size? {
-  proved require @is_for(order)
+  proved require @is_for(order) and every need in needs { need.is_in(order) }
+  claim if result is some(panel) { panel < order.panels.size }
   claim if result is not none { @strips == old @strips }
 
   var stuck: Size? = none
@@ -171,7 +192,8 @@ fn Layout.place_sail(edit self, order: Order, needs: [Need]) -> Size? {
     invariant @strips == old @strips
 
     var trail = Trail(@strips), is_placed = true
-    for need in needs.sorted_by(need => sorting.key(order, need)) {
+    keyed = needs.map(need => (sorting.key(order, need), need))
+    for (_, need) in keyed.sorted_by(((key, _)) => key) {
       invariant trail.states[0] == old @strips and trail.leads_to(@strips)
 
       if @place_need(order, need, edit trail) { continue }
@@ -188,7 +210,7 @@ fn Layout.place_sail(edit self, order: Order, needs: [Need]) -> Size? {
 }
 
 fn Layout.place_need(edit self, order: Order, need: Need, edit trail: Trail) -> Bool {
-  proved require @is_for(order) and trail.leads_to(@strips)
+  proved require @is_for(order) and trail.leads_to(@strips) and need.is_in(order)
   claim trail.continues(old trail, @strips)
 
   match need {
@@ -204,9 +226,21 @@ fn Layout.place_need(edit self, order: Order, need: Need, edit trail: Trail) -> 
 
 fn Layout.place_pair(edit self, order: Order, panel: Size, mate: Size, edit trail: Trail) -> Bool {
   proved require @is_for(order) and trail.leads_to(@strips)
+  proved require panel < order.panels.size and mate < order.panels.size
   claim trail.continues(old trail, @strips)
 
   @place_cheapest(order, [[panel, mate], [mate, panel]], edit trail)
+}
+
+// A panel or a pair.
+spec fn is_sequence(order: Order, panels: [Size]) -> Bool {
+  panels.size <= 2 and every panel in panels { panel < order.panels.size }
+}
+
+spec fn is_possible(best: (Int, Size, Size)?, strips: [Strip], sequences: [List<Size>]) -> Bool {
+  if best is some((_, roll, index)) {
+    roll < strips.size and index < sequences.size and strips[roll].can_hold(sequences[index])
+  }
 }
 
 // Tries each sequence of panels on each roll, and keeps the one that takes the least cloth.
@@ -217,18 +251,26 @@ fn Layout.place_cheapest(
   edit trail: Trail,
 ) -> Bool {
   proved require @is_for(order) and trail.leads_to(@strips)
+  proved require every panels in sequences { is_sequence(order, panels) }
   claim trail.continues(old trail, @strips)
 
   var best: (Int, Size, Size)? = none
   for roll in 0..@strips.size {
+    invariant @strips == old @strips and is_possible(best, @strips, sequences)
+
     for index, panels in sequences {
+      invariant @strips == old @strips and is_possible(best, @strips, sequences)
+
       cost = @cost_on(order, roll, panels) else continue
       if best is none or best is some(other) and cost < other.0 { best = (cost, roll, index) }
     }
   }
 
   (_, roll, index) = best else return false
-  for panel in sequences[index] {
+  for done, panel in sequences[index] {
+    invariant roll < @strips.size and @strips[roll].can_hold(sequences[index][done..])
+
+    prove sequences[index][done..] == [panel] + sequences[index][done + 1..]
     _ = @place_on(order, roll, panel, edit trail) else panic("it fitted a moment ago")
   }
 
@@ -237,11 +279,22 @@ fn Layout.place_cheapest(
 
 // The cloth that these panels would take from a roll, or none if they don't all fit on it.
 fn Layout.cost_on(edit self, order: Order, roll: Size, panels: [Size]) -> Int? {
-  proved require @is_for(order)
+  proved require @is_for(order) and roll < @strips.size and is_sequence(order, panels)
   claim @strips == old @strips
+  claim if result is not none { @strips[roll].can_hold(panels) }
 
   var trial = Trail(@strips), cost = 0
-  for panel in panels { cost += @place_on(order, roll, panel, edit trial) else break }
+  for done, panel in panels {
+    invariant trial.steps.size == done and 0 <= cost <= done * cloth.max_mm * cloth.max_mm
+    invariant trial.states[0] == old @strips
+      and trial.leads_to(@strips)
+      and have_same_cloth(@strips, old @strips)
+    invariant if @strips[roll].can_hold(panels[done..]) { (old @strips)[roll].can_hold(panels) }
+
+    prove panels[done..] == [panel] + panels[done + 1..]
+    cost += @place_on(order, roll, panel, edit trial) else break
+  }
+
   @take_back(trial)
   if trial.steps.size == panels.size { cost } else { none }
 }
@@ -249,10 +302,26 @@ fn Layout.cost_on(edit self, order: Order, roll: Size, panels: [Size]) -> Int? {
 // Returns the cloth that the panel took, or none if there's no room for it.
 fn Layout.place_on(edit self, order: Order, roll: Size, panel: Size, edit trail: Trail) -> Int? {
   proved require @is_for(order) and trail.leads_to(@strips)
+  proved require roll < @strips.size and panel < order.panels.size
   claim trail.continues(old trail, @strips)
+  claim trail.steps.size == (old trail).steps.size + if result is none { 0 } else { 1 }
+  claim if result is some(cost) { 0 <= cost <= cloth.max_mm * cloth.max_mm }
+  claim every rest: List<Size> {
+    if rest.size <= 1 {
+      (old @strips)[roll].can_hold([panel] + rest)
+        == (result is not none and @strips[roll].can_hold(rest))
+    }
+  }
 
   room = try @strips[roll].find_room(order.panels[panel])
+  spec before = @strips[roll]
   @strips[roll].place(panel, room)
+  prove every next: Strip {
+    if next.is_placed(before, panel, room) { next == @strips[roll] }
+  } by {
+    strip.placing_has_one_result(next, @strips[roll], before, panel, room)
+  }
+
   trail.steps.push((roll, room.row))
   trail.states = proof_only(trail.states + [@strips])
   room.cost
@@ -284,6 +353,8 @@ pub fn Layout.take_next_row(edit self) -> (Size, Row)? {
 
   var firsts = List<(Size, Size)>()
   for roll, each in @strips {
+    invariant every (_, other) in firsts { other < roll and not @strips[other].rows.is_empty() }
+
     row = each.rows.first() else continue
     for (panel, _) in row.panels { firsts.push((panel, roll)) }
   }

@@ -261,11 +261,35 @@ pub spec fn Strip.adds_to(self, earlier: Strip, index: Size) -> Bool {
     and earlier.rows[index].panels == row.panels[..row.panels.size - 1]
 }
 
+// Whether this is the earlier strip with the panel in this room.
+pub spec fn Strip.is_placed(self, earlier: Strip, panel: Size, room: Room) -> Bool {
+  @adds_to(earlier, room.row)
+    and @rows[room.row].panels.last() == (panel, room.area)
+    and (@rows[room.row].panels.size == 1) == room.is_new_row
+}
+
+spec fn Strip.room_for(self, panel: Size) -> Room? { @find_room(try @shapes.get(panel)) }
+
+// Whether there's room for the first panel, and then for the second if there is one.
+pub spec fn Strip.can_hold(self, panels: [Size]) -> Bool {
+  first = panels.first() else return true
+  room = @room_for(first) else return false
+  second = panels.get(1) else return true
+  any next: Strip {
+    next.is_placed(self, first, room) and next.room_for(second) is not none
+  }
+}
+
+pub proof fn placing_has_one_result(a: Strip, b: Strip, earlier: Strip, panel: Size, room: Room) {
+  require a.is_placed(earlier, panel, room), b.is_placed(earlier, panel, room)
+  claim a == b
+}
+
 pub fn Strip.place(edit self, panel: Size, room: Room) {
   proved require @is_free(room)
     and panel < @shapes.size
     and follows_thread(room.area, @shapes[panel])
-  claim @adds_to(old self, room.row)
+  claim @is_placed(old self, panel, room)
 
   area = room.area
   if room.is_new_row {
