@@ -1,5 +1,7 @@
 // Decides what each table does next. It hears reports and answers with actions, but does no input
 // or output itself. Each `now` is the time that the run has spent listening to the tables.
+must not panic
+
 import ./cloth { Position }
 import ./layout { Layout }
 import ./ledger { Ledger, ScrapReason }
@@ -96,6 +98,7 @@ pub type Foreman {
   claim @plan.is_rest_of(@book)
   claim @needs_replan or @plan.knows(@book.flaws)
 
+  claim @sections_made <= @book.pieces.size
   claim every piece in @good { piece < @book.pieces.size }
   claim every section in @loose { section.is_recorded(@book) }
   claim every station in @stations {
@@ -175,6 +178,7 @@ fn Foreman.log(edit self, station: Size, message: Str) {
 }
 
 pub fn Foreman.hear(edit self, station: Size, report: Report, now: Duration) {
+  require station < @stations.size
   claim @has_recorded(station, report, old self)
 
   // A flaw is worth knowing about, whoever reports it.
@@ -185,6 +189,7 @@ pub fn Foreman.hear(edit self, station: Size, report: Report, now: Duration) {
 }
 
 fn Foreman.handle(edit self, station: Size, report: Report) {
+  require station < @stations.size
   claim @has_recorded(station, report, old self)
 
   match report {
@@ -196,6 +201,8 @@ fn Foreman.handle(edit self, station: Size, report: Report) {
 }
 
 fn Foreman.handle_ready(edit self, station: Size) {
+  require station < @stations.size
+
   // Recutting what it skipped and sending it more would let one broken table use up every roll.
   if @stations[station].status is :cutting(section) and section.to_cut.first() is some(piece) {
     fail Violation { message: "it finished without cutting piece {piece + 1}" }
@@ -206,6 +213,8 @@ fn Foreman.handle_ready(edit self, station: Size) {
 
 // Finds the piece that a table means by this number, which may be any size.
 fn Foreman.held_piece(self, station: Size, number: protocol.Number) -> Size {
+  require station < @stations.size
+
   if @stations[station].status is :cutting(section) and Size.of(number - 1) is some(piece) {
     if section.pieces.has(piece) { return piece }
   }
@@ -214,6 +223,8 @@ fn Foreman.held_piece(self, station: Size, number: protocol.Number) -> Size {
 }
 
 fn Foreman.handle_cut(edit self, station: Size, number: protocol.Number) {
+  require station < @stations.size
+
   piece = @held_piece(station, number)
   @book.mark_cut(piece)
   if edit @stations[station].status is :cutting(section) { section.to_cut.retain(p => p != piece) }
@@ -234,6 +245,8 @@ fn Foreman.handle_flaw(edit self, station: Size, flaw: Flaw) {
 
 // The rest of the section waits for the next table that's free.
 fn Foreman.handle_jam(edit self, station: Size, ruined: protocol.Number?) {
+  require station < @stations.size
+
   lost: Size? = if ruined is some(number) { @held_piece(station, number) } else { none }
   :cutting(section) = @stations[station].status
     else fail Violation { message: "it reported a jam, but has no section" }
@@ -246,6 +259,8 @@ fn Foreman.handle_jam(edit self, station: Size, ruined: protocol.Number?) {
 // Gives up on a table for the rest of the run. Nobody knows what became of the pieces that it
 // hadn't reported, so they're laid again on new cloth.
 pub fn Foreman.drop_table(edit self, station: Size, why: Str) {
+  require station < @stations.size
+
   status = replace(edit @stations[station].status, :dropped)
   if status is :dropped { return }
 
@@ -267,6 +282,8 @@ pub fn Foreman.drop_quiet_tables(edit self, patience: Duration, now: Duration) {
 }
 
 fn Foreman.scrap(edit self, pieces: [Size], reason: ScrapReason) {
+  proved require every piece in pieces { piece < @book.pieces.size }
+
   if pieces.is_empty() { return }
 
   for piece in pieces { @book.scrap(piece, reason) }
@@ -389,7 +406,8 @@ pub fn Foreman.is_finished(edit self) -> Bool {
 
 // How a run ended. `left_out` has the sails that the cloth ran out for, each with a panel that
 // found no room.
-pub data Outcome { book: Ledger, left_out: Map<Size, Size> }
+pub type Outcome { pub readonly book: Ledger, pub readonly left_out: Map<Size, Size> }
+  claim layout.is_within(@left_out, @book.order)
 
 pub fn Outcome.is_complete(self) -> Bool {
   @book.order.sails.all(sail => @book.bundle(sail.panels) is not none)

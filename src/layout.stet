@@ -23,7 +23,13 @@ spec fn Layout.is_for(self, order: Order) -> Bool {
 
 // Whether it plans only on the cloth that the ledger has left.
 pub spec fn Layout.is_rest_of(self, book: Ledger) -> Bool {
-  @strips.size == book.used.size and every roll, each in @strips { each.is_rest_of(book, roll) }
+  @strips.size == book.used.size
+    and every roll, each in @strips { each.is_rest_of(book, roll) }
+    and is_within(@left_out, book.order)
+}
+
+pub spec fn is_within(left_out: Map<Size, Size>, order: Order) -> Bool {
+  every sail, panel in left_out { sail < order.sails.size and panel < order.panels.size }
 }
 
 pub spec fn Layout.knows(self, flaws: [List<Area>]) -> Bool {
@@ -126,6 +132,7 @@ fn Layout.shortages(self, order: Order) -> List<Bool> {
 // that it needs or none.
 fn Layout.fill(edit self, book: Ledger) {
   proved require @is_for(book.order)
+  claim is_within(@left_out, book.order)
 
   order = book.order
   var good_rolls = List<Size?>.filled(order.panels.size, none)

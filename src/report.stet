@@ -1,4 +1,6 @@
 // What the command prints for people to read.
+must not panic
+
 import ./cloth { Area }
 import ./foreman { Outcome }
 import ./layout { Layout }
@@ -6,6 +8,8 @@ import ./ledger { Ledger }
 
 // Lists the rows that a run would cut if nothing went wrong.
 pub fn plan(book: Ledger, proposed: Layout) -> Text {
+  proved require proposed.is_rest_of(book)
+
   order = book.order
   var text = ""
   for index, roll in order.rolls {
@@ -48,6 +52,8 @@ fn part(title: Str, lines: Str) -> Text {
 }
 
 fn piece_line(book: Ledger, index: Size) -> Text {
+  require index < book.pieces.size
+
   piece = book.pieces[index]
   panel = book.order.panels[piece.panel].name
   roll = book.order.rolls[piece.roll].name
@@ -55,6 +61,8 @@ fn piece_line(book: Ledger, index: Size) -> Text {
 }
 
 fn incomplete_sail(ending: Outcome, index: Size) -> Text {
+  require index < ending.book.order.sails.size
+
   book = ending.book
   sail = book.order.sails[index]
   why = match ending.left_out.get(index) {
