@@ -60,8 +60,13 @@ fn direct(
   patience: Duration,
   inbox: fn(take Request<News>) -> Response<News>,
 ) -> Outcome {
+  // The run never waits when no table has anything to say.
+  claim before Foreman.next_deadline(asked, _) { asked.awaits_a_table() }
+
   var boss = Foreman(order, tables), now = 0s
   while not boss.is_finished() and not tasks.is_canceled() {
+    invariant boss.leaves_none_waiting() and boss.wants_no_flawed_piece()
+
     deadline = boss.next_deadline(patience) else panic("an unfinished run is waiting for a table")
     now += listen(inbox, min(deadline - now, 1s))
 
@@ -74,10 +79,12 @@ fn direct(
     }
 
     boss.drop_quiet_tables(patience, now)
-    if not tasks.is_canceled() { boss.dispatch(now) }
+    if tasks.is_canceled() { break }
+    boss.dispatch(now)
     carry_out(boss.take_actions())
   }
 
+  carry_out(boss.take_actions())
   for station in 0..tables { Outboxes.close(station) }
   boss.finish()
 }

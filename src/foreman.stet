@@ -130,6 +130,19 @@ pub spec fn Foreman.wants_no_flawed_piece(self) -> Bool {
   }
 }
 
+// Whether each table that's ready has been given a section, or there's none to give.
+pub spec fn Foreman.leaves_none_waiting(self) -> Bool {
+  @stations.all(station => station.status is not :idle) or @has_no_work()
+}
+
+spec fn Foreman.has_no_work(self) -> Bool {
+  not @needs_replan and @plan.is_empty() and every section in @loose { section.to_cut.is_empty() }
+}
+
+pub spec fn Foreman.awaits_a_table(self) -> Bool {
+  any station in @stations { station.status is :away | :cutting(_) }
+}
+
 // Whether the piece is in the section that this table has.
 spec fn Foreman.holds(self, station: Size, piece: Int) -> Bool {
   @stations.get(station)?.status is :cutting(section)
@@ -158,14 +171,14 @@ spec fn Foreman.has_recorded(self, station: Size, report: Report, earlier: Forem
 
 pub fn Foreman.new(take order: Order, tables: Size) -> Foreman {
   claim identical(result.book, Ledger.new(order)) and result.stations.size == tables
-  claim result.wants_no_flawed_piece()
+  claim result.wants_no_flawed_piece() and result.leaves_none_waiting()
 
   book = Ledger.new(order)
   Foreman { plan: Layout.new(book), book, stations: List.filled(tables, Station {}) }
 }
 
 pub fn Foreman.take_actions(edit self) -> List<Action> {
-  claim result == old @actions and @actions.is_empty()
+  claim result == old @actions and identical(self, Foreman { ..old self, actions: [] })
   claim every action in result {
     if action is :send(_, :section(section)) { agrees_with(@book, section) }
   }
@@ -270,6 +283,8 @@ pub fn Foreman.drop_table(edit self, station: Size, why: Str) {
 }
 
 pub fn Foreman.next_deadline(self, patience: Duration) -> Duration? {
+  claim (result is not none) == @awaits_a_table()
+
   @stations.filter_map(station => station.deadline(patience)).min()
 }
 
@@ -324,12 +339,14 @@ fn Section.remove_scrap(edit self, book: Ledger) -> List<Size> {
 // Gives a section to each idle table, for as long as there's work.
 pub fn Foreman.dispatch(edit self, now: Duration) {
   proved require @wants_no_flawed_piece()
+  claim @leaves_none_waiting()
 
   // No section goes out with a piece that crosses a known flaw, even one that a jam gave back.
   claim every at in (old @actions).size..@actions.size { is_flawless(@book, @actions[at]) }
 
   for station in 0..@stations.size {
     invariant every at in (old @actions).size..@actions.size { is_flawless(@book, @actions[at]) }
+    invariant every earlier in 0..station { @stations[earlier].status is not :idle }
 
     if @stations[station].status is not :idle { continue }
     section = @next_section() else return
@@ -343,6 +360,10 @@ pub fn Foreman.dispatch(edit self, now: Duration) {
 fn Foreman.next_section(edit self) -> Section? {
   proved require @wants_no_flawed_piece()
   claim if result is some(section) { section.is_recorded(@book) and section.is_flawless(@book) }
+  claim if result is none { @has_no_work() }
+  claim every i, station in old @stations {
+    (@stations[i].status is :idle) == (station.status is :idle)
+  }
 
   // Cloth is used only for a new section, which is exactly that cloth.
   claim @book.used == old @book.used
@@ -397,6 +418,13 @@ fn instruction_for(book: Ledger, section: Section) -> Instruction {
 
 // A run is over when no table holds cloth, and there's no work left or no table to do it.
 pub fn Foreman.is_finished(edit self) -> Bool {
+  claim if result {
+    @stations.all(station => station.status is not :cutting(_))
+      and (@has_no_work() or @stations.all(station => station.status is :dropped))
+  }
+
+  claim if not result and (old self).leaves_none_waiting() { @awaits_a_table() }
+
   if @stations.any(station => station.status is :cutting(_)) { return false }
   if @stations.all(station => station.status is :dropped) { return true }
 
