@@ -438,6 +438,10 @@ pub type Outcome { pub readonly book: Ledger, pub readonly left_out: Map<Size, S
   claim layout.is_within(@left_out, @book.order)
 
 pub fn Outcome.is_complete(self) -> Bool {
+  claim result == every panel in 0..@book.order.panels.size {
+    @book.pieces.any(piece => piece.panel == panel and piece.state is :cut)
+  }
+
   @book.order.sails.all(sail => @book.bundle(sail.panels) is not none)
 }
 

@@ -2,7 +2,7 @@
 // hears of it, so the rules in NOTES.md are claims on this type.
 must not panic
 
-import ./cloth { Area, Position }
+import ./cloth { Area, Position, covers }
 import ./orders { Order, Panel }
 
 pub table ScrapReason | description: Str {
@@ -317,18 +317,62 @@ pub fn Ledger.cut_piece(self, panel: Size) -> Size? {
   @pieces.find_where(piece => piece.panel == panel and piece.state is :cut)
 }
 
+pub spec fn Ledger.is_bundle(self, pieces: [Size], panels: [Size]) -> Bool {
+  pieces.size == panels.size
+    and every i, piece in pieces { @is_cut(piece) and @pieces[piece].panel == panels[i] }
+}
+
 // Returns a cut piece for each of these panels, or none if any of them is missing.
 pub fn Ledger.bundle(self, panels: [Size]) -> List<Size>? {
   claim (result is not none) == every panel in panels { @cut_piece(panel) is not none }
-  claim if result is some(pieces) {
-    pieces.size == panels.size and every i, piece in pieces {
-      @pieces[piece].panel == panels[i] and @pieces[piece].state is :cut
-    }
-  }
+  claim if result is some(pieces) { @is_bundle(pieces, panels) }
 
   var pieces = List<Size>()
   for panel in panels { pieces.push(try @cut_piece(panel)) }
   pieces
+}
+
+// What the sailmaker needs of a bundle, in terms of the cloth itself.
+pub proof fn a_bundle_is_fit_to_sew(book: Ledger, sail: Size, bundle: List<Size>) {
+  require sail < book.order.sails.size, book.is_bundle(bundle, book.order.sails[sail].panels)
+
+  // It has one piece for each of the sail's panels, and none for another sail's.
+  claim every index, panel in book.order.panels {
+    (panel.sail == sail) == any piece in bundle { book.pieces[piece].panel == index }
+  }
+
+  claim every j, piece in bundle {
+    every i in 0..j { book.pieces[bundle[i]].panel != book.pieces[piece].panel }
+  }
+
+  // Each has been cut, the right way round, and has its mate beside it from the same roll.
+  claim every index in bundle {
+    piece = book.pieces[index]
+    panel = book.order.panels[piece.panel]
+    piece.state is :cut
+      and follows_thread(piece.area, panel)
+      and if panel.mate is some(mate) {
+        any other in bundle {
+          book.pieces[other].panel == mate and book.pieces[other].roll == piece.roll
+        }
+      }
+  }
+
+  // Each millimeter of it came off the roll, has no known flaw, and is in no other piece.
+  claim every index in bundle {
+    piece = book.pieces[index]
+    roll = book.order.rolls[piece.roll]
+    every along: Int, across: Int {
+      if covers(piece.area, along, across) {
+        0 <= along < roll.length - book.remaining(piece.roll)
+          and 0 <= across < roll.width
+          and (every flaw in book.flaws[piece.roll] { not covers(flaw, along, across) })
+          and every i, other in book.pieces {
+            if i != index and other.roll == piece.roll { not covers(other.area, along, across) }
+          }
+      }
+    }
+  }
 }
 
 pub fn Ledger.describe(self, piece: Size) -> Text {
