@@ -6,6 +6,7 @@ import ./foreman { Foreman, Outcome }
 import ./ledger { ScrapReason }
 import ./orders { Order, OrderFile }
 import ./protocol { Flaw, Jam, Outline, PieceNumber, Section }
+import ./report
 import ./samples { Sample, SampleFlaw, Sizes }
 
 type Station = Int where 0 <= it < 3
@@ -37,6 +38,7 @@ type Shift {
   skipped: Set<Int> = Set(),
   cut: Set<Int> = Set(),
   ruined: Set<Int> = Set(),
+  abandoned: Set<Int> = Set(),
 }
 
 fn Shift.new(order: Order) -> Shift {
@@ -68,7 +70,7 @@ fn Shift.play(edit self, station: Station, move: Move) {
     }
     :vanish => if station > 0 {  // One table always stays, to finish the order.
       @gone.add(station)
-      @queues[station] = none
+      @abandoned.extend(@queues[station].take() else [])
       @boss.drop_table(station, "it hung up")
     }
   }
@@ -117,6 +119,9 @@ fn Shift.receive(edit self, station: Size, section: Section) {
       queue => queue is none or queue is some(held) and not held.has(outline.piece)
     )
     if is_new {
+      // A good piece is only cut again to move its pair to another roll.
+      expect @good_piece(panel) is none
+        or (panel.mate is not none and @good_piece(panel)?.0 != roll.name)
       expect not @taken.has_any(cells(roll.name, area))
       @taken.add_all(cells(roll.name, area))
       @outlines[outline.piece] = (roll.name, outline)
@@ -126,6 +131,78 @@ fn Shift.receive(edit self, station: Size, section: Section) {
   }
 
   @queues[station] = section.pieces.map(outline => Int(outline.piece))
+}
+
+// The panel's latest piece and its roll, unless that's spoiled or its mate has moved on since.
+fn Shift.good_piece(self, panel: orders.Panel) -> (Text, Outline)? {
+  mate = panel.mate.map(index => copy @order.panels[index].name)
+  var latest: (Text, Outline)? = none
+  for _, (roll, outline) in @outlines {
+    if outline.panel == panel.name { latest = (roll, outline) }
+    if outline.panel == mate and latest?.0 != roll { latest = none }
+  }
+
+  (roll, outline) = try latest
+  is_spoiled = @ruined.has(outline.piece)
+    or @abandoned.has(outline.piece)
+    or @flawed.has_any(cells(roll, outline.area))
+  if is_spoiled { none } else { (roll, outline) }
+}
+
+// Works out what the printed report has to say of each sail, piece and roll.
+fn Shift.check_report(self, text: Str) {
+  var ready = "", incomplete = "", sewn = Set<Int>()
+  for sail in @order.sails {
+    var lines = "  {sail.name}\n"
+    for index in sail.panels {
+      panel = @order.panels[index]
+      if @good_piece(panel) is some((roll, outline)) and @cut.has(outline.piece) {
+        Area { along, across, length, width } = outline.area
+        lines.add("    {panel.name}: piece {outline.piece}, roll {roll}, ")
+        lines.add("{along}-{along + length} mm along, {across}-{across + width} mm across\n")
+        sewn.add(outline.piece)
+      } else {
+        lines.add("    {panel.name}: missing\n")
+      }
+    }
+
+    if lines.contains("missing") { incomplete.add(lines) } else { ready.add(lines) }
+  }
+
+  expect part_of(text, "Ready for sewing") == ready
+  expect without_reasons(part_of(text, "Incomplete"), " (") == incomplete
+
+  var scrap = ""
+  for piece, (_, outline) in @outlines {
+    if not sewn.has(piece) {
+      scrap.add("  piece {piece} ({outline.sail}/{outline.panel})\n")
+    }
+  }
+
+  expect without_reasons(part_of(text, "Scrap, not to be sewn"), ": ") == scrap
+  for roll in @order.rolls {
+    used = @unrolled.get(roll.name) else 0
+    line = "  {roll.name}: {used} mm used + {roll.length - used} mm left = {roll.length} mm\n"
+    expect part_of(text, "Cloth").contains(line)
+  }
+}
+
+// The indented lines under one of the report's titles.
+fn part_of(text: Str, title: Str) -> Text {
+  var lines = "", is_inside = false
+  for line in text.lines() {
+    if not line.starts_with(" ") {
+      is_inside = line == "{title}:"
+    } else if is_inside {
+      lines.add("{line}\n")
+    }
+  }
+
+  lines
+}
+
+fn without_reasons(lines: Str, mark: Str) -> Text {
+  lines.lines().map(line => "{line.cut_text(mark).0}\n").join("")
 }
 
 fn Shift.check_ending(self, ending: Outcome) {
@@ -155,12 +232,16 @@ fn play_shift(order: Order, moves: [(Station, Move)]) -> Outcome {
   var shift = Shift(order)
   for station in 0..3 { shift.play(station, :work) }
   for (station, move) in moves { shift.play(station, move) }
+
+  // The run could be stopped here, as by Ctrl-C.
+  shift.check_report(report.outcome((copy shift.boss).finish()))
   while not shift.boss.is_finished() {
     for station in 0..3 { shift.play(station, :work) }
   }
 
   ending = shift.boss.finish()
   shift.check_ending(ending)
+  shift.check_report(report.outcome(ending))
   ending
 }
 
