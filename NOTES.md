@@ -25,7 +25,8 @@ The spec is a short brief. These are the choices that the owner is likeliest to 
 
 ## Other rules
 - A length, width or position is at most 1,000,000,000 mm, so that no sum or area can overflow.
-- A table's report is at most 1 MiB, and an unknown field in it or in the order is refused.
+- A table's report is at most 1 MiB with its line ending. An unknown field in it or in the order is
+  refused.
 - Rolls, sails and each sail's panels have distinct names, which are printable and not blank. A sail
   has at least one panel, and a panel is in at most one pair.
 - A flaw may overhang its roll, but one that's wholly off it is refused.

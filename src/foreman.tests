@@ -104,3 +104,17 @@ test "a table is dropped once it has been quiet for too long, unless it's waitin
   expect foreman.after(1, [], 119s) == "1 is dropped, 0 gets A 200-300 [5]"
   expect foreman.next_deadline(1m) == 179s
 }
+
+test "a dropped table's flaw still scraps the piece that it had cut" {
+  var foreman = busy_tables()
+  expect foreman.after(0, [cut(1), cut(2), cut(3)]) == "0 is dropped"
+  foreman.drop_table(0, "it hung up")
+  expect foreman.after(0, [flaw("A", 0, 0)]) == ""
+  expect foreman.after(1, [cut(3), cut(4), :ready]) == "1 gets A 200-300 [5]"
+  expect foreman.book.cut_piece(0) is none and foreman.book.cut_piece(1) == 1
+}
+
+test "a section that a jam gave back goes out without a piece that has since proved flawed" {
+  var foreman = busy_tables()
+  expect foreman.after(0, [:jam(Jam {}), flaw("A", 0, 0), :ready]) == "0 gets A 0-100 [2]"
+}

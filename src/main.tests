@@ -228,3 +228,57 @@ test "time that the run spends suspended isn't held against a table" with scenar
     expect run.wait_for_exit(1s) == 0 and not run.stderr().contains("dropped")
   })
 }
+
+const flaw_in_foot = `{"type":"flaw","roll":"A","area":{"along":5,"across":5,"length":1,"width":1}}`
+
+// Has table one cut the foot, while table two still has the head.
+fn start_and_cut_foot() -> HostProcess {
+  run = start_run()
+  _ = say("one", ready)
+  _ = say("two", ready)
+  _ = say("one", `{"type":"cut","piece":1}`)
+  run
+}
+
+test "a flaw that comes just behind the last report is still acted on" with scenarios {
+  with_tool(() => {
+    run = start_and_cut_foot()
+    _ = finish_piece("two", 2)
+    expect say("one", "{ready}\n{flaw_in_foot}").contains(`"piece":3,"sail":"jib","panel":"foot"`)
+    _ = finish_piece("one", 3)
+    expect run.wait_for_exit(1s) == 0 and run.stdout().contains("foot: piece 3")
+  })
+}
+
+type LastWords = then_hangs_up | then_talks_nonsense | after_a_violation | after_a_flood
+
+test "a flaw counts, however the table that reports it ends" with scenarios {
+  with_tool(() => {
+    run = start_and_cut_foot()
+    lines = match each(LastWords.all) {
+      :then_hangs_up => copy flaw_in_foot
+      :then_talks_nonsense => "{flaw_in_foot}\nhello"
+      :after_a_violation => `{"type":"cut","piece":9223372036854775807}` + "\n{flaw_in_foot}"
+
+      // That's more reports than the run's inbox holds.
+      :after_a_flood => (`{"type":"cut","piece":1}` + "\n").repeat(1500) + flaw_in_foot
+    }
+
+    _ = scenarios.write_bytes("one", "{lines}\n", 0s)
+    scenarios.close("one")
+    scenarios.wait(1s)
+    expect finish_piece("two", 2).contains(`"piece":3,"sail":"jib","panel":"foot"`)
+    _ = finish_piece("two", 3)
+    expect run.wait_for_exit(1s) == 0 and run.stderr().count("dropped") == 1
+    expect run.stdout().contains("piece 1 (jib/foot): it crosses a flaw")
+  })
+}
+
+test "a report may be 1 MiB long with its line ending, but no longer" with scenarios {
+  with_tool(() => {
+    run = start_run()
+    expect say("one", ready.pad_end((1 << 20) - 1)).contains(`"piece":1`)
+    expect say("two", ready.pad_end(1 << 20)) == ""
+    expect run.stderr().contains("table 2: dropped") and run.stderr().count("dropped") == 1
+  })
+}
