@@ -11,7 +11,7 @@ import ./strip { Row, Strip }
 // found no room.
 pub type Layout { pub readonly strips: List<Strip>, pub readonly left_out: Map<Size, Size> = Map() }
   // The search only moves panels about.
-  claim every method except [revise, take_next_row] { have_same_cloth(@strips, old @strips) }
+  claim every method except [revise, mend, take_next_row] { have_same_cloth(@strips, old @strips) }
 
 spec fn have_same_cloth(strips: [Strip], others: [Strip]) -> Bool {
   strips.size == others.size and every roll, each in strips { each.has_cloth_of(others[roll]) }
@@ -115,12 +115,20 @@ pub fn Layout.revise(edit self, book: Ledger) {
 
   fresh = Layout.new(book)
   if not fresh.left_out.is_empty() {
-    for roll, edit each in @strips { each.avoid(book.flaws[roll]) }
-    @fill(book)
+    @mend(book)
     if @shortages(book.order) < fresh.shortages(book.order) { return }
   }
 
   self = fresh
+}
+
+// Drops the panels that cross a flaw, and finds room for what's missing around the rest.
+fn Layout.mend(edit self, book: Ledger) {
+  proved require @is_rest_of(book)
+  claim @is_rest_of(book) and @knows(book.flaws)
+
+  for roll, edit each in @strips { each.avoid(book.flaws[roll]) }
+  @fill(book)
 }
 
 // Whether each sail is left out. The lesser of two such lists favors the earlier sails.

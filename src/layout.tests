@@ -1,3 +1,4 @@
+import random
 import ./samples { Sizes, area, order_of }
 
 fn ledger_of(rolls: [Sizes], sails: [List<Sizes>], pairs: [(Size, Size)] = []) -> Ledger {
@@ -83,4 +84,61 @@ test "an early sail's recut takes a later sail's room" {
   book.scrap(0, :jammed)
   layout.revise(book)
   expect layout.left_out.keys() == [1] and layout.take_next_row()?.1.spots()[0].panel == 0
+}
+
+// A sail is planned whole or not at all, with each pair on one roll and no panel that's not needed.
+fn Layout.check_is_whole(self, book: Ledger) {
+  var rolls = book.order.panels.map(_ => List<Size>())
+  for roll, each in @strips {
+    for (panel, _) in each.rows.flat_map(row => copy row.panels) { rolls[panel].push(roll) }
+  }
+
+  good = List.filled_by(rolls.size, panel => {
+    book.pieces.first_where(piece => piece.panel == panel and piece.is_good())?.roll
+  })
+
+  for index, panel in book.order.panels {
+    if @left_out.has(panel.sail) {
+      expect rolls[index].is_empty()
+    } else if good[index] is some(roll)
+        and panel.mate is some(mate)
+        and rolls[mate].any(to => to != roll) {
+      expect rolls[index] == rolls[mate]  // The pair is moving.
+    } else if good[index] is not none {
+      expect rolls[index].is_empty()
+    } else {
+      expect rolls[index].size == 1
+      if panel.mate is some(mate) {
+        expect rolls[index].first() == (rolls[mate].first() else good[mate])
+      }
+    }
+  }
+}
+
+// Cuts some rows from short rolls, with flaws and lost pieces between them.
+fn check_revisions(seed: Int) {
+  var rng = random.new(seed)
+  sails =
+    List.filled_by(4, _ => List.filled_by(4, _ => Sizes((1 + rng.below(6), 1 + rng.below(6)))))
+  var book = ledger_of([(14, 6), (14, 8), (14, 7)], sails, [(0, 1), (4, 6), (8, 9), (10, 11)])
+  var layout = Layout.new(book)
+  for _ in 0..12 {
+    if layout.take_next_row() is some((roll, row)) { book.take_row(roll, row.spots()) }
+    if rng.below(4) == 0 and not book.pieces.is_empty() {
+      book.scrap(rng.below(book.pieces.size), :jammed)
+    } else {
+      book.add_flaw(rng.below(3), area(rng.below(14), rng.below(6), 1, 1))
+    }
+
+    // `revise` seldom prefers the mended layout, so that's checked by itself too.
+    var mended = copy layout
+    mended.mend(book)
+    mended.check_is_whole(book)
+    layout.revise(book)
+    layout.check_is_whole(book)
+  }
+}
+
+test "a revised or mended layout still plans each sail whole, once, with its pairs together" {
+  for seed in 0..200 { check_revisions(seed) }
 }
