@@ -282,3 +282,11 @@ test "a report may be 1 MiB long with its line ending, but no longer" with scena
     expect run.stderr().contains("table 2: dropped") and run.stderr().count("dropped") == 1
   })
 }
+
+test "the run hangs up on a table as soon as it's dropped" with scenarios {
+  with_tool(() => {
+    run = start_and_cut_foot()
+    expect scenarios.write_bytes("one", `{"type":"cut","piece":2}` + "\n", 1s).is_closed()
+    expect run.exit_code() is none
+  })
+}

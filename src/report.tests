@@ -52,3 +52,15 @@ test "a piece that's still on a table when the run stops isn't bundled" {
 
     """
 }
+
+test "a stopped run knows that a late flaw left no room for a sail" {
+  flaw = Report.flaw(Flaw { roll: "A", area: area(100, 0, 200, 100) })
+  expect report_after([cut(1), flaw]).contains("s1 (no room for p1)")
+}
+
+test "a roll that's used up has no flaws left, even one that overhung its end" {
+  var book = Ledger.new(order_of([(100, 100)], [[(100, 50)]]))
+  book.take_row(0, [ledger.Spot { panel: 0, along: 0, across: 0 }])
+  book.add_flaw(0, area(90, 60, 20, 5))
+  expect cloth_left(book) == "  A: 100 mm used + 0 mm left = 100 mm\n"
+}

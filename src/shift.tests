@@ -39,6 +39,7 @@ type Shift {
   cut: Set<Int> = Set(),
   ruined: Set<Int> = Set(),
   abandoned: Set<Int> = Set(),
+  scrap_lines: Set<Text> = Set(),
 }
 
 fn Shift.new(order: Order) -> Shift {
@@ -81,7 +82,7 @@ fn Shift.play(edit self, station: Station, move: Move) {
       :send(to, :section(section)) => @receive(to, section)
       :send(_, :skip(skip)) => _ = @skipped.add(skip.piece)
       :hang_up(to) => expect @gone.has(to)  // A table that keeps to the protocol is never dropped.
-      :log(_) => {}
+      :log(line) => if line.starts_with("scrapped") { expect @scrap_lines.add(line) }
     }
   }
 }
