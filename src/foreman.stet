@@ -53,6 +53,14 @@ pub spec fn agrees_with(book: Ledger, section: protocol.Section) -> Bool {
   }
 }
 
+// Whether the message has the section's cloth, and all that's still to be cut from it.
+spec fn lists(sent: protocol.Section, section: Section) -> Bool {
+  sent.from == section.from
+    and sent.to == section.to
+    and sent.pieces.size == section.to_cut.size
+    and every i, piece in section.to_cut { sent.pieces[i].piece == piece + 1 }
+}
+
 spec fn is_flawless(book: Ledger, action: Action) -> Bool {
   if action is :send(_, :section(section)) {
     every outline in section.pieces { book.is_flawless(outline.piece - 1) }
@@ -70,6 +78,17 @@ type Status = away | idle | cutting(Section) | dropped
 
 // A cutting table. `quiet_since` is when it last spoke or was given a section.
 data Station { status: Status = :away, quiet_since: Duration = 0s }
+
+// Whether each table is as it was, apart from what it still has to cut.
+spec fn have_same_sections(stations: [Station], earlier: [Station]) -> Bool {
+  stations.size == earlier.size and every i, station in stations {
+    if earlier[i].status is :cutting(was) {
+      station.status is :cutting(section) and section == Section { ..was, to_cut: section.to_cut }
+    } else {
+      station == earlier[i]
+    }
+  }
+}
 
 // An idle table is waiting for the run, so it may be quiet for any time.
 fn Station.deadline(self, patience: Duration) -> Duration? {
@@ -127,6 +146,16 @@ pub type Foreman {
 pub spec fn Foreman.wants_no_flawed_piece(self) -> Bool {
   (every section in @loose { section.is_flawless(@book) }) and every station in @stations {
     if station.status is :cutting(section) { section.is_flawless(@book) }
+  }
+}
+
+// Whether any section in this action is the one that its table is recorded as having.
+spec fn Foreman.is_on_its_table(self, action: Action) -> Bool {
+  if action is :send(station, :section(sent)) {
+    @stations.get(station)?.status is :cutting(section)
+      and sent.from == section.from
+      and sent.to == section.to
+      and every outline in sent.pieces { @holds(station, outline.piece - 1) }
   }
 }
 
@@ -308,7 +337,7 @@ fn Foreman.scrap(edit self, pieces: [Size], reason: ScrapReason) {
 
 // Logs each piece that has become scrap, and takes it off its section's list.
 fn Foreman.announce_scrap(edit self) {
-  claim @wants_no_flawed_piece()
+  claim @wants_no_flawed_piece() and have_same_sections(@stations, old @stations)
 
   for piece in @good {
     :scrapped(reason) = @book.pieces[piece].state else continue
@@ -330,6 +359,7 @@ fn Foreman.announce_scrap(edit self) {
 fn Section.remove_scrap(edit self, book: Ledger) -> List<Size> {
   proved require @is_recorded(book)
   claim @is_recorded(book) and @is_flawless(book)
+  claim self == Section { ..old self, to_cut: @to_cut }
 
   scrap = @to_cut.filter(piece => not book.pieces[piece].is_good())
   @to_cut.retain(piece => book.pieces[piece].is_good())
@@ -341,11 +371,34 @@ pub fn Foreman.dispatch(edit self, now: Duration) {
   proved require @wants_no_flawed_piece()
   claim @leaves_none_waiting()
 
+  // A table that's given a section is sent it, and no other table is.
+  claim every at in (old @actions).size..@actions.size { @is_on_its_table(@actions[at]) }
+  claim every index, station in old @stations {
+    if station.status is :idle and @stations[index].status is not :idle {
+      any at in (old @actions).size..@actions.size {
+        @actions[at] is :send(to, :section(_)) and to == index
+      }
+    }
+  }
+
   // No section goes out with a piece that crosses a known flaw, even one that a jam gave back.
   claim every at in (old @actions).size..@actions.size { is_flawless(@book, @actions[at]) }
 
   for station in 0..@stations.size {
     invariant every at in (old @actions).size..@actions.size { is_flawless(@book, @actions[at]) }
+    invariant @actions.size >= (old @actions).size
+    invariant every at in (old @actions).size..@actions.size {
+      @is_on_its_table(@actions[at]) and if @actions[at] is :send(to, :section(_)) { to < station }
+    }
+
+    invariant every index, was in old @stations {
+      if was.status is :idle and @stations[index].status is not :idle {
+        any at in (old @actions).size..@actions.size {
+          @actions[at] is :send(to, :section(_)) and to == index
+        }
+      }
+    }
+
     invariant every earlier in 0..station { @stations[earlier].status is not :idle }
 
     if @stations[station].status is not :idle { continue }
@@ -361,9 +414,7 @@ fn Foreman.next_section(edit self) -> Section? {
   proved require @wants_no_flawed_piece()
   claim if result is some(section) { section.is_recorded(@book) and section.is_flawless(@book) }
   claim if result is none { @has_no_work() }
-  claim every i, station in old @stations {
-    (@stations[i].status is :idle) == (station.status is :idle)
-  }
+  claim have_same_sections(@stations, old @stations)
 
   // Cloth is used only for a new section, which is exactly that cloth.
   claim @book.used == old @book.used
@@ -397,12 +448,7 @@ fn Foreman.replan(edit self) {
 
 fn instruction_for(book: Ledger, section: Section) -> Instruction {
   proved require section.is_recorded(book)
-  claim result is :section(sent)
-    and agrees_with(book, sent)
-    and sent.from == section.from
-    and sent.to == section.to
-    and sent.pieces.size == section.to_cut.size
-    and every i, piece in section.to_cut { sent.pieces[i].piece == piece + 1 }
+  claim result is :section(sent) and agrees_with(book, sent) and lists(sent, section)
 
   order = book.order
   pieces = section.to_cut.map(index => {
