@@ -65,6 +65,7 @@ fn direct(
 
   var boss = Foreman(order, tables), now = 0s
   while not boss.is_finished() and not tasks.is_canceled() {
+    // `dispatch` restores the first, and needs the second.
     invariant boss.leaves_none_waiting() and boss.wants_no_flawed_piece()
 
     deadline = boss.next_deadline(patience) else panic("an unfinished run is waiting for a table")

@@ -117,6 +117,7 @@ pub type Foreman {
   claim @plan.is_rest_of(@book)
   claim @needs_replan or @plan.knows(@book.flaws)
 
+  // The lists, the sections and the messages for the tables all agree with the ledger.
   claim @sections_made <= @book.pieces.size
   claim every piece in @good { piece < @book.pieces.size }
   claim every section in @loose { section.is_recorded(@book) }
@@ -135,6 +136,7 @@ pub type Foreman {
   claim every method except [hear, handle, handle_cut] { @book.has_no_cuts_since(old @book) }
   claim every method except [dispatch, next_section] { @book.used == old @book.used }
 
+  // Only `dispatch` sends a section, and only a report adds a flaw.
   claim every method except [dispatch, take_actions] { adds_no_section(@actions, old @actions) }
   claim every method except [hear, handle, handle_flaw] { @book.flaws == old @book.flaws }
 
@@ -232,7 +234,7 @@ pub fn Foreman.hear(edit self, station: Size, report: Report, now: Duration) {
 
 fn Foreman.handle(edit self, station: Size, report: Report) {
   require station < @stations.size
-  claim @has_recorded(station, report, old self)
+  claim @has_recorded(station, report, old self) by { cases report }
 
   match report {
     :ready => @handle_ready(station)

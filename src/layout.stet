@@ -204,8 +204,6 @@ fn Layout.place_sail(edit self, order: Order, needs: [Need]) -> Size? {
 
   var stuck: Size? = none
   for sorting in Sorting.all {
-    invariant @strips == old @strips
-
     var trail = Trail(@strips), is_placed = true
     keyed = needs.map(need => (sorting.key(order, need), need))
     for (_, need) in keyed.sorted_by(((key, _)) => key) {
@@ -301,12 +299,8 @@ fn Layout.cost_on(edit self, order: Order, roll: Size, panels: [Size]) -> Int? {
   var trial = Trail(@strips), cost = 0
   for done, panel in panels {
     invariant trial.steps.size == done and 0 <= cost <= done * cloth.max_mm * cloth.max_mm
-    invariant trial.states[0] == old @strips
-      and trial.leads_to(@strips)
-      and have_same_cloth(@strips, old @strips)
     invariant if @strips[roll].can_hold(panels[done..]) { (old @strips)[roll].can_hold(panels) }
 
-    prove panels[done..] == [panel] + panels[done + 1..]
     cost += @place_on(order, roll, panel, edit trial) else break
   }
 
@@ -329,13 +323,7 @@ fn Layout.place_on(edit self, order: Order, roll: Size, panel: Size, edit trail:
   }
 
   room = try @strips[roll].find_room(order.panels[panel])
-  spec before = @strips[roll]
   @strips[roll].place(panel, room)
-  prove every next: Strip {
-    if next.is_placed(before, panel, room) { next == @strips[roll] }
-  } by {
-    strip.placing_has_one_result(next, @strips[roll], before, panel, room)
-  }
 
   trail.steps.push((roll, room.row))
   trail.states = proof_only(trail.states + [@strips])

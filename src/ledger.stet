@@ -211,15 +211,6 @@ pub fn Ledger.take_row(edit self, roll: Size, spots: [Spot]) {
         and @pieces[first + i].state == if is_repeated { :scrapped(:unmatched) } else { :uncut }
     }
 
-    invariant every i, piece in old @pieces {
-      is_replaced = any j in 0..done { replaces(@order, spots[j].panel, roll, piece) }
-      @pieces[i] == if is_replaced { as_scrap(piece, :unmatched) } else { piece }
-    }
-
-    invariant @used == (old @used).with_item_at(roll, @used[roll])
-    invariant @used[roll] == (old @used)[roll]
-      or any i in first..@pieces.size { @used[roll] == @pieces[i].area.end() }
-
     @lay(roll, spot)
   }
 }

@@ -182,9 +182,6 @@ pub fn Order.of(file: OrderFile) -> Order {
   var order = Order { rolls: file.rolls }
   for done, sail in file.sails {
     invariant order.rolls == file.rolls and order.sails.size == done
-    invariant every i in 0..done {
-      is_valid_sail(file.sails[i]) and is_sail_of(file.sails[i], order.sails[i], order.panels)
-    }
 
     order.add_sail(sail)
   }
@@ -224,8 +221,6 @@ fn Order.add_sail(edit self, sail: SailEntry) {
   })
 
   indexes = List.filled_by(panels.size, index => Size(first + index))
-  prove every index in first..first + panels.size { indexes[index - first] == index }
-  prove every index in first..first + panels.size { indexes.has(index) }
   @panels.append(panels)
   @sails.push(Sail { name: sail.name, panels: indexes })
 }
@@ -247,7 +242,6 @@ fn find_mates(sail: SailEntry) -> List<Size?> {
   var mates = List<Size?>.filled(sail.panels.size, none)
   for done, (first, second) in sail.pairs {
     invariant are_mates_of(sail.panels, sail.pairs[..done], mates)
-    invariant has_valid_pairs(sail.panels, sail.pairs[..done])
     invariant every i, panel in sail.panels {
       (mates[i] is none) == every k in 0..done { not names_panel(sail.pairs[k], panel.name) }
     }

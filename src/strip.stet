@@ -212,8 +212,6 @@ fn Strip.fit_between(self, panel: Panel, from: Int, to: Int) -> Area? {
 
   var along = from
   while along + panel.roll_length() <= to {
-    invariant from <= along <= 2 * cloth.max_mm
-
     if @fit_across(panel, along, []) is some(area) { return area }
 
     // Nothing improves until the row has passed one of the flaws that are in its way.
@@ -278,11 +276,6 @@ pub spec fn Strip.can_hold(self, panels: [Size]) -> Bool {
   any next: Strip {
     next.is_placed(self, first, room) and next.room_for(second) is not none
   }
-}
-
-pub proof fn placing_has_one_result(a: Strip, b: Strip, earlier: Strip, panel: Size, room: Room) {
-  require a.is_placed(earlier, panel, room), b.is_placed(earlier, panel, room)
-  claim a == b
 }
 
 pub fn Strip.place(edit self, panel: Size, room: Room) {
