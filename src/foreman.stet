@@ -234,7 +234,7 @@ pub fn Foreman.hear(edit self, station: Size, report: Report, now: Duration) {
 
 fn Foreman.handle(edit self, station: Size, report: Report) {
   require station < @stations.size
-  claim @has_recorded(station, report, old self) by { cases report }
+  claim @has_recorded(station, report, old self)
 
   match report {
     :ready => @handle_ready(station)
@@ -268,6 +268,7 @@ fn Foreman.held_piece(self, station: Size, number: protocol.Number) -> Size {
 
 fn Foreman.handle_cut(edit self, station: Size, number: protocol.Number) {
   require station < @stations.size
+  claim @has_recorded(station, :cut(PieceNumber { piece: number }), old self)
 
   piece = @held_piece(station, number)
   @book.mark_cut(piece)
@@ -276,6 +277,8 @@ fn Foreman.handle_cut(edit self, station: Size, number: protocol.Number) {
 }
 
 fn Foreman.handle_flaw(edit self, station: Size, flaw: Flaw) {
+  claim @has_recorded(station, :flaw(flaw), old self)
+
   roll = @book.order.rolls.find_where(roll => roll.name == flaw.roll and roll.meets(flaw.area))
     else fail Violation {
       message: "its flaw at {flaw.area.describe()} isn't on a roll {flaw.roll}",
@@ -290,6 +293,7 @@ fn Foreman.handle_flaw(edit self, station: Size, flaw: Flaw) {
 // The rest of the section waits for the next table that's free.
 fn Foreman.handle_jam(edit self, station: Size, ruined: protocol.Number?) {
   require station < @stations.size
+  claim @has_recorded(station, :jam(protocol.Jam { ruined }), old self)
 
   lost: Size? = if ruined is some(number) { @held_piece(station, number) } else { none }
   :cutting(section) = @stations[station].status
