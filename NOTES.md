@@ -22,6 +22,7 @@ The spec is a short brief. These are the choices that the owner is likeliest to 
 5. Used and remaining millimeters add up to each roll's starting length, and nothing has been cut
    from the remaining part.
 6. A bundle has exactly one piece for each panel of its sail, and a table said that it cut each.
+7. Nothing that a table says can crash a run, which would leave used cloth with no report.
 
 ## Other rules
 - A length, width or position is at most 1,000,000,000 mm, so that no sum or area can overflow.

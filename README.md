@@ -54,23 +54,53 @@ section. The pieces which that table hadn't reported are recut from new cloth.
 
 ## What's proved, and what's only tested
 
-These are proved of the ledger (src/ledger.stet), which records every piece before a table gets it:
+**The order** (src/orders.stet). A file that decodes as an order is accepted exactly when it doesn't
+contradict itself, and the order then has just its rolls, sails and panels. Two panels are mates
+exactly when the file pairs them, and a sail lists each of its own panels once.
 
-- No piece is turned against its thread direction.
-- Recording a flaw scraps every piece that crosses it, cut or not, and no other.
+**The ledger** (src/ledger.stet), which records every piece before a table gets it:
+
+- No two pieces overlap, and none hangs over its roll or is turned against its thread direction.
+- Recording a flaw scraps every piece that crosses it, cut or not, and no other. No flaw is
+  forgotten.
 - A panel has at most one piece that isn't scrap, and those of a matched pair are on the same roll.
 - Used and remaining millimeters add up to each roll's starting length, neither is negative, and
   every piece lies in the used part.
+- Taking a row adds just the panels and places that it was given, and none of them is cut. It scraps
+  only the pieces that they replace, and uses only that roll, only as far as the row's end.
+- Recording a cut or a scrap changes no other piece. No piece ever moves, and scrap stays scrap.
 - A sail has a bundle exactly when each of its panels has a piece that's recorded as cut and isn't
-  scrap, and the bundle holds just those pieces.
+  scrap, and the bundle holds one such piece for each panel and nothing else.
 
-That a new piece overlaps no other, crosses no known flaw and stays on its roll is checked each time
-one is recorded, and it's proved that nothing later breaks that. If the check ever failed, the
-program would stop before sending the section.
+**The layout** (src/layout.stet and src/strip.stet). Every row that a run takes from it is on unused
+cloth, within the roll, and clear of itself and of every flaw that has been recorded. The ledger
+still checks each piece, and it's proved that the check never fails.
 
-The rest is only tested: reading the order, finding room, passing the tables' reports to the ledger
-and its pieces to the tables, timeouts, and the report's text. src/shift.tests plays random runs and
-judges them a millimeter at a time, src/main.tests adds network faults, and test/ uses real sockets.
+**The foreman** (src/foreman.stet), for any reports in any order:
+
+- A piece counts as cut exactly when it isn't scrap, and a table has reported it cut while recorded
+  as having its section. If that table says that a jam ruined it, it's scrap.
+- A flaw on one of the rolls is recorded, even if a dropped table reports it.
+- A section's message is addressed to the table that's recorded as having it. It gives the ledger's
+  pieces, names and places, within cloth that counts as used, and none crosses a known flaw.
+- Cloth is used only in making a section, and is just that section's length.
+- Once sections have been handed out, no table is idle while the plan or a jam has work for it.
+
+Nothing in those modules, or in writing the report's text, can panic, as long as memory lasts and
+the foreman is given the number of a table that exists.
+
+**Where the proofs stop.** The rest is only tested:
+
+- That the layout finds room, and plans each sail whole and each panel once. The proofs would allow
+  a layout that planned nothing, or one that never finished.
+- When a table counts as idle or is dropped, and what's scrapped when one is dropped or a run stops.
+- That each new or jammed section is sent, and which pieces a table is told to skip.
+- Carrying reports and messages between the right table and the foreman (src/floor.stet), their
+  JSON, and the order's field names.
+- What the report says, the exit code, and the stand-in table.
+
+src/shift.tests plays random runs, and judges the messages and the printed report a millimeter at a
+time, without the ledger. src/main.tests adds network faults, and test/ uses real sockets.
 
 The layout is greedy, so it may use more cloth than the best one would, or miss a very tight fit.
 With frequent flaws and jams and too little cloth, a run of 2,000 panels takes about a second of

@@ -1,5 +1,5 @@
-// Lays out all that's still to be cut, over all the rolls. A layout is only a proposal: the ledger
-// checks each row as it's taken.
+// Lays out all that's still to be cut, over all the rolls. A layout is only a proposal, until the
+// ledger takes its rows.
 must not panic
 
 import ./cloth { Area }
