@@ -142,3 +142,5 @@ fn check_revisions(seed: Int) {
 test "a revised or mended layout still plans each sail whole, once, with its pairs together" {
   for seed in 0..200 { check_revisions(seed) }
 }
+
+test "a revised or mended layout is whole for any seed" (seed: Int) { check_revisions(seed) }

@@ -293,6 +293,8 @@ test "the rules hold on busy runs that are short of cloth" {
   }
 }
 
+test "the rules hold on a busy run from any seed" (seed: Int) { _ = busy_shift(seed, 20) }
+
 test "with cloth to spare, every sail is finished" {
   for seed in 0..100 { expect busy_shift(seed, 500).is_complete() }
 }
