@@ -290,3 +290,14 @@ test "the run hangs up on a table as soon as it's dropped" with scenarios {
     expect run.exit_code() is none
   })
 }
+
+test "a flaw that hangs over the roll's left edge scraps the piece that it crosses" with scenarios {
+  with_tool(() => {
+    run = start_and_cut_foot()
+    flaw = `{"type":"flaw","roll":"A","area":{"along":5,"across":-5,"length":10,"width":20}}`
+    _ = finish_piece("two", 2)
+    expect say("one", "{flaw}\n{ready}").contains(`"piece":3,"sail":"jib","panel":"foot"`)
+    _ = finish_piece("one", 3)
+    expect run.wait_for_exit(1s) == 0 and run.stdout().contains("foot: piece 3")
+  })
+}
