@@ -30,7 +30,8 @@ The spec is a short brief. These are the choices that the owner is likeliest to 
   refused.
 - Rolls, sails and each sail's panels have distinct names, which are printable and not blank. A sail
   has at least one panel, and a panel is in at most one pair.
-- A flaw may overhang its roll, but one that's wholly off it is refused.
+- A flaw may overhang any edge of its roll, so its position may be negative, and it's then shown
+  from 0. One that's wholly off the roll is refused.
 - Panels may touch each other and a flaw. No margin is added.
 - Cloth that's skipped to pass a flaw goes with the next section, and counts as used. Offcuts and
   the cloth of scrapped pieces are never laid on again.

@@ -41,6 +41,35 @@ pub proof fn overlapping_is_sharing_cloth(a: Area, b: Area) {
   }
 }
 
+// An area as it's written in JSON. A flaw may be measured generously, from before the roll's free
+// end or from beyond its left edge.
+pub data Measurement { along: Offset, across: Offset, length: Extent, width: Extent }
+
+pub type Offset = Int where -max_mm <= it <= max_mm
+
+pub Area is StandIn {
+  fn stand_in(self) -> Measurement {
+    Measurement { along: @along, across: @across, length: @length, width: @width }
+  }
+
+  rejection = "is off the roll"
+
+  fn from_stand_in(take measured: Measurement) -> Area? { measured.trimmed() }
+}
+
+// Leaves out what's before the free end or beyond the left edge. It's none if that's everything.
+fn Measurement.trimmed(self) -> Area? {
+  claim every along: Int, across: Int {
+    is_inside = @along <= along < @along + @length and @across <= across < @across + @width
+    (result is some(area) and covers(area, along, across))
+      == (is_inside and along >= 0 and across >= 0)
+  }
+
+  length = try Extent.of(@length + min(@along, 0))
+  width = try Extent.of(@width + min(@across, 0))
+  Area { along: max(@along, 0), across: max(@across, 0), length, width }
+}
+
 pub fn Area.describe(self) -> Text { "{@along}-{@end()} mm along, {@across}-{@right()} mm across" }
 
 test "areas that touch don't overlap, but a shared millimeter does" {

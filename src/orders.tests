@@ -42,6 +42,7 @@ test "an order that contradicts itself is refused" {
 test "a bad value or a misspelled field is refused, with its place" {
   expect refusal("700", "0").contains("sails[0].panels[0].length")
   expect refusal("9000", "1000000001").contains("rolls[0].length")
+  expect refusal("890", "-50") == `"rolls[0].flaws[0]": is off the roll`
   expect refusal(`, "thread": "length"`, "").contains("thread")
   expect refusal(`"pairs"`, `"pair"`).contains("pair")
   expect refusal(`"jib"`, each(`" "`, `"a\nb"`, `"\u001b[2J"`)).contains("must be printable")
