@@ -301,3 +301,18 @@ test "a flaw that hangs over the roll's left edge scraps the piece that it cross
     expect run.wait_for_exit(1s) == 0 and run.stdout().contains("foot: piece 3")
   })
 }
+
+test "a table's last report needs no line ending, but it has to be whole" with scenarios {
+  with_tool(() => {
+    run = start_and_cut_foot()
+    (last_line, why) = each(
+      (flaw_in_foot[..], "it hung up"),
+      (flaw_in_foot.trim_suffix("}"), "its report can't be read"),
+    )
+    _ = scenarios.write_bytes("one", last_line, 0s)
+    scenarios.close("one")
+    scenarios.wait(1s)
+    expect run.stderr().contains("scrapped piece 1") == (last_line == flaw_in_foot)
+    expect run.stderr().contains("table 1: dropped: {why}")
+  })
+}
