@@ -26,8 +26,8 @@ The spec is a short brief. These are the choices that the owner is likeliest to 
 
 ## Other rules
 - A length, width or position is at most 1,000,000,000 mm, so that no sum or area can overflow.
-- A table's report is at most 1 MiB with its line ending. An unknown field in it or in the order is
-  refused.
+- A table's report is at most 1 MiB with its line ending, which its last one may leave out. An
+  unknown field in a report or in the order is refused.
 - Rolls, sails and each sail's panels have distinct names, which are printable and not blank. A sail
   has at least one panel, and a panel is in at most one pair.
 - A flaw may overhang any edge of its roll, so its position may be negative, and it's then shown

@@ -152,7 +152,9 @@ fn read_reports(
   inbox: fn(take Request<News>) -> Response<News>,
 ) -> Text {
   var lines = streams.LineReader.new_fail_fast(max_report_bytes)
-  while connection.next_line(edit lines) {
+
+  // A last report that's cut short isn't JSON, so it can't pass for a whole one.
+  while connection.next_line(edit lines, allow_unfinished_line: true) {
     report = Report.parse(lines.line()) catch e { return "its report can't be read: {e}" }
     if not queue.put(inbox, :report(station, report)) { return "the run has stopped" }
   }
