@@ -316,3 +316,14 @@ test "a table's last report needs no line ending, but it has to be whole" with s
     expect run.stderr().contains("table 1: dropped: {why}")
   })
 }
+
+test "a flaw isn't lost because the run's last report filled its inbox" with scenarios {
+  with_tool(() => {
+    run = start_and_cut_foot()
+    _ = finish_piece("two", 2)
+    repeats = (`{"type":"cut","piece":1}` + "\n").repeat(1023)
+    expect say("one", "{repeats}{ready}\n{flaw_in_foot}").contains(`"piece":3`)
+    _ = finish_piece("one", 3)
+    expect run.wait_for_exit(1s) == 0 and run.stdout().contains("foot: piece 3")
+  })
+}
