@@ -327,3 +327,35 @@ test "a flaw isn't lost because the run's last report filled its inbox" with sce
     expect run.wait_for_exit(1s) == 0 and run.stdout().contains("foot: piece 3")
   })
 }
+
+type Backlog = Int where 0 <= it <= 2500
+type Ending = by_itself | by_ctrl_c
+
+// Everything is sent while the run is suspended, so it has all arrived when the run could end.
+fn check_all_is_heard(ending: Ending, backlog: Backlog, finder: Str) {
+  // This leaves no room for a recut.
+  write_file("order", small_order.replace("500", "300"))
+  run = start_and_cut_foot()
+  scenarios.main_host().pause(10s)
+  repeats = (`{"type":"cut","piece":1}` + "\n").repeat(backlog)
+  _ = finish_piece("two", 2)
+  _ = say("one", "{repeats}{ready}")
+  _ = say(finder, flaw_in_foot)
+  if ending is :by_ctrl_c { run.signal(:int) }
+
+  expect run.wait_for_exit(20s) == if ending is :by_ctrl_c { 130 } else { 1 }
+  expect run.stderr().count("cut piece") == backlog + 2
+  expect run.stdout().contains("head: piece 2")
+  expect run.stdout().contains("piece 1 (jib/foot): it crosses a flaw")
+}
+
+test "however a run ends, it hears every report that has reached it" (
+  ending: Ending,
+  backlog: Backlog,
+) with scenarios {
+  with_tool(() => check_all_is_heard(ending, backlog, each("one", "two")))
+}
+
+test "it hears them all when they come to about an inboxful" with scenarios {
+  with_tool(() => check_all_is_heard(each(Ending.all), each(1019..=1025), each("one", "two")))
+}
