@@ -43,5 +43,7 @@ The spec is a short brief. These are the choices that the owner is likeliest to 
   table's section, or a jam with no section. Repeating a flaw, or a cut in that section, is harmless.
 - A dropped table isn't called again during that run. Tables are numbered in the order of `--table`.
 - Time that the run spends suspended or busy doesn't count toward `--patience`.
+- Before a run ends, even by Ctrl-C, it reads the reports that have reached it. That takes a
+  second or two at most.
 - When a run stops early, the pieces that are still out are listed as scrap.
 - The report measures the flaws in the remaining cloth from the roll's new end, for the next order.

@@ -18,6 +18,11 @@ const max_report_bytes = 1 << 20
 
 const inbox_size = 1024
 
+// Before a run ends, it listens until there's a lull, so that it has read all that has reached it.
+// The limit stops a table that never pauses from keeping it going.
+const lull = 20ms
+const max_last_call = 1s
+
 type News = report(station: Size, Report) | gone(station: Size, why: Text)
 
 // The instructions that haven't been written to each table yet.
@@ -47,7 +52,10 @@ pub fn run(order: Order, tables: [Peer], patience: Duration) -> Outcome {
     (outcome, _) = Queue<News>.new(inbox_size).with_handle(
       inbox => tasks.all(
         () => direct(order, tables.size, patience, inbox),
-        () => tasks.each_index(tables.size, station => attend(station, tables[station], inbox)),
+        // These outlast a cancel, to pass on the last reports. They end when `direct` hangs up.
+        () => tasks.uncanceled(forever, () => {
+          tasks.each_index(tables.size, station => attend(station, tables[station], inbox))
+        }),
       )
     )
     outcome
@@ -64,30 +72,54 @@ fn direct(
   claim before Foreman.next_deadline(asked, _) { asked.awaits_a_table() }
 
   var boss = Foreman(order, tables), now = 0s
-  while not boss.is_finished() and not tasks.is_canceled() {
+  while not tasks.is_canceled() {
     // `dispatch` restores the first, and needs the second.
     invariant boss.leaves_none_waiting() and boss.wants_no_flawed_piece()
 
-    deadline = boss.next_deadline(patience) else panic("an unfinished run is waiting for a table")
-    now += listen(inbox, min(deadline - now, 1s))
-
     // All the news comes first, so that no section is laid over a flaw that's waiting to be read.
-    for news in queue.drain(inbox) {
-      match news {
-        :report(station, report) => boss.hear(station, report, now)
-        :gone(station, why) => boss.drop_table(station, why)
-      }
+    if boss.is_finished() {
+      pass_on(edit boss, last_call(inbox), now)
+      if boss.is_finished() { break }
+    } else {
+      deadline = boss.next_deadline(patience) else panic("an unfinished run is waiting for a table")
+      now += listen(inbox, min(deadline - now, 1s))
+      pass_on(edit boss, queue.drain(inbox), now)
+      boss.drop_quiet_tables(patience, now)
     }
 
-    boss.drop_quiet_tables(patience, now)
     if tasks.is_canceled() { break }
     boss.dispatch(now)
     carry_out(boss.take_actions())
   }
 
+  if tasks.is_canceled() { pass_on(edit boss, last_call(inbox), now) }
   carry_out(boss.take_actions())
   for station in 0..tables { Outboxes.close(station) }
   boss.finish()
+}
+
+fn pass_on(edit boss: Foreman, all_news: [News], now: Duration) {
+  claim if (old boss).wants_no_flawed_piece() { boss.wants_no_flawed_piece() }
+
+  for news in all_news {
+    match news {
+      :report(station, report) => boss.hear(station, report, now)
+      :gone(station, why) => boss.drop_table(station, why)
+    }
+  }
+}
+
+// An empty inbox doesn't mean that all has been heard. Reports wait on their connections while it's
+// full, and while the run is busy or stuck writing its log.
+fn last_call(inbox: fn(take Request<News>) -> Response<News>) -> List<News> {
+  var news = List<News>()
+  tasks.uncanceled(max_last_call, () => {
+    while tasks.limit_waits(lull, () => queue.wait_for_item(inbox)) {
+      news.append(queue.drain(inbox))
+    }
+  })
+
+  news
 }
 
 // Waits for news, and returns how long it listened. Only that time counts against a quiet table,

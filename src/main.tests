@@ -62,6 +62,9 @@ fn start_run(options: Str = "") -> HostProcess {
 // Sends a report from a table, and returns what the run says to it within a second.
 fn say(table: Str, report: Str) -> Text { scenarios.write_bytes(table, "{report}\n", 1s).body }
 
+// Sends a report, and doesn't wait.
+fn send(table: Str, report: Str) { _ = scenarios.write_bytes(table, "{report}\n", 0s) }
+
 const ready = `{"type":"ready"}`
 
 fn finish_piece(table: Str, piece: Int) -> Text {
@@ -358,4 +361,20 @@ test "however a run ends, it hears every report that has reached it" (
 
 test "it hears them all when they come to about an inboxful" with scenarios {
   with_tool(() => check_all_is_heard(each(Ending.all), each(1019..=1025), each("one", "two")))
+}
+
+test "a table that never pauses can't keep a run from ending" with scenarios {
+  with_tool(() => {
+    run = start_and_cut_foot()
+    _ = finish_piece("two", 2)
+    if each(Ending.all) is :by_ctrl_c { run.signal(:int) } else { send("one", ready) }
+    began = Clock.monotonic()
+    while run.exit_code() is none {
+      expect Clock.monotonic() - began < 3s
+      send("two", ready)
+      scenarios.wait(5ms)
+    }
+
+    expect run.stdout().contains("Incomplete: none") and Clock.monotonic() - began >= 1s
+  })
 }
