@@ -118,3 +118,20 @@ test "a section that a jam gave back goes out without a piece that has since pro
   var foreman = busy_tables()
   expect foreman.after(0, [:jam(Jam {}), flaw("A", 0, 0), :ready]) == "0 gets A 0-100 [2]"
 }
+
+test "repeating a flaw doesn't scrap the half of a pair that has been cut" {
+  sails: [List<samples.Sizes>] = [
+    [(1, 4), (6, 3), (7, 3), (2, 5)],
+    [(7, 3), (4, 2), (5, 4)],
+    [(6, 6), (2, 1)],
+  ]
+  order = order_of([(19, 8), (23, 7), (1, 1)], sails, [(0, 1), (4, 5), (7, 8)])
+  var foreman = Foreman(order, 1)
+  _ = foreman.after(0, [:ready])
+  while foreman.stations[0].status is :cutting(section) {
+    _ = foreman.after(0, section.to_cut.map(piece => cut(piece + 1)) + [flaw("C", 0, 0), :ready])
+  }
+
+  expect foreman.book.pieces.filter(piece => not piece.is_good()) == []
+  expect foreman.finish().is_complete()
+}
