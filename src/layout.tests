@@ -144,3 +144,61 @@ test "a revised or mended layout still plans each sail whole, once, with its pai
 }
 
 test "a revised or mended layout is whole for any seed" (seed: Int) { check_revisions(seed) }
+
+// The panels that are planned although they have a good piece, which will then be scrapped.
+fn Layout.cut_twice(self, book: Ledger) -> List<Size> {
+  @strips
+    .flat_map(each => each.rows.flat_map(row => row.spots()))
+    .map(spot => spot.panel)
+    .filter(panel => roll_of(book, panel) is not none)
+}
+
+fn roll_of(book: Ledger, panel: Size) -> Size? {
+  book.pieces.first_where(piece => piece.panel == panel and piece.is_good())?.roll
+}
+
+// The cloth that a roll needs to finish each of its pairs, with a row for each missing half.
+fn length_owed(book: Ledger, roll: Size) -> Int {
+  var length = 0
+  for index, panel in book.order.panels {
+    if roll_of(book, index) is none and roll_of(book, panel.mate else continue) == roll {
+      length += panel.roll_length()
+    }
+  }
+
+  length
+}
+
+// Cuts an order of pairs while jams ruin some pieces. The last roll could take every sail, so
+// there's never a need to give up one's piece for another's sake.
+fn check_halves_are_kept(seed: Int) {
+  var rng = random.new(seed)
+  sails =
+    List.filled_by(4, _ => List.filled_by(3, _ => Sizes((1 + rng.below(6), 1 + rng.below(6)))))
+  var book = ledger_of([(16, 6), (16, 7), (500, 30)], sails, [(0, 1), (3, 4), (6, 7), (9, 10)])
+  var layout = Layout.new(book)
+  while layout.take_next_row() is some((roll, row)) {
+    book.take_row(roll, row.spots())
+
+    // If nothing has gone wrong, nothing more is lost.
+    doomed = layout.cut_twice(book).size
+    layout.revise(book)
+    expect layout.cut_twice(book).size <= doomed
+
+    if book.pieces.size < 20 and rng.below(3) == 0 {
+      book.scrap(rng.below(book.pieces.size), :jammed)
+      layout.revise(book)
+    }
+
+    for panel in layout.cut_twice(book) {
+      home = roll_of(book, panel) else panic("it has a good piece")
+      expect length_owed(book, home) > book.remaining(home)
+    }
+  }
+}
+
+test "a good half is scrapped only if its roll is too short to finish its pairs" {
+  for seed in 0..500 { check_halves_are_kept(seed) }
+}
+
+test "good halves are kept for any seed" (seed: Int) { check_halves_are_kept(seed) }
