@@ -35,8 +35,9 @@ The spec is a short brief. These are the choices that the owner is likeliest to 
 - Panels may touch each other and a flaw. No margin is added.
 - Cloth that's skipped to pass a flaw goes with the next section, and counts as used. Offcuts and
   the cloth of scrapped pieces are never laid on again.
-- The good half of a pair is kept if the other can be recut from its roll. Otherwise it's scrapped
-  when the first of the new pair is sent, and not at all if the pair has nowhere to go.
+- The good half of a pair is kept if the other can be cut from its roll, unless setting that room
+  aside would cost a sail. Otherwise it's scrapped when the first of the new pair is sent, and not
+  at all if the pair has nowhere to go.
 - An earlier sail's recut may take the room of a later sail, even one that's partly cut.
 - A section that a jam gave back is sent before any new cloth.
 - Saying `ready` with a wanted piece uncut breaks the protocol, as does naming a piece outside the

@@ -98,12 +98,25 @@ spec fn Trail.continues(self, earlier: Trail, strips: [Strip]) -> Bool {
   @states[0] == earlier.states[0] and @leads_to(strips)
 }
 
+// Earlier sails choose their cloth first, and may take the room that a later one needs to finish a
+// pair. If that would scrap a good half, it tries again with such room set aside.
 pub fn Layout.new(book: Ledger) -> Layout {
   claim result.is_rest_of(book) and result.knows(book.flaws)
 
-  var layout = Layout { strips: List.filled_by(book.used.size, roll => Strip.new(book, roll)) }
+  var layout = Layout.blank(book)
   layout.fill(book)
-  layout
+  if layout.halves_scrapped(book) == 0 { return layout }
+
+  var other = Layout.blank(book)
+  other.finish_pairs(book, layout.left_out)
+  other.fill(book)
+  if other.losses(book) < layout.losses(book) { other } else { layout }
+}
+
+fn Layout.blank(book: Ledger) -> Layout {
+  claim result.is_rest_of(book) and result.knows(book.flaws)
+
+  Layout { strips: List.filled_by(book.used.size, roll => Strip.new(book, roll)) }
 }
 
 // Brings the layout up to date after a flaw or a lost piece. Starting afresh usually saves cloth,
@@ -114,12 +127,8 @@ pub fn Layout.revise(edit self, book: Ledger) {
   claim @is_rest_of(book) and @knows(book.flaws)
 
   fresh = Layout.new(book)
-  if not fresh.left_out.is_empty() {
-    @mend(book)
-    if @shortages(book.order) < fresh.shortages(book.order) { return }
-  }
-
-  self = fresh
+  @mend(book)
+  if fresh.losses(book) <= @losses(book) { self = fresh }
 }
 
 // Drops the panels that cross a flaw, and finds room for what's missing around the rest.
@@ -136,6 +145,60 @@ fn Layout.shortages(self, order: Order) -> List<Bool> {
   List.filled_by(order.sails.size, sail => @left_out.has(sail))
 }
 
+// How many good pieces will be scrapped, because their pairs are planned on another roll.
+fn Layout.halves_scrapped(self, book: Ledger) -> Size {
+  proved require @is_for(book.order)
+
+  good_rolls = good_rolls_of(book)
+  var doomed = Set<Size>()
+  for each in @strips {
+    for row in each.rows {
+      for (panel, _) in row.panels {
+        if good_rolls[panel] is not none { doomed.add(panel) }
+      }
+    }
+  }
+
+  doomed.size
+}
+
+// Of two layouts, the one with the lesser losses is better. A sail is worth any number of halves.
+fn Layout.losses(self, book: Ledger) -> (List<Bool>, Size) {
+  proved require @is_for(book.order)
+
+  (@shortages(book.order), @halves_scrapped(book))
+}
+
+// The roll of each panel's good piece, if it has one.
+fn good_rolls_of(book: Ledger) -> List<Size?> {
+  claim result.size == book.order.panels.size
+  claim every good in result {
+    if good is some(roll) { roll < book.order.rolls.size }
+  }
+
+  var rolls = List<Size?>.filled(book.order.panels.size, none)
+  for piece in book.pieces {
+    if piece.is_good() { rolls[piece.panel] = piece.roll }
+  }
+
+  rolls
+}
+
+// Plans each missing half on its mate's roll if there's room, apart from those of hopeless sails.
+fn Layout.finish_pairs(edit self, book: Ledger, hopeless: Map<Size, Size>) {
+  proved require @is_for(book.order)
+
+  order = book.order
+  good_rolls = good_rolls_of(book)
+  var trail = Trail(@strips)
+  for index, panel in order.panels {
+    if hopeless.has(panel.sail) { continue }
+    if need_of(order, good_rolls, index) is some(:rejoin(_, _, roll)) {
+      _ = @place_on(order, roll, index, edit trail)
+    }
+  }
+}
+
 // Adds the panels that are missing. Sails get cloth in the order's own sequence, and each gets all
 // that it needs or none.
 fn Layout.fill(edit self, book: Ledger) {
@@ -143,11 +206,7 @@ fn Layout.fill(edit self, book: Ledger) {
   claim is_within(@left_out, book.order)
 
   order = book.order
-  var good_rolls = List<Size?>.filled(order.panels.size, none)
-  for piece in book.pieces {
-    if piece.is_good() { good_rolls[piece.panel] = piece.roll }
-  }
-
+  good_rolls = good_rolls_of(book)
   is_settled = @settled_panels(order, good_rolls)
   @retain(is_settled)
   @left_out.clear()
