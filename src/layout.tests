@@ -202,3 +202,13 @@ test "a good half is scrapped only if its roll is too short to finish its pairs"
 }
 
 test "good halves are kept for any seed" (seed: Int) { check_halves_are_kept(seed) }
+
+test "a wide sail isn't left out while the sail that took its roll could use a narrow one" {
+  sails: [List<Sizes>] = [[(2000, 700), (2000, 700)], [(2000, 1300)]]
+  expect planned(ledger_of([(3000, 1400), (100_000, 910)], sails, [(0, 1)])) == [[2], [0, 1]]
+}
+
+test "a long sail isn't left out while the sail that took its roll could use a remnant" {
+  sails: [List<Sizes>] = [[(2500, 900)], [(8000, 900)]]
+  expect planned(ledger_of([(10_000, 910), (7000, 910)], sails)) == [[1], [0]]
+}
