@@ -212,3 +212,45 @@ test "a long sail isn't left out while the sail that took its roll could use a r
   sails: [List<Sizes>] = [[(2500, 900)], [(8000, 900)]]
   expect planned(ledger_of([(10_000, 910), (7000, 910)], sails)) == [[1], [0]]
 }
+
+// These orders are built from a known answer, in which each panel has a row of its own.
+fn random_sails(edit rng: random.Rng) -> List<List<Sizes>> {
+  List.filled_by(1 + rng.below(5), _ => {
+    List.filled_by(2 + rng.below(3), _ => Sizes((1 + rng.below(12), 1 + rng.below(12))))
+  })
+}
+
+// Each roll is just long enough for the panels that are too wide for the next narrower one.
+fn rolls_by_width(panels: [Sizes]) -> List<Sizes> {
+  [4, 8, 12].map(width => {
+    own = panels.filter(panel => width - 4 < panel.1 <= width)
+    Sizes((max(own.sum(panel => Int(panel.0)), 1), width))
+  })
+}
+
+// One roll is just long enough for the long panels, and each short one has a remnant.
+fn rolls_by_length(panels: [Sizes]) -> List<Sizes> {
+  long = panels.filter(panel => panel.0 > 6).sum(panel => Int(panel.0))
+  [Sizes((max(long, 1), 12))] + List.filled(panels.count(panel => panel.0 <= 6), Sizes((6, 12)))
+}
+
+test "every sail gets cloth if each panel has a row on the smallest roll that fits it" (seed: Int) {
+  var rng = random.new(seed)
+  sails = random_sails(edit rng)
+  panels = sails.flat_map(sail => copy sail)
+  var rolls = each(rolls_by_width(panels), rolls_by_length(panels))
+  rng.shuffle(edit rolls)
+  expect Layout.new(ledger_of(rolls, sails)).left_out.is_empty()
+}
+
+test "the same goes for what's left to cut, once a flaw has spoiled a whole roll" (seed: Int) {
+  var rng = random.new(seed)
+  sails = random_sails(edit rng)
+  panels = sails.flat_map(sail => copy sail)
+  rolls = each(rolls_by_width(panels), rolls_by_length(panels))
+  var book = ledger_of([Sizes((1000, 12))] + rolls, sails)
+  var layout = Layout.new(book)
+  book.add_flaw(0, area(0, 0, 1000, 12))
+  layout.revise(book)
+  expect layout.left_out.is_empty()
+}
