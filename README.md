@@ -102,6 +102,10 @@ the foreman is given the number of a table that exists.
 src/shift.tests plays random runs, and judges the messages and the printed report a millimeter at a
 time, without the ledger. src/main.tests adds network faults, and test/ uses real sockets.
 
-The layout is greedy, so it may use more cloth than the best one would, or miss a very tight fit.
-With frequent flaws and jams and too little cloth, a run of 2,000 panels takes about a second of
-computing, and one of 6,000 about ten.
+The layout is greedy. It puts each panel where it takes the least cloth, and if that leaves a sail
+out, it tries filling the narrowest rolls first, and then the shortest. So it may use more cloth
+than the best layout would, or miss a fit, even with a tenth of the cloth to spare. A row is as long
+as its longest panel, and panels never lie end to end within one.
+
+With frequent flaws and jams and too little cloth, a run of 2,000 panels takes a second or two of
+computing, and one of 6,000 about twenty.

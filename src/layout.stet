@@ -9,9 +9,28 @@ import ./strip { Row, Strip }
 
 // `strips` has one for each roll. `left_out` has the sails that don't fit, each with a panel that
 // found no room.
-pub type Layout { pub readonly strips: List<Strip>, pub readonly left_out: Map<Size, Size> = Map() }
+pub type Layout {
+  pub readonly strips: List<Strip>,
+  pub readonly left_out: Map<Size, Size> = Map(),
+  choice: RollChoice,
+}
   // The search only moves panels about.
-  claim every method except [revise, mend, take_next_row] { have_same_cloth(@strips, old @strips) }
+  claim every method except [revise, try_small_rolls, mend, take_next_row] {
+    have_same_cloth(@strips, old @strips)
+  }
+
+// Which roll a panel goes on, of those that have room. The first takes the least cloth. The others
+// save the wide or the long rolls for later panels that will fit on no other.
+type RollChoice = cheapest | narrowest | shortest
+
+// The roll with the least rank is chosen. `cost` is the cloth that it would give up.
+fn RollChoice.rank(self, roll: Strip, cost: Int) -> (Int, Int) {
+  match self {
+    :cheapest => (0, cost)
+    :narrowest => (roll.width, cost)
+    :shortest => (roll.uncut_length(), cost)
+  }
+}
 
 spec fn have_same_cloth(strips: [Strip], others: [Strip]) -> Bool {
   strips.size == others.size and every roll, each in strips { each.has_cloth_of(others[roll]) }
@@ -98,25 +117,33 @@ spec fn Trail.continues(self, earlier: Trail, strips: [Strip]) -> Bool {
   @states[0] == earlier.states[0] and @leads_to(strips)
 }
 
-// Earlier sails choose their cloth first, and may take the room that a later one needs to finish a
-// pair. If that would scrap a good half, it tries again with such room set aside.
 pub fn Layout.new(book: Ledger) -> Layout {
   claim result.is_rest_of(book) and result.knows(book.flaws)
 
-  var layout = Layout.blank(book)
+  var layout = Layout.afresh(book, :cheapest)
+  if not layout.left_out.is_empty() { layout.try_small_rolls(book) }
+  layout
+}
+
+// Earlier sails choose their cloth first, and may take the room that a later one needs to finish a
+// pair. If that would scrap a good half, it tries again with such room set aside.
+fn Layout.afresh(book: Ledger, choice: RollChoice) -> Layout {
+  claim result.is_rest_of(book) and result.knows(book.flaws)
+
+  var layout = Layout.blank(book, choice)
   layout.fill(book)
   if layout.halves_scrapped(book) == 0 { return layout }
 
-  var other = Layout.blank(book)
+  var other = Layout.blank(book, choice)
   other.finish_pairs(book, layout.left_out)
   other.fill(book)
   if other.losses(book) < layout.losses(book) { other } else { layout }
 }
 
-fn Layout.blank(book: Ledger) -> Layout {
+fn Layout.blank(book: Ledger, choice: RollChoice) -> Layout {
   claim result.is_rest_of(book) and result.knows(book.flaws)
 
-  Layout { strips: List.filled_by(book.used.size, roll => Strip.new(book, roll)) }
+  Layout { strips: List.filled_by(book.used.size, roll => Strip.new(book, roll)), choice }
 }
 
 // Brings the layout up to date after a flaw or a lost piece. Starting afresh usually saves cloth,
@@ -126,9 +153,24 @@ pub fn Layout.revise(edit self, book: Ledger) {
   proved require @is_rest_of(book)
   claim @is_rest_of(book) and @knows(book.flaws)
 
-  fresh = Layout.new(book)
+  earlier = @shortages(book.order)
+  fresh = Layout.afresh(book, :cheapest)
   @mend(book)
   if fresh.losses(book) <= @losses(book) { self = fresh }
+
+  // A run that's short of cloth would be much slower if it tried these after every flaw.
+  if @shortages(book.order) > earlier { @try_small_rolls(book) }
+}
+
+// Takes a layout that fills the small rolls first, if that loses less.
+fn Layout.try_small_rolls(edit self, book: Ledger) {
+  proved require @is_rest_of(book) and @knows(book.flaws)
+  claim @is_rest_of(book) and @knows(book.flaws)
+
+  for choice in [RollChoice.narrowest, :shortest] {
+    other = Layout.afresh(book, choice)
+    if other.losses(book) < @losses(book) { self = other }
+  }
 }
 
 // Drops the panels that cross a flaw, and finds room for what's missing around the rest.
@@ -286,7 +328,7 @@ fn Layout.place_need(edit self, order: Order, need: Need, edit trail: Trail) -> 
   claim trail.continues(old trail, @strips)
 
   match need {
-    :single(panel) => @place_cheapest(order, [[panel]], edit trail)
+    :single(panel) => @place_best(order, [[panel]], edit trail)
     :pair(panel, mate) => @place_pair(order, panel, mate, edit trail)
     :rejoin(panel, mate, roll) => {
       // If the mate's roll has no room, both are cut again from another.
@@ -301,7 +343,7 @@ fn Layout.place_pair(edit self, order: Order, panel: Size, mate: Size, edit trai
   proved require panel < order.panels.size and mate < order.panels.size
   claim trail.continues(old trail, @strips)
 
-  @place_cheapest(order, [[panel, mate], [mate, panel]], edit trail)
+  @place_best(order, [[panel, mate], [mate, panel]], edit trail)
 }
 
 // A panel or a pair.
@@ -309,24 +351,23 @@ spec fn is_sequence(order: Order, panels: [Size]) -> Bool {
   panels.size <= 2 and every panel in panels { panel < order.panels.size }
 }
 
-spec fn is_possible(best: (Int, Size, Size)?, strips: [Strip], sequences: [List<Size>]) -> Bool {
+spec fn is_possible(
+  best: ((Int, Int), Size, Size)?,
+  strips: [Strip],
+  sequences: [List<Size>],
+) -> Bool {
   if best is some((_, roll, index)) {
     roll < strips.size and index < sequences.size and strips[roll].can_hold(sequences[index])
   }
 }
 
-// Tries each sequence of panels on each roll, and keeps the one that takes the least cloth.
-fn Layout.place_cheapest(
-  edit self,
-  order: Order,
-  sequences: [List<Size>],
-  edit trail: Trail,
-) -> Bool {
+// Tries each sequence of panels on each roll, and keeps the one that `choice` ranks first.
+fn Layout.place_best(edit self, order: Order, sequences: [List<Size>], edit trail: Trail) -> Bool {
   proved require @is_for(order) and trail.leads_to(@strips)
   proved require every panels in sequences { is_sequence(order, panels) }
   claim trail.continues(old trail, @strips)
 
-  var best: (Int, Size, Size)? = none
+  var best: ((Int, Int), Size, Size)? = none
   for roll in 0..@strips.size {
     invariant @strips == old @strips and is_possible(best, @strips, sequences)
 
@@ -334,7 +375,8 @@ fn Layout.place_cheapest(
       invariant @strips == old @strips and is_possible(best, @strips, sequences)
 
       cost = @cost_on(order, roll, panels) else continue
-      if best is none or best is some(other) and cost < other.0 { best = (cost, roll, index) }
+      rank = @choice.rank(@strips[roll], cost)
+      if best is none or best is some(other) and rank < other.0 { best = (rank, roll, index) }
     }
   }
 

@@ -75,7 +75,7 @@ pub fn Row.spots(self) -> List<Spot> {
 pub type Strip {
   start: Position,
   length: Extent,
-  width: Extent,
+  pub readonly width: Extent,
   flaws: List<Area>,
   pub readonly shapes: ProofOnly<List<Panel>>,
   pub readonly rows: List<Row> = [],
@@ -167,6 +167,9 @@ pub fn Strip.new(book: Ledger, roll: Size) -> Strip {
     shapes: proof_only(book.order.panels),
   }
 }
+
+// The cloth that's still on the roll, whether or not it's planned.
+pub fn Strip.uncut_length(self) -> Int { @length - @start }
 
 // How far along the roll the plan reaches.
 pub fn Strip.end(self) -> Int { @rows.last()?.end else @start }
