@@ -135,3 +135,11 @@ test "repeating a flaw doesn't scrap the half of a pair that has been cut" {
   expect foreman.book.pieces.filter(piece => not piece.is_good()) == []
   expect foreman.finish().is_complete()
 }
+
+test "a table that jams doesn't get its work back while another is waiting" {
+  var foreman = busy_tables()
+  expect foreman.after(1, [cut(3), cut(4), :ready], 1s) == ""
+  (jam, expected) =
+    each((Jam {}, "1 gets A 0-100 [2]"), (Jam { ruined: 2 }, "1 gets A 200-300 [5]"))
+  expect foreman.after(0, [cut(1), :jam(jam), :ready], 2s) == expected
+}
