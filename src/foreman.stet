@@ -387,6 +387,15 @@ pub fn Foreman.dispatch(edit self, now: Duration) {
     }
   }
 
+  // A table that's left waiting has been quiet for no longer than any that's given a section.
+  claim every left, waiting in @stations {
+    every served, was in old @stations {
+      if waiting.status is :idle and was.status is :idle and @stations[served].status is not :idle {
+        was.quiet_since <= (old @stations)[left].quiet_since
+      }
+    }
+  }
+
   // No section goes out with a piece that crosses a known flaw, even one that a jam gave back.
   claim every at in (old @actions).size..@actions.size { is_flawless(@book, @actions[at]) }
 
