@@ -39,7 +39,8 @@ The spec is a short brief. These are the choices that the owner is likeliest to 
   aside would cost a sail. Otherwise it's scrapped when the first of the new pair is sent, and not
   at all if the pair has nowhere to go.
 - An earlier sail's recut may take the room of a later sail, even one that's partly cut.
-- A section that a jam gave back is sent before any new cloth.
+- A section that a jam gave back is sent before any new cloth. Of the tables that are waiting, the
+  one that has been quiet for longest is served first.
 - Saying `ready` with a wanted piece uncut breaks the protocol, as does naming a piece outside the
   table's section, or a jam with no section. Repeating a flaw, or a cut in that section, is harmless.
 - A dropped table isn't called again during that run. Tables are numbered in the order of `--table`.

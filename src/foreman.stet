@@ -166,6 +166,20 @@ pub spec fn Foreman.leaves_none_waiting(self) -> Bool {
   @stations.all(station => station.status is not :idle) or @has_no_work()
 }
 
+// Whether each table that's left waiting is as it was, and has been quiet for no longer than any
+// that has been given a section.
+spec fn Foreman.has_served_in_turn(self, earlier: [Station]) -> Bool {
+  every left, waiting in @stations {
+    if waiting.status is :idle {
+      earlier.get(left) == waiting and every served, was in earlier {
+        if was.status is :idle and @stations.get(served)?.status is not :idle {
+          was.quiet_since <= waiting.quiet_since
+        }
+      }
+    }
+  }
+}
+
 spec fn Foreman.has_no_work(self) -> Bool {
   not @needs_replan and @plan.is_empty() and every section in @loose { section.to_cut.is_empty() }
 }
@@ -372,7 +386,8 @@ fn Section.remove_scrap(edit self, book: Ledger) -> List<Size> {
   scrap
 }
 
-// Gives a section to each idle table, for as long as there's work.
+// Gives a section to each idle table, for as long as there's work. They go in turn, so that one
+// which keeps jamming can't take its work back from one that's waiting.
 pub fn Foreman.dispatch(edit self, now: Duration) {
   proved require @wants_no_flawed_piece()
   claim @leaves_none_waiting()
@@ -387,25 +402,15 @@ pub fn Foreman.dispatch(edit self, now: Duration) {
     }
   }
 
-  // A table that's left waiting has been quiet for no longer than any that's given a section.
-  claim every left, waiting in @stations {
-    every served, was in old @stations {
-      if waiting.status is :idle and was.status is :idle and @stations[served].status is not :idle {
-        was.quiet_since <= (old @stations)[left].quiet_since
-      }
-    }
-  }
+  claim @has_served_in_turn(old @stations)
 
   // No section goes out with a piece that crosses a known flaw, even one that a jam gave back.
   claim every at in (old @actions).size..@actions.size { is_flawless(@book, @actions[at]) }
 
-  for station in 0..@stations.size {
+  while @longest_waiting() is some(station) {
     invariant every at in (old @actions).size..@actions.size { is_flawless(@book, @actions[at]) }
     invariant @actions.size >= (old @actions).size
-    invariant every at in (old @actions).size..@actions.size {
-      @is_on_its_table(@actions[at]) and if @actions[at] is :send(to, :section(_)) { to < station }
-    }
-
+    invariant every at in (old @actions).size..@actions.size { @is_on_its_table(@actions[at]) }
     invariant every index, was in old @stations {
       if was.status is :idle and @stations[index].status is not :idle {
         any at in (old @actions).size..@actions.size {
@@ -414,15 +419,26 @@ pub fn Foreman.dispatch(edit self, now: Duration) {
       }
     }
 
-    invariant every earlier in 0..station { @stations[earlier].status is not :idle }
+    invariant @has_served_in_turn(old @stations)
 
-    if @stations[station].status is not :idle { continue }
     section = @next_section() else return
     roll = @book.order.rolls[section.roll].name
     @log(station, "section {section.number}, roll {roll} at {section.from}-{section.to} mm")
     @actions.push(:send(station, instruction_for(@book, section)))
     @stations[station] = Station { status: :cutting(section), quiet_since: now }
   }
+}
+
+fn Foreman.longest_waiting(self) -> Size? {
+  claim (result is none) == @stations.all(station => station.status is not :idle)
+  claim if result is some(index) {
+    @stations.get(index) is some(first) and first.status is :idle and every other in @stations {
+      if other.status is :idle { first.quiet_since <= other.quiet_since }
+    }
+  }
+
+  first = try @stations.find_min_by(station => (station.status is not :idle, station.quiet_since))
+  if @stations[first].status is :idle { first } else { none }
 }
 
 fn Foreman.next_section(edit self) -> Section? {

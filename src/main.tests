@@ -65,6 +65,9 @@ fn say(table: Str, report: Str) -> Text { scenarios.write_bytes(table, "{report}
 // Sends a report, and doesn't wait.
 fn send(table: Str, report: Str) { _ = scenarios.write_bytes(table, "{report}\n", 0s) }
 
+// What the run says to a table within a second.
+fn receive(table: Str) -> Text { scenarios.write_bytes(table, "", 1s).body }
+
 const ready = `{"type":"ready"}`
 
 fn finish_piece(table: Str, piece: Int) -> Text {
@@ -117,7 +120,7 @@ test "another table takes over from one that fails" with scenarios {
       :goes_quiet => scenarios.wait(1m)
     }
 
-    expect scenarios.write_bytes("two", "", 1s).contains(`"piece":3,"sail":"jib","panel":"foot"`)
+    expect receive("two").contains(`"piece":3,"sail":"jib","panel":"foot"`)
     _ = finish_piece("two", 3)
     expect run.wait_for_exit(1s) == 0 and run.stderr().contains("table 1: dropped: {why}")
     expect run.stdout().contains("A: 500 mm used + 0 mm left")
@@ -247,8 +250,9 @@ test "a flaw that comes just behind the last report is still acted on" with scen
   with_tool(() => {
     run = start_and_cut_foot()
     _ = finish_piece("two", 2)
-    expect say("one", "{ready}\n{flaw_in_foot}").contains(`"piece":3,"sail":"jib","panel":"foot"`)
-    _ = finish_piece("one", 3)
+    send("one", "{ready}\n{flaw_in_foot}")
+    expect receive("two").contains(`"piece":3,"sail":"jib","panel":"foot"`)
+    _ = finish_piece("two", 3)
     expect run.wait_for_exit(1s) == 0 and run.stdout().contains("foot: piece 3")
   })
 }
@@ -299,8 +303,9 @@ test "a flaw that hangs over the roll's left edge scraps the piece that it cross
     run = start_and_cut_foot()
     flaw = `{"type":"flaw","roll":"A","area":{"along":5,"across":-5,"length":10,"width":20}}`
     _ = finish_piece("two", 2)
-    expect say("one", "{flaw}\n{ready}").contains(`"piece":3,"sail":"jib","panel":"foot"`)
-    _ = finish_piece("one", 3)
+    send("one", "{flaw}\n{ready}")
+    expect receive("two").contains(`"piece":3,"sail":"jib","panel":"foot"`)
+    _ = finish_piece("two", 3)
     expect run.wait_for_exit(1s) == 0 and run.stdout().contains("foot: piece 3")
   })
 }
@@ -325,8 +330,9 @@ test "a flaw isn't lost because the run's last report filled its inbox" with sce
     run = start_and_cut_foot()
     _ = finish_piece("two", 2)
     repeats = (`{"type":"cut","piece":1}` + "\n").repeat(1023)
-    expect say("one", "{repeats}{ready}\n{flaw_in_foot}").contains(`"piece":3`)
-    _ = finish_piece("one", 3)
+    send("one", "{repeats}{ready}\n{flaw_in_foot}")
+    expect receive("two").contains(`"piece":3`)
+    _ = finish_piece("two", 3)
     expect run.wait_for_exit(1s) == 0 and run.stdout().contains("foot: piece 3")
   })
 }
