@@ -1,0 +1,50 @@
+#!/usr/bin/env python3
+# A table sends a burst of reports, and its connection is then reset. The run's answer to the first
+# can't be written, but it still has to read the last. A simulated connection can't show this.
+import json
+import os
+import signal
+import socket
+import struct
+import subprocess
+import time
+
+program, port = os.environ["PROGRAM"], int(os.environ["PORT"])
+panel = {"name": "foot", "length": 100, "width": 100, "thread": "length"}
+with open("order", "w") as file:
+    rolls = [{"name": "A", "length": 1000, "width": 100}]
+    json.dump({"rolls": rolls, "sails": [{"name": "jib", "panels": [panel]}]}, file)
+
+
+def flaw(along):
+    return {"type": "flaw", "roll": "A",
+            "area": {"along": along, "across": 0, "length": 1, "width": 1}}
+
+
+def lines(*reports):
+    return "".join(json.dumps(report, separators=",:") + "\n" for report in reports).encode()
+
+
+with socket.create_server(("127.0.0.1", port)) as listener, open("log", "w") as log:
+    listener.settimeout(30)
+    command = [program, "run", "order", "--table", f"127.0.0.1:{port}"]
+    run = subprocess.Popen(command, stdout=subprocess.PIPE, stderr=log, text=True)
+    try:
+        table, _ = listener.accept()
+        table.settimeout(30)
+        table.sendall(lines({"type": "ready"}))
+        assert b'"section"' in table.recv(1000)
+
+        # The first flaw calls for a skip. The repeats are more than the run's inbox holds.
+        run.send_signal(signal.SIGSTOP)
+        time.sleep(0.2)
+        table.sendall(lines(flaw(5), *[{"type": "cut", "piece": 1}] * 2200, flaw(500)))
+        time.sleep(0.5)
+        table.setsockopt(socket.SOL_SOCKET, socket.SO_LINGER, struct.pack("ii", 1, 0))
+        table.close()
+        run.send_signal(signal.SIGCONT)
+        report, _ = run.communicate(timeout=30)
+    finally:
+        run.kill()
+
+assert run.returncode == 1 and "flaw at 400-401 mm along" in report, report
