@@ -13,6 +13,14 @@ The spec is a short brief. These are the choices that the owner is likeliest to 
 - **Can a matched pair span two sails?** Taken as no.
 - **Must a run survive a crash?** Taken as no. Nothing is saved, but the log names each section,
   cut and flaw as it happens.
+- **Should a table that keeps jamming be dropped?** Taken as no, since someone clears each jam. But
+  while the others are busy, one that ruins every piece can use up the cloth. The alternative is to
+  drop it after some number of jams with no cut between them.
+- **Can the pieces that a dropped table had cut be trusted?** Taken as yes. But the report that
+  couldn't be read, or a later one, may have been a flaw in one of them, and only the log shows the
+  drop. The alternative is to recut them, or to mark them in the report.
+- **Should cutting go on while the log can't be written?** Taken as no, since the log is the only
+  record if the run dies. The alternative is to hold its lines in memory.
 
 ## Rules that must always hold
 1. No two panels overlap, and none hangs over the edge of its roll.
@@ -48,4 +56,5 @@ The spec is a short brief. These are the choices that the owner is likeliest to 
 - Before a run ends, even by Ctrl-C, it reads the reports that have reached it. That takes a
   second or two at most.
 - When a run stops early, the pieces that are still out are listed as scrap.
+- "No room for" may name either panel of a pair that doesn't fit, even if the other is to blame.
 - The report measures the flaws in the remaining cloth from the roll's new end, for the next order.

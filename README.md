@@ -17,9 +17,13 @@ To cut the order on two pretend tables, which find flaws and jam:
     tmp/main table --listen 127.0.0.1:7002 --flaws examples/flaws.json --jam-every 4 &
     tmp/main run examples/order.json --table 127.0.0.1:7001 --table 127.0.0.1:7002
 
-Progress goes to standard error, and the report to standard output. Ctrl-C stops the run and still
-prints the report. The exit code is 0 if every sail is complete, 1 if any isn't, 2 for a wrong
-command line or order, and 3 if the report couldn't be written.
+Progress goes to standard error, and the report to standard output. The exit code is 0 if every sail
+is complete, 1 if any isn't, 2 for a wrong command line or order, and 3 if the report couldn't be
+written. Ctrl-C stops the run, which still prints the report, and then ends by that signal (130).
+A second Ctrl-C ends it at once, and the report may be lost.
+
+The run waits whenever nothing is reading its progress, as in a pager. If it's still waiting 10
+seconds after Ctrl-C, it ends with no report.
 
 ## The order
 
@@ -56,7 +60,8 @@ section. The pieces which that table hadn't reported are recut from new cloth.
 
 **The order** (src/orders.stet). A file that decodes as an order is accepted exactly when it doesn't
 contradict itself, and the order then has just its rolls, sails and panels. Two panels are mates
-exactly when the file pairs them, and a sail lists each of its own panels once.
+exactly when the file pairs them, and a sail lists each of its own panels once. A flaw that's
+measured from beyond the left edge or the free end is trimmed to just the cloth that it covers.
 
 **The ledger** (src/ledger.stet), which records every piece before a table gets it:
 
@@ -80,11 +85,12 @@ still checks each piece, and it's proved that the check never fails.
 
 - A piece counts as cut exactly when it isn't scrap, and a table has reported it cut while recorded
   as having its section. If that table says that a jam ruined it, it's scrap.
-- A flaw on one of the rolls is recorded, even if a dropped table reports it.
+- A flaw on one of the rolls is recorded, even if its table was dropped after the report was read.
 - A section's message is addressed to the table that's recorded as having it. It gives the ledger's
   pieces, names and places, within cloth that counts as used, and none crosses a known flaw.
 - Cloth is used only in making a section, and is just that section's length.
 - Once sections have been handed out, no table is idle while the plan or a jam has work for it.
+  Those that are left idle have been quiet for no longer than those that were served.
 
 Nothing in those modules, or in writing the report's text, can panic, as long as memory lasts and
 the foreman is given the number of a table that exists.
@@ -93,10 +99,13 @@ the foreman is given the number of a table that exists.
 
 - That the layout finds room, and plans each sail whole and each panel once. The proofs would allow
   a layout that planned nothing, or one that never finished.
-- When a table counts as idle or is dropped, and what's scrapped when one is dropped or a run stops.
+- That no good piece is scrapped without need, as when a pair moves, a table is dropped or a run
+  stops.
+- When a table counts as idle or is dropped, and how long it has been quiet.
 - That each new or jammed section is sent, and which pieces a table is told to skip.
-- Carrying reports and messages between the right table and the foreman (src/floor.stet), their
-  JSON, and the order's field names.
+- Carrying reports and messages between the right table and the foreman (src/floor.stet), and
+  reading the last of them before a run ends. A flaw is known only once its report has been read.
+- The messages' JSON, and the order's field names.
 - What the report says, the exit code, and the stand-in table.
 
 src/shift.tests plays random runs, and judges the messages and the printed report a millimeter at a
