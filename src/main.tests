@@ -384,3 +384,40 @@ test "a table that never pauses can't keep a run from ending" with scenarios {
     expect run.stdout().contains("Incomplete: none") and Clock.monotonic() - began >= 1s
   })
 }
+
+// Writes an order of one roll and a jib, whose panels are each 2000 by 900.
+fn write_jib_order(roll_length: Int, panels: [Str]) {
+  entries =
+    panels.map(name => `{"name":"` + name + `","length":2000,"width":900,"thread":"length"}`)
+  rolls = `[{"name":"A","width":900,"length":` + "{roll_length}}]"
+  sails = `[{"name":"jib","panels":[` + entries.join(",") + "]}]"
+  write_file("order", "\{\"rolls\":{rolls},\"sails\":{sails}}")
+}
+
+fn start_run_on_one() -> HostProcess {
+  listen_at("one", 7001)
+  start_command("run order --table 127.0.0.1:7001")
+}
+
+test "a piece is marked for inspection if its table's next report can't be read" with scenarios {
+  with_tool(() => {
+    write_jib_order(5000, ["foot"])
+    run = start_run_on_one()
+    _ = say("one", ready)
+    _ = say("one", `{"type":"cut","piece":1}`)
+    send("one", flaw_in_foot.replace(`"along":5`, `"along":100.5`))
+    expect run.wait_for_exit(1s) == 0
+    expect run.stdout() == """
+      Ready for sewing:
+        jib
+          foot: piece 1, roll A, 0-2000 mm along, 0-900 mm across, inspect before sewing
+      Incomplete: none
+      Scrap, not to be sewn: none
+      Cloth:
+        A: 2000 mm used + 3000 mm left = 5000 mm
+      Dropped tables:
+        table 1: its report can't be read: "area.along": must be a whole number
+
+      """
+  })
+}
