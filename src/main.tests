@@ -421,3 +421,76 @@ test "a piece is marked for inspection if its table's next report can't be read"
       """
   })
 }
+
+// The ways for a table to be dropped, each with whether it puts the table's last cuts in doubt.
+table Exit      | is_doubtful: Bool {
+  hangs_up      | false
+  falls_silent  | false
+  not_json      | true
+  not_utf8      | true
+  blank_line    | true
+  unknown_field | true
+  too_long      | true
+  cut_short     | true
+  wrong_piece   | true
+}
+
+fn leave_by(table: Str, exit: Exit) {
+  match exit {
+    :hangs_up => scenarios.close(table)
+    :falls_silent => scenarios.wait(1m)
+    :not_json => send(table, "hello")
+    :not_utf8 => _ = scenarios.write_bytes(table, [0xff, '\n'], 0s)
+    :blank_line => send(table, "")
+    :unknown_field => send(table, `{"type":"ready","a\nb\u001b":1}`)
+    :too_long => send(table, flaw_in_foot.pad_end(1 << 20))
+    :cut_short => {
+      _ = scenarios.write_bytes(table, flaw_in_foot.trim_suffix("}"), 0s)
+      scenarios.close(table)
+    }
+    :wrong_piece => send(table, `{"type":"cut","piece":9}`)
+  }
+}
+
+test "however a table is dropped, the report says why, and marks what's in doubt" with scenarios {
+  with_tool(() => {
+    run = start_run("--patience 1m")
+    _ = say("one", ready)
+    _ = say("two", ready)
+    _ = finish_piece("two", 2)
+    _ = say("one", `{"type":"cut","piece":1}`)
+    exit = each(Exit.all)
+    leave_by("one", exit)
+
+    expect run.wait_for_exit(2s) == 0
+    mark = if exit.is_doubtful { ", inspect before sewing" } else { "" }
+    expect run.stdout().contains("foot: piece 1, roll A, 0-200 mm along, 0-100 mm across{mark}\n")
+    expect run.stdout().contains("head: piece 2, roll A, 200-300 mm along, 0-90 mm across\n")
+    why = run.stderr().cut_text("table 1: dropped: ").1 else panic("the log has no drop")
+    expect run.stdout().ends_with("\nDropped tables:\n  table 1: {why}") and why.count("\n") == 1
+  })
+}
+
+test "a table that can't be reached is in the report" with scenarios {
+  with_tool(() => {
+    result = run_command("run order --table 127.0.0.1:7001")
+    why = result.stderr.trim_prefix("table 1: dropped: ")
+    expect result.stdout.ends_with("\nDropped tables:\n  table 1: {why}")
+  })
+}
+
+// If the run sent another section between the two, the foot would escape its mark.
+test "an unreadable report is heard along with the `ready` that came just before it"
+    with scenarios {
+  with_tool(() => {
+    run = start_run_on_one()
+    _ = say("one", ready)
+    simulate(only: [], () => {
+      send("one", `{"type":"cut","piece":1}` + "\n{ready}\nhello")
+      expect run.wait_for_exit(2s) == 1
+    })
+
+    expect run.stdout().contains("A: 200 mm used")
+    expect run.stdout().contains("0-200 mm along, 0-100 mm across, inspect before sewing\n")
+  })
+}

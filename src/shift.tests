@@ -10,7 +10,17 @@ import ./report
 import ./samples { Sample, SampleFlaw, Sizes }
 
 type Station = Int where 0 <= it < 3
-type Move = work | work_despite_skip | find_flaw(Station, SampleFlaw) | jam(ruins: Bool) | vanish
+
+type Move =
+  | work
+  | work_despite_skip
+  | repeat_cut
+  | find_flaw(Station, SampleFlaw)
+  | jam(ruins: Bool)
+  | vanish
+  | misreport(Mistake)
+
+type Mistake = garbled | out_of_turn | cut_elsewhere | jam_elsewhere | flaw_off_roll
 
 // A square millimeter: its roll, and how far along and across it is.
 type Cell = (Text, Int, Int)
@@ -24,22 +34,26 @@ fn cells(roll: Str, area: Area) -> Set<Cell> {
   all
 }
 
-// `queues` has the pieces that each table has yet to cut, or none if it holds no section.
+// `queues` has the pieces that each table has yet to cut, or none if it holds no section. `cut` has
+// the table and the section that each piece was cut by and from.
 type Shift {
   order: Order,
   boss: Foreman,
   queues: List<List<Int>?> = [none, none, none],
+  last_sections: Map<Int, Int> = Map(),
   gone: Set<Int> = Set(),
+  misreported: Set<Int> = Set(),
   sections: Set<Int> = Set(),
   unrolled: Map<Text, Int> = Map(),
   outlines: Map<Int, (Text, Outline)> = Map(),
   taken: Set<Cell> = Set(),
   flawed: Set<Cell> = Set(),
   skipped: Set<Int> = Set(),
-  cut: Set<Int> = Set(),
+  cut: Map<Int, (Int, Int)> = Map(),
   ruined: Set<Int> = Set(),
   abandoned: Set<Int> = Set(),
   scrap_lines: Set<Text> = Set(),
+  drop_lines: List<Text> = [],
 }
 
 fn Shift.new(order: Order) -> Shift {
@@ -57,6 +71,14 @@ fn Shift.play(edit self, station: Station, move: Move) {
   match move {
     :work => @work(station, heeds_skips: true)
     :work_despite_skip => @work(station, heeds_skips: false)
+    :repeat_cut => if @queues[station] is not none {
+      // Another table may have cut some of these, before it jammed.
+      for piece, (_, section) in copy @cut {
+        if section == @last_sections[station] {
+          @boss.hear(station, :cut(PieceNumber { piece }), 0s)
+        }
+      }
+    }
     :find_flaw(index, found) => {
       roll = @order.rolls.get(index) else return
       if not roll.meets(found.area()) { return }
@@ -70,10 +92,10 @@ fn Shift.play(edit self, station: Station, move: Move) {
       @boss.hear(station, :jam(Jam { ruined }), 0s)
     }
     :vanish => if station > 0 {  // One table always stays, to finish the order.
-      @gone.add(station)
-      @abandoned.extend(@queues[station].take() else [])
       @boss.drop_table(station, "it hung up")
+      @leave(station)
     }
+    :misreport(mistake) => if station > 0 { @misreport(station, mistake) }
   }
 
   @boss.dispatch(0s)
@@ -82,15 +104,42 @@ fn Shift.play(edit self, station: Station, move: Move) {
       :send(to, :section(section)) => @receive(to, section)
       :send(_, :skip(skip)) => _ = @skipped.add(skip.piece)
       :hang_up(to) => expect @gone.has(to)  // A table that keeps to the protocol is never dropped.
-      :log(line) => if line.starts_with("scrapped") { expect @scrap_lines.add(line) }
+      :log(line) if line.starts_with("scrapped") => expect @scrap_lines.add(line)
+      :log(line) => if line.contains(": dropped: ") { @drop_lines.push(line) }
     }
   }
+}
+
+fn Shift.leave(edit self, station: Station) {
+  @gone.add(station)
+  @abandoned.extend(@queues[station].take() else [])
+}
+
+fn Shift.misreport(edit self, station: Station, mistake: Mistake) {
+  piece = @outlines.size + 1
+  match mistake {
+    :garbled => @boss.drop_table(station, "its report can't be read")
+    :out_of_turn => match @queues[station] {
+      some(queue) if queue.all(held => @skipped.has(held)) => return
+      some(_) => @boss.hear(station, :ready, 0s)
+      none => @boss.hear(station, :jam(Jam {}), 0s)
+    }
+    :cut_elsewhere => @boss.hear(station, :cut(PieceNumber { piece }), 0s)
+    :jam_elsewhere => @boss.hear(station, :jam(Jam { ruined: piece }), 0s)
+    :flaw_off_roll => {
+      @boss.hear(station, :flaw(Flaw { roll: "Z", area: samples.area(0, 0, 1, 1) }), 0s)
+    }
+  }
+
+  @misreported.add(station)
+  @leave(station)
 }
 
 fn Shift.work(edit self, station: Station, heeds_skips: Bool) {
   if edit @queues[station] is some(queue) and queue.pop() is some(piece) {
     if heeds_skips and @skipped.has(piece) { return }
-    expect @cut.add(piece) and not @ruined.has(piece)
+    expect not @cut.has(piece) and not @ruined.has(piece)
+    @cut[piece] = (station, @last_sections[station])
     @boss.hear(station, :cut(PieceNumber { piece }), 0s)
   } else {
     @queues[station] = none
@@ -132,6 +181,7 @@ fn Shift.receive(edit self, station: Size, section: Section) {
   }
 
   @queues[station] = section.pieces.map(outline => Int(outline.piece))
+  @last_sections[station] = section.section
 }
 
 // The panel's latest piece and its roll, unless that's spoiled or its mate has moved on since.
@@ -150,7 +200,7 @@ fn Shift.good_piece(self, panel: orders.Panel) -> (Text, Outline)? {
   if is_spoiled { none } else { (roll, outline) }
 }
 
-// Works out what the printed report has to say of each sail, piece and roll.
+// Works out what the printed report has to say of each sail, piece, roll and table.
 fn Shift.check_report(self, text: Str) {
   var ready = "", incomplete = "", sewn = Set<Int>()
   for sail in @order.sails {
@@ -160,7 +210,10 @@ fn Shift.check_report(self, text: Str) {
       if @good_piece(panel) is some((roll, outline)) and @cut.has(outline.piece) {
         Area { along, across, length, width } = outline.area
         lines.add("    {panel.name}: piece {outline.piece}, roll {roll}, ")
-        lines.add("{along}-{along + length} mm along, {across}-{across + width} mm across\n")
+        lines.add("{along}-{along + length} mm along, {across}-{across + width} mm across")
+        (station, section) = @cut[outline.piece]
+        is_in_doubt = @misreported.has(station) and section == @last_sections[station]
+        lines.add(if is_in_doubt { ", inspect before sewing\n" } else { "\n" })
         sewn.add(outline.piece)
       } else {
         lines.add("    {panel.name}: missing\n")
@@ -186,6 +239,10 @@ fn Shift.check_report(self, text: Str) {
     line = "  {roll.name}: {used} mm used + {roll.length - used} mm left = {roll.length} mm\n"
     expect part_of(text, "Cloth").contains(line)
   }
+
+  expect @drop_lines.size == @gone.size
+  dropped = @drop_lines.sorted().map(line => "  {line.replace(" dropped:", "")}\n").join("")
+  expect text.cut_text("Dropped tables:").1 == if @gone.is_empty() { none } else { "\n{dropped}" }
 }
 
 // The indented lines under one of the report's titles.
@@ -275,6 +332,8 @@ fn busy_shift(seed: Int, roll_length: Int) -> Outcome {
       1..=4 => :jam(rng.below(2) == 0)
       5..=12 => :find_flaw(rng.below(3), flaw)
       13..=20 => :work_despite_skip
+      21 => :misreport(Mistake.all[rng.below(Mistake.all.size)])
+      22..=24 => :repeat_cut
       else => :work
     }
 
@@ -288,6 +347,7 @@ test "the rules hold on busy runs that are short of cloth" {
   endings = List.filled_by(200, seed => busy_shift(seed, 20))
   expect endings.any(ending => ending.is_complete())
     and endings.any(ending => not ending.is_complete())
+  expect endings.any(ending => report.outcome(ending).contains("inspect before sewing"))
   for reason in ScrapReason.all {
     expect endings.any(ending => ending.book.pieces.any(piece => piece.state == :scrapped(reason)))
   }
