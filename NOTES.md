@@ -16,9 +16,6 @@ The spec is a short brief. These are the choices that the owner is likeliest to 
 - **Should a table that keeps jamming be dropped?** Taken as no, since someone clears each jam. But
   while the others are busy, one that ruins every piece can use up the cloth. The alternative is to
   drop it after some number of jams with no cut between them.
-- **Can the pieces that a dropped table had cut be trusted?** Taken as yes. But the report that
-  couldn't be read, or a later one, may have been a flaw in one of them, and only the log shows the
-  drop. The alternative is to recut them, or to mark them in the report.
 - **Should cutting go on while the log can't be written?** Taken as no, since the log is the only
   record if the run dies. The alternative is to hold its lines in memory.
 
@@ -31,6 +28,8 @@ The spec is a short brief. These are the choices that the owner is likeliest to 
    from the remaining part.
 6. A bundle has exactly one piece for each panel of its sail, and a table said that it cut each.
 7. Nothing that a table says can crash a run, which would leave used cloth with no report.
+8. Every dropped table is in the report, and no piece that needs inspecting is listed without its
+   mark.
 
 ## Other rules
 - A length, width or position is at most 1,000,000,000 mm, so that no sum or area can overflow.
@@ -51,6 +50,10 @@ The spec is a short brief. These are the choices that the owner is likeliest to 
   one that has been quiet for longest is served first.
 - Saying `ready` with a wanted piece uncut breaks the protocol, as does naming a piece outside the
   table's section, or a jam with no section. Repeating a flaw, or a cut in that section, is harmless.
+- A report that's too long, or is cut short by a hang-up, is one that can't be read.
+- A table is dropped once, for the first reason. A bad report after that marks nothing.
+- A piece was cut by the first table that said so. A section that a jam gave back is still the same
+  section, so a table that gets it twice has the pieces from both visits marked.
 - A dropped table isn't called again during that run. Tables are numbered in the order of `--table`.
 - Time that the run spends suspended or busy doesn't count toward `--patience`.
 - Before a run ends, even by Ctrl-C, it reads the reports that have reached it. That takes a

@@ -3,7 +3,7 @@
 Lays a sail order's panels in rows along rolls of cloth, and sends each row as a section to the next
 free cutting table. As the tables report cuts, flaws and jams, it lays out the rest again and finds
 room for recuts. It ends with a report of the bundles that are ready for sewing, the incomplete
-sails, the scrap and the cloth left on each roll.
+sails, the scrap, the cloth left on each roll and any tables that were dropped.
 
 ## Running it
 
@@ -54,7 +54,13 @@ attempt at a panel, so a recut has a new number. An `area` is written like a fla
 
 The run hangs up when it's over. It drops a table that can't be reached in about 10 seconds, hangs
 up, breaks this protocol, or says nothing for `--patience` (30 minutes) unless it's waiting for a
-section. The pieces which that table hadn't reported are recut from new cloth.
+section. The pieces which that table hadn't reported are recut from new cloth. The report ends with
+each dropped table, and the reason that the log gives.
+
+A report that can't be read, or that breaks the protocol, may have been about a flaw. So when a
+table is dropped for one, each piece that it cut from the last section it was given is marked
+`inspect before sewing`, unless it's scrap. Marked pieces aren't recut, and don't change the exit
+code. **Pieces from earlier sections aren't marked,** even if the table had cut nothing from its last.
 
 ## What's proved, and what's only tested
 

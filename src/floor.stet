@@ -6,7 +6,7 @@ import queue { Queue, Request, Response }
 import settings { Peer }
 import streams
 import tasks
-import ./foreman { Foreman, Outcome }
+import ./foreman { DropReason, Foreman, Outcome }
 import ./orders { Order }
 import ./protocol { Instruction, Report }
 
@@ -23,7 +23,7 @@ const inbox_size = 1024
 const lull = 20ms
 const max_last_call = 1s
 
-type News = report(station: Size, Report) | gone(station: Size, why: Text)
+type News = report(station: Size, Report) | gone(station: Size, why: DropReason)
 
 // The instructions that haven't been written to each table yet.
 shared port Outboxes = Mailroom { post, next, close, is_closed }
@@ -144,7 +144,7 @@ fn carry_out(take actions: List<foreman.Action>) {
 fn attend(station: Size, table: Peer, inbox: concurrent fn(take Request<News>) -> Response<News>) {
   tasks.cancel_when(
     () => {
-      why = converse(station, table, inbox) catch e { "{e}" }
+      why = converse(station, table, inbox) catch e { :lost("{e}") }
       if not tasks.is_canceled() { _ = queue.put(inbox, :gone(station, why)) }
     },
     () => {
@@ -158,10 +158,12 @@ fn converse(
   station: Size,
   table: Peer,
   inbox: concurrent fn(take Request<News>) -> Response<News>,
-) -> Text {
+) -> DropReason {
   connection = connect(table)
   why = tasks.cancel_when(
-    () => read_reports(station, connection, inbox) catch e { "{e}" },
+    () => read_reports(station, connection, inbox) catch e {
+      if e.cause is :long_line(_) { :bad_report("{e}") } else { :lost("{e}") }
+    },
     () => write_instructions(station, connection),
   )
   Net.shutdown(connection)
@@ -182,16 +184,19 @@ fn read_reports(
   station: Size,
   connection: net.Conn,
   inbox: fn(take Request<News>) -> Response<News>,
-) -> Text {
+) -> DropReason {
   var lines = streams.LineReader.new_fail_fast(max_report_bytes)
 
   // A last report that's cut short isn't JSON, so it can't pass for a whole one.
   while connection.next_line(edit lines, allow_unfinished_line: true) {
-    report = Report.parse(lines.line()) catch e { return "its report can't be read: {e}" }
-    if not queue.put(inbox, :report(station, report)) { return "the run has stopped" }
+    report = Report.parse(lines.line()) catch e {
+      return :bad_report("its report can't be read: {e}")
+    }
+
+    if not queue.put(inbox, :report(station, report)) { return :lost("the run has stopped") }
   }
 
-  "it hung up"
+  :lost("it hung up")
 }
 
 fn write_instructions(station: Size, connection: net.Conn) {

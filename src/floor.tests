@@ -9,7 +9,7 @@ test "a canceled run logs the news that was waiting, but sends no section" {
         () => {
           _ = tasks.sleep(500ms)
           _ = queue.put(inbox, :report(0, :ready))
-          _ = queue.put(inbox, :gone(1, "it hung up"))
+          _ = queue.put(inbox, :gone(1, :lost("it hung up")))
         },
       )
     })

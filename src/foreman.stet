@@ -73,11 +73,37 @@ spec fn adds_no_section(actions: [Action], earlier: [Action]) -> Bool {
     and every at in earlier.size..actions.size { actions[at] is not :send(_, :section(_)) }
 }
 
-// A table is `away` until it first says that it's ready, and again after a jam.
-type Status = away | idle | cutting(Section) | dropped
+// Why a table was dropped. A bad report is one that can't be read or breaks the protocol, so it may
+// have been about a flaw in what the table had just cut.
+pub type DropReason = lost(Text) | bad_report(Text)
 
-// A cutting table. `quiet_since` is when it last spoke or was given a section.
-data Station { status: Status = :away, quiet_since: Duration = 0s }
+pub fn DropReason.description(self) -> Text {
+  match self {
+    :lost(why) | :bad_report(why) => why
+  }
+}
+
+// A table is `away` until it first says that it's ready, and again after a jam.
+type Status = away | idle | cutting(Section) | dropped(DropReason)
+
+// A cutting table. `quiet_since` is when it last spoke or was given a section. `last_section` has
+// that section's pieces, and `cut` has all that it has cut. A section can pass from table to table
+// and back, so neither list need be part of the other.
+data Station {
+  status: Status = :away,
+  quiet_since: Duration = 0s,
+  last_section: List<Size> = [],
+  cut: List<Size> = [],
+}
+
+fn Station.drop_reason(self) -> DropReason? {
+  if @status is :dropped(reason) { reason } else { none }
+}
+
+fn Station.pieces_to_inspect(self) -> List<Size> {
+  if @status is not :dropped(:bad_report(_)) { return [] }
+  @last_section.filter(piece => @cut.has(piece))
+}
 
 // Whether each table is as it was, apart from what it still has to cut.
 spec fn have_same_sections(stations: [Station], earlier: [Station]) -> Bool {
@@ -94,7 +120,7 @@ spec fn have_same_sections(stations: [Station], earlier: [Station]) -> Bool {
 fn Station.deadline(self, patience: Duration) -> Duration? {
   match @status {
     :away | :cutting(_) => @quiet_since + patience
-    :idle | :dropped => none
+    :idle | :dropped(_) => none
   }
 }
 
@@ -240,10 +266,10 @@ pub fn Foreman.hear(edit self, station: Size, report: Report, now: Duration) {
   claim @has_recorded(station, report, old self)
 
   // A flaw is worth knowing about, whoever reports it.
-  if @stations[station].status is :dropped and report is not :flaw(_) { return }
+  if @stations[station].status is :dropped(_) and report is not :flaw(_) { return }
 
   @stations[station].quiet_since = now
-  @handle(station, report) catch e { @drop_table(station, e.message) }
+  @handle(station, report) catch e { @drop_table(station, :bad_report(e.message)) }
 }
 
 fn Foreman.handle(edit self, station: Size, report: Report) {
@@ -285,6 +311,7 @@ fn Foreman.handle_cut(edit self, station: Size, number: protocol.Number) {
   claim @has_recorded(station, :cut(PieceNumber { piece: number }), old self)
 
   piece = @held_piece(station, number)
+  if @book.pieces[piece].state is :uncut { @stations[station].cut.push(piece) }
   @book.mark_cut(piece)
   if edit @stations[station].status is :cutting(section) { section.to_cut.retain(p => p != piece) }
   @log(station, "cut {@book.describe(piece)}")
@@ -320,13 +347,13 @@ fn Foreman.handle_jam(edit self, station: Size, ruined: protocol.Number?) {
 
 // Gives up on a table for the rest of the run. Nobody knows what became of the pieces that it
 // hadn't reported, so they're laid again on new cloth.
-pub fn Foreman.drop_table(edit self, station: Size, why: Str) {
+pub fn Foreman.drop_table(edit self, station: Size, reason: DropReason) {
   require station < @stations.size
 
-  status = replace(edit @stations[station].status, :dropped)
-  if status is :dropped { return }
+  if @stations[station].status is :dropped(_) { return }
 
-  @log(station, "dropped: {why}")
+  status = replace(edit @stations[station].status, :dropped(reason))
+  @log(station, "dropped: {reason.description()}")
   @actions.push(:hang_up(station))
   if status is :cutting(section) { @scrap(section.to_cut, :unreported) }
 }
@@ -340,7 +367,7 @@ pub fn Foreman.next_deadline(self, patience: Duration) -> Duration? {
 pub fn Foreman.drop_quiet_tables(edit self, patience: Duration, now: Duration) {
   for station in 0..@stations.size {
     if @stations[station].deadline(patience) is some(deadline) and deadline <= now {
-      @drop_table(station, "it said nothing for {patience}")
+      @drop_table(station, :lost("it said nothing for {patience}"))
     }
   }
 }
@@ -425,7 +452,9 @@ pub fn Foreman.dispatch(edit self, now: Duration) {
     roll = @book.order.rolls[section.roll].name
     @log(station, "section {section.number}, roll {roll} at {section.from}-{section.to} mm")
     @actions.push(:send(station, instruction_for(@book, section)))
-    @stations[station] = Station { status: :cutting(section), quiet_since: now }
+    @stations[station].last_section = section.pieces
+    @stations[station].status = :cutting(section)
+    @stations[station].quiet_since = now
   }
 }
 
@@ -497,21 +526,26 @@ fn instruction_for(book: Ledger, section: Section) -> Instruction {
 pub fn Foreman.is_finished(edit self) -> Bool {
   claim if result {
     @stations.all(station => station.status is not :cutting(_))
-      and (@has_no_work() or @stations.all(station => station.status is :dropped))
+      and (@has_no_work() or @stations.all(station => station.status is :dropped(_)))
   }
 
   claim if not result and (old self).leaves_none_waiting() { @awaits_a_table() }
 
   if @stations.any(station => station.status is :cutting(_)) { return false }
-  if @stations.all(station => station.status is :dropped) { return true }
+  if @stations.all(station => station.status is :dropped(_)) { return true }
 
   @replan()
   @plan.is_empty() and @loose.all(section => section.to_cut.is_empty())
 }
 
 // How a run ended. `left_out` has the sails that the cloth ran out for, each with a panel that
-// found no room.
-pub type Outcome { pub readonly book: Ledger, pub readonly left_out: Map<Size, Size> }
+// found no room. `drops` has an item for each table, which is none unless it was dropped.
+pub type Outcome {
+  pub readonly book: Ledger,
+  pub readonly left_out: Map<Size, Size>,
+  pub readonly drops: List<DropReason?>,
+  pub readonly to_inspect: List<Size>,
+}
   claim layout.is_within(@left_out, @book.order)
 
 pub fn Outcome.is_complete(self) -> Bool {
@@ -530,5 +564,7 @@ pub fn Foreman.finish(take self) -> Outcome {
 
   @scrap(@good.filter(piece => @book.pieces[piece].state is :uncut), :unreported)
   @replan()
-  Outcome { book: @book, left_out: @plan.left_out }
+  drops = @stations.map(station => station.drop_reason())
+  to_inspect = @stations.flat_map(station => station.pieces_to_inspect())
+  Outcome { book: @book, left_out: @plan.left_out, drops, to_inspect }
 }

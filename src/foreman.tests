@@ -91,7 +91,7 @@ test "a table that names the largest piece number is dropped, and the run goes o
 
 test "the run waits for a jammed table, but not once every table is dropped" {
   var foreman = busy_tables()
-  foreman.drop_table(1, "it hung up")
+  foreman.drop_table(1, :lost("it hung up"))
   expect foreman.after(0, [:jam(Jam {})]) == "1 is dropped" and not foreman.is_finished()
   expect foreman.after(0, [:jam(Jam {})]) == "0 is dropped" and foreman.is_finished()
 }
@@ -108,7 +108,7 @@ test "a table is dropped once it has been quiet for too long, unless it's waitin
 test "a dropped table's flaw still scraps the piece that it had cut" {
   var foreman = busy_tables()
   expect foreman.after(0, [cut(1), cut(2), cut(3)]) == "0 is dropped"
-  foreman.drop_table(0, "it hung up")
+  foreman.drop_table(0, :lost("it hung up"))
   expect foreman.after(0, [flaw("A", 0, 0)]) == ""
   expect foreman.after(1, [cut(3), cut(4), :ready]) == "1 gets A 200-300 [5]"
   expect foreman.book.cut_piece(0) is none and foreman.book.cut_piece(1) == 1
@@ -142,4 +142,30 @@ test "a table that jams doesn't get its work back while another is waiting" {
   (jam, expected) =
     each((Jam {}, "1 gets A 0-100 [2]"), (Jam { ruined: 2 }, "1 gets A 200-300 [5]"))
   expect foreman.after(0, [cut(1), :jam(jam), :ready], 2s) == expected
+}
+
+// Table 0 cuts piece 1 and jams, and table 1 takes over that section, which has three pieces.
+fn after_a_handover() -> Foreman {
+  var foreman = Foreman(order_of([(500, 90)], [List.filled(6, samples.Sizes((100, 30)))]), 2)
+  expect foreman.after(0, [:ready]) == "0 gets A 0-100 [1, 2, 3]"
+  _ = foreman.after(0, [cut(1), :jam(Jam {})])
+  expect foreman.after(1, [:ready]) == "1 gets A 0-100 [2, 3]"
+  foreman
+}
+
+test "when two tables share a section, a bad report marks only what its own table cut" {
+  var foreman = after_a_handover()
+  _ = foreman.after(1, [cut(1), cut(2)])
+  station: Size = each(0, 1)
+  _ = foreman.after(station, [cut(99)])
+  expect foreman.finish().to_inspect == [station]
+}
+
+test "a section that comes back to a table is marked for both of its visits" {
+  var foreman = after_a_handover()
+  expect foreman.after(0, [:ready]) == "0 gets A 100-200 [4, 5, 6]"
+  _ = foreman.after(1, [cut(2), :jam(Jam {})])
+  expect foreman.after(0, [cut(4), cut(5), cut(6), :ready]) == "0 gets A 0-100 [3]"
+  expect foreman.after(0, [cut(3), :ready, cut(99)]) == "0 is dropped"
+  expect foreman.finish().to_inspect == [0, 2]
 }

@@ -28,14 +28,14 @@ pub fn plan(book: Ledger, proposed: Layout) -> Text {
   text
 }
 
-// Lists the bundles, the incomplete sails, the scrap and the cloth that's left.
+// Lists the bundles, the incomplete sails, the scrap, the cloth that's left and any dropped tables.
 pub fn outcome(ending: Outcome) -> Text {
   book = ending.book
   var bundles = "", incomplete = ""
   for index, sail in book.order.sails {
     if book.bundle(sail.panels) is some(pieces) {
       bundles.add("  {sail.name}\n")
-      for piece in pieces { bundles.add(piece_line(book, piece)) }
+      for piece in pieces { bundles.add(piece_line(ending, piece)) }
     } else {
       incomplete.add(incomplete_sail(ending, index))
     }
@@ -45,19 +45,22 @@ pub fn outcome(ending: Outcome) -> Text {
     + part("Incomplete", incomplete)
     + part("Scrap, not to be sewn", scrap(book))
     + part("Cloth", cloth_left(book))
+    + dropped_tables(ending)
 }
 
 fn part(title: Str, lines: Str) -> Text {
   if lines.is_empty() { "{title}: none\n" } else { "{title}:\n{lines}" }
 }
 
-fn piece_line(book: Ledger, index: Size) -> Text {
-  require index < book.pieces.size
+fn piece_line(ending: Outcome, index: Size) -> Text {
+  require index < ending.book.pieces.size
 
+  book = ending.book
   piece = book.pieces[index]
   panel = book.order.panels[piece.panel].name
   roll = book.order.rolls[piece.roll].name
-  "    {panel}: piece {index + 1}, roll {roll}, {piece.area.describe()}\n"
+  mark = if ending.to_inspect.has(index) { ", inspect before sewing" } else { "" }
+  "    {panel}: piece {index + 1}, roll {roll}, {piece.area.describe()}{mark}\n"
 }
 
 fn incomplete_sail(ending: Outcome, index: Size) -> Text {
@@ -73,7 +76,7 @@ fn incomplete_sail(ending: Outcome, index: Size) -> Text {
   var text = "  {sail.name} ({why})\n"
   for panel in sail.panels {
     text.add(match book.cut_piece(panel) {
-      some(piece) => piece_line(book, piece)
+      some(piece) => piece_line(ending, piece)
       none => "    {book.order.panels[panel].name}: missing\n"
     })
   }
@@ -106,4 +109,13 @@ fn cloth_left(book: Ledger) -> Text {
   }
 
   text
+}
+
+fn dropped_tables(ending: Outcome) -> Text {
+  var lines = ""
+  for station, drop in ending.drops {
+    if drop is some(reason) { lines.add("  table {station + 1}: {reason.description()}\n") }
+  }
+
+  if lines.is_empty() { "" } else { part("Dropped tables", lines) }
 }

@@ -92,7 +92,7 @@ fn Shift.play(edit self, station: Station, move: Move) {
       @boss.hear(station, :jam(Jam { ruined }), 0s)
     }
     :vanish => if station > 0 {  // One table always stays, to finish the order.
-      @boss.drop_table(station, "it hung up")
+      @boss.drop_table(station, :lost("it hung up"))
       @leave(station)
     }
     :misreport(mistake) => if station > 0 { @misreport(station, mistake) }
@@ -118,7 +118,7 @@ fn Shift.leave(edit self, station: Station) {
 fn Shift.misreport(edit self, station: Station, mistake: Mistake) {
   piece = @outlines.size + 1
   match mistake {
-    :garbled => @boss.drop_table(station, "its report can't be read")
+    :garbled => @boss.drop_table(station, :bad_report("its report can't be read"))
     :out_of_turn => match @queues[station] {
       some(queue) if queue.all(held => @skipped.has(held)) => return
       some(_) => @boss.hear(station, :ready, 0s)
