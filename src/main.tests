@@ -494,3 +494,70 @@ test "a finished section is marked, unless its table has been given another" wit
     expect run.stdout().contains("foot: piece 1, roll A, 0-200 mm along, 0-100 mm across{mark}\n")
   })
 }
+
+// Reports a jam that ruined the piece, and returns what the run says once it has been cleared.
+fn ruin_piece(table: Str, piece: Int) -> Text {
+  say(table, "\{\"type\":\"jam\",\"ruined\":{piece}}\n{ready}")
+}
+
+test "a table that ruins three pieces in a row is dropped, even if it's the last" with scenarios {
+  with_tool(() => {
+    write_jib_order(10_000, ["foot"])
+    run = start_run_on_one()
+    _ = say("one", ready)
+    for piece in 1..=2 {
+      expect ruin_piece("one", piece).contains("\"piece\":{piece + 1}")
+    }
+
+    expect ruin_piece("one", 3) == ""
+    expect run.wait_for_exit(1s) == 1
+    expect run.stdout() == """
+      Ready for sewing: none
+      Incomplete:
+        jib (the run stopped early)
+          foot: missing
+      Scrap, not to be sewn:
+        piece 1 (jib/foot): a jam ruined it
+        piece 2 (jib/foot): a jam ruined it
+        piece 3 (jib/foot): a jam ruined it
+      Cloth:
+        A: 6000 mm used + 4000 mm left = 10000 mm
+      Dropped tables:
+        table 1: it ruined 3 pieces in a row
+
+      """
+  })
+}
+
+test "a table that cuts a piece after each two that it ruins is kept" with scenarios {
+  with_tool(() => {
+    write_jib_order(20_000, ["foot", "head"])
+    run = start_run_on_one()
+    _ = say("one", ready)
+    for piece in 1..=6 {
+      _ = if piece % 3 == 0 { finish_piece("one", piece) } else { ruin_piece("one", piece) }
+    }
+
+    expect run.wait_for_exit(1s) == 0 and not run.stdout().contains("inspect")
+    expect run.stdout().ends_with("A: 12000 mm used + 8000 mm left = 20000 mm\n")
+  })
+}
+
+test "a sound table finishes the sail once a broken one has ruined three pieces" with scenarios {
+  with_tool(() => {
+    write_jib_order(20_000, ["foot", "head"])
+    run = start_run()
+    _ = say("one", ready)
+    _ = say("two", ready)
+    for piece in 2..=4 { _ = ruin_piece("two", piece) }
+    expect finish_piece("one", 1).contains(`"piece":5`)
+    _ = finish_piece("one", 5)
+    expect run.wait_for_exit(1s) == 0 and not run.stdout().contains("inspect")
+    expect run.stdout().ends_with("""
+        A: 10000 mm used + 10000 mm left = 20000 mm
+      Dropped tables:
+        table 2: it ruined 3 pieces in a row
+
+      """)
+  })
+}
