@@ -9,7 +9,11 @@ import ./protocol { Flaw, Jam, Outline, PieceNumber, Section }
 import ./report
 import ./samples { Sample, SampleFlaw, Sizes }
 
-type Station = Int where 0 <= it < 3
+// Any of the first three tables may be dropped, so a spare one joins at the end to finish the
+// order.
+const spare = 3
+
+type Station = Int where 0 <= it < spare
 
 type Move =
   | work
@@ -35,11 +39,13 @@ fn cells(roll: Str, area: Area) -> Set<Cell> {
 }
 
 // `queues` has the pieces that each table has yet to cut, or none if it holds no section. `cut` has
-// the table and the section that each piece was cut by and from.
+// the table and the section that each piece was cut by and from. `streaks` has the pieces that each
+// table has ruined in a row.
 type Shift {
   order: Order,
   boss: Foreman,
-  queues: List<List<Int>?> = [none, none, none],
+  queues: List<List<Int>?> = [none, none, none, none],
+  streaks: List<Int> = [0, 0, 0, 0],
   last_sections: Map<Int, Int> = Map(),
   gone: Set<Int> = Set(),
   misreported: Set<Int> = Set(),
@@ -57,7 +63,7 @@ type Shift {
 }
 
 fn Shift.new(order: Order) -> Shift {
-  var shift = Shift { order, boss: Foreman(order, 3) }
+  var shift = Shift { order, boss: Foreman(order, spare + 1) }
   for roll in order.rolls {
     for flaw in roll.flaws { shift.flawed.add_all(cells(roll.name, flaw)) }
   }
@@ -65,7 +71,7 @@ fn Shift.new(order: Order) -> Shift {
   shift
 }
 
-fn Shift.play(edit self, station: Station, move: Move) {
+fn Shift.play(edit self, station: Size, move: Move) {
   if @gone.has(station) { return }
 
   match move {
@@ -88,10 +94,14 @@ fn Shift.play(edit self, station: Station, move: Move) {
     :jam(ruins) => {
       queue = @queues[station].take() else return
       ruined = if ruins { queue.last() } else { none }
-      if ruined is some(piece) { @ruined.add(piece) }
       @boss.hear(station, :jam(Jam { ruined }), 0s)
+      if ruined is some(piece) {
+        @ruined.add(piece)
+        @streaks[station] += 1
+        if @streaks[station] == 3 { @leave(station) }
+      }
     }
-    :vanish => if station > 0 {  // One table always stays, to finish the order.
+    :vanish => if station > 0 {  // The first table stays if it can, to keep the run busy.
       @boss.drop_table(station, :lost("it hung up"))
       @leave(station)
     }
@@ -103,19 +113,19 @@ fn Shift.play(edit self, station: Station, move: Move) {
     match action {
       :send(to, :section(section)) => @receive(to, section)
       :send(_, :skip(skip)) => _ = @skipped.add(skip.piece)
-      :hang_up(to) => expect @gone.has(to)  // A table that keeps to the protocol is never dropped.
+      :hang_up(to) => expect @gone.has(to)  // No table is dropped without cause.
       :log(line) if line.starts_with("scrapped") => expect @scrap_lines.add(line)
       :log(line) => if line.contains(": dropped: ") { @drop_lines.push(line) }
     }
   }
 }
 
-fn Shift.leave(edit self, station: Station) {
+fn Shift.leave(edit self, station: Size) {
   @gone.add(station)
   @abandoned.extend(@queues[station].take() else [])
 }
 
-fn Shift.misreport(edit self, station: Station, mistake: Mistake) {
+fn Shift.misreport(edit self, station: Size, mistake: Mistake) {
   piece = @outlines.size + 1
   match mistake {
     :garbled => @boss.drop_table(station, :bad_report("its report can't be read"))
@@ -135,11 +145,12 @@ fn Shift.misreport(edit self, station: Station, mistake: Mistake) {
   @leave(station)
 }
 
-fn Shift.work(edit self, station: Station, heeds_skips: Bool) {
+fn Shift.work(edit self, station: Size, heeds_skips: Bool) {
   if edit @queues[station] is some(queue) and queue.pop() is some(piece) {
     if heeds_skips and @skipped.has(piece) { return }
     expect not @cut.has(piece) and not @ruined.has(piece)
     @cut[piece] = (station, @last_sections[station])
+    if not @skipped.has(piece) { @streaks[station] = 0 }
     @boss.hear(station, :cut(PieceNumber { piece }), 0s)
   } else {
     @queues[station] = none
@@ -288,13 +299,13 @@ fn Shift.check_ending(self, ending: Outcome) {
 
 fn play_shift(order: Order, moves: [(Station, Move)]) -> Outcome {
   var shift = Shift(order)
-  for station in 0..3 { shift.play(station, :work) }
+  for station in 0..spare { shift.play(station, :work) }
   for (station, move) in moves { shift.play(station, move) }
 
   // The run could be stopped here, as by Ctrl-C.
   shift.check_report(report.outcome((copy shift.boss).finish()))
   while not shift.boss.is_finished() {
-    for station in 0..3 { shift.play(station, :work) }
+    for station in 0..=spare { shift.play(station, :work) }
   }
 
   ending = shift.boss.finish()
@@ -358,6 +369,36 @@ test "the rules hold on a busy run from any seed" (seed: Int) { _ = busy_shift(s
 test "with cloth to spare, every sail is finished" {
   for seed in 0..100 { expect busy_shift(seed, 500).is_complete() }
 }
+
+// These tables ruin about as many pieces as they cut, with every other kind of report in between.
+fn jamming_shift(seed: Int) -> Outcome {
+  var rng = random.new(seed)
+  order = samples.read_order(random_file(edit rng, 500))
+  moves = List.filled_by(60, _ => {
+    flaw = SampleFlaw { along: rng.below(15), across: 1, length: 3, width: 6 }
+    move: Move = match rng.below(12) {
+      0..=3 => :jam(true)
+      4 => :jam(false)
+      5..=6 => :find_flaw(rng.below(3), flaw)
+      7 => :repeat_cut
+      else => :work_despite_skip
+    }
+
+    (Station(rng.below(3)), move)
+  })
+
+  play_shift(order, moves)
+}
+
+test "a table gets work until it has ruined three pieces in a row, and none after" {
+  endings = List.filled_by(200, seed => jamming_shift(seed))
+  expect endings.all(ending => ending.is_complete())
+  for count in 0..=3 {
+    expect endings.any(ending => report.outcome(ending).count("it ruined 3 pieces") == count)
+  }
+}
+
+test "the same goes for any seed" (seed: Int) { expect jamming_shift(seed).is_complete() }
 
 fn shortages(ending: Outcome) -> List<Bool> {
   List.filled_by(ending.book.order.sails.size, sail => ending.left_out.has(sail))
