@@ -13,9 +13,6 @@ The spec is a short brief. These are the choices that the owner is likeliest to 
 - **Can a matched pair span two sails?** Taken as no.
 - **Must a run survive a crash?** Taken as no. Nothing is saved, but the log names each section,
   cut and flaw as it happens.
-- **Should a table that keeps jamming be dropped?** Taken as no, since someone clears each jam. But
-  while the others are busy, one that ruins every piece can use up the cloth. The alternative is to
-  drop it after some number of jams with no cut between them.
 - **Should cutting go on while the log can't be written?** Taken as no, since the log is the only
   record if the run dies. The alternative is to hold its lines in memory.
 
@@ -30,6 +27,7 @@ The spec is a short brief. These are the choices that the owner is likeliest to 
 7. Nothing that a table says can crash a run, which would leave used cloth with no report.
 8. Every dropped table is in the report, and no piece that needs inspecting is listed without its
    mark.
+9. A table that has ruined three pieces in a row is never sent another section.
 
 ## Other rules
 - A length, width or position is at most 1,000,000,000 mm, so that no sum or area can overflow.
@@ -51,6 +49,8 @@ The spec is a short brief. These are the choices that the owner is likeliest to 
 - Saying `ready` with a wanted piece uncut breaks the protocol, as does naming a piece outside the
   table's section, or a jam with no section. Repeating a flaw, or a cut in that section, is harmless.
 - A report that's too long, or is cut short by a hang-up, is one that can't be read.
+- A jam counts toward a table's three whichever piece of its section it names, even one that's
+  already cut or scrap.
 - A table is dropped once, for the first reason. A bad report after that marks nothing.
 - A piece was cut by the first table that said so. A section that a jam gave back is still the same
   section, so a table that gets it twice has the pieces from both visits marked.

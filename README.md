@@ -57,6 +57,10 @@ up, breaks this protocol, or says nothing for `--patience` (30 minutes) unless i
 section. The pieces which that table hadn't reported are recut from new cloth. The report ends with
 each dropped table, and the reason that the log gives.
 
+A table is also dropped at its third jam in a row that names a ruined piece, even if it's the last
+table. Its count starts again only when it cuts a piece that's still wanted. The rest of its section
+goes to the next free table, as after any jam.
+
 A report that can't be read, or that breaks the protocol, may have been about a flaw. So when a
 table is dropped for one, each piece that it cut from the last section it was given is marked
 `inspect before sewing`, unless it's scrap. Marked pieces aren't recut, and don't change the exit

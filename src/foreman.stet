@@ -73,13 +73,16 @@ spec fn adds_no_section(actions: [Action], earlier: [Action]) -> Bool {
     and every at in earlier.size..actions.size { actions[at] is not :send(_, :section(_)) }
 }
 
+const max_ruined_in_a_row = 3
+
 // Why a table was dropped. A bad report is one that can't be read or breaks the protocol, so it may
 // have been about a flaw in what the table had just cut.
-pub type DropReason = lost(Text) | bad_report(Text)
+pub type DropReason = lost(Text) | bad_report(Text) | kept_ruining
 
 pub fn DropReason.description(self) -> Text {
   match self {
     :lost(why) | :bad_report(why) => why
+    :kept_ruining => "it ruined {max_ruined_in_a_row} pieces in a row"
   }
 }
 
@@ -94,6 +97,7 @@ data Station {
   quiet_since: Duration = 0s,
   last_section: List<Size> = [],
   cut: List<Size> = [],
+  ruined_in_a_row: Size = 0,
 }
 
 fn Station.drop_reason(self) -> DropReason? {
@@ -311,7 +315,13 @@ fn Foreman.handle_cut(edit self, station: Size, number: protocol.Number) {
   claim @has_recorded(station, :cut(PieceNumber { piece: number }), old self)
 
   piece = @held_piece(station, number)
-  if @book.pieces[piece].state is :uncut { @stations[station].cut.push(piece) }
+
+  // A repeat, or a cut of a piece that's no longer wanted, says nothing for the table.
+  if @book.pieces[piece].state is :uncut {
+    @stations[station].cut.push(piece)
+    @stations[station].ruined_in_a_row = 0
+  }
+
   @book.mark_cut(piece)
   if edit @stations[station].status is :cutting(section) { section.to_cut.retain(p => p != piece) }
   @log(station, "cut {@book.describe(piece)}")
@@ -331,7 +341,7 @@ fn Foreman.handle_flaw(edit self, station: Size, flaw: Flaw) {
   @announce_scrap()
 }
 
-// The rest of the section waits for the next table that's free.
+// The rest of the section waits for the next table that's free, even if this one is then dropped.
 fn Foreman.handle_jam(edit self, station: Size, ruined: protocol.Number?) {
   require station < @stations.size
   claim @has_recorded(station, :jam(protocol.Jam { ruined }), old self)
@@ -342,7 +352,13 @@ fn Foreman.handle_jam(edit self, station: Size, ruined: protocol.Number?) {
   @loose.push(section)
   @stations[station].status = :away
   @log(station, "jammed")
-  if lost is some(piece) { @scrap([piece], :jammed) }
+
+  piece = lost else return
+  @scrap([piece], :jammed)
+  @stations[station].ruined_in_a_row += 1
+  if @stations[station].ruined_in_a_row == max_ruined_in_a_row {
+    @drop_table(station, :kept_ruining)
+  }
 }
 
 // Gives up on a table for the rest of the run. Nobody knows what became of the pieces that it

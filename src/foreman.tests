@@ -169,3 +169,43 @@ test "a section that comes back to a table is marked for both of its visits" {
   expect foreman.after(0, [cut(3), :ready, cut(99)]) == "0 is dropped"
   expect foreman.finish().to_inspect == [0, 2]
 }
+
+fn ruin(piece: Int) -> Report { :jam(Jam { ruined: piece }) }
+
+// Table 0 has cut piece 1 and ruined 2 and 3, and has the rest of that section back.
+fn after_two_ruined() -> Foreman {
+  var foreman = Foreman(order_of([(500, 60)], [List.filled(6, samples.Sizes((100, 10)))]), 2)
+  _ = foreman.after(0, [:ready])
+  _ = foreman.after(0, [cut(1), ruin(2), :ready])
+  expect foreman.after(0, [ruin(3), :ready]) == "0 gets A 0-100 [4, 5, 6]"
+  foreman
+}
+
+test "the third ruined piece drops its table, and another cuts the rest of the section" {
+  var foreman = after_two_ruined()
+  (piece, rest) = each((4, "[5, 6]"), (1, "[4, 5, 6]"), (2, "[4, 5, 6]"))
+  expect foreman.after(0, [ruin(piece), :ready]) == "0 is dropped"
+  expect foreman.after(1, [:ready]) == "1 gets A 0-100 {rest}"
+}
+
+test "only a cut of a piece that's still wanted starts a table's count again" {
+  var foreman = after_two_ruined()
+  (reports, is_dropped): (List<Report>, Bool) = each(
+    ([cut(4)], false),
+    ([cut(1)], true),
+    ([flaw("A", 0, 35), cut(4)], true),
+    ([flaw("A", 400, 0)], true),
+    ([:jam(Jam {}), :ready], true),
+  )
+  _ = foreman.after(0, reports)
+  expect foreman.after(0, [ruin(5)]) == if is_dropped { "0 is dropped" } else { "" }
+}
+
+test "a table that's dropped for ruining pieces marks nothing, whatever it says next" {
+  var foreman = after_two_ruined()
+  _ = foreman.after(0, [ruin(4), flaw("Z", 0, 0)])
+  foreman.drop_table(0, :bad_report("its report can't be read"))
+  ending = foreman.finish()
+  expect ending.drops[0] == :kept_ruining and ending.to_inspect.is_empty()
+  expect ending.book.cut_piece(0) == 0
+}
