@@ -385,13 +385,25 @@ test "a table that never pauses can't keep a run from ending" with scenarios {
   })
 }
 
-// Writes an order of one roll and a jib, whose panels are each 2000 by 900.
+// These write the parts of an order. Every roll is 900 wide.
+fn roll(name: Str, length: Int, flaw: Str = "") -> Text {
+  "\{\"name\":\"{name}\",\"length\":{length},\"width\":900,\"flaws\":[{flaw}]}"
+}
+
+fn panel(name: Str, length: Int, width: Int) -> Text {
+  "\{\"name\":\"{name}\",\"length\":{length},\"width\":{width},\"thread\":\"length\"}"
+}
+
+fn sail(name: Str, panels: [Text]) -> Text {
+  "\{\"name\":\"{name}\",\"panels\":[{panels.join(",")}]}"
+}
+
+fn write_order(rolls: [Text], sails: [Text]) {
+  write_file("order", "\{\"rolls\":[{rolls.join(",")}],\"sails\":[{sails.join(",")}]}")
+}
+
 fn write_jib_order(roll_length: Int, panels: [Str]) {
-  entries =
-    panels.map(name => `{"name":"` + name + `","length":2000,"width":900,"thread":"length"}`)
-  rolls = `[{"name":"A","width":900,"length":` + "{roll_length}}]"
-  sails = `[{"name":"jib","panels":[` + entries.join(",") + "]}]"
-  write_file("order", "\{\"rolls\":{rolls},\"sails\":{sails}}")
+  write_order([roll("A", roll_length)], [sail("jib", panels.map(name => panel(name, 2000, 900)))])
 }
 
 fn start_run_on_one() -> HostProcess {
@@ -559,5 +571,113 @@ test "a sound table finishes the sail once a broken one has ruined three pieces"
         table 2: it ruined 3 pieces in a row
 
       """)
+  })
+}
+
+fn paired_jib(panels: [Text]) -> Text {
+  `{"name":"jib","pairs":[["port","starboard"]],"panels":[` + panels.join(",") + "]}"
+}
+
+const no_room_for_pair = "Left out: jib, with no room for the pair port and starboard\n"
+
+test "plan names both halves of a pair, although only one is too wide" with scenarios {
+  with_tool(() => {
+    write_order(
+      [roll("A", 10_000)],
+      [paired_jib([panel("port", 500, 400), panel("starboard", 500, 1000)])],
+    )
+    expect run_command("plan order")
+      == CommandResult { exit_code: 1, stdout: "Roll A: 0 of 10000 mm\n{no_room_for_pair}" }
+  })
+}
+
+test "plan names a pair in the order of the sail's panels" with scenarios {
+  with_tool(() => {
+    jib = paired_jib([panel("starboard", 2000, 900), panel("port", 2000, 900)])
+    write_order([roll("A", 3000), roll("B", 3000)], [jib])
+    expect run_command("plan order") == CommandResult {
+      exit_code: 1,
+      stdout: """
+        Roll A: 0 of 3000 mm
+        Roll B: 0 of 3000 mm
+        Left out: jib, with no room for the pair starboard and port
+
+        """,
+    }
+  })
+}
+
+test "plan names an unpaired panel by itself" with scenarios {
+  with_tool(() => {
+    jib = paired_jib([
+      panel("port", 500, 400),
+      panel("starboard", 500, 400),
+      panel("foot", 2000, 901),
+    ])
+    write_order([roll("A", 10_000)], [jib])
+    expect run_command("plan order") == CommandResult {
+      exit_code: 1,
+      stdout: "Roll A: 0 of 10000 mm\nLeft out: jib, with no room for foot\n",
+    }
+  })
+}
+
+test "plan lays the other sails around one whose pair has no room" with scenarios {
+  with_tool(() => {
+    write_order(
+      [roll("A", 5000)],
+      [
+        sail("main", [panel("foot", 3000, 900)]),
+        paired_jib([panel("port", 1000, 900), panel("starboard", 1500, 900)]),
+        sail("storm", [panel("head", 2000, 900)]),
+      ],
+    )
+    expect run_command("plan order") == CommandResult {
+      exit_code: 1,
+      stdout: """
+        Roll A: 5000 of 5000 mm
+          row at 0-3000 mm
+            main/foot: 0-3000 mm along, 0-900 mm across
+          row at 3000-5000 mm
+            storm/head: 3000-5000 mm along, 0-900 mm across
+        {no_room_for_pair}
+        """,
+    }
+  })
+}
+
+test "plan lays a pair that just fits, and names it if a flaw is in the way" with scenarios {
+  with_tool(() => {
+    jib = paired_jib([panel("port", 2000, 450), panel("starboard", 2000, 450)])
+    write_order([roll("A", 2000)], [jib])
+    expect run_command("plan order") == CommandResult {
+      stdout: """
+        Roll A: 2000 of 2000 mm
+          row at 0-2000 mm
+            jib/port: 0-2000 mm along, 0-450 mm across
+            jib/starboard: 0-2000 mm along, 450-900 mm across
+
+        """,
+    }
+
+    write_order([roll("A", 2000, `{"along":1000,"across":600,"length":10,"width":10}`)], [jib])
+    expect run_command("plan order")
+      == CommandResult { exit_code: 1, stdout: "Roll A: 0 of 2000 mm\n{no_room_for_pair}" }
+  })
+}
+
+test "the report names both halves of a pair when one can't be recut" with scenarios {
+  with_tool(() => {
+    write_order(
+      [roll("A", 2000)],
+      [paired_jib([panel("port", 2000, 450), panel("starboard", 2000, 450)])],
+    )
+    run = start_run_on_one()
+    _ = say("one", ready)
+    _ = say("one", `{"type":"cut","piece":1}`)
+    _ = ruin_piece("one", 2)
+    expect run.wait_for_exit(1s) == 1
+    expect run.stdout()
+      .contains("  jib (no room for the pair port and starboard)\n    port: piece 1")
   })
 }
