@@ -1,6 +1,7 @@
 import ./foreman { Foreman }
+import ./orders { Panel }
 import ./protocol { Flaw, PieceNumber, Report }
-import ./samples { area, order_of }
+import ./samples { Sizes, area, order_of }
 
 // Runs two sails on one table, which makes these reports after it gets the first section.
 fn report_after(reports: [Report]) -> Text {
@@ -63,4 +64,31 @@ test "a roll that's used up has no flaws left, even one that overhung its end" {
   book.take_row(0, [ledger.Spot { panel: 0, along: 0, across: 0 }])
   book.add_flaw(0, area(90, 60, 20, 5))
   expect cloth_left(book) == "  A: 100 mm used + 0 mm left = 100 mm\n"
+}
+
+// The rolls could take every sail, but for one panel that's too wide for them.
+test "the panel that doesn't fit is named, along with any mate" (
+  sample: samples.Sample,
+  pick: Size,
+) {
+  shape = sample.order()
+  if shape.panels.is_empty() { return }
+
+  culprit = Size(pick % shape.panels.size)
+  Panel { sail, mate, .. } = shape.panels[culprit]
+  sails = shape.sails.map(each => each.panels.map(index => {
+    Sizes(
+      (shape.panels[index].length, if index == culprit { 11 } else { shape.panels[index].width })
+    )
+  }))
+
+  pairs: List<(Size, Size)> = if mate is some(other) { [(culprit, other)] } else { [] }
+  order = order_of([(1_000_000, 10)], sails, pairs)
+
+  named = order.sails[sail].panels.filter(index => index == culprit or index == mate)
+  blame =
+    (if named.size == 2 { "the pair " } else { "" }) + named.map(index => "p{index}").join(" and ")
+  book = Ledger.new(order)
+  expect plan(book, Layout.new(book)).ends_with("Left out: s{sail}, with no room for {blame}\n")
+  expect outcome(Foreman(order, 1).finish()).contains("  s{sail} (no room for {blame})\n")
 }
