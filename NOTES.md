@@ -59,5 +59,6 @@ The spec is a short brief. These are the choices that the owner is likeliest to 
 - Before a run ends, even by Ctrl-C, it reads the reports that have reached it. That takes a
   second or two at most.
 - When a run stops early, the pieces that are still out are listed as scrap.
-- "No room for" may name either panel of a pair that doesn't fit, even if the other is to blame.
+- "No room for" names both halves of a pair, in the order of the sail's `panels`, even if one of
+  them has been cut.
 - The report measures the flaws in the remaining cloth from the roll's new end, for the next order.

@@ -5,6 +5,7 @@ import ./cloth { Area }
 import ./foreman { Outcome }
 import ./layout { Layout }
 import ./ledger { Ledger }
+import ./orders { Order }
 
 // Lists the rows that a run would cut if nothing went wrong.
 pub fn plan(book: Ledger, proposed: Layout) -> Text {
@@ -22,10 +23,19 @@ pub fn plan(book: Ledger, proposed: Layout) -> Text {
   }
 
   for sail, panel in proposed.left_out {
-    text.add("Left out: {order.sails[sail].name}, with no room for {order.panels[panel].name}\n")
+    text.add("Left out: {order.sails[sail].name}, with {no_room_for(order, panel)}\n")
   }
 
   text
+}
+
+// The layout places a pair as one, so either half may be to blame.
+fn no_room_for(order: Order, panel: Size) -> Text {
+  require panel < order.panels.size
+
+  mate = order.panels[panel].mate else return "no room for {order.panels[panel].name}"
+  (first, second) = (min(panel, mate), max(panel, mate))
+  "no room for the pair {order.panels[first].name} and {order.panels[second].name}"
 }
 
 // Lists the bundles, the incomplete sails, the scrap, the cloth that's left and any dropped tables.
@@ -69,7 +79,7 @@ fn incomplete_sail(ending: Outcome, index: Size) -> Text {
   book = ending.book
   sail = book.order.sails[index]
   why = match ending.left_out.get(index) {
-    some(panel) => "no room for {book.order.panels[panel].name}"
+    some(panel) => no_room_for(book.order, panel)
     none => "the run stopped early"
   }
 
