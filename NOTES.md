@@ -1,20 +1,9 @@
 # Notes
 
 ## Open questions
-The spec is a short brief. These are the choices that the owner is likeliest to want changed.
-
-- **How are the tables reached?** The spec names no protocol. Each is taken to listen on a TCP
-  port and to speak lines of JSON.
-- **Can two tables work on one roll?** Taken as yes: a section is parted from its roll and carried
-  to a table, so its whole length counts as used from the moment that it's sent.
-- **Should a sail be cut if it can't be finished?** Taken as no, since cloth can't be uncut. Once
-  its remaining panels don't all fit, none of them is laid, and the cloth goes to the other sails.
-- **Are all rolls the same cloth?** Taken as yes: any panel may come from any roll that it fits.
-- **Can a matched pair span two sails?** Taken as no.
-- **Must a run survive a crash?** Taken as no. Nothing is saved, but the log names each section,
-  cut and flaw as it happens.
-- **Should cutting go on while the log can't be written?** Taken as no, since the log is the only
-  record if the run dies. The alternative is to hold its lines in memory.
+- **Should a cut still start a table's count again if a jam then ruins that same piece?** Taken as
+  yes, as the owner's rule has it. But a table that reports each piece cut and then ruined is never
+  dropped, and can use up the cloth. The alternative is to take that cut back.
 
 ## Rules that must always hold
 1. No two panels overlap, and none hangs over the edge of its roll.
@@ -30,6 +19,16 @@ The spec is a short brief. These are the choices that the owner is likeliest to 
 9. A table that has ruined three pieces in a row is never sent another section.
 
 ## Other rules
+- Each table listens on a TCP port, and speaks lines of JSON.
+- Two tables can work on one roll. A section is parted from its roll and carried to a table, so its
+  whole length counts as used from the moment that it's sent.
+- A sail that can't be finished isn't cut. Once its remaining panels don't all fit, none of them is
+  laid, and the cloth goes to the other sails.
+- All rolls are the same cloth, so any panel may come from any roll that it fits.
+- A matched pair can't span two sails.
+- A run needn't survive a crash. Nothing is saved, but the log names each section, cut and flaw as
+  it happens.
+- Cutting waits while the log can't be written, since the log is the only record if the run dies.
 - A length, width or position is at most 1,000,000,000 mm, so that no sum or area can overflow.
 - A table's report is at most 1 MiB with its line ending, which its last one may leave out. An
   unknown field in a report or in the order is refused.
@@ -50,7 +49,7 @@ The spec is a short brief. These are the choices that the owner is likeliest to 
   table's section, or a jam with no section. Repeating a flaw, or a cut in that section, is harmless.
 - A report that's too long, or is cut short by a hang-up, is one that can't be read.
 - A jam counts toward a table's three whichever piece of its section it names, even one that's
-  already cut or scrap.
+  already cut or scrap. There's no limit on jams that ruin nothing.
 - A table is dropped once, for the first reason. A bad report after that marks nothing.
 - A piece was cut by the first table that said so. A section that a jam gave back is still the same
   section, so a table that gets it twice has the pieces from both visits marked.
