@@ -101,6 +101,9 @@ still checks each piece, and it's proved that the check never fails.
 - Cloth is used only in making a section, and is just that section's length.
 - Once sections have been handed out, no table is idle while the plan or a jam has work for it.
   Those that are left idle have been quiet for no longer than those that were served.
+- A table's count of ruined pieces goes up with each jam of its own that names a piece of its section,
+  starts again when it cuts one that's still wanted, and changes in no other way. At three the table
+  is dropped. A dropped table stays dropped, and is never given another section.
 
 Nothing in those modules, or in writing the report's text, can panic, as long as memory lasts and
 the foreman is given the number of a table that exists.

@@ -120,6 +120,15 @@ spec fn have_same_sections(stations: [Station], earlier: [Station]) -> Bool {
   }
 }
 
+// Whether each table's tally of cut and ruined pieces is as it was, apart from any that's
+// `excused`.
+spec fn have_same_tallies(stations: [Station], earlier: [Station], excused: Size?) -> Bool {
+  stations.size == earlier.size and every i, station in stations {
+    i == excused
+      or (station.cut == earlier[i].cut and station.ruined_in_a_row == earlier[i].ruined_in_a_row)
+  }
+}
+
 // An idle table is waiting for the run, so it may be quiet for any time.
 fn Station.deadline(self, patience: Duration) -> Duration? {
   match @status {
@@ -169,6 +178,18 @@ pub type Foreman {
   // Only `dispatch` sends a section, and only a report adds a flaw.
   claim every method except [dispatch, take_actions] { adds_no_section(@actions, old @actions) }
   claim every method except [hear, handle, handle_flaw] { @book.flaws == old @book.flaws }
+
+  // A table that has ruined three pieces in a row is out of the run, and none comes back.
+  claim every station in @stations { station.ruined_in_a_row < 3 or station.status is :dropped(_) }
+  claim every method {
+    every index, was in old @stations {
+      if was.status is :dropped(_) { @stations[index].status == was.status }
+    }
+  }
+
+  claim every method except [hear, handle, handle_cut, handle_jam] {
+    have_same_tallies(@stations, old @stations, none)
+  }
 
   // This can't be a claim on the type, as it's false between a flaw and its `announce_scrap`.
   claim every method {
@@ -244,9 +265,29 @@ spec fn Foreman.has_recorded(self, station: Size, report: Report, earlier: Forem
     }
 }
 
+// Whether this table's tally has taken in the report, and no other table's has changed.
+spec fn Foreman.has_tallied(self, station: Size, report: Report, earlier: Foreman) -> Bool {
+  was = earlier.stations.get(station) else return false
+  now = @stations.get(station) else return false
+  have_same_tallies(@stations, earlier.stations, station) and match report {
+    :cut(cut)
+        if earlier.holds(station, cut.piece - 1)
+          and earlier.book.pieces.get(cut.piece - 1)?.state is :uncut => {
+      now.ruined_in_a_row == 0 and now.cut == was.cut + [Size(cut.piece - 1)]
+    }
+    :jam(jam) if jam.ruined is some(number) and earlier.holds(station, number - 1) => {
+      now.ruined_in_a_row == was.ruined_in_a_row + 1 and now.cut == was.cut
+    }
+    else => now.ruined_in_a_row == was.ruined_in_a_row and now.cut == was.cut
+  }
+}
+
 pub fn Foreman.new(take order: Order, tables: Size) -> Foreman {
   claim identical(result.book, Ledger.new(order)) and result.stations.size == tables
   claim result.wants_no_flawed_piece() and result.leaves_none_waiting()
+  claim every station in result.stations {
+    station.status is :away and station.cut.is_empty() and station.ruined_in_a_row == 0
+  }
 
   book = Ledger.new(order)
   Foreman { plan: Layout.new(book), book, stations: List.filled(tables, Station {}) }
@@ -268,6 +309,7 @@ fn Foreman.log(edit self, station: Size, message: Str) {
 pub fn Foreman.hear(edit self, station: Size, report: Report, now: Duration) {
   require station < @stations.size
   claim @has_recorded(station, report, old self)
+  claim @has_tallied(station, report, old self)
 
   // A flaw is worth knowing about, whoever reports it.
   if @stations[station].status is :dropped(_) and report is not :flaw(_) { return }
@@ -278,7 +320,9 @@ pub fn Foreman.hear(edit self, station: Size, report: Report, now: Duration) {
 
 fn Foreman.handle(edit self, station: Size, report: Report) {
   require station < @stations.size
+  proved require @stations[station].status is not :dropped(_) or report is :flaw(_)
   claim @has_recorded(station, report, old self)
+  claim @has_tallied(station, report, old self)
 
   match report {
     :ready => @handle_ready(station)
@@ -290,6 +334,7 @@ fn Foreman.handle(edit self, station: Size, report: Report) {
 
 fn Foreman.handle_ready(edit self, station: Size) {
   require station < @stations.size
+  proved require @stations[station].status is not :dropped(_)
 
   // Recutting what it skipped and sending it more would let one broken table use up every roll.
   if @stations[station].status is :cutting(section) and section.to_cut.first() is some(piece) {
@@ -313,6 +358,7 @@ fn Foreman.held_piece(self, station: Size, number: protocol.Number) -> Size {
 fn Foreman.handle_cut(edit self, station: Size, number: protocol.Number) {
   require station < @stations.size
   claim @has_recorded(station, :cut(PieceNumber { piece: number }), old self)
+  claim @has_tallied(station, :cut(PieceNumber { piece: number }), old self)
 
   piece = @held_piece(station, number)
 
@@ -345,6 +391,7 @@ fn Foreman.handle_flaw(edit self, station: Size, flaw: Flaw) {
 fn Foreman.handle_jam(edit self, station: Size, ruined: protocol.Number?) {
   require station < @stations.size
   claim @has_recorded(station, :jam(protocol.Jam { ruined }), old self)
+  claim @has_tallied(station, :jam(protocol.Jam { ruined }), old self)
 
   lost: Size? = if ruined is some(number) { @held_piece(station, number) } else { none }
   :cutting(section) = @stations[station].status
@@ -355,10 +402,9 @@ fn Foreman.handle_jam(edit self, station: Size, ruined: protocol.Number?) {
 
   piece = lost else return
   @scrap([piece], :jammed)
-  @stations[station].ruined_in_a_row += 1
-  if @stations[station].ruined_in_a_row == max_ruined_in_a_row {
-    @drop_table(station, :kept_ruining)
-  }
+  count = @stations[station].ruined_in_a_row + 1
+  if count == max_ruined_in_a_row { @drop_table(station, :kept_ruining) }
+  @stations[station].ruined_in_a_row = count
 }
 
 // Gives up on a table for the rest of the run. Nobody knows what became of the pieces that it
@@ -446,6 +492,11 @@ pub fn Foreman.dispatch(edit self, now: Duration) {
   }
 
   claim @has_served_in_turn(old @stations)
+
+  // None goes to a table that has ruined three pieces in a row.
+  claim every at in (old @actions).size..@actions.size {
+    if @actions[at] is :send(to, :section(_)) { (old @stations)[to].ruined_in_a_row < 3 }
+  }
 
   // No section goes out with a piece that crosses a known flaw, even one that a jam gave back.
   claim every at in (old @actions).size..@actions.size { is_flawless(@book, @actions[at]) }
