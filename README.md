@@ -36,7 +36,8 @@ seconds after Ctrl-C, it ends with no report.
 Sizes are whole millimeters, and include any seam allowance. A panel's `thread` names the side that
 has to lie along the roll. `along` is measured from the roll's free end as it was when the run
 began, and `across` from its left edge. `flaws` and `pairs` are optional. If cloth is short, sails
-that are listed earlier get it first.
+that are listed earlier get it first. A sail that's left out is shown with a panel, or both halves of
+a pair, that found no room.
 
 ## What a table says
 
@@ -101,9 +102,14 @@ still checks each piece, and it's proved that the check never fails.
 - Cloth is used only in making a section, and is just that section's length.
 - Once sections have been handed out, no table is idle while the plan or a jam has work for it.
   Those that are left idle have been quiet for no longer than those that were served.
-- A table's count of ruined pieces goes up with each jam of its own that names a piece of its section,
-  starts again when it cuts one that's still wanted, and changes in no other way. At three the table
-  is dropped. A dropped table stays dropped, and is never given another section.
+- A table's count of ruined pieces goes up with each jam that names a piece of its section, starts
+  again when it cuts one that's still wanted, and changes in no other way. At three the table is
+  dropped. A dropped table stays dropped, and is never given another section.
+- A report drops its table exactly when it breaks the protocol or brings that count to three, and
+  drops no other table.
+- The run's outcome has each dropped table with its reason, and no other. It has a piece down for
+  inspection exactly when a table cut it from its last section and was dropped for a bad report. The
+  line that's written for such a piece, in a bundle or an incomplete sail, ends with the mark.
 
 Nothing in those modules, or in writing the report's text, can panic, as long as memory lasts and
 the foreman is given the number of a table that exists.
@@ -114,12 +120,14 @@ the foreman is given the number of a table that exists.
   a layout that planned nothing, or one that never finished.
 - That no good piece is scrapped without need, as when a pair moves, a table is dropped or a run
   stops.
-- When a table counts as idle or is dropped, and how long it has been quiet.
+- When a table counts as idle, how long it has been quiet, and when it's dropped for its silence or
+  its connection. That includes telling a report that can't be read from a hang-up.
 - That each new or jammed section is sent, and which pieces a table is told to skip.
 - Carrying reports and messages between the right table and the foreman (src/floor.stet), and
   reading the last of them before a run ends. A flaw is known only once its report has been read.
 - The messages' JSON, and the order's field names.
-- What the report says, the exit code, and the stand-in table.
+- What the plan and the report say, including the list of dropped tables and the panels that had no
+  room. The exit code and the stand-in table.
 
 src/shift.tests plays random runs, and judges the messages and the printed report a millimeter at a
 time, without the ledger. src/main.tests adds network faults, and test/ uses real sockets.

@@ -129,6 +129,13 @@ spec fn have_same_tallies(stations: [Station], earlier: [Station], excused: Size
   }
 }
 
+// Whether no table has been dropped since, apart from any that's `excused`.
+spec fn have_same_drops(stations: [Station], earlier: [Station], excused: Size?) -> Bool {
+  stations.size == earlier.size and every i, station in stations {
+    i == excused or (station.status is :dropped(_)) == (earlier[i].status is :dropped(_))
+  }
+}
+
 // An idle table is waiting for the run, so it may be quiet for any time.
 fn Station.deadline(self, patience: Duration) -> Duration? {
   match @status {
@@ -189,6 +196,18 @@ pub type Foreman {
 
   claim every method except [hear, handle, handle_cut, handle_jam] {
     have_same_tallies(@stations, old @stations, none)
+  }
+
+  claim every method except [hear, handle, handle_jam, drop_table, drop_quiet_tables] {
+    have_same_drops(@stations, old @stations, none)
+  }
+
+  // A table's last section is the one that it has, and is remembered until it's given another.
+  claim every station in @stations {
+    if station.status is :cutting(section) { station.last_section == section.pieces }
+  }
+  claim every method except [dispatch] {
+    every index, was in old @stations { @stations[index].last_section == was.last_section }
   }
 
   // This can't be a claim on the type, as it's false between a flaw and its `announce_scrap`.
@@ -282,6 +301,19 @@ spec fn Foreman.has_tallied(self, station: Size, report: Report, earlier: Forema
   }
 }
 
+spec fn Foreman.is_breach(self, station: Size, report: Report) -> Bool {
+  status = @stations.get(station)?.status
+  match report {
+    :ready => status is :cutting(section) and not section.to_cut.is_empty()
+    :cut(cut) => not @holds(station, cut.piece - 1)
+    :flaw(flaw) => not any roll in @book.order.rolls {
+      roll.name == flaw.roll and roll.meets(flaw.area)
+    }
+    :jam(jam) =>
+      status is not :cutting(_) or (jam.ruined is some(number) and not @holds(station, number - 1))
+  }
+}
+
 pub fn Foreman.new(take order: Order, tables: Size) -> Foreman {
   claim identical(result.book, Ledger.new(order)) and result.stations.size == tables
   claim result.wants_no_flawed_piece() and result.leaves_none_waiting()
@@ -310,6 +342,17 @@ pub fn Foreman.hear(edit self, station: Size, report: Report, now: Duration) {
   require station < @stations.size
   claim @has_recorded(station, report, old self)
   claim @has_tallied(station, report, old self)
+
+  // A report drops its own table if it breaks the protocol or is a third ruin, and otherwise none.
+  claim have_same_drops(@stations, old @stations, station)
+  claim if (old @stations)[station].status is not :dropped(_) {
+    match @stations[station].status {
+      :dropped(:bad_report(_)) => (old self).is_breach(station, report)
+      :dropped(:kept_ruining) => @stations[station].ruined_in_a_row == 3
+      :dropped(:lost(_)) => false
+      :away | :idle | :cutting(_) => not (old self).is_breach(station, report)
+    }
+  }
 
   // A flaw is worth knowing about, whoever reports it.
   if @stations[station].status is :dropped(_) and report is not :flaw(_) { return }
@@ -411,6 +454,9 @@ fn Foreman.handle_jam(edit self, station: Size, ruined: protocol.Number?) {
 // hadn't reported, so they're laid again on new cloth.
 pub fn Foreman.drop_table(edit self, station: Size, reason: DropReason) {
   require station < @stations.size
+  claim have_same_drops(@stations, old @stations, station)
+  claim (old @stations)[station].status is :dropped(_)
+    or @stations[station].status == :dropped(reason)
 
   if @stations[station].status is :dropped(_) { return }
 
@@ -427,6 +473,12 @@ pub fn Foreman.next_deadline(self, patience: Duration) -> Duration? {
 }
 
 pub fn Foreman.drop_quiet_tables(edit self, patience: Duration, now: Duration) {
+  claim every index, station in @stations {
+    if station.status is :dropped(:bad_report(_)) {
+      station.status == (old @stations)[index].status
+    }
+  }
+
   for station in 0..@stations.size {
     if @stations[station].deadline(patience) is some(deadline) and deadline <= now {
       @drop_table(station, :lost("it said nothing for {patience}"))
@@ -492,6 +544,10 @@ pub fn Foreman.dispatch(edit self, now: Duration) {
   }
 
   claim @has_served_in_turn(old @stations)
+  claim every index, was in old @stations {
+    @stations[index].last_section == was.last_section
+      or (was.status is :idle and @stations[index].status is :cutting(_))
+  }
 
   // None goes to a table that has ruined three pieces in a row.
   claim every at in (old @actions).size..@actions.size {
@@ -628,6 +684,24 @@ pub fn Foreman.finish(take self) -> Outcome {
   claim result.book.follows(@book)
     and result.book.has_no_cuts_since(@book)
     and result.book.used == @book.used
+
+  // Every dropped table is listed with its reason, and no other.
+  claim result.drops.size == @stations.size and every index, station in @stations {
+    match result.drops[index] {
+      some(reason) => station.status == :dropped(reason)
+      none => station.status is not :dropped(_)
+    }
+  }
+
+  // A piece is to be inspected just when the table that cut it made a bad report before it was
+  // given another section.
+  claim every piece: Size {
+    result.to_inspect.has(piece) == any station in @stations {
+      station.status is :dropped(:bad_report(_))
+        and station.cut.has(piece)
+        and station.last_section.has(piece)
+    }
+  }
 
   @scrap(@good.filter(piece => @book.pieces[piece].state is :uncut), :unreported)
   @replan()

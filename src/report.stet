@@ -64,6 +64,7 @@ fn part(title: Str, lines: Str) -> Text {
 
 fn piece_line(ending: Outcome, index: Size) -> Text {
   require index < ending.book.pieces.size
+  claim if ending.to_inspect.has(index) { result.ends_with(", inspect before sewing\n") }
 
   book = ending.book
   piece = book.pieces[index]
