@@ -36,8 +36,8 @@ seconds after Ctrl-C, it ends with no report.
 Sizes are whole millimeters, and include any seam allowance. A panel's `thread` names the side that
 has to lie along the roll. `along` is measured from the roll's free end as it was when the run
 began, and `across` from its left edge. `flaws` and `pairs` are optional. If cloth is short, sails
-that are listed earlier get it first. A sail that's left out is shown with a panel, or both halves of
-a pair, that found no room.
+that are listed earlier get it first. A sail that's left out is shown with a panel, or both halves
+of a pair, that found no room.
 
 ## What a table says
 
@@ -65,7 +65,8 @@ goes to the next free table, as after any jam.
 A report that can't be read, or that breaks the protocol, may have been about a flaw. So when a
 table is dropped for one, each piece that it cut from the last section it was given is marked
 `inspect before sewing`, unless it's scrap. Marked pieces aren't recut, and don't change the exit
-code. **Pieces from earlier sections aren't marked,** even if the table had cut nothing from its last.
+code. **Pieces from earlier sections aren't marked,** even if the table had cut nothing from its
+last one. A table that says `ready` is often given its next section at once.
 
 ## What's proved, and what's only tested
 
@@ -109,7 +110,7 @@ still checks each piece, and it's proved that the check never fails.
   drops no other table.
 - The run's outcome has each dropped table with its reason, and no other. It has a piece down for
   inspection exactly when a table cut it from its last section and was dropped for a bad report. The
-  line that's written for such a piece, in a bundle or an incomplete sail, ends with the mark.
+  line that's made for such a piece ends with the mark. Putting the lines together is only tested.
 
 Nothing in those modules, or in writing the report's text, can panic, as long as memory lasts and
 the foreman is given the number of a table that exists.

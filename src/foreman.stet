@@ -301,6 +301,7 @@ spec fn Foreman.has_tallied(self, station: Size, report: Report, earlier: Forema
   }
 }
 
+// Whether this report from this table would break the protocol.
 spec fn Foreman.is_breach(self, station: Size, report: Report) -> Bool {
   status = @stations.get(station)?.status
   match report {
@@ -445,6 +446,8 @@ fn Foreman.handle_jam(edit self, station: Size, ruined: protocol.Number?) {
 
   piece = lost else return
   @scrap([piece], :jammed)
+
+  // The drop comes first, so that a table with a full count is never in the run.
   count = @stations[station].ruined_in_a_row + 1
   if count == max_ruined_in_a_row { @drop_table(station, :kept_ruining) }
   @stations[station].ruined_in_a_row = count
