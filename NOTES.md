@@ -1,22 +1,27 @@
 # Notes
 
 ## Open questions
-- **Should a cut still start a table's count again if a jam then ruins that same piece?** Taken as
-  yes, as the owner's rule has it. But a table that reports each piece cut and then ruined is never
-  dropped, and can use up the cloth. The alternative is to take that cut back.
+None.
 
 ## Rules that must always hold
+These hold across runs, for any order that's accepted, however it has been edited.
+
 1. No two panels overlap, and none hangs over the edge of its roll.
 2. No panel that I'm given to sew crosses a known flaw, even one found after it was cut.
 3. No panel is turned against its thread direction.
 4. The two panels of a matched pair come from the same roll, even if both have to be recut.
 5. Used and remaining millimeters add up to each roll's starting length, and nothing has been cut
    from the remaining part.
-6. A bundle has exactly one piece for each panel of its sail, and a table said that it cut each.
+6. A bundle has exactly one piece for each panel of its sail, and a table said that it cut each,
+   or the order says that one did.
 7. Nothing that a table says can crash a run, which would leave used cloth with no report.
-8. Every dropped table is in the report, and no piece that needs inspecting is listed without its
-   mark.
-9. A table that has ruined three pieces in a row is never sent another section.
+8. Every dropped table is in its run's report, and no piece that needs inspecting is listed without
+   its mark.
+9. A table that has ruined three pieces in a row is never sent another section in that run.
+10. However a run ends, going on from its saved file never lays a panel on cloth that a table was
+    sent.
+11. Unless a save failed, the saved file has every cut and flaw that the log shows, and every mark
+    that a logged drop brings.
 
 ## Other rules
 - Each table listens on a TCP port, and speaks lines of JSON.
@@ -26,9 +31,8 @@
   laid, and the cloth goes to the other sails.
 - All rolls are the same cloth, so any panel may come from any roll that it fits.
 - A matched pair can't span two sails.
-- A run needn't survive a crash. Nothing is saved, but the log names each section, cut and flaw as
-  it happens.
-- Cutting waits while the log can't be written, since the log is the only record if the run dies.
+- Without `--save` nothing is saved, but the log names each section, cut and flaw as it happens.
+- Cutting waits while the log can't be written, since it may be the only record if the run dies.
 - A length, width or position is at most 1,000,000,000 mm, so that no sum or area can overflow.
 - A table's report is at most 1 MiB with its line ending, which its last one may leave out. An
   unknown field in a report or in the order is refused.
@@ -50,10 +54,12 @@
 - A report that's too long, or is cut short by a hang-up, is one that can't be read.
 - A jam counts toward a table's three whichever piece of its section it names, even one that's
   already cut or scrap. There's no limit on jams that ruin nothing.
+- A cut starts a table's count again even if a jam then ruins that same piece.
 - A table is dropped once, for the first reason. A bad report after that marks nothing.
 - A piece was cut by the first table that said so. A section that a jam gave back is still the same
   section, so a table that gets it twice has the pieces from both visits marked.
 - A dropped table isn't called again during that run. Tables are numbered in the order of `--table`.
+  Nothing about a table is saved, so each begins the next run with a count of 0.
 - Time that the run spends suspended or busy doesn't count toward `--patience`.
 - Before a run ends, even by Ctrl-C, it reads the reports that have reached it. That takes a
   second or two at most.
@@ -61,3 +67,14 @@
 - "No room for" names both halves of a pair, in the order of the sail's `panels`, even if one of
   them has been cut.
 - The report measures the flaws in the remaining cloth from the roll's new end, for the next order.
+- A piece that the order gives as `scrap` or `out` has that state's reason, even if it also crosses
+  a flaw. The log doesn't repeat the scrap that an order begins with.
+- A piece's area is taken exactly as it's written. Unlike a flaw, it may not overhang its roll.
+- `sections` needn't agree with `pieces`. It's at most 10^18 more than their number, so that the
+  next section's number can't overflow.
+- A run that ends with its report saves the pieces that were still out as `scrap`.
+- A section that's being saved when the save fails, or when Ctrl-C comes, isn't sent, and the log
+  says so. Its table's last section is still the one before, for the marks of a bad report.
+- After a save fails, no other is tried. The exit code is then 3, even after Ctrl-C.
+- A save fails if anything else has changed the file since the last one, so that neither an edit nor
+  another run's work is overwritten. A file that has been removed is written again.
