@@ -1,5 +1,5 @@
 // Measurements on a roll of cloth. "Along" is the way that the thread runs, from the roll's free
-// end as it was when the run began. "Across" is from the roll's left edge.
+// end as it was before any was used. "Across" is from the roll's left edge.
 must not panic
 
 // A thousand kilometers is more than any roll, and small enough that areas fit in an Int.

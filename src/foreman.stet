@@ -156,7 +156,7 @@ pub type Foreman {
   stations: List<Station>,
   good: List<Size> = [],
   loose: List<Section> = [],
-  sections_made: Size = 0,
+  sections_made: orders.SectionCount,
   actions: List<Action> = [],
 }
   // The plan is on unused cloth, and is never followed while there's a flaw that it hasn't seen.
@@ -164,7 +164,7 @@ pub type Foreman {
   claim @needs_replan or @plan.knows(@book.flaws)
 
   // The lists, the sections and the messages for the tables all agree with the ledger.
-  claim @sections_made <= @book.pieces.size
+  claim @sections_made <= @book.pieces.size + orders.max_extra_sections
   claim every piece in @good { piece < @book.pieces.size }
   claim every section in @loose { section.is_recorded(@book) }
   claim every station in @stations {
@@ -323,7 +323,12 @@ pub fn Foreman.new(take order: Order, tables: Size) -> Foreman {
   }
 
   book = Ledger.new(order)
-  Foreman { plan: Layout.new(book), book, stations: List.filled(tables, Station {}) }
+  Foreman {
+    plan: Layout.new(book),
+    stations: List.filled(tables, Station {}),
+    sections_made: book.order.given.sections,
+    book,
+  }
 }
 
 pub fn Foreman.take_actions(edit self) -> List<Action> {

@@ -124,10 +124,10 @@ pub spec fn Ledger.has_no_cuts_since(self, earlier: Ledger) -> Bool {
 pub fn Ledger.new(take order: Order) -> Ledger {
   claim identical(result.order, old order) and result.pieces.is_empty()
   claim every roll, given in result.order.rolls {
-    result.used[roll] == 0 and result.flaws[roll] == given.flaws
+    result.used[roll] == given.used and result.flaws[roll] == given.flaws
   }
 
-  used = List.filled(order.rolls.size, Position(0))
+  used = order.rolls.map(roll => roll.used)
   flaws = order.rolls.map(roll => roll.flaws)
   Ledger { order, used, flaws }
 }

@@ -681,3 +681,21 @@ test "the report names both halves of a pair when one can't be recut" with scena
       .contains("  jib (no room for the pair port and starboard)\n    port: piece 1")
   })
 }
+
+test "a plan and a run go on from the cloth and the sections that the order has used"
+    with scenarios {
+  with_tool(() => {
+    write_file(
+      "order",
+      small_order.replace("500", `500, "used": 150`).replace(`"sails"`, `"sections": 7, "sails"`),
+    )
+    expect run_command("plan order").stdout
+      .starts_with("Roll A: 450 of 500 mm\n  row at 150-350 mm\n")
+
+    run = start_run_on_one()
+    expect say("one", ready).contains(`"section":8,"roll":"A","from":150,"to":350`)
+    _ = finish_piece("one", 1)
+    _ = finish_piece("one", 2)
+    expect run.wait_for_exit(1s) == 0 and run.stdout().contains("A: 450 mm used + 50 mm left")
+  })
+}

@@ -14,7 +14,14 @@ fn is_name(text: Str) -> Bool {
 // The side of a panel that the thread has to run along.
 pub type Thread = length | width
 
-pub data Roll { name: Name, length: Extent, width: Extent, flaws: List<Area> = [] }
+// `used` is the cloth that was taken from the roll before this run.
+pub data Roll {
+  name: Name,
+  length: Extent,
+  width: Extent,
+  used: Position = 0,
+  flaws: List<Area> = [],
+}
 
 // `sail` is an index into the order's sails, and `mate` is the index of the other panel of a
 // matched pair.
@@ -30,11 +37,21 @@ pub data Panel {
 // `panels` has indexes into the order's panels.
 pub data Sail { name: Name, panels: List<Size> }
 
+// No loft comes near this. It stops a section's number from overflowing.
+pub const max_extra_sections = 1_000_000_000_000_000_000
+
+pub type SectionCount = Int where it >= 0
+
+// `given` is the order as it was written.
 pub type Order {
+  pub readonly given: OrderFile,
   pub readonly rolls: List<Roll>,
   pub readonly sails: List<Sail> = [],
   pub readonly panels: List<Panel> = [],
 }
+  claim @given.sections <= max_extra_sections
+  claim every roll in @rolls { roll.used <= roll.length }
+
   // A table names the roll that has a flaw.
   claim every j, roll in @rolls {
     every i in 0..j { @rolls[i].name != roll.name }
@@ -89,7 +106,7 @@ pub fn Order.label(self, panel: Size) -> Text {
   "{@sails[@panels[panel].sail].name}/{@panels[panel].name}"
 }
 
-pub data OrderFile is Json { rolls: List<Roll>, sails: List<SailEntry> }
+pub data OrderFile is Json { rolls: List<Roll>, sails: List<SailEntry>, sections: SectionCount = 0 }
 pub data SailEntry { name: Name, panels: List<PanelEntry>, pairs: List<(Name, Name)> = [] }
 pub data PanelEntry { name: Name, length: Extent, width: Extent, thread: Thread }
 
@@ -132,8 +149,10 @@ spec fn is_valid(file: OrderFile) -> Bool {
   are_distinct(file.rolls.map(roll => roll.name))
     and are_distinct(file.sails.map(sail => sail.name))
     and (every roll in file.rolls {
-      every flaw in roll.flaws { flaw.along < roll.length and flaw.across < roll.width }
+      roll.used <= roll.length
+        and every flaw in roll.flaws { flaw.along < roll.length and flaw.across < roll.width }
     })
+    and file.sections <= max_extra_sections
     and every sail in file.sails { is_valid_sail(sail) }
 }
 
@@ -154,7 +173,8 @@ spec fn is_sail_of(entry: SailEntry, sail: Sail, panels: [Panel]) -> Bool {
 }
 
 spec fn is_order_of(file: OrderFile, order: Order) -> Bool {
-  order.rolls == file.rolls
+  order.given == file
+    and order.rolls == file.rolls
     and order.sails.size == file.sails.size
     and every i, entry in file.sails { is_sail_of(entry, order.sails[i], order.panels) }
 }
@@ -177,11 +197,19 @@ pub fn Order.of(file: OrderFile) -> Order {
     if roll.flaws.first_where(flaw => not roll.meets(flaw)) is some(flaw) {
       fail InvalidOrder { message: "the flaw at {flaw.describe()} is off roll {roll.name}" }
     }
+
+    if roll.used > roll.length {
+      fail InvalidOrder { message: "roll {roll.name} has {roll.used} mm used of {roll.length} mm" }
+    }
   }
 
-  var order = Order { rolls: file.rolls }
+  if file.sections > max_extra_sections {
+    fail InvalidOrder { message: "there are too many sections to number another" }
+  }
+
+  var order = Order { given: file, rolls: file.rolls }
   for done, sail in file.sails {
-    invariant order.rolls == file.rolls and order.sails.size == done
+    invariant order.given == file and order.rolls == file.rolls and order.sails.size == done
 
     order.add_sail(sail)
   }
@@ -200,7 +228,7 @@ fn check_unique(names: [Name], subject: Str) {
 
 fn Order.add_sail(edit self, sail: SailEntry) {
   claim succeeds == is_valid_sail(sail)
-  claim @rolls == old @rolls and (old @panels).is_prefix_of(@panels)
+  claim @given == old @given and @rolls == old @rolls and (old @panels).is_prefix_of(@panels)
   claim if succeeds {
     @sails.last() is some(added)
       and @sails == old @sails + [added]

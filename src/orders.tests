@@ -54,3 +54,16 @@ test "a damaged order is read or refused, and never panics" (position: u16, new_
   if new_byte is some(byte) { input[index] = byte } else { input.truncate(index) }
   _ = parse(input) catch _ { return }
 }
+
+test "a roll's used cloth is from 0 to its length" {
+  expect refusal("9000", `9000, "used": ` + each("0", "9000")) == "accepted"
+  expect refusal("9000", `9000, "used": 9001`) == "roll A has 9001 mm used of 9000 mm"
+  expect refusal("9000", `9000, "used": -1`).contains("rolls[0].used")
+}
+
+test "the count of sections has to leave room for more" {
+  expect refusal(`"sails"`, `"sections": 1000000000000000000, "sails"`) == "accepted"
+  expect refusal(`"sails"`, `"sections": -1, "sails"`).contains("sections")
+  expect refusal(`"sails"`, `"sections": 9223372036854775807, "sails"`)
+    == "there are too many sections to number another"
+}
