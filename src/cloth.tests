@@ -1,6 +1,7 @@
 // Flaws are written here as text, as people and tables write them, so that their numbers aren't
 // limited to what an Area can hold.
 import ./foreman { Foreman }
+import ./ledger { Ledger }
 import ./orders
 import ./protocol { Report }
 
@@ -33,7 +34,7 @@ fn flaws_from_order(area: Str) -> List<Area> {
 }
 
 fn flaws_from_table(area: Str) -> List<Area> {
-  var boss = Foreman(order_with(""), 1)
+  var boss = Foreman(Ledger.new(order_with("")), 1)
   report = Report.parse(`{"type": "flaw", "roll": "A", "area": ` + area + "}") catch _ { return [] }
   boss.hear(0, report, 0s)
   boss.book.flaws[0]

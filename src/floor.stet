@@ -7,7 +7,7 @@ import settings { Peer }
 import streams
 import tasks
 import ./foreman { DropReason, Foreman, Outcome }
-import ./orders { Order }
+import ./ledger { Ledger }
 import ./protocol { Instruction, Report }
 
 // A table that's switched on along with the run gets this long to begin listening.
@@ -47,11 +47,11 @@ fn Mailroom.close(edit self, station: Size) {
 fn Mailroom.is_closed(self, station: Size) -> Bool { @closed.has(station) }
 
 // Cuts as much of the order as it can. If it's canceled, it returns what has been done so far.
-pub fn run(order: Order, tables: [Peer], patience: Duration) -> Outcome {
+pub fn run(book: Ledger, tables: [Peer], patience: Duration) -> Outcome {
   with Outboxes = Mailroom { waiting: List.filled(tables.size, Deque<Instruction>()) } {
     (outcome, _) = Queue<News>.new(inbox_size).with_handle(
       inbox => tasks.all(
-        () => direct(order, tables.size, patience, inbox),
+        () => direct(book, tables.size, patience, inbox),
         // These outlast a cancel, to pass on the last reports. They end when `direct` hangs up.
         () => tasks.uncanceled(forever, () => {
           tasks.each_index(tables.size, station => attend(station, tables[station], inbox))
@@ -63,7 +63,7 @@ pub fn run(order: Order, tables: [Peer], patience: Duration) -> Outcome {
 }
 
 fn direct(
-  order: Order,
+  book: Ledger,
   tables: Size,
   patience: Duration,
   inbox: fn(take Request<News>) -> Response<News>,
@@ -71,7 +71,7 @@ fn direct(
   // The run never waits when no table has anything to say.
   claim before Foreman.next_deadline(asked, _) { asked.awaits_a_table() }
 
-  var boss = Foreman(order, tables), now = 0s
+  var boss = Foreman(book, tables), now = 0s
   while not tasks.is_canceled() {
     // `dispatch` restores the first, and needs the second.
     invariant boss.leaves_none_waiting() and boss.wants_no_flawed_piece()

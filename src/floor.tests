@@ -1,11 +1,11 @@
-import ./samples { order_of }
+import ./samples { ledger_of }
 
 test "a canceled run logs the news that was waiting, but sends no section" {
-  order = order_of([(100, 100)], [[(100, 100)]])
+  book = ledger_of([(100, 100)], [[(100, 100)]])
   with Outboxes = Mailroom { waiting: List.filled(2, Deque<Instruction>()) } {
     outcome = Queue<News>.new(inbox_size).with_handle(inbox => {
       tasks.cancel_when(
-        () => direct(order, 2, 1m, inbox),
+        () => direct(book, 2, 1m, inbox),
         () => {
           _ = tasks.sleep(500ms)
           _ = queue.put(inbox, :report(0, :ready))

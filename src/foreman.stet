@@ -5,7 +5,7 @@ must not panic
 import ./cloth { Position }
 import ./layout { Layout }
 import ./ledger { Ledger, ScrapReason }
-import ./orders { Order }
+import ./orders
 import ./protocol { Flaw, Instruction, Outline, PieceNumber, Report }
 import ./strip
 
@@ -154,7 +154,7 @@ pub type Foreman {
   plan: Layout,
   needs_replan: Bool = false,
   stations: List<Station>,
-  good: List<Size> = [],
+  good: List<Size>,
   loose: List<Section> = [],
   sections_made: orders.SectionCount,
   actions: List<Action> = [],
@@ -315,17 +315,20 @@ spec fn Foreman.is_breach(self, station: Size, report: Report) -> Bool {
   }
 }
 
-pub fn Foreman.new(take order: Order, tables: Size) -> Foreman {
-  claim identical(result.book, Ledger.new(order)) and result.stations.size == tables
+pub fn Foreman.new(take book: Ledger, tables: Size) -> Foreman {
+  claim identical(result.book, old book) and result.stations.size == tables
   claim result.wants_no_flawed_piece() and result.leaves_none_waiting()
   claim every station in result.stations {
     station.status is :away and station.cut.is_empty() and station.ruined_in_a_row == 0
   }
 
-  book = Ledger.new(order)
+  good = List
+    .filled_by(book.pieces.size, piece => Size(piece))
+    .filter(piece => book.pieces[piece].is_good())
   Foreman {
     plan: Layout.new(book),
     stations: List.filled(tables, Station {}),
+    good,
     sections_made: book.order.given.sections,
     book,
   }

@@ -1,5 +1,5 @@
 import ./protocol { Jam }
-import ./samples { area, order_of }
+import ./samples { area, ledger_of }
 
 fn cut(piece: Int) -> Report { :cut(PieceNumber { piece }) }
 
@@ -24,7 +24,7 @@ fn Foreman.after(edit self, station: Size, reports: [Report], now: Duration = 0s
 
 // Two tables each have a row of two pieces, from a roll with room for one more row.
 fn busy_tables() -> Foreman {
-  var foreman = Foreman(order_of([(300, 100)], [List.filled(4, samples.Sizes((100, 50)))]), 2)
+  var foreman = Foreman(ledger_of([(300, 100)], [List.filled(4, samples.Sizes((100, 50)))]), 2)
   expect foreman.after(0, [:ready]) == "0 gets A 0-100 [1, 2]"
   expect foreman.after(1, [:ready]) == "1 gets A 100-200 [3, 4]"
   foreman
@@ -46,7 +46,7 @@ test "a flaw stops a piece on another table, and an idle table recuts it" {
 }
 
 test "a flaw in cloth that's still on the roll moves the rows that were planned there" {
-  var foreman = Foreman(order_of([(300, 100)], [[(100, 100), (100, 100)]]), 1)
+  var foreman = Foreman(ledger_of([(300, 100)], [[(100, 100), (100, 100)]]), 1)
   _ = foreman.after(0, [:ready])
   expect foreman.after(0, [flaw("A", 120, 0), cut(1), :ready]) == "0 gets A 100-221 [2]"
 }
@@ -65,8 +65,8 @@ test "a jammed section isn't sent again if nothing on it is still wanted" {
 }
 
 test "when a pair moves to another roll, the table with its other half is stopped" {
-  order = order_of([(200, 100), (300, 101)], [[(100, 100), (100, 100)]], [(0, 1)])
-  var foreman = Foreman(order, 2)
+  book = ledger_of([(200, 100), (300, 101)], [[(100, 100), (100, 100)]], [(0, 1)])
+  var foreman = Foreman(book, 2)
   expect foreman.after(0, [:ready]) == "0 gets A 0-100 [1]"
   expect foreman.after(1, [:ready]) == "1 gets A 100-200 [2]"
   expect foreman.after(0, [flaw("A", 5, 5), :ready]) == "0 skips 1, 1 skips 2, 0 gets B 0-100 [3]"
@@ -125,8 +125,8 @@ test "repeating a flaw doesn't scrap the half of a pair that has been cut" {
     [(7, 3), (4, 2), (5, 4)],
     [(6, 6), (2, 1)],
   ]
-  order = order_of([(19, 8), (23, 7), (1, 1)], sails, [(0, 1), (4, 5), (7, 8)])
-  var foreman = Foreman(order, 1)
+  book = ledger_of([(19, 8), (23, 7), (1, 1)], sails, [(0, 1), (4, 5), (7, 8)])
+  var foreman = Foreman(book, 1)
   _ = foreman.after(0, [:ready])
   while foreman.stations[0].status is :cutting(section) {
     _ = foreman.after(0, section.to_cut.map(piece => cut(piece + 1)) + [flaw("C", 0, 0), :ready])
@@ -146,7 +146,7 @@ test "a table that jams doesn't get its work back while another is waiting" {
 
 // Table 0 cuts piece 1 and jams, and table 1 takes over that section, which has three pieces.
 fn after_a_handover() -> Foreman {
-  var foreman = Foreman(order_of([(500, 90)], [List.filled(6, samples.Sizes((100, 30)))]), 2)
+  var foreman = Foreman(ledger_of([(500, 90)], [List.filled(6, samples.Sizes((100, 30)))]), 2)
   expect foreman.after(0, [:ready]) == "0 gets A 0-100 [1, 2, 3]"
   _ = foreman.after(0, [cut(1), :jam(Jam {})])
   expect foreman.after(1, [:ready]) == "1 gets A 0-100 [2, 3]"
@@ -174,7 +174,7 @@ fn ruin(piece: Int) -> Report { :jam(Jam { ruined: piece }) }
 
 // Table 0 has cut piece 1 and ruined 2 and 3, and has the rest of that section back.
 fn after_two_ruined() -> Foreman {
-  var foreman = Foreman(order_of([(500, 60)], [List.filled(6, samples.Sizes((100, 10)))]), 2)
+  var foreman = Foreman(ledger_of([(500, 60)], [List.filled(6, samples.Sizes((100, 10)))]), 2)
   _ = foreman.after(0, [:ready])
   _ = foreman.after(0, [cut(1), ruin(2), :ready])
   expect foreman.after(0, [ruin(3), :ready]) == "0 gets A 0-100 [4, 5, 6]"

@@ -1,9 +1,5 @@
 import random
-import ./samples { Sizes, area, order_of }
-
-fn ledger_of(rolls: [Sizes], sails: [List<Sizes>], pairs: [(Size, Size)] = []) -> Ledger {
-  Ledger.new(order_of(rolls, sails, pairs))
-}
+import ./samples { Sizes, area, ledger_of }
 
 // The panels that are planned on each roll.
 fn planned(book: Ledger) -> List<List<Size>> {

@@ -4,12 +4,14 @@ must not panic
 
 import ./cloth { Area, Position, covers }
 import ./orders { Order, Panel }
+import ./progress
 
 pub table ScrapReason | description: Str {
   flawed              | "it crosses a flaw"
   jammed              | "a jam ruined it"
   unmatched           | "its pair moved to another roll"
   unreported          | "its table never reported it cut"
+  earlier             | "scrapped in an earlier run"
 }
 
 pub type State = uncut | cut | scrapped(ScrapReason)
@@ -52,10 +54,11 @@ pub type Ledger {
   pub readonly order: Order,
   pub readonly used: List<Position>,
   pub readonly flaws: List<List<Area>>,
-  pub readonly pieces: List<Piece> = [],
+  pub readonly pieces: List<Piece>,
 }
   claim @used.size == @order.rolls.size and @flaws.size == @order.rolls.size
   claim every roll, used in @used { used <= @order.rolls[roll].length }
+  claim @pieces.size >= @order.given.pieces.size
   claim every piece in @pieces { piece.roll < @used.size and piece.panel < @order.panels.size }
 
   // Every piece, even a scrapped one, lies in the used part of its roll, the right way round.
@@ -121,15 +124,20 @@ pub spec fn Ledger.has_no_cuts_since(self, earlier: Ledger) -> Bool {
   }
 }
 
+// Begins with what the order says has been done, and fails if that breaks the rules.
 pub fn Ledger.new(take order: Order) -> Ledger {
-  claim identical(result.order, old order) and result.pieces.is_empty()
-  claim every roll, given in result.order.rolls {
-    result.used[roll] == given.used and result.flaws[roll] == given.flaws
+  claim if succeeds {
+    identical(result.order, old order)
+      and result.pieces.size == result.order.given.pieces.size
+      and every roll, given in result.order.rolls {
+        result.used[roll] == given.used and result.flaws[roll] == given.flaws
+      }
   }
 
   used = order.rolls.map(roll => roll.used)
   flaws = order.rolls.map(roll => roll.flaws)
-  Ledger { order, used, flaws }
+  pieces = progress.read_pieces(order)
+  Ledger { order, used, flaws, pieces }
 }
 
 pub fn Ledger.remaining(self, roll: Size) -> Int {

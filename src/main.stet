@@ -11,7 +11,7 @@ import system
 import ./floor
 import ./layout { Layout }
 import ./ledger { Ledger }
-import ./orders { Order }
+import ./orders
 import ./protocol { Flaw }
 import ./report
 import ./stand_in
@@ -53,9 +53,9 @@ const incomplete: u8 = 1
 // The ways that a command can fail. Each holds the message for the user.
 type Failure = cannot_start(Text) | output_lost(Text)
 
-fn read_order(file: cli.File) -> Order {
+fn read_order(file: cli.File) -> Ledger {
   text = io.read(file.path()) catch e { fail Failure.cannot_start("{e}") }
-  orders.parse(text) catch e { fail Failure.cannot_start("{file}: {e.message}") }
+  Ledger.new(orders.parse(text)) catch e { fail Failure.cannot_start("{file}: {e.message}") }
 }
 
 fn print(text: Str) {
@@ -63,7 +63,7 @@ fn print(text: Str) {
 }
 
 fn show_plan(file: cli.File) -> u8 {
-  book = Ledger.new(read_order(file))
+  book = read_order(file)
   proposed = Layout.new(book)
   print(report.plan(book, proposed))
   if proposed.left_out.is_empty() { complete } else { incomplete }
@@ -71,9 +71,9 @@ fn show_plan(file: cli.File) -> u8 {
 
 // A signal stops the run, but the report is still printed, since cloth has been used.
 fn cut_order(file: cli.File, options: Run) -> u8 {
-  order = read_order(file)
+  book = read_order(file)
   (outcome, received) = sockets.until_signal([:int, :term, :hup], 10s, () => {
-    floor.run(order, options.tables, options.patience)
+    floor.run(book, options.tables, options.patience)
   })
 
   print(report.outcome(outcome))

@@ -37,7 +37,8 @@ pub data Panel {
 // `panels` has indexes into the order's panels.
 pub data Sail { name: Name, panels: List<Size> }
 
-// No loft comes near this. It stops a section's number from overflowing.
+// How far the count of sections may be ahead of the pieces, so that it can't overflow. Each new
+// section adds a piece, so a run never takes an order past this.
 pub const max_extra_sections = 1_000_000_000_000_000_000
 
 pub type SectionCount = Int where it >= 0
@@ -49,7 +50,7 @@ pub type Order {
   pub readonly sails: List<Sail> = [],
   pub readonly panels: List<Panel> = [],
 }
-  claim @given.sections <= max_extra_sections
+  claim @given.sections <= @given.pieces.size + max_extra_sections
   claim every roll in @rolls { roll.used <= roll.length }
 
   // A table names the roll that has a flaw.
@@ -106,9 +107,31 @@ pub fn Order.label(self, panel: Size) -> Text {
   "{@sails[@panels[panel].sail].name}/{@panels[panel].name}"
 }
 
-pub data OrderFile is Json { rolls: List<Roll>, sails: List<SailEntry>, sections: SectionCount = 0 }
+pub data OrderFile is Json {
+  rolls: List<Roll>,
+  sails: List<SailEntry>,
+  sections: SectionCount = 0,
+  pieces: List<PieceEntry> = [],
+}
+
 pub data SailEntry { name: Name, panels: List<PanelEntry>, pairs: List<(Name, Name)> = [] }
 pub data PanelEntry { name: Name, length: Extent, width: Extent, thread: Thread }
+
+// The ledger checks these. Their numbers and names can be anything, so that it can say which piece
+// is the first at fault.
+pub data PieceEntry {
+  piece: Int,
+  sail: Text,
+  panel: Text,
+  roll: Text,
+  area: Bounds,
+  state: PieceState,
+}
+
+pub data Bounds { along: Int, across: Int, length: Int, width: Int }
+
+// `inspect` is cut and marked, and `out` hasn't been reported yet.
+pub type PieceState = cut | inspect | out | scrap
 
 pub data InvalidOrder { message: Text }
 
@@ -152,7 +175,7 @@ spec fn is_valid(file: OrderFile) -> Bool {
       roll.used <= roll.length
         and every flaw in roll.flaws { flaw.along < roll.length and flaw.across < roll.width }
     })
-    and file.sections <= max_extra_sections
+    and file.sections <= file.pieces.size + max_extra_sections
     and every sail in file.sails { is_valid_sail(sail) }
 }
 
@@ -203,7 +226,7 @@ pub fn Order.of(file: OrderFile) -> Order {
     }
   }
 
-  if file.sections > max_extra_sections {
+  if file.sections > file.pieces.size + max_extra_sections {
     fail InvalidOrder { message: "there are too many sections to number another" }
   }
 

@@ -1,11 +1,11 @@
 import ./foreman { Foreman }
 import ./orders { Panel }
 import ./protocol { Flaw, PieceNumber, Report }
-import ./samples { Sizes, area, order_of }
+import ./samples { Sizes, area, ledger_of, order_of }
 
 // Runs two sails on one table, which makes these reports after it gets the first section.
 fn report_after(reports: [Report]) -> Text {
-  var boss = Foreman(order_of([(350, 100)], [[(100, 100)], [(100, 50), (100, 50)]]), 1)
+  var boss = Foreman(ledger_of([(350, 100)], [[(100, 100)], [(100, 50), (100, 50)]]), 1)
   for report in [Report.ready] + reports {
     boss.hear(0, report, 0s)
     boss.dispatch(0s)
@@ -90,5 +90,5 @@ test "the panel that doesn't fit is named, along with any mate" (
     (if named.size == 2 { "the pair " } else { "" }) + named.map(index => "p{index}").join(" and ")
   book = Ledger.new(order)
   expect plan(book, Layout.new(book)).ends_with("Left out: s{sail}, with no room for {blame}\n")
-  expect outcome(Foreman(order, 1).finish()).contains("  s{sail} (no room for {blame})\n")
+  expect outcome(Foreman(book, 1).finish()).contains("  s{sail} (no room for {blame})\n")
 }

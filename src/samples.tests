@@ -1,5 +1,6 @@
 // Small orders for the tests of several modules.
 import ./cloth { Area, Extent }
+import ./ledger { Ledger }
 import ./orders { Order, OrderFile, PanelEntry, Roll, SailEntry }
 
 pub type Sizes = (Extent, Extent)
@@ -39,6 +40,10 @@ pub fn read_order(file: OrderFile) -> Order {
 
 pub fn order_of(rolls: [Sizes], sails: [List<Sizes>], pairs: [(Size, Size)] = []) -> Order {
   read_order(file_of(rolls, sails, pairs))
+}
+
+pub fn ledger_of(rolls: [Sizes], sails: [List<Sizes>], pairs: [(Size, Size)] = []) -> Ledger {
+  Ledger.new(order_of(rolls, sails, pairs))
 }
 
 pub fn area(along: Int, across: Int, length: Int, width: Int) -> Area {

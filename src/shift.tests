@@ -3,7 +3,7 @@
 import random
 import ./cloth { Area }
 import ./foreman { Foreman, Outcome }
-import ./ledger { ScrapReason }
+import ./ledger { Ledger, ScrapReason }
 import ./orders { Order, OrderFile }
 import ./protocol { Flaw, Jam, Outline, PieceNumber, Section }
 import ./report
@@ -63,7 +63,7 @@ type Shift {
 }
 
 fn Shift.new(order: Order) -> Shift {
-  var shift = Shift { order, boss: Foreman(order, spare + 1) }
+  var shift = Shift { order, boss: Foreman(Ledger.new(order), spare + 1) }
   for roll in order.rolls {
     for flaw in roll.flaws { shift.flawed.add_all(cells(roll.name, flaw)) }
   }
@@ -360,7 +360,9 @@ test "the rules hold on busy runs that are short of cloth" {
     and endings.any(ending => not ending.is_complete())
   expect endings.any(ending => report.outcome(ending).contains("inspect before sewing"))
   for reason in ScrapReason.all {
-    expect endings.any(ending => ending.book.pieces.any(piece => piece.state == :scrapped(reason)))
+    is_seen =
+      endings.any(ending => ending.book.pieces.any(piece => piece.state == :scrapped(reason)))
+    expect is_seen == (reason is not :earlier)
   }
 }
 
