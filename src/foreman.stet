@@ -315,6 +315,10 @@ spec fn Foreman.is_breach(self, station: Size, report: Report) -> Bool {
   }
 }
 
+inline fn indexes_where<T>(items: [T], test: fn(T) -> Bool) -> List<Size> {
+  List.filled_by(items.size, index => Size(index)).filter(index => test(items[index]))
+}
+
 pub fn Foreman.new(take book: Ledger, tables: Size) -> Foreman {
   claim identical(result.book, old book) and result.stations.size == tables
   claim result.wants_no_flawed_piece() and result.leaves_none_waiting()
@@ -322,13 +326,10 @@ pub fn Foreman.new(take book: Ledger, tables: Size) -> Foreman {
     station.status is :away and station.cut.is_empty() and station.ruined_in_a_row == 0
   }
 
-  good = List
-    .filled_by(book.pieces.size, piece => Size(piece))
-    .filter(piece => book.pieces[piece].is_good())
   Foreman {
     plan: Layout.new(book),
     stations: List.filled(tables, Station {}),
-    good,
+    good: indexes_where(book.pieces, piece => piece.is_good()),
     sections_made: book.order.given.sections,
     book,
   }
@@ -672,6 +673,23 @@ pub fn Foreman.is_finished(edit self) -> Bool {
   @plan.is_empty() and @loose.all(section => section.to_cut.is_empty())
 }
 
+// A piece is to be inspected just when the order says so, or the table that cut it made a bad
+// report before it was given another section.
+spec fn Foreman.is_in_doubt(self, piece: Size) -> Bool {
+  @book.order.given.pieces.get(piece)?.state is :inspect or any station in @stations {
+    station.status is :dropped(:bad_report(_))
+      and station.cut.has(piece)
+      and station.last_section.has(piece)
+  }
+}
+
+pub fn Foreman.to_inspect(self) -> List<Size> {
+  claim every piece: Size { result.has(piece) == @is_in_doubt(piece) }
+
+  indexes_where(@book.order.given.pieces, entry => entry.state is :inspect)
+    + @stations.flat_map(station => station.pieces_to_inspect())
+}
+
 // How a run ended. `left_out` has the sails that the cloth ran out for, each with a panel that
 // found no room. `drops` has an item for each table, which is none unless it was dropped.
 pub type Outcome {
@@ -704,19 +722,11 @@ pub fn Foreman.finish(take self) -> Outcome {
     }
   }
 
-  // A piece is to be inspected just when the table that cut it made a bad report before it was
-  // given another section.
-  claim every piece: Size {
-    result.to_inspect.has(piece) == any station in @stations {
-      station.status is :dropped(:bad_report(_))
-        and station.cut.has(piece)
-        and station.last_section.has(piece)
-    }
-  }
+  claim every piece: Size { result.to_inspect.has(piece) == @is_in_doubt(piece) }
 
   @scrap(@good.filter(piece => @book.pieces[piece].state is :uncut), :unreported)
   @replan()
   drops = @stations.map(station => station.drop_reason())
-  to_inspect = @stations.flat_map(station => station.pieces_to_inspect())
+  to_inspect = @to_inspect()
   Outcome { book: @book, left_out: @plan.left_out, drops, to_inspect }
 }

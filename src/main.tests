@@ -2,6 +2,8 @@
 import server/scenarios {
   CommandResult, HostProcess, host, listen_at, run_command, start_command, write_file,
 }
+import ./cloth { Area }
+import ./samples { area }
 
 // Each panel takes the roll's whole width, so each is a section of its own.
 const small_order = """
@@ -398,8 +400,8 @@ fn sail(name: Str, panels: [Text]) -> Text {
   "\{\"name\":\"{name}\",\"panels\":[{panels.join(",")}]}"
 }
 
-fn write_order(rolls: [Text], sails: [Text]) {
-  write_file("order", "\{\"rolls\":[{rolls.join(",")}],\"sails\":[{sails.join(",")}]}")
+fn write_order(rolls: [Text], sails: [Text], more: Str = "") {
+  write_file("order", "\{\"rolls\":[{rolls.join(",")}],\"sails\":[{sails.join(",")}]{more}}")
 }
 
 fn write_jib_order(roll_length: Int, panels: [Str]) {
@@ -697,5 +699,196 @@ test "a plan and a run go on from the cloth and the sections that the order has 
     _ = finish_piece("one", 1)
     _ = finish_piece("one", 2)
     expect run.wait_for_exit(1s) == 0 and run.stdout().contains("A: 450 mm used + 50 mm left")
+  })
+}
+
+fn used_roll(name: Str, length: Int, used: Int, flaws: Str = "") -> Text {
+  roll(name, length, flaws).replace(`"flaws"`, "\"used\":{used},\"flaws\"")
+}
+
+// A piece of the jib: its panel, its roll, its area and its state.
+type OldPiece = (Str, Str, Area, Str)
+
+fn write_begun_order(rolls: [Text], jib: Text, sections: Int, pieces: [OldPiece]) {
+  var entries = List<Text>()
+  for index, (panel, roll, place, state) in pieces {
+    Area { along, across, length, width } = place
+    entries.push("""
+      \{"piece":{index + 1},"sail":"jib","panel":"{panel}","roll":"{roll}","state":"{state}",
+       "area":\{"along":{along},"across":{across},"length":{length},"width":{width}}}
+      """)
+  }
+
+  write_order(rolls, [jib], ",\"sections\":{sections},\"pieces\":[{entries.join(",")}]")
+}
+
+fn write_order_with_middle_out() {
+  write_begun_order(
+    [used_roll("A", 10_000, 4000)],
+    sail("jib", [panel("foot", 2000, 900), panel("middle", 2000, 900), panel("head", 1500, 900)]),
+    2,
+    [("foot", "A", area(0, 0, 2000, 900), "cut"), ("middle", "A", area(2000, 0, 2000, 900), "out")],
+  )
+}
+
+test "plan lays only what's missing, which includes a piece that was never reported"
+    with scenarios {
+  with_tool(() => {
+    write_order_with_middle_out()
+    expect run_command("plan order") == CommandResult {
+      stdout: """
+        Already cut: 1 of 3 panels
+        Roll A: 7500 of 10000 mm
+          row at 4000-6000 mm
+            jib/middle: 4000-6000 mm along, 0-900 mm across
+          row at 6000-7500 mm
+            jib/head: 6000-7500 mm along, 0-900 mm across
+
+        """,
+    }
+  })
+}
+
+// Port and starboard have been laid side by side on roll A, and ended in these states.
+fn write_begun_pair(rolls: [Text], port: Str, starboard: Str) {
+  write_begun_order(
+    rolls,
+    paired_jib([panel("port", 1000, 450), panel("starboard", 1000, 450)]),
+    1,
+    [
+      ("port", "A", area(0, 0, 1000, 450), port),
+      ("starboard", "A", area(0, 450, 1000, 450), starboard),
+    ],
+  )
+}
+
+test "plan finishes a pair on the roll of its good half, though another is cheaper" with scenarios {
+  with_tool(() => {
+    write_begun_pair(
+      [used_roll("A", 5000, 1000), roll("B", 5000).replace("900", "450")],
+      "cut",
+      "scrap",
+    )
+    expect run_command("plan order") == CommandResult {
+      stdout: """
+        Already cut: 1 of 2 panels
+        Roll A: 2000 of 5000 mm
+          row at 1000-2000 mm
+            jib/starboard: 1000-2000 mm along, 0-450 mm across
+        Roll B: 0 of 5000 mm
+
+        """,
+    }
+  })
+}
+
+test "plan moves a pair if the roll of its good half has no room" with scenarios {
+  with_tool(() => {
+    write_begun_pair([used_roll("A", 1500, 1000), used_roll("B", 3000, 500)], "scrap", "cut")
+    expect run_command("plan order") == CommandResult {
+      stdout: """
+        Already cut: 1 of 2 panels
+        Roll A: 1000 of 1500 mm
+        Roll B: 1500 of 3000 mm
+          row at 500-1500 mm
+            jib/port: 500-1500 mm along, 0-450 mm across
+            jib/starboard: 500-1500 mm along, 450-900 mm across
+
+        """,
+    }
+  })
+}
+
+// Foot and head have been laid end to end on roll A, and ended in these states.
+fn write_begun_jib(roll_a: Text, foot: Str, head: Str) {
+  write_begun_order(
+    [roll_a],
+    sail("jib", [panel("foot", 2000, 900), panel("head", 2000, 900)]),
+    2,
+    [("foot", "A", area(0, 0, 2000, 900), foot), ("head", "A", area(2000, 0, 2000, 900), head)],
+  )
+}
+
+test "plan recuts a piece that crosses a flaw, and keeps one that's only marked" with scenarios {
+  with_tool(() => {
+    flaws = `{"along":500,"across":100,"length":10,"width":10},`
+      + `{"along":4500,"across":0,"length":100,"width":900}`
+    write_begun_jib(used_roll("A", 10_000, 4000, flaws), "cut", "inspect")
+    expect run_command("plan order") == CommandResult {
+      stdout: """
+        Already cut: 1 of 2 panels
+        Roll A: 6600 of 10000 mm
+          row at 4600-6600 mm
+            jib/foot: 4600-6600 mm along, 0-900 mm across
+
+        """,
+    }
+  })
+}
+
+test "an order with a piece at fault exits with 2, and names it" with scenarios {
+  with_tool(() => {
+    write_begun_order(
+      [used_roll("A", 5000, 1000), used_roll("B", 5000, 1000)],
+      paired_jib([panel("port", 1000, 450), panel("starboard", 1000, 450)]),
+      2,
+      [
+        ("port", "A", area(0, 0, 1000, 450), "cut"),
+        ("starboard", "B", area(0, 0, 1000, 450), "inspect"),
+      ],
+    )
+    expect run_command("plan order") == CommandResult {
+      exit_code: 2,
+      stderr: "sailcut: order: piece 2 is on a different roll from its mate\n",
+    }
+
+    write_begun_jib(used_roll("A", 10_000, 3999), "cut", "scrap")
+    expect run_command("plan order") == CommandResult {
+      exit_code: 2,
+      stderr: "sailcut: order: piece 2 goes outside its roll's used part\n",
+    }
+  })
+}
+
+test "the report covers the old pieces, with their marks" with scenarios {
+  with_tool(() => {
+    write_begun_order(
+      [used_roll("A", 10_000, 6000)],
+      sail("jib", [panel("foot", 2000, 900), panel("head", 2000, 900)]),
+      3,
+      [
+        ("foot", "A", area(0, 0, 2000, 900), "inspect"),
+        ("head", "A", area(2000, 0, 2000, 900), "scrap"),
+        ("head", "A", area(4000, 0, 2000, 900), "cut"),
+      ],
+    )
+    expect run_command("run order --table 127.0.0.1:7001") == CommandResult {
+      stdout: """
+        Ready for sewing:
+          jib
+            foot: piece 1, roll A, 0-2000 mm along, 0-900 mm across, inspect before sewing
+            head: piece 3, roll A, 4000-6000 mm along, 0-900 mm across
+        Incomplete: none
+        Scrap, not to be sewn:
+          piece 2 (jib/head): scrapped in an earlier run
+        Cloth:
+          A: 6000 mm used + 4000 mm left = 10000 mm
+
+        """,
+    }
+  })
+}
+
+test "a flaw in an old piece is logged, and the piece is recut" with scenarios {
+  with_tool(() => {
+    write_begun_jib(used_roll("A", 10_000, 4000), "inspect", "out")
+    run = start_run_on_one()
+    expect say("one", ready).contains(`"section":3,"roll":"A","from":4000,"to":6000`)
+    send("one", flaw_in_foot)
+    expect finish_piece("one", 3).contains(`"piece":4,"sail":"jib","panel":"foot"`)
+    _ = finish_piece("one", 4)
+    expect run.wait_for_exit(1s) == 0 and not run.stdout().contains("inspect")
+    expect run.stderr().contains("scrapped piece 1 (jib/foot): it crosses a flaw")
+    expect run.stderr().count("scrapped") == 1
   })
 }

@@ -13,6 +13,11 @@ pub fn plan(book: Ledger, proposed: Layout) -> Text {
 
   order = book.order
   var text = ""
+  if not book.pieces.is_empty() {
+    good = book.pieces.count(piece => piece.is_good())
+    text.add("Already cut: {good} of {order.panels.size} panels\n")
+  }
+
   for index, roll in order.rolls {
     strip = proposed.strips[index]
     text.add("Roll {roll.name}: {strip.end()} of {roll.length} mm\n")
