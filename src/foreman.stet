@@ -156,7 +156,7 @@ pub type Foreman {
   stations: List<Station>,
   good: List<Size>,
   loose: List<Section> = [],
-  sections_made: orders.SectionCount,
+  pub readonly sections_made: orders.SectionCount,
   actions: List<Action> = [],
 }
   // The plan is on unused cloth, and is never followed while there's a flaw that it hasn't seen.

@@ -1,10 +1,10 @@
-// The pieces that an order says have been made already. People edit these by hand, so each is held
-// to the ledger's rules.
+// Writes what a run has done into its order, and reads the pieces back. People edit these by hand,
+// so each is held to the ledger's rules.
 must not panic
 
 import ./cloth { Area }
-import ./ledger { Piece, State }
-import ./orders { InvalidOrder, Order, PieceEntry, Roll }
+import ./ledger { Ledger, Piece, State }
+import ./orders { InvalidOrder, Order, OrderFile, PieceEntry, PieceState, Roll, SectionCount }
 
 table Fault     | description: Str {
   misnumbered   | "is misnumbered"
@@ -68,11 +68,42 @@ fn piece_of(order: Order, entry: PieceEntry) -> Piece {
   Piece { panel, roll, area, state: state_of(entry.state, order.rolls[roll], area) }
 }
 
-fn state_of(given: orders.PieceState, roll: Roll, area: Area) -> State {
+fn state_of(given: PieceState, roll: Roll, area: Area) -> State {
   match given {
     :scrap => :scrapped(:earlier)
     :out => :scrapped(:unreported)
     :cut | :inspect if roll.flaws.any(flaw => area.overlaps(flaw)) => :scrapped(:flawed)
     :cut | :inspect => :cut
+  }
+}
+
+// The order that a later run can go on from. `marked` has the pieces that are to be inspected.
+pub fn order_file(book: Ledger, sections: SectionCount, marked: [Size]) -> OrderFile {
+  order = book.order
+  rolls = List.filled_by(order.rolls.size, index => {
+    Roll { ..order.rolls[index], used: book.used[index], flaws: book.flaws[index] }
+  })
+
+  pieces = List.filled_by(book.pieces.size, index => entry_for(book, index, marked.has(index)))
+  OrderFile { ..order.given, rolls, sections, pieces }
+}
+
+fn entry_for(book: Ledger, index: Size, is_marked: Bool) -> PieceEntry {
+  require index < book.pieces.size
+
+  piece = book.pieces[index]
+  panel = book.order.panels[piece.panel]
+  Area { along, across, length, width } = piece.area
+  PieceEntry {
+    piece: index + 1,
+    sail: book.order.sails[panel.sail].name,
+    panel: panel.name,
+    roll: book.order.rolls[piece.roll].name,
+    area: orders.Bounds { along, across, length, width },
+    state: match piece.state {
+      :uncut => :out
+      :cut => if is_marked { :inspect } else { :cut }
+      :scrapped(_) => :scrap
+    },
   }
 }

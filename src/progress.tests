@@ -14,7 +14,7 @@ const cloth_and_sails = """
               \{"name": "starboard", "length": 50, "width": 100, "thread": "width"}]}]
   """
 
-fn entry(panel: Str, roll: Str, along: Int, state: orders.PieceState = :cut) -> PieceEntry {
+fn entry(panel: Str, roll: Str, along: Int, state: PieceState = :cut) -> PieceEntry {
   area = orders.Bounds { along, across: 0, length: 100, width: 50 }
   PieceEntry {
     piece: 0,
@@ -42,7 +42,7 @@ fn refusal(entries: [PieceEntry]) -> Text {
 }
 
 test "a piece is good only if it was cut and crosses no flaw" {
-  (given, along, state): (orders.PieceState, Int, State) = each(
+  (given, along, state): (PieceState, Int, State) = each(
     (:cut, 150, :cut),
     (:inspect, 150, :cut),
     (:cut, 151, :scrapped(:flawed)),
@@ -85,18 +85,18 @@ test "a piece has to be its panel's size and on used cloth, even if it's scrap" 
     (Int.max_value(), 0, 100, 50, "piece 1 goes outside its roll's used part"),
   )
   area = orders.Bounds { along, across, length, width }
-  piece = PieceEntry { ..entry("port", "B", 0, each(orders.PieceState.all)), area }
+  piece = PieceEntry { ..entry("port", "B", 0, each(PieceState.all)), area }
   expect refusal(numbered([piece])) == why
 }
 
 test "pieces may touch, but not overlap, whatever their states" {
-  first = entry("foot", "A", 0, each(orders.PieceState.all))
+  first = entry("foot", "A", 0, each(PieceState.all))
   (roll, along, why) = each(
     ("A", 100, "accepted"),
     ("B", 0, "accepted"),
     ("A", 99, "piece 2 overlaps an earlier piece"),
   )
-  expect refusal(numbered([first, entry("port", roll, along, each(orders.PieceState.all))])) == why
+  expect refusal(numbered([first, entry("port", roll, along, each(PieceState.all))])) == why
 }
 
 test "a panel has one good piece, on the same roll as its mate's" {
@@ -111,4 +111,14 @@ test "a panel has one good piece, on the same roll as its mate's" {
   scrap = each(entry("port", "A", 200), entry("port", "A", 0, :out), entry("port", "A", 0, :scrap))
   expect refusal(numbered([scrap, other])) == "accepted"
   expect refusal(numbered([other, scrap])) == "accepted"
+}
+
+test "an order that has nothing to scrap is written as it was read" {
+  entries = numbered([
+    entry("port", "A", 0, :scrap),
+    entry("port", "B", 0, :inspect),
+    entry("foot", "A", 100),
+  ])
+  book = ledger_with(entries)
+  expect order_file(book, 0, [0, 1]) == book.order.given
 }

@@ -1,10 +1,12 @@
 // Plays whole runs against tables that do things in any order, and judges each from the shop
 // floor: by the messages that were sent, a millimeter at a time, without asking the ledger.
+import json
 import random
 import ./cloth { Area }
 import ./foreman { Foreman, Outcome }
 import ./ledger { Ledger, ScrapReason }
 import ./orders { Order, OrderFile }
+import ./progress
 import ./protocol { Flaw, Jam, Outline, PieceNumber, Section }
 import ./report
 import ./samples { Sample, SampleFlaw, Sizes }
@@ -23,6 +25,7 @@ type Move =
   | jam(ruins: Bool)
   | vanish
   | misreport(Mistake)
+  | restart
 
 type Mistake = garbled | out_of_turn | cut_elsewhere | jam_elsewhere | flaw_off_roll
 
@@ -40,7 +43,7 @@ fn cells(roll: Str, area: Area) -> Set<Cell> {
 
 // `queues` has the pieces that each table has yet to cut, or none if it holds no section. `cut` has
 // the table and the section that each piece was cut by and from. `streaks` has the pieces that each
-// table has ruined in a row.
+// table has ruined in a row, and `marked` has those that earlier runs left in doubt.
 type Shift {
   order: Order,
   boss: Foreman,
@@ -58,6 +61,7 @@ type Shift {
   cut: Map<Int, (Int, Int)> = Map(),
   ruined: Set<Int> = Set(),
   abandoned: Set<Int> = Set(),
+  marked: Set<Int> = Set(),
   scrap_lines: Set<Text> = Set(),
   drop_lines: List<Text> = [],
 }
@@ -106,6 +110,7 @@ fn Shift.play(edit self, station: Size, move: Move) {
       @leave(station)
     }
     :misreport(mistake) => if station > 0 { @misreport(station, mistake) }
+    :restart => @restart()
   }
 
   @boss.dispatch(0s)
@@ -118,6 +123,32 @@ fn Shift.play(edit self, station: Size, move: Move) {
       :log(line) => if line.contains(": dropped: ") { @drop_lines.push(line) }
     }
   }
+}
+
+// Kills the run, and goes on from what it would have saved, with all the tables back.
+fn Shift.restart(edit self) {
+  saved = json.encode(progress.order_file(@boss.book, @boss.sections_made, @boss.to_inspect()))
+  @boss = Foreman(Ledger.new(orders.parse(saved)), spare + 1)
+
+  for piece in @outlines.keys() {
+    if not @cut.has(piece) {
+      @abandoned.add(piece)
+    } else if @is_in_doubt(piece) {
+      @marked.add(piece)
+    }
+  }
+
+  @queues.fill(none)
+  @streaks.fill(0)
+  @last_sections.clear()
+  @gone.clear()
+  @misreported.clear()
+  @drop_lines.clear()
+}
+
+fn Shift.is_in_doubt(self, piece: Int) -> Bool {
+  (station, section) = @cut[piece]
+  @marked.has(piece) or (@misreported.has(station) and section == @last_sections.get(station))
 }
 
 fn Shift.leave(edit self, station: Size) {
@@ -164,6 +195,7 @@ fn Shift.receive(edit self, station: Size, section: Section) {
   is_new = @sections.add(section.section)
   if is_new {
     expect section.from == (@unrolled.get(roll.name) else 0) and section.to <= roll.length
+    expect section.section == @sections.size
     @unrolled[roll.name] = section.to
   }
 
@@ -185,6 +217,7 @@ fn Shift.receive(edit self, station: Size, section: Section) {
         or (panel.mate is not none and @good_piece(panel)?.0 != roll.name)
       expect not @taken.has_any(cells(roll.name, area))
       @taken.add_all(cells(roll.name, area))
+      expect outline.piece == @outlines.size + 1
       @outlines[outline.piece] = (roll.name, outline)
     } else {
       expect @outlines[outline.piece] == (roll.name, outline)
@@ -222,9 +255,7 @@ fn Shift.check_report(self, text: Str) {
         Area { along, across, length, width } = outline.area
         lines.add("    {panel.name}: piece {outline.piece}, roll {roll}, ")
         lines.add("{along}-{along + length} mm along, {across}-{across + width} mm across")
-        (station, section) = @cut[outline.piece]
-        is_in_doubt = @misreported.has(station) and section == @last_sections[station]
-        lines.add(if is_in_doubt { ", inspect before sewing\n" } else { "\n" })
+        lines.add(if @is_in_doubt(outline.piece) { ", inspect before sewing\n" } else { "\n" })
         sewn.add(outline.piece)
       } else {
         lines.add("    {panel.name}: missing\n")
@@ -333,7 +364,7 @@ fn random_file(edit rng: random.Rng, roll_length: Int) -> OrderFile {
   file
 }
 
-fn busy_shift(seed: Int, roll_length: Int) -> Outcome {
+fn busy_shift(seed: Int, roll_length: Int, has_restarts: Bool = false) -> Outcome {
   var rng = random.new(seed)
   order = samples.read_order(random_file(edit rng, roll_length))
   moves = List.filled_by(80, _ => {
@@ -345,6 +376,7 @@ fn busy_shift(seed: Int, roll_length: Int) -> Outcome {
       13..=20 => :work_despite_skip
       21 => :misreport(Mistake.all[rng.below(Mistake.all.size)])
       22..=24 => :repeat_cut
+      25..=26 if has_restarts => :restart
       else => :work
     }
 
@@ -370,6 +402,18 @@ test "the rules hold on a busy run from any seed" (seed: Int) { _ = busy_shift(s
 
 test "with cloth to spare, every sail is finished" {
   for seed in 0..100 { expect busy_shift(seed, 500).is_complete() }
+}
+
+test "the rules hold across runs that are killed, and go on from what they saved" {
+  endings = List.filled_by(200, seed => busy_shift(seed, 20 + seed % 40, has_restarts: true))
+  reports = endings.map(ending => report.outcome(ending))
+  expect reports.any(text => text.contains("scrapped in an earlier run"))
+  expect reports.any(text => text.contains("inspect") and not text.contains("Dropped tables"))
+}
+
+test "the rules hold across runs from any seed" (seed: Int) {
+  _ = busy_shift(seed, 20, has_restarts: true)
+  expect busy_shift(seed, 500, has_restarts: true).is_complete()
 }
 
 // These tables ruin about as many pieces as they cut, with every other kind of report in between.
