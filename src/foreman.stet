@@ -91,11 +91,13 @@ type Status = away | idle | cutting(Section) | dropped(DropReason)
 
 // A cutting table. `quiet_since` is when it last spoke or was given a section. `last_section` has
 // that section's pieces, and `cut` has all that it has cut. A section can pass from table to table
-// and back, so neither list need be part of the other.
+// and back, so neither list need be part of the other. `section_before` is what `last_section` goes
+// back to if that section is never sent.
 data Station {
   status: Status = :away,
   quiet_since: Duration = 0s,
   last_section: List<Size> = [],
+  section_before: List<Size> = [],
   cut: List<Size> = [],
   ruined_in_a_row: Size = 0,
 }
@@ -183,7 +185,9 @@ pub type Foreman {
   claim every method except [dispatch, next_section] { @book.used == old @book.used }
 
   // Only `dispatch` sends a section, and only a report adds a flaw.
-  claim every method except [dispatch, take_actions] { adds_no_section(@actions, old @actions) }
+  claim every method except [dispatch, take_actions, withhold_sections] {
+    adds_no_section(@actions, old @actions)
+  }
   claim every method except [hear, handle, handle_flaw] { @book.flaws == old @book.flaws }
 
   // A table that has ruined three pieces in a row is out of the run, and none comes back.
@@ -206,7 +210,7 @@ pub type Foreman {
   claim every station in @stations {
     if station.status is :cutting(section) { station.last_section == section.pieces }
   }
-  claim every method except [dispatch] {
+  claim every method except [dispatch, withhold_sections] {
     every index, was in old @stations { @stations[index].last_section == was.last_section }
   }
 
@@ -587,10 +591,27 @@ pub fn Foreman.dispatch(edit self, now: Duration) {
     roll = @book.order.rolls[section.roll].name
     @log(station, "section {section.number}, roll {roll} at {section.from}-{section.to} mm")
     @actions.push(:send(station, instruction_for(@book, section)))
+    @stations[station].section_before = @stations[station].last_section
     @stations[station].last_section = section.pieces
     @stations[station].status = :cutting(section)
     @stations[station].quiet_since = now
   }
+}
+
+// Takes back the sections that `dispatch` has just given out, for a run that has to stop before
+// they're sent. Their cloth stays used.
+pub fn Foreman.withhold_sections(edit self) {
+  for station in 0..@stations.size {
+    :cutting(section) = @stations[station].status else continue
+    if not @actions.any(action => action is :send(to, :section(_)) and to == station) { continue }
+
+    @loose.push(section)
+    @log(station, "section {section.number} wasn't sent")
+    @stations[station].status = :idle
+    @stations[station].last_section = @stations[station].section_before
+  }
+
+  @actions.retain(action => action is not :send(_, :section(_)))
 }
 
 fn Foreman.longest_waiting(self) -> Size? {

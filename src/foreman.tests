@@ -209,3 +209,24 @@ test "a table that's dropped for ruining pieces marks nothing, whatever it says 
   expect ending.drops[0] == :kept_ruining and ending.to_inspect.is_empty()
   expect ending.book.cut_piece(0) == 0
 }
+
+test "a section that's withheld uses its cloth, but isn't its table's last" {
+  var foreman = Foreman(ledger_of([(300, 100)], [List.filled(3, samples.Sizes((100, 100)))]), 2)
+  _ = foreman.after(0, [:ready])
+  _ = foreman.after(1, [:ready])
+  for report in [cut(1), :ready] { foreman.hear(0, report, 0s) }
+  foreman.dispatch(0s)
+  foreman.withhold_sections()
+  expect foreman.take_actions() == [
+    :log("table 1: cut piece 1 (s0/p0)"),
+    :log("table 1: section 3, roll A at 200-300 mm"),
+    :log("table 1: section 3 wasn't sent"),
+  ]
+
+  // The first table never had piece 3, and the second still has piece 2.
+  foreman.hear(0, cut(3), 0s)
+  foreman.hear(1, cut(2), 0s)
+  ending = foreman.finish()
+  expect ending.book.pieces.map(piece => piece.state) == [:cut, :cut, :scrapped(:unreported)]
+  expect ending.to_inspect == [0] and ending.book.used == [300]
+}
