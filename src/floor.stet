@@ -9,6 +9,7 @@ import tasks
 import ./foreman { DropReason, Foreman, Outcome }
 import ./ledger { Ledger }
 import ./protocol { Instruction, Report }
+import ./save_file { SaveFile }
 
 // A table that's switched on along with the run gets this long to begin listening.
 const time_to_connect = 10s
@@ -46,12 +47,13 @@ fn Mailroom.close(edit self, station: Size) {
 
 fn Mailroom.is_closed(self, station: Size) -> Bool { @closed.has(station) }
 
-// Cuts as much of the order as it can. If it's canceled, it returns what has been done so far.
-pub fn run(book: Ledger, tables: [Peer], patience: Duration) -> Outcome {
+// Cuts as much of the order as it can. If it's canceled, or a save fails, it returns what has been
+// done so far.
+pub fn run(book: Ledger, tables: [Peer], patience: Duration, edit file: SaveFile) -> Outcome {
   with Outboxes = Mailroom { waiting: List.filled(tables.size, Deque<Instruction>()) } {
     (outcome, _) = Queue<News>.new(inbox_size).with_handle(
       inbox => tasks.all(
-        () => direct(book, tables.size, patience, inbox),
+        () => direct(book, tables.size, patience, edit file, inbox),
         // These outlast a cancel, to pass on the last reports. They end when `direct` hangs up.
         () => tasks.uncanceled(forever, () => {
           tasks.each_index(tables.size, station => attend(station, tables[station], inbox))
@@ -66,13 +68,14 @@ fn direct(
   book: Ledger,
   tables: Size,
   patience: Duration,
+  edit file: SaveFile,
   inbox: fn(take Request<News>) -> Response<News>,
 ) -> Outcome {
   // The run never waits when no table has anything to say.
   claim before Foreman.next_deadline(asked, _) { asked.awaits_a_table() }
 
   var boss = Foreman(book, tables), now = 0s
-  while not tasks.is_canceled() {
+  while not must_stop(file) {
     // `dispatch` restores the first, and needs the second.
     invariant boss.leaves_none_waiting() and boss.wants_no_flawed_piece()
 
@@ -89,14 +92,29 @@ fn direct(
 
     if tasks.is_canceled() { break }
     boss.dispatch(now)
+    if file is :kept(_, _) {
+      file.update(boss.book, boss.sections_made, boss.to_inspect())
+    }
+
+    if must_stop(file) {
+      boss.withhold_sections()
+      carry_out(boss.take_actions())
+      break
+    }
+
     carry_out(boss.take_actions())
   }
 
-  if tasks.is_canceled() { pass_on(edit boss, last_call(inbox), now) }
-  carry_out(boss.take_actions())
+  if must_stop(file) { pass_on(edit boss, last_call(inbox), now) }
+  (actions, sections) = (boss.take_actions(), boss.sections_made)
+  outcome = boss.finish()
+  file.update(outcome.book, sections, outcome.to_inspect)
+  carry_out(actions)
   for station in 0..tables { Outboxes.close(station) }
-  boss.finish()
+  outcome
 }
+
+fn must_stop(file: SaveFile) -> Bool { tasks.is_canceled() or file is :failed }
 
 fn pass_on(edit boss: Foreman, all_news: [News], now: Duration) {
   claim if (old boss).wants_no_flawed_piece() { boss.wants_no_flawed_piece() }

@@ -591,8 +591,8 @@ pub fn Foreman.dispatch(edit self, now: Duration) {
     roll = @book.order.rolls[section.roll].name
     @log(station, "section {section.number}, roll {roll} at {section.from}-{section.to} mm")
     @actions.push(:send(station, instruction_for(@book, section)))
-    @stations[station].section_before = @stations[station].last_section
-    @stations[station].last_section = section.pieces
+    @stations[station].section_before =
+      replace(edit @stations[station].last_section, section.pieces)
     @stations[station].status = :cutting(section)
     @stations[station].quiet_since = now
   }

@@ -1,5 +1,5 @@
 // sailcut plan ORDER
-// sailcut run ORDER --table HOST:PORT...
+// sailcut run ORDER --table HOST:PORT... [--save FILE]
 // sailcut table --listen HOST:PORT
 import cli
 import io
@@ -11,9 +11,10 @@ import system
 import ./floor
 import ./layout { Layout }
 import ./ledger { Ledger }
-import ./orders
+import ./orders { OrderFile }
 import ./protocol { Flaw }
 import ./report
+import ./save_file { SaveFile }
 import ./stand_in
 
 // Cuts an order of sails from rolls of cloth, on several tables at once.
@@ -27,6 +28,7 @@ type Command =
 data Run {
   tables: Tables,          // a cutting table
   patience: Period = 30m,  // drop a busy or jammed table that says nothing for this long
+  save: cli.File?,         // keep the run in this file, which is new or is the order, to go on from
 }
 
 data Table {
@@ -42,19 +44,23 @@ type Period = Duration where it > 0s, "must be above zero"
 Options is cli.Cli { command as "COMMAND" }
 
 Run is cli.Cli {
-  tables as "--table HOST:PORT", patience as "--patience DURATION"
+  tables as "--table HOST:PORT", patience as "--patience DURATION", save as "--save FILE"
 }
 
 Table is cli.Cli { listen as "--listen HOST:PORT", pace as "--pace DURATION" }
 
 const complete: u8 = 0
 const incomplete: u8 = 1
+const unsaved: u8 = 3
 
 // The ways that a command can fail. Each holds the message for the user.
 type Failure = cannot_start(Text) | output_lost(Text)
 
-fn read_order(file: cli.File) -> Ledger {
-  text = io.read(file.path()) catch e { fail Failure.cannot_start("{e}") }
+fn read_file(file: cli.File) -> List<u8> {
+  io.read(file.path()) catch e { fail Failure.cannot_start("{e}") }
+}
+
+fn parse_order(file: cli.File, text: [u8]) -> Ledger {
   Ledger.new(orders.parse(text)) catch e { fail Failure.cannot_start("{file}: {e.message}") }
 }
 
@@ -63,26 +69,48 @@ fn print(text: Str) {
 }
 
 fn show_plan(file: cli.File) -> u8 {
-  book = read_order(file)
+  book = parse_order(file, read_file(file))
   proposed = Layout.new(book)
   print(report.plan(book, proposed))
   if proposed.left_out.is_empty() { complete } else { incomplete }
 }
 
+// `text` is what was read from the order's file.
+fn begin_saving(file: cli.File, text: [u8], order: OrderFile, save: cli.File?) -> SaveFile {
+  target = save else {
+    if order.pieces.is_empty() { return :unwanted }
+    fail Failure.cannot_start("{file} has pieces already, so going on from it needs --save")
+  }
+
+  {
+    is_order = io.is_same_file(target.path(), file.path())
+    if not is_order and io.exists(target.path()) {
+      fail Failure.cannot_start("{target} exists, and --save needs a new file or the order itself")
+    }
+
+    SaveFile.begin(target.path(), if is_order { text } else { none }, order)
+  } catch io.Error(e) {
+    fail Failure.cannot_start("the run can't be saved: {e}")
+  }
+}
+
 // A signal stops the run, but the report is still printed, since cloth has been used.
 fn cut_order(file: cli.File, options: Run) -> u8 {
-  book = read_order(file)
+  text = read_file(file)
+  book = parse_order(file, text)
+  var saved = begin_saving(file, text, book.order.given, options.save)
   (outcome, received) = sockets.until_signal([:int, :term, :hup], 10s, () => {
-    floor.run(book, options.tables, options.patience)
+    floor.run(book, options.tables, options.patience, edit saved)
   })
 
   print(report.outcome(outcome))
+  if saved is :failed { return unsaved }
   if received is some(signal) { Signals.exit_with_signal(signal) }
   if outcome.is_complete() { complete } else { incomplete }
 }
 
 fn read_flaws(file: cli.File) -> List<Flaw> {
-  text = io.read(file.path()) catch e { fail Failure.cannot_start("{e}") }
+  text = read_file(file)
   json.decode_strict<List<Flaw>>(text) catch e { fail Failure.cannot_start("{file}: {e}") }
 }
 

@@ -3,6 +3,7 @@ import server/scenarios {
   CommandResult, HostProcess, host, listen_at, run_command, start_command, write_file,
 }
 import ./cloth { Area }
+import ./orders { PieceState }
 import ./samples { area }
 
 // Each panel takes the roll's whole width, so each is a section of its own.
@@ -862,7 +863,7 @@ test "the report covers the old pieces, with their marks" with scenarios {
         ("head", "A", area(4000, 0, 2000, 900), "cut"),
       ],
     )
-    expect run_command("run order --table 127.0.0.1:7001") == CommandResult {
+    expect run_command("run order --table 127.0.0.1:7001 --save order") == CommandResult {
       stdout: """
         Ready for sewing:
           jib
@@ -882,7 +883,7 @@ test "the report covers the old pieces, with their marks" with scenarios {
 test "a flaw in an old piece is logged, and the piece is recut" with scenarios {
   with_tool(() => {
     write_begun_jib(used_roll("A", 10_000, 4000), "inspect", "out")
-    run = start_run_on_one()
+    run = start_saving("order", "order")
     expect say("one", ready).contains(`"section":3,"roll":"A","from":4000,"to":6000`)
     send("one", flaw_in_foot)
     expect finish_piece("one", 3).contains(`"piece":4,"sail":"jib","panel":"foot"`)
@@ -890,5 +891,117 @@ test "a flaw in an old piece is logged, and the piece is recut" with scenarios {
     expect run.wait_for_exit(1s) == 0 and not run.stdout().contains("inspect")
     expect run.stderr().contains("scrapped piece 1 (jib/foot): it crosses a flaw")
     expect run.stderr().count("scrapped") == 1
+  })
+}
+
+// Each run needs a table of its own, since one that has been hung up on can't be played again.
+fn start_saving(order: Str, file: Str, table: Str = "one", port: net.Port = 7001) -> HostProcess {
+  listen_at(table, port)
+  start_command("run {order} --save {file} --table 127.0.0.1:{port}")
+}
+
+fn saved_order() -> OrderFile {
+  orders.parse(scenarios.read_file("saved") else panic("nothing was saved")).given
+}
+
+// The cloth that's used on the first roll, the number of sections, and each piece's state.
+fn saved_progress() -> (Int, Int, List<PieceState>) {
+  order = saved_order()
+  (order.rolls[0].used, order.sections, order.pieces.map(piece => piece.state))
+}
+
+test "an order that has pieces isn't run without --save" with scenarios {
+  with_tool(() => {
+    write_order_with_middle_out()
+    expect run_command("run order --table 127.0.0.1:7001") == CommandResult {
+      exit_code: 2,
+      stderr: "sailcut: order has pieces already, so going on from it needs --save\n",
+    }
+  })
+}
+
+test "a run that's killed goes on from its file, which no other order may replace" with scenarios {
+  with_tool(() => {
+    write_jib_order(10_000, ["foot", "head"])
+    order = scenarios.read_file("order")
+    first = start_saving("order", "saved")
+    _ = say("one", ready)
+    expect finish_piece("one", 1).contains(`"section":2`)
+    first.signal(:kill)
+    expect saved_progress() == (4000, 2, [:cut, :out]) and scenarios.read_file("order") == order
+
+    second = start_saving("saved", "./saved", "two", 7002)
+    section = say("two", ready)
+    expect section.contains(`"section":3,"roll":"A","from":4000,"to":6000,"pieces":[{"piece":3,`)
+    _ = finish_piece("two", 3)
+    expect second.wait_for_exit(1s) == 0 and second.stdout() == """
+      Ready for sewing:
+        jib
+          foot: piece 1, roll A, 0-2000 mm along, 0-900 mm across
+          head: piece 3, roll A, 4000-6000 mm along, 0-900 mm across
+      Incomplete: none
+      Scrap, not to be sewn:
+        piece 2 (jib/head): its table never reported it cut
+      Cloth:
+        A: 6000 mm used + 4000 mm left = 10000 mm
+
+      """
+    expect saved_progress() == (6000, 3, [:cut, :scrap, :cut])
+
+    saved = scenarios.read_file("saved")
+    expect run_command("run order --save saved --table 127.0.0.1:7003") == CommandResult {
+      exit_code: 2,
+      stderr: "sailcut: saved exists, and --save needs a new file or the order itself\n",
+    }
+
+    expect scenarios.read_file("saved") == saved
+  })
+}
+
+test "a flaw and a mark are saved for the next run, but a dropped table isn't" with scenarios {
+  with_tool(() => {
+    write_jib_order(10_000, ["foot", "head"])
+    first = start_saving("order", "saved")
+    _ = say("one", ready)
+    send("one", `{"type":"cut","piece":1}`)
+    send(
+      "one",
+      `{"type":"flaw","roll":"A","area":{"along":2500,"across":0,"length":100,"width":900}}`,
+    )
+    send("one", "hello")
+    expect first.wait_for_exit(1s) == 1 and saved_progress() == (2000, 1, [:inspect])
+    expect saved_order().rolls[0].flaws == [area(2500, 0, 100, 900)]
+
+    second = start_saving("saved", "saved", "two", 7002)
+    expect say("two", ready).contains(`"panel":"head","area":{"along":2600,`)
+    _ = finish_piece("two", 2)
+    expect second.wait_for_exit(1s) == 0 and not second.stdout().contains("Dropped tables")
+    expect second.stdout().contains("0-2000 mm along, 0-900 mm across, inspect before sewing\n")
+    expect saved_progress() == (4600, 2, [:inspect, :cut])
+  })
+}
+
+test "if the first save fails, no table is called" with scenarios {
+  with_tool(() => {
+    file = each("saved", "order")
+    scenarios.set_disk_fault(each(:full, :error))
+    result = run_command("run order --save {file} --table 127.0.0.1:7001")
+    expect result.exit_code == 2 and result.stdout == "" and result.stderr.count("\n") == 1
+    expect result.stderr.starts_with("sailcut: the run can't be saved: ")
+    expect scenarios.read_file("order") == small_order and scenarios.read_file("saved") is none
+  })
+}
+
+test "if a later save fails, no more is sent, and the log and report are finished" with scenarios {
+  with_tool(() => {
+    write_jib_order(10_000, ["foot", "head"])
+    run = start_saving("order", "saved")
+    _ = say("one", ready)
+    scenarios.set_disk_fault(each(:full, :error))
+    expect finish_piece("one", 1) == "" and run.wait_for_exit(1s) == 3
+    expect run.stderr().count("sailcut: the run can't be saved, so it's stopping: ") == 1
+    expect run.stderr().contains("table 1: cut piece 1")
+    expect run.stdout().contains("Incomplete:\n  jib (the run stopped early)\n    foot: piece 1,")
+    expect saved_progress() == (2000, 1, [:out])
   })
 }

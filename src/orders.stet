@@ -107,12 +107,14 @@ pub fn Order.label(self, panel: Size) -> Text {
   "{@sails[@panels[panel].sail].name}/{@panels[panel].name}"
 }
 
-pub data OrderFile is Json {
+pub data OrderFile {
   rolls: List<Roll>,
   sails: List<SailEntry>,
   sections: SectionCount = 0,
   pieces: List<PieceEntry> = [],
 }
+
+pub OrderFile is Json { is_saved = true }
 
 pub data SailEntry { name: Name, panels: List<PanelEntry>, pairs: List<(Name, Name)> = [] }
 pub data PanelEntry { name: Name, length: Extent, width: Extent, thread: Thread }

@@ -1,0 +1,42 @@
+// The file that a run keeps up to date, as an order to go on from.
+import file_changes { Snapshot }
+import io
+import json
+import system
+import tasks
+import ./ledger { Ledger }
+import ./orders { OrderFile, SectionCount }
+import ./progress
+
+// `contents` is what this run last wrote.
+pub type SaveFile = unwanted | kept(path: Path, contents: List<u8>) | failed
+
+// Writes the order for the first time. `found` is what the file has now, or none if it's to be new.
+pub fn SaveFile.begin(path: Path, take found: List<u8>?, order: OrderFile) -> SaveFile {
+  contents = contents_for(order)
+  Snapshot { bytes: found }.replace_if_unchanged(path, contents)
+  :kept(path, contents)
+}
+
+fn contents_for(order: OrderFile) -> List<u8> { concat([json.pretty(json.encode(order)), "\n"]) }
+
+// Brings the file up to date, even after Ctrl-C. If it can't, it says why and doesn't try again.
+pub fn SaveFile.update(edit self, book: Ledger, sections: SectionCount, marked: [Size]) {
+  :kept(path, earlier) = self else return
+  contents = contents_for(progress.order_file(book, sections, marked))
+  if contents == earlier { return }
+
+  tasks.uncanceled(forever, () => replace_own(path, earlier, contents)) catch e {
+    io.print_error("sailcut: the run can't be saved, so it's stopping: {e}")
+    self = :failed
+    return
+  }
+
+  self = :kept(path, contents)
+}
+
+// If a second run is using the file, only one of the two can save a section, and so send it.
+fn replace_own(path: Path, earlier: [u8], contents: [u8]) {
+  bytes: List<u8>? = if io.exists(path) { earlier } else { none }
+  Snapshot { bytes }.replace_if_unchanged(path, contents)
+}
