@@ -230,3 +230,9 @@ test "a section that's withheld uses its cloth, but isn't its table's last" {
   expect ending.book.pieces.map(piece => piece.state) == [:cut, :cut, :scrapped(:unreported)]
   expect ending.to_inspect == [0] and ending.book.used == [300]
 }
+
+test "a cut starts a table's count again, even if a jam then ruins that piece" {
+  var foreman = after_two_ruined()
+  expect foreman.after(0, [cut(4), ruin(4), :ready]) == "0 gets A 0-100 [5, 6]"
+  expect foreman.after(0, [ruin(5), :ready]) == "0 gets A 0-100 [6]"
+}

@@ -2,6 +2,7 @@
 import server/scenarios {
   CommandResult, HostProcess, host, listen_at, run_command, start_command, write_file,
 }
+import sim
 import ./cloth { Area }
 import ./orders { PieceState }
 import ./samples { area }
@@ -897,7 +898,7 @@ test "a flaw in an old piece is logged, and the piece is recut" with scenarios {
 // Each run needs a table of its own, since one that has been hung up on can't be played again.
 fn start_saving(order: Str, file: Str, table: Str = "one", port: net.Port = 7001) -> HostProcess {
   listen_at(table, port)
-  start_command("run {order} --save {file} --table 127.0.0.1:{port}")
+  start_command("run {order} --save {file} --table 127.0.0.1:{port} --patience 1m")
 }
 
 fn saved_order() -> OrderFile {
@@ -1003,5 +1004,137 @@ test "if a later save fails, no more is sent, and the log and report are finishe
     expect run.stderr().contains("table 1: cut piece 1")
     expect run.stdout().contains("Incomplete:\n  jib (the run stopped early)\n    foot: piece 1,")
     expect saved_progress() == (2000, 1, [:out])
+  })
+}
+
+test "whatever fails, the file has all that a table was sent and the log shows" with scenarios {
+  with_tool(() => {
+    write_jib_order(10_000, ["foot", "head"])
+    flaw = `{"type":"flaw","roll":"A","area":{"along":2500,"across":0,"length":100,"width":900}}`
+    run = start_saving("order", "saved")
+    scenarios.wait(1s)
+    has_errors = each(false, true)
+    except: List<sim.FaultKind> = if has_errors { [] } else { [:error] }
+    sent = simulate(except: except, () => {
+      say("one", ready)
+        + finish_piece("one", 1)
+        + say("one", "{flaw}\n{ready}")
+        + say("one", `{"type":"cut","piece":3}`)
+        + say("one", "hello")
+    })
+
+    run.signal(:kill)
+    scenarios.power_loss()
+    (log, (used, sections, states)) = (run.stderr(), saved_progress())
+
+    // A connection may break partway through a line, which then tells the table nothing.
+    for line in sent.lines().first_items(sent.count("\n")) {
+      :section(section) = protocol.Instruction.parse(line) else continue
+      expect section.to <= used and section.section <= sections
+    }
+
+    expect run_command("plan saved").exit_code == 0
+
+    // An error may fail a save and also lose the line that says so. Only the exit code rules it
+    // out.
+    if has_errors and run.exit_code() is not some(0 | 1) { return }
+
+    for piece in 1..=3 {
+      if log.contains("cut piece {piece} ") { expect states[piece - 1] is :cut | :inspect }
+    }
+
+    if log.contains("flaw on roll A") { expect saved_order().rolls[0].flaws.size == 1 }
+    if log.contains("cut piece 3") and log.contains("can't be read") {
+      expect states[2] is :inspect
+    }
+  })
+}
+
+test "nothing is sent, logged or reported while its save is held up" with scenarios {
+  with_tool(() => {
+    write_jib_order(10_000, ["foot"])
+    run = start_saving("order", "saved")
+    scenarios.wait(1s)
+    scenarios.set_disk_fault(:slow(2s))
+    expect say("one", ready) == "" and run.stderr() == ""
+    scenarios.wait(10s)
+    expect receive("one").contains(`"section":1`)
+
+    _ = finish_piece("one", 1)
+    expect not run.stderr().contains("cut piece") and run.stdout() == ""
+    expect run.wait_for_exit(10s) == 0 and saved_progress() == (2000, 1, [:cut])
+  })
+}
+
+test "Ctrl-C during a save holds its section back, and later reports are saved" with scenarios {
+  with_tool(() => {
+    write_jib_order(10_000, ["foot", "head"])
+    run = start_saving("order", "saved")
+    _ = say("one", ready)
+    _ = say("one", `{"type":"cut","piece":1}`)
+    scenarios.set_disk_fault(:slow(1s))
+    send("one", ready)
+    scenarios.wait(500ms)
+    run.signal(:int)
+    send("one", "hello")
+
+    expect run.wait_for_exit(9s) == 130 and receive("one") == ""
+    expect run.stderr().contains("table 1: section 2 wasn't sent")
+    expect saved_progress() == (4000, 2, [:inspect, :scrap])
+  })
+}
+
+test "a section that can't be saved isn't sent, but the report counts its cloth" with scenarios {
+  with_tool(() => {
+    write_jib_order(10_000, ["foot", "head"])
+    run = start_saving("order", "saved")
+    _ = say("one", ready)
+    _ = say("one", `{"type":"cut","piece":1}`)
+    scenarios.set_disk_fault(:full)
+    expect say("one", ready) == "" and run.wait_for_exit(1s) == 3
+    expect run.stdout().contains("A: 4000 mm used") and saved_progress() == (2000, 1, [:cut])
+  })
+}
+
+test "if the last save fails after Ctrl-C, the exit code still says so" with scenarios {
+  with_tool(() => {
+    run = start_saving("order", "saved")
+    _ = say("one", ready)
+    scenarios.set_disk_fault(:full)
+    run.signal(:int)
+    expect run.wait_for_exit(1s) == 3 and run.stdout().contains("A: 200 mm used")
+  })
+}
+
+test "two runs on one file never send the same cloth" with scenarios {
+  with_tool(() => {
+    write_file("saved", small_order)
+    first = start_saving("saved", "saved")
+    expect receive("one") == ""
+    second = start_saving("saved", "saved", "two", 7002)
+    expect receive("two") == ""
+    sent = simulate(only: [], () => {
+      for table in ["one", "two"] { send(table, ready) }
+      scenarios.wait(10s)
+      receive("one") + receive("two")
+    })
+
+    expect sent.count(`"section":1`) == 1 and saved_progress() == (200, 1, [:out])
+    expect [first, second].count(run => run.exit_code() == 3) == 1
+  })
+}
+
+test "a file that's edited during a run is left alone, and one that's removed comes back"
+    with scenarios {
+  with_tool(() => {
+    run = start_saving("order", "saved")
+    _ = say("one", ready)
+    scenarios.remove_file("saved")
+    _ = finish_piece("one", 1)
+    expect saved_progress() == (300, 2, [:cut, :out])
+
+    write_file("saved", "my edit")
+    _ = finish_piece("one", 2)
+    expect run.wait_for_exit(1s) == 3 and scenarios.read_file("saved") == "my edit"
   })
 }
