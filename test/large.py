@@ -1,6 +1,8 @@
 #!/usr/bin/env python3
 # Cuts a large order on four stand-in tables, with too little cloth for all of it, and checks the
-# printed report against the rules. An argument sets the number of sails.
+# printed report against the rules. Then it does so again, in a saved run that's killed partway and
+# goes on. An argument sets the number of sails.
+import contextlib
 import json
 import os
 import random
@@ -35,51 +37,99 @@ for name, contents in [("order", {"rolls": rolls, "sails": sails}), ("flaws", fl
     with open(name, "w") as file:
         json.dump(contents, file)
 
-tables, command = [], [program, "run", "order"]
-try:
-    for port in range(first_port, first_port + 4):
-        address = f"127.0.0.1:{port}"
-        options = ["--listen", address, "--flaws", "flaws", "--jam-every", "50", "--pace", "1ms"]
-        tables.append(subprocess.Popen([program, "table", *options]))
-        command += ["--table", address]
-    run = subprocess.run(command, capture_output=True, text=True, timeout=300)
-    assert [table.wait(10) for table in tables] == [0] * 4
-finally:
-    for table in tables:
-        table.kill()
 
-assert run.returncode == 1 and "dropped" not in run.stderr, run.stderr[-1000:]
-ready, rest = run.stdout.split("Incomplete:\n")
-incomplete, rest = rest.split("Scrap, not to be sewn:\n")
-assert "missing" not in ready and "stopped early" not in incomplete
-assert len(re.findall(r"^  s\d+$", ready, re.M)) > sail_count // 2
+@contextlib.contextmanager
+def stand_ins():
+    tables, addresses = [], []
+    try:
+        for port in range(first_port, first_port + 4):
+            address = f"127.0.0.1:{port}"
+            habits = ["--flaws", "flaws", "--jam-every", "50", "--pace", "1ms"]
+            tables.append(subprocess.Popen([program, "table", "--listen", address, *habits]))
+            addresses += ["--table", address]
+        yield tables, addresses
+    finally:
+        for table in tables:
+            table.kill()
+            table.wait()
 
-# Each piece is a roll and then its bounds, along and across.
-pieces = {}
-for line in (ready + incomplete).splitlines():
-    if match := re.match(r"  (s\d+)", line):
-        sail = match[1]
-    elif match := re.fullmatch(r"    (\w+): piece \d+, roll (\w+), (\d+)-(\d+) mm along, "
-                               r"(\d+)-(\d+) mm across", line):
-        pieces[sail, match[1]] = (match[2], *map(int, match.groups()[2:]))
-assert len(pieces) + incomplete.count("missing") == 20 * sail_count
 
-for sail in sails:
-    for panel in sail["panels"]:
-        if piece := pieces.get((sail["name"], panel["name"])):
-            sides = (piece[2] - piece[1], piece[4] - piece[3])
-            assert sides[0] == panel[panel["thread"]]
-            assert sorted(sides) == sorted([panel["length"], panel["width"]])
-    for pair in sail["pairs"]:
-        assert len({pieces[sail["name"], p][0] for p in pair if (sail["name"], p) in pieces}) <= 1
+def cut(*arguments):
+    with stand_ins() as (tables, addresses):
+        command = [program, "run", *arguments, *addresses]
+        run = subprocess.run(command, capture_output=True, text=True, timeout=300)
+        assert [table.wait(10) for table in tables] == [0] * 4
+    return run
 
-for roll in rolls:
-    used, left = map(int, re.search(rf" {roll['name']}: (\d+) mm used \+ (\d+) mm", rest).groups())
-    assert used + left == roll["length"]
-    areas = [flaw["area"] for flaw in flaws if flaw["roll"] == roll["name"]]
-    taken = [(a["along"], a["along"] + a["length"], a["across"], a["across"] + a["width"])
-             for a in areas]
-    for _, start, end, near, far in (p for p in pieces.values() if p[0] == roll["name"]):
-        assert end <= used and far <= roll["width"]
-        assert not any(start < t[1] and t[0] < end and near < t[3] and t[2] < far for t in taken)
-        taken.append((start, end, near, far))
+
+# Returns the log of a saved run that's killed once it has cut a quarter of the panels.
+def cut_until_killed():
+    with stand_ins() as (_, addresses):
+        command = [program, "run", "order", "--save", "saved", *addresses]
+        run = subprocess.Popen(command, stderr=subprocess.PIPE, text=True)
+        log = ""
+        try:
+            while log.count("cut piece") < 5 * sail_count:
+                line = run.stderr.readline()
+                assert line, log[-1000:]
+                log += line
+        finally:
+            run.kill()
+        return log + run.stderr.read()
+
+
+def check_report(run):
+    assert run.returncode == 1 and "dropped" not in run.stderr, run.stderr[-1000:]
+    ready, rest = run.stdout.split("Incomplete:\n")
+    incomplete, rest = rest.split("Scrap, not to be sewn:\n")
+    assert "missing" not in ready and "stopped early" not in incomplete
+    assert len(re.findall(r"^  s\d+$", ready, re.M)) > sail_count // 2
+
+    # Each piece is a roll and then its bounds, along and across.
+    pieces = {}
+    for line in (ready + incomplete).splitlines():
+        if match := re.match(r"  (s\d+)", line):
+            sail = match[1]
+        elif match := re.fullmatch(r"    (\w+): piece \d+, roll (\w+), (\d+)-(\d+) mm along, "
+                                   r"(\d+)-(\d+) mm across", line):
+            pieces[sail, match[1]] = (match[2], *map(int, match.groups()[2:]))
+    assert len(pieces) + incomplete.count("missing") == 20 * sail_count
+
+    for sail in sails:
+        for panel in sail["panels"]:
+            if piece := pieces.get((sail["name"], panel["name"])):
+                sides = (piece[2] - piece[1], piece[4] - piece[3])
+                assert sides[0] == panel[panel["thread"]]
+                assert sorted(sides) == sorted([panel["length"], panel["width"]])
+        for pair in sail["pairs"]:
+            halves = [pieces[sail["name"], p] for p in pair if (sail["name"], p) in pieces]
+            assert len({half[0] for half in halves}) <= 1
+
+    for roll in rolls:
+        lengths = re.search(rf" {roll['name']}: (\d+) mm used \+ (\d+) mm", rest)
+        used, left = map(int, lengths.groups())
+        assert used + left == roll["length"]
+        areas = [flaw["area"] for flaw in flaws if flaw["roll"] == roll["name"]]
+        taken = [(a["along"], a["along"] + a["length"], a["across"], a["across"] + a["width"])
+                 for a in areas]
+        for _, start, end, near, far in (p for p in pieces.values() if p[0] == roll["name"]):
+            assert end <= used and far <= roll["width"]
+            assert not any(start < t[1] and t[0] < end and near < t[3] and t[2] < far
+                           for t in taken)
+            taken.append((start, end, near, far))
+
+
+check_report(cut("order"))
+
+first_log = cut_until_killed()
+with open("saved") as file:
+    saved = json.load(file)
+for number in re.findall(r"cut piece (\d+)", first_log):
+    assert saved["pieces"][int(number) - 1]["state"] in ["cut", "scrap"]
+
+second = cut("saved", "--save", "saved")
+check_report(second)
+sections = r"section \d+, roll (\w+) at (\d+)-(\d+) mm"
+first_sections = re.findall(sections, first_log)
+for roll, start, _ in re.findall(sections, second.stderr):
+    assert all(int(end) <= int(start) for old, _, end in first_sections if old == roll)
