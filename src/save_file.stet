@@ -8,13 +8,16 @@ import ./ledger { Ledger }
 import ./orders { OrderFile, SectionCount }
 import ./progress
 
+// Without this, a new file could be read only by its owner. The umask still applies.
+const usual_mode = 0o666
+
 // `contents` is what this run last wrote.
 pub type SaveFile = unwanted | kept(path: Path, contents: List<u8>) | failed
 
 // Writes the order for the first time. `found` is what the file has now, or none if it's to be new.
 pub fn SaveFile.begin(path: Path, take found: List<u8>?, order: OrderFile) -> SaveFile {
   contents = contents_for(order)
-  Snapshot { bytes: found }.replace_if_unchanged(path, contents)
+  Snapshot { bytes: found }.replace_if_unchanged(path, contents, usual_mode)
   :kept(path, contents)
 }
 
@@ -38,5 +41,5 @@ pub fn SaveFile.update(edit self, book: Ledger, sections: SectionCount, marked: 
 // If a second run is using the file, only one of the two can save a section, and so send it.
 fn replace_own(path: Path, earlier: [u8], contents: [u8]) {
   bytes: List<u8>? = if io.exists(path) { earlier } else { none }
-  Snapshot { bytes }.replace_if_unchanged(path, contents)
+  Snapshot { bytes }.replace_if_unchanged(path, contents, usual_mode)
 }

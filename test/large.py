@@ -122,6 +122,7 @@ def check_report(run):
 check_report(cut("order"))
 
 first_log = cut_until_killed()
+assert os.stat("saved").st_mode == os.stat("order").st_mode
 with open("saved") as file:
     saved = json.load(file)
 for number in re.findall(r"cut piece (\d+)", first_log):
