@@ -325,6 +325,7 @@ inline fn indexes_where<T>(items: [T], test: fn(T) -> Bool) -> List<Size> {
 
 pub fn Foreman.new(take book: Ledger, tables: Size) -> Foreman {
   claim identical(result.book, old book) and result.stations.size == tables
+  claim result.sections_made == result.book.order.given.sections
   claim result.wants_no_flawed_piece() and result.leaves_none_waiting()
   claim every station in result.stations {
     station.status is :away and station.cut.is_empty() and station.ruined_in_a_row == 0
@@ -565,6 +566,12 @@ pub fn Foreman.dispatch(edit self, now: Duration) {
       or (was.status is :idle and @stations[index].status is :cutting(_))
   }
 
+  claim every index, was in old @stations {
+    if was.status is :idle and @stations[index].status is :cutting(_) {
+      @stations[index].section_before == was.last_section
+    }
+  }
+
   // None goes to a table that has ruined three pieces in a row.
   claim every at in (old @actions).size..@actions.size {
     if @actions[at] is :send(to, :section(_)) { (old @stations)[to].ruined_in_a_row < 3 }
@@ -601,6 +608,22 @@ pub fn Foreman.dispatch(edit self, now: Duration) {
 // Takes back the sections that `dispatch` has just given out, for a run that has to stop before
 // they're sent. Their cloth stays used.
 pub fn Foreman.withhold_sections(edit self) {
+  claim identical(@book, old @book) and @sections_made == old @sections_made
+  claim every action in @actions { action is not :send(_, :section(_)) }
+  claim every action in old @actions { action is :send(_, :section(_)) or @actions.has(action) }
+
+  // Just the tables that were to get a section are without one, and back to their last.
+  claim every index, was in old @stations {
+    is_withheld = was.status is :cutting(_)
+      and any action in old @actions { action is :send(to, :section(_)) and to == index }
+    @stations[index]
+      == if is_withheld {
+        Station { ..was, status: :idle, last_section: was.section_before }
+      } else {
+        was
+      }
+  }
+
   for station in 0..@stations.size {
     :cutting(section) = @stations[station].status else continue
     if not @actions.any(action => action is :send(to, :section(_)) and to == station) { continue }

@@ -128,10 +128,14 @@ pub spec fn Ledger.has_no_cuts_since(self, earlier: Ledger) -> Bool {
 pub fn Ledger.new(take order: Order) -> Ledger {
   claim if succeeds {
     identical(result.order, old order)
-      and result.pieces.size == result.order.given.pieces.size
+      and progress.are_read_as(result.order.given.pieces, result.pieces, result.order)
       and every roll, given in result.order.rolls {
         result.used[roll] == given.used and result.flaws[roll] == given.flaws
       }
+  }
+
+  claim every valid: List<Piece> {
+    if progress.are_read_as((old order).given.pieces, valid, old order) { succeeds }
   }
 
   used = order.rolls.map(roll => roll.used)

@@ -58,6 +58,16 @@ pub type Order {
     every i in 0..j { @rolls[i].name != roll.name }
   }
 
+  // A piece names its sail and its panel.
+  claim every j, sail in @sails {
+    every i in 0..j { @sails[i].name != sail.name }
+  }
+  claim every j, panel in @panels {
+    every i in 0..j {
+      @panels[i].sail != panel.sail or @panels[i].name != panel.name
+    }
+  }
+
   // A sail lists each of its own panels once, and no others.
   claim every index, sail in @sails {
     not sail.panels.is_empty()
@@ -252,6 +262,7 @@ fn check_unique(names: [Name], subject: Str) {
 }
 
 fn Order.add_sail(edit self, sail: SailEntry) {
+  proved require every other in @sails { other.name != sail.name }
   claim succeeds == is_valid_sail(sail)
   claim @given == old @given and @rolls == old @rolls and (old @panels).is_prefix_of(@panels)
   claim if succeeds {

@@ -3,7 +3,7 @@
 must not panic
 
 import ./cloth { Area }
-import ./ledger { Ledger, Piece, State }
+import ./ledger { Ledger, Piece, State, follows_thread }
 import ./orders { InvalidOrder, Order, OrderFile, PieceEntry, PieceState, Roll, SectionCount }
 
 table Fault     | description: Str {
@@ -19,9 +19,67 @@ table Fault     | description: Str {
   split_pair    | "is on a different roll from its mate"
 }
 
+// Whether the entry names this piece's sail, panel and roll, and gives its area.
+spec fn describes(entry: PieceEntry, piece: Piece, order: Order) -> Bool {
+  order.panels.get(piece.panel) is some(panel)
+    and order.rolls.get(piece.roll) is some(roll)
+    and entry.sail == order.sails[panel.sail].name
+    and entry.panel == panel.name
+    and entry.roll == roll.name
+    and entry.area.along == piece.area.along
+    and entry.area.across == piece.area.across
+    and entry.area.length == piece.area.length
+    and entry.area.width == piece.area.width
+}
+
+// Whether the entry stands for this piece, which is the right way round and on used cloth.
+spec fn is_read_as(entry: PieceEntry, piece: Piece, order: Order) -> Bool {
+  if not describes(entry, piece, order) { return false }
+
+  roll = order.rolls[piece.roll]
+  is_flawed = any flaw in roll.flaws { piece.area.overlaps(flaw) }
+  follows_thread(piece.area, order.panels[piece.panel])
+    and piece.area.end() <= roll.used
+    and piece.area.right() <= roll.width
+    and match piece.state {
+      :cut => entry.state is :cut | :inspect and not is_flawed
+      :scrapped(:flawed) => entry.state is :cut | :inspect and is_flawed
+      :scrapped(:unreported) => entry.state is :out
+      :scrapped(:earlier) => entry.state is :scrap
+      :uncut | :scrapped(:jammed | :unmatched) => false
+    }
+}
+
+spec fn can_follow(piece: Piece, earlier: Piece, order: Order) -> Bool {
+  (earlier.roll != piece.roll or not earlier.area.overlaps(piece.area))
+    and if piece.is_good() and earlier.is_good() {
+      earlier.panel != piece.panel
+        and if order.panels.get(piece.panel)?.mate == earlier.panel { earlier.roll == piece.roll }
+    }
+}
+
+// Whether these are the pieces that the entries stand for, and none of them is at fault.
+pub spec fn are_read_as(entries: [PieceEntry], pieces: [Piece], order: Order) -> Bool {
+  pieces.size == entries.size and every j, piece in pieces {
+    entries[j].piece == j + 1
+      and is_read_as(entries[j], piece, order)
+      and every i in 0..j { can_follow(piece, pieces[i], order) }
+  }
+}
+
 pub fn read_pieces(order: Order) -> List<Piece> {
+  claim if succeeds { are_read_as(order.given.pieces, result, order) }
+  claim every valid: List<Piece> {
+    if are_read_as(order.given.pieces, valid, order) { succeeds }
+  }
+
   var pieces = List<Piece>()
   for index, entry in order.given.pieces {
+    invariant are_read_as(order.given.pieces[..index], pieces, order)
+    invariant every valid: List<Piece> {
+      if are_read_as(order.given.pieces, valid, order) { pieces == valid[..index] }
+    }
+
     piece = next_piece(order, pieces, entry) catch fault {
       fail InvalidOrder { message: "piece {index + 1} {fault.description}" }
     }
@@ -33,6 +91,13 @@ pub fn read_pieces(order: Order) -> List<Piece> {
 }
 
 fn next_piece(order: Order, earlier: [Piece], entry: PieceEntry) -> Piece {
+  claim every piece: Piece {
+    (succeeds and result == piece)
+      == (entry.piece == earlier.size + 1
+        and is_read_as(entry, piece, order)
+        and every other in earlier { can_follow(piece, other, order) })
+  }
+
   if entry.piece != earlier.size + 1 { fail Fault.misnumbered }
 
   piece = piece_of(order, entry)
@@ -53,6 +118,10 @@ fn next_piece(order: Order, earlier: [Piece], entry: PieceEntry) -> Piece {
 }
 
 fn piece_of(order: Order, entry: PieceEntry) -> Piece {
+  claim every piece: Piece {
+    (succeeds and result == piece) == is_read_as(entry, piece, order)
+  }
+
   sail = order.sails.first_where(sail => sail.name == entry.sail) else fail Fault.unknown_sail
   panel = sail.panels.first_where(panel => order.panels[panel].name == entry.panel)
     else fail Fault.unknown_panel
@@ -79,6 +148,23 @@ fn state_of(given: PieceState, roll: Roll, area: Area) -> State {
 
 // The order that a later run can go on from. `marked` has the pieces that are to be inspected.
 pub fn order_file(book: Ledger, sections: SectionCount, marked: [Size]) -> OrderFile {
+  claim result.sails == book.order.given.sails and result.sections == sections
+  claim result.rolls.size == book.used.size and every i, roll in result.rolls {
+    given = book.order.rolls[i]
+    (roll.name, roll.length, roll.width) == (given.name, given.length, given.width)
+      and roll.used == book.used[i]
+      and roll.flaws == book.flaws[i]
+  }
+
+  // Each piece is there, and is written as cut only if it is, and then with any mark.
+  claim result.pieces.size == book.pieces.size and every i, entry in result.pieces {
+    entry.piece == i + 1
+      and describes(entry, book.pieces[i], book.order)
+      and (entry.state is :cut | :inspect) == book.is_cut(i)
+      and (entry.state is :inspect) == (book.is_cut(i) and marked.has(i))
+      and (entry.state is :scrap) == not book.pieces[i].is_good()
+  }
+
   order = book.order
   rolls = List.filled_by(order.rolls.size, index => {
     Roll { ..order.rolls[index], used: book.used[index], flaws: book.flaws[index] }
