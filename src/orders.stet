@@ -246,6 +246,9 @@ pub fn Order.of(file: OrderFile) -> Order {
   for done, sail in file.sails {
     invariant order.given == file and order.rolls == file.rolls and order.sails.size == done
 
+    // The next sail's name is new, since it's new in the file.
+    invariant every i in 0..done { order.sails[i].name == file.sails[i].name }
+
     order.add_sail(sail)
   }
 

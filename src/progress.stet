@@ -76,9 +76,6 @@ pub fn read_pieces(order: Order) -> List<Piece> {
   var pieces = List<Piece>()
   for index, entry in order.given.pieces {
     invariant are_read_as(order.given.pieces[..index], pieces, order)
-    invariant every valid: List<Piece> {
-      if are_read_as(order.given.pieces, valid, order) { pieces == valid[..index] }
-    }
 
     piece = next_piece(order, pieces, entry) catch fault {
       fail InvalidOrder { message: "piece {index + 1} {fault.description}" }
