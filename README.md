@@ -3,7 +3,8 @@
 Lays a sail order's panels in rows along rolls of cloth, and sends each row as a section to the next
 free cutting table. As the tables report cuts, flaws and jams, it lays out the rest again and finds
 room for recuts. It ends with a report of the bundles that are ready for sewing, the incomplete
-sails, the scrap, the cloth left on each roll and any tables that were dropped.
+sails, the scrap, the cloth left on each roll and any tables that were dropped. A run can be saved
+as it goes, and continued later.
 
 ## Running it
 
@@ -19,11 +20,11 @@ To cut the order on two pretend tables, which find flaws and jam:
 
 Progress goes to standard error, and the report to standard output. The exit code is 0 if every sail
 is complete, 1 if any isn't, 2 for a wrong command line or order, and 3 if the report couldn't be
-written. Ctrl-C stops the run, which still prints the report, and then ends by that signal (130).
-A second Ctrl-C ends it at once, and the report may be lost.
+written or a save failed during the run. Ctrl-C stops the run, which still prints the report, and
+then ends by that signal (130). A second Ctrl-C ends it at once, and the report may be lost.
 
-The run waits whenever nothing is reading its progress, as in a pager. If it's still waiting 10
-seconds after Ctrl-C, it ends with no report.
+The run waits whenever nothing is reading its progress, as in a pager, and for each save. If it's
+still waiting 10 seconds after Ctrl-C, it ends with no report.
 
 ## The order
 
@@ -34,10 +35,61 @@ seconds after Ctrl-C, it ends with no report.
                 {"name": "starboard", "length": 450, "width": 600, "thread": "width"}]}]}
 
 Sizes are whole millimeters, and include any seam allowance. A panel's `thread` names the side that
-has to lie along the roll. `along` is measured from the roll's free end as it was when the run
-began, and `across` from its left edge. `flaws` and `pairs` are optional. If cloth is short, sails
+has to lie along the roll. `along` is measured from the roll's free end as it was before any was
+used, and `across` from its left edge. `flaws` and `pairs` are optional. If cloth is short, sails
 that are listed earlier get it first. A sail that's left out is shown with a panel, or both halves
 of a pair, that found no room.
+
+## Saving a run, and going on
+
+    tmp/main run examples/order.json --save saved.json --table 127.0.0.1:7001
+
+This keeps saved.json as an order that says what's been done, with every known flaw. The file has to
+be new, or be the order itself. If it's neither, or can't be written at the start, no table is
+called and the exit code is 2. No section is sent, nothing that a table did is logged and no report
+is printed until the file has it. The file is always whole, even after a power cut, unless it's on a
+disk with no journal, such as FAT.
+
+If the cloth ran short, add a roll to the `rolls` in saved.json once the run has ended:
+
+    {"name": "C", "length": 9000, "width": 1400}
+
+Then see what's still to be cut, and go on:
+
+    tmp/main plan saved.json
+    tmp/main run saved.json --save saved.json --table 127.0.0.1:7001
+
+You can add a sail or a flaw in the same way. Measure a flaw from the roll's *original* free end,
+which is `used` more than from its new one. An order that has any pieces can only be run with
+`--save`. Only what's missing is laid, on unused cloth and by the rules for recuts, and the numbers
+go on from the old ones. The report and the exit code cover the old pieces too, with their marks,
+but `Dropped tables:` covers only this run.
+
+Three optional fields say what's been done, and you can write them by hand too:
+
+- A roll's `used` is the millimeters that have been taken from it, from 0 to its length.
+- `sections`, beside `rolls`, is how many sections have been made.
+- `pieces`, beside `rolls`, lists the pieces so far, numbered from 1 in order, as in
+  `{"piece":1,"sail":"jib","panel":"foot","roll":"A","area":{…},"state":"cut"}`. A state is `cut`,
+  `inspect` (cut and marked), `out` (not yet reported) or `scrap`.
+
+A piece that's `out`, or that crosses a flaw, becomes scrap. The other `cut` and `inspect` pieces
+are good. The order is refused, naming the first piece at fault by its place in the list, if that
+piece:
+
+- is misnumbered, or names an unknown sail, panel or roll;
+- isn't its panel's size, lying with the thread;
+- goes outside its roll's width or used part, or overlaps an earlier piece, even scrap;
+- is good, and an earlier good piece has the same panel, or is its mate on another roll.
+
+**A section that was made but never sent still counts as used,** and its pieces are scrap. That
+happens if a run is stopped or killed between saving a section and sending it. If it's the save that
+fails, the report counts that section, though the file may not.
+
+If a save fails, the run says why, sends no more sections and stops as for Ctrl-C, with exit code 3.
+The file still has all the cloth that was sent, but it may lack the last cuts, flaws and marks. So
+bring it up to date from the log and the report before you go on. A save also fails if you or
+another run have changed the file since the last one, so don't edit it while a run is using it.
 
 ## What a table says
 
@@ -60,7 +112,9 @@ each dropped table, and the reason that the log gives.
 
 A table is also dropped at its third jam in a row that names a ruined piece, even if it's the last
 table. Its count starts again only when it cuts a piece that's still wanted. The rest of its section
-goes to the next free table, as after any jam.
+goes to the next free table, as after any jam. **A cut starts the count again even if a jam then
+ruins that piece.** So a table that reports each piece cut and then ruins it is never dropped, and
+can use up the cloth.
 
 A report that can't be read, or that breaks the protocol, may have been about a flaw. So when a
 table is dropped for one, each piece that it cut from the last section it was given is marked
@@ -70,10 +124,17 @@ last one. A table that says `ready` is often given its next section at once.
 
 ## What's proved, and what's only tested
 
-**The order** (src/orders.stet). A file that decodes as an order is accepted exactly when it doesn't
-contradict itself, and the order then has just its rolls, sails and panels. Two panels are mates
-exactly when the file pairs them, and a sail lists each of its own panels once. A flaw that's
-measured from beyond the left edge or the free end is trimmed to just the cloth that it covers.
+**The order** (src/orders.stet). Apart from its pieces, a file that decodes as an order is accepted
+exactly when it doesn't contradict itself or have too many sections to number, and the order then
+has just its rolls, sails and panels. Two panels are mates exactly when the file pairs them, and a
+sail lists each of its own panels once. A flaw that's measured from beyond the left edge or the free
+end is trimmed to just the cloth that it covers.
+
+**What's been done** (src/progress.stet). An order's pieces are accepted exactly when none has a
+fault from the list above. The ledger then begins with just those pieces, each good or scrap as that
+section says, and with the order's used cloth and flaws. So the rules below hold for any order
+that's accepted. The order that's made for saving has the ledger's used cloth, flaws and pieces. It
+gives a piece as cut exactly when the ledger does, and then with any mark that it's told of.
 
 **The ledger** (src/ledger.stet), which records every piece before a table gets it:
 
@@ -95,8 +156,9 @@ still checks each piece, and it's proved that the check never fails.
 
 **The foreman** (src/foreman.stet), for any reports in any order:
 
-- A piece counts as cut exactly when it isn't scrap, and a table has reported it cut while recorded
-  as having its section. If that table says that a jam ruined it, it's scrap.
+- A piece counts as cut exactly when it isn't scrap, and the order gives it as cut or a table has
+  reported it cut while recorded as having its section. If that table says that a jam ruined it,
+  it's scrap.
 - A flaw on one of the rolls is recorded, even if its table was dropped after the report was read.
 - A section's message is addressed to the table that's recorded as having it. It gives the ledger's
   pieces, names and places, within cloth that counts as used, and none crosses a known flaw.
@@ -109,8 +171,11 @@ still checks each piece, and it's proved that the check never fails.
 - A report drops its table exactly when it breaks the protocol or brings that count to three, and
   drops no other table.
 - The run's outcome has each dropped table with its reason, and no other. It has a piece down for
-  inspection exactly when a table cut it from its last section and was dropped for a bad report. The
-  line that's made for such a piece ends with the mark. Putting the lines together is only tested.
+  inspection exactly when the order marks it, or a table cut it from its last section and was
+  dropped for a bad report. The line that's made for such a piece ends with the mark. Putting the
+  lines together is only tested.
+- Holding back unsent sections leaves none to be sent, and doesn't change the ledger. Each of their
+  tables goes back to the last section that it had.
 
 Nothing in those modules, or in writing the report's text, can panic, as long as memory lasts and
 the foreman is given the number of a table that exists.
@@ -126,12 +191,16 @@ the foreman is given the number of a table that exists.
 - That each new or jammed section is sent, and which pieces a table is told to skip.
 - Carrying reports and messages between the right table and the foreman (src/floor.stet), and
   reading the last of them before a run ends. A flaw is known only once its report has been read.
+- Saving (src/save_file.stet and src/floor.stet): that the file is written before anything is sent,
+  logged or reported, that it reads back as an order, and what happens when a save fails.
+- Which piece and which fault a refusal names.
 - The messages' JSON, and the order's field names.
 - What the plan and the report say, including the list of dropped tables and the panels that had no
   room. The exit code and the stand-in table.
 
 src/shift.tests plays random runs, and judges the messages and the printed report a millimeter at a
-time, without the ledger. src/main.tests adds network faults, and test/ uses real sockets.
+time, without the ledger. Some are killed, and go on from what they'd have saved. src/main.tests
+adds network faults, failing disks and power cuts, and test/ uses real sockets.
 
 The layout is greedy. It puts each panel where it takes the least cloth, and if that leaves a sail
 out, it tries filling the narrowest rolls first, and then the shortest. So it may use more cloth
@@ -139,4 +208,5 @@ than the best layout would, or miss a fit, even with a tenth of the cloth to spa
 as its longest panel, and panels never lie end to end within one.
 
 With frequent flaws and jams and too little cloth, a run of 2,000 panels takes a second or two of
-computing, and one of 6,000 about twenty.
+computing, and one of 6,000 about twenty. Each save writes the whole file, which is 2 MB for that
+one, so with `--save` it takes about half as long again.
