@@ -1,7 +1,9 @@
 # Notes
 
 ## Open questions
-None.
+- Should an order be refused if the two panels of a matched pair name different cloths? No roll can
+  take both (rules 4 and 12). For now the order is accepted, that sail is left out with "no room for
+  the pair", and the others are cut. Adding a roll won't help: the pair's `cloth` has to be mended.
 
 ## Rules that must always hold
 These hold across runs, for any order that's accepted, however it has been edited.
@@ -22,6 +24,7 @@ These hold across runs, for any order that's accepted, however it has been edite
     sent.
 11. Unless a save failed, the saved file has every cut and flaw that the log shows, and every mark
     that a logged drop brings.
+12. No panel that I'm given to sew is of the wrong cloth, even after a recut.
 
 ## Other rules
 - Each table listens on a TCP port, and speaks lines of JSON.
@@ -29,7 +32,8 @@ These hold across runs, for any order that's accepted, however it has been edite
   whole length counts as used from the moment that it's sent.
 - A sail that can't be finished isn't cut. Once its remaining panels don't all fit, none of them is
   laid, and the cloth goes to the other sails.
-- All rolls are the same cloth, so any panel may come from any roll that it fits.
+- A panel may come from any roll of its own cloth that it fits. Plain cloth has no name, so
+  `"cloth":"plain"` is another cloth, and `"cloth":null` is refused.
 - A matched pair can't span two sails.
 - Without `--save` nothing is saved, but the log names each section, cut and flaw as it happens.
 - Cutting waits while the log can't be written, since it may be the only record if the run dies.
