@@ -1138,3 +1138,57 @@ test "a file that's edited during a run is left alone, and one that's removed co
     expect run.wait_for_exit(1s) == 3 and scenarios.read_file("saved") == "my edit"
   })
 }
+
+// Gives a cloth to a roll or a panel.
+fn made_of(name: Str, entry: Str) -> Text { "\{\"cloth\":\"{name}\",{entry.trim_prefix("\{")}" }
+
+fn wide(roll: Str) -> Text { roll.replace(`"width":900`, `"width":1400`) }
+
+fn patched_jib() -> Text {
+  sail("jib", [panel("foot", 2000, 900), made_of("heavy", panel("patch", 500, 400))])
+}
+
+test "a blank cloth exits with 2" with scenarios {
+  with_tool(() => {
+    write_order([made_of(" ", roll("A", 5000))], [sail("jib", [panel("foot", 2000, 900)])])
+    expect run_command("plan order") == CommandResult {
+      exit_code: 2,
+      stderr: "sailcut: order: \"rolls[0].cloth\": must be printable, and not blank\n",
+    }
+  })
+}
+
+test "the report gives a roll's cloth only under Cloth, and the saved file keeps it"
+    with scenarios {
+  with_tool(() => {
+    write_begun_order(
+      [wide(used_roll("A", 5000, 2000)), made_of("heavy", used_roll("B", 3000, 500))],
+      patched_jib(),
+      2,
+      [
+        ("foot", "A", area(0, 0, 2000, 900), "cut"),
+        ("patch", "A", area(0, 900, 500, 400), "scrap"),
+        ("patch", "B", area(0, 0, 500, 400), "cut"),
+      ],
+    )
+    given = orders.parse(scenarios.read_file("order") else panic("it was just written")).given
+    expect run_command("run order --table 127.0.0.1:7001 --save order") == CommandResult {
+      stdout: """
+        Ready for sewing:
+          jib
+            foot: piece 1, roll A, 0-2000 mm along, 0-900 mm across
+            patch: piece 3, roll B, 0-500 mm along, 0-400 mm across
+        Incomplete: none
+        Scrap, not to be sewn:
+          piece 2 (jib/patch): scrapped in an earlier run
+        Cloth:
+          A: 2000 mm used + 3000 mm left = 5000 mm
+          B (heavy): 500 mm used + 2500 mm left = 3000 mm
+
+        """,
+    }
+
+    saved = scenarios.read_file("order") else panic("nothing was saved")
+    expect orders.parse(saved).given == given and saved.count(`"cloth"`) == 2
+  })
+}

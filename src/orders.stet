@@ -14,9 +14,11 @@ fn is_name(text: Str) -> Bool {
 // The side of a panel that the thread has to run along.
 pub type Thread = length | width
 
-// `used` is the cloth that was taken from the roll before this run.
+// `cloth` is none for plain cloth, here and in a panel. `used` is what was taken from the roll
+// before this run.
 pub data Roll {
   name: Name,
+  cloth: Name? = none,
   length: Extent,
   width: Extent,
   used: Position = 0,
@@ -28,6 +30,7 @@ pub data Roll {
 pub data Panel {
   name: Name,
   sail: Size,
+  cloth: Name? = none,
   length: Extent,
   width: Extent,
   thread: Thread,
@@ -126,8 +129,19 @@ pub data OrderFile {
 
 pub OrderFile is Json { is_saved = true }
 
+// A null isn't a name, and taking it for plain cloth could put a panel on the wrong roll.
+pub Roll is Json { null_is_none = false }
+pub PanelEntry is Json { null_is_none = false }
+
 pub data SailEntry { name: Name, panels: List<PanelEntry>, pairs: List<(Name, Name)> = [] }
-pub data PanelEntry { name: Name, length: Extent, width: Extent, thread: Thread }
+
+pub data PanelEntry {
+  name: Name,
+  cloth: Name? = none,
+  length: Extent,
+  width: Extent,
+  thread: Thread,
+}
 
 // The ledger checks these. Their numbers and names can be anything, so that it can say which piece
 // is the first at fault.
@@ -282,9 +296,9 @@ fn Order.add_sail(edit self, sail: SailEntry) {
   mates = find_mates(sail)
   first = @panels.size
   panels = List.filled_by(mates.size, index => {
-    PanelEntry { name, length, width, thread } = sail.panels[index]
+    PanelEntry { name, cloth, length, width, thread } = sail.panels[index]
     mate = mates[index].map(other => Size(first + other))
-    Panel { name, sail: @sails.size, length, width, thread, mate }
+    Panel { name, sail: @sails.size, cloth, length, width, thread, mate }
   })
 
   indexes = List.filled_by(panels.size, index => Size(first + index))

@@ -67,3 +67,16 @@ test "the count of sections has to leave room for more" {
   expect refusal(`"sails"`, `"sections": 9223372036854775807, "sails"`)
     == "there are too many sections to number another"
 }
+
+test "a roll and a panel may each name a cloth" {
+  order =
+    parse(example.replace("5000", `5000, "cloth": "red"`).replace("700", `700, "cloth": "Red"`))
+  expect order.rolls.map(roll => roll.cloth) == [none, "red"]
+  expect order.panels.map(panel => panel.cloth) == ["Red", none, none]
+}
+
+test "a cloth that isn't a name is refused, with its place" {
+  (length, place) = each(("5000", "rolls[1].cloth"), ("700", "sails[0].panels[0].cloth"))
+  name = each(`""`, `" "`, `"a\nb"`, `"\u001b[2J"`, "7", "null")
+  expect refusal(length, "{length}, \"cloth\": {name}").contains(place)
+}

@@ -5,7 +5,7 @@ import ./cloth { Area }
 import ./foreman { Outcome }
 import ./layout { Layout }
 import ./ledger { Ledger }
-import ./orders { Order }
+import ./orders { Order, Roll }
 
 // Lists the rows that a run would cut if nothing went wrong.
 pub fn plan(book: Ledger, proposed: Layout) -> Text {
@@ -20,7 +20,7 @@ pub fn plan(book: Ledger, proposed: Layout) -> Text {
 
   for index, roll in order.rolls {
     strip = proposed.strips[index]
-    text.add("Roll {roll.name}: {strip.end()} of {roll.length} mm\n")
+    text.add("Roll {title_of(roll)}: {strip.end()} of {roll.length} mm\n")
     for row in strip.rows {
       text.add("  row at {row.start}-{row.end} mm\n")
       for (panel, area) in row.panels { text.add("    {order.label(panel)}: {area.describe()}\n") }
@@ -32,6 +32,10 @@ pub fn plan(book: Ledger, proposed: Layout) -> Text {
   }
 
   text
+}
+
+fn title_of(roll: Roll) -> Text {
+  if roll.cloth is some(name) { "{roll.name} ({name})" } else { roll.name }
 }
 
 // The layout places a pair as one, so either half may be to blame.
@@ -115,7 +119,8 @@ fn cloth_left(book: Ledger) -> Text {
   var text = ""
   for index, roll in book.order.rolls {
     used = book.used[index]
-    text.add("  {roll.name}: {used} mm used + {book.remaining(index)} mm left = {roll.length} mm\n")
+    left = book.remaining(index)
+    text.add("  {title_of(roll)}: {used} mm used + {left} mm left = {roll.length} mm\n")
     for flaw in book.flaws[index] {
       if flaw.end() <= used or used == roll.length { continue }
       along = max(flaw.along - used, 0)
