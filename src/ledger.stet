@@ -244,8 +244,9 @@ fn Ledger.lay(edit self, roll: Size, spot: Spot) {
   panel = @order.panels[spot.panel]
   area = @area_of(spot)
 
-  // This is proved never to happen. It stays for builds that skip the proofs.
+  // These are proved never to happen. They stay for builds that skip the proofs.
   if not @has_room(roll, area) { panic("the layout put a panel where there's no room") }
+  if panel.cloth != @order.rolls[roll].cloth { panic("the layout put a panel on the wrong cloth") }
 
   for edit piece in @pieces {
     is_mate = panel.mate == piece.panel

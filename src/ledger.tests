@@ -61,3 +61,16 @@ test "a row that overlaps, crosses a flaw, overhangs or reuses cloth is stopped"
     ledger.take_row(0, [Spot { panel: 0, along: 100, across: 0 }, Spot { panel: 2, along, across }])
   }) fails tasks.StopReport { .. }
 }
+
+test "a row with a panel of another cloth is stopped" {
+  sim.allow_panics(1)
+  var file = samples.file_of([(100, 100)], [[(100, 100)]])
+  (of_roll, of_panel): (orders.Name?, orders.Name?) =
+    each(("heavy", none), (none, "heavy"), ("heavy", "Heavy"))
+  file.rolls[0].cloth = of_roll
+  file.sails[0].panels[0].cloth = of_panel
+  expect tasks.isolated(() => {
+    var ledger = Ledger.new(samples.read_order(file))
+    ledger.take_row(0, [Spot { panel: 0, along: 0, across: 0 }])
+  }) fails tasks.StopReport { .. }
+}

@@ -1192,3 +1192,135 @@ test "the report gives a roll's cloth only under Cloth, and the saved file keeps
     expect orders.parse(saved).given == given and saved.count(`"cloth"`) == 2
   })
 }
+
+fn heavy_body(name: Str) -> Text { sail(name, [made_of("heavy", panel("body", 2000, 900))]) }
+
+test "plan lays a patch on its own cloth, though it would fit beside the foot" with scenarios {
+  with_tool(() => {
+    write_order([wide(roll("A", 5000)), made_of("heavy", roll("B", 3000))], [patched_jib()])
+    expect run_command("plan order") == CommandResult {
+      stdout: """
+        Roll A: 2000 of 5000 mm
+          row at 0-2000 mm
+            jib/foot: 0-2000 mm along, 0-900 mm across
+        Roll B (heavy): 500 of 3000 mm
+          row at 0-500 mm
+            jib/patch: 0-500 mm along, 0-400 mm across
+
+        """,
+    }
+  })
+}
+
+test "plan leaves a sail out if its plain cloth is short, and lays the others" with scenarios {
+  with_tool(() => {
+    write_order(
+      [roll("A", 1500), made_of("heavy", roll("B", 5000))],
+      [patched_jib(), heavy_body("storm")],
+    )
+    expect run_command("plan order") == CommandResult {
+      exit_code: 1,
+      stdout: """
+        Roll A: 0 of 1500 mm
+        Roll B (heavy): 2000 of 5000 mm
+          row at 0-2000 mm
+            storm/body: 0-2000 mm along, 0-900 mm across
+        Left out: jib, with no room for foot
+
+        """,
+    }
+  })
+}
+
+test "plan chooses among the rolls of a panel's cloth" with scenarios {
+  with_tool(() => {
+    write_order(
+      [
+        made_of("red", roll("A", 5000)),
+        made_of("heavy", roll("B", 2500, `{"along":1000,"across":0,"length":100,"width":900}`)),
+        made_of("heavy", roll("C", 3000, `{"along":100,"across":0,"length":100,"width":900}`)),
+      ],
+      [heavy_body("storm")],
+    )
+    expect run_command("plan order") == CommandResult {
+      stdout: """
+        Roll A (red): 0 of 5000 mm
+        Roll B (heavy): 0 of 2500 mm
+        Roll C (heavy): 2200 of 3000 mm
+          row at 200-2200 mm
+            storm/body: 200-2200 mm along, 0-900 mm across
+
+        """,
+    }
+  })
+}
+
+test "cloths match only if their names are exactly the same" with scenarios {
+  with_tool(() => {
+    storm = heavy_body("storm").replace("heavy", each("Heavy", "heavy "))
+    write_order([made_of("heavy", roll("A", 5000))], [storm, heavy_body("trysail")])
+    expect run_command("plan order") == CommandResult {
+      exit_code: 1,
+      stdout: """
+        Roll A (heavy): 2000 of 5000 mm
+          row at 0-2000 mm
+            trysail/body: 0-2000 mm along, 0-900 mm across
+        Left out: storm, with no room for body
+
+        """,
+    }
+  })
+}
+
+test "a pair of two cloths has no room, since it can't be split" with scenarios {
+  with_tool(() => {
+    jib = paired_jib([panel("port", 500, 400), made_of("heavy", panel("starboard", 500, 400))])
+    write_order([roll("A", 5000), made_of("heavy", roll("B", 5000))], [jib])
+    expect run_command("plan order") == CommandResult {
+      exit_code: 1,
+      stdout: "Roll A: 0 of 5000 mm\nRoll B (heavy): 0 of 5000 mm\n{no_room_for_pair}",
+    }
+  })
+}
+
+test "a recut waits for a roll of its own cloth, which can be added to the saved file"
+    with scenarios {
+  with_tool(() => {
+    write_order([roll("A", 10_000), made_of("heavy", roll("B", 2500))], [heavy_body("storm")])
+    first = start_saving("order", "saved")
+    expect say("one", ready)
+      == `{"type":"section","section":1,"roll":"B","from":0,"to":2000,`
+        + `"pieces":[{"piece":1,"sail":"storm","panel":"body",`
+        + `"area":{"along":0,"across":0,"length":2000,"width":900}}]}`
+        + "\n"
+    flaw = `{"type":"flaw","roll":"B","area":{"along":1000,"across":0,"length":100,"width":900}}`
+    expect not say("one", "{flaw}\n{ready}").contains("section")
+    expect first.wait_for_exit(1s) == 1 and first.stdout() == """
+      Ready for sewing: none
+      Incomplete:
+        storm (no room for body)
+          body: missing
+      Scrap, not to be sewn:
+        piece 1 (storm/body): it crosses a flaw
+      Cloth:
+        A: 0 mm used + 10000 mm left = 10000 mm
+        B (heavy): 2000 mm used + 500 mm left = 2500 mm
+
+      """
+    expect not first.stderr().contains("heavy")
+
+    var saved = saved_order()
+    expect saved.rolls.map(roll => roll.cloth) == [none, "heavy"]
+    expect saved.sails[0].panels[0].cloth == "heavy"
+    saved.rolls.push(orders.Roll { name: "C", cloth: "heavy", length: 3000, width: 1400 })
+    write_file("saved", json.encode(saved))
+
+    second = start_saving("saved", "saved", "two", 7002)
+    section = say("two", ready)
+    expect section.contains(`"section":2,"roll":"C","from":0,"to":2000,"pieces":[{"piece":2,`)
+    _ = finish_piece("two", 2)
+    expect second.wait_for_exit(1s) == 0
+    expect second.stdout().starts_with("Ready for sewing:\n  storm\n    body: piece 2, roll C,")
+    expect second.stdout().contains("A: 0 mm used + 10000 mm left = 10000 mm")
+  })
+}

@@ -3,7 +3,7 @@ must not panic
 
 import ./cloth { Area, Extent, Position }
 import ./ledger { Ledger, Spot, follows_thread }
-import ./orders { Order, Panel }
+import ./orders { Name, Order, Panel }
 
 // Panels side by side, which all begin at `start`. `filled` is the sum of their widths.
 pub type Row {
@@ -73,6 +73,7 @@ pub fn Row.spots(self) -> List<Spot> {
 // The rows are in order along the roll, from `start`. There's a gap before one that had to skip a
 // flaw, which a smaller panel may still use. `shapes` is the order's panels.
 pub type Strip {
+  cloth: Name?,
   start: Position,
   length: Extent,
   pub readonly width: Extent,
@@ -160,6 +161,7 @@ pub fn Strip.new(book: Ledger, roll: Size) -> Strip {
 
   start = book.used[roll]
   Strip {
+    cloth: book.order.rolls[roll].cloth,
     start,
     length: book.order.rolls[roll].length,
     width: book.order.rolls[roll].width,
@@ -180,7 +182,7 @@ pub fn Strip.find_room(self, panel: Panel) -> Room? {
   claim if result is some(room) { 0 <= room.cost <= cloth.max_mm * cloth.max_mm }
   claim terminates
 
-  if panel.roll_width() > @width { return none }
+  if panel.cloth != @cloth or panel.roll_width() > @width { return none }
 
   var gap_start: Int = @start
   for index, row in @rows {
