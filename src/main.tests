@@ -1324,3 +1324,40 @@ test "a recut waits for a roll of its own cloth, which can be added to the saved
     expect second.stdout().contains("A: 0 mm used + 10000 mm left = 10000 mm")
   })
 }
+
+// The heavy patch has been laid beside the foot on the plain roll, and ended in this state.
+fn write_patch_on_plain_roll(state: Str) {
+  write_begun_order(
+    [wide(used_roll("A", 5000, 2000)), made_of("heavy", roll("B", 3000))],
+    patched_jib(),
+    1,
+    [("foot", "A", area(0, 0, 2000, 900), "cut"), ("patch", "A", area(0, 900, 500, 400), state)],
+  )
+}
+
+test "an order with a good piece of the wrong cloth exits with 2, and names it" with scenarios {
+  with_tool(() => {
+    write_patch_on_plain_roll("cut")
+    command = each("plan order", "run order --table 127.0.0.1:7001 --save order")
+    expect run_command(command) == CommandResult {
+      exit_code: 2,
+      stderr: "sailcut: order: piece 2 is on a roll of the wrong cloth\n",
+    }
+  })
+}
+
+test "plan recuts an unreported piece of the wrong cloth from the right one" with scenarios {
+  with_tool(() => {
+    write_patch_on_plain_roll("out")
+    expect run_command("plan order") == CommandResult {
+      stdout: """
+        Already cut: 1 of 2 panels
+        Roll A: 2000 of 5000 mm
+        Roll B (heavy): 500 of 3000 mm
+          row at 0-500 mm
+            jib/patch: 0-500 mm along, 0-400 mm across
+
+        """,
+    }
+  })
+}

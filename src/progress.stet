@@ -15,6 +15,7 @@ table Fault     | description: Str {
   off_the_side  | "goes outside its roll's width"
   on_new_cloth  | "goes outside its roll's used part"
   overlapping   | "overlaps an earlier piece"
+  wrong_cloth   | "is on a roll of the wrong cloth"
   cut_twice     | "is a second good piece for its panel"
   split_pair    | "is on a different roll from its mate"
 }
@@ -103,6 +104,8 @@ fn next_piece(order: Order, earlier: [Piece], entry: PieceEntry) -> Piece {
   }
 
   if not piece.is_good() { return piece }
+
+  if order.panels[piece.panel].cloth != order.rolls[piece.roll].cloth { fail Fault.wrong_cloth }
 
   mate = order.panels[piece.panel].mate
   for other in earlier {

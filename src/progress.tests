@@ -113,6 +113,31 @@ test "a panel has one good piece, on the same roll as its mate's" {
   expect refusal(numbered([other, scrap])) == "accepted"
 }
 
+test "a good piece has to be on a roll of its panel's cloth, but scrap needn't be" {
+  var file = orders.parse("\{{cloth_and_sails}}").given
+  cloths: [orders.Name?] = [none, "heavy", "Heavy"]
+  (of_roll, of_panel) = (each(0..3), each(0..3))
+  file.rolls[0].cloth = cloths[of_roll]
+  file.sails[0].panels[0].cloth = cloths[of_panel]
+  (piece, is_good) = each(
+    (entry("foot", "A", 0, :cut), true),
+    (entry("foot", "A", 0, :inspect), true),
+    (entry("foot", "A", 0, :out), false),
+    (entry("foot", "A", 0, :scrap), false),
+    (entry("foot", "A", 200, :cut), false),  // These two cross the flaw.
+    (entry("foot", "A", 200, :inspect), false),
+  )
+  file.pieces = numbered([entry("port", "B", 0), piece])
+  order = orders.parse(json.encode(file))
+  if is_good and of_roll != of_panel {
+    expect Ledger.new(order) fails InvalidOrder {
+      message: "piece 2 is on a roll of the wrong cloth",
+    }
+  } else {
+    expect Ledger.new(order).pieces[1].is_good() == is_good
+  }
+}
+
 test "an order that has nothing to scrap is written as it was read" {
   entries = numbered([
     entry("port", "A", 0, :scrap),
