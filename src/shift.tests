@@ -5,7 +5,7 @@ import random
 import ./cloth { Area }
 import ./foreman { Foreman, Outcome }
 import ./ledger { Ledger, ScrapReason }
-import ./orders { Order, OrderFile }
+import ./orders { Name, Order, OrderFile }
 import ./progress
 import ./protocol { Flaw, Jam, Outline, PieceNumber, Section }
 import ./report
@@ -26,6 +26,7 @@ type Move =
   | vanish
   | misreport(Mistake)
   | restart
+  | change_cloth(panel: Size, roll: Station)
 
 type Mistake = garbled | out_of_turn | cut_elsewhere | jam_elsewhere | flaw_off_roll
 
@@ -110,7 +111,8 @@ fn Shift.play(edit self, station: Size, move: Move) {
       @leave(station)
     }
     :misreport(mistake) => if station > 0 { @misreport(station, mistake) }
-    :restart => @restart()
+    :restart => @restart(@saved_file())
+    :change_cloth(panel, roll) => @change_cloth(panel, roll)
   }
 
   @boss.dispatch(0s)
@@ -125,10 +127,41 @@ fn Shift.play(edit self, station: Size, move: Move) {
   }
 }
 
-// Kills the run, and goes on from what it would have saved, with all the tables back.
-fn Shift.restart(edit self) {
-  saved = json.encode(progress.order_file(@boss.book, @boss.sections_made, @boss.to_inspect()))
-  @boss = Foreman(Ledger.new(orders.parse(saved)), spare + 1)
+fn Shift.saved_file(self) -> OrderFile {
+  progress.order_file(@boss.book, @boss.sections_made, @boss.to_inspect())
+}
+
+// Edits the saved file to give a panel this roll's cloth. If that's refused, the run carries on.
+fn Shift.change_cloth(edit self, index: Size, roll: Size) {
+  if index >= @order.panels.size or roll >= @order.rolls.size { return }
+
+  panel = @order.panels[index]
+  wanted = @order.rolls[roll].cloth
+  var file = @saved_file()
+  for edit entry in file.sails[panel.sail].panels {
+    if entry.name == panel.name { entry.cloth = wanted }
+  }
+
+  order = samples.read_order(file)
+  if wanted != panel.cloth and @good_piece(panel) is some((_, good)) and @cut.has(good.piece) {
+    message = "piece {good.piece} is on a roll of the wrong cloth"
+    refusal = {
+      _ = Ledger.new(order)
+      "accepted"
+    } catch e {
+      e.message
+    }
+
+    expect refusal == message
+  } else {
+    @order = order
+    @restart(file)
+  }
+}
+
+// Kills the run, and goes on from this file, with all the tables back.
+fn Shift.restart(edit self, saved: OrderFile) {
+  @boss = Foreman(Ledger.new(orders.parse(json.encode(saved))), spare + 1)
 
   for piece in @outlines.keys() {
     if not @cut.has(piece) {
@@ -202,6 +235,7 @@ fn Shift.receive(edit self, station: Size, section: Section) {
   for outline in section.pieces {
     area = outline.area
     panel = @order.panels.first_where(panel => panel.name == outline.panel) else panic("no panel")
+    expect panel.cloth == roll.cloth
     sides = (area.length, area.width)
     expect (if panel.thread is :length { sides } else { (sides.1, sides.0) })
       == (panel.length, panel.width)
@@ -278,7 +312,8 @@ fn Shift.check_report(self, text: Str) {
   expect without_reasons(part_of(text, "Scrap, not to be sewn"), ": ") == scrap
   for roll in @order.rolls {
     used = @unrolled.get(roll.name) else 0
-    line = "  {roll.name}: {used} mm used + {roll.length - used} mm left = {roll.length} mm\n"
+    title = roll.name + (roll.cloth.map(name => " ({name})") else "")
+    line = "  {title}: {used} mm used + {roll.length - used} mm left = {roll.length} mm\n"
     expect part_of(text, "Cloth").contains(line)
   }
 
@@ -322,6 +357,7 @@ fn Shift.check_ending(self, ending: Outcome) {
     expect outline.panel == panel.name and outline.sail == @order.sails[panel.sail].name
     expect @cut.has(number) and not @ruined.has(number) and not @skipped.has(number)
     expect not @flawed.has_any(cells(roll, outline.area))
+    expect @order.rolls.any(given => given.name == roll and given.cloth == panel.cloth)
     if panel.mate is some(mate) and book.cut_piece(mate) is some(other) {
       expect @outlines[other + 1].0 == roll
     }
@@ -364,10 +400,8 @@ fn random_file(edit rng: random.Rng, roll_length: Int) -> OrderFile {
   file
 }
 
-fn busy_shift(seed: Int, roll_length: Int, has_restarts: Bool = false) -> Outcome {
-  var rng = random.new(seed)
-  order = samples.read_order(random_file(edit rng, roll_length))
-  moves = List.filled_by(80, _ => {
+fn busy_moves(edit rng: random.Rng, has_restarts: Bool) -> List<(Station, Move)> {
+  List.filled_by(80, _ => {
     flaw = SampleFlaw { along: rng.below(25), across: 1 + rng.below(6), length: 1, width: 2 }
     move: Move = match rng.below(50) {
       0 => :vanish
@@ -382,8 +416,12 @@ fn busy_shift(seed: Int, roll_length: Int, has_restarts: Bool = false) -> Outcom
 
     (Station(rng.below(3)), move)
   })
+}
 
-  play_shift(order, moves)
+fn busy_shift(seed: Int, roll_length: Int, has_restarts: Bool = false) -> Outcome {
+  var rng = random.new(seed)
+  order = samples.read_order(random_file(edit rng, roll_length))
+  play_shift(order, busy_moves(edit rng, has_restarts))
 }
 
 test "the rules hold on busy runs that are short of cloth" {
@@ -414,6 +452,52 @@ test "the rules hold across runs that are killed, and go on from what they saved
 test "the rules hold across runs from any seed" (seed: Int) {
   _ = busy_shift(seed, 20, has_restarts: true)
   expect busy_shift(seed, 500, has_restarts: true).is_complete()
+}
+
+// Each roll has a twin, so that a pair can move. The halves of a pair have the same cloth.
+fn mixed_file(edit rng: random.Rng, roll_length: Int) -> OrderFile {
+  cloths: [Name?] = [none, "heavy", "Heavy"]
+  var file = random_file(edit rng, roll_length)
+  for index, edit roll in file.rolls { roll.cloth = cloths[index] }
+  file.rolls += file.rolls.map(roll => orders.Roll { ..roll, name: "{roll.name}2" })
+  for edit sail in file.sails {
+    (first, second) = sail.pairs[0]
+    of_pair = rng.below(3)
+    for edit panel in sail.panels {
+      is_paired = panel.name == first or panel.name == second
+      panel.cloth = cloths[if is_paired { of_pair } else { rng.below(3) }]
+    }
+  }
+
+  file
+}
+
+fn mixed_shift(seed: Int, roll_length: Int, edits: Size) -> Outcome {
+  var rng = random.new(seed)
+  order = samples.read_order(mixed_file(edit rng, roll_length))
+  var moves = busy_moves(edit rng, has_restarts: true)
+  for _ in 0..edits {
+    moves.insert(rng.below(moves.size), (0, :change_cloth(rng.below(20), rng.below(3))))
+  }
+
+  play_shift(order, moves)
+}
+
+test "each panel is of its own cloth, through recuts, kills and edits to the saved file" {
+  endings = List.filled_by(200, seed => mixed_shift(seed, 10 + seed % 20, edits: seed % 5))
+  expect endings.any(ending => ending.is_complete())
+    and endings.any(ending => not ending.is_complete())
+  expect endings.any(ending => report.outcome(ending).contains("its pair moved"))
+
+  // Some edits left scrap that's now of the wrong cloth.
+  expect endings.any(ending => ending.book.pieces.any(piece => {
+    ending.book.order.panels[piece.panel].cloth != ending.book.order.rolls[piece.roll].cloth
+  }))
+}
+
+test "the rules hold on several cloths from any seed" (seed: Int) {
+  _ = mixed_shift(seed, 15, edits: 3)
+  expect mixed_shift(seed, 500, edits: 0).is_complete()
 }
 
 // These tables ruin about as many pieces as they cut, with every other kind of report in between.

@@ -1,7 +1,7 @@
 #!/usr/bin/env python3
 # Cuts a large order on four stand-in tables, with too little cloth for all of it, and checks the
 # printed report against the rules. Then it does so again, in a saved run that's killed partway and
-# goes on. An argument sets the number of sails.
+# goes on, and once more with two cloths. An argument sets the number of sails.
 import contextlib
 import json
 import os
@@ -33,9 +33,15 @@ rolls = [{"name": f"r{n}", "length": 100_000, "width": rng.choice([910, 1400])}
 sails = [{"name": f"s{n}", "panels": [make_panel(p) for p in range(20)],
           "pairs": [["p0", "p1"], ["p2", "p3"]]} for n in range(sail_count)]
 flaws = [make_flaw(roll) for roll in rolls for _ in range(8)]
-for name, contents in [("order", {"rolls": rolls, "sails": sails}), ("flaws", flaws)]:
+
+
+def write(name, contents):
     with open(name, "w") as file:
         json.dump(contents, file)
+
+
+write("order", {"rolls": rolls, "sails": sails})
+write("flaws", flaws)
 
 
 @contextlib.contextmanager
@@ -95,9 +101,11 @@ def check_report(run):
             pieces[sail, match[1]] = (match[2], *map(int, match.groups()[2:]))
     assert len(pieces) + incomplete.count("missing") == 20 * sail_count
 
+    cloths = {roll["name"]: roll.get("cloth") for roll in rolls}
     for sail in sails:
         for panel in sail["panels"]:
             if piece := pieces.get((sail["name"], panel["name"])):
+                assert cloths[piece[0]] == panel.get("cloth")
                 sides = (piece[2] - piece[1], piece[4] - piece[3])
                 assert sides[0] == panel[panel["thread"]]
                 assert sorted(sides) == sorted([panel["length"], panel["width"]])
@@ -106,7 +114,8 @@ def check_report(run):
             assert len({half[0] for half in halves}) <= 1
 
     for roll in rolls:
-        lengths = re.search(rf" {roll['name']}: (\d+) mm used \+ (\d+) mm", rest)
+        title = roll["name"] + (f" ({roll['cloth']})" if "cloth" in roll else "")
+        lengths = re.search(rf" {re.escape(title)}: (\d+) mm used \+ (\d+) mm", rest)
         used, left = map(int, lengths.groups())
         assert used + left == roll["length"]
         areas = [flaw["area"] for flaw in flaws if flaw["roll"] == roll["name"]]
@@ -134,3 +143,8 @@ sections = r"section \d+, roll (\w+) at (\d+)-(\d+) mm"
 first_sections = re.findall(sections, first_log)
 for roll, start, _ in re.findall(sections, second.stderr):
     assert all(int(end) <= int(start) for old, _, end in first_sections if old == roll)
+
+for entry in rolls[::2] + [panel for sail in sails for panel in sail["panels"][2:12]]:
+    entry["cloth"] = "heavy"
+write("mixed", {"rolls": rolls, "sails": sails})
+check_report(cut("mixed"))
