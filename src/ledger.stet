@@ -82,6 +82,13 @@ pub type Ledger {
     }
   }
 
+  // No good piece is of the wrong cloth.
+  claim every piece in @pieces {
+    if piece.is_good() {
+      @order.rolls[piece.roll].cloth == @order.panels[piece.panel].cloth
+    }
+  }
+
   // A panel has at most one good piece, and those of a matched pair are on the same roll.
   claim every i, a in @pieces {
     every j, b in @pieces {
@@ -164,13 +171,15 @@ spec fn is_laid_at(piece: Piece, roll: Size, spot: Spot) -> Bool {
     and piece.area.across == spot.across
 }
 
-// Whether these are panels of the order, on unused cloth, and clear of the flaws and each other.
+// Whether these are panels of the order, on unused cloth of their own kind, and clear of the flaws
+// and each other.
 pub spec fn Ledger.can_take(self, roll: Size, spots: [Spot]) -> Bool {
   roll < @used.size
     and (every spot in spots { spot.panel < @order.panels.size })
     and every j, spot in spots {
       area = @area_of(spot)
-      @used[roll] <= area.along
+      @order.panels[spot.panel].cloth == @order.rolls[roll].cloth
+        and @used[roll] <= area.along
         and area.end() <= @order.rolls[roll].length
         and area.right() <= @order.rolls[roll].width
         and (every flaw in @flaws[roll] { not area.overlaps(flaw) })
@@ -230,6 +239,7 @@ pub fn Ledger.take_row(edit self, roll: Size, spots: [Spot]) {
 fn Ledger.lay(edit self, roll: Size, spot: Spot) {
   require roll < @used.size and spot.panel < @order.panels.size
   proved require @has_room(roll, @area_of(spot))
+  proved require @order.panels[spot.panel].cloth == @order.rolls[roll].cloth
   claim never panics
   claim @flaws == old @flaws and @pieces.size == (old @pieces).size + 1
   claim @pieces.last() is some(piece)
@@ -349,11 +359,13 @@ pub proof fn a_bundle_is_fit_to_sew(book: Ledger, sail: Size, bundle: List<Size>
     every i in 0..j { book.pieces[bundle[i]].panel != book.pieces[piece].panel }
   }
 
-  // Each has been cut, the right way round, and has its mate beside it from the same roll.
+  // Each has been cut from its own cloth, the right way round, and has its mate beside it from the
+  // same roll.
   claim every index in bundle {
     piece = book.pieces[index]
     panel = book.order.panels[piece.panel]
     piece.state is :cut
+      and book.order.rolls[piece.roll].cloth == panel.cloth
       and follows_thread(piece.area, panel)
       and if panel.mate is some(mate) {
         any other in bundle {

@@ -212,6 +212,7 @@ spec fn is_sail_of(entry: SailEntry, sail: Sail, panels: [Panel]) -> Bool {
     and every i, given in entry.panels {
       panels.get(sail.panels[i]) is some(panel)
         and panel.name == given.name
+        and panel.cloth == given.cloth
         and panel.length == given.length
         and panel.width == given.width
         and panel.thread == given.thread

@@ -14,8 +14,8 @@ table Fault     | description: Str {
   wrong_size    | "isn't its panel's size, lying with the thread"
   off_the_side  | "goes outside its roll's width"
   on_new_cloth  | "goes outside its roll's used part"
-  overlapping   | "overlaps an earlier piece"
   wrong_cloth   | "is on a roll of the wrong cloth"
+  overlapping   | "overlaps an earlier piece"
   cut_twice     | "is a second good piece for its panel"
   split_pair    | "is on a different roll from its mate"
 }
@@ -33,17 +33,19 @@ spec fn describes(entry: PieceEntry, piece: Piece, order: Order) -> Bool {
     and entry.area.width == piece.area.width
 }
 
-// Whether the entry stands for this piece, which is the right way round and on used cloth.
+// Whether the entry stands for this piece, which is the right way round and on used cloth. Only
+// scrap may be of the wrong cloth.
 spec fn is_read_as(entry: PieceEntry, piece: Piece, order: Order) -> Bool {
   if not describes(entry, piece, order) { return false }
 
   roll = order.rolls[piece.roll]
   is_flawed = any flaw in roll.flaws { piece.area.overlaps(flaw) }
+  is_own_cloth = roll.cloth == order.panels[piece.panel].cloth
   follows_thread(piece.area, order.panels[piece.panel])
     and piece.area.end() <= roll.used
     and piece.area.right() <= roll.width
     and match piece.state {
-      :cut => entry.state is :cut | :inspect and not is_flawed
+      :cut => entry.state is :cut | :inspect and not is_flawed and is_own_cloth
       :scrapped(:flawed) => entry.state is :cut | :inspect and is_flawed
       :scrapped(:unreported) => entry.state is :out
       :scrapped(:earlier) => entry.state is :scrap
@@ -105,8 +107,6 @@ fn next_piece(order: Order, earlier: [Piece], entry: PieceEntry) -> Piece {
 
   if not piece.is_good() { return piece }
 
-  if order.panels[piece.panel].cloth != order.rolls[piece.roll].cloth { fail Fault.wrong_cloth }
-
   mate = order.panels[piece.panel].mate
   for other in earlier {
     if not other.is_good() { continue }
@@ -134,7 +134,10 @@ fn piece_of(order: Order, entry: PieceEntry) -> Piece {
   if along < 0 or along > order.rolls[roll].used - length { fail Fault.on_new_cloth }
 
   area = shape.area_at(along, across)
-  Piece { panel, roll, area, state: state_of(entry.state, order.rolls[roll], area) }
+  state = state_of(entry.state, order.rolls[roll], area)
+  if state is :cut and shape.cloth != order.rolls[roll].cloth { fail Fault.wrong_cloth }
+
+  Piece { panel, roll, area, state }
 }
 
 fn state_of(given: PieceState, roll: Roll, area: Area) -> State {
@@ -152,6 +155,7 @@ pub fn order_file(book: Ledger, sections: SectionCount, marked: [Size]) -> Order
   claim result.rolls.size == book.used.size and every i, roll in result.rolls {
     given = book.order.rolls[i]
     (roll.name, roll.length, roll.width) == (given.name, given.length, given.width)
+      and roll.cloth == given.cloth
       and roll.used == book.used[i]
       and roll.flaws == book.flaws[i]
   }

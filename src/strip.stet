@@ -89,10 +89,13 @@ pub type Strip {
     every i in 0..j { @rows[i].end <= row.start }
   }
 
-  // Each panel has its own sizes, and is on the roll and clear of the flaws.
+  // Each panel has its own cloth and sizes, and is on the roll and clear of the flaws.
   claim every row in @rows {
     every (panel, area) in row.panels {
-      panel < @shapes.size and follows_thread(area, @shapes[panel]) and @is_clear(area)
+      panel < @shapes.size
+        and @shapes[panel].cloth == @cloth
+        and follows_thread(area, @shapes[panel])
+        and @is_clear(area)
     }
   }
 
@@ -100,7 +103,8 @@ pub type Strip {
 
 // Whether the two differ only in their rows.
 pub spec fn Strip.has_cloth_of(self, other: Strip) -> Bool {
-  @start == other.start
+  @cloth == other.cloth
+    and @start == other.start
     and @length == other.length
     and @width == other.width
     and @flaws == other.flaws
@@ -113,6 +117,7 @@ pub spec fn Strip.is_for(self, order: Order) -> Bool { @shapes == order.panels }
 pub spec fn Strip.is_rest_of(self, book: Ledger, roll: Int) -> Bool {
   0 <= roll < book.used.size
     and @is_for(book.order)
+    and @cloth == book.order.rolls[roll].cloth
     and @start >= book.used[roll]
     and @length == book.order.rolls[roll].length
     and @width == book.order.rolls[roll].width
@@ -179,6 +184,7 @@ pub fn Strip.end(self) -> Int { @rows.last()?.end else @start }
 // Finds the first place for the panel, which is also the one that uses the least cloth.
 pub fn Strip.find_room(self, panel: Panel) -> Room? {
   claim if result is some(room) { @is_free(room) and follows_thread(room.area, panel) }
+  claim if result is not none { panel.cloth == @cloth }
   claim if result is some(room) { 0 <= room.cost <= cloth.max_mm * cloth.max_mm }
   claim terminates
 
@@ -286,6 +292,7 @@ pub spec fn Strip.can_hold(self, panels: [Size]) -> Bool {
 pub fn Strip.place(edit self, panel: Size, room: Room) {
   proved require @is_free(room)
     and panel < @shapes.size
+    and @shapes[panel].cloth == @cloth
     and follows_thread(room.area, @shapes[panel])
   claim @is_placed(old self, panel, room)
 
@@ -332,6 +339,7 @@ pub fn Strip.avoid(edit self, flaws: [Area]) {
 // Whether this is what's left of the earlier strip once this row, its first, has been taken.
 pub spec fn Strip.is_after(self, row: Row, earlier: Strip) -> Bool {
   earlier.rows == [row] + @rows
+    and @cloth == earlier.cloth
     and @start == row.end
     and @length == earlier.length
     and @width == earlier.width
