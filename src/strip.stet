@@ -188,7 +188,7 @@ pub fn Strip.find_room(self, panel: Panel) -> Room? {
   claim if result is some(room) { 0 <= room.cost <= cloth.max_mm * cloth.max_mm }
   claim terminates
 
-  if panel.cloth != @cloth or panel.roll_width() > @width { return none }
+  if panel.roll_width() > @width or panel.cloth != @cloth { return none }
 
   var gap_start: Int = @start
   for index, row in @rows {
@@ -197,8 +197,8 @@ pub fn Strip.find_room(self, panel: Panel) -> Room? {
     if @fit_between(panel, gap_start, row.start) is some(area) { return @room(index, true, area) }
 
     // A row may grow as far as the next one.
-    limit = @rows.get(index + 1)?.start else @length
-    if row.filled + panel.roll_width() <= @width and row.start + panel.roll_length() <= limit {
+    if row.filled + panel.roll_width() <= @width
+        and row.start + panel.roll_length() <= (@rows.get(index + 1)?.start else @length) {
       if @fit_across(panel, row.start, row.panels) is some(area) {
         return @room(index, false, area)
       }
