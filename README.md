@@ -40,6 +40,21 @@ used, and `across` from its left edge. `flaws` and `pairs` are optional. If clot
 that are listed earlier get it first. A sail that's left out is shown with a panel, or both halves
 of a pair, that found no room.
 
+A roll and a panel may each name a `cloth`. Those that name none are plain cloth:
+
+    {"rolls": [{"name": "A", "length": 5000, "width": 1400},
+               {"name": "B", "length": 3000, "width": 900, "cloth": "heavy"}],
+     "sails": [{"name": "jib", "panels": [
+                {"name": "foot", "length": 2000, "width": 900, "thread": "length"},
+                {"name": "patch", "length": 500, "width": 400, "thread": "length",
+                 "cloth": "heavy"}]}]}
+
+A panel is laid and recut only on a roll of its own cloth, so a plain panel needs a plain roll.
+Names have to be exactly the same, so `Heavy` isn't `heavy`. If a panel's cloth runs short, or no
+roll has it, its sail is left out. So is a sail with a pair whose halves are of different cloths,
+since no roll can take both. The plan and the report's `Cloth:` give a roll's cloth after its
+name, as in `B (heavy)`.
+
 ## Saving a run, and going on
 
     tmp/main run examples/order.json --save saved.json --table 127.0.0.1:7001
@@ -50,7 +65,8 @@ called and the exit code is 2. No section is sent, nothing that a table did is l
 is printed until the file has it. The file is always whole, even after a power cut, unless it's on a
 disk with no journal, such as FAT.
 
-If the cloth ran short, add a roll to the `rolls` in saved.json once the run has ended:
+If the cloth ran short, add a roll to the `rolls` in saved.json once the run has ended, with its
+`cloth` unless it's plain:
 
     {"name": "C", "length": 9000, "width": 1400}
 
@@ -80,6 +96,7 @@ piece:
 - is misnumbered, or names an unknown sail, panel or roll;
 - isn't its panel's size, lying with the thread;
 - goes outside its roll's width or used part, or overlaps an earlier piece, even scrap;
+- is good, and its roll isn't of its panel's cloth;
 - is good, and an earlier good piece has the same panel, or is its mate on another roll.
 
 **A section that was made but never sent still counts as used,** and its pieces are scrap. That
@@ -126,21 +143,23 @@ last one. A table that says `ready` is often given its next section at once.
 
 **The order** (src/orders.stet). Apart from its pieces, a file that decodes as an order is accepted
 exactly when it doesn't contradict itself or have too many sections to number, and the order then
-has just its rolls, sails and panels. Two panels are mates exactly when the file pairs them, and a
-sail lists each of its own panels once. A flaw that's measured from beyond the left edge or the free
-end is trimmed to just the cloth that it covers.
+has just its rolls, sails and panels, with their cloths. Two panels are mates exactly when the file
+pairs them, and a sail lists each of its own panels once. A flaw that's measured from beyond the
+left edge or the free end is trimmed to just the cloth that it covers.
 
 **What's been done** (src/progress.stet). An order's pieces are accepted exactly when none has a
 fault from the list above. The ledger then begins with just those pieces, each good or scrap as that
 section says, and with the order's used cloth and flaws. So the rules below hold for any order
-that's accepted. The order that's made for saving has the ledger's used cloth, flaws and pieces. It
-gives a piece as cut exactly when the ledger does, and then with any mark that it's told of.
+that's accepted. The order that's made for saving has every `cloth`, and the ledger's used cloth,
+flaws and pieces. It gives a piece as cut exactly when the ledger does, and then with any mark that
+it's told of.
 
 **The ledger** (src/ledger.stet), which records every piece before a table gets it:
 
 - No two pieces overlap, and none hangs over its roll or is turned against its thread direction.
 - Recording a flaw scraps every piece that crosses it, cut or not, and no other. No flaw is
   forgotten.
+- Every piece that isn't scrap, and so every piece in a bundle, is on a roll of its panel's cloth.
 - A panel has at most one piece that isn't scrap, and those of a matched pair are on the same roll.
 - Used and remaining millimeters add up to each roll's starting length, neither is negative, and
   every piece lies in the used part.
@@ -151,8 +170,8 @@ gives a piece as cut exactly when the ledger does, and then with any mark that i
   scrap, and the bundle holds one such piece for each panel and nothing else.
 
 **The layout** (src/layout.stet and src/strip.stet). Every row that a run takes from it is on unused
-cloth, within the roll, and clear of itself and of every flaw that has been recorded. The ledger
-still checks each piece, and it's proved that the check never fails.
+cloth of its panels' own kind, within the roll, and clear of itself and of every flaw that has been
+recorded. The ledger still checks each piece, and it's proved that the check never fails.
 
 **The foreman** (src/foreman.stet), for any reports in any order:
 
@@ -199,13 +218,15 @@ the foreman is given the number of a table that exists.
   room. The exit code and the stand-in table.
 
 src/shift.tests plays random runs, and judges the messages and the printed report a millimeter at a
-time, without the ledger. Some are killed, and go on from what they'd have saved. src/main.tests
-adds network faults, failing disks and power cuts, and test/ uses real sockets.
+time, without the ledger. Some are killed, and go on from what they'd have saved, perhaps with a
+panel's cloth changed. src/main.tests adds network faults, failing disks and power cuts, and test/
+uses real sockets.
 
 The layout is greedy. It puts each panel where it takes the least cloth, and if that leaves a sail
 out, it tries filling the narrowest rolls first, and then the shortest. So it may use more cloth
-than the best layout would, or miss a fit, even with a tenth of the cloth to spare. A row is as long
-as its longest panel, and panels never lie end to end within one.
+than the best layout would, or miss a fit, even with a tenth of the cloth to spare. Each try treats
+all cloths alike, so now and then it misses a fit that a separate order for each cloth would find. A
+row is as long as its longest panel, and panels never lie end to end within one.
 
 With frequent flaws and jams and too little cloth, a run of 2,000 panels takes a second or two of
 computing, and one of 6,000 about twenty. Each save writes the whole file, which is 2 MB for that
