@@ -141,20 +141,28 @@ last one. A table that says `ready` is often given its next section at once.
 
 ## What's proved, and what's only tested
 
-**The order** (src/orders.stet). Apart from its pieces, a file that decodes as an order is accepted
-exactly when it doesn't contradict itself or have too many sections to number, and the order then
-has just its rolls, sails and panels, with their cloths. Two panels are mates exactly when the file
-pairs them, and a sail lists each of its own panels once. A flaw that's measured from beyond the
-left edge or the free end is trimmed to just the cloth that it covers.
+The proofs take the order's word for what's been done, and a table's word for what it cut. They
+can't tell if a saved file has been edited to say something that isn't so.
 
-**What's been done** (src/progress.stet). An order's pieces are accepted exactly when none has a
-fault from the list above. The ledger then begins with just those pieces, each good or scrap as that
-section says, and with the order's used cloth and flaws. So the rules below hold for any order
-that's accepted. The order that's made for saving has every `cloth`, and the ledger's used cloth,
-flaws and pieces. It gives a piece as cut exactly when the ledger does, and then with any mark that
-it's told of.
+**The order** (src/orders.stet):
 
-**The ledger** (src/ledger.stet), which records every piece before a table gets it:
+- Apart from its pieces, an order whose fields can be read is refused only for these faults, and
+  always for them: a repeated name, a sail with no panels, a pair that isn't two of its sail's
+  panels, a panel in two pairs, a flaw that's off its roll, more used than a roll's length, or too
+  many sections to number. A pair whose halves name different cloths isn't refused.
+- An accepted order has just the file's rolls, sails, panels and pairs, with their cloths.
+- A flaw that overhangs the left edge or the free end is trimmed to just the cloth that it covers.
+
+**What's been done** (src/progress.stet):
+
+- An order's pieces are accepted exactly when none has a fault listed under "Saving a run, and going
+  on". The run begins with just those pieces, each good or scrap as described there, and with the
+  order's used cloth and flaws. So the rules below also hold when you go on from a saved file.
+- When the ledger is turned back into an order for saving, that order has every `cloth`, all the
+  used cloth, and every flaw and piece. A piece is given as cut exactly when it's recorded as cut,
+  and is marked if it's on the list of pieces to inspect.
+
+**The ledger** (src/ledger.stet) records every piece before a table gets it:
 
 - No two pieces overlap, and none hangs over its roll or is turned against its thread direction.
 - Recording a flaw scraps every piece that crosses it, cut or not, and no other. No flaw is
@@ -163,59 +171,60 @@ it's told of.
 - A panel has at most one piece that isn't scrap, and those of a matched pair are on the same roll.
 - Used and remaining millimeters add up to each roll's starting length, neither is negative, and
   every piece lies in the used part.
-- Taking a row adds just the panels and places that it was given, and none of them is cut. It scraps
-  only the pieces that they replace, and uses only that roll, only as far as the row's end.
+- Recording a row adds just that row's pieces, none of them yet cut. It scraps only the pieces that
+  they replace, and uses only that roll, only as far as the row's end.
 - Recording a cut or a scrap changes no other piece. No piece ever moves, and scrap stays scrap.
 - A sail has a bundle exactly when each of its panels has a piece that's recorded as cut and isn't
   scrap, and the bundle holds one such piece for each panel and nothing else.
 
-**The layout** (src/layout.stet and src/strip.stet). Every row that a run takes from it is on unused
-cloth of its panels' own kind, within the roll, and clear of itself and of every flaw that has been
-recorded. The ledger still checks each piece, and it's proved that the check never fails.
+**The layout** (src/layout.stet and src/strip.stet) chooses where the panels go. In every row that a
+run takes from it, each panel is on unused cloth of its own kind, within the roll, and clear of the
+other panels and of every recorded flaw.
 
-**The foreman** (src/foreman.stet), for any reports in any order:
+**The foreman** (src/foreman.stet) decides what each table does next. For any reports that have been
+read, in any order:
 
-- A piece counts as cut exactly when it isn't scrap, and the order gives it as cut or a table has
-  reported it cut while recorded as having its section. If that table says that a jam ruined it,
-  it's scrap.
+- A piece counts as cut exactly when it isn't scrap, and either the order gives it as cut or a table
+  reported it cut while it had that section. If that table says that a jam ruined it, it's scrap.
 - A flaw on one of the rolls is recorded, even if its table was dropped after the report was read.
-- A section's message is addressed to the table that's recorded as having it. It gives the ledger's
-  pieces, names and places, within cloth that counts as used, and none crosses a known flaw.
+- A section's message is addressed to the table that's recorded as having it. Its pieces have the
+  ledger's names and places, lie on cloth that counts as used, and cross no known flaw.
 - Cloth is used only in making a section, and is just that section's length.
-- Once sections have been handed out, no table is idle while the plan or a jam has work for it.
-  Those that are left idle have been quiet for no longer than those that were served.
+- Once sections have been handed out, no table is left waiting while there's a planned row or a
+  jammed section for it. The tables that have been quiet for longest are served first.
 - A table's count of ruined pieces goes up with each jam that names a piece of its section, starts
-  again when it cuts one that's still wanted, and changes in no other way. At three the table is
-  dropped. A dropped table stays dropped, and is never given another section.
+  again when it cuts one that's still wanted, and changes in no other way.
 - A report drops its table exactly when it breaks the protocol or brings that count to three, and
-  drops no other table.
-- The run's outcome has each dropped table with its reason, and no other. It has a piece down for
-  inspection exactly when the order marks it, or a table cut it from its last section and was
-  dropped for a bad report. The line that's made for such a piece ends with the mark. Putting the
-  lines together is only tested.
-- Holding back unsent sections leaves none to be sent, and doesn't change the ledger. Each of their
-  tables goes back to the last section that it had.
+  drops no other table. A dropped table stays dropped, and is never given another section.
+- The run ends with a list of every dropped table and its reason, and of no other table.
+- A piece is on the list to inspect exactly when the order marks it, or a table cut it from its last
+  section and was then dropped for a bad report. The report's line for such a piece ends with the
+  mark.
+- If a run stops between making a section and sending it, taking that section back leaves no
+  section to be sent, and changes no piece and no used cloth. Its table's last section is again the
+  one before.
 
-Nothing in those modules, or in writing the report's text, can panic, as long as memory lasts and
+None of that code, nor the code that makes the report's text, can crash, as long as memory lasts and
 the foreman is given the number of a table that exists.
 
 **Where the proofs stop.** The rest is only tested:
 
-- That the layout finds room, and plans each sail whole and each panel once. The proofs would allow
-  a layout that planned nothing, or one that never finished.
+- That the layout finds room, serves earlier sails first, and plans each sail whole and each panel
+  once. The proofs would allow a layout that planned nothing, or one that never finished.
 - That no good piece is scrapped without need, as when a pair moves, a table is dropped or a run
   stops.
-- When a table counts as idle, how long it has been quiet, and when it's dropped for its silence or
-  its connection. That includes telling a report that can't be read from a hang-up.
+- When a table counts as waiting, how long it has been quiet, and when it's dropped for its silence,
+  its connection or a report that can't be read. That includes telling such a report from a hang-up.
 - That each new or jammed section is sent, and which pieces a table is told to skip.
 - Carrying reports and messages between the right table and the foreman (src/floor.stet), and
   reading the last of them before a run ends. A flaw is known only once its report has been read.
-- Saving (src/save_file.stet and src/floor.stet): that the file is written before anything is sent,
-  logged or reported, that it reads back as an order, and what happens when a save fails.
+- Saving (src/save_file.stet and src/floor.stet): that each save is given the latest ledger and
+  marks, that the file is written before anything is sent, logged or reported, that it reads back as
+  the same order, and what happens when a save fails.
 - Which piece and which fault a refusal names.
 - The messages' JSON, and the order's field names.
-- What the plan and the report say, including the list of dropped tables and the panels that had no
-  room. The exit code and the stand-in table.
+- What the log, the plan and the report say, including which lines they have and which panel is
+  named as having no room. The exit code and the pretend table.
 
 src/shift.tests plays random runs, and judges the messages and the printed report a millimeter at a
 time, without the ledger. Some are killed, and go on from what they'd have saved, perhaps with a
