@@ -96,3 +96,76 @@ README.md or NOTES.md allows each of these, but each could cost you a sail or so
   finished nothing. You've settled this one, and it's as README.md says.
 - **A pair of two cloths** gets "no room for the pair" with plenty of both, so it reads as if a roll
   would help. This is the open question in NOTES.md.
+
+## 2027-01-07, of c2feb78
+
+A second look at the same code, where the review above didn't go. Its bugs aren't repeated here.
+
+**What I tried,** with the built program on real sockets:
+
+- The end of a run: removing or replacing its saved file, holding up its log, and suspending it.
+- 11,474 small random runs with flaws, and 1,500 of 48 panels, each followed by `plan` on its saved
+  file to check the report's "no room".
+- Tables that never answer a call, wait five minutes for a section, don't read, or put escapes and
+  line breaks in a report. `nohup`, closed standard streams, and the largest `--patience`.
+- Wrong types, nulls and repeated fields in an order, invisible names, and an order from a pipe.
+- Saved runs of 2,000 to 6,000 panels on 500 remnants, one roll with 700 flaws, or 200 tables. The
+  slowest took 16 seconds.
+
+Sizes are length by width in mm, with the thread along the length. Both bugs use one table, and:
+
+    {"rolls": [{"name": "A", "length": 5000, "width": 900}],
+     "sails": [{"name": "jib", "panels": [
+        {"name": "foot", "length": 2000, "width": 900, "thread": "length"}]}]}
+
+### Bugs, worst first
+
+**1. A run can end with its saved file gone or out of date, and say nothing.** Start
+`run order.json --save order.json`. The table says `ready`, gets section 1 and says that piece 1 is
+cut. Once that's logged, write the original order over order.json, as an editor that had it open
+would. Then the table says `ready`.
+
+- Right: the run says that it can't be saved, and exits 3, as it does if the file is replaced just
+  before the cut. README.md says that no report is printed until the file has what was done, and
+  NOTES.md's rule 10 is that going on never lays a panel on cloth that a table was sent.
+- Seen: the usual report, no warning and exit 0. The file has no used cloth and no pieces. Going on
+  from it sends section 1 again, from roll A at 0-2000 mm, which has already been cut.
+- With `--save saved.json`, remove that file at the same point. NOTES.md says that it "is written
+  again", but the run exits 0 and there's no file.
+- It isn't only after the last cut. There's no warning either if the file is replaced while the
+  table is clearing a jam that ruined its piece, and the run is then stopped by Ctrl-C. And a
+  section that a jam gave back is sent again while the file is missing.
+
+**2. A flaw that reaches a run which is held up at its very end is never read, so the flawed piece
+is listed as ready.** Send the log to a pipe, as for a pager. The table cuts piece 1, and the pipe
+is then full. The table says `ready`, and 5 ms later reports a harmless flaw at 4000-4010 mm along.
+A second later, still connected, it reports a flaw at 5-10 mm along and across, inside piece 1. Two
+seconds after that, read the pipe.
+
+- Right: piece 1 is scrap, since it crosses a flaw. NOTES.md says "Before a run ends, even by
+  Ctrl-C, it reads the reports that have reached it." It is scrapped if the pipe fills one line
+  sooner.
+- Seen, 5 times of 5: the jib is ready with piece 1, with no mark, no dropped table and exit 0. The
+  second flaw isn't in the log, the report or the saved file.
+- It's the same after Ctrl-C with a full pipe, if a cut comes 5 ms after the signal and the flaw a
+  second later. It's also the same with no pipe, if the run is suspended 6 ms after the last `ready`
+  and the flaw comes before it's resumed: lost 20 times of 20, and never without the suspension.
+- Each of these has to begin within a few milliseconds, so it should be rare. But the flaw may then
+  come at any time while the run is held up.
+
+### For the owner to decide
+
+README.md or NOTES.md allows the first two. The third belongs with bug 2 of the review above.
+
+- **A run can end with "no room" for a sail that fits on what's left.** Roll A is 5000 by 1400, and
+  B is 2000 by 900. The first sail has a pair of 2000 by 400 and a panel of 2000 by 700. The second
+  is a pair of 3000 by 400. With no flaw or jam, the report says `no room for the pair`, and that A
+  has 3000 mm left. `plan saved.json`, with nothing changed, lays that pair on A. So you might buy
+  a roll that you don't need. It was 2 of the 11,474 small runs, and none of the larger ones. Should
+  a run try once more before it ends?
+- **A table that finds a flaw in every piece uses up all the cloth,** as one with a dirty camera
+  might. With two rolls of 10000 by 900 and the jib above, it was sent all 20 m, finished nothing
+  and wasn't dropped. Only jams count toward a table's three. Should flaws have a limit too?
+- **"No room for" can name the wrong panel with just one cloth.** In that bug's order, make the
+  patch plain and 500 by 1000, which is wider than both rolls. The plan still blames luff, so you'd
+  add length when you need width.
