@@ -1361,3 +1361,30 @@ test "plan recuts an unreported piece of the wrong cloth from the right one" wit
     }
   })
 }
+
+// Has the one table cut the jib's only panel, on a roll with room for one recut.
+fn start_and_cut_jib(options: Str = "") -> HostProcess {
+  write_jib_order(5000, ["foot"])
+  listen_at("one", 7001)
+  run = start_command("run order --table 127.0.0.1:7001 {options}")
+  expect say("one", ready).contains(`"section":1`)
+  _ = say("one", `{"type":"cut","piece":1}`)
+  run
+}
+
+test "a flaw that comes while the run is suspended at its very end is acted on" with scenarios {
+  with_tool(() => {
+    sim.set_max_delay(0ms)
+    run = start_and_cut_jib()
+    send("one", ready)
+    scenarios.wait(6ms)
+    scenarios.main_host().pause(3s)
+    scenarios.wait(1s)
+    send("one", flaw_in_foot)
+    scenarios.wait(2s)
+    expect receive("one").contains(`"section":2`)
+    _ = finish_piece("one", 2)
+    expect run.wait_for_exit(1s) == 0
+    expect run.stdout().contains("piece 1 (jib/foot): it crosses a flaw")
+  })
+}

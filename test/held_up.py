@@ -1,6 +1,7 @@
 #!/usr/bin/env python3
-# Holds a run up by not reading its log, and has a table report a flaw meanwhile. Whether the run
-# then ends by itself or by Ctrl-C, the flawed piece mustn't be listed as good.
+# Holds a run up, by not reading its log or by suspending it, and has a table report a flaw
+# meanwhile. Whether the run then ends by itself or by Ctrl-C, the flawed piece mustn't be listed as
+# good.
 import json
 import os
 import signal
@@ -9,51 +10,130 @@ import subprocess
 import time
 
 program, port = os.environ["PROGRAM"], int(os.environ["PORT"])
-panel = {"name": "foot", "length": 100, "width": 100, "thread": "length"}
+panel = {"name": "foot", "length": 2000, "width": 900, "thread": "length"}
 with open("order", "w") as file:
-    rolls = [{"name": "A", "length": 100, "width": 100}]
+    rolls = [{"name": "A", "length": 5000, "width": 900}]
     json.dump({"rolls": rolls, "sails": [{"name": "jib", "panels": [panel]}]}, file)
 
 
-def say(table, *reports):
-    table.sendall("".join(json.dumps(report) + "\n" for report in reports).encode())
-    time.sleep(0.5)
+def flaw(along, across, side):
+    area = {"along": along, "across": across, "length": side, "width": side}
+    return {"type": "flaw", "roll": "A", "area": area}
 
 
-def fill(pipe):
-    os.set_blocking(pipe, False)
+ready, cut = {"type": "ready"}, {"type": "cut", "piece": 1}
+harmless, in_piece = flaw(4000, 0, 10), flaw(5, 5, 5)
+
+
+class Run:
+    def __init__(self, listener):
+        self.log, self.log_input = os.pipe()
+        command = [program, "run", "order", "--table", f"127.0.0.1:{port}"]
+        self.process = subprocess.Popen(command, stdout=subprocess.PIPE, stderr=self.log_input,
+                                        text=True)
+        self.table, _ = listener.accept()
+        self.table.setsockopt(socket.IPPROTO_TCP, socket.TCP_NODELAY, 1)
+        self.table.settimeout(30)
+
+    def say(self, *reports, then_wait=0.5):
+        self.table.sendall("".join(json.dumps(report) + "\n" for report in reports).encode())
+        time.sleep(then_wait)
+
+    def fill_log(self):
+        os.set_blocking(self.log_input, False)
+        try:
+            while True:
+                os.write(self.log_input, b"\n")
+        except BlockingIOError:
+            os.set_blocking(self.log_input, True)
+
+    # On a busy machine, this script may be so late that the run has rightly hung up.
+    def has_hung_up(self):
+        self.table.setblocking(False)
+        try:
+            return self.table.recv(1, socket.MSG_PEEK) == b""
+        except BlockingIOError:
+            return False
+        finally:
+            self.table.settimeout(30)
+
+    # Lets the run go on, cuts whatever it sends, and returns its log and its report.
+    def finish(self):
+        self.process.send_signal(signal.SIGCONT)
+        os.close(self.log_input)
+        log = os.read(self.log, 1 << 20)
+        for message in map(json.loads, self.table.makefile()):
+            if message["type"] == "section":
+                self.say({"type": "cut", "piece": message["pieces"][0]["piece"]}, ready, then_wait=0)
+        report, _ = self.process.communicate(timeout=30)
+        return (log + os.read(self.log, 1 << 20)).decode(), report
+
+
+# Each of these holds the run up, and returns the exit code that it should end with.
+def log_full_before_the_cut(run):
+    run.fill_log()
+    run.say(cut, ready)
+    return 0
+
+
+def log_full_and_then_ctrl_c(run):
+    run.fill_log()
+    run.say(cut)
+    run.process.send_signal(signal.SIGINT)
+    return -signal.SIGINT
+
+
+def log_full_after_the_cut(run):
+    run.say(cut)
+    run.fill_log()
+    run.say(ready, then_wait=0.005)
+    run.say(harmless, then_wait=1)
+    return 0
+
+
+def ctrl_c_just_before_the_cut(run):
+    run.fill_log()
+    run.process.send_signal(signal.SIGINT)
+    time.sleep(0.005)
+    run.say(cut, ready, then_wait=0.005)
+    run.say(harmless, then_wait=1)
+    return -signal.SIGINT
+
+
+def suspended_at_the_end(run):
+    run.say(cut)
+    run.say(ready, then_wait=0.006)
+    run.process.send_signal(signal.SIGSTOP)
+    run.say(harmless, then_wait=1)
+    return 0
+
+
+# Returns false if the run had hung up before it could be held up.
+def play(listener, hold_up, flaw_count):
+    run = Run(listener)
     try:
-        while True:
-            os.write(pipe, b"\n")
-    except BlockingIOError:
-        os.set_blocking(pipe, True)
-
-
-def play(listener, is_interrupted):
-    log, log_input = os.pipe()
-    command = [program, "run", "order", "--table", f"127.0.0.1:{port}"]
-    run = subprocess.Popen(command, stdout=subprocess.PIPE, stderr=log_input, text=True)
-    try:
-        table, _ = listener.accept()
-        table.settimeout(30)
-        say(table, {"type": "ready"})
-        assert b'"section"' in table.recv(1000)
-        fill(log_input)
-        say(table, {"type": "cut", "piece": 1}, *([] if is_interrupted else [{"type": "ready"}]))
-        area = {"along": 5, "across": 5, "length": 1, "width": 1}
-        say(table, {"type": "flaw", "roll": "A", "area": area})
-        if is_interrupted:
-            run.send_signal(signal.SIGINT)
-        os.read(log, 1 << 20)
-        report, _ = run.communicate(timeout=30)
+        run.say(ready)
+        assert b'"section"' in run.table.recv(1000)
+        try:
+            exit_code = hold_up(run)
+            if run.has_hung_up():
+                return False
+        except ConnectionError:
+            return False
+        run.say(in_piece, then_wait=2)
+        log, report = run.finish()
     finally:
-        run.kill()
+        run.process.kill()
 
-    assert "piece 1 (jib/foot): it crosses a flaw" in report, report
-    assert run.returncode == (-signal.SIGINT if is_interrupted else 1)
+    assert "piece 1 (jib/foot): it crosses a flaw" in report, (hold_up.__name__, report)
+    assert log.count("flaw on roll A") == flaw_count, (hold_up.__name__, log.strip())
+    assert run.process.returncode == exit_code, (hold_up.__name__, report)
+    return True
 
 
 with socket.create_server(("127.0.0.1", port)) as listener:
     listener.settimeout(30)
-    for is_interrupted in [False, True]:
-        play(listener, is_interrupted)
+    for hold_up in [log_full_before_the_cut, log_full_and_then_ctrl_c]:
+        assert play(listener, hold_up, flaw_count=1)
+    for hold_up in [log_full_after_the_cut, ctrl_c_just_before_the_cut, suspended_at_the_end]:
+        assert any(play(listener, hold_up, flaw_count=2) for _ in range(10))
