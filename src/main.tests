@@ -1388,3 +1388,80 @@ test "a flaw that comes while the run is suspended at its very end is acted on" 
     expect run.stdout().contains("piece 1 (jib/foot): it crosses a flaw")
   })
 }
+
+// The ways for the run to come to hang up on a table.
+type Parting = work_is_done | ctrl_c | violation | silence
+
+// A slow save holds up every task, as a log that nobody reads does.
+type HoldUp = suspension | slow_save
+
+type Milliseconds = Int where 0 <= it <= 45
+
+// The hold-up begins `delay` after the run has cause to hang up. Returns whether it had yet to.
+fn check_flaw_counts_until_hang_up(parting: Parting, hold_up: HoldUp, delay: Milliseconds) -> Bool {
+  sim.set_max_delay(0ms)
+  write_file("order", small_order.replace("500", "310"))
+  run = start_run("--patience 10s --save saved")
+  _ = say("one", ready)
+  _ = say("two", ready)
+  _ = finish_piece("two", 2)
+  send("one", `{"type":"cut","piece":1}`)
+  scenarios.wait(if parting is :silence { 9990ms } else { 1s })
+  if hold_up is :slow_save { scenarios.set_disk_fault(:slow(1s), optional: true) }
+  match parting {
+    :work_is_done => send("one", ready)
+    :ctrl_c => run.signal(:int)
+    :violation => send("one", `{"type":"cut","piece":9}`)
+    :silence => {}
+  }
+
+  scenarios.wait(Duration.from_ms(delay))
+  match hold_up {
+    :suspension => scenarios.main_host().pause(2s)
+    :slow_save => send("two", flaw_in_foot.replace(`"along":5`, `"along":305`))
+  }
+
+  scenarios.wait(500ms)
+  is_in_time = not scenarios.write_bytes("one", "{flaw_in_foot}\n", 100ms).is_closed()
+  exit_code = run.wait_for_exit(20s)
+  expect exit_code == if parting is :ctrl_c { 130 } else if is_in_time { 1 } else { 0 }
+  expect run.stdout().contains("piece 1 (jib/foot): it crosses a flaw") == is_in_time
+  expect (saved_progress().2[0] is :scrap) == is_in_time
+  is_in_time
+}
+
+test "a flaw counts if it comes before the run hangs up, whenever the run is held up" (
+  parting: Parting,
+  hold_up: HoldUp,
+  delay: Milliseconds,
+) with scenarios {
+  with_tool(() => { _ = check_flaw_counts_until_hang_up(parting, hold_up, delay) })
+}
+
+test "a run that's held up before it can hang up still hears the flaw" with scenarios {
+  with_tool(() => {
+    (parting, hold_up, delay): (Parting, HoldUp, Milliseconds) = each(
+      (:work_is_done, :suspension, 6),
+      (:work_is_done, :slow_save, 6),
+      (:ctrl_c, :suspension, 6),
+      (:ctrl_c, :slow_save, 6),
+      (:violation, :slow_save, 6),
+      (:silence, :suspension, 6),
+      (:silence, :slow_save, 30),
+    )
+    expect check_flaw_counts_until_hang_up(parting, hold_up, delay)
+  })
+}
+
+test "a table whose report came while the run was suspended isn't dropped for silence"
+    with scenarios {
+  with_tool(() => {
+    write_jib_order(5000, ["foot"])
+    listen_at("one", 7001)
+    run = start_command("run order --table 127.0.0.1:7001 --patience 1s")
+    _ = say("one", ready)
+    scenarios.main_host().pause(3s)
+    _ = finish_piece("one", 1)
+    expect run.wait_for_exit(4s) == 0 and not run.stderr().contains("dropped")
+  })
+}
