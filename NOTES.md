@@ -9,7 +9,8 @@
 These hold across runs, for any order that's accepted, however it has been edited.
 
 1. No two panels overlap, and none hangs over the edge of its roll.
-2. No panel that I'm given to sew crosses a known flaw, even one found after it was cut.
+2. No panel that I'm given to sew crosses a flaw that the order gives or whose report reached the
+   run, even one found after it was cut.
 3. No panel is turned against its thread direction.
 4. The two panels of a matched pair come from the same roll, even if both have to be recut.
 5. Used and remaining millimeters add up to each roll's starting length, and nothing has been cut
@@ -65,8 +66,10 @@ These hold across runs, for any order that's accepted, however it has been edite
 - A dropped table isn't called again during that run. Tables are numbered in the order of `--table`.
   Nothing about a table is saved, so each begins the next run with a count of 0.
 - Time that the run spends suspended or busy doesn't count toward `--patience`.
-- Before a run ends, even by Ctrl-C, it reads the reports that have reached it. That takes a
-  second or two at most.
+- Every report that reaches a run before it hangs up on that table is read, however long the run
+  was held up, and even after Ctrl-C. Of a table that has already been dropped, only flaws count.
+- A run listens for a pause of 20 ms before it ends. It hangs up without one after about a second,
+  and then reads no more than 8 MiB that's waiting from each table.
 - When a run stops early, the pieces that are still out are listed as scrap.
 - "No room for" names both halves of a pair, in the order of the sail's `panels`, even if one of
   them has been cut.

@@ -1,5 +1,6 @@
 // Runs the tables at once. Each has a task that minds its connection, so that a slow one holds up
 // no other. One more task owns the Foreman, and hears from them all through one queue.
+import error
 import io
 import net
 import queue { Queue, Request, Response }
@@ -19,19 +20,38 @@ const max_report_bytes = 1 << 20
 
 const inbox_size = 1024
 
-// Before a run ends, it listens until there's a lull, so that it has read all that has reached it.
-// The limit stops a table that never pauses from keeping it going.
+// Before a run ends, it listens until there's a lull, since one report often follows another.
 const lull = 20ms
+
+// These limits stop a table that never pauses from keeping a run going. Neither is used up while
+// the run is held up. A last call is also charged for each report, which it then has to act on.
 const max_last_call = 1s
+const time_per_report = 10us
+const max_backlog_bytes = 8 << 20
 
 type News = report(station: Size, Report) | gone(station: Size, why: DropReason)
 
-// The instructions that haven't been written to each table yet.
-shared port Outboxes = Mailroom { post, next, close, is_closed }
+// What a table's task can be asked to do. For each, it passes on all that has reached the run.
+type Errand = catch_up | hang_up
 
-type Mailroom { waiting: List<Deque<Instruction>>, closed: Set<Size> = Set() }
+// The state of a table's connection. It's `asked` until its task has done the errand.
+type Link = dialing | open | asked(Errand) | closed
+
+// The instructions that haven't been written to each table yet, and the errands for its task.
+shared port Outboxes = Mailroom { post, next, link, set_link, ask, are_errands_done }
+
+type Mailroom { waiting: List<Deque<Instruction>>, links: List<Link> }
 
 const mail_changed = tasks.Notify.new()
+const errand_given = tasks.Notify.new()
+const link_changed = tasks.Notify.new()
+
+fn Mailroom.new(tables: Size) -> Mailroom {
+  Mailroom {
+    waiting: List.filled(tables, Deque<Instruction>()),
+    links: List.filled(tables, Link.dialing),
+  }
+}
 
 fn Mailroom.post(edit self, station: Size, take instruction: Instruction) {
   @waiting[station].push_back(instruction)
@@ -40,17 +60,27 @@ fn Mailroom.post(edit self, station: Size, take instruction: Instruction) {
 
 fn Mailroom.next(edit self, station: Size) -> Instruction? { @waiting[station].pop_front() }
 
-fn Mailroom.close(edit self, station: Size) {
-  @closed.add(station)
-  mail_changed.derive(station).wake_all()
+fn Mailroom.link(self, station: Size) -> Link { @links[station] }
+
+fn Mailroom.set_link(edit self, station: Size, link: Link) {
+  @links[station] = link
+  link_changed.wake_all()
 }
 
-fn Mailroom.is_closed(self, station: Size) -> Bool { @closed.has(station) }
+// A table that hasn't answered the run's call has said nothing to catch up on.
+fn Mailroom.ask(edit self, station: Size, errand: Errand) {
+  if @links[station] is :open or (@links[station] is :dialing and errand is :hang_up) {
+    @links[station] = :asked(errand)
+    errand_given.derive(station).wake_all()
+  }
+}
+
+fn Mailroom.are_errands_done(self) -> Bool { @links.all(link => link is not :asked(_)) }
 
 // Cuts as much of the order as it can. If it's canceled, or a save fails, it returns what has been
 // done so far.
 pub fn run(book: Ledger, tables: [Peer], patience: Duration, edit file: SaveFile) -> Outcome {
-  with Outboxes = Mailroom { waiting: List.filled(tables.size, Deque<Instruction>()) } {
+  with Outboxes = Mailroom(tables.size) {
     (outcome, _) = Queue<News>.new(inbox_size).with_handle(
       inbox => tasks.all(
         () => direct(book, tables.size, patience, edit file, inbox),
@@ -74,43 +104,46 @@ fn direct(
   // The run never waits when no table has anything to say.
   claim before Foreman.next_deadline(asked, _) { asked.awaits_a_table() }
 
-  var boss = Foreman(book, tables), now = 0s
-  while not must_stop(file) {
+  stations = List.filled_by(tables, station => Size(station))
+  var boss = Foreman(book, tables), now = 0s, is_stopping = false, last_call_left = max_last_call
+  loop {
     // `dispatch` restores the first, and needs the second.
-    invariant boss.leaves_none_waiting() and boss.wants_no_flawed_piece()
+    invariant (is_stopping or boss.leaves_none_waiting()) and boss.wants_no_flawed_piece()
 
     // All the news comes first, so that no section is laid over a flaw that's waiting to be read.
-    if boss.is_finished() {
-      pass_on(edit boss, last_call(inbox), now)
-      if boss.is_finished() { break }
+    if is_stopping or boss.is_finished() {
+      // Saving and logging the news may hold the run up, so there's then another last call.
+      news = last_call(stations, edit last_call_left, inbox)
+      pass_on(edit boss, news, now)
+      if (news.is_empty() or last_call_left <= 0s) and (is_stopping or boss.is_finished()) { break }
     } else {
+      last_call_left = max_last_call
       deadline = boss.next_deadline(patience) else panic("an unfinished run is waiting for a table")
       now += listen(inbox, min(deadline - now, 1s))
       pass_on(edit boss, queue.drain(inbox), now)
-      boss.drop_quiet_tables(patience, now)
+      drop_quiet_tables(edit boss, patience, now, inbox)
     }
 
-    if tasks.is_canceled() { break }
-    boss.dispatch(now)
+    is_stopping = must_stop(file)
+    if not is_stopping { boss.dispatch(now) }
     if file is :kept(_, _) {
       file.update(boss.book, boss.sections_made, boss.to_inspect())
     }
 
     if must_stop(file) {
+      is_stopping = true
       boss.withhold_sections()
-      carry_out(boss.take_actions())
-      break
     }
 
     carry_out(boss.take_actions())
   }
 
-  if must_stop(file) { pass_on(edit boss, last_call(inbox), now) }
+  // The hang-up comes before the last save and the end of the log, since no last call follows them.
+  pass_on(edit boss, run_errand(:hang_up, stations, inbox), now)
   (actions, sections) = (boss.take_actions(), boss.sections_made)
   outcome = boss.finish()
   file.update(outcome.book, sections, outcome.to_inspect)
   carry_out(actions)
-  for station in 0..tables { Outboxes.close(station) }
   outcome
 }
 
@@ -127,17 +160,66 @@ fn pass_on(edit boss: Foreman, all_news: [News], now: Duration) {
   }
 }
 
-// An empty inbox doesn't mean that all has been heard. Reports wait on their connections while it's
-// full, and while the run is busy or stuck writing its log.
-fn last_call(inbox: fn(take Request<News>) -> Response<News>) -> List<News> {
-  var news = List<News>()
-  tasks.uncanceled(max_last_call, () => {
-    while tasks.limit_waits(lull, () => queue.wait_for_item(inbox)) {
-      news.append(queue.drain(inbox))
-    }
-  })
+// A table isn't quiet if its report is waiting to be read, and it's heard out before it's dropped.
+fn drop_quiet_tables(
+  edit boss: Foreman,
+  patience: Duration,
+  now: Duration,
+  inbox: fn(take Request<News>) -> Response<News>,
+) {
+  claim if (old boss).wants_no_flawed_piece() { boss.wants_no_flawed_piece() }
 
-  news
+  overdue = boss.quiet_tables(patience, now)
+  if overdue.is_empty() { return }
+
+  pass_on(edit boss, run_errand(:catch_up, overdue, inbox), now)
+  quiet = boss.quiet_tables(patience, now)
+  pass_on(edit boss, run_errand(:hang_up, quiet, inbox), now)
+  for station in quiet {
+    boss.drop_table(station, :lost("it said nothing for {patience}"))
+  }
+}
+
+// Listens until there's a lull or no time is left, and returns all that has reached the run.
+fn last_call(
+  stations: [Size],
+  edit time_left: Duration,
+  inbox: fn(take Request<News>) -> Response<News>,
+) -> List<News> {
+  var news = List<News>()
+  while time_left > 0s {
+    time_left -= tasks.uncanceled(forever, () => listen(inbox, lull))
+    latest = queue.drain(inbox)
+    if latest.is_empty() { break }
+    time_left -= time_per_report * latest.size
+    news.append(latest)
+  }
+
+  news + run_errand(:catch_up, stations, inbox)
+}
+
+// Gives these tables' tasks an errand, and returns the news that comes until they've all done it.
+// No amount of silence can stand in for this. Reports wait on their connections while the inbox is
+// full, and any wait can run out while the run is suspended.
+fn run_errand(
+  errand: Errand,
+  stations: [Size],
+  inbox: fn(take Request<News>) -> Response<News>,
+) -> List<News> {
+  for station in stations { Outboxes.ask(station, errand) }
+
+  var news = List<News>()
+  tasks.uncanceled(
+    forever,
+    () => tasks.cancel_when(
+      () => while queue.wait_for_item(inbox) { news.append(queue.drain(inbox)) },
+      () => {
+        _ = link_changed.wait_until(forever, () => Outboxes.are_errands_done())
+      },
+    ),
+  )
+
+  news + queue.drain(inbox)
 }
 
 // Waits for news, and returns how long it listened. Only that time counts against a quiet table,
@@ -152,23 +234,22 @@ fn carry_out(take actions: List<foreman.Action>) {
   for action in take actions {
     match take action {
       :send(station, instruction) => Outboxes.post(station, instruction)
-      :hang_up(station) => Outboxes.close(station)
+      :hang_up(station) => Outboxes.ask(station, :hang_up)
       :log(line) => io.print_error(line)
     }
   }
 }
 
-// Minds one table until it's gone or its outbox is closed.
+// Minds one table until it's gone or the run has hung up on it.
 fn attend(station: Size, table: Peer, inbox: concurrent fn(take Request<News>) -> Response<News>) {
-  tasks.cancel_when(
-    () => {
-      why = converse(station, table, inbox) catch e { :lost("{e}") }
-      if not tasks.is_canceled() { _ = queue.put(inbox, :gone(station, why)) }
-    },
-    () => {
-      _ = mail_changed.derive(station).wait_until(forever, () => Outboxes.is_closed(station))
-    },
-  )
+  why = converse(station, table, inbox) catch e { :lost("{e}") }
+
+  // Hanging up may itself end a call or a connection, which is no fault of the table's.
+  if why is :bad_report(_) or Outboxes.link(station) is not :asked(:hang_up) {
+    _ = queue.put(inbox, :gone(station, why))
+  }
+
+  Outboxes.set_link(station, :closed)
 }
 
 // Returns why the conversation ended.
@@ -177,10 +258,21 @@ fn converse(
   table: Peer,
   inbox: concurrent fn(take Request<News>) -> Response<News>,
 ) -> DropReason {
-  connection = connect(table)
+  connection = tasks.cancel_when(
+    () => connect(table),
+    () => {
+      _ = errand_given.derive(station)
+        .wait_until(forever, () => Outboxes.link(station) is :asked(_))
+    },
+  )
+
+  if Outboxes.link(station) is :dialing { Outboxes.set_link(station, :open) }
   why = tasks.cancel_when(
     () => read_reports(station, connection, inbox) catch e {
-      if e.cause is :long_line(_) { :bad_report("{e}") } else { :lost("{e}") }
+      match e {
+        streams.LineTooLong(long) => :bad_report("{long}")
+        error.Error(lost) => :lost("{lost}")
+      }
     },
     () => write_instructions(station, connection),
   )
@@ -203,10 +295,10 @@ fn read_reports(
   connection: net.Conn,
   inbox: fn(take Request<News>) -> Response<News>,
 ) -> DropReason {
-  var lines = streams.LineReader.new_fail_fast(max_report_bytes)
+  var lines = streams.LineReader.new_fail_fast(max_report_bytes), feed = Feed { station }
 
   // A last report that's cut short isn't JSON, so it can't pass for a whole one.
-  while connection.next_line(edit lines, allow_unfinished_line: true) {
+  while lines.next(() => feed.next(connection)) {
     report = Report.parse(lines.line()) catch e {
       return :bad_report("its report can't be read: {e}")
     }
@@ -215,6 +307,45 @@ fn read_reports(
   }
 
   :lost("it hung up")
+}
+
+// What a table sends. `backlog` is the bytes that have been read for the errand that's in hand.
+type Feed { station: Size, backlog: Int = 0, has_hung_up: Bool = false }
+
+// Returns the next bytes, or none at the end. All the earlier lines have been passed on by now, so
+// an errand is done once the connection has no more.
+fn Feed.next(edit self, connection: net.Conn) -> List<u8>? {
+  loop {
+    :asked(errand) = Outboxes.link(@station) else {
+      return tasks.cancel_on_wake(
+        errand_given.derive(@station),
+        () => connection.next(),
+      ) catch error.Error { cause: :stopped, .. } {
+        continue
+      }
+    }
+
+    if @backlog < max_backlog_bytes and not net.read_would_block(connection) {
+      bytes = try connection.next()
+      @backlog += bytes.size
+      return bytes
+    }
+
+    match errand {
+      :catch_up => {
+        @backlog = 0
+        Outboxes.set_link(@station, :open)
+      }
+
+      // It reads both before and after. Hanging up during a write discards what's unread, and the
+      // run may be suspended just before it.
+      :hang_up => {
+        if @has_hung_up { fail error.other("the run has hung up") }
+        Net.shutdown(connection)
+        @has_hung_up = true
+      }
+    }
+  }
 }
 
 fn write_instructions(station: Size, connection: net.Conn) {

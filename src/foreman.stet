@@ -202,7 +202,7 @@ pub type Foreman {
     have_same_tallies(@stations, old @stations, none)
   }
 
-  claim every method except [hear, handle, handle_jam, drop_table, drop_quiet_tables] {
+  claim every method except [hear, handle, handle_jam, drop_table] {
     have_same_drops(@stations, old @stations, none)
   }
 
@@ -489,18 +489,9 @@ pub fn Foreman.next_deadline(self, patience: Duration) -> Duration? {
   @stations.filter_map(station => station.deadline(patience)).min()
 }
 
-pub fn Foreman.drop_quiet_tables(edit self, patience: Duration, now: Duration) {
-  claim every index, station in @stations {
-    if station.status is :dropped(:bad_report(_)) {
-      station.status == (old @stations)[index].status
-    }
-  }
-
-  for station in 0..@stations.size {
-    if @stations[station].deadline(patience) is some(deadline) and deadline <= now {
-      @drop_table(station, :lost("it said nothing for {patience}"))
-    }
-  }
+// The tables that have been quiet for too long.
+pub fn Foreman.quiet_tables(self, patience: Duration, now: Duration) -> List<Size> {
+  indexes_where(@stations, station => station.deadline(patience) is some(due) and due <= now)
 }
 
 fn Foreman.scrap(edit self, pieces: [Size], reason: ScrapReason) {

@@ -10,7 +10,7 @@ fn flaw(roll: Str, along: Int, across: Int) -> Report {
 // Passes on a table's reports, and describes all that the tables are told in return.
 fn Foreman.after(edit self, station: Size, reports: [Report], now: Duration = 0s) -> Text {
   for report in reports { @hear(station, report, now) }
-  @drop_quiet_tables(1m, now)
+  for quiet in @quiet_tables(1m, now) { @drop_table(quiet, :lost("it said nothing")) }
   @dispatch(now)
   @take_actions()
     .filter_map(action => match action {

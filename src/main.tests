@@ -1447,7 +1447,7 @@ test "a run that's held up before it can hang up still hears the flaw" with scen
       (:ctrl_c, :slow_save, 6),
       (:violation, :slow_save, 6),
       (:silence, :suspension, 6),
-      (:silence, :slow_save, 30),
+      (:silence, :slow_save, 6),
     )
     expect check_flaw_counts_until_hang_up(parting, hold_up, delay)
   })
