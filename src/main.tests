@@ -1465,3 +1465,36 @@ test "a table whose report came while the run was suspended isn't dropped for si
     expect run.wait_for_exit(4s) == 0 and not run.stderr().contains("dropped")
   })
 }
+
+const cannot_save = "sailcut: the run can't be saved, so it's stopping: "
+
+test "a file that's replaced after the last cut is left alone, and the run exits with 3"
+    with scenarios {
+  with_tool(() => {
+    run = start_and_cut_jib("--save order")
+    write_jib_order(5000, ["foot"])
+    original = scenarios.read_file("order")
+    send("one", ready)
+    expect run.wait_for_exit(1s) == 3 and scenarios.read_file("order") == original
+    expect run.stderr().contains(cannot_save) and run.stdout().contains("foot: piece 1")
+  })
+}
+
+test "a file that's replaced after a jam makes Ctrl-C exit with 3" with scenarios {
+  with_tool(() => {
+    run = start_and_cut_jib("--save order")
+    _ = say("one", `{"type":"jam","ruined":1}`)
+    write_jib_order(5000, ["foot"])
+    run.signal(:int)
+    expect run.wait_for_exit(1s) == 3 and run.stderr().contains(cannot_save)
+  })
+}
+
+test "a file that's removed after the last cut is written again" with scenarios {
+  with_tool(() => {
+    run = start_and_cut_jib("--save saved")
+    scenarios.remove_file("saved")
+    send("one", ready)
+    expect run.wait_for_exit(1s) == 0 and saved_progress() == (2000, 1, [:cut])
+  })
+}
