@@ -1498,3 +1498,65 @@ test "a file that's removed after the last cut is written again" with scenarios 
     expect run.wait_for_exit(1s) == 0 and saved_progress() == (2000, 1, [:cut])
   })
 }
+
+// What a table or the owner does next. `work` is whatever a sound table would.
+type Turn = work | jam | ruin | remove_file | replace_file
+
+// Whatever is done to the file and whenever, it has to have each section by the time that's sent,
+// and all that the report shows. If it has been replaced, neither may go as usual.
+fn check_file_is_never_stale(turns: [Turn], ending: Ending) {
+  write_jib_order(100_000, ["foot", "head"])
+  original = scenarios.read_file("order") else panic("it was just written")
+  run = start_saving("order", "saved")
+  var held: Int? = none, last_end = 0, is_replaced = false
+  scenarios.wait(1s)
+  for turn in turns + List.filled(if ending is :by_itself { 6 } else { 0 }, Turn.work) {
+    if run.exit_code() is not none { break }
+    report = match turn {
+      :work => if held.take() is some(piece) {
+        "\{\"type\":\"cut\",\"piece\":{piece}}"
+      } else {
+        ready
+      }
+      :jam => if held.take() is not none { `{"type":"jam"}` } else { continue }
+      :ruin => "\{\"type\":\"jam\",\"ruined\":{held.take() else continue}}"
+      :remove_file | :replace_file => {
+        is_replaced = turn is :replace_file
+        write_file("saved", original)
+        if not is_replaced { scenarios.remove_file("saved") }
+        continue
+      }
+    }
+
+    for line in say("one", report).lines() {
+      :section(section) = protocol.Instruction.parse(line) else continue
+      held = section.pieces[0].piece
+      last_end = section.to
+      expect not is_replaced and saved_progress().0 == last_end
+    }
+  }
+
+  if run.exit_code() is none and ending is :by_ctrl_c { run.signal(:int) }
+  expect (run.wait_for_exit(1s) == 3) == is_replaced
+  if is_replaced {
+    expect run.stderr().count(cannot_save) == 1 and scenarios.read_file("saved") == original
+  } else {
+    (used, _, states) = saved_progress()
+    expect used == last_end and run.stdout().contains("A: {used} mm used")
+    expect states.count(state => state is :cut) == run.stdout().count(", roll A, ")
+  }
+}
+
+test "no section is sent and no run ends well while its file is stale" (
+  turns: List<Turn>,
+  ending: Ending,
+) with scenarios {
+  with_tool(() => check_file_is_never_stale(turns, ending))
+}
+
+test "the same goes for a section that a jam gave back" with scenarios {
+  with_tool(() => {
+    turns: List<Turn> = [:work, :jam, each(:remove_file, :replace_file), :work]
+    check_file_is_never_stale(turns, each(Ending.all))
+  })
+}

@@ -1,7 +1,7 @@
 #!/usr/bin/env python3
 # Holds a run up, by not reading its log or by suspending it, and has a table report a flaw
 # meanwhile. Whether the run then ends by itself or by Ctrl-C, the flawed piece mustn't be listed as
-# good.
+# good. It also replaces the saved file of a run that's held up, which that has to notice.
 import json
 import os
 import signal
@@ -26,9 +26,9 @@ harmless, in_piece = flaw(4000, 0, 10), flaw(5, 5, 5)
 
 
 class Run:
-    def __init__(self, listener):
+    def __init__(self, listener, *options):
         self.log, self.log_input = os.pipe()
-        command = [program, "run", "order", "--table", f"127.0.0.1:{port}"]
+        command = [program, "run", "order", "--table", f"127.0.0.1:{port}", *options]
         self.process = subprocess.Popen(command, stdout=subprocess.PIPE, stderr=self.log_input,
                                         text=True)
         self.table, _ = listener.accept()
@@ -131,9 +131,34 @@ def play(listener, hold_up, flaw_count):
     return True
 
 
+# The log's next line is about a section that's to be sent, or is its last before the report.
+def replace_file_during_log(listener, is_last_line):
+    run = Run(listener, "--save", "saved")
+    try:
+        if is_last_line:
+            run.say(ready)
+            assert b'"section"' in run.table.recv(1000)
+            run.say(cut)
+        run.fill_log()
+        run.say({"type": "nonsense"} if is_last_line else ready, then_wait=1)
+        with open("saved", "w") as file:
+            file.write("my edit")
+        os.read(run.log, 1 << 20)
+        assert run.table.recv(1000) == b""
+        run.process.communicate(timeout=30)
+    finally:
+        run.process.kill()
+
+    with open("saved") as file:
+        assert run.process.returncode == 3 and file.read() == "my edit"
+    os.remove("saved")
+
+
 with socket.create_server(("127.0.0.1", port)) as listener:
     listener.settimeout(30)
     for hold_up in [log_full_before_the_cut, log_full_and_then_ctrl_c]:
         assert play(listener, hold_up, flaw_count=1)
     for hold_up in [log_full_after_the_cut, ctrl_c_just_before_the_cut, suspended_at_the_end]:
         assert any(play(listener, hold_up, flaw_count=2) for _ in range(10))
+    for is_last_line in [False, True]:
+        replace_file_during_log(listener, is_last_line)
