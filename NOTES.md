@@ -21,11 +21,12 @@ These hold across runs, for any order that's accepted, however it has been edite
 8. Every dropped table is in its run's report, and no piece that needs inspecting is listed without
    its mark.
 9. A table that has ruined three pieces in a row is never sent another section in that run.
-10. However a run ends, going on from its saved file never lays a panel on cloth that a table was
-    sent.
+10. However a run ends, going on from the file as it last saved it never lays a panel on cloth that
+    a table was sent.
 11. Unless a save failed, the saved file has every cut and flaw that the log shows, and every mark
     that a logged drop brings.
 12. No panel that I'm given to sew is of the wrong cloth, even after a recut.
+13. When a saved run prints its report, the file has all that was done, or the exit code is 3.
 
 ## Other rules
 - Each table listens on a TCP port, and speaks lines of JSON.
@@ -84,4 +85,5 @@ These hold across runs, for any order that's accepted, however it has been edite
   says so. Its table's last section is still the one before, for the marks of a bad report.
 - After a save fails, no other is tried. The exit code is then 3, even after Ctrl-C.
 - A save fails if anything else has changed the file since the last one, so that neither an edit nor
-  another run's work is overwritten. A file that has been removed is written again.
+  another run's work is overwritten. A file that has been removed is written again. The run also
+  looks for both just before it sends a section and before its report, but not while it only waits.

@@ -106,7 +106,9 @@ fails, the report counts that section, though the file may not.
 If a save fails, the run says why, sends no more sections and stops as for Ctrl-C, with exit code 3.
 The file still has all the cloth that was sent, but it may lack the last cuts, flaws and marks. So
 bring it up to date from the log and the report before you go on. A save also fails if you or
-another run have changed the file since the last one, so don't edit it while a run is using it.
+another run have changed the file since the last one, so don't edit it while a run is using it. The
+run checks for that at each save, and again before each section and the report. It leaves your file
+alone, which may then lack cloth that was sent. A file that has been removed is written again.
 
 ## What a table says
 

@@ -130,6 +130,9 @@ fn direct(
       file.update(boss.book, boss.sections_made, boss.to_inspect())
     }
 
+    // Anything may happen to the file while the log holds the run up.
+    carry_out(boss.take_log())
+    if boss.has_a_section_to_send() { file.confirm() }
     if must_stop(file) {
       is_stopping = true
       boss.withhold_sections()
@@ -144,6 +147,7 @@ fn direct(
   outcome = boss.finish()
   file.update(outcome.book, sections, outcome.to_inspect)
   carry_out(actions)
+  file.confirm()
   outcome
 }
 

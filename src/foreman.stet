@@ -185,7 +185,7 @@ pub type Foreman {
   claim every method except [dispatch, next_section] { @book.used == old @book.used }
 
   // Only `dispatch` sends a section, and only a report adds a flaw.
-  claim every method except [dispatch, take_actions, withhold_sections] {
+  claim every method except [dispatch, take_actions, take_log, withhold_sections] {
     adds_no_section(@actions, old @actions)
   }
   claim every method except [hear, handle, handle_flaw] { @book.flaws == old @book.flaws }
@@ -347,6 +347,21 @@ pub fn Foreman.take_actions(edit self) -> List<Action> {
   }
 
   replace(edit @actions, [])
+}
+
+// Takes just the lines for the log, so that the sections can still be withheld after them.
+pub fn Foreman.take_log(edit self) -> List<Action> {
+  claim result == (old @actions).filter(action => action is :log(_))
+  claim @actions == (old @actions).filter(action => action is not :log(_))
+  claim identical(self, Foreman { ..old self, actions: @actions })
+
+  lines = @actions.filter(action => action is :log(_))
+  @actions.retain(action => action is not :log(_))
+  lines
+}
+
+pub fn Foreman.has_a_section_to_send(self) -> Bool {
+  @actions.any(action => action is :send(_, :section(_)))
 }
 
 fn Foreman.log(edit self, station: Size, message: Str) {

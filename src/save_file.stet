@@ -23,12 +23,24 @@ pub fn SaveFile.begin(path: Path, take found: List<u8>?, order: OrderFile) -> Sa
 
 fn contents_for(order: OrderFile) -> List<u8> { concat([json.pretty(json.encode(order)), "\n"]) }
 
-// Brings the file up to date, even after Ctrl-C. If it can't, it says why and doesn't try again.
+// Saves any change since the last save.
 pub fn SaveFile.update(edit self, book: Ledger, sections: SectionCount, marked: [Size]) {
-  :kept(path, earlier) = self else return
+  :kept(_, earlier) = self else return
   contents = contents_for(progress.order_file(book, sections, marked))
-  if contents == earlier { return }
+  if contents != earlier { @save(contents) }
+}
 
+// Makes sure that the last save is still there. If the file has been removed it's written again,
+// and if it has been changed or can't be read, that's a failed save.
+pub fn SaveFile.confirm(edit self) {
+  :kept(path, contents) = self else return
+  is_intact = tasks.uncanceled(forever, () => io.read(path) == contents) catch _ { false }
+  if not is_intact { @save(contents) }
+}
+
+// This works even after Ctrl-C. If it can't, it says why, and no other save is tried.
+fn SaveFile.save(edit self, take contents: List<u8>) {
+  :kept(path, earlier) = self else return
   tasks.uncanceled(forever, () => replace_own(path, earlier, contents)) catch e {
     io.print_error("sailcut: the run can't be saved, so it's stopping: {e}")
     self = :failed
