@@ -1560,3 +1560,23 @@ test "the same goes for a section that a jam gave back" with scenarios {
     check_file_is_never_stale(turns, each(Ending.all))
   })
 }
+
+test "half a flaw report marks the piece once the table's patience runs out" with scenarios {
+  with_tool(() => {
+    run = start_and_cut_jib("--patience 5s --save saved")
+    _ = scenarios.write_bytes("one", `{"type":"flaw","roll":"A","area":{"along":5,`, 0s)
+    expect run.wait_for_exit(6s) == 0 and saved_progress() == (2000, 1, [:inspect])
+    expect run.stdout() == """
+      Ready for sewing:
+        jib
+          foot: piece 1, roll A, 0-2000 mm along, 0-900 mm across, inspect before sewing
+      Incomplete: none
+      Scrap, not to be sewn: none
+      Cloth:
+        A: 2000 mm used + 3000 mm left = 5000 mm
+      Dropped tables:
+        table 1: its report can't be read: must be JSON, but ends too soon
+
+      """
+  })
+}

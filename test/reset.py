@@ -1,6 +1,6 @@
 #!/usr/bin/env python3
-# A table sends a burst of reports, and its connection is then reset. The run's answer to the first
-# can't be written, but it still has to read the last. A simulated connection can't show this.
+# A table says its last words, and its connection is then reset. A simulated connection can't show
+# this.
 import json
 import os
 import signal
@@ -25,20 +25,20 @@ def lines(*reports):
     return "".join(json.dumps(report, separators=",:") + "\n" for report in reports).encode()
 
 
-with socket.create_server(("127.0.0.1", port)) as listener, open("log", "w") as log:
-    listener.settimeout(30)
-    command = [program, "run", "order", "--table", f"127.0.0.1:{port}"]
-    run = subprocess.Popen(command, stdout=subprocess.PIPE, stderr=log, text=True)
+# Returns the run's exit code and its report.
+def reset_after(listener, last_words):
+    with open("log", "w") as log:
+        command = [program, "run", "order", "--table", f"127.0.0.1:{port}"]
+        run = subprocess.Popen(command, stdout=subprocess.PIPE, stderr=log, text=True)
     try:
         table, _ = listener.accept()
         table.settimeout(30)
         table.sendall(lines({"type": "ready"}))
         assert b'"section"' in table.recv(1000)
 
-        # The first flaw calls for a skip. The repeats are more than the run's inbox holds.
         run.send_signal(signal.SIGSTOP)
         time.sleep(0.2)
-        table.sendall(lines(flaw(5), *[{"type": "cut", "piece": 1}] * 2200, flaw(500)))
+        table.sendall(last_words)
         time.sleep(0.5)
         table.setsockopt(socket.SOL_SOCKET, socket.SO_LINGER, struct.pack("ii", 1, 0))
         table.close()
@@ -46,5 +46,18 @@ with socket.create_server(("127.0.0.1", port)) as listener, open("log", "w") as 
         report, _ = run.communicate(timeout=30)
     finally:
         run.kill()
+    return run.returncode, report
 
-assert run.returncode == 1 and "flaw at 400-401 mm along" in report, report
+
+cut = {"type": "cut", "piece": 1}
+with socket.create_server(("127.0.0.1", port)) as listener:
+    listener.settimeout(30)
+
+    # The first flaw calls for a skip, which can't be written, but the run still has to read the
+    # last. The repeats are more than its inbox holds.
+    code, report = reset_after(listener, lines(flaw(5), *[cut] * 2200, flaw(500)))
+    assert code == 1 and "flaw at 400-401 mm along" in report, report
+
+    code, report = reset_after(listener, lines(cut) + b'{"type":"flaw","roll":"A","area":{"along":5,')
+    assert code == 0 and "mm across, inspect before sewing\n" in report, report
+    assert "Dropped tables:\n  table 1: " in report, report
