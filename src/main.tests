@@ -1580,3 +1580,83 @@ test "half a flaw report marks the piece once the table's patience runs out" wit
       """
   })
 }
+
+// The ways for a conversation to end before a line does.
+type CutOff = table_hangs_up | patience_runs_out | work_is_done | ctrl_c
+
+// The table cuts the only piece, and then sends this much of a flaw in it, with no line ending.
+fn check_last_words(cut_off: CutOff, size: Size) {
+  write_jib_order(2000, ["foot"])
+  listen_at("one", 7001)
+  run = start_command("run order --table 127.0.0.1:7001 --patience 5s --save saved")
+  _ = say("one", ready)
+  _ = say("one", `{"type":"cut","piece":1}`)
+  before = if cut_off is :work_is_done { "{ready}\n" } else { "" }
+  _ = scenarios.write_bytes("one", before + flaw_in_foot[..size], 0s)
+  scenarios.wait(1s)
+  if cut_off is :table_hangs_up { scenarios.close("one") }
+  if cut_off is :ctrl_c { run.signal(:int) }
+
+  state: PieceState = if size == 0 {
+    :cut
+  } else if size < flaw_in_foot.size {
+    :inspect
+  } else {
+    :scrap
+  }
+
+  expect run.wait_for_exit(5s)
+    == if cut_off is :ctrl_c { 130 } else if state is :scrap { 1 } else { 0 }
+  expect saved_progress() == (2000, 1, [state])
+  expect run.stdout().contains("inspect before sewing") == (state is :inspect)
+  expect run.stdout().contains("piece 1 (jib/foot): it crosses a flaw") == (state is :scrap)
+  expect run.stdout().contains("Dropped tables:\n  table 1: ")
+    == (state is :inspect or cut_off is :table_hangs_up | :patience_runs_out)
+}
+
+test "wherever and however a line is cut off, it counts if it's whole and else marks the piece"
+    with scenarios {
+  with_tool(() => check_last_words(each(CutOff.all), each(0..=flaw_in_foot.size)))
+}
+
+test "a cut that lacks its line ending counts, though its table is dropped for silence"
+    with scenarios {
+  with_tool(() => {
+    write_jib_order(5000, ["foot"])
+    run = start_saving("order", "saved")
+    _ = say("one", ready)
+    _ = scenarios.write_bytes("one", `{"type":"cut","piece":1}`, 0s)
+    expect run.wait_for_exit(61s) == 0 and saved_progress() == (2000, 1, [:cut])
+    expect run.stdout().ends_with("table 1: it said nothing for 60s\n")
+  })
+}
+
+test "a flaw that lacks its line ending at a run's very end counts once, and brings a recut"
+    with scenarios {
+  with_tool(() => {
+    sim.set_max_delay(0ms)
+    run = start_and_cut_jib()
+    (rest, is_bad) = each(("\n", false), (" \r\n", false), ("{ready}\n", true))
+    expect scenarios.write_bytes("one", "{ready}\n{flaw_in_foot}", 1s).body.contains(`"section":2`)
+    _ = scenarios.write_bytes("one", rest + `{"type":"cut","piece":2}` + "\n{ready}\n", 0s)
+    expect run.wait_for_exit(1s) == if is_bad { 1 } else { 0 }
+    expect run.stderr().count("flaw on roll A") == 1
+    expect run.stdout().contains("can't be read") == is_bad
+  })
+}
+
+test "half a line isn't held against a table if the run goes on after all" with scenarios {
+  with_tool(() => {
+    sim.set_max_delay(0ms)
+    run = start_and_cut_foot()
+    _ = finish_piece("two", 2)
+    _ = scenarios.write_bytes("two", flaw_in_foot[..5], 0s)
+    send("one", ready)
+    scenarios.wait(5ms)
+    send("one", flaw_in_foot)
+    expect receive("two").contains(`"piece":3`)
+    send("two", flaw_in_foot[5..])
+    _ = finish_piece("two", 3)
+    expect run.wait_for_exit(1s) == 0 and not run.stderr().contains("dropped")
+  })
+}

@@ -58,6 +58,11 @@ with socket.create_server(("127.0.0.1", port)) as listener:
     code, report = reset_after(listener, lines(flaw(5), *[cut] * 2200, flaw(500)))
     assert code == 1 and "flaw at 400-401 mm along" in report, report
 
-    code, report = reset_after(listener, lines(cut) + b'{"type":"flaw","roll":"A","area":{"along":5,')
-    assert code == 0 and "mm across, inspect before sewing\n" in report, report
-    assert "Dropped tables:\n  table 1: " in report, report
+    # A line that's been begun marks the piece, unless it's a whole report.
+    whole = lines(flaw(5)).strip()
+    for size in [0, 1, whole.index(b'"across"'), len(whole) - 1, len(whole)]:
+        code, report = reset_after(listener, lines(cut) + whole[:size])
+        is_whole = size == len(whole)
+        assert code == (1 if is_whole else 0) and ("it crosses a flaw" in report) == is_whole, report
+        assert ("mm across, inspect before sewing\n" in report) == (0 < size < len(whole)), report
+        assert "Dropped tables:\n  table 1: " in report, report
