@@ -57,7 +57,10 @@ These hold across runs, for any order that's accepted, however it has been edite
   one that has been quiet for longest is served first.
 - Saying `ready` with a wanted piece uncut breaks the protocol, as does naming a piece outside the
   table's section, or a jam with no section. Repeating a flaw, or a cut in that section, is harmless.
-- A report that's too long, or is cut short by a hang-up, is one that can't be read.
+- A report that's too long is one that can't be read. So is a line that's still unfinished when its
+  table is lost or the run ends, and that's then the reason that's given for dropping the table.
+- A whole report that lacks only its line ending counts at those times, and not before. It doesn't
+  save its table from being dropped for silence.
 - A jam counts toward a table's three whichever piece of its section it names, even one that's
   already cut or scrap. There's no limit on jams that ruin nothing.
 - A cut starts a table's count again even if a jam then ruins that same piece.
@@ -70,7 +73,7 @@ These hold across runs, for any order that's accepted, however it has been edite
 - Every report that reaches a run before it hangs up on that table is read, however long the run
   was held up, and even after Ctrl-C. Of a table that has already been dropped, only flaws count.
 - A run listens for a pause of 20 ms before it ends. It hangs up without one after about a second,
-  and then reads no more than 8 MiB that's waiting from each table.
+  and then reads no more than 8 MiB that's waiting from each table. That may leave a line unfinished.
 - When a run stops early, the pieces that are still out are listed as scrap.
 - "No room for" names both halves of a pair, in the order of the sail's `panels`, even if one of
   them has been cut.

@@ -141,6 +141,9 @@ table is dropped for one, each piece that it cut from the last section it was gi
 code. **Pieces from earlier sections aren't marked,** even if the table had cut nothing from its
 last one. A table that says `ready` is often given its next section at once.
 
+A line that's still unfinished when its table is lost, or when the run ends, is a report that can't
+be read. But a whole report that lacks only its line ending counts.
+
 ## What's proved, and what's only tested
 
 The proofs take the order's word for what's been done, and a table's word for what it cut. They

@@ -31,8 +31,10 @@ const max_backlog_bytes = 8 << 20
 
 type News = report(station: Size, Report) | gone(station: Size, why: DropReason)
 
-// What a table's task can be asked to do. For each, it passes on all that has reached the run.
-type Errand = catch_up | hang_up
+// What a table's task can be asked to do. For each, it passes on every line that has reached the
+// run. A last call also takes a whole report that lacks only its line ending, and a hang-up takes
+// an unfinished line as it stands.
+type Errand = catch_up | last_call | hang_up
 
 // The state of a table's connection. It's `asked` until its task has done the errand.
 type Link = dialing | open | asked(Errand) | closed
@@ -199,7 +201,7 @@ fn last_call(
     news.append(latest)
   }
 
-  news + run_errand(:catch_up, stations, inbox)
+  news + run_errand(:last_call, stations, inbox)
 }
 
 // Gives these tables' tasks an errand, and returns the news that comes until they've all done it.
@@ -272,12 +274,7 @@ fn converse(
 
   if Outboxes.link(station) is :dialing { Outboxes.set_link(station, :open) }
   why = tasks.cancel_when(
-    () => read_reports(station, connection, inbox) catch e {
-      match e {
-        streams.LineTooLong(long) => :bad_report("{long}")
-        error.Error(lost) => :lost("{lost}")
-      }
-    },
+    () => read_reports(station, connection, inbox) catch too_long { :bad_report("{too_long}") },
     () => write_instructions(station, connection),
   )
   Net.shutdown(connection)
@@ -299,57 +296,84 @@ fn read_reports(
   connection: net.Conn,
   inbox: fn(take Request<News>) -> Response<News>,
 ) -> DropReason {
-  var lines = streams.LineReader.new_fail_fast(max_report_bytes), feed = Feed { station }
+  var lines = streams.LineReader.new_fail_fast(max_report_bytes)
+  var feed = Feed { station }, why = "it hung up"
 
-  // A last report that's cut short isn't JSON, so it can't pass for a whole one.
-  while lines.next(() => feed.next(connection)) {
+  // However the input ends, what's left is read as a last line. A report that's cut short isn't
+  // JSON, so it can't pass for a whole one.
+  while lines.next(() => feed.next(connection, inbox) catch e {
+    why = "{e}"
+    none
+  }) {
     report = Report.parse(lines.line()) catch e {
       return :bad_report("its report can't be read: {e}")
     }
 
+    if replace(edit feed.is_line_heard, false) { continue }
     if not queue.put(inbox, :report(station, report)) { return :lost("the run has stopped") }
   }
 
-  :lost("it hung up")
+  :lost(why)
 }
 
-// What a table sends. `backlog` is the bytes that have been read for the errand that's in hand.
-type Feed { station: Size, backlog: Int = 0, has_hung_up: Bool = false }
+// What a table sends. `line` is what has come since its last line ending, and `is_line_heard` is
+// set if a last call has passed that on. `backlog` counts the bytes that are read for an errand.
+type Feed {
+  station: Size,
+  line: List<u8> = [],
+  is_line_heard: Bool = false,
+  backlog: Int = 0,
+  has_hung_up: Bool = false,
+}
 
 // Returns the next bytes, or none at the end. All the earlier lines have been passed on by now, so
 // an errand is done once the connection has no more.
-fn Feed.next(edit self, connection: net.Conn) -> List<u8>? {
+fn Feed.next(
+  edit self,
+  connection: net.Conn,
+  inbox: fn(take Request<News>) -> Response<News>,
+) -> List<u8>? {
   loop {
     :asked(errand) = Outboxes.link(@station) else {
       return tasks.cancel_on_wake(
         errand_given.derive(@station),
-        () => connection.next(),
+        () => @read(connection),
       ) catch error.Error { cause: :stopped, .. } {
         continue
       }
     }
 
     if @backlog < max_backlog_bytes and not net.read_would_block(connection) {
-      bytes = try connection.next()
+      bytes = try @read(connection)
       @backlog += bytes.size
       return bytes
     }
 
-    match errand {
-      :catch_up => {
-        @backlog = 0
-        Outboxes.set_link(@station, :open)
-      }
-
+    if errand is :hang_up {
       // It reads both before and after. Hanging up during a write discards what's unread, and the
       // run may be suspended just before it.
-      :hang_up => {
-        if @has_hung_up { fail error.other("the run has hung up") }
-        Net.shutdown(connection)
-        @has_hung_up = true
-      }
+      if @has_hung_up { return none }
+      Net.shutdown(connection)
+      @has_hung_up = true
+    } else {
+      if errand is :last_call { @pass_on_if_whole(inbox) }
+      @backlog = 0
+      Outboxes.set_link(@station, :open)
     }
   }
+}
+
+fn Feed.read(edit self, connection: net.Conn) -> List<u8>? {
+  bytes = try connection.next()
+  if bytes.cut_last('\n').1 is some(rest) { @line = copy rest } else { @line.extend(bytes) }
+  bytes
+}
+
+// Anything less may yet be finished, if the run goes on.
+fn Feed.pass_on_if_whole(edit self, inbox: fn(take Request<News>) -> Response<News>) {
+  if @is_line_heard { return }
+  report = Report.parse(@line) catch _ { return }
+  @is_line_heard = queue.put(inbox, :report(@station, report))
 }
 
 fn write_instructions(station: Size, connection: net.Conn) {
