@@ -1660,3 +1660,19 @@ test "half a line isn't held against a table if the run goes on after all" with 
     expect run.wait_for_exit(1s) == 0 and not run.stderr().contains("dropped")
   })
 }
+
+test "a run cuts a sail that its first plan left out, if that fits on what's left" with scenarios {
+  with_tool(() => {
+    main_sail = paired_jib([
+      panel("port", 2000, 400),
+      panel("starboard", 2000, 400),
+      panel("foot", 2000, 700),
+    ]).replace("jib", "main")
+    jib = paired_jib([panel("port", 3000, 400), panel("starboard", 3000, 400)])
+    write_order([wide(roll("A", 5000)), roll("B", 2000)], [main_sail, jib])
+    _ = start_command("table --listen 127.0.0.1:7001")
+    result = run_command("run order --table 127.0.0.1:7001" + each("", " --save saved"))
+    expect result.exit_code == 0
+    expect result.stdout.contains("Incomplete: none\nScrap, not to be sewn: none\n")
+  })
+}
