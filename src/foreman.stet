@@ -714,6 +714,11 @@ pub fn Foreman.is_finished(edit self) -> Bool {
       and (@has_no_work() or @stations.all(station => station.status is :dropped(_)))
   }
 
+  // Unless every table is gone, a new plan would lay nothing on the cloth that's left.
+  claim if result and not @stations.all(station => station.status is :dropped(_)) {
+    Layout.new(@book).is_empty()
+  }
+
   claim if not result and (old self).leaves_none_waiting() { @awaits_a_table() }
 
   if @stations.any(station => station.status is :cutting(_)) { return false }

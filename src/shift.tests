@@ -4,6 +4,7 @@ import json
 import random
 import ./cloth { Area }
 import ./foreman { Foreman, Outcome }
+import ./layout { Layout }
 import ./ledger { Ledger, ScrapReason }
 import ./orders { Name, Order, OrderFile }
 import ./progress
@@ -375,6 +376,8 @@ fn play_shift(order: Order, moves: [(Station, Move)]) -> Outcome {
     for station in 0..=spare { shift.play(station, :work) }
   }
 
+  // There's nothing more for `plan` to lay on the saved file.
+  expect Layout.new(Ledger.new(samples.read_order(shift.saved_file()))).is_empty()
   ending = shift.boss.finish()
   shift.check_ending(ending)
   shift.check_report(report.outcome(ending))
