@@ -27,6 +27,8 @@ These hold across runs, for any order that's accepted, however it has been edite
     that a logged drop brings.
 12. No panel that I'm given to sew is of the wrong cloth, even after a recut.
 13. When a saved run prints its report, the file has all that was done, or the exit code is 3.
+14. A run that has a table and isn't stopped ends only when `plan` would lay nothing more on what's
+    left.
 
 ## Other rules
 - Each table listens on a TCP port, and speaks lines of JSON.

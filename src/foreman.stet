@@ -255,7 +255,14 @@ spec fn Foreman.has_served_in_turn(self, earlier: [Station]) -> Bool {
 }
 
 spec fn Foreman.has_no_work(self) -> Bool {
-  not @needs_replan and @plan.is_empty() and every section in @loose { section.to_cut.is_empty() }
+  not @needs_replan
+    and @plan.is_empty()
+    and (@is_any_table_cutting() or Layout.new(@book).is_empty())
+    and every section in @loose { section.to_cut.is_empty() }
+}
+
+fn Foreman.is_any_table_cutting(self) -> Bool {
+  @stations.any(station => station.status is :cutting(_))
 }
 
 pub spec fn Foreman.awaits_a_table(self) -> Bool {
@@ -689,6 +696,13 @@ fn Foreman.next_section(edit self) -> Section? {
 fn Foreman.replan(edit self) {
   if @needs_replan { @plan.revise(@book) }
   @needs_replan = false
+
+  // A search that begins from what's left may fit a sail that the earlier ones missed. It waits
+  // until no table is cutting, since a recut may still need that cloth.
+  if @plan.is_empty() and not @is_any_table_cutting() {
+    fresh = Layout.new(@book)
+    if not fresh.is_empty() { @plan = fresh }
+  }
 }
 
 fn instruction_for(book: Ledger, section: Section) -> Instruction {
@@ -721,7 +735,7 @@ pub fn Foreman.is_finished(edit self) -> Bool {
 
   claim if not result and (old self).leaves_none_waiting() { @awaits_a_table() }
 
-  if @stations.any(station => station.status is :cutting(_)) { return false }
+  if @is_any_table_cutting() { return false }
   if @stations.all(station => station.status is :dropped(_)) { return true }
 
   @replan()
