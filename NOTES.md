@@ -1,9 +1,7 @@
 # Notes
 
 ## Open questions
-- Should an order be refused if the two panels of a matched pair name different cloths? No roll can
-  take both (rules 4 and 12). For now the order is accepted, that sail is left out with "no room for
-  the pair", and the others are cut. Adding a roll won't help: the pair's `cloth` has to be mended.
+None.
 
 ## Rules that must always hold
 These hold across runs, for any order that's accepted, however it has been edited.

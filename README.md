@@ -51,9 +51,9 @@ A roll and a panel may each name a `cloth`. Those that name none are plain cloth
 
 A panel is laid and recut only on a roll of its own cloth, so a plain panel needs a plain roll.
 Names have to be exactly the same, so `Heavy` isn't `heavy`. If a panel's cloth runs short, or no
-roll has it, its sail is left out. So is a sail with a pair whose halves are of different cloths,
-since no roll can take both. The plan and the report's `Cloth:` give a roll's cloth after its
-name, as in `B (heavy)`.
+roll has it, its sail is left out. An order is refused, even a saved one, if a pair's halves are of
+different cloths, since no roll could take both. The plan and the report's `Cloth:` give a roll's
+cloth after its name, as in `B (heavy)`.
 
 ## Saving a run, and going on
 
@@ -153,8 +153,8 @@ can't tell if a saved file has been edited to say something that isn't so.
 
 - Apart from its pieces, an order whose fields can be read is refused only for these faults, and
   always for them: a repeated name, a sail with no panels, a pair that isn't two of its sail's
-  panels, a panel in two pairs, a flaw that's off its roll, more used than a roll's length, or too
-  many sections to number. A pair whose halves name different cloths isn't refused.
+  panels, a panel in two pairs, a pair of two cloths, a flaw that's off its roll, more used than a
+  roll's length, or too many sections to number.
 - An accepted order has just the file's rolls, sails, panels and pairs, with their cloths.
 - A flaw that overhangs the left edge or the free end is trimmed to just the cloth that it covers.
 

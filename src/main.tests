@@ -1272,13 +1272,20 @@ test "cloths match only if their names are exactly the same" with scenarios {
   })
 }
 
-test "a pair of two cloths has no room, since it can't be split" with scenarios {
+test "an order with a pair of two cloths exits with 2, even if it has been begun" with scenarios {
   with_tool(() => {
     jib = paired_jib([panel("port", 500, 400), made_of("heavy", panel("starboard", 500, 400))])
-    write_order([roll("A", 5000), made_of("heavy", roll("B", 5000))], [jib])
-    expect run_command("plan order") == CommandResult {
-      exit_code: 1,
-      stdout: "Roll A: 0 of 5000 mm\nRoll B (heavy): 0 of 5000 mm\n{no_room_for_pair}",
+    rolls = [used_roll("A", 5000, 500), made_of("heavy", roll("B", 5000))]
+    if each(false, true) {
+      write_begun_order(rolls, jib, 1, [("port", "A", area(0, 0, 500, 400), "cut")])
+    } else {
+      write_order(rolls, [jib])
+    }
+
+    command = each("plan order", "run order --table 127.0.0.1:7001 --save order")
+    expect run_command(command) == CommandResult {
+      exit_code: 2,
+      stderr: "sailcut: order: sail jib pairs port and starboard, which are of different cloths\n",
     }
   })
 }

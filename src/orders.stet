@@ -87,13 +87,14 @@ pub type Order {
     }
   }
 
-  // Mates are two panels of one sail, and each names the other.
+  // Mates are two panels of one sail and one cloth, and each names the other.
   claim every index, panel in @panels {
     if panel.mate is some(mate) {
       mate < @panels.size
         and mate != index
         and @panels[mate].mate == index
         and @panels[mate].sail == panel.sail
+        and @panels[mate].cloth == panel.cloth
     }
   }
 
@@ -188,10 +189,20 @@ spec fn has_valid_pairs(panels: [PanelEntry], pairs: [(Name, Name)]) -> Bool {
   }
 }
 
+// No roll could take a pair whose halves are of different cloths.
+spec fn has_pairs_of_one_cloth(sail: SailEntry) -> Bool {
+  every a in sail.panels {
+    every b in sail.panels {
+      if are_paired(sail.pairs, a.name, b.name) { a.cloth == b.cloth }
+    }
+  }
+}
+
 spec fn is_valid_sail(sail: SailEntry) -> Bool {
   not sail.panels.is_empty()
     and are_distinct(sail.panels.map(panel => panel.name))
     and has_valid_pairs(sail.panels, sail.pairs)
+    and has_pairs_of_one_cloth(sail)
 }
 
 spec fn is_valid(file: OrderFile) -> Bool {
@@ -295,6 +306,7 @@ fn Order.add_sail(edit self, sail: SailEntry) {
 
   check_unique(sail.panels.map(panel => panel.name), "two panels of {sail.name}")
   mates = find_mates(sail)
+  check_cloth_of_pairs(sail, mates)
   first = @panels.size
   panels = List.filled_by(mates.size, index => {
     PanelEntry { name, cloth, length, width, thread } = sail.panels[index]
@@ -340,6 +352,20 @@ fn find_mates(sail: SailEntry) -> List<Size?> {
   }
 
   mates
+}
+
+fn check_cloth_of_pairs(sail: SailEntry, mates: [Size?]) {
+  proved require are_mates_of(sail.panels, sail.pairs, mates)
+  claim succeeds == has_pairs_of_one_cloth(sail)
+
+  for index, panel in sail.panels {
+    mate = sail.panels[mates[index] else continue]
+    if mate.cloth != panel.cloth {
+      fail InvalidOrder {
+        message: "sail {sail.name} pairs {panel.name} and {mate.name}, which are of different cloths",
+      }
+    }
+  }
 }
 
 fn indexes_by_name(panels: [PanelEntry]) -> Map<Text, Size> {

@@ -80,3 +80,22 @@ test "a cloth that isn't a name is refused, with its place" {
   name = each(`""`, `" "`, `"a\nb"`, `"\u001b[2J"`, "7", "null")
   expect refusal(length, "{length}, \"cloth\": {name}").contains(place)
 }
+
+test "a pair's halves have to be of the same cloth, and plain is a cloth" {
+  (port, starboard) = (each("", "red", "Red"), each("", "red", "Red"))
+  var order = copy example
+  for (half, name) in [("port", port), ("starboard", starboard)] {
+    entry = "\"name\": \"{half}\""
+    if name != "" {
+      order = order.replace(entry, "{entry}, \"cloth\": \"{name}\"")
+    }
+  }
+
+  if port == starboard {
+    expect parse(order).panels[1].mate == 2
+  } else {
+    expect parse(order) fails InvalidOrder {
+      message: "sail main pairs port and starboard, which are of different cloths",
+    }
+  }
+}

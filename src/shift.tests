@@ -132,20 +132,23 @@ fn Shift.saved_file(self) -> OrderFile {
   progress.order_file(@boss.book, @boss.sections_made, @boss.to_inspect())
 }
 
-// Edits the saved file to give a panel this roll's cloth. If that's refused, the run carries on.
+// Edits the saved file to give a panel and any mate this roll's cloth. If that's refused, the run
+// carries on.
 fn Shift.change_cloth(edit self, index: Size, roll: Size) {
   if index >= @order.panels.size or roll >= @order.rolls.size { return }
 
   panel = @order.panels[index]
+  edited = [index, panel.mate else index].map(half => copy @order.panels[half])
   wanted = @order.rolls[roll].cloth
   var file = @saved_file()
   for edit entry in file.sails[panel.sail].panels {
-    if entry.name == panel.name { entry.cloth = wanted }
+    if edited.any(half => half.name == entry.name) { entry.cloth = wanted }
   }
 
   order = samples.read_order(file)
-  if wanted != panel.cloth and @good_piece(panel) is some((_, good)) and @cut.has(good.piece) {
-    message = "piece {good.piece} is on a roll of the wrong cloth"
+  good = edited.filter_map(half => @good_piece(half)?.1.piece).filter(piece => @cut.has(piece))
+  if wanted != panel.cloth and good.min() is some(first) {
+    message = "piece {first} is on a roll of the wrong cloth"
     refusal = {
       _ = Ledger.new(order)
       "accepted"
