@@ -1683,3 +1683,74 @@ test "a run cuts a sail that its first plan left out, if that fits on what's lef
     expect result.stdout.contains("Incomplete: none\nScrap, not to be sewn: none\n")
   })
 }
+
+// These fit rolls of 4000 and 3000, but not in the first way that the layout tries.
+fn tight_panels() -> List<Text> {
+  [panel("foot", 3000, 900), panel("head", 2000, 900), panel("luff", 2000, 900)]
+}
+
+const empty_rolls = "Roll A: 0 of 4000 mm\nRoll B: 0 of 3000 mm\n"
+
+test "the panel that fits no roll is named, and not one that was crowded out" with scenarios {
+  with_tool(() => {
+    patch = each(made_of("heavy", panel("patch", 500, 400)), panel("patch", 500, 1000))
+    write_order([roll("A", 4000), roll("B", 3000)], [sail("jib", tight_panels() + [patch])])
+    expect run_command("plan order") == CommandResult {
+      exit_code: 1,
+      stdout: "{empty_rolls}Left out: jib, with no room for patch\n",
+    }
+
+    expect run_command("run order --table 127.0.0.1:7001").stdout
+      .contains("  jib (no room for patch)\n")
+  })
+}
+
+test "plan names a pair that fits no roll, though each half would" with scenarios {
+  with_tool(() => {
+    halves = ["port", "starboard"].map(name => made_of("heavy", panel(name, 500, 400)))
+    jib = paired_jib(tight_panels() + halves).replace(`"port","starboard"`, `"starboard","port"`)
+    heavy = made_of("heavy", roll("C", 900).replace(`"width":900`, `"width":700`))
+    write_order([roll("A", 4000), roll("B", 3000), heavy], [jib])
+    expect run_command("plan order") == CommandResult {
+      exit_code: 1,
+      stdout: "{empty_rolls}Roll C (heavy): 0 of 900 mm\n{no_room_for_pair}",
+    }
+  })
+}
+
+test "plan names the earliest of the panels that fit no roll" with scenarios {
+  with_tool(() => {
+    panels = [panel("head", 2000, 900), panel("tape", 500, 901), panel("foot", 4001, 900)]
+    write_order([roll("A", 4000), roll("B", 3000)], [sail("jib", panels)])
+    expect run_command("plan order") == CommandResult {
+      exit_code: 1,
+      stdout: "{empty_rolls}Left out: jib, with no room for tape\n",
+    }
+  })
+}
+
+test "plan names a panel of the cloth that's short, if each panel fits by itself" with scenarios {
+  with_tool(() => {
+    write_order(
+      [roll("A", 2500), roll("B", 1500), made_of("heavy", wide(roll("D", 1000)))],
+      [
+        sail("jib", [made_of("heavy", panel("patch", 500, 1400)), panel("body", 1000, 500)]),
+        sail("main", [made_of("heavy", panel("patch", 1000, 1400)), panel("body", 2500, 500)]),
+      ],
+    )
+    expect run_command("plan order") == CommandResult {
+      exit_code: 1,
+      stdout: """
+        Roll A: 1000 of 2500 mm
+          row at 0-1000 mm
+            jib/body: 0-1000 mm along, 0-500 mm across
+        Roll B: 0 of 1500 mm
+        Roll D (heavy): 500 of 1000 mm
+          row at 0-500 mm
+            jib/patch: 0-500 mm along, 0-1400 mm across
+        Left out: main, with no room for patch
+
+        """,
+    }
+  })
+}
