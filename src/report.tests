@@ -1,5 +1,7 @@
+import random
 import ./foreman { Foreman }
-import ./orders { Panel }
+import ./orders { Name, OrderFile, Panel }
+import ./progress
 import ./protocol { Flaw, PieceNumber, Report }
 import ./samples { Sizes, area, ledger_of, order_of }
 
@@ -92,3 +94,96 @@ test "the panel that doesn't fit is named, along with any mate" (
   expect plan(book, Layout.new(book)).ends_with("Left out: s{sail}, with no room for {blame}\n")
   expect outcome(Foreman(book, 1).finish()).contains("  s{sail} (no room for {blame})\n")
 }
+
+// The sails that `plan` leaves out of an order for just some of the panels, with their pieces.
+fn left_out_of_part(file: OrderFile, is_wanted: fn(Panel) -> Bool) -> List<Text> {
+  names = samples.read_order(file).panels.filter(is_wanted).map(panel => "{panel.name}")
+  var smaller = copy file
+  for edit sail in smaller.sails {
+    sail.panels.retain(panel => names.has(panel.name))
+    sail.pairs.retain(pair => names.has(pair.0))
+  }
+
+  smaller.sails.retain(sail => not sail.panels.is_empty())
+  smaller.pieces.retain(piece => names.has(piece.panel))
+  for index, edit piece in smaller.pieces { piece.piece = index + 1 }
+
+  book = Ledger.new(samples.read_order(smaller))
+  Layout.new(book).left_out.keys().map(sail => "{book.order.sails[sail].name}")
+}
+
+// Why a panel may be named as having no room.
+type Grounds = fits_no_roll | short_cloth | stuck
+
+// The panels that may be named for a sail, found by planning smaller orders as the owner could.
+fn culprits(book: Ledger, sail: Size, stuck: Size) -> (Grounds, List<Size>) {
+  order = book.order
+  file = progress.order_file(book, 0, [])
+  for index in order.sails[sail].panels {
+    names = [index, order.panels[index].mate else index].map(half => copy order.panels[half].name)
+    if not left_out_of_part(file, panel => names.has(panel.name)).is_empty() {
+      return (:fits_no_roll, [index])
+    }
+  }
+
+  of_short_cloth = order.sails[sail].panels.filter(index => {
+    book.cut_piece(index) is none
+      and left_out_of_part(file, panel => panel.cloth == order.panels[index].cloth)
+        .has(order.sails[sail].name)
+  })
+
+  if of_short_cloth.is_empty() or of_short_cloth.has(stuck) { return (:stuck, [stuck]) }
+  (:short_cloth, of_short_cloth)
+}
+
+// An order in three cloths that are all rather short, of which some rows may have been cut or lost.
+fn tight_ledger(seed: Int) -> Ledger {
+  var rng = random.new(seed)
+  cloths: [Name?] = [none, "heavy", "red"]
+  rolls = List.filled_by(6, _ => Sizes((4 + rng.below(10), 5 + rng.below(4))))
+  sails =
+    List.filled_by(4, _ => List.filled_by(4, _ => Sizes((1 + rng.below(6), 1 + rng.below(6)))))
+  var file = samples.file_of(rolls, sails, [(0, 2), (7, 4), (9, 10)])
+  count = 1 + rng.below(3)
+  for index, edit roll in file.rolls { roll.cloth = cloths[index % count] }
+  for edit sail in file.sails {
+    of_pair = rng.below(count)
+    for edit panel in sail.panels {
+      is_paired = sail.pairs.any(pair => pair.0 == panel.name or pair.1 == panel.name)
+      panel.cloth = cloths[if is_paired { of_pair } else { rng.below(count) }]
+    }
+  }
+
+  var book = Ledger.new(samples.read_order(file)), proposed = Layout.new(book)
+  for _ in 0..rng.below(2) * rng.below(10) {
+    if proposed.take_next_row() is some((roll, row)) { book.take_row(roll, row.spots()) }
+  }
+
+  for piece in 0..book.pieces.size {
+    if rng.below(3) == 0 { book.scrap(piece, :jammed) } else { book.mark_cut(piece) }
+  }
+
+  book.add_flaw(rng.below(6), area(rng.below(4), rng.below(5), 1, 1))
+  book
+}
+
+// Returns the grounds for each sail that's left out.
+fn check_blame(seed: Int) -> List<Grounds> {
+  book = tight_ledger(seed)
+  proposed = Layout.new(book)
+  (planned, reported) = (plan(book, proposed), outcome(Foreman(book, 1).finish()))
+  proposed.left_out.map((sail, stuck) => {
+    (grounds, panels) = culprits(book, sail, stuck)
+    reasons = panels.map(panel => no_room_for(book.order, panel))
+    expect reasons.any(reason => planned.contains("Left out: s{sail}, with {reason}\n"))
+    expect reasons.any(reason => reported.contains("  s{sail} ({reason})\n"))
+    grounds
+  })
+}
+
+test "the plan and the report name a panel that fits no roll, or else one of a cloth that's short" {
+  seen = List.filled_by(1000, seed => check_blame(seed)).flat_map(all => copy all)
+  expect Grounds.all.all(grounds => seen.has(grounds))
+}
+
+test "they name such a panel for any seed" (seed: Int) { _ = check_blame(seed) }
