@@ -76,7 +76,9 @@ These hold across runs, for any order that's accepted, however it has been edite
   and then reads no more than 8 MiB that's waiting from each table. That may leave a line unfinished.
 - When a run stops early, the pieces that are still out are listed as scrap.
 - "No room for" names both halves of a pair, in the order of the sail's `panels`, even if one of
-  them has been cut.
+  them has been cut. The pair's place in `panels` is that of its earlier half.
+- For "no room for", unused cloth is all that hasn't been sent, even if the plan gives it to another
+  sail. A pair with a good half fits by itself if the other fits on that roll, or both fit on one.
 - The report measures the flaws in the remaining cloth from the roll's new end, for the next order.
 - A piece that the order gives as `scrap` or `out` has that state's reason, even if it also crosses
   a flaw. The log doesn't repeat the scrap that an order begins with.

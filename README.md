@@ -37,8 +37,12 @@ still waiting 10 seconds after Ctrl-C, it ends with no report.
 Sizes are whole millimeters, and include any seam allowance. A panel's `thread` names the side that
 has to lie along the roll. `along` is measured from the roll's free end as it was before any was
 used, and `across` from its left edge. `flaws` and `pairs` are optional. If cloth is short, sails
-that are listed earlier get it first. A sail that's left out is shown with a panel, or both halves
-of a pair, that found no room.
+that are listed earlier get it first.
+
+A sail that's left out is shown with a panel, or both halves of a pair, that has no room. It's the
+earliest in `panels` that fits on no roll's unused cloth even by itself. Failing that, it's of a
+cloth that's short, in that an order for just that cloth would leave the sail out. Failing both,
+it's the one that the layout first got stuck on.
 
 A roll and a panel may each name a `cloth`. Those that name none are plain cloth:
 

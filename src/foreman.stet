@@ -797,5 +797,6 @@ pub fn Foreman.finish(take self) -> Outcome {
   @replan()
   drops = @stations.map(station => station.drop_reason())
   to_inspect = @to_inspect()
-  Outcome { book: @book, left_out: @plan.left_out, drops, to_inspect }
+  left_out = @plan.blame(@book)
+  Outcome { book: @book, left_out, drops, to_inspect }
 }

@@ -4,20 +4,31 @@ must not panic
 
 import ./cloth { Area }
 import ./ledger { Ledger }
-import ./orders { Order }
+import ./orders { Name, Order }
 import ./strip { Row, Strip }
 
-// `strips` has one for each roll. `left_out` has the sails that don't fit, each with a panel that
-// found no room.
+// `strips` has one for each roll. `left_out` has the sails that don't fit, each with the panel that
+// the search first got stuck on.
 pub type Layout {
   pub readonly strips: List<Strip>,
   pub readonly left_out: Map<Size, Size> = Map(),
   choice: RollChoice,
+  scope: Scope,
 }
   // The search only moves panels about.
   claim every method except [revise, try_small_rolls, mend, take_next_row] {
     have_same_cloth(@strips, old @strips)
   }
+
+// The panels that a layout plans. One for a single cloth shows whether that cloth is short.
+type Scope = whole_order | only(cloth: Name?)
+
+fn Scope.has(self, panel: orders.Panel) -> Bool {
+  match self {
+    :whole_order => true
+    :only(name) => panel.cloth == name
+  }
+}
 
 // Which roll a panel goes on, of those that have room. The first takes the least cloth. The others
 // save the wide or the long rolls for later panels that will fit on no other.
@@ -120,30 +131,36 @@ spec fn Trail.continues(self, earlier: Trail, strips: [Strip]) -> Bool {
 pub fn Layout.new(book: Ledger) -> Layout {
   claim result.is_rest_of(book) and result.knows(book.flaws)
 
-  var layout = Layout.afresh(book, :cheapest)
+  Layout.within(book, :whole_order)
+}
+
+fn Layout.within(book: Ledger, scope: Scope) -> Layout {
+  claim result.is_rest_of(book) and result.knows(book.flaws)
+
+  var layout = Layout.afresh(book, :cheapest, scope)
   if not layout.left_out.is_empty() { layout.try_small_rolls(book) }
   layout
 }
 
 // Earlier sails choose their cloth first, and may take the room that a later one needs to finish a
 // pair. If that would scrap a good half, it tries again with such room set aside.
-fn Layout.afresh(book: Ledger, choice: RollChoice) -> Layout {
+fn Layout.afresh(book: Ledger, choice: RollChoice, scope: Scope) -> Layout {
   claim result.is_rest_of(book) and result.knows(book.flaws)
 
-  var layout = Layout.blank(book, choice)
+  var layout = Layout.blank(book, choice, scope)
   layout.fill(book)
   if layout.halves_scrapped(book) == 0 { return layout }
 
-  var other = Layout.blank(book, choice)
+  var other = Layout.blank(book, choice, scope)
   other.finish_pairs(book, layout.left_out)
   other.fill(book)
   if other.losses(book) < layout.losses(book) { other } else { layout }
 }
 
-fn Layout.blank(book: Ledger, choice: RollChoice) -> Layout {
+fn Layout.blank(book: Ledger, choice: RollChoice, scope: Scope) -> Layout {
   claim result.is_rest_of(book) and result.knows(book.flaws)
 
-  Layout { strips: List.filled_by(book.used.size, roll => Strip.new(book, roll)), choice }
+  Layout { strips: List.filled_by(book.used.size, roll => Strip.new(book, roll)), choice, scope }
 }
 
 // Brings the layout up to date after a flaw or a lost piece. Starting afresh usually saves cloth,
@@ -154,7 +171,7 @@ pub fn Layout.revise(edit self, book: Ledger) {
   claim @is_rest_of(book) and @knows(book.flaws)
 
   earlier = @shortages(book.order)
-  fresh = Layout.afresh(book, :cheapest)
+  fresh = Layout.afresh(book, :cheapest, @scope)
   @mend(book)
   if fresh.losses(book) <= @losses(book) { self = fresh }
 
@@ -168,7 +185,7 @@ fn Layout.try_small_rolls(edit self, book: Ledger) {
   claim @is_rest_of(book) and @knows(book.flaws)
 
   for choice in [RollChoice.narrowest, :shortest] {
-    other = Layout.afresh(book, choice)
+    other = Layout.afresh(book, choice, @scope)
     if other.losses(book) < @losses(book) { self = other }
   }
 }
@@ -234,7 +251,7 @@ fn Layout.finish_pairs(edit self, book: Ledger, hopeless: Map<Size, Size>) {
   good_rolls = good_rolls_of(book)
   var trail = Trail(@strips)
   for index, panel in order.panels {
-    if hopeless.has(panel.sail) { continue }
+    if hopeless.has(panel.sail) or not @scope.has(panel) { continue }
     if need_of(order, good_rolls, index) is some(:rejoin(_, _, roll)) {
       _ = @place_on(order, roll, index, edit trail)
     }
@@ -254,7 +271,8 @@ fn Layout.fill(edit self, book: Ledger) {
   @left_out.clear()
   for index, sail in order.sails {
     missing = sail.panels.filter(panel => not is_settled[panel])
-    needs = missing.filter_map(panel => need_of(order, good_rolls, panel))
+    wanted = missing.filter(panel => @scope.has(order.panels[panel]))
+    needs = wanted.filter_map(panel => need_of(order, good_rolls, panel))
     @left_out[index] = @place_sail(order, needs) else continue
     if missing.size < sail.panels.size { @retain(order.panels.map(panel => panel.sail != index)) }
   }
@@ -440,6 +458,93 @@ fn Layout.take_back(edit self, trail: Trail) {
 
     @strips[roll].unplace(row)
   }
+}
+
+// The sails that are left out, each with the panel to name as having no room. The one that the
+// search got stuck on may only have been crowded out, so it's the last resort.
+pub fn Layout.blame(self, book: Ledger) -> Map<Size, Size> {
+  proved require @is_rest_of(book)
+  claim is_within(result, book.order)
+  claim every sail: Size { result.has(sail) == @left_out.has(sail) }
+
+  order = book.order
+  good_rolls = good_rolls_of(book)
+  var unused = Layout.blank(book, :cheapest, :whole_order), by_cloth = ClothShortages {}
+  var blamed = Map<Size, Size>()
+  for sail, stuck in @left_out {
+    // A pair comes where its first half does, even if that one has been cut.
+    needs = order.sails[sail].panels.filter_map(panel => {
+      need_of(order, good_rolls, panel)
+        else need_of(order, good_rolls, try order.panels[panel].mate)
+    })
+
+    blamed[sail] = unused.first_misfit(order, needs) else by_cloth.blame(book, sail, stuck)
+  }
+
+  blamed
+}
+
+// The panel of the first need that fits on no roll, even by itself.
+fn Layout.first_misfit(edit self, order: Order, needs: [Need]) -> Size? {
+  proved require @is_for(order) and every need in needs { need.is_in(order) }
+  claim if result is some(panel) { panel < order.panels.size }
+
+  for need in needs {
+    if not @has_room_for(order, need) { return need.panel() }
+  }
+
+  none
+}
+
+fn Layout.has_room_for(edit self, order: Order, need: Need) -> Bool {
+  proved require @is_for(order) and need.is_in(order)
+
+  for roll in 0..@strips.size {
+    fits = match need {
+      :single(panel) => @cost_on(order, roll, [panel]) is not none
+      :rejoin(panel, _, home) if home == roll => @cost_on(order, roll, [panel]) is not none
+      :pair(panel, mate) | :rejoin(panel, mate, _) => {
+        @cost_on(order, roll, [panel, mate]) is not none
+          or @cost_on(order, roll, [mate, panel]) is not none
+      }
+    }
+
+    if fits { return true }
+  }
+
+  false
+}
+
+// The sails that an order for just one cloth would leave out, for each cloth that has been tried.
+type ClothShortages { left_out: Map<Name?, Map<Size, Size>> = Map() }
+
+spec fn ClothShortages.is_for(self, order: Order) -> Bool {
+  every _, sails in @left_out { is_within(sails, order) }
+}
+
+// Prefers a panel of a cloth that's short. A sail of one cloth needs no further layout.
+fn ClothShortages.blame(edit self, book: Ledger, sail: Size, stuck: Size) -> Size {
+  proved require sail < book.order.sails.size and stuck < book.order.panels.size
+  proved require @is_for(book.order)
+  claim @is_for(book.order) and result < book.order.panels.size
+
+  own = book.order.panels[stuck].cloth
+  for panel in book.order.sails[sail].panels {
+    other = book.order.panels[panel].cloth
+    if other != own and @stuck_on(book, other, sail) is some(short) {
+      return if @stuck_on(book, own, sail) is none { short } else { stuck }
+    }
+  }
+
+  stuck
+}
+
+fn ClothShortages.stuck_on(edit self, book: Ledger, name: Name?, sail: Size) -> Size? {
+  proved require @is_for(book.order)
+  claim @is_for(book.order)
+  claim if result is some(panel) { panel < book.order.panels.size }
+
+  @left_out.get_or_insert_by(name, () => Layout.within(book, :only(name)).left_out).get(sail)
 }
 
 pub fn Layout.is_empty(self) -> Bool { @strips.all(each => each.rows.is_empty()) }

@@ -27,7 +27,7 @@ pub fn plan(book: Ledger, proposed: Layout) -> Text {
     }
   }
 
-  for sail, panel in proposed.left_out {
+  for sail, panel in proposed.blame(book) {
     text.add("Left out: {order.sails[sail].name}, with {no_room_for(order, panel)}\n")
   }
 
