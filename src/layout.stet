@@ -389,6 +389,9 @@ fn Layout.place_best(edit self, order: Order, sequences: [List<Size>], edit trai
   for roll in 0..@strips.size {
     invariant @strips == old @strips and is_possible(best, @strips, sequences)
 
+    // Most rolls couldn't rank first even if they cost nothing, and searching one is slow.
+    if best is some(other) and other.0 <= @choice.rank(@strips[roll], 0) { continue }
+
     for index, panels in sequences {
       invariant @strips == old @strips and is_possible(best, @strips, sequences)
 
@@ -414,6 +417,9 @@ fn Layout.cost_on(edit self, order: Order, roll: Size, panels: [Size]) -> Int? {
   proved require @is_for(order) and roll < @strips.size and is_sequence(order, panels)
   claim @strips == old @strips
   claim if result is not none { @strips[roll].can_hold(panels) }
+
+  // A lone panel needn't be placed and taken back.
+  if panels is [panel] { return @strips[roll].find_room(order.panels[panel])?.cost }
 
   var trial = Trail(@strips), cost = 0
   for done, panel in panels {
