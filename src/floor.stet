@@ -23,8 +23,8 @@ const inbox_size = 1024
 // Before a run ends, it listens until there's a lull, since one report often follows another.
 const lull = 20ms
 
-// These limits stop a table that never pauses from keeping a run going. Neither is used up while
-// the run is held up. A last call is also charged for each report, which it then has to act on.
+// These limits stop a table that never pauses from keeping a run going. A hold-up costs a last call
+// no more than one lull. It's also charged for each report, which the run then has to act on.
 const max_last_call = 1s
 const time_per_report = 10us
 const max_backlog_bytes = 8 << 20
@@ -116,8 +116,9 @@ fn direct(
     if is_stopping or boss.is_finished() {
       // Saving and logging the news may hold the run up, so there's then another last call.
       news = last_call(stations, edit last_call_left, inbox)
+      if news.is_empty() { break }
       pass_on(edit boss, news, now)
-      if (news.is_empty() or last_call_left <= 0s) and (is_stopping or boss.is_finished()) { break }
+      if last_call_left <= 0s and (is_stopping or boss.is_finished()) { break }
     } else {
       last_call_left = max_last_call
       deadline = boss.next_deadline(patience) else panic("an unfinished run is waiting for a table")
