@@ -8,7 +8,8 @@ These hold across runs, for any order that's accepted, however it has been edite
 
 1. No two panels overlap, and none hangs over the edge of its roll.
 2. No panel that I'm given to sew crosses a flaw that the order gives or whose report reached the
-   run, even one found after it was cut.
+   run, even one found after it was cut. The exception is a report that follows a line that can't be
+   read, since nothing is read after that.
 3. No panel is turned against its thread direction.
 4. The two panels of a matched pair come from the same roll, even if both have to be recut.
 5. Used and remaining millimeters add up to each roll's starting length, and nothing has been cut
@@ -26,7 +27,8 @@ These hold across runs, for any order that's accepted, however it has been edite
 12. No panel that I'm given to sew is of the wrong cloth, even after a recut.
 13. When a saved run prints its report, the file has all that was done, or the exit code is 3.
 14. A run that has a table and isn't stopped ends only when `plan` would lay nothing more on what's
-    left.
+    left. A flaw that comes in the very moment of hanging up still scraps its piece, and the run has
+    then stopped early.
 
 ## Other rules
 - Each table listens on a TCP port, and speaks lines of JSON.
@@ -37,8 +39,8 @@ These hold across runs, for any order that's accepted, however it has been edite
 - A panel may come from any roll of its own cloth that it fits. Plain cloth has no name, so
   `"cloth":"plain"` is another cloth, and `"cloth":null` is refused.
 - A matched pair can't span two sails.
-- Without `--save` nothing is saved, but the log names each section, cut and flaw as it happens.
-- Cutting waits while the log can't be written, since it may be the only record if the run dies.
+- Without `--save` nothing is saved. The log names each section, cut and flaw as it happens, and
+  cutting waits while nothing reads it. If writing it fails, cutting goes on with no warning.
 - A length, width or position is at most 1,000,000,000 mm, so that no sum or area can overflow.
 - A table's report is at most 1 MiB with its line ending, which its last one may leave out. An
   unknown field in a report or in the order is refused.
@@ -49,18 +51,21 @@ These hold across runs, for any order that's accepted, however it has been edite
 - Panels may touch each other and a flaw. No margin is added.
 - Cloth that's skipped to pass a flaw goes with the next section, and counts as used. Offcuts and
   the cloth of scrapped pieces are never laid on again.
-- The good half of a pair is kept if the other can be cut from its roll, unless setting that room
-  aside would cost a sail. Otherwise it's scrapped when the first of the new pair is sent, and not
-  at all if the pair has nowhere to go.
+- The layout tries to keep the good half of a pair, by cutting the other from its roll, but may move
+  a pair that a better layout wouldn't. The good half is then scrapped when the first of the new
+  pair is sent, and not at all if the pair has nowhere to go.
+- Once its plan has run out and no table is cutting, a run plans what's left afresh. So it may cut a
+  sail that `plan` left out at the start.
 - An earlier sail's recut may take the room of a later sail, even one that's partly cut.
 - A section that a jam gave back is sent before any new cloth. Of the tables that are waiting, the
   one that has been quiet for longest is served first.
 - Saying `ready` with a wanted piece uncut breaks the protocol, as does naming a piece outside the
-  table's section, or a jam with no section. Repeating a flaw, or a cut in that section, is harmless.
+  table's section, or a jam with no section. Repeating a flaw, or a cut in that section, is
+  harmless.
 - A report that's too long is one that can't be read. So is a line that's still unfinished when its
   table is lost or the run ends, and that's then the reason that's given for dropping the table.
-- A whole report that lacks only its line ending counts at those times, and not before. It doesn't
-  save its table from being dropped for silence.
+- A whole report that lacks only its line ending counts when its table is lost or the run is about
+  to end, and not before. It doesn't save its table from being dropped for silence.
 - A jam counts toward a table's three whichever piece of its section it names, even one that's
   already cut or scrap. There's no limit on jams that ruin nothing.
 - A cut starts a table's count again even if a jam then ruins that same piece.
@@ -71,9 +76,11 @@ These hold across runs, for any order that's accepted, however it has been edite
   Nothing about a table is saved, so each begins the next run with a count of 0.
 - Time that the run spends suspended or busy doesn't count toward `--patience`.
 - Every report that reaches a run before it hangs up on that table is read, however long the run
-  was held up, and even after Ctrl-C. Of a table that has already been dropped, only flaws count.
-- A run listens for a pause of 20 ms before it ends. It hangs up without one after about a second,
-  and then reads no more than 8 MiB that's waiting from each table. That may leave a line unfinished.
+  was held up, and even after Ctrl-C, up to any line that can't be read. Of a table that has already
+  been dropped, only flaws count.
+- A run listens for a pause of 20 ms before it ends. It gives up on one after about a second, or
+  100,000 reports, and then reads about 16 MiB more from each table at most. That may leave a line
+  unfinished.
 - When a run stops early, the pieces that are still out are listed as scrap.
 - "No room for" names both halves of a pair, in the order of the sail's `panels`, even if one of
   them has been cut. The pair's place in `panels` is that of its earlier half.

@@ -24,7 +24,8 @@ written or a save failed during the run. Ctrl-C stops the run, which still print
 then ends by that signal (130). A second Ctrl-C ends it at once, and the report may be lost.
 
 The run waits whenever nothing is reading its progress, as in a pager, and for each save. If it's
-still waiting 10 seconds after Ctrl-C, it ends with no report.
+still waiting 10 seconds after Ctrl-C, it ends with no report. **If the log fails, as on a full
+disk, cutting goes on, so only `--save` is a sure record.**
 
 ## The order
 
@@ -43,6 +44,9 @@ A sail that's left out is shown with a panel, or both halves of a pair, that has
 earliest in `panels` that fits on no roll's unused cloth even by itself. Failing that, it's of a
 cloth that's short, in that an order for just that cloth would leave the sail out. Failing both,
 it's the one that the layout first got stuck on.
+
+A run may yet cut a sail that the plan left out. Unless it's stopped or loses every table, it ends
+only when `plan` would lay nothing more on the cloth that's left.
 
 A roll and a panel may each name a `cloth`. Those that name none are plain cloth:
 
@@ -128,16 +132,20 @@ attempt at a panel, so a recut has a new number. An `area` is written like a fla
 | table | `{"type":"flaw","roll":"A","area":{…}}` | A flaw, on any roll and at any time. The table may leave the pieces that cross it. |
 | table | `{"type":"jam","ruined":1}` | The table gives its section back, for the next free table to finish. `ruined` is optional. |
 
-The run hangs up when it's over. It drops a table that can't be reached in about 10 seconds, hangs
-up, breaks this protocol, or says nothing for `--patience` (30 minutes) unless it's waiting for a
-section. The pieces which that table hadn't reported are recut from new cloth. The report ends with
-each dropped table, and the reason that the log gives.
+The run hangs up when it's over. Every report that has reached it by then counts, however long it
+was held up, though a table that never pauses may be cut off. **But nothing is read after a line
+that can't be read,** even a flaw.
+
+The run drops a table that can't be reached in about 10 seconds, hangs up, breaks this protocol, or
+says nothing for `--patience` (30 minutes) unless it's waiting for a section. The pieces which that
+table hadn't reported are recut from new cloth. The report ends with each dropped table, and the
+reason that the log gives.
 
 A table is also dropped at its third jam in a row that names a ruined piece, even if it's the last
 table. Its count starts again only when it cuts a piece that's still wanted. The rest of its section
 goes to the next free table, as after any jam. **A cut starts the count again even if a jam then
 ruins that piece.** So a table that reports each piece cut and then ruins it is never dropped, and
-can use up the cloth.
+can use up the cloth. **Flaws never drop a table,** so one that finds a flaw in every piece can too.
 
 A report that can't be read, or that breaks the protocol, may have been about a flaw. So when a
 table is dropped for one, each piece that it cut from the last section it was given is marked
@@ -205,6 +213,8 @@ read, in any order:
   again when it cuts one that's still wanted, and changes in no other way.
 - A report drops its table exactly when it breaks the protocol or brings that count to three, and
   drops no other table. A dropped table stays dropped, and is never given another section.
+- While any table is left, the work counts as finished only if a new layout would lay nothing on the
+  cloth that's left. That `plan` on the saved file then lays nothing is only tested.
 - The run ends with a list of every dropped table and its reason, and of no other table.
 - A piece is on the list to inspect exactly when the order marks it, or a table cut it from its last
   section and was then dropped for a bad report. The report's line for such a piece ends with the
@@ -223,13 +233,14 @@ the foreman is given the number of a table that exists.
 - That no good piece is scrapped without need, as when a pair moves, a table is dropped or a run
   stops.
 - When a table counts as waiting, how long it has been quiet, and when it's dropped for its silence,
-  its connection or a report that can't be read. That includes telling such a report from a hang-up.
+  its connection or a report that can't be read. That includes what becomes of an unfinished line.
 - That each new or jammed section is sent, and which pieces a table is told to skip.
 - Carrying reports and messages between the right table and the foreman (src/floor.stet), and
-  reading the last of them before a run ends. A flaw is known only once its report has been read.
+  reading the last of them before the run hangs up. A flaw is known only once its report is read.
 - Saving (src/save_file.stet and src/floor.stet): that each save is given the latest ledger and
-  marks, that the file is written before anything is sent, logged or reported, that it reads back as
-  the same order, and what happens when a save fails.
+  marks, that the file is written before anything is sent, logged or reported, that it's still there
+  for each section and the report, that it reads back as the same order, and what happens when a
+  save fails.
 - Which piece and which fault a refusal names.
 - The messages' JSON, and the order's field names.
 - What the log, the plan and the report say, including which lines they have and which panel is
@@ -244,7 +255,9 @@ The layout is greedy. It puts each panel where it takes the least cloth, and if 
 out, it tries filling the narrowest rolls first, and then the shortest. So it may use more cloth
 than the best layout would, or miss a fit, even with a tenth of the cloth to spare. Each try treats
 all cloths alike, so now and then it misses a fit that a separate order for each cloth would find. A
-row is as long as its longest panel, and panels never lie end to end within one.
+row is as long as its longest panel, and panels never lie end to end within one. **It may also scrap
+the good half of a pair that a better layout would keep, or lose a fit after going on** from a saved
+file, even one that the first run had.
 
 With frequent flaws and jams and too little cloth, a run of 2,000 panels takes a second or two of
 computing, and one of 6,000 about twenty. Each save writes the whole file, which is 2 MB for that
