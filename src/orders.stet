@@ -361,8 +361,9 @@ fn check_cloth_of_pairs(sail: SailEntry, mates: [Size?]) {
   for index, panel in sail.panels {
     mate = sail.panels[mates[index] else continue]
     if mate.cloth != panel.cloth {
+      halves = "{panel.name} and {mate.name}"
       fail InvalidOrder {
-        message: "sail {sail.name} pairs {panel.name} and {mate.name}, which are of different cloths",
+        message: "sail {sail.name} pairs {halves}, which are of different cloths",
       }
     }
   }

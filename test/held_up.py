@@ -64,7 +64,8 @@ class Run:
         log = os.read(self.log, 1 << 20)
         for message in map(json.loads, self.table.makefile()):
             if message["type"] == "section":
-                self.say({"type": "cut", "piece": message["pieces"][0]["piece"]}, ready, then_wait=0)
+                piece = message["pieces"][0]["piece"]
+                self.say({"type": "cut", "piece": piece}, ready, then_wait=0)
         report, _ = self.process.communicate(timeout=30)
         return (log + os.read(self.log, 1 << 20)).decode(), report
 

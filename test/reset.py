@@ -63,6 +63,7 @@ with socket.create_server(("127.0.0.1", port)) as listener:
     for size in [0, 1, whole.index(b'"across"'), len(whole) - 1, len(whole)]:
         code, report = reset_after(listener, lines(cut) + whole[:size])
         is_whole = size == len(whole)
-        assert code == (1 if is_whole else 0) and ("it crosses a flaw" in report) == is_whole, report
+        assert code == (1 if is_whole else 0), report
+        assert ("it crosses a flaw" in report) == is_whole, report
         assert ("mm across, inspect before sewing\n" in report) == (0 < size < len(whole)), report
         assert "Dropped tables:\n  table 1: " in report, report
