@@ -1541,6 +1541,9 @@ fn check_file_is_never_stale(turns: [Turn], ending: Ending) {
       last_end = section.to
       expect not is_replaced and saved_progress().0 == last_end
     }
+
+    // A run that has hung up may have had its last look at the file, and be about to exit.
+    scenarios.wait(100ms)
   }
 
   if run.exit_code() is none and ending is :by_ctrl_c { run.signal(:int) }
