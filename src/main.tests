@@ -3,20 +3,15 @@ import server/scenarios {
   CommandResult, HostProcess, host, listen_at, run_command, start_command, write_file,
 }
 import sim
-import ./cloth { Area }
+import ./end_to_end/order_text {
+  area, jib_piece, paired_jib, panel, roll, sail, small_jib, small_order, write_jib_order,
+  write_order,
+}
 import ./orders { PieceState }
-import ./samples { area }
-
-// Each panel takes the roll's whole width, so each is a section of its own.
-const small_order = """
-  \{"rolls": [\{"name": "A", "length": 500, "width": 100}],
-   "sails": [\{"name": "jib", "panels": [
-     \{"name": "foot", "length": 200, "width": 100, "thread": "length"},
-     \{"name": "head", "length": 90, "width": 100, "thread": "width"}]}]}
-  """
+import ./samples
 
 fn with_tool(scene: fn()) {
-  scenarios.run(main, autostart: false, files: [("order", small_order)], scene)
+  scenarios.run(main, autostart: false, files: [("order", small_order())], scene)
 }
 
 test "plan lists each roll's rows" with scenarios {
@@ -36,7 +31,7 @@ test "plan lists each roll's rows" with scenarios {
 
 test "plan names a sail that doesn't fit, and exits with 1" with scenarios {
   with_tool(() => {
-    write_file("order", small_order.replace("500", "299"))
+    write_file("order", small_order(299))
     expect run_command("plan order") == CommandResult {
       exit_code: 1,
       stdout: "Roll A: 0 of 299 mm\nLeft out: jib, with no room for head\n",
@@ -48,7 +43,7 @@ test "an order that's missing or wrong exits with 2" with scenarios {
   with_tool(() => {
     expect run_command("plan x")
       == CommandResult { exit_code: 2, stderr: "sailcut: \"x\": no such file or folder\n" }
-    write_file("order", small_order.replace("head", "foot"))
+    write_order([roll("A", 500)], [sail("jib", [panel("foot", 200, 100), panel("foot", 90, 100)])])
     expect run_command("plan order") == CommandResult {
       exit_code: 2,
       stderr: "sailcut: order: two panels of jib are named foot\n",
@@ -347,7 +342,7 @@ type Ending = by_itself | by_ctrl_c
 // Everything is sent while the run is suspended, so it has all arrived when the run could end.
 fn check_all_is_heard(ending: Ending, backlog: Backlog, finder: Str) {
   // This leaves no room for a recut.
-  write_file("order", small_order.replace("500", "300"))
+  write_file("order", small_order(300))
   run = start_and_cut_foot()
   scenarios.main_host().pause(10s)
   repeats = (`{"type":"cut","piece":1}` + "\n").repeat(backlog)
@@ -387,27 +382,6 @@ test "a table that never pauses can't keep a run from ending" with scenarios {
 
     expect run.stdout().contains("Incomplete: none") and Clock.monotonic() - began >= 1s
   })
-}
-
-// These write the parts of an order. Every roll is 900 wide.
-fn roll(name: Str, length: Int, flaw: Str = "") -> Text {
-  "\{\"name\":\"{name}\",\"length\":{length},\"width\":900,\"flaws\":[{flaw}]}"
-}
-
-fn panel(name: Str, length: Int, width: Int) -> Text {
-  "\{\"name\":\"{name}\",\"length\":{length},\"width\":{width},\"thread\":\"length\"}"
-}
-
-fn sail(name: Str, panels: [Text]) -> Text {
-  "\{\"name\":\"{name}\",\"panels\":[{panels.join(",")}]}"
-}
-
-fn write_order(rolls: [Text], sails: [Text], more: Str = "") {
-  write_file("order", "\{\"rolls\":[{rolls.join(",")}],\"sails\":[{sails.join(",")}]{more}}")
-}
-
-fn write_jib_order(roll_length: Int, panels: [Str]) {
-  write_order([roll("A", roll_length)], [sail("jib", panels.map(name => panel(name, 2000, 900)))])
 }
 
 fn start_run_on_one() -> HostProcess {
@@ -578,10 +552,6 @@ test "a sound table finishes the sail once a broken one has ruined three pieces"
   })
 }
 
-fn paired_jib(panels: [Text]) -> Text {
-  `{"name":"jib","pairs":[["port","starboard"]],"panels":[` + panels.join(",") + "]}"
-}
-
 const no_room_for_pair = "Left out: jib, with no room for the pair port and starboard\n"
 
 test "plan names both halves of a pair, although only one is too wide" with scenarios {
@@ -664,7 +634,7 @@ test "plan lays a pair that just fits, and names it if a flaw is in the way" wit
         """,
     }
 
-    write_order([roll("A", 2000, `{"along":1000,"across":600,"length":10,"width":10}`)], [jib])
+    write_order([roll("A", 2000, flaws: [area(1000, 600, 10, 10)])], [jib])
     expect run_command("plan order")
       == CommandResult { exit_code: 1, stdout: "Roll A: 0 of 2000 mm\n{no_room_for_pair}" }
   })
@@ -689,10 +659,7 @@ test "the report names both halves of a pair when one can't be recut" with scena
 test "a plan and a run go on from the cloth and the sections that the order has used"
     with scenarios {
   with_tool(() => {
-    write_file(
-      "order",
-      small_order.replace("500", `500, "used": 150`).replace(`"sails"`, `"sections": 7, "sails"`),
-    )
+    write_order([roll("A", 500, 100, used: 150)], [small_jib()], sections: 7)
     expect run_command("plan order").stdout
       .starts_with("Roll A: 450 of 500 mm\n  row at 150-350 mm\n")
 
@@ -704,32 +671,15 @@ test "a plan and a run go on from the cloth and the sections that the order has 
   })
 }
 
-fn used_roll(name: Str, length: Int, used: Int, flaws: Str = "") -> Text {
-  roll(name, length, flaws).replace(`"flaws"`, "\"used\":{used},\"flaws\"")
-}
-
-// A piece of the jib: its panel, its roll, its area and its state.
-type OldPiece = (Str, Str, Area, Str)
-
-fn write_begun_order(rolls: [Text], jib: Text, sections: Int, pieces: [OldPiece]) {
-  var entries = List<Text>()
-  for index, (panel, roll, place, state) in pieces {
-    Area { along, across, length, width } = place
-    entries.push("""
-      \{"piece":{index + 1},"sail":"jib","panel":"{panel}","roll":"{roll}","state":"{state}",
-       "area":\{"along":{along},"across":{across},"length":{length},"width":{width}}}
-      """)
-  }
-
-  write_order(rolls, [jib], ",\"sections\":{sections},\"pieces\":[{entries.join(",")}]")
-}
-
 fn write_order_with_middle_out() {
-  write_begun_order(
-    [used_roll("A", 10_000, 4000)],
-    sail("jib", [panel("foot", 2000, 900), panel("middle", 2000, 900), panel("head", 1500, 900)]),
-    2,
-    [("foot", "A", area(0, 0, 2000, 900), "cut"), ("middle", "A", area(2000, 0, 2000, 900), "out")],
+  write_order(
+    [roll("A", 10_000, used: 4000)],
+    [sail("jib", [panel("foot", 2000, 900), panel("middle", 2000, 900), panel("head", 1500, 900)])],
+    sections: 2,
+    pieces: [
+      jib_piece(1, "foot", "A", area(0, 0, 2000, 900), "cut"),
+      jib_piece(2, "middle", "A", area(2000, 0, 2000, 900), "out"),
+    ],
   )
 }
 
@@ -753,24 +703,20 @@ test "plan lays only what's missing, which includes a piece that was never repor
 
 // Port and starboard have been laid side by side on roll A, and ended in these states.
 fn write_begun_pair(rolls: [Text], port: Str, starboard: Str) {
-  write_begun_order(
+  write_order(
     rolls,
-    paired_jib([panel("port", 1000, 450), panel("starboard", 1000, 450)]),
-    1,
-    [
-      ("port", "A", area(0, 0, 1000, 450), port),
-      ("starboard", "A", area(0, 450, 1000, 450), starboard),
+    [paired_jib([panel("port", 1000, 450), panel("starboard", 1000, 450)])],
+    sections: 1,
+    pieces: [
+      jib_piece(1, "port", "A", area(0, 0, 1000, 450), port),
+      jib_piece(2, "starboard", "A", area(0, 450, 1000, 450), starboard),
     ],
   )
 }
 
 test "plan finishes a pair on the roll of its good half, though another is cheaper" with scenarios {
   with_tool(() => {
-    write_begun_pair(
-      [used_roll("A", 5000, 1000), roll("B", 5000).replace("900", "450")],
-      "cut",
-      "scrap",
-    )
+    write_begun_pair([roll("A", 5000, used: 1000), roll("B", 5000, 450)], "cut", "scrap")
     expect run_command("plan order") == CommandResult {
       stdout: """
         Already cut: 1 of 2 panels
@@ -786,7 +732,7 @@ test "plan finishes a pair on the roll of its good half, though another is cheap
 
 test "plan moves a pair if the roll of its good half has no room" with scenarios {
   with_tool(() => {
-    write_begun_pair([used_roll("A", 1500, 1000), used_roll("B", 3000, 500)], "scrap", "cut")
+    write_begun_pair([roll("A", 1500, used: 1000), roll("B", 3000, used: 500)], "scrap", "cut")
     expect run_command("plan order") == CommandResult {
       stdout: """
         Already cut: 1 of 2 panels
@@ -803,19 +749,21 @@ test "plan moves a pair if the roll of its good half has no room" with scenarios
 
 // Foot and head have been laid end to end on roll A, and ended in these states.
 fn write_begun_jib(roll_a: Text, foot: Str, head: Str) {
-  write_begun_order(
+  write_order(
     [roll_a],
-    sail("jib", [panel("foot", 2000, 900), panel("head", 2000, 900)]),
-    2,
-    [("foot", "A", area(0, 0, 2000, 900), foot), ("head", "A", area(2000, 0, 2000, 900), head)],
+    [sail("jib", [panel("foot", 2000, 900), panel("head", 2000, 900)])],
+    sections: 2,
+    pieces: [
+      jib_piece(1, "foot", "A", area(0, 0, 2000, 900), foot),
+      jib_piece(2, "head", "A", area(2000, 0, 2000, 900), head),
+    ],
   )
 }
 
 test "plan recuts a piece that crosses a flaw, and keeps one that's only marked" with scenarios {
   with_tool(() => {
-    flaws = `{"along":500,"across":100,"length":10,"width":10},`
-      + `{"along":4500,"across":0,"length":100,"width":900}`
-    write_begun_jib(used_roll("A", 10_000, 4000, flaws), "cut", "inspect")
+    flaws = [area(500, 100, 10, 10), area(4500, 0, 100, 900)]
+    write_begun_jib(roll("A", 10_000, used: 4000, flaws: flaws), "cut", "inspect")
     expect run_command("plan order") == CommandResult {
       stdout: """
         Already cut: 1 of 2 panels
@@ -830,13 +778,13 @@ test "plan recuts a piece that crosses a flaw, and keeps one that's only marked"
 
 test "an order with a piece at fault exits with 2, and names it" with scenarios {
   with_tool(() => {
-    write_begun_order(
-      [used_roll("A", 5000, 1000), used_roll("B", 5000, 1000)],
-      paired_jib([panel("port", 1000, 450), panel("starboard", 1000, 450)]),
-      2,
-      [
-        ("port", "A", area(0, 0, 1000, 450), "cut"),
-        ("starboard", "B", area(0, 0, 1000, 450), "inspect"),
+    write_order(
+      [roll("A", 5000, used: 1000), roll("B", 5000, used: 1000)],
+      [paired_jib([panel("port", 1000, 450), panel("starboard", 1000, 450)])],
+      sections: 2,
+      pieces: [
+        jib_piece(1, "port", "A", area(0, 0, 1000, 450), "cut"),
+        jib_piece(2, "starboard", "B", area(0, 0, 1000, 450), "inspect"),
       ],
     )
     expect run_command("plan order") == CommandResult {
@@ -844,7 +792,7 @@ test "an order with a piece at fault exits with 2, and names it" with scenarios 
       stderr: "sailcut: order: piece 2 is on a different roll from its mate\n",
     }
 
-    write_begun_jib(used_roll("A", 10_000, 3999), "cut", "scrap")
+    write_begun_jib(roll("A", 10_000, used: 3999), "cut", "scrap")
     expect run_command("plan order") == CommandResult {
       exit_code: 2,
       stderr: "sailcut: order: piece 2 goes outside its roll's used part\n",
@@ -854,14 +802,14 @@ test "an order with a piece at fault exits with 2, and names it" with scenarios 
 
 test "the report covers the old pieces, with their marks" with scenarios {
   with_tool(() => {
-    write_begun_order(
-      [used_roll("A", 10_000, 6000)],
-      sail("jib", [panel("foot", 2000, 900), panel("head", 2000, 900)]),
-      3,
-      [
-        ("foot", "A", area(0, 0, 2000, 900), "inspect"),
-        ("head", "A", area(2000, 0, 2000, 900), "scrap"),
-        ("head", "A", area(4000, 0, 2000, 900), "cut"),
+    write_order(
+      [roll("A", 10_000, used: 6000)],
+      [sail("jib", [panel("foot", 2000, 900), panel("head", 2000, 900)])],
+      sections: 3,
+      pieces: [
+        jib_piece(1, "foot", "A", area(0, 0, 2000, 900), "inspect"),
+        jib_piece(2, "head", "A", area(2000, 0, 2000, 900), "scrap"),
+        jib_piece(3, "head", "A", area(4000, 0, 2000, 900), "cut"),
       ],
     )
     expect run_command("run order --table 127.0.0.1:7001 --save order") == CommandResult {
@@ -883,7 +831,7 @@ test "the report covers the old pieces, with their marks" with scenarios {
 
 test "a flaw in an old piece is logged, and the piece is recut" with scenarios {
   with_tool(() => {
-    write_begun_jib(used_roll("A", 10_000, 4000), "inspect", "out")
+    write_begun_jib(roll("A", 10_000, used: 4000), "inspect", "out")
     run = start_saving("order", "order")
     expect say("one", ready).contains(`"section":3,"roll":"A","from":4000,"to":6000`)
     send("one", flaw_in_foot)
@@ -971,7 +919,7 @@ test "a flaw and a mark are saved for the next run, but a dropped table isn't" w
     )
     send("one", "hello")
     expect first.wait_for_exit(1s) == 1 and saved_progress() == (2000, 1, [:inspect])
-    expect saved_order().rolls[0].flaws == [area(2500, 0, 100, 900)]
+    expect saved_order().rolls[0].flaws == [samples.area(2500, 0, 100, 900)]
 
     second = start_saving("saved", "saved", "two", 7002)
     expect say("two", ready).contains(`"panel":"head","area":{"along":2600,`)
@@ -989,7 +937,7 @@ test "if the first save fails, no table is called" with scenarios {
     result = run_command("run order --save {file} --table 127.0.0.1:7001")
     expect result.exit_code == 2 and result.stdout == "" and result.stderr.count("\n") == 1
     expect result.stderr.starts_with("sailcut: the run can't be saved: ")
-    expect scenarios.read_file("order") == small_order and scenarios.read_file("saved") is none
+    expect scenarios.read_file("order") == small_order() and scenarios.read_file("saved") is none
   })
 }
 
@@ -1108,7 +1056,7 @@ test "if the last save fails after Ctrl-C, the exit code still says so" with sce
 
 test "two runs on one file never send the same cloth" with scenarios {
   with_tool(() => {
-    write_file("saved", small_order)
+    write_file("saved", small_order())
     first = start_saving("saved", "saved")
     expect receive("one") == ""
     second = start_saving("saved", "saved", "two", 7002)
@@ -1139,18 +1087,13 @@ test "a file that's edited during a run is left alone, and one that's removed co
   })
 }
 
-// Gives a cloth to a roll or a panel.
-fn made_of(name: Str, entry: Str) -> Text { "\{\"cloth\":\"{name}\",{entry.trim_prefix("\{")}" }
-
-fn wide(roll: Str) -> Text { roll.replace(`"width":900`, `"width":1400`) }
-
 fn patched_jib() -> Text {
-  sail("jib", [panel("foot", 2000, 900), made_of("heavy", panel("patch", 500, 400))])
+  sail("jib", [panel("foot", 2000, 900), panel("patch", 500, 400, cloth: "heavy")])
 }
 
 test "a blank cloth exits with 2" with scenarios {
   with_tool(() => {
-    write_order([made_of(" ", roll("A", 5000))], [sail("jib", [panel("foot", 2000, 900)])])
+    write_order([roll("A", 5000, cloth: " ")], [sail("jib", [panel("foot", 2000, 900)])])
     expect run_command("plan order") == CommandResult {
       exit_code: 2,
       stderr: "sailcut: order: \"rolls[0].cloth\": must be printable, and not blank\n",
@@ -1161,14 +1104,14 @@ test "a blank cloth exits with 2" with scenarios {
 test "the report gives a roll's cloth only under Cloth, and the saved file keeps it"
     with scenarios {
   with_tool(() => {
-    write_begun_order(
-      [wide(used_roll("A", 5000, 2000)), made_of("heavy", used_roll("B", 3000, 500))],
-      patched_jib(),
-      2,
-      [
-        ("foot", "A", area(0, 0, 2000, 900), "cut"),
-        ("patch", "A", area(0, 900, 500, 400), "scrap"),
-        ("patch", "B", area(0, 0, 500, 400), "cut"),
+    write_order(
+      [roll("A", 5000, 1400, used: 2000), roll("B", 3000, cloth: "heavy", used: 500)],
+      [patched_jib()],
+      sections: 2,
+      pieces: [
+        jib_piece(1, "foot", "A", area(0, 0, 2000, 900), "cut"),
+        jib_piece(2, "patch", "A", area(0, 900, 500, 400), "scrap"),
+        jib_piece(3, "patch", "B", area(0, 0, 500, 400), "cut"),
       ],
     )
     given = orders.parse(scenarios.read_file("order") else panic("it was just written")).given
@@ -1193,11 +1136,11 @@ test "the report gives a roll's cloth only under Cloth, and the saved file keeps
   })
 }
 
-fn heavy_body(name: Str) -> Text { sail(name, [made_of("heavy", panel("body", 2000, 900))]) }
+fn one_panel_sail(name: Str, cloth: Str) -> Text { sail(name, [panel("body", 2000, 900, cloth)]) }
 
 test "plan lays a patch on its own cloth, though it would fit beside the foot" with scenarios {
   with_tool(() => {
-    write_order([wide(roll("A", 5000)), made_of("heavy", roll("B", 3000))], [patched_jib()])
+    write_order([roll("A", 5000, 1400), roll("B", 3000, cloth: "heavy")], [patched_jib()])
     expect run_command("plan order") == CommandResult {
       stdout: """
         Roll A: 2000 of 5000 mm
@@ -1215,8 +1158,8 @@ test "plan lays a patch on its own cloth, though it would fit beside the foot" w
 test "plan leaves a sail out if its plain cloth is short, and lays the others" with scenarios {
   with_tool(() => {
     write_order(
-      [roll("A", 1500), made_of("heavy", roll("B", 5000))],
-      [patched_jib(), heavy_body("storm")],
+      [roll("A", 1500), roll("B", 5000, cloth: "heavy")],
+      [patched_jib(), one_panel_sail("storm", "heavy")],
     )
     expect run_command("plan order") == CommandResult {
       exit_code: 1,
@@ -1236,11 +1179,11 @@ test "plan chooses among the rolls of a panel's cloth" with scenarios {
   with_tool(() => {
     write_order(
       [
-        made_of("red", roll("A", 5000)),
-        made_of("heavy", roll("B", 2500, `{"along":1000,"across":0,"length":100,"width":900}`)),
-        made_of("heavy", roll("C", 3000, `{"along":100,"across":0,"length":100,"width":900}`)),
+        roll("A", 5000, cloth: "red"),
+        roll("B", 2500, cloth: "heavy", flaws: [area(1000, 0, 100, 900)]),
+        roll("C", 3000, cloth: "heavy", flaws: [area(100, 0, 100, 900)]),
       ],
-      [heavy_body("storm")],
+      [one_panel_sail("storm", "heavy")],
     )
     expect run_command("plan order") == CommandResult {
       stdout: """
@@ -1257,8 +1200,8 @@ test "plan chooses among the rolls of a panel's cloth" with scenarios {
 
 test "cloths match only if their names are exactly the same" with scenarios {
   with_tool(() => {
-    storm = heavy_body("storm").replace("heavy", each("Heavy", "heavy "))
-    write_order([made_of("heavy", roll("A", 5000))], [storm, heavy_body("trysail")])
+    storm = one_panel_sail("storm", each("Heavy", "heavy "))
+    write_order([roll("A", 5000, cloth: "heavy")], [storm, one_panel_sail("trysail", "heavy")])
     expect run_command("plan order") == CommandResult {
       exit_code: 1,
       stdout: """
@@ -1274,10 +1217,12 @@ test "cloths match only if their names are exactly the same" with scenarios {
 
 test "an order with a pair of two cloths exits with 2, even if it has been begun" with scenarios {
   with_tool(() => {
-    jib = paired_jib([panel("port", 500, 400), made_of("heavy", panel("starboard", 500, 400))])
-    rolls = [used_roll("A", 5000, 500), made_of("heavy", roll("B", 5000))]
+    jib = paired_jib([panel("port", 500, 400), panel("starboard", 500, 400, cloth: "heavy")])
+    rolls = [roll("A", 5000, used: 500), roll("B", 5000, cloth: "heavy")]
     if each(false, true) {
-      write_begun_order(rolls, jib, 1, [("port", "A", area(0, 0, 500, 400), "cut")])
+      write_order(rolls, [jib], sections: 1, pieces: [
+        jib_piece(1, "port", "A", area(0, 0, 500, 400), "cut"),
+      ])
     } else {
       write_order(rolls, [jib])
     }
@@ -1293,7 +1238,10 @@ test "an order with a pair of two cloths exits with 2, even if it has been begun
 test "a recut waits for a roll of its own cloth, which can be added to the saved file"
     with scenarios {
   with_tool(() => {
-    write_order([roll("A", 10_000), made_of("heavy", roll("B", 2500))], [heavy_body("storm")])
+    write_order(
+      [roll("A", 10_000), roll("B", 2500, cloth: "heavy")],
+      [one_panel_sail("storm", "heavy")],
+    )
     first = start_saving("order", "saved")
     expect say("one", ready)
       == `{"type":"section","section":1,"roll":"B","from":0,"to":2000,`
@@ -1334,11 +1282,14 @@ test "a recut waits for a roll of its own cloth, which can be added to the saved
 
 // The heavy patch has been laid beside the foot on the plain roll, and ended in this state.
 fn write_patch_on_plain_roll(state: Str) {
-  write_begun_order(
-    [wide(used_roll("A", 5000, 2000)), made_of("heavy", roll("B", 3000))],
-    patched_jib(),
-    1,
-    [("foot", "A", area(0, 0, 2000, 900), "cut"), ("patch", "A", area(0, 900, 500, 400), state)],
+  write_order(
+    [roll("A", 5000, 1400, used: 2000), roll("B", 3000, cloth: "heavy")],
+    [patched_jib()],
+    sections: 1,
+    pieces: [
+      jib_piece(1, "foot", "A", area(0, 0, 2000, 900), "cut"),
+      jib_piece(2, "patch", "A", area(0, 900, 500, 400), state),
+    ],
   )
 }
 
@@ -1407,7 +1358,7 @@ type Milliseconds = Int where 0 <= it <= 45
 // The hold-up begins `delay` after the run has cause to hang up. Returns whether it had yet to.
 fn check_flaw_counts_until_hang_up(parting: Parting, hold_up: HoldUp, delay: Milliseconds) -> Bool {
   sim.set_max_delay(0ms)
-  write_file("order", small_order.replace("500", "310"))
+  write_file("order", small_order(310))
   run = start_run("--patience 10s --save saved")
   _ = say("one", ready)
   _ = say("two", ready)
@@ -1673,13 +1624,10 @@ test "half a line isn't held against a table if the run goes on after all" with 
 
 test "a run cuts a sail that its first plan left out, if that fits on what's left" with scenarios {
   with_tool(() => {
-    main_sail = paired_jib([
-      panel("port", 2000, 400),
-      panel("starboard", 2000, 400),
-      panel("foot", 2000, 700),
-    ]).replace("jib", "main")
+    panels = [panel("port", 2000, 400), panel("starboard", 2000, 400), panel("foot", 2000, 700)]
+    main_sail = sail("main", panels, [("port", "starboard")])
     jib = paired_jib([panel("port", 3000, 400), panel("starboard", 3000, 400)])
-    write_order([wide(roll("A", 5000)), roll("B", 2000)], [main_sail, jib])
+    write_order([roll("A", 5000, 1400), roll("B", 2000)], [main_sail, jib])
     _ = start_command("table --listen 127.0.0.1:7001")
     result = run_command("run order --table 127.0.0.1:7001" + each("", " --save saved"))
     expect result.exit_code == 0
@@ -1696,7 +1644,7 @@ const empty_rolls = "Roll A: 0 of 4000 mm\nRoll B: 0 of 3000 mm\n"
 
 test "the panel that fits no roll is named, and not one that was crowded out" with scenarios {
   with_tool(() => {
-    patch = each(made_of("heavy", panel("patch", 500, 400)), panel("patch", 500, 1000))
+    patch = each(panel("patch", 500, 400, cloth: "heavy"), panel("patch", 500, 1000))
     write_order([roll("A", 4000), roll("B", 3000)], [sail("jib", tight_panels() + [patch])])
     expect run_command("plan order") == CommandResult {
       exit_code: 1,
@@ -1710,9 +1658,9 @@ test "the panel that fits no roll is named, and not one that was crowded out" wi
 
 test "plan names a pair that fits no roll, though each half would" with scenarios {
   with_tool(() => {
-    halves = ["port", "starboard"].map(name => made_of("heavy", panel(name, 500, 400)))
-    jib = paired_jib(tight_panels() + halves).replace(`"port","starboard"`, `"starboard","port"`)
-    heavy = made_of("heavy", roll("C", 900).replace(`"width":900`, `"width":700`))
+    halves = ["port", "starboard"].map(name => panel(name, 500, 400, cloth: "heavy"))
+    jib = sail("jib", tight_panels() + halves, [("starboard", "port")])
+    heavy = roll("C", 900, 700, cloth: "heavy")
     write_order([roll("A", 4000), roll("B", 3000), heavy], [jib])
     expect run_command("plan order") == CommandResult {
       exit_code: 1,
@@ -1735,10 +1683,10 @@ test "plan names the earliest of the panels that fit no roll" with scenarios {
 test "plan names a panel of the cloth that's short, if each panel fits by itself" with scenarios {
   with_tool(() => {
     write_order(
-      [roll("A", 2500), roll("B", 1500), made_of("heavy", wide(roll("D", 1000)))],
+      [roll("A", 2500), roll("B", 1500), roll("D", 1000, 1400, cloth: "heavy")],
       [
-        sail("jib", [made_of("heavy", panel("patch", 500, 1400)), panel("body", 1000, 500)]),
-        sail("main", [made_of("heavy", panel("patch", 1000, 1400)), panel("body", 2500, 500)]),
+        sail("jib", [panel("patch", 500, 1400, cloth: "heavy"), panel("body", 1000, 500)]),
+        sail("main", [panel("patch", 1000, 1400, cloth: "heavy"), panel("body", 2500, 500)]),
       ],
     )
     expect run_command("plan order") == CommandResult {
