@@ -1,11 +1,13 @@
 // These tests run the real main on a simulated machine.
-import server/scenarios {
-  CommandResult, HostProcess, host, listen_at, run_command, start_command, write_file,
-}
+import server/scenarios { CommandResult, HostProcess, host, run_command, start_command, write_file }
 import sim
 import ./end_to_end/order_text {
   area, jib_piece, paired_jib, panel, roll, sail, small_jib, small_order, write_jib_order,
   write_order,
+}
+import ./end_to_end/tables {
+  Table, cut, cut_foot, finish_piece, flaw, flaw_in_foot, hang_up, ready, receive, ruin, ruin_piece,
+  say, send, send_bytes, start_run,
 }
 import ./orders { PieceState }
 import ./samples
@@ -51,38 +53,16 @@ test "an order that's missing or wrong exits with 2" with scenarios {
   })
 }
 
-// Starts a run on two tables, "one" and "two", which the test plays by hand.
-fn start_run(options: Str = "") -> HostProcess {
-  listen_at("one", 7001)
-  listen_at("two", 7002)
-  start_command("run order --table 127.0.0.1:7001 --table 127.0.0.1:7002 {options}")
-}
-
-// Sends a report from a table, and returns what the run says to it within a second.
-fn say(table: Str, report: Str) -> Text { scenarios.write_bytes(table, "{report}\n", 1s).body }
-
-// Sends a report, and doesn't wait.
-fn send(table: Str, report: Str) { _ = scenarios.write_bytes(table, "{report}\n", 0s) }
-
-// What the run says to a table within a second.
-fn receive(table: Str) -> Text { scenarios.write_bytes(table, "", 1s).body }
-
-const ready = `{"type":"ready"}`
-
-fn finish_piece(table: Str, piece: Int) -> Text {
-  say(table, "\{\"type\":\"cut\",\"piece\":{piece}}\n{ready}")
-}
-
 test "two tables hold sections at the same time, and a flaw leads to a recut" with scenarios {
   with_tool(() => {
-    run = start_run()
-    expect say("one", ready).contains(`"piece":1,"sail":"jib","panel":"foot"`)
-    expect say("two", ready).contains(`"piece":2,"sail":"jib","panel":"head"`)
-    flaw = `{"type":"flaw","roll":"A","area":{"along":250,"across":0,"length":60,"width":20}}`
-    expect say("two", flaw) == `{"type":"skip","piece":2}` + "\n"
-    expect say("two", ready).contains(`"from":300,"to":410`)
-    _ = finish_piece("two", 3)
-    _ = finish_piece("one", 1)
+    run = start_run([:one, :two])
+    expect say(:one, ready).contains(`"piece":1,"sail":"jib","panel":"foot"`)
+    expect say(:two, ready).contains(`"piece":2,"sail":"jib","panel":"head"`)
+    found = flaw("A", area(250, 0, 60, 20))
+    expect say(:two, found) == `{"type":"skip","piece":2}` + "\n"
+    expect say(:two, ready).contains(`"from":300,"to":410`)
+    _ = finish_piece(:two, 3)
+    _ = finish_piece(:one, 1)
 
     expect run.wait_for_exit(1s) == 0
     expect run.stdout() == """
@@ -104,23 +84,23 @@ type Trouble = hangs_up | talks_nonsense | goes_quiet
 
 test "another table takes over from one that fails" with scenarios {
   with_tool(() => {
-    run = start_run("--patience 1m")
-    _ = say("one", ready)
-    _ = say("two", ready)
-    _ = finish_piece("two", 2)
+    run = start_run([:one, :two], "order --patience 1m")
+    _ = say(:one, ready)
+    _ = say(:two, ready)
+    _ = finish_piece(:two, 2)
     (trouble, why) = each(
       (Trouble.hangs_up, "it hung up"),
       (:talks_nonsense, "its report can't be read"),
       (:goes_quiet, "it said nothing for 60s"),
     )
     match trouble {
-      :hangs_up => scenarios.close("one")
-      :talks_nonsense => _ = say("one", "hello")
+      :hangs_up => hang_up(:one)
+      :talks_nonsense => _ = say(:one, "hello")
       :goes_quiet => scenarios.wait(1m)
     }
 
-    expect receive("two").contains(`"piece":3,"sail":"jib","panel":"foot"`)
-    _ = finish_piece("two", 3)
+    expect receive(:two).contains(`"piece":3,"sail":"jib","panel":"foot"`)
+    _ = finish_piece(:two, 3)
     expect run.wait_for_exit(1s) == 0 and run.stderr().contains("table 1: dropped: {why}")
     expect run.stdout().contains("A: 500 mm used + 0 mm left")
   })
@@ -137,9 +117,9 @@ test "with no table to be reached, no cloth is used" with scenarios {
 
 test "Ctrl-C still reports what was cut and how much cloth is gone" with scenarios {
   with_tool(() => {
-    run = start_run()
-    _ = say("one", ready)
-    _ = finish_piece("one", 1)
+    run = start_run([:one, :two])
+    _ = say(:one, ready)
+    _ = finish_piece(:one, 1)
     run.signal(:int)
     expect run.wait_for_exit(1s) == 130
     expect run.stdout().contains("foot: piece 1") and run.stdout().contains("head: missing")
@@ -223,35 +203,25 @@ test "whatever happens to the network, the run ends and accounts for the cloth" 
 
 test "time that the run spends suspended isn't held against a table" with scenarios {
   with_tool(() => {
-    run = start_run("--patience 1m")
-    _ = say("one", ready)
-    _ = say("two", ready)
+    run = start_run([:one, :two], "order --patience 1m")
+    _ = say(:one, ready)
+    _ = say(:two, ready)
     scenarios.main_host().pause(2m)
     scenarios.wait(130s)
-    _ = finish_piece("one", 1)
-    _ = finish_piece("two", 2)
+    _ = finish_piece(:one, 1)
+    _ = finish_piece(:two, 2)
     expect run.wait_for_exit(1s) == 0 and not run.stderr().contains("dropped")
   })
 }
 
-const flaw_in_foot = `{"type":"flaw","roll":"A","area":{"along":5,"across":5,"length":1,"width":1}}`
-
-// Has table one cut the foot, while table two still has the head.
-fn start_and_cut_foot() -> HostProcess {
-  run = start_run()
-  _ = say("one", ready)
-  _ = say("two", ready)
-  _ = say("one", `{"type":"cut","piece":1}`)
-  run
-}
-
 test "a flaw that comes just behind the last report is still acted on" with scenarios {
   with_tool(() => {
-    run = start_and_cut_foot()
-    _ = finish_piece("two", 2)
-    send("one", "{ready}\n{flaw_in_foot}")
-    expect receive("two").contains(`"piece":3,"sail":"jib","panel":"foot"`)
-    _ = finish_piece("two", 3)
+    run = start_run([:one, :two])
+    cut_foot([:one, :two])
+    _ = finish_piece(:two, 2)
+    send(:one, "{ready}\n{flaw_in_foot}")
+    expect receive(:two).contains(`"piece":3,"sail":"jib","panel":"foot"`)
+    _ = finish_piece(:two, 3)
     expect run.wait_for_exit(1s) == 0 and run.stdout().contains("foot: piece 3")
   })
 }
@@ -260,21 +230,22 @@ type LastWords = then_hangs_up | then_talks_nonsense | after_a_violation | after
 
 test "a flaw counts, however the table that reports it ends" with scenarios {
   with_tool(() => {
-    run = start_and_cut_foot()
+    run = start_run([:one, :two])
+    cut_foot([:one, :two])
     lines = match each(LastWords.all) {
       :then_hangs_up => copy flaw_in_foot
       :then_talks_nonsense => "{flaw_in_foot}\nhello"
-      :after_a_violation => `{"type":"cut","piece":9223372036854775807}` + "\n{flaw_in_foot}"
+      :after_a_violation => cut(Int.max_value()) + "\n{flaw_in_foot}"
 
       // That's more reports than the run's inbox holds.
-      :after_a_flood => (`{"type":"cut","piece":1}` + "\n").repeat(1500) + flaw_in_foot
+      :after_a_flood => "{cut(1)}\n".repeat(1500) + flaw_in_foot
     }
 
-    _ = scenarios.write_bytes("one", "{lines}\n", 0s)
-    scenarios.close("one")
+    send(:one, lines)
+    hang_up(:one)
     scenarios.wait(1s)
-    expect finish_piece("two", 2).contains(`"piece":3,"sail":"jib","panel":"foot"`)
-    _ = finish_piece("two", 3)
+    expect finish_piece(:two, 2).contains(`"piece":3,"sail":"jib","panel":"foot"`)
+    _ = finish_piece(:two, 3)
     expect run.wait_for_exit(1s) == 0 and run.stderr().count("dropped") == 1
     expect run.stdout().contains("piece 1 (jib/foot): it crosses a flaw")
   })
@@ -282,42 +253,45 @@ test "a flaw counts, however the table that reports it ends" with scenarios {
 
 test "a report may be 1 MiB long with its line ending, but no longer" with scenarios {
   with_tool(() => {
-    run = start_run()
-    expect say("one", ready.pad_end((1 << 20) - 1)).contains(`"piece":1`)
-    expect say("two", ready.pad_end(1 << 20)) == ""
+    run = start_run([:one, :two])
+    expect say(:one, ready.pad_end((1 << 20) - 1)).contains(`"piece":1`)
+    expect say(:two, ready.pad_end(1 << 20)) == ""
     expect run.stderr().contains("table 2: dropped") and run.stderr().count("dropped") == 1
   })
 }
 
 test "the run hangs up on a table as soon as it's dropped" with scenarios {
   with_tool(() => {
-    run = start_and_cut_foot()
-    expect scenarios.write_bytes("one", `{"type":"cut","piece":2}` + "\n", 1s).is_closed()
+    run = start_run([:one, :two])
+    cut_foot([:one, :two])
+    expect scenarios.write_bytes("one", cut(2) + "\n", 1s).is_closed()
     expect run.exit_code() is none
   })
 }
 
 test "a flaw that hangs over the roll's left edge scraps the piece that it crosses" with scenarios {
   with_tool(() => {
-    run = start_and_cut_foot()
-    flaw = `{"type":"flaw","roll":"A","area":{"along":5,"across":-5,"length":10,"width":20}}`
-    _ = finish_piece("two", 2)
-    send("one", "{flaw}\n{ready}")
-    expect receive("two").contains(`"piece":3,"sail":"jib","panel":"foot"`)
-    _ = finish_piece("two", 3)
+    run = start_run([:one, :two])
+    cut_foot([:one, :two])
+    found = flaw("A", area(5, -5, 10, 20))
+    _ = finish_piece(:two, 2)
+    send(:one, "{found}\n{ready}")
+    expect receive(:two).contains(`"piece":3,"sail":"jib","panel":"foot"`)
+    _ = finish_piece(:two, 3)
     expect run.wait_for_exit(1s) == 0 and run.stdout().contains("foot: piece 3")
   })
 }
 
 test "a table's last report needs no line ending, but it has to be whole" with scenarios {
   with_tool(() => {
-    run = start_and_cut_foot()
+    run = start_run([:one, :two])
+    cut_foot([:one, :two])
     (last_line, why) = each(
       (flaw_in_foot[..], "it hung up"),
       (flaw_in_foot.trim_suffix("}"), "its report can't be read"),
     )
-    _ = scenarios.write_bytes("one", last_line, 0s)
-    scenarios.close("one")
+    send_bytes(:one, last_line)
+    hang_up(:one)
     scenarios.wait(1s)
     expect run.stderr().contains("scrapped piece 1") == (last_line == flaw_in_foot)
     expect run.stderr().contains("table 1: dropped: {why}")
@@ -326,12 +300,13 @@ test "a table's last report needs no line ending, but it has to be whole" with s
 
 test "a flaw isn't lost because the run's last report filled its inbox" with scenarios {
   with_tool(() => {
-    run = start_and_cut_foot()
-    _ = finish_piece("two", 2)
-    repeats = (`{"type":"cut","piece":1}` + "\n").repeat(1023)
-    send("one", "{repeats}{ready}\n{flaw_in_foot}")
-    expect receive("two").contains(`"piece":3`)
-    _ = finish_piece("two", 3)
+    run = start_run([:one, :two])
+    cut_foot([:one, :two])
+    _ = finish_piece(:two, 2)
+    repeats = "{cut(1)}\n".repeat(1023)
+    send(:one, "{repeats}{ready}\n{flaw_in_foot}")
+    expect receive(:two).contains(`"piece":3`)
+    _ = finish_piece(:two, 3)
     expect run.wait_for_exit(1s) == 0 and run.stdout().contains("foot: piece 3")
   })
 }
@@ -340,14 +315,15 @@ type Backlog = Int where 0 <= it <= 2500
 type Ending = by_itself | by_ctrl_c
 
 // Everything is sent while the run is suspended, so it has all arrived when the run could end.
-fn check_all_is_heard(ending: Ending, backlog: Backlog, finder: Str) {
+fn check_all_is_heard(ending: Ending, backlog: Backlog, finder: Table) {
   // This leaves no room for a recut.
   write_file("order", small_order(300))
-  run = start_and_cut_foot()
+  run = start_run([:one, :two])
+  cut_foot([:one, :two])
   scenarios.main_host().pause(10s)
-  repeats = (`{"type":"cut","piece":1}` + "\n").repeat(backlog)
-  _ = finish_piece("two", 2)
-  _ = say("one", "{repeats}{ready}")
+  repeats = "{cut(1)}\n".repeat(backlog)
+  _ = finish_piece(:two, 2)
+  _ = say(:one, "{repeats}{ready}")
   _ = say(finder, flaw_in_foot)
   if ending is :by_ctrl_c { run.signal(:int) }
 
@@ -361,22 +337,23 @@ test "however a run ends, it hears every report that has reached it" (
   ending: Ending,
   backlog: Backlog,
 ) with scenarios {
-  with_tool(() => check_all_is_heard(ending, backlog, each("one", "two")))
+  with_tool(() => check_all_is_heard(ending, backlog, each(Table.all)))
 }
 
 test "it hears them all when they come to about an inboxful" with scenarios {
-  with_tool(() => check_all_is_heard(each(Ending.all), each(1019..=1025), each("one", "two")))
+  with_tool(() => check_all_is_heard(each(Ending.all), each(1019..=1025), each(Table.all)))
 }
 
 test "a table that never pauses can't keep a run from ending" with scenarios {
   with_tool(() => {
-    run = start_and_cut_foot()
-    _ = finish_piece("two", 2)
-    if each(Ending.all) is :by_ctrl_c { run.signal(:int) } else { send("one", ready) }
+    run = start_run([:one, :two])
+    cut_foot([:one, :two])
+    _ = finish_piece(:two, 2)
+    if each(Ending.all) is :by_ctrl_c { run.signal(:int) } else { send(:one, ready) }
     began = Clock.monotonic()
     while run.exit_code() is none {
       expect Clock.monotonic() - began < 3s
-      send("two", ready)
+      send(:two, ready)
       scenarios.wait(5ms)
     }
 
@@ -384,18 +361,12 @@ test "a table that never pauses can't keep a run from ending" with scenarios {
   })
 }
 
-fn start_run_on_one() -> HostProcess {
-  listen_at("one", 7001)
-  start_command("run order --table 127.0.0.1:7001")
-}
-
 test "a piece is marked for inspection if its table's next report can't be read" with scenarios {
   with_tool(() => {
     write_jib_order(5000, ["foot"])
-    run = start_run_on_one()
-    _ = say("one", ready)
-    _ = say("one", `{"type":"cut","piece":1}`)
-    send("one", flaw_in_foot.replace(`"along":5`, `"along":100.5`))
+    run = start_run([:one])
+    cut_foot([:one])
+    send(:one, flaw("A", `{"along":100.5,"across":5,"length":1,"width":1}`))
     expect run.wait_for_exit(1s) == 0
     expect run.stdout() == """
       Ready for sewing:
@@ -425,32 +396,32 @@ table Exit      | is_doubtful: Bool {
   wrong_piece   | true
 }
 
-fn leave_by(table: Str, exit: Exit) {
+fn leave_by(table: Table, exit: Exit) {
   match exit {
-    :hangs_up => scenarios.close(table)
+    :hangs_up => hang_up(table)
     :falls_silent => scenarios.wait(1m)
     :not_json => send(table, "hello")
-    :not_utf8 => _ = scenarios.write_bytes(table, [0xff, '\n'], 0s)
+    :not_utf8 => send_bytes(table, [0xff, '\n'])
     :blank_line => send(table, "")
     :unknown_field => send(table, `{"type":"ready","a\nb\u001b":1}`)
     :too_long => send(table, flaw_in_foot.pad_end(1 << 20))
     :cut_short => {
-      _ = scenarios.write_bytes(table, flaw_in_foot.trim_suffix("}"), 0s)
-      scenarios.close(table)
+      send_bytes(table, flaw_in_foot.trim_suffix("}"))
+      hang_up(table)
     }
-    :wrong_piece => send(table, `{"type":"cut","piece":9}`)
+    :wrong_piece => send(table, cut(9))
   }
 }
 
 test "however a table is dropped, the report says why, and marks what's in doubt" with scenarios {
   with_tool(() => {
-    run = start_run("--patience 1m")
-    _ = say("one", ready)
-    _ = say("two", ready)
-    _ = finish_piece("two", 2)
-    _ = say("one", `{"type":"cut","piece":1}`)
+    run = start_run([:one, :two], "order --patience 1m")
+    _ = say(:one, ready)
+    _ = say(:two, ready)
+    _ = finish_piece(:two, 2)
+    _ = say(:one, cut(1))
     exit = each(Exit.all)
-    leave_by("one", exit)
+    leave_by(:one, exit)
 
     expect run.wait_for_exit(2s) == 0
     mark = if exit.is_doubtful { ", inspect before sewing" } else { "" }
@@ -471,12 +442,12 @@ test "a table that can't be reached is in the report" with scenarios {
 
 test "a finished section is marked, unless its table has been given another" with scenarios {
   with_tool(() => {
-    run = start_run_on_one()
-    _ = say("one", ready)
+    run = start_run([:one])
+    _ = say(:one, ready)
 
     // The run may or may not answer the `ready` before it reads the next line.
     simulate(only: [], () => {
-      send("one", `{"type":"cut","piece":1}` + "\n{ready}\nhello")
+      send(:one, cut(1) + "\n{ready}\nhello")
       expect run.wait_for_exit(2s) == 1
     })
 
@@ -485,21 +456,16 @@ test "a finished section is marked, unless its table has been given another" wit
   })
 }
 
-// Reports a jam that ruined the piece, and returns what the run says once it has been cleared.
-fn ruin_piece(table: Str, piece: Int) -> Text {
-  say(table, "\{\"type\":\"jam\",\"ruined\":{piece}}\n{ready}")
-}
-
 test "a table that ruins three pieces in a row is dropped, even if it's the last" with scenarios {
   with_tool(() => {
     write_jib_order(10_000, ["foot"])
-    run = start_run_on_one()
-    _ = say("one", ready)
+    run = start_run([:one])
+    _ = say(:one, ready)
     for piece in 1..=2 {
-      expect ruin_piece("one", piece).contains("\"piece\":{piece + 1}")
+      expect ruin_piece(:one, piece).contains("\"piece\":{piece + 1}")
     }
 
-    expect ruin_piece("one", 3) == ""
+    expect ruin_piece(:one, 3) == ""
     expect run.wait_for_exit(1s) == 1
     expect run.stdout() == """
       Ready for sewing: none
@@ -522,10 +488,10 @@ test "a table that ruins three pieces in a row is dropped, even if it's the last
 test "a table that cuts a piece after each two that it ruins is kept" with scenarios {
   with_tool(() => {
     write_jib_order(20_000, ["foot", "head"])
-    run = start_run_on_one()
-    _ = say("one", ready)
+    run = start_run([:one])
+    _ = say(:one, ready)
     for piece in 1..=6 {
-      _ = if piece % 3 == 0 { finish_piece("one", piece) } else { ruin_piece("one", piece) }
+      _ = if piece % 3 == 0 { finish_piece(:one, piece) } else { ruin_piece(:one, piece) }
     }
 
     expect run.wait_for_exit(1s) == 0 and not run.stdout().contains("inspect")
@@ -536,12 +502,12 @@ test "a table that cuts a piece after each two that it ruins is kept" with scena
 test "a sound table finishes the sail once a broken one has ruined three pieces" with scenarios {
   with_tool(() => {
     write_jib_order(20_000, ["foot", "head"])
-    run = start_run()
-    _ = say("one", ready)
-    _ = say("two", ready)
-    for piece in 2..=4 { _ = ruin_piece("two", piece) }
-    expect finish_piece("one", 1).contains(`"piece":5`)
-    _ = finish_piece("one", 5)
+    run = start_run([:one, :two])
+    _ = say(:one, ready)
+    _ = say(:two, ready)
+    for piece in 2..=4 { _ = ruin_piece(:two, piece) }
+    expect finish_piece(:one, 1).contains(`"piece":5`)
+    _ = finish_piece(:one, 5)
     expect run.wait_for_exit(1s) == 0 and not run.stdout().contains("inspect")
     expect run.stdout().ends_with("""
         A: 10000 mm used + 10000 mm left = 20000 mm
@@ -646,10 +612,9 @@ test "the report names both halves of a pair when one can't be recut" with scena
       [roll("A", 2000)],
       [paired_jib([panel("port", 2000, 450), panel("starboard", 2000, 450)])],
     )
-    run = start_run_on_one()
-    _ = say("one", ready)
-    _ = say("one", `{"type":"cut","piece":1}`)
-    _ = ruin_piece("one", 2)
+    run = start_run([:one])
+    cut_foot([:one])
+    _ = ruin_piece(:one, 2)
     expect run.wait_for_exit(1s) == 1
     expect run.stdout()
       .contains("  jib (no room for the pair port and starboard)\n    port: piece 1")
@@ -663,10 +628,10 @@ test "a plan and a run go on from the cloth and the sections that the order has 
     expect run_command("plan order").stdout
       .starts_with("Roll A: 450 of 500 mm\n  row at 150-350 mm\n")
 
-    run = start_run_on_one()
-    expect say("one", ready).contains(`"section":8,"roll":"A","from":150,"to":350`)
-    _ = finish_piece("one", 1)
-    _ = finish_piece("one", 2)
+    run = start_run([:one])
+    expect say(:one, ready).contains(`"section":8,"roll":"A","from":150,"to":350`)
+    _ = finish_piece(:one, 1)
+    _ = finish_piece(:one, 2)
     expect run.wait_for_exit(1s) == 0 and run.stdout().contains("A: 450 mm used + 50 mm left")
   })
 }
@@ -832,21 +797,15 @@ test "the report covers the old pieces, with their marks" with scenarios {
 test "a flaw in an old piece is logged, and the piece is recut" with scenarios {
   with_tool(() => {
     write_begun_jib(roll("A", 10_000, used: 4000), "inspect", "out")
-    run = start_saving("order", "order")
-    expect say("one", ready).contains(`"section":3,"roll":"A","from":4000,"to":6000`)
-    send("one", flaw_in_foot)
-    expect finish_piece("one", 3).contains(`"piece":4,"sail":"jib","panel":"foot"`)
-    _ = finish_piece("one", 4)
+    run = start_run([:one], "order --save order")
+    expect say(:one, ready).contains(`"section":3,"roll":"A","from":4000,"to":6000`)
+    send(:one, flaw_in_foot)
+    expect finish_piece(:one, 3).contains(`"piece":4,"sail":"jib","panel":"foot"`)
+    _ = finish_piece(:one, 4)
     expect run.wait_for_exit(1s) == 0 and not run.stdout().contains("inspect")
     expect run.stderr().contains("scrapped piece 1 (jib/foot): it crosses a flaw")
     expect run.stderr().count("scrapped") == 1
   })
-}
-
-// Each run needs a table of its own, since one that has been hung up on can't be played again.
-fn start_saving(order: Str, file: Str, table: Str = "one", port: net.Port = 7001) -> HostProcess {
-  listen_at(table, port)
-  start_command("run {order} --save {file} --table 127.0.0.1:{port} --patience 1m")
 }
 
 fn saved_order() -> OrderFile {
@@ -873,16 +832,16 @@ test "a run that's killed goes on from its file, which no other order may replac
   with_tool(() => {
     write_jib_order(10_000, ["foot", "head"])
     order = scenarios.read_file("order")
-    first = start_saving("order", "saved")
-    _ = say("one", ready)
-    expect finish_piece("one", 1).contains(`"section":2`)
+    first = start_run([:one], "order --save saved")
+    _ = say(:one, ready)
+    expect finish_piece(:one, 1).contains(`"section":2`)
     first.signal(:kill)
     expect saved_progress() == (4000, 2, [:cut, :out]) and scenarios.read_file("order") == order
 
-    second = start_saving("saved", "./saved", "two", 7002)
-    section = say("two", ready)
+    second = start_run([:two], "saved --save ./saved")
+    section = say(:two, ready)
     expect section.contains(`"section":3,"roll":"A","from":4000,"to":6000,"pieces":[{"piece":3,`)
-    _ = finish_piece("two", 3)
+    _ = finish_piece(:two, 3)
     expect second.wait_for_exit(1s) == 0 and second.stdout() == """
       Ready for sewing:
         jib
@@ -910,20 +869,17 @@ test "a run that's killed goes on from its file, which no other order may replac
 test "a flaw and a mark are saved for the next run, but a dropped table isn't" with scenarios {
   with_tool(() => {
     write_jib_order(10_000, ["foot", "head"])
-    first = start_saving("order", "saved")
-    _ = say("one", ready)
-    send("one", `{"type":"cut","piece":1}`)
-    send(
-      "one",
-      `{"type":"flaw","roll":"A","area":{"along":2500,"across":0,"length":100,"width":900}}`,
-    )
-    send("one", "hello")
+    first = start_run([:one], "order --save saved")
+    _ = say(:one, ready)
+    send(:one, cut(1))
+    send(:one, flaw("A", area(2500, 0, 100, 900)))
+    send(:one, "hello")
     expect first.wait_for_exit(1s) == 1 and saved_progress() == (2000, 1, [:inspect])
     expect saved_order().rolls[0].flaws == [samples.area(2500, 0, 100, 900)]
 
-    second = start_saving("saved", "saved", "two", 7002)
-    expect say("two", ready).contains(`"panel":"head","area":{"along":2600,`)
-    _ = finish_piece("two", 2)
+    second = start_run([:two], "saved --save saved")
+    expect say(:two, ready).contains(`"panel":"head","area":{"along":2600,`)
+    _ = finish_piece(:two, 2)
     expect second.wait_for_exit(1s) == 0 and not second.stdout().contains("Dropped tables")
     expect second.stdout().contains("0-2000 mm along, 0-900 mm across, inspect before sewing\n")
     expect saved_progress() == (4600, 2, [:inspect, :cut])
@@ -944,10 +900,10 @@ test "if the first save fails, no table is called" with scenarios {
 test "if a later save fails, no more is sent, and the log and report are finished" with scenarios {
   with_tool(() => {
     write_jib_order(10_000, ["foot", "head"])
-    run = start_saving("order", "saved")
-    _ = say("one", ready)
+    run = start_run([:one], "order --save saved")
+    _ = say(:one, ready)
     scenarios.set_disk_fault(each(:full, :error))
-    expect finish_piece("one", 1) == "" and run.wait_for_exit(1s) == 3
+    expect finish_piece(:one, 1) == "" and run.wait_for_exit(1s) == 3
     expect run.stderr().count("sailcut: the run can't be saved, so it's stopping: ") == 1
     expect run.stderr().contains("table 1: cut piece 1")
     expect run.stdout().contains("Incomplete:\n  jib (the run stopped early)\n    foot: piece 1,")
@@ -958,17 +914,17 @@ test "if a later save fails, no more is sent, and the log and report are finishe
 test "whatever fails, the file has all that a table was sent and the log shows" with scenarios {
   with_tool(() => {
     write_jib_order(10_000, ["foot", "head"])
-    flaw = `{"type":"flaw","roll":"A","area":{"along":2500,"across":0,"length":100,"width":900}}`
-    run = start_saving("order", "saved")
+    found = flaw("A", area(2500, 0, 100, 900))
+    run = start_run([:one], "order --save saved --patience 1m")
     scenarios.wait(1s)
     has_errors = each(false, true)
     except: List<sim.FaultKind> = if has_errors { [] } else { [:error] }
     sent = simulate(except: except, () => {
-      say("one", ready)
-        + finish_piece("one", 1)
-        + say("one", "{flaw}\n{ready}")
-        + say("one", `{"type":"cut","piece":3}`)
-        + say("one", "hello")
+      say(:one, ready)
+        + finish_piece(:one, 1)
+        + say(:one, "{found}\n{ready}")
+        + say(:one, cut(3))
+        + say(:one, "hello")
     })
 
     run.signal(:kill)
@@ -1001,14 +957,14 @@ test "whatever fails, the file has all that a table was sent and the log shows" 
 test "nothing is sent, logged or reported while its save is held up" with scenarios {
   with_tool(() => {
     write_jib_order(10_000, ["foot"])
-    run = start_saving("order", "saved")
+    run = start_run([:one], "order --save saved")
     scenarios.wait(1s)
     scenarios.set_disk_fault(:slow(2s))
-    expect say("one", ready) == "" and run.stderr() == ""
+    expect say(:one, ready) == "" and run.stderr() == ""
     scenarios.wait(10s)
-    expect receive("one").contains(`"section":1`)
+    expect receive(:one).contains(`"section":1`)
 
-    _ = finish_piece("one", 1)
+    _ = finish_piece(:one, 1)
     expect not run.stderr().contains("cut piece") and run.stdout() == ""
     expect run.wait_for_exit(10s) == 0 and saved_progress() == (2000, 1, [:cut])
   })
@@ -1017,16 +973,15 @@ test "nothing is sent, logged or reported while its save is held up" with scenar
 test "Ctrl-C during a save holds its section back, and later reports are saved" with scenarios {
   with_tool(() => {
     write_jib_order(10_000, ["foot", "head"])
-    run = start_saving("order", "saved")
-    _ = say("one", ready)
-    _ = say("one", `{"type":"cut","piece":1}`)
+    run = start_run([:one], "order --save saved")
+    cut_foot([:one])
     scenarios.set_disk_fault(:slow(1s))
-    send("one", ready)
+    send(:one, ready)
     scenarios.wait(500ms)
     run.signal(:int)
-    send("one", "hello")
+    send(:one, "hello")
 
-    expect run.wait_for_exit(9s) == 130 and receive("one") == ""
+    expect run.wait_for_exit(9s) == 130 and receive(:one) == ""
     expect run.stderr().contains("table 1: section 2 wasn't sent")
     expect saved_progress() == (4000, 2, [:inspect, :scrap])
   })
@@ -1035,19 +990,18 @@ test "Ctrl-C during a save holds its section back, and later reports are saved" 
 test "a section that can't be saved isn't sent, but the report counts its cloth" with scenarios {
   with_tool(() => {
     write_jib_order(10_000, ["foot", "head"])
-    run = start_saving("order", "saved")
-    _ = say("one", ready)
-    _ = say("one", `{"type":"cut","piece":1}`)
+    run = start_run([:one], "order --save saved")
+    cut_foot([:one])
     scenarios.set_disk_fault(:full)
-    expect say("one", ready) == "" and run.wait_for_exit(1s) == 3
+    expect say(:one, ready) == "" and run.wait_for_exit(1s) == 3
     expect run.stdout().contains("A: 4000 mm used") and saved_progress() == (2000, 1, [:cut])
   })
 }
 
 test "if the last save fails after Ctrl-C, the exit code still says so" with scenarios {
   with_tool(() => {
-    run = start_saving("order", "saved")
-    _ = say("one", ready)
+    run = start_run([:one], "order --save saved")
+    _ = say(:one, ready)
     scenarios.set_disk_fault(:full)
     run.signal(:int)
     expect run.wait_for_exit(1s) == 3 and run.stdout().contains("A: 200 mm used")
@@ -1057,14 +1011,14 @@ test "if the last save fails after Ctrl-C, the exit code still says so" with sce
 test "two runs on one file never send the same cloth" with scenarios {
   with_tool(() => {
     write_file("saved", small_order())
-    first = start_saving("saved", "saved")
-    expect receive("one") == ""
-    second = start_saving("saved", "saved", "two", 7002)
-    expect receive("two") == ""
+    first = start_run([:one], "saved --save saved")
+    expect receive(:one) == ""
+    second = start_run([:two], "saved --save saved")
+    expect receive(:two) == ""
     sent = simulate(only: [], () => {
-      for table in ["one", "two"] { send(table, ready) }
+      for table in Table.all { send(table, ready) }
       scenarios.wait(10s)
-      receive("one") + receive("two")
+      receive(:one) + receive(:two)
     })
 
     expect sent.count(`"section":1`) == 1 and saved_progress() == (200, 1, [:out])
@@ -1075,14 +1029,14 @@ test "two runs on one file never send the same cloth" with scenarios {
 test "a file that's edited during a run is left alone, and one that's removed comes back"
     with scenarios {
   with_tool(() => {
-    run = start_saving("order", "saved")
-    _ = say("one", ready)
+    run = start_run([:one], "order --save saved")
+    _ = say(:one, ready)
     scenarios.remove_file("saved")
-    _ = finish_piece("one", 1)
+    _ = finish_piece(:one, 1)
     expect saved_progress() == (300, 2, [:cut, :out])
 
     write_file("saved", "my edit")
-    _ = finish_piece("one", 2)
+    _ = finish_piece(:one, 2)
     expect run.wait_for_exit(1s) == 3 and scenarios.read_file("saved") == "my edit"
   })
 }
@@ -1242,14 +1196,14 @@ test "a recut waits for a roll of its own cloth, which can be added to the saved
       [roll("A", 10_000), roll("B", 2500, cloth: "heavy")],
       [one_panel_sail("storm", "heavy")],
     )
-    first = start_saving("order", "saved")
-    expect say("one", ready)
+    first = start_run([:one], "order --save saved")
+    expect say(:one, ready)
       == `{"type":"section","section":1,"roll":"B","from":0,"to":2000,`
         + `"pieces":[{"piece":1,"sail":"storm","panel":"body",`
         + `"area":{"along":0,"across":0,"length":2000,"width":900}}]}`
         + "\n"
-    flaw = `{"type":"flaw","roll":"B","area":{"along":1000,"across":0,"length":100,"width":900}}`
-    expect not say("one", "{flaw}\n{ready}").contains("section")
+    found = flaw("B", area(1000, 0, 100, 900))
+    expect not say(:one, "{found}\n{ready}").contains("section")
     expect first.wait_for_exit(1s) == 1 and first.stdout() == """
       Ready for sewing: none
       Incomplete:
@@ -1270,10 +1224,10 @@ test "a recut waits for a roll of its own cloth, which can be added to the saved
     saved.rolls.push(orders.Roll { name: "C", cloth: "heavy", length: 3000, width: 1400 })
     write_file("saved", json.encode(saved))
 
-    second = start_saving("saved", "saved", "two", 7002)
-    section = say("two", ready)
+    second = start_run([:two], "saved --save saved")
+    section = say(:two, ready)
     expect section.contains(`"section":2,"roll":"C","from":0,"to":2000,"pieces":[{"piece":2,`)
-    _ = finish_piece("two", 2)
+    _ = finish_piece(:two, 2)
     expect second.wait_for_exit(1s) == 0
     expect second.stdout().starts_with("Ready for sewing:\n  storm\n    body: piece 2, roll C,")
     expect second.stdout().contains("A: 0 mm used + 10000 mm left = 10000 mm")
@@ -1320,28 +1274,20 @@ test "plan recuts an unreported piece of the wrong cloth from the right one" wit
   })
 }
 
-// Has the one table cut the jib's only panel, on a roll with room for one recut.
-fn start_and_cut_jib(options: Str = "") -> HostProcess {
-  write_jib_order(5000, ["foot"])
-  listen_at("one", 7001)
-  run = start_command("run order --table 127.0.0.1:7001 {options}")
-  expect say("one", ready).contains(`"section":1`)
-  _ = say("one", `{"type":"cut","piece":1}`)
-  run
-}
-
 test "a flaw that comes while the run is suspended at its very end is acted on" with scenarios {
   with_tool(() => {
     sim.set_max_delay(0ms)
-    run = start_and_cut_jib()
-    send("one", ready)
+    write_jib_order(5000, ["foot"])
+    run = start_run([:one])
+    cut_foot([:one])
+    send(:one, ready)
     scenarios.wait(6ms)
     scenarios.main_host().pause(3s)
     scenarios.wait(1s)
-    send("one", flaw_in_foot)
+    send(:one, flaw_in_foot)
     scenarios.wait(2s)
-    expect receive("one").contains(`"section":2`)
-    _ = finish_piece("one", 2)
+    expect receive(:one).contains(`"section":2`)
+    _ = finish_piece(:one, 2)
     expect run.wait_for_exit(1s) == 0
     expect run.stdout().contains("piece 1 (jib/foot): it crosses a flaw")
   })
@@ -1359,24 +1305,24 @@ type Milliseconds = Int where 0 <= it <= 45
 fn check_flaw_counts_until_hang_up(parting: Parting, hold_up: HoldUp, delay: Milliseconds) -> Bool {
   sim.set_max_delay(0ms)
   write_file("order", small_order(310))
-  run = start_run("--patience 10s --save saved")
-  _ = say("one", ready)
-  _ = say("two", ready)
-  _ = finish_piece("two", 2)
-  send("one", `{"type":"cut","piece":1}`)
+  run = start_run([:one, :two], "order --patience 10s --save saved")
+  _ = say(:one, ready)
+  _ = say(:two, ready)
+  _ = finish_piece(:two, 2)
+  send(:one, cut(1))
   scenarios.wait(if parting is :silence { 9990ms } else { 1s })
   if hold_up is :slow_save { scenarios.set_disk_fault(:slow(1s), optional: true) }
   match parting {
-    :work_is_done => send("one", ready)
+    :work_is_done => send(:one, ready)
     :ctrl_c => run.signal(:int)
-    :violation => send("one", `{"type":"cut","piece":9}`)
+    :violation => send(:one, cut(9))
     :silence => {}
   }
 
   scenarios.wait(Duration.from_ms(delay))
   match hold_up {
     :suspension => scenarios.main_host().pause(2s)
-    :slow_save => send("two", flaw_in_foot.replace(`"along":5`, `"along":305`))
+    :slow_save => send(:two, flaw("A", area(305, 5, 1, 1)))
   }
 
   scenarios.wait(500ms)
@@ -1415,11 +1361,10 @@ test "a table whose report came while the run was suspended isn't dropped for si
     with scenarios {
   with_tool(() => {
     write_jib_order(5000, ["foot"])
-    listen_at("one", 7001)
-    run = start_command("run order --table 127.0.0.1:7001 --patience 1s")
-    _ = say("one", ready)
+    run = start_run([:one], "order --patience 1s")
+    _ = say(:one, ready)
     scenarios.main_host().pause(3s)
-    _ = finish_piece("one", 1)
+    _ = finish_piece(:one, 1)
     expect run.wait_for_exit(4s) == 0 and not run.stderr().contains("dropped")
   })
 }
@@ -1429,10 +1374,12 @@ const cannot_save = "sailcut: the run can't be saved, so it's stopping: "
 test "a file that's replaced after the last cut is left alone, and the run exits with 3"
     with scenarios {
   with_tool(() => {
-    run = start_and_cut_jib("--save order")
+    write_jib_order(5000, ["foot"])
+    run = start_run([:one], "order --save order")
+    cut_foot([:one])
     write_jib_order(5000, ["foot"])
     original = scenarios.read_file("order")
-    send("one", ready)
+    send(:one, ready)
     expect run.wait_for_exit(1s) == 3 and scenarios.read_file("order") == original
     expect run.stderr().contains(cannot_save) and run.stdout().contains("foot: piece 1")
   })
@@ -1440,8 +1387,10 @@ test "a file that's replaced after the last cut is left alone, and the run exits
 
 test "a file that's replaced after a jam makes Ctrl-C exit with 3" with scenarios {
   with_tool(() => {
-    run = start_and_cut_jib("--save order")
-    _ = say("one", `{"type":"jam","ruined":1}`)
+    write_jib_order(5000, ["foot"])
+    run = start_run([:one], "order --save order")
+    cut_foot([:one])
+    _ = say(:one, ruin(1))
     write_jib_order(5000, ["foot"])
     run.signal(:int)
     expect run.wait_for_exit(1s) == 3 and run.stderr().contains(cannot_save)
@@ -1450,9 +1399,11 @@ test "a file that's replaced after a jam makes Ctrl-C exit with 3" with scenario
 
 test "a file that's removed after the last cut is written again" with scenarios {
   with_tool(() => {
-    run = start_and_cut_jib("--save saved")
+    write_jib_order(5000, ["foot"])
+    run = start_run([:one], "order --save saved")
+    cut_foot([:one])
     scenarios.remove_file("saved")
-    send("one", ready)
+    send(:one, ready)
     expect run.wait_for_exit(1s) == 0 and saved_progress() == (2000, 1, [:cut])
   })
 }
@@ -1465,19 +1416,15 @@ type Turn = work | jam | ruin | remove_file | replace_file
 fn check_file_is_never_stale(turns: [Turn], ending: Ending) {
   write_jib_order(100_000, ["foot", "head"])
   original = scenarios.read_file("order") else panic("it was just written")
-  run = start_saving("order", "saved")
+  run = start_run([:one], "order --save saved")
   var held: Int? = none, last_end = 0, is_replaced = false
   scenarios.wait(1s)
   for turn in turns + List.filled(if ending is :by_itself { 6 } else { 0 }, Turn.work) {
     if run.exit_code() is not none { break }
     report = match turn {
-      :work => if held.take() is some(piece) {
-        "\{\"type\":\"cut\",\"piece\":{piece}}"
-      } else {
-        ready
-      }
+      :work => if held.take() is some(piece) { cut(piece) } else { ready }
       :jam => if held.take() is not none { `{"type":"jam"}` } else { continue }
-      :ruin => "\{\"type\":\"jam\",\"ruined\":{held.take() else continue}}"
+      :ruin => ruin(held.take() else continue)
       :remove_file | :replace_file => {
         is_replaced = turn is :replace_file
         write_file("saved", original)
@@ -1486,7 +1433,7 @@ fn check_file_is_never_stale(turns: [Turn], ending: Ending) {
       }
     }
 
-    for line in say("one", report).lines() {
+    for line in say(:one, report).lines() {
       :section(section) = protocol.Instruction.parse(line) else continue
       held = section.pieces[0].piece
       last_end = section.to
@@ -1524,8 +1471,10 @@ test "the same goes for a section that a jam gave back" with scenarios {
 
 test "half a flaw report marks the piece once the table's patience runs out" with scenarios {
   with_tool(() => {
-    run = start_and_cut_jib("--patience 5s --save saved")
-    _ = scenarios.write_bytes("one", `{"type":"flaw","roll":"A","area":{"along":5,`, 0s)
+    write_jib_order(5000, ["foot"])
+    run = start_run([:one], "order --patience 5s --save saved")
+    cut_foot([:one])
+    send_bytes(:one, `{"type":"flaw","roll":"A","area":{"along":5,`)
     expect run.wait_for_exit(6s) == 0 and saved_progress() == (2000, 1, [:inspect])
     expect run.stdout() == """
       Ready for sewing:
@@ -1548,14 +1497,12 @@ type CutOff = table_hangs_up | patience_runs_out | work_is_done | ctrl_c
 // The table cuts the only piece, and then sends this much of a flaw in it, with no line ending.
 fn check_last_words(cut_off: CutOff, size: Size) {
   write_jib_order(2000, ["foot"])
-  listen_at("one", 7001)
-  run = start_command("run order --table 127.0.0.1:7001 --patience 5s --save saved")
-  _ = say("one", ready)
-  _ = say("one", `{"type":"cut","piece":1}`)
+  run = start_run([:one], "order --patience 5s --save saved")
+  cut_foot([:one])
   before = if cut_off is :work_is_done { "{ready}\n" } else { "" }
-  _ = scenarios.write_bytes("one", before + flaw_in_foot[..size], 0s)
+  send_bytes(:one, before + flaw_in_foot[..size])
   scenarios.wait(1s)
-  if cut_off is :table_hangs_up { scenarios.close("one") }
+  if cut_off is :table_hangs_up { hang_up(:one) }
   if cut_off is :ctrl_c { run.signal(:int) }
 
   state: PieceState = if size == 0 {
@@ -1584,9 +1531,9 @@ test "a cut that lacks its line ending counts, though its table is dropped for s
     with scenarios {
   with_tool(() => {
     write_jib_order(5000, ["foot"])
-    run = start_saving("order", "saved")
-    _ = say("one", ready)
-    _ = scenarios.write_bytes("one", `{"type":"cut","piece":1}`, 0s)
+    run = start_run([:one], "order --save saved --patience 1m")
+    _ = say(:one, ready)
+    send_bytes(:one, cut(1))
     expect run.wait_for_exit(61s) == 0 and saved_progress() == (2000, 1, [:cut])
     expect run.stdout().ends_with("table 1: it said nothing for 60s\n")
   })
@@ -1596,10 +1543,12 @@ test "a flaw that lacks its line ending at a run's very end counts once, and bri
     with scenarios {
   with_tool(() => {
     sim.set_max_delay(0ms)
-    run = start_and_cut_jib()
+    write_jib_order(5000, ["foot"])
+    run = start_run([:one])
+    cut_foot([:one])
     (rest, is_bad) = each(("\n", false), (" \r\n", false), ("{ready}\n", true))
     expect scenarios.write_bytes("one", "{ready}\n{flaw_in_foot}", 1s).body.contains(`"section":2`)
-    _ = scenarios.write_bytes("one", rest + `{"type":"cut","piece":2}` + "\n{ready}\n", 0s)
+    send_bytes(:one, rest + cut(2) + "\n{ready}\n")
     expect run.wait_for_exit(1s) == if is_bad { 1 } else { 0 }
     expect run.stderr().count("flaw on roll A") == 1
     expect run.stdout().contains("can't be read") == is_bad
@@ -1609,15 +1558,16 @@ test "a flaw that lacks its line ending at a run's very end counts once, and bri
 test "half a line isn't held against a table if the run goes on after all" with scenarios {
   with_tool(() => {
     sim.set_max_delay(0ms)
-    run = start_and_cut_foot()
-    _ = finish_piece("two", 2)
-    _ = scenarios.write_bytes("two", flaw_in_foot[..5], 0s)
-    send("one", ready)
+    run = start_run([:one, :two])
+    cut_foot([:one, :two])
+    _ = finish_piece(:two, 2)
+    send_bytes(:two, flaw_in_foot[..5])
+    send(:one, ready)
     scenarios.wait(5ms)
-    send("one", flaw_in_foot)
-    expect receive("two").contains(`"piece":3`)
-    send("two", flaw_in_foot[5..])
-    _ = finish_piece("two", 3)
+    send(:one, flaw_in_foot)
+    expect receive(:two).contains(`"piece":3`)
+    send(:two, flaw_in_foot[5..])
+    _ = finish_piece(:two, 3)
     expect run.wait_for_exit(1s) == 0 and not run.stderr().contains("dropped")
   })
 }
