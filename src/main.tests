@@ -1,13 +1,13 @@
 // These tests run the real main on a simulated machine.
-import server/scenarios { CommandResult, HostProcess, host, run_command, start_command, write_file }
 import sim
+import server/scenarios { CommandResult, HostProcess, host, run_command, start_command, write_file }
 import ./end_to_end/order_text {
   area, jib_piece, paired_jib, panel, roll, sail, small_jib, small_order, write_jib_order,
   write_order,
 }
 import ./end_to_end/tables {
-  Table, cut, cut_foot, finish_piece, flaw, flaw_in_foot, hang_up, ready, receive, ruin, ruin_piece,
-  say, send, send_bytes, start_run,
+  Ending, Table, bring_about, cut, cut_foot, finish_piece, flaw, flaw_in_foot, hang_up, ready,
+  receive, ruin, ruin_piece, say, send, send_bytes, start_run,
 }
 import ./orders { PieceState }
 import ./samples
@@ -80,24 +80,19 @@ test "two tables hold sections at the same time, and a flaw leads to a recut" wi
   })
 }
 
-type Trouble = hangs_up | talks_nonsense | goes_quiet
-
 test "another table takes over from one that fails" with scenarios {
   with_tool(() => {
     run = start_run([:one, :two], "order --patience 1m")
     _ = say(:one, ready)
     _ = say(:two, ready)
     _ = finish_piece(:two, 2)
-    (trouble, why) = each(
-      (Trouble.hangs_up, "it hung up"),
-      (:talks_nonsense, "its report can't be read"),
-      (:goes_quiet, "it said nothing for 60s"),
+    (ending, why) = each(
+      (Ending.hang_up, "it hung up"),
+      (:not_json, "its report can't be read"),
+      (:silence, "it said nothing for 60s"),
     )
-    match trouble {
-      :hangs_up => hang_up(:one)
-      :talks_nonsense => _ = say(:one, "hello")
-      :goes_quiet => scenarios.wait(1m)
-    }
+    bring_about(ending, run)
+    if ending is :silence { scenarios.wait(1m) }
 
     expect receive(:two).contains(`"piece":3,"sail":"jib","panel":"foot"`)
     _ = finish_piece(:two, 3)
@@ -226,21 +221,16 @@ test "a flaw that comes just behind the last report is still acted on" with scen
   })
 }
 
-type LastWords = then_hangs_up | then_talks_nonsense | after_a_violation | after_a_flood
-
 test "a flaw counts, however the table that reports it ends" with scenarios {
   with_tool(() => {
     run = start_run([:one, :two])
     cut_foot([:one, :two])
-    lines = match each(LastWords.all) {
-      :then_hangs_up => copy flaw_in_foot
-      :then_talks_nonsense => "{flaw_in_foot}\nhello"
-      :after_a_violation => cut(Int.max_value()) + "\n{flaw_in_foot}"
-
-      // That's more reports than the run's inbox holds.
-      :after_a_flood => "{cut(1)}\n".repeat(1500) + flaw_in_foot
-    }
-
+    lines: Text = each(
+      flaw_in_foot,
+      "{flaw_in_foot}\nhello",
+      "{cut(Int.max_value())}\n{flaw_in_foot}",
+      "{cut(1)}\n".repeat(1500) + flaw_in_foot,  // That's more than the run's inbox holds.
+    )
     send(:one, lines)
     hang_up(:one)
     scenarios.wait(1s)
@@ -312,7 +302,6 @@ test "a flaw isn't lost because the run's last report filled its inbox" with sce
 }
 
 type Backlog = Int where 0 <= it <= 2500
-type Ending = by_itself | by_ctrl_c
 
 // Everything is sent while the run is suspended, so it has all arrived when the run could end.
 fn check_all_is_heard(ending: Ending, backlog: Backlog, finder: Table) {
@@ -325,23 +314,23 @@ fn check_all_is_heard(ending: Ending, backlog: Backlog, finder: Table) {
   _ = finish_piece(:two, 2)
   _ = say(:one, "{repeats}{ready}")
   _ = say(finder, flaw_in_foot)
-  if ending is :by_ctrl_c { run.signal(:int) }
+  if ending is :ctrl_c { run.signal(:int) }
 
-  expect run.wait_for_exit(20s) == if ending is :by_ctrl_c { 130 } else { 1 }
+  expect run.wait_for_exit(20s) == if ending is :ctrl_c { 130 } else { 1 }
   expect run.stderr().count("cut piece") == backlog + 2
   expect run.stdout().contains("head: piece 2")
   expect run.stdout().contains("piece 1 (jib/foot): it crosses a flaw")
 }
 
-test "however a run ends, it hears every report that has reached it" (
-  ending: Ending,
-  backlog: Backlog,
-) with scenarios {
-  with_tool(() => check_all_is_heard(ending, backlog, each(Table.all)))
+test "however a run ends, it hears every report that has reached it" (backlog: Backlog)
+    with scenarios {
+  with_tool(() => check_all_is_heard(each(:work_is_done, :ctrl_c), backlog, each(Table.all)))
 }
 
-test "it hears them all when they come to about an inboxful" with scenarios {
-  with_tool(() => check_all_is_heard(each(Ending.all), each(1019..=1025), each(Table.all)))
+test "a run that's ending hears every report, even if they about fill its inbox" with scenarios {
+  with_tool(
+    () => check_all_is_heard(each(:work_is_done, :ctrl_c), each(1019..=1025), each(Table.all))
+  )
 }
 
 test "a table that never pauses can't keep a run from ending" with scenarios {
@@ -349,7 +338,7 @@ test "a table that never pauses can't keep a run from ending" with scenarios {
     run = start_run([:one, :two])
     cut_foot([:one, :two])
     _ = finish_piece(:two, 2)
-    if each(Ending.all) is :by_ctrl_c { run.signal(:int) } else { send(:one, ready) }
+    bring_about(each(:work_is_done, :ctrl_c), run)
     began = Clock.monotonic()
     while run.exit_code() is none {
       expect Clock.monotonic() - began < 3s
@@ -383,36 +372,6 @@ test "a piece is marked for inspection if its table's next report can't be read"
   })
 }
 
-// The ways for a table to be dropped, each with whether it puts the table's last cuts in doubt.
-table Exit      | is_doubtful: Bool {
-  hangs_up      | false
-  falls_silent  | false
-  not_json      | true
-  not_utf8      | true
-  blank_line    | true
-  unknown_field | true
-  too_long      | true
-  cut_short     | true
-  wrong_piece   | true
-}
-
-fn leave_by(table: Table, exit: Exit) {
-  match exit {
-    :hangs_up => hang_up(table)
-    :falls_silent => scenarios.wait(1m)
-    :not_json => send(table, "hello")
-    :not_utf8 => send_bytes(table, [0xff, '\n'])
-    :blank_line => send(table, "")
-    :unknown_field => send(table, `{"type":"ready","a\nb\u001b":1}`)
-    :too_long => send(table, flaw_in_foot.pad_end(1 << 20))
-    :cut_short => {
-      send_bytes(table, flaw_in_foot.trim_suffix("}"))
-      hang_up(table)
-    }
-    :wrong_piece => send(table, cut(9))
-  }
-}
-
 test "however a table is dropped, the report says why, and marks what's in doubt" with scenarios {
   with_tool(() => {
     run = start_run([:one, :two], "order --patience 1m")
@@ -420,11 +379,12 @@ test "however a table is dropped, the report says why, and marks what's in doubt
     _ = say(:two, ready)
     _ = finish_piece(:two, 2)
     _ = say(:one, cut(1))
-    exit = each(Exit.all)
-    leave_by(:one, exit)
+    ending = each(Ending.all.filter(way => way.is_a_drop))
+    bring_about(ending, run)
+    if ending is :silence { scenarios.wait(1m) }
 
     expect run.wait_for_exit(2s) == 0
-    mark = if exit.is_doubtful { ", inspect before sewing" } else { "" }
+    mark = if ending.is_a_bad_report { ", inspect before sewing" } else { "" }
     expect run.stdout().contains("foot: piece 1, roll A, 0-200 mm along, 0-100 mm across{mark}\n")
     expect run.stdout().contains("head: piece 2, roll A, 200-300 mm along, 0-90 mm across\n")
     why = run.stderr().cut_text("table 1: dropped: ").1 else panic("the log has no drop")
@@ -1293,16 +1253,13 @@ test "a flaw that comes while the run is suspended at its very end is acted on" 
   })
 }
 
-// The ways for the run to come to hang up on a table.
-type Parting = work_is_done | ctrl_c | violation | silence
-
 // A slow save holds up every task, as a log that nobody reads does.
 type HoldUp = suspension | slow_save
 
 type Milliseconds = Int where 0 <= it <= 45
 
 // The hold-up begins `delay` after the run has cause to hang up. Returns whether it had yet to.
-fn check_flaw_counts_until_hang_up(parting: Parting, hold_up: HoldUp, delay: Milliseconds) -> Bool {
+fn check_flaw_counts_until_hang_up(ending: Ending, hold_up: HoldUp, delay: Milliseconds) -> Bool {
   sim.set_max_delay(0ms)
   write_file("order", small_order(310))
   run = start_run([:one, :two], "order --patience 10s --save saved")
@@ -1310,14 +1267,9 @@ fn check_flaw_counts_until_hang_up(parting: Parting, hold_up: HoldUp, delay: Mil
   _ = say(:two, ready)
   _ = finish_piece(:two, 2)
   send(:one, cut(1))
-  scenarios.wait(if parting is :silence { 9990ms } else { 1s })
+  scenarios.wait(if ending is :silence { 9990ms } else { 1s })
   if hold_up is :slow_save { scenarios.set_disk_fault(:slow(1s), optional: true) }
-  match parting {
-    :work_is_done => send(:one, ready)
-    :ctrl_c => run.signal(:int)
-    :violation => send(:one, cut(9))
-    :silence => {}
-  }
+  bring_about(ending, run)
 
   scenarios.wait(Duration.from_ms(delay))
   match hold_up {
@@ -1328,32 +1280,34 @@ fn check_flaw_counts_until_hang_up(parting: Parting, hold_up: HoldUp, delay: Mil
   scenarios.wait(500ms)
   is_in_time = not scenarios.write_bytes("one", "{flaw_in_foot}\n", 100ms).is_closed()
   exit_code = run.wait_for_exit(20s)
-  expect exit_code == if parting is :ctrl_c { 130 } else if is_in_time { 1 } else { 0 }
+  expect exit_code == if ending is :ctrl_c { 130 } else if is_in_time { 1 } else { 0 }
   expect run.stdout().contains("piece 1 (jib/foot): it crosses a flaw") == is_in_time
   expect (saved_progress().2[0] is :scrap) == is_in_time
   is_in_time
 }
 
 test "a flaw counts if it comes before the run hangs up, whenever the run is held up" (
-  parting: Parting,
   hold_up: HoldUp,
   delay: Milliseconds,
 ) with scenarios {
-  with_tool(() => { _ = check_flaw_counts_until_hang_up(parting, hold_up, delay) })
+  with_tool(() => {
+    ending: Ending = each(:work_is_done, :ctrl_c, :wrong_piece, :silence)
+    _ = check_flaw_counts_until_hang_up(ending, hold_up, delay)
+  })
 }
 
 test "a run that's held up before it can hang up still hears the flaw" with scenarios {
   with_tool(() => {
-    (parting, hold_up, delay): (Parting, HoldUp, Milliseconds) = each(
+    (ending, hold_up, delay): (Ending, HoldUp, Milliseconds) = each(
       (:work_is_done, :suspension, 6),
       (:work_is_done, :slow_save, 6),
       (:ctrl_c, :suspension, 6),
       (:ctrl_c, :slow_save, 6),
-      (:violation, :slow_save, 6),
+      (:wrong_piece, :slow_save, 6),
       (:silence, :suspension, 6),
       (:silence, :slow_save, 6),
     )
-    expect check_flaw_counts_until_hang_up(parting, hold_up, delay)
+    expect check_flaw_counts_until_hang_up(ending, hold_up, delay)
   })
 }
 
@@ -1419,7 +1373,7 @@ fn check_file_is_never_stale(turns: [Turn], ending: Ending) {
   run = start_run([:one], "order --save saved")
   var held: Int? = none, last_end = 0, is_replaced = false
   scenarios.wait(1s)
-  for turn in turns + List.filled(if ending is :by_itself { 6 } else { 0 }, Turn.work) {
+  for turn in turns + List.filled(if ending is :work_is_done { 6 } else { 0 }, Turn.work) {
     if run.exit_code() is not none { break }
     report = match turn {
       :work => if held.take() is some(piece) { cut(piece) } else { ready }
@@ -1444,7 +1398,7 @@ fn check_file_is_never_stale(turns: [Turn], ending: Ending) {
     scenarios.wait(100ms)
   }
 
-  if run.exit_code() is none and ending is :by_ctrl_c { run.signal(:int) }
+  if run.exit_code() is none and ending is :ctrl_c { run.signal(:int) }
   expect (run.wait_for_exit(1s) == 3) == is_replaced
   if is_replaced {
     expect run.stderr().count(cannot_save) == 1 and scenarios.read_file("saved") == original
@@ -1455,17 +1409,15 @@ fn check_file_is_never_stale(turns: [Turn], ending: Ending) {
   }
 }
 
-test "no section is sent and no run ends well while its file is stale" (
-  turns: List<Turn>,
-  ending: Ending,
-) with scenarios {
-  with_tool(() => check_file_is_never_stale(turns, ending))
+test "no section is sent and no run ends well while its file is stale" (turns: List<Turn>)
+    with scenarios {
+  with_tool(() => check_file_is_never_stale(turns, each(:work_is_done, :ctrl_c)))
 }
 
-test "the same goes for a section that a jam gave back" with scenarios {
+test "a section that a jam gave back isn't sent while the file is stale" with scenarios {
   with_tool(() => {
     turns: List<Turn> = [:work, :jam, each(:remove_file, :replace_file), :work]
-    check_file_is_never_stale(turns, each(Ending.all))
+    check_file_is_never_stale(turns, each(:work_is_done, :ctrl_c))
   })
 }
 
@@ -1491,19 +1443,15 @@ test "half a flaw report marks the piece once the table's patience runs out" wit
   })
 }
 
-// The ways for a conversation to end before a line does.
-type CutOff = table_hangs_up | patience_runs_out | work_is_done | ctrl_c
-
 // The table cuts the only piece, and then sends this much of a flaw in it, with no line ending.
-fn check_last_words(cut_off: CutOff, size: Size) {
+fn check_last_words(ending: Ending, size: Size) {
   write_jib_order(2000, ["foot"])
   run = start_run([:one], "order --patience 5s --save saved")
   cut_foot([:one])
-  before = if cut_off is :work_is_done { "{ready}\n" } else { "" }
+  before = if ending is :work_is_done { "{ready}\n" } else { "" }
   send_bytes(:one, before + flaw_in_foot[..size])
   scenarios.wait(1s)
-  if cut_off is :table_hangs_up { hang_up(:one) }
-  if cut_off is :ctrl_c { run.signal(:int) }
+  if ending is not :work_is_done { bring_about(ending, run) }
 
   state: PieceState = if size == 0 {
     :cut
@@ -1514,17 +1462,20 @@ fn check_last_words(cut_off: CutOff, size: Size) {
   }
 
   expect run.wait_for_exit(5s)
-    == if cut_off is :ctrl_c { 130 } else if state is :scrap { 1 } else { 0 }
+    == if ending is :ctrl_c { 130 } else if state is :scrap { 1 } else { 0 }
   expect saved_progress() == (2000, 1, [state])
   expect run.stdout().contains("inspect before sewing") == (state is :inspect)
   expect run.stdout().contains("piece 1 (jib/foot): it crosses a flaw") == (state is :scrap)
   expect run.stdout().contains("Dropped tables:\n  table 1: ")
-    == (state is :inspect or cut_off is :table_hangs_up | :patience_runs_out)
+    == (state is :inspect or ending.is_a_drop)
 }
 
 test "wherever and however a line is cut off, it counts if it's whole and else marks the piece"
     with scenarios {
-  with_tool(() => check_last_words(each(CutOff.all), each(0..=flaw_in_foot.size)))
+  with_tool(() => {
+    ending: Ending = each(:hang_up, :silence, :work_is_done, :ctrl_c)
+    check_last_words(ending, each(0..=flaw_in_foot.size))
+  })
 }
 
 test "a cut that lacks its line ending counts, though its table is dropped for silence"

@@ -54,3 +54,38 @@ pub fn cut_foot(tables: [Table]) {
   for index, table in tables { expect say(table, ready).contains("\"section\":{index + 1}") }
   _ = say(tables[0], cut(1))
 }
+
+// The ways for a run to be done with a table. Each test tries those that bear on it.
+pub table Ending | is_a_drop: Bool | is_a_bad_report: Bool {
+  work_is_done   | false           | false
+  ctrl_c         | false           | false
+  hang_up        | true            | false
+  silence        | true            | false
+  not_json       | true            | true
+  not_utf8       | true            | true
+  blank_line     | true            | true
+  unknown_field  | true            | true
+  too_long       | true            | true
+  cut_short      | true            | true
+  wrong_piece    | true            | true
+}
+
+// Gives the run this cause to be done with table one. For silence, the caller has to wait.
+pub fn bring_about(ending: Ending, run: HostProcess) {
+  match ending {
+    :work_is_done => send(:one, ready)
+    :ctrl_c => run.signal(:int)
+    :hang_up => hang_up(:one)
+    :silence => {}
+    :not_json => send(:one, "hello")
+    :not_utf8 => send_bytes(:one, [0xff, '\n'])
+    :blank_line => send(:one, "")
+    :unknown_field => send(:one, `{"type":"ready","a\nb\u001b":1}`)
+    :too_long => send(:one, flaw_in_foot.pad_end(1 << 20))
+    :cut_short => {
+      send_bytes(:one, flaw_in_foot.trim_suffix("}"))
+      hang_up(:one)
+    }
+    :wrong_piece => send(:one, cut(9))
+  }
+}
