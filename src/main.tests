@@ -1,7 +1,7 @@
 // These tests run the real main on a simulated machine. So do those in end_to_end/, which has a
 // file for each subject.
 import server/scenarios { CommandResult, HostProcess, host, run_command, start_command, write_file }
-import ./end_to_end/order_text { area, panel, roll, sail, small_order, write_order }
+import ./end_to_end/order_text { area, paired_jib, panel, roll, sail, small_order, write_order }
 import ./end_to_end/tables { cut_foot, finish_piece, flaw, ready, receive, say, send, start_run }
 
 pub fn with_tool(scene: fn()) {
@@ -23,6 +23,61 @@ test "plan lists each roll's rows" with scenarios {
   })
 }
 
+test "plan turns a panel so that its thread lies along the roll, and never otherwise"
+    with scenarios {
+  with_tool(() => {
+    jib = sail("jib", [panel("head", 900, 2000, thread: "width")])
+    main_sail = sail("main", [panel("foot", 2000, 900, thread: "width")])
+    write_order([roll("A", 5000)], [jib, main_sail])
+    expect run_command("plan order") == CommandResult {
+      exit_code: 1,
+      stdout: """
+        Roll A: 2000 of 5000 mm
+          row at 0-2000 mm
+            jib/head: 0-2000 mm along, 0-900 mm across
+        Left out: main, with no room for foot
+
+        """,
+    }
+  })
+}
+
+test "plan lays a panel beside a flaw that overhangs the roll's corner" with scenarios {
+  with_tool(() => {
+    jib = sail("jib", [panel("foot", 2000, 800)])
+    write_order([roll("A", 2000, flaws: [area(-50, -20, 150, 120)])], [jib])
+    expect run_command("plan order") == CommandResult {
+      stdout: """
+        Roll A: 2000 of 2000 mm
+          row at 0-2000 mm
+            jib/foot: 0-2000 mm along, 100-900 mm across
+
+        """,
+    }
+  })
+}
+
+test "plan saves the wide roll for a later sail that fits no other" with scenarios {
+  with_tool(() => {
+    jib = paired_jib([panel("port", 2000, 700), panel("starboard", 2000, 700)])
+    main_sail = sail("main", [panel("foot", 2000, 1300)])
+    write_order([roll("A", 3000, 1400), roll("B", 10_000, 910)], [jib, main_sail])
+    expect run_command("plan order") == CommandResult {
+      stdout: """
+        Roll A: 2000 of 3000 mm
+          row at 0-2000 mm
+            main/foot: 0-2000 mm along, 0-1300 mm across
+        Roll B: 4000 of 10000 mm
+          row at 0-2000 mm
+            jib/port: 0-2000 mm along, 0-700 mm across
+          row at 2000-4000 mm
+            jib/starboard: 2000-4000 mm along, 0-700 mm across
+
+        """,
+    }
+  })
+}
+
 test "an order that's missing or wrong exits with 2" with scenarios {
   with_tool(() => {
     expect run_command("plan x")
@@ -32,6 +87,27 @@ test "an order that's missing or wrong exits with 2" with scenarios {
       exit_code: 2,
       stderr: "sailcut: order: two panels of jib are named foot\n",
     }
+  })
+}
+
+test "an order with a flaw that's off its roll exits with 2" with scenarios {
+  with_tool(() => {
+    jib = sail("jib", [panel("foot", 2000, 900)])
+    write_order([roll("A", 5000, flaws: [area(100, 900, 10, 10)])], [jib])
+    expect run_command("plan order") == CommandResult {
+      exit_code: 2,
+      stderr: "sailcut: order: the flaw at 100-110 mm along, 900-910 mm across is off roll A\n",
+    }
+  })
+}
+
+test "an order with a misspelled field exits with 2, and names it" with scenarios {
+  with_tool(() => {
+    halves = [panel("port", 2000, 450), panel("starboard", 2000, 450)].join(",")
+    jib = `{"name":"jib","pair":[["port","starboard"]],"panels":[` + "{halves}]}"
+    write_order([roll("A", 5000)], [jib])
+    result = run_command("plan order")
+    expect result.exit_code == 2 and result.stdout == "" and result.stderr.contains("pair")
   })
 }
 

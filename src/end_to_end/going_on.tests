@@ -181,6 +181,41 @@ test "the report covers the old pieces, with their marks" with scenarios {
   })
 }
 
+test "the report scraps old pieces that are flawed or out, and gives the flaws that are left"
+    with scenarios {
+  with_tool(() => {
+    flaws = [area(500, 600, 10, 10), area(1950, 500, 150, 100), area(2500, 0, 10, 900)]
+    write_order(
+      [roll("A", 3000, used: 2000, flaws: flaws)],
+      [paired_jib([panel("port", 1000, 450), panel("starboard", 1000, 450)])],
+      sections: 2,
+      pieces: [
+        jib_piece(1, "port", "A", area(0, 0, 1000, 450), "cut"),
+        jib_piece(2, "starboard", "A", area(0, 450, 1000, 450), "cut"),
+        jib_piece(3, "starboard", "A", area(1000, 0, 1000, 450), "out"),
+      ],
+    )
+    expect run_command("run order --table 127.0.0.1:7001 --save order") == CommandResult {
+      exit_code: 1,
+      stdout: """
+        Ready for sewing: none
+        Incomplete:
+          jib (no room for the pair port and starboard)
+            port: piece 1, roll A, 0-1000 mm along, 0-450 mm across
+            starboard: missing
+        Scrap, not to be sewn:
+          piece 2 (jib/starboard): it crosses a flaw
+          piece 3 (jib/starboard): its table never reported it cut
+        Cloth:
+          A: 2000 mm used + 1000 mm left = 3000 mm
+            flaw at 0-100 mm along, 500-600 mm across, from the new end
+            flaw at 500-510 mm along, 0-900 mm across, from the new end
+
+        """,
+    }
+  })
+}
+
 test "a flaw in an old piece is logged, and the piece is recut" with scenarios {
   with_tool(() => {
     write_begun_jib(roll("A", 10_000, used: 4000), "inspect", "out")

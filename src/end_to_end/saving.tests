@@ -1,6 +1,6 @@
 // Keeping the saved file true, whatever happens to the disk, the file or the run.
 import sim
-import server/scenarios { run_command, write_file }
+import server/scenarios { CommandResult, run_command, write_file }
 import ../main { with_tool }
 import ../protocol
 import ./order_text { area, small_order, write_jib_order }
@@ -10,6 +10,19 @@ import ./tables {
 }
 
 const cannot_save = "sailcut: the run can't be saved, so it's stopping: "
+
+test "--save refuses a file that's neither new nor the order, and leaves it alone" with scenarios {
+  with_tool(() => {
+    write_jib_order(5000, ["foot"])
+    write_file("saved", "another run\n")
+    expect run_command("run order --table 127.0.0.1:7001 --save saved") == CommandResult {
+      exit_code: 2,
+      stderr: "sailcut: saved exists, and --save needs a new file or the order itself\n",
+    }
+
+    expect scenarios.read_file("saved") == "another run\n"
+  })
+}
 
 test "if the first save fails, no table is called" with scenarios {
   with_tool(() => {
