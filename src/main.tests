@@ -2,7 +2,9 @@
 // file for each subject.
 import server/scenarios { CommandResult, HostProcess, host, run_command, start_command, write_file }
 import ./end_to_end/order_text { area, paired_jib, panel, roll, sail, small_order, write_order }
-import ./end_to_end/tables { cut_foot, finish_piece, flaw, ready, receive, say, send, start_run }
+import ./end_to_end/tables {
+  cut_first_piece, finish_piece, flaw, ready, receive, say, send, start_run,
+}
 
 pub fn with_tool(scene: fn()) {
   scenarios.run(main, autostart: false, files: [("order", small_order())], scene)
@@ -141,7 +143,7 @@ test "two tables hold sections at the same time, and a flaw leads to a recut" wi
 test "a flaw that hangs over the roll's left edge scraps the piece that it crosses" with scenarios {
   with_tool(() => {
     run = start_run([:one, :two])
-    cut_foot([:one, :two])
+    cut_first_piece([:one, :two])
     found = flaw("A", area(5, -5, 10, 20))
     _ = finish_piece(:two, 2)
     send(:one, "{found}\n{ready}")

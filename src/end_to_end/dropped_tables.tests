@@ -3,8 +3,8 @@ import server/scenarios { run_command }
 import ../main { with_tool }
 import ./order_text { write_jib_order }
 import ./tables {
-  Ending, bring_about, cut, cut_foot, finish_piece, flaw, ready, receive, ruin_piece, say, send,
-  start_run,
+  Ending, bring_about, cut, cut_first_piece, finish_piece, flaw, ready, receive, ruin_piece, say,
+  send, start_run,
 }
 
 test "another table takes over from one that fails" with scenarios {
@@ -31,7 +31,7 @@ test "another table takes over from one that fails" with scenarios {
 test "the run hangs up on a table as soon as it's dropped" with scenarios {
   with_tool(() => {
     run = start_run([:one, :two])
-    cut_foot([:one, :two])
+    cut_first_piece([:one, :two])
     expect scenarios.write_bytes("one", cut(2) + "\n", 1s).is_closed()
     expect run.exit_code() is none
   })
@@ -92,7 +92,7 @@ test "a piece is marked for inspection if its table's next report can't be read"
   with_tool(() => {
     write_jib_order(5000, ["foot"])
     run = start_run([:one])
-    cut_foot([:one])
+    cut_first_piece([:one])
     send(:one, flaw("A", `{"along":100.5,"across":5,"length":1,"width":1}`))
     expect run.wait_for_exit(1s) == 0
     expect run.stdout() == """

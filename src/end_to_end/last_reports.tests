@@ -5,14 +5,14 @@ import ../main { with_tool }
 import ./order_text { area, small_order, write_jib_order }
 import ./saved_file { saved_progress }
 import ./tables {
-  Ending, Table, bring_about, cut, cut_foot, finish_piece, flaw, flaw_in_foot, hang_up, ready,
-  receive, say, send, start_run,
+  Ending, Table, bring_about, cut, cut_first_piece, finish_piece, flaw, flaw_in_foot, hang_up,
+  ready, receive, say, send, start_run,
 }
 
 test "a flaw that comes just behind the last report is still acted on" with scenarios {
   with_tool(() => {
     run = start_run([:one, :two])
-    cut_foot([:one, :two])
+    cut_first_piece([:one, :two])
     _ = finish_piece(:two, 2)
     send(:one, "{ready}\n{flaw_in_foot}")
     expect receive(:two).contains(`"piece":3,"sail":"jib","panel":"foot"`)
@@ -24,7 +24,7 @@ test "a flaw that comes just behind the last report is still acted on" with scen
 test "a flaw counts, however the table that reports it ends" with scenarios {
   with_tool(() => {
     run = start_run([:one, :two])
-    cut_foot([:one, :two])
+    cut_first_piece([:one, :two])
     lines: Text = each(
       flaw_in_foot,
       "{flaw_in_foot}\nhello",
@@ -44,7 +44,7 @@ test "a flaw counts, however the table that reports it ends" with scenarios {
 test "a flaw isn't lost because the run's last report filled its inbox" with scenarios {
   with_tool(() => {
     run = start_run([:one, :two])
-    cut_foot([:one, :two])
+    cut_first_piece([:one, :two])
     _ = finish_piece(:two, 2)
     repeats = "{cut(1)}\n".repeat(1023)
     send(:one, "{repeats}{ready}\n{flaw_in_foot}")
@@ -61,7 +61,7 @@ fn check_all_is_heard(ending: Ending, backlog: Backlog, finder: Table) {
   // This leaves no room for a recut.
   write_file("order", small_order(300))
   run = start_run([:one, :two])
-  cut_foot([:one, :two])
+  cut_first_piece([:one, :two])
   scenarios.main_host().pause(10s)
   repeats = "{cut(1)}\n".repeat(backlog)
   _ = finish_piece(:two, 2)
@@ -89,7 +89,7 @@ test "a run that's ending hears every report, even if they about fill its inbox"
 test "a table that never pauses can't keep a run from ending" with scenarios {
   with_tool(() => {
     run = start_run([:one, :two])
-    cut_foot([:one, :two])
+    cut_first_piece([:one, :two])
     _ = finish_piece(:two, 2)
     bring_about(each(:work_is_done, :ctrl_c), run)
     began = Clock.monotonic()
@@ -108,7 +108,7 @@ test "a flaw that comes while the run is suspended at its very end is acted on" 
     sim.set_max_delay(0ms)
     write_jib_order(5000, ["foot"])
     run = start_run([:one])
-    cut_foot([:one])
+    cut_first_piece([:one])
     send(:one, ready)
     scenarios.wait(6ms)
     scenarios.main_host().pause(3s)

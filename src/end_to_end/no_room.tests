@@ -2,7 +2,7 @@
 import server/scenarios { CommandResult, run_command, start_command, write_file }
 import ../main { with_tool }
 import ./order_text { area, paired_jib, panel, roll, sail, small_order, write_order }
-import ./tables { cut_foot, ruin_piece, start_run }
+import ./tables { cut_first_piece, ruin_piece, start_run }
 
 const no_room_for_pair = "Left out: jib, with no room for the pair port and starboard\n"
 
@@ -109,7 +109,7 @@ test "the report names both halves of a pair when one can't be recut" with scena
       [paired_jib([panel("port", 2000, 450), panel("starboard", 2000, 450)])],
     )
     run = start_run([:one])
-    cut_foot([:one])
+    cut_first_piece([:one])
     _ = ruin_piece(:one, 2)
     expect run.wait_for_exit(1s) == 1
     expect run.stdout()

@@ -6,7 +6,8 @@ import ../protocol
 import ./order_text { area, small_order, write_jib_order }
 import ./saved_file { saved_order, saved_progress }
 import ./tables {
-  Ending, Table, cut, cut_foot, finish_piece, flaw, ready, receive, ruin, say, send, start_run,
+  Ending, Table, cut, cut_first_piece, finish_piece, flaw, ready, receive, ruin, say, send,
+  start_run,
 }
 
 const cannot_save = "sailcut: the run can't be saved, so it's stopping: "
@@ -53,7 +54,7 @@ test "a section that can't be saved isn't sent, but the report counts its cloth"
   with_tool(() => {
     write_jib_order(10_000, ["foot", "head"])
     run = start_run([:one], "order --save saved")
-    cut_foot([:one])
+    cut_first_piece([:one])
     scenarios.set_disk_fault(:full)
     expect say(:one, ready) == "" and run.wait_for_exit(1s) == 3
     expect run.stdout().contains("A: 4000 mm used") and saved_progress() == (2000, 1, [:cut])
@@ -90,7 +91,7 @@ test "Ctrl-C during a save holds its section back, and later reports are saved" 
   with_tool(() => {
     write_jib_order(10_000, ["foot", "head"])
     run = start_run([:one], "order --save saved")
-    cut_foot([:one])
+    cut_first_piece([:one])
     scenarios.set_disk_fault(:slow(1s))
     send(:one, ready)
     scenarios.wait(500ms)
@@ -184,7 +185,7 @@ test "a file that's replaced after the last cut is left alone, and the run exits
   with_tool(() => {
     write_jib_order(5000, ["foot"])
     run = start_run([:one], "order --save order")
-    cut_foot([:one])
+    cut_first_piece([:one])
     write_jib_order(5000, ["foot"])
     original = scenarios.read_file("order")
     send(:one, ready)
@@ -197,7 +198,7 @@ test "a file that's replaced after a jam makes Ctrl-C exit with 3" with scenario
   with_tool(() => {
     write_jib_order(5000, ["foot"])
     run = start_run([:one], "order --save order")
-    cut_foot([:one])
+    cut_first_piece([:one])
     _ = say(:one, ruin(1))
     write_jib_order(5000, ["foot"])
     run.signal(:int)
@@ -209,7 +210,7 @@ test "a file that's removed after the last cut is written again" with scenarios 
   with_tool(() => {
     write_jib_order(5000, ["foot"])
     run = start_run([:one], "order --save saved")
-    cut_foot([:one])
+    cut_first_piece([:one])
     scenarios.remove_file("saved")
     send(:one, ready)
     expect run.wait_for_exit(1s) == 0 and saved_progress() == (2000, 1, [:cut])

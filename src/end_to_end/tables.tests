@@ -49,8 +49,8 @@ pub fn finish_piece(table: Table, piece: Int) -> Text { say(table, "{cut(piece)}
 
 pub fn ruin_piece(table: Table, piece: Int) -> Text { say(table, "{ruin(piece)}\n{ready}") }
 
-// Each table takes a section. The first cuts piece 1, which is the foot, but isn't yet ready again.
-pub fn cut_foot(tables: [Table]) {
+// Each table takes a section. The first cuts piece 1, but isn't yet ready again.
+pub fn cut_first_piece(tables: [Table]) {
   for index, table in tables { expect say(table, ready).contains("\"section\":{index + 1}") }
   _ = say(tables[0], cut(1))
 }

@@ -6,14 +6,14 @@ import ../orders { PieceState }
 import ./order_text { write_jib_order }
 import ./saved_file { saved_progress }
 import ./tables {
-  Ending, bring_about, cut, cut_foot, finish_piece, flaw_in_foot, hang_up, ready, receive, say,
-  send, send_bytes, start_run,
+  Ending, bring_about, cut, cut_first_piece, finish_piece, flaw_in_foot, hang_up, ready, receive,
+  say, send, send_bytes, start_run,
 }
 
 test "a table's last report needs no line ending, but it has to be whole" with scenarios {
   with_tool(() => {
     run = start_run([:one, :two])
-    cut_foot([:one, :two])
+    cut_first_piece([:one, :two])
     (last_line, why) = each(
       (flaw_in_foot[..], "it hung up"),
       (flaw_in_foot.trim_suffix("}"), "its report can't be read"),
@@ -30,7 +30,7 @@ test "half a flaw report marks the piece once the table's patience runs out" wit
   with_tool(() => {
     write_jib_order(5000, ["foot"])
     run = start_run([:one], "order --patience 5s --save saved")
-    cut_foot([:one])
+    cut_first_piece([:one])
     send_bytes(:one, `{"type":"flaw","roll":"A","area":{"along":5,`)
     expect run.wait_for_exit(6s) == 0 and saved_progress() == (2000, 1, [:inspect])
     expect run.stdout() == """
@@ -52,7 +52,7 @@ test "half a flaw report marks the piece once the table's patience runs out" wit
 fn check_last_words(ending: Ending, size: Size) {
   write_jib_order(2000, ["foot"])
   run = start_run([:one], "order --patience 5s --save saved")
-  cut_foot([:one])
+  cut_first_piece([:one])
   before = if ending is :work_is_done { "{ready}\n" } else { "" }
   send_bytes(:one, before + flaw_in_foot[..size])
   scenarios.wait(1s)
@@ -101,7 +101,7 @@ test "a flaw that lacks its line ending at a run's very end counts once, and bri
     sim.set_max_delay(0ms)
     write_jib_order(5000, ["foot"])
     run = start_run([:one])
-    cut_foot([:one])
+    cut_first_piece([:one])
     (rest, is_bad) = each(("\n", false), (" \r\n", false), ("{ready}\n", true))
     expect scenarios.write_bytes("one", "{ready}\n{flaw_in_foot}", 1s).body.contains(`"section":2`)
     send_bytes(:one, rest + cut(2) + "\n{ready}\n")
@@ -115,7 +115,7 @@ test "half a line isn't held against a table if the run goes on after all" with 
   with_tool(() => {
     sim.set_max_delay(0ms)
     run = start_run([:one, :two])
-    cut_foot([:one, :two])
+    cut_first_piece([:one, :two])
     _ = finish_piece(:two, 2)
     send_bytes(:two, flaw_in_foot[..5])
     send(:one, ready)
