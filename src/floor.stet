@@ -31,6 +31,11 @@ const max_backlog_bytes = 8 << 20
 
 type News = report(station: Size, Report) | gone(station: Size, why: DropReason)
 
+// The news from every table, in the order that it came.
+shared port Inbox = Queue<News> { handle }
+
+fn inbox(take request: Request<News>) -> Response<News> { Inbox.handle(request) }
+
 // What a table's task can be asked to do. For each, it passes on every line that has reached the
 // run. A last call also takes a whole report that lacks only its line ending, and a hang-up takes
 // an unfinished line as it stands.
@@ -82,27 +87,19 @@ fn Mailroom.are_errands_done(self) -> Bool { @links.all(link => link is not :ask
 // Cuts as much of the order as it can. If it's canceled, or a save fails, it returns what has been
 // done so far.
 pub fn run(book: Ledger, tables: [Peer], patience: Duration, edit file: SaveFile) -> Outcome {
-  with Outboxes = Mailroom(tables.size) {
-    (outcome, _) = Queue<News>.new(inbox_size).with_handle(
-      inbox => tasks.all(
-        () => direct(book, tables.size, patience, edit file, inbox),
-        // These outlast a cancel, to pass on the last reports. They end when `direct` hangs up.
-        () => tasks.uncanceled(forever, () => {
-          tasks.each_index(tables.size, station => attend(station, tables[station], inbox))
-        }),
-      )
+  with Inbox = Queue<News>.new(inbox_size), Outboxes = Mailroom(tables.size) {
+    (outcome, _) = tasks.all(
+      () => direct(book, tables.size, patience, edit file),
+      // These outlast a cancel, to pass on the last reports. They end when `direct` hangs up.
+      () => tasks.uncanceled(forever, () => {
+        tasks.each_index(tables.size, station => attend(station, tables[station]))
+      }),
     )
     outcome
   }
 }
 
-fn direct(
-  book: Ledger,
-  tables: Size,
-  patience: Duration,
-  edit file: SaveFile,
-  inbox: fn(take Request<News>) -> Response<News>,
-) -> Outcome {
+fn direct(book: Ledger, tables: Size, patience: Duration, edit file: SaveFile) -> Outcome {
   // The run never waits when no table has anything to say.
   claim before Foreman.next_deadline(asked, _) { asked.awaits_a_table() }
 
@@ -115,16 +112,16 @@ fn direct(
     // All the news comes first, so that no section is laid over a flaw that's waiting to be read.
     if is_stopping or boss.is_finished() {
       // Saving and logging the news may hold the run up, so there's then another last call.
-      news = last_call(stations, edit last_call_left, inbox)
+      news = last_call(stations, edit last_call_left)
       if news.is_empty() { break }
       pass_on(edit boss, news, now)
       if last_call_left <= 0s and (is_stopping or boss.is_finished()) { break }
     } else {
       last_call_left = max_last_call
       deadline = boss.next_deadline(patience) else panic("an unfinished run is waiting for a table")
-      now += listen(inbox, min(deadline - now, 1s))
+      now += listen(min(deadline - now, 1s))
       pass_on(edit boss, queue.drain(inbox), now)
-      drop_quiet_tables(edit boss, patience, now, inbox)
+      drop_quiet_tables(edit boss, patience, now)
     }
 
     is_stopping = must_stop(file)
@@ -145,7 +142,7 @@ fn direct(
   }
 
   // The hang-up comes before the last save and the end of the log, since no last call follows them.
-  pass_on(edit boss, run_errand(:hang_up, stations, inbox), now)
+  pass_on(edit boss, run_errand(:hang_up, stations), now)
   (actions, sections) = (boss.take_actions(), boss.sections_made)
   outcome = boss.finish()
   file.update(outcome.book, sections, outcome.to_inspect)
@@ -168,51 +165,38 @@ fn pass_on(edit boss: Foreman, all_news: [News], now: Duration) {
 }
 
 // A table isn't quiet if its report is waiting to be read, and it's heard out before it's dropped.
-fn drop_quiet_tables(
-  edit boss: Foreman,
-  patience: Duration,
-  now: Duration,
-  inbox: fn(take Request<News>) -> Response<News>,
-) {
+fn drop_quiet_tables(edit boss: Foreman, patience: Duration, now: Duration) {
   claim if (old boss).wants_no_flawed_piece() { boss.wants_no_flawed_piece() }
 
   overdue = boss.quiet_tables(patience, now)
   if overdue.is_empty() { return }
 
-  pass_on(edit boss, run_errand(:catch_up, overdue, inbox), now)
+  pass_on(edit boss, run_errand(:catch_up, overdue), now)
   quiet = boss.quiet_tables(patience, now)
-  pass_on(edit boss, run_errand(:hang_up, quiet, inbox), now)
+  pass_on(edit boss, run_errand(:hang_up, quiet), now)
   for station in quiet {
     boss.drop_table(station, :lost("it said nothing for {patience}"))
   }
 }
 
 // Listens until there's a lull or no time is left, and returns all that has reached the run.
-fn last_call(
-  stations: [Size],
-  edit time_left: Duration,
-  inbox: fn(take Request<News>) -> Response<News>,
-) -> List<News> {
+fn last_call(stations: [Size], edit time_left: Duration) -> List<News> {
   var news = List<News>()
   while time_left > 0s {
-    time_left -= tasks.uncanceled(forever, () => listen(inbox, lull))
+    time_left -= tasks.uncanceled(forever, () => listen(lull))
     latest = queue.drain(inbox)
     if latest.is_empty() { break }
     time_left -= time_per_report * latest.size
     news.append(latest)
   }
 
-  news + run_errand(:last_call, stations, inbox)
+  news + run_errand(:last_call, stations)
 }
 
 // Gives these tables' tasks an errand, and returns the news that comes until they've all done it.
 // No amount of silence can stand in for this. Reports wait on their connections while the inbox is
 // full, and any wait can run out while the run is suspended.
-fn run_errand(
-  errand: Errand,
-  stations: [Size],
-  inbox: fn(take Request<News>) -> Response<News>,
-) -> List<News> {
+fn run_errand(errand: Errand, stations: [Size]) -> List<News> {
   for station in stations { Outboxes.ask(station, errand) }
 
   var news = List<News>()
@@ -231,7 +215,7 @@ fn run_errand(
 
 // Waits for news, and returns how long it listened. Only that time counts against a quiet table,
 // so that none is dropped because the run was busy, suspended or stuck writing its log.
-fn listen(inbox: fn(take Request<News>) -> Response<News>, limit: Duration) -> Duration {
+fn listen(limit: Duration) -> Duration {
   began = Clock.monotonic()
   _ = tasks.limit_waits(limit, () => queue.wait_for_item(inbox))
   min(Clock.monotonic() - began, limit)
@@ -248,8 +232,8 @@ fn carry_out(take actions: List<foreman.Action>) {
 }
 
 // Minds one table until it's gone or the run has hung up on it.
-fn attend(station: Size, table: Peer, inbox: concurrent fn(take Request<News>) -> Response<News>) {
-  why = converse(station, table, inbox) catch e { :lost("{e}") }
+fn attend(station: Size, table: Peer) {
+  why = converse(station, table) catch e { :lost("{e}") }
 
   // Hanging up may itself end a call or a connection, which is no fault of the table's.
   if why is :bad_report(_) or Outboxes.link(station) is not :asked(:hang_up) {
@@ -260,11 +244,7 @@ fn attend(station: Size, table: Peer, inbox: concurrent fn(take Request<News>) -
 }
 
 // Returns why the conversation ended.
-fn converse(
-  station: Size,
-  table: Peer,
-  inbox: concurrent fn(take Request<News>) -> Response<News>,
-) -> DropReason {
+fn converse(station: Size, table: Peer) -> DropReason {
   connection = tasks.cancel_when(
     () => connect(table),
     () => {
@@ -275,7 +255,7 @@ fn converse(
 
   if Outboxes.link(station) is :dialing { Outboxes.set_link(station, :open) }
   why = tasks.cancel_when(
-    () => read_reports(station, connection, inbox) catch too_long { :bad_report("{too_long}") },
+    () => read_reports(station, connection) catch too_long { :bad_report("{too_long}") },
     () => write_instructions(station, connection),
   )
   Net.shutdown(connection)
@@ -292,17 +272,13 @@ fn connect(table: Peer) -> net.Conn {
   }
 }
 
-fn read_reports(
-  station: Size,
-  connection: net.Conn,
-  inbox: fn(take Request<News>) -> Response<News>,
-) -> DropReason {
+fn read_reports(station: Size, connection: net.Conn) -> DropReason {
   var lines = streams.LineReader.new_fail_fast(max_report_bytes)
   var feed = Feed { station }, why = "it hung up"
 
   // However the input ends, what's left is read as a last line. A report that's cut short isn't
   // JSON, so it can't pass for a whole one.
-  while lines.next(() => feed.next(connection, inbox) catch e {
+  while lines.next(() => feed.next(connection) catch e {
     why = "{e}"
     none
   }) {
@@ -329,11 +305,7 @@ type Feed {
 
 // Returns the next bytes, or none at the end. All the earlier lines have been passed on by now, so
 // an errand is done once the connection has no more.
-fn Feed.next(
-  edit self,
-  connection: net.Conn,
-  inbox: fn(take Request<News>) -> Response<News>,
-) -> List<u8>? {
+fn Feed.next(edit self, connection: net.Conn) -> List<u8>? {
   loop {
     :asked(errand) = Outboxes.link(@station) else {
       return tasks.cancel_on_wake(
@@ -357,7 +329,7 @@ fn Feed.next(
       Net.shutdown(connection)
       @has_hung_up = true
     } else {
-      if errand is :last_call { @pass_on_if_whole(inbox) }
+      if errand is :last_call { @pass_on_if_whole() }
       @backlog = 0
       Outboxes.set_link(@station, :open)
     }
@@ -371,7 +343,7 @@ fn Feed.read(edit self, connection: net.Conn) -> List<u8>? {
 }
 
 // Anything less may yet be finished, if the run goes on.
-fn Feed.pass_on_if_whole(edit self, inbox: fn(take Request<News>) -> Response<News>) {
+fn Feed.pass_on_if_whole(edit self) {
   if @is_line_heard { return }
   report = Report.parse(@line) catch _ { return }
   @is_line_heard = queue.put(inbox, :report(@station, report))
