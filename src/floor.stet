@@ -37,57 +37,59 @@ shared port Inbox = Queue<News> { handle }
 fn inbox(take request: Request<News>) -> Response<News> { Inbox.handle(request) }
 
 // What a table's task can be asked to do. For each, it passes on every line that has reached the
-// run. A last call also takes a whole report that lacks only its line ending, and a hang-up takes
-// an unfinished line as it stands.
-type Errand = catch_up | last_call | hang_up
+// run. They differ in what becomes of a line that has no ending yet.
+type Errand =
+  | catch_up  // leave it
+  | flush     // pass it on if it's a whole report
+  | hang_up   // take it as it stands, and close the connection
 
-// The state of a table's connection. It's `asked` until its task has done the errand.
-type Link = dialing | open | asked(Errand) | closed
+// A link is `asked` until its task has done the errand.
+type State = dialing | open | asked(Errand) | closed
 
-// The instructions that haven't been written to each table yet, and the errands for its task.
-shared port Outboxes = Mailroom { post, next, link, set_link, ask, are_errands_done }
+// What the run shares with a table's task. `outbox` has what's yet to be written to the table.
+data Link { state: State = :dialing, outbox: Deque<Instruction> = Deque() }
 
-type Mailroom { waiting: List<Deque<Instruction>>, links: List<Link> }
+type LinkList { links: List<Link> }
 
-const mail_changed = tasks.Notify.new()
+shared port Links = LinkList { post, next_instruction, state, set_state, ask, are_errands_done }
+
+const instruction_posted = tasks.Notify.new()
 const errand_given = tasks.Notify.new()
-const link_changed = tasks.Notify.new()
+const state_changed = tasks.Notify.new()
 
-fn Mailroom.new(tables: Size) -> Mailroom {
-  Mailroom {
-    waiting: List.filled(tables, Deque<Instruction>()),
-    links: List.filled(tables, Link.dialing),
-  }
+fn LinkList.new(tables: Size) -> LinkList { LinkList { links: List.filled(tables, Link {}) } }
+
+fn LinkList.post(edit self, station: Size, take instruction: Instruction) {
+  @links[station].outbox.push_back(instruction)
+  instruction_posted.derive(station).wake_all()
 }
 
-fn Mailroom.post(edit self, station: Size, take instruction: Instruction) {
-  @waiting[station].push_back(instruction)
-  mail_changed.derive(station).wake_all()
+fn LinkList.next_instruction(edit self, station: Size) -> Instruction? {
+  @links[station].outbox.pop_front()
 }
 
-fn Mailroom.next(edit self, station: Size) -> Instruction? { @waiting[station].pop_front() }
+fn LinkList.state(self, station: Size) -> State { @links[station].state }
 
-fn Mailroom.link(self, station: Size) -> Link { @links[station] }
-
-fn Mailroom.set_link(edit self, station: Size, link: Link) {
-  @links[station] = link
-  link_changed.wake_all()
+fn LinkList.set_state(edit self, station: Size, state: State) {
+  @links[station].state = state
+  state_changed.wake_all()
 }
 
 // A table that hasn't answered the run's call has said nothing to catch up on.
-fn Mailroom.ask(edit self, station: Size, errand: Errand) {
-  if @links[station] is :open or (@links[station] is :dialing and errand is :hang_up) {
-    @links[station] = :asked(errand)
+fn LinkList.ask(edit self, station: Size, errand: Errand) {
+  state = @links[station].state
+  if state is :open or (state is :dialing and errand is :hang_up) {
+    @links[station].state = :asked(errand)
     errand_given.derive(station).wake_all()
   }
 }
 
-fn Mailroom.are_errands_done(self) -> Bool { @links.all(link => link is not :asked(_)) }
+fn LinkList.are_errands_done(self) -> Bool { @links.all(link => link.state is not :asked(_)) }
 
 // Cuts as much of the order as it can. If it's canceled, or a save fails, it returns what has been
 // done so far.
 pub fn run(book: Ledger, tables: [Peer], patience: Duration, edit file: SaveFile) -> Outcome {
-  with Inbox = Queue<News>.new(inbox_size), Outboxes = Mailroom(tables.size) {
+  with Inbox = Queue<News>.new(inbox_size), Links = LinkList(tables.size) {
     (outcome, _) = tasks.all(
       () => direct(book, tables.size, patience, edit file),
       // These outlast a cancel, to pass on the last reports. They end when `direct` hangs up.
@@ -190,14 +192,14 @@ fn last_call(stations: [Size], edit time_left: Duration) -> List<News> {
     news.append(latest)
   }
 
-  news + run_errand(:last_call, stations)
+  news + run_errand(:flush, stations)
 }
 
 // Gives these tables' tasks an errand, and returns the news that comes until they've all done it.
 // No amount of silence can stand in for this. Reports wait on their connections while the inbox is
 // full, and any wait can run out while the run is suspended.
 fn run_errand(errand: Errand, stations: [Size]) -> List<News> {
-  for station in stations { Outboxes.ask(station, errand) }
+  for station in stations { Links.ask(station, errand) }
 
   var news = List<News>()
   tasks.uncanceled(
@@ -205,7 +207,7 @@ fn run_errand(errand: Errand, stations: [Size]) -> List<News> {
     () => tasks.cancel_when(
       () => while queue.wait_for_item(inbox) { news.append(queue.drain(inbox)) },
       () => {
-        _ = link_changed.wait_until(forever, () => Outboxes.are_errands_done())
+        _ = state_changed.wait_until(forever, () => Links.are_errands_done())
       },
     ),
   )
@@ -224,8 +226,8 @@ fn listen(limit: Duration) -> Duration {
 fn carry_out(take actions: List<foreman.Action>) {
   for action in take actions {
     match take action {
-      :send(station, instruction) => Outboxes.post(station, instruction)
-      :hang_up(station) => Outboxes.ask(station, :hang_up)
+      :send(station, instruction) => Links.post(station, instruction)
+      :hang_up(station) => Links.ask(station, :hang_up)
       :log(line) => io.print_error(line)
     }
   }
@@ -236,11 +238,11 @@ fn attend(station: Size, table: Peer) {
   why = converse(station, table) catch e { :lost("{e}") }
 
   // Hanging up may itself end a call or a connection, which is no fault of the table's.
-  if why is :bad_report(_) or Outboxes.link(station) is not :asked(:hang_up) {
+  if why is :bad_report(_) or Links.state(station) is not :asked(:hang_up) {
     _ = queue.put(inbox, :gone(station, why))
   }
 
-  Outboxes.set_link(station, :closed)
+  Links.set_state(station, :closed)
 }
 
 // Returns why the conversation ended.
@@ -248,12 +250,11 @@ fn converse(station: Size, table: Peer) -> DropReason {
   connection = tasks.cancel_when(
     () => connect(table),
     () => {
-      _ = errand_given.derive(station)
-        .wait_until(forever, () => Outboxes.link(station) is :asked(_))
+      _ = errand_given.derive(station).wait_until(forever, () => Links.state(station) is :asked(_))
     },
   )
 
-  if Outboxes.link(station) is :dialing { Outboxes.set_link(station, :open) }
+  if Links.state(station) is :dialing { Links.set_state(station, :open) }
   why = tasks.cancel_when(
     () => read_reports(station, connection) catch too_long { :bad_report("{too_long}") },
     () => write_instructions(station, connection),
@@ -286,15 +287,14 @@ fn read_reports(station: Size, connection: net.Conn) -> DropReason {
       return :bad_report("its report can't be read: {e}")
     }
 
-    if replace(edit feed.is_line_heard, false) { continue }
-    if not queue.put(inbox, :report(station, report)) { return :lost("the run has stopped") }
+    if not feed.pass_on(report, has_line_ended: true) { return :lost("the run has stopped") }
   }
 
   :lost(why)
 }
 
 // What a table sends. `line` is what has come since its last line ending, and `is_line_heard` is
-// set if a last call has passed that on. `backlog` counts the bytes that are read for an errand.
+// set if its report has been passed on. `backlog` counts the bytes that are read for an errand.
 type Feed {
   station: Size,
   line: List<u8> = [],
@@ -307,7 +307,7 @@ type Feed {
 // an errand is done once the connection has no more.
 fn Feed.next(edit self, connection: net.Conn) -> List<u8>? {
   loop {
-    :asked(errand) = Outboxes.link(@station) else {
+    :asked(errand) = Links.state(@station) else {
       return tasks.cancel_on_wake(
         errand_given.derive(@station),
         () => @read(connection),
@@ -329,9 +329,9 @@ fn Feed.next(edit self, connection: net.Conn) -> List<u8>? {
       Net.shutdown(connection)
       @has_hung_up = true
     } else {
-      if errand is :last_call { @pass_on_if_whole() }
+      if errand is :flush { @flush() }
       @backlog = 0
-      Outboxes.set_link(@station, :open)
+      Links.set_state(@station, :open)
     }
   }
 }
@@ -342,15 +342,23 @@ fn Feed.read(edit self, connection: net.Conn) -> List<u8>? {
   bytes
 }
 
-// Anything less may yet be finished, if the run goes on.
-fn Feed.pass_on_if_whole(edit self) {
-  if @is_line_heard { return }
+// Anything less than a whole report may yet be finished, if the run goes on.
+fn Feed.flush(edit self) {
   report = Report.parse(@line) catch _ { return }
-  @is_line_heard = queue.put(inbox, :report(@station, report))
+  _ = @pass_on(report, has_line_ended: false)
+}
+
+// Passes on the current line's report, but only once, since a flush may come before the line ends.
+// Returns false if the inbox wouldn't take it.
+fn Feed.pass_on(edit self, take report: Report, has_line_ended: Bool) -> Bool {
+  is_heard = @is_line_heard or queue.put(inbox, :report(@station, report))
+  @is_line_heard = is_heard and not has_line_ended
+  is_heard
 }
 
 fn write_instructions(station: Size, connection: net.Conn) {
-  while mail_changed.derive(station).wait_for_item(() => Outboxes.next(station)) is :ok(next) {
+  posted = instruction_posted.derive(station)
+  while posted.wait_for_item(() => Links.next_instruction(station)) is :ok(next) {
     connection.add(next.line()) catch _ {
       // The reader will meet the same failure, but only after the table's last reports. Returning
       // would cancel it, and lose them.

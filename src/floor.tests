@@ -2,7 +2,7 @@ import ./samples { ledger_of }
 
 test "a canceled run logs the news that was waiting, but sends no section" {
   book = ledger_of([(100, 100)], [[(100, 100)]])
-  with Inbox = Queue<News>.new(inbox_size), Outboxes = Mailroom(2) {
+  with Inbox = Queue<News>.new(inbox_size), Links = LinkList(2) {
     var file = SaveFile.unwanted
     (outcome, _) = tasks.all(
       () => tasks.cancel_when(
@@ -15,12 +15,12 @@ test "a canceled run logs the news that was waiting, but sends no section" {
       ),
       () => tasks.each_index(2, station => {
         expect errand_given.derive(station)
-          .wait_until(1s, () => Outboxes.link(station) is :asked(:hang_up))
-        Outboxes.set_link(station, :closed)
+          .wait_until(1s, () => Links.state(station) is :asked(:hang_up))
+        Links.set_state(station, :closed)
       }),
     )
 
-    expect outcome.book.used == [0] and Outboxes.next(0) is none
+    expect outcome.book.used == [0] and Links.next_instruction(0) is none
     expect Stderr.write.calls.size == 1
   }
 }
