@@ -1,24 +1,12 @@
-// Runs the tables at once. Each has a task that minds its connection, so that a slow one holds up
-// no other. One more task owns the Foreman, and hears from them all through one queue.
-import error
+// Directs a run. One task owns the Foreman, passes it the tables' news, and carries out what it
+// decides. The tables' connections are in links.stet.
 import io
-import net
-import queue { Queue, Request, Response }
 import settings { Peer }
-import streams
 import tasks
-import ./foreman { DropReason, Foreman, Outcome }
+import ./foreman { Foreman, Outcome }
 import ./ledger { Ledger }
-import ./protocol { Instruction, Report }
+import ./links { Inbox, Links, News }
 import ./save_file { SaveFile }
-
-// A table that's switched on along with the run gets this long to begin listening.
-const time_to_connect = 10s
-
-// No report comes near this. It stops a table that never ends its line from filling memory.
-const max_report_bytes = 1 << 20
-
-const inbox_size = 1024
 
 // Before a run ends, it listens until there's a lull, since one report often follows another.
 const lull = 20ms
@@ -27,75 +15,14 @@ const lull = 20ms
 // no more than one lull. It's also charged for each report, which the run then has to act on.
 const max_last_call = 1s
 const time_per_report = 10us
-const max_backlog_bytes = 8 << 20
-
-type News = report(station: Size, Report) | gone(station: Size, why: DropReason)
-
-// The news from every table, in the order that it came.
-shared port Inbox = Queue<News> { handle }
-
-fn inbox(take request: Request<News>) -> Response<News> { Inbox.handle(request) }
-
-// What a table's task can be asked to do. For each, it passes on every line that has reached the
-// run. They differ in what becomes of a line that has no ending yet.
-type Errand =
-  | catch_up  // leave it
-  | flush     // pass it on if it's a whole report
-  | hang_up   // take it as it stands, and close the connection
-
-// A link is `asked` until its task has done the errand.
-type State = dialing | open | asked(Errand) | closed
-
-// What the run shares with a table's task. `outbox` has what's yet to be written to the table.
-data Link { state: State = :dialing, outbox: Deque<Instruction> = Deque() }
-
-type LinkList { links: List<Link> }
-
-shared port Links = LinkList { post, next_instruction, state, set_state, ask, are_errands_done }
-
-const instruction_posted = tasks.Notify.new()
-const errand_given = tasks.Notify.new()
-const state_changed = tasks.Notify.new()
-
-fn LinkList.new(tables: Size) -> LinkList { LinkList { links: List.filled(tables, Link {}) } }
-
-fn LinkList.post(edit self, station: Size, take instruction: Instruction) {
-  @links[station].outbox.push_back(instruction)
-  instruction_posted.derive(station).wake_all()
-}
-
-fn LinkList.next_instruction(edit self, station: Size) -> Instruction? {
-  @links[station].outbox.pop_front()
-}
-
-fn LinkList.state(self, station: Size) -> State { @links[station].state }
-
-fn LinkList.set_state(edit self, station: Size, state: State) {
-  @links[station].state = state
-  state_changed.wake_all()
-}
-
-// A table that hasn't answered the run's call has said nothing to catch up on.
-fn LinkList.ask(edit self, station: Size, errand: Errand) {
-  state = @links[station].state
-  if state is :open or (state is :dialing and errand is :hang_up) {
-    @links[station].state = :asked(errand)
-    errand_given.derive(station).wake_all()
-  }
-}
-
-fn LinkList.are_errands_done(self) -> Bool { @links.all(link => link.state is not :asked(_)) }
 
 // Cuts as much of the order as it can. If it's canceled, or a save fails, it returns what has been
 // done so far.
 pub fn run(book: Ledger, tables: [Peer], patience: Duration, edit file: SaveFile) -> Outcome {
-  with Inbox = Queue<News>.new(inbox_size), Links = LinkList(tables.size) {
+  with Inbox = links.new_inbox(), Links = links.LinkList(tables.size) {
     (outcome, _) = tasks.all(
       () => direct(book, tables.size, patience, edit file),
-      // These outlast a cancel, to pass on the last reports. They end when `direct` hangs up.
-      () => tasks.uncanceled(forever, () => {
-        tasks.each_index(tables.size, station => attend(station, tables[station]))
-      }),
+      () => links.attend_all(tables),
     )
     outcome
   }
@@ -121,8 +48,8 @@ fn direct(book: Ledger, tables: Size, patience: Duration, edit file: SaveFile) -
     } else {
       last_call_left = max_last_call
       deadline = boss.next_deadline(patience) else panic("an unfinished run is waiting for a table")
-      now += listen(min(deadline - now, 1s))
-      pass_on(edit boss, queue.drain(inbox), now)
+      now += links.listen(min(deadline - now, 1s))
+      pass_on(edit boss, links.take_news(), now)
       drop_quiet_tables(edit boss, patience, now)
     }
 
@@ -144,7 +71,7 @@ fn direct(book: Ledger, tables: Size, patience: Duration, edit file: SaveFile) -
   }
 
   // The hang-up comes before the last save and the end of the log, since no last call follows them.
-  pass_on(edit boss, run_errand(:hang_up, stations), now)
+  pass_on(edit boss, links.run_errand(:hang_up, stations), now)
   (actions, sections) = (boss.take_actions(), boss.sections_made)
   outcome = boss.finish()
   file.update(outcome.book, sections, outcome.to_inspect)
@@ -173,9 +100,9 @@ fn drop_quiet_tables(edit boss: Foreman, patience: Duration, now: Duration) {
   overdue = boss.quiet_tables(patience, now)
   if overdue.is_empty() { return }
 
-  pass_on(edit boss, run_errand(:catch_up, overdue), now)
+  pass_on(edit boss, links.run_errand(:catch_up, overdue), now)
   quiet = boss.quiet_tables(patience, now)
-  pass_on(edit boss, run_errand(:hang_up, quiet), now)
+  pass_on(edit boss, links.run_errand(:hang_up, quiet), now)
   for station in quiet {
     boss.drop_table(station, :lost("it said nothing for {patience}"))
   }
@@ -185,42 +112,14 @@ fn drop_quiet_tables(edit boss: Foreman, patience: Duration, now: Duration) {
 fn last_call(stations: [Size], edit time_left: Duration) -> List<News> {
   var news = List<News>()
   while time_left > 0s {
-    time_left -= tasks.uncanceled(forever, () => listen(lull))
-    latest = queue.drain(inbox)
+    time_left -= tasks.uncanceled(forever, () => links.listen(lull))
+    latest = links.take_news()
     if latest.is_empty() { break }
     time_left -= time_per_report * latest.size
     news.append(latest)
   }
 
-  news + run_errand(:flush, stations)
-}
-
-// Gives these tables' tasks an errand, and returns the news that comes until they've all done it.
-// No amount of silence can stand in for this. Reports wait on their connections while the inbox is
-// full, and any wait can run out while the run is suspended.
-fn run_errand(errand: Errand, stations: [Size]) -> List<News> {
-  for station in stations { Links.ask(station, errand) }
-
-  var news = List<News>()
-  tasks.uncanceled(
-    forever,
-    () => tasks.cancel_when(
-      () => while queue.wait_for_item(inbox) { news.append(queue.drain(inbox)) },
-      () => {
-        _ = state_changed.wait_until(forever, () => Links.are_errands_done())
-      },
-    ),
-  )
-
-  news + queue.drain(inbox)
-}
-
-// Waits for news, and returns how long it listened. Only that time counts against a quiet table,
-// so that none is dropped because the run was busy, suspended or stuck writing its log.
-fn listen(limit: Duration) -> Duration {
-  began = Clock.monotonic()
-  _ = tasks.limit_waits(limit, () => queue.wait_for_item(inbox))
-  min(Clock.monotonic() - began, limit)
+  news + links.run_errand(:flush, stations)
 }
 
 fn carry_out(take actions: List<foreman.Action>) {
@@ -229,140 +128,6 @@ fn carry_out(take actions: List<foreman.Action>) {
       :send(station, instruction) => Links.post(station, instruction)
       :hang_up(station) => Links.ask(station, :hang_up)
       :log(line) => io.print_error(line)
-    }
-  }
-}
-
-// Minds one table until it's gone or the run has hung up on it.
-fn attend(station: Size, table: Peer) {
-  why = converse(station, table) catch e { :lost("{e}") }
-
-  // Hanging up may itself end a call or a connection, which is no fault of the table's.
-  if why is :bad_report(_) or Links.state(station) is not :asked(:hang_up) {
-    _ = queue.put(inbox, :gone(station, why))
-  }
-
-  Links.set_state(station, :closed)
-}
-
-// Returns why the conversation ended.
-fn converse(station: Size, table: Peer) -> DropReason {
-  connection = tasks.cancel_when(
-    () => connect(table),
-    () => {
-      _ = errand_given.derive(station).wait_until(forever, () => Links.state(station) is :asked(_))
-    },
-  )
-
-  if Links.state(station) is :dialing { Links.set_state(station, :open) }
-  why = tasks.cancel_when(
-    () => read_reports(station, connection) catch too_long { :bad_report("{too_long}") },
-    () => write_instructions(station, connection),
-  )
-  Net.shutdown(connection)
-  why
-}
-
-fn connect(table: Peer) -> net.Conn {
-  give_up = Clock.monotonic() + time_to_connect
-  loop {
-    return net.connect(table.host, table.port) catch e {
-      if Clock.monotonic() >= give_up or tasks.sleep(100ms) is not :woke { fail e }
-      continue
-    }
-  }
-}
-
-fn read_reports(station: Size, connection: net.Conn) -> DropReason {
-  var lines = streams.LineReader.new_fail_fast(max_report_bytes)
-  var feed = Feed { station }, why = "it hung up"
-
-  // However the input ends, what's left is read as a last line. A report that's cut short isn't
-  // JSON, so it can't pass for a whole one.
-  while lines.next(() => feed.next(connection) catch e {
-    why = "{e}"
-    none
-  }) {
-    report = Report.parse(lines.line()) catch e {
-      return :bad_report("its report can't be read: {e}")
-    }
-
-    if not feed.pass_on(report, has_line_ended: true) { return :lost("the run has stopped") }
-  }
-
-  :lost(why)
-}
-
-// What a table sends. `line` is what has come since its last line ending, and `is_line_heard` is
-// set if its report has been passed on. `backlog` counts the bytes that are read for an errand.
-type Feed {
-  station: Size,
-  line: List<u8> = [],
-  is_line_heard: Bool = false,
-  backlog: Int = 0,
-  has_hung_up: Bool = false,
-}
-
-// Returns the next bytes, or none at the end. All the earlier lines have been passed on by now, so
-// an errand is done once the connection has no more.
-fn Feed.next(edit self, connection: net.Conn) -> List<u8>? {
-  loop {
-    :asked(errand) = Links.state(@station) else {
-      return tasks.cancel_on_wake(
-        errand_given.derive(@station),
-        () => @read(connection),
-      ) catch error.Error { cause: :stopped, .. } {
-        continue
-      }
-    }
-
-    if @backlog < max_backlog_bytes and not net.read_would_block(connection) {
-      bytes = try @read(connection)
-      @backlog += bytes.size
-      return bytes
-    }
-
-    if errand is :hang_up {
-      // It reads both before and after. Hanging up during a write discards what's unread, and the
-      // run may be suspended just before it.
-      if @has_hung_up { return none }
-      Net.shutdown(connection)
-      @has_hung_up = true
-    } else {
-      if errand is :flush { @flush() }
-      @backlog = 0
-      Links.set_state(@station, :open)
-    }
-  }
-}
-
-fn Feed.read(edit self, connection: net.Conn) -> List<u8>? {
-  bytes = try connection.next()
-  if bytes.cut_last('\n').1 is some(rest) { @line = copy rest } else { @line.extend(bytes) }
-  bytes
-}
-
-// Anything less than a whole report may yet be finished, if the run goes on.
-fn Feed.flush(edit self) {
-  report = Report.parse(@line) catch _ { return }
-  _ = @pass_on(report, has_line_ended: false)
-}
-
-// Passes on the current line's report, but only once, since a flush may come before the line ends.
-// Returns false if the inbox wouldn't take it.
-fn Feed.pass_on(edit self, take report: Report, has_line_ended: Bool) -> Bool {
-  is_heard = @is_line_heard or queue.put(inbox, :report(@station, report))
-  @is_line_heard = is_heard and not has_line_ended
-  is_heard
-}
-
-fn write_instructions(station: Size, connection: net.Conn) {
-  posted = instruction_posted.derive(station)
-  while posted.wait_for_item(() => Links.next_instruction(station)) is :ok(next) {
-    connection.add(next.line()) catch _ {
-      // The reader will meet the same failure, but only after the table's last reports. Returning
-      // would cancel it, and lose them.
-      _ = tasks.sleep(forever)
     }
   }
 }
