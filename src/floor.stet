@@ -60,7 +60,7 @@ fn direct(book: Ledger, tables: Size, patience: Duration, edit file: SaveFile) -
     }
 
     // Anything may happen to the file while the log holds the run up.
-    carry_out(boss.take_log())
+    write_log(boss.take_log())
     if boss.has_a_section_to_send() { file.confirm() }
     if must_stop(file) {
       is_stopping = true
@@ -68,14 +68,15 @@ fn direct(book: Ledger, tables: Size, patience: Duration, edit file: SaveFile) -
     }
 
     carry_out(boss.take_actions())
+    write_log(boss.take_log())
   }
 
   // The hang-up comes before the last save and the end of the log, since no last call follows them.
   pass_on(edit boss, links.run_errand(:hang_up, stations), now)
-  (actions, sections) = (boss.take_actions(), boss.sections_made)
+  (lines, sections) = (boss.take_log(), boss.sections_made)
   outcome = boss.finish()
   file.update(outcome.book, sections, outcome.to_inspect)
-  carry_out(actions)
+  write_log(lines)
   file.confirm()
   outcome
 }
@@ -127,7 +128,10 @@ fn carry_out(take actions: List<foreman.Action>) {
     match take action {
       :send(station, instruction) => Links.post(station, instruction)
       :hang_up(station) => Links.ask(station, :hang_up)
-      :log(line) => io.print_error(line)
     }
   }
+}
+
+fn write_log(lines: [Text]) {
+  for line in lines { io.print_error(line) }
 }

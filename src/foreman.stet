@@ -9,7 +9,10 @@ import ./orders
 import ./protocol { Flaw, Instruction, Outline, PieceNumber, Report }
 import ./strip
 
-pub type Action = send(station: Size, Instruction) | hang_up(station: Size) | log(Text)
+// What's to be done to a table. Their order matters, since a skip may follow its own section.
+pub type Action = send(station: Size, Instruction) | hang_up(station: Size)
+
+fn Action.sends_a_section(self) -> Bool { self is :send(_, :section(_)) }
 
 // Cloth that has left its roll. `pieces` has all that were laid on it, and `to_cut` has those that
 // haven't been cut or scrapped.
@@ -65,12 +68,6 @@ spec fn is_flawless(book: Ledger, action: Action) -> Bool {
   if action is :send(_, :section(section)) {
     every outline in section.pieces { book.is_flawless(outline.piece - 1) }
   }
-}
-
-// Whether the actions are the earlier ones, and perhaps more, but with no other section.
-spec fn adds_no_section(actions: [Action], earlier: [Action]) -> Bool {
-  earlier.is_prefix_of(actions)
-    and every at in earlier.size..actions.size { actions[at] is not :send(_, :section(_)) }
 }
 
 const max_ruined_in_a_row = 3
@@ -160,6 +157,7 @@ pub type Foreman {
   loose: List<Section> = [],
   pub readonly sections_made: orders.SectionCount,
   actions: List<Action> = [],
+  log_lines: List<Text> = [],
 }
   // The plan is on unused cloth, and is never followed while there's a flaw that it hasn't seen.
   claim @plan.is_rest_of(@book)
@@ -184,10 +182,20 @@ pub type Foreman {
   claim every method except [hear, handle, handle_cut] { @book.has_no_cuts_since(old @book) }
   claim every method except [dispatch, next_section] { @book.used == old @book.used }
 
-  // Only `dispatch` sends a section, and only a report adds a flaw.
-  claim every method except [dispatch, take_actions, take_log, withhold_sections] {
-    adds_no_section(@actions, old @actions)
+  // Only `dispatch` sends a section.
+  claim every method except [dispatch] {
+    every at, action in @actions {
+      if action is :send(_, :section(_)) { (old @actions).get(at) == action }
+    }
   }
+
+  // No action or line is lost, until it's taken or withheld.
+  claim every method except [take_actions, withhold_sections] {
+    (old @actions).is_prefix_of(@actions)
+  }
+  claim every method except [take_log] { (old @log_lines).is_prefix_of(@log_lines) }
+
+  // Only a report adds a flaw.
   claim every method except [hear, handle, handle_flaw] { @book.flaws == old @book.flaws }
 
   // A table that has ruined three pieces in a row is out of the run, and none comes back.
@@ -356,23 +364,18 @@ pub fn Foreman.take_actions(edit self) -> List<Action> {
   replace(edit @actions, [])
 }
 
-// Takes just the lines for the log, so that the sections can still be withheld after them.
-pub fn Foreman.take_log(edit self) -> List<Action> {
-  claim result == (old @actions).filter(action => action is :log(_))
-  claim @actions == (old @actions).filter(action => action is not :log(_))
-  claim identical(self, Foreman { ..old self, actions: @actions })
+pub fn Foreman.take_log(edit self) -> List<Text> {
+  claim result == old @log_lines and identical(self, Foreman { ..old self, log_lines: [] })
 
-  lines = @actions.filter(action => action is :log(_))
-  @actions.retain(action => action is not :log(_))
-  lines
+  replace(edit @log_lines, [])
 }
 
 pub fn Foreman.has_a_section_to_send(self) -> Bool {
-  @actions.any(action => action is :send(_, :section(_)))
+  @actions.any(action => action.sends_a_section())
 }
 
 fn Foreman.log(edit self, station: Size, message: Str) {
-  @actions.push(:log("table {station + 1}: {message}"))
+  @log_lines.push("table {station + 1}: {message}")
 }
 
 pub fn Foreman.hear(edit self, station: Size, report: Report, now: Duration) {
@@ -532,7 +535,7 @@ fn Foreman.announce_scrap(edit self) {
 
   for piece in @good {
     :scrapped(reason) = @book.pieces[piece].state else continue
-    @actions.push(:log("scrapped {@book.describe(piece)}: {reason.description}"))
+    @log_lines.push("scrapped {@book.describe(piece)}: {reason.description}")
   }
 
   @good.retain(piece => @book.pieces[piece].is_good())
@@ -647,7 +650,7 @@ pub fn Foreman.withhold_sections(edit self) {
     @stations[station].last_section = @stations[station].section_before
   }
 
-  @actions.retain(action => action is not :send(_, :section(_)))
+  @actions.retain(action => not action.sends_a_section())
 }
 
 fn Foreman.longest_waiting(self) -> Size? {

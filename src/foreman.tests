@@ -12,12 +12,12 @@ fn Foreman.after(edit self, station: Size, reports: [Report], now: Duration = 0s
   for report in reports { @hear(station, report, now) }
   for quiet in @quiet_tables(1m, now) { @drop_table(quiet, :lost("it said nothing")) }
   @dispatch(now)
+  _ = @take_log()
   @take_actions()
-    .filter_map(action => match action {
+    .map(action => match action {
       :send(to, :section(s)) => "{to} gets {s.roll} {s.from}-{s.to} {s.pieces.map(p => p.piece)}"
       :send(to, :skip(skip)) => "{to} skips {skip.piece}"
       :hang_up(to) => "{to} is dropped"
-      :log(_) => none
     })
     .join(", ")
 }
@@ -217,10 +217,11 @@ test "a section that's withheld uses its cloth, but isn't its table's last" {
   for report in [cut(1), :ready] { foreman.hear(0, report, 0s) }
   foreman.dispatch(0s)
   foreman.withhold_sections()
-  expect foreman.take_actions() == [
-    :log("table 1: cut piece 1 (s0/p0)"),
-    :log("table 1: section 3, roll A at 200-300 mm"),
-    :log("table 1: section 3 wasn't sent"),
+  expect foreman.take_actions() == []
+  expect foreman.take_log() == [
+    "table 1: cut piece 1 (s0/p0)",
+    "table 1: section 3, roll A at 200-300 mm",
+    "table 1: section 3 wasn't sent",
   ]
 
   // The first table never had piece 3, and the second still has piece 2.

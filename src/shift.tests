@@ -122,9 +122,12 @@ fn Shift.play(edit self, station: Size, move: Move) {
       :send(to, :section(section)) => @receive(to, section)
       :send(_, :skip(skip)) => _ = @skipped.add(skip.piece)
       :hang_up(to) => expect @gone.has(to)  // No table is dropped without cause.
-      :log(line) if line.starts_with("scrapped") => expect @scrap_lines.add(line)
-      :log(line) => if line.contains(": dropped: ") { @drop_lines.push(line) }
     }
+  }
+
+  for line in @boss.take_log() {
+    if line.starts_with("scrapped") { expect @scrap_lines.add(line) }
+    if line.contains(": dropped: ") { @drop_lines.push(line) }
   }
 }
 
