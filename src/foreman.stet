@@ -265,7 +265,7 @@ spec fn Foreman.has_served_in_turn(self, earlier: [Station]) -> Bool {
 spec fn Foreman.has_no_work(self) -> Bool {
   not @needs_replan
     and @plan.is_empty()
-    and (@is_any_table_cutting() or Layout.new(@book).is_empty())
+    and (@is_any_table_cutting() or Layout.search(@book).is_empty())
     and every section in @loose { section.to_cut.is_empty() }
 }
 
@@ -347,7 +347,7 @@ pub fn Foreman.new(take book: Ledger, tables: Size) -> Foreman {
   }
 
   Foreman {
-    plan: Layout.new(book),
+    plan: Layout.search(book),
     stations: List.filled(tables, Station {}),
     good: indexes_where(book.pieces, piece => piece.is_good()),
     sections_made: book.order.given.sections,
@@ -703,7 +703,7 @@ fn Foreman.replan(edit self) {
   // A search that begins from what's left may fit a sail that the earlier ones missed. It waits
   // until no table is cutting, since a recut may still need that cloth.
   if @plan.is_empty() and not @is_any_table_cutting() {
-    fresh = Layout.new(@book)
+    fresh = Layout.search(@book)
     if not fresh.is_empty() { @plan = fresh }
   }
 }
@@ -733,7 +733,7 @@ pub fn Foreman.is_finished(edit self) -> Bool {
 
   // Unless every table is gone, a new plan would lay nothing on the cloth that's left.
   claim if result and not @stations.all(station => station.status is :dropped(_)) {
-    Layout.new(@book).is_empty()
+    Layout.search(@book).is_empty()
   }
 
   claim if not result and (old self).leaves_none_waiting() { @awaits_a_table() }

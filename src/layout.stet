@@ -4,7 +4,7 @@ must not panic
 
 import ./cloth { Area }
 import ./ledger { Ledger }
-import ./orders { Name, Order }
+import ./orders { Name, Order, Panel }
 import ./strip { Row, Strip }
 
 // `strips` has one for each roll. `left_out` has the sails that don't fit, each with the panel that
@@ -13,22 +13,11 @@ pub type Layout {
   pub readonly strips: List<Strip>,
   pub readonly left_out: Map<Size, Size> = Map(),
   choice: RollChoice,
-  scope: Scope,
 }
   // The search only moves panels about.
   claim every method except [revise, try_small_rolls, mend, take_next_row] {
     have_same_cloth(@strips, old @strips)
   }
-
-// The panels that a layout plans. One for a single cloth shows whether that cloth is short.
-type Scope = whole_order | only(cloth: Name?)
-
-fn Scope.has(self, panel: orders.Panel) -> Bool {
-  match self {
-    :whole_order => true
-    :only(name) => panel.cloth == name
-  }
-}
 
 // Which roll a panel goes on, of those that have room. The first takes the least cloth. The others
 // save the wide or the long rolls for later panels that will fit on no other.
@@ -128,39 +117,50 @@ spec fn Trail.continues(self, earlier: Trail, strips: [Strip]) -> Bool {
   @states[0] == earlier.states[0] and @leads_to(strips)
 }
 
-pub fn Layout.new(book: Ledger) -> Layout {
+// Makes the best layout that it can find of all that's still to be cut.
+pub fn Layout.search(book: Ledger) -> Layout {
   claim result.is_rest_of(book) and result.knows(book.flaws)
 
-  Layout.within(book, :whole_order)
+  Layout.search_for_panels(book, any_panel)
 }
 
-fn Layout.within(book: Ledger, scope: Scope) -> Layout {
+fn any_panel(_: Panel) -> Bool { true }
+
+// Lays just the wanted panels. It tries the other choices of roll only if the cheapest leaves a
+// sail out.
+fn Layout.search_for_panels(book: Ledger, is_wanted: fn(Panel) -> Bool) -> Layout {
   claim result.is_rest_of(book) and result.knows(book.flaws)
 
-  var layout = Layout.afresh(book, :cheapest, scope)
-  if not layout.left_out.is_empty() { layout.try_small_rolls(book) }
+  var layout = Layout.search_by_choice(book, :cheapest, is_wanted)
+  if not layout.left_out.is_empty() { layout.try_small_rolls(book, is_wanted) }
   layout
 }
 
-// Earlier sails choose their cloth first, and may take the room that a later one needs to finish a
-// pair. If that would scrap a good half, it tries again with such room set aside.
-fn Layout.afresh(book: Ledger, choice: RollChoice, scope: Scope) -> Layout {
+// Tries just one choice of roll. Earlier sails choose their cloth first, and may take the room that
+// a later one needs to finish a pair. If that would scrap a good half, it tries again with such
+// room set aside.
+fn Layout.search_by_choice(
+  book: Ledger,
+  choice: RollChoice,
+  is_wanted: fn(Panel) -> Bool,
+) -> Layout {
   claim result.is_rest_of(book) and result.knows(book.flaws)
 
-  var layout = Layout.blank(book, choice, scope)
-  layout.fill(book)
+  var layout = Layout.empty(book, choice)
+  layout.fill(book, is_wanted)
   if layout.halves_scrapped(book) == 0 { return layout }
 
-  var other = Layout.blank(book, choice, scope)
-  other.finish_pairs(book, layout.left_out)
-  other.fill(book)
+  var other = Layout.empty(book, choice)
+  other.finish_pairs(book, layout.left_out, is_wanted)
+  other.fill(book, is_wanted)
   if other.losses(book) < layout.losses(book) { other } else { layout }
 }
 
-fn Layout.blank(book: Ledger, choice: RollChoice, scope: Scope) -> Layout {
+// The unused cloth, with nothing planned on it yet.
+fn Layout.empty(book: Ledger, choice: RollChoice) -> Layout {
   claim result.is_rest_of(book) and result.knows(book.flaws)
 
-  Layout { strips: List.filled_by(book.used.size, roll => Strip.new(book, roll)), choice, scope }
+  Layout { strips: List.filled_by(book.used.size, roll => Strip.new(book, roll)), choice }
 }
 
 // Brings the layout up to date after a flaw or a lost piece. Starting afresh usually saves cloth,
@@ -171,21 +171,21 @@ pub fn Layout.revise(edit self, book: Ledger) {
   claim @is_rest_of(book) and @knows(book.flaws)
 
   earlier = @shortages(book.order)
-  fresh = Layout.afresh(book, :cheapest, @scope)
+  fresh = Layout.search_by_choice(book, :cheapest, any_panel)
   @mend(book)
   if fresh.losses(book) <= @losses(book) { self = fresh }
 
   // A run that's short of cloth would be much slower if it tried these after every flaw.
-  if @shortages(book.order) > earlier { @try_small_rolls(book) }
+  if @shortages(book.order) > earlier { @try_small_rolls(book, any_panel) }
 }
 
 // Takes a layout that fills the small rolls first, if that loses less.
-fn Layout.try_small_rolls(edit self, book: Ledger) {
+fn Layout.try_small_rolls(edit self, book: Ledger, is_wanted: fn(Panel) -> Bool) {
   proved require @is_rest_of(book) and @knows(book.flaws)
   claim @is_rest_of(book) and @knows(book.flaws)
 
   for choice in [RollChoice.narrowest, :shortest] {
-    other = Layout.afresh(book, choice, @scope)
+    other = Layout.search_by_choice(book, choice, is_wanted)
     if other.losses(book) < @losses(book) { self = other }
   }
 }
@@ -196,7 +196,7 @@ fn Layout.mend(edit self, book: Ledger) {
   claim @is_rest_of(book) and @knows(book.flaws)
 
   for roll, edit each in @strips { each.avoid(book.flaws[roll]) }
-  @fill(book)
+  @fill(book, any_panel)
 }
 
 // Whether each sail is left out. The lesser of two such lists favors the earlier sails.
@@ -244,14 +244,19 @@ fn good_rolls_of(book: Ledger) -> List<Size?> {
 }
 
 // Plans each missing half on its mate's roll if there's room, apart from those of hopeless sails.
-fn Layout.finish_pairs(edit self, book: Ledger, hopeless: Map<Size, Size>) {
+fn Layout.finish_pairs(
+  edit self,
+  book: Ledger,
+  hopeless: Map<Size, Size>,
+  is_wanted: fn(Panel) -> Bool,
+) {
   proved require @is_for(book.order)
 
   order = book.order
   good_rolls = good_rolls_of(book)
   var trail = Trail(@strips)
   for index, panel in order.panels {
-    if hopeless.has(panel.sail) or not @scope.has(panel) { continue }
+    if hopeless.has(panel.sail) or not is_wanted(panel) { continue }
     if need_of(order, good_rolls, index) is some(:rejoin(_, _, roll)) {
       _ = @place_on(order, roll, index, edit trail)
     }
@@ -260,7 +265,7 @@ fn Layout.finish_pairs(edit self, book: Ledger, hopeless: Map<Size, Size>) {
 
 // Adds the panels that are missing. Sails get cloth in the order's own sequence, and each gets all
 // that it needs or none.
-fn Layout.fill(edit self, book: Ledger) {
+fn Layout.fill(edit self, book: Ledger, is_wanted: fn(Panel) -> Bool) {
   proved require @is_for(book.order)
   claim is_within(@left_out, book.order)
 
@@ -271,7 +276,7 @@ fn Layout.fill(edit self, book: Ledger) {
   @left_out.clear()
   for index, sail in order.sails {
     missing = sail.panels.filter(panel => not is_settled[panel])
-    wanted = missing.filter(panel => @scope.has(order.panels[panel]))
+    wanted = missing.filter(panel => is_wanted(order.panels[panel]))
     needs = wanted.filter_map(panel => need_of(order, good_rolls, panel))
     @left_out[index] = @place_sail(order, needs) else continue
     if missing.size < sail.panels.size { @retain(order.panels.map(panel => panel.sail != index)) }
@@ -475,7 +480,7 @@ pub fn Layout.blame(self, book: Ledger) -> Map<Size, Size> {
 
   order = book.order
   good_rolls = good_rolls_of(book)
-  var unused = Layout.blank(book, :cheapest, :whole_order), by_cloth = ClothShortages {}
+  var unused = Layout.empty(book, :cheapest), by_cloth = ClothShortages {}
   var blamed = Map<Size, Size>()
   for sail, stuck in @left_out {
     // A pair comes where its first half does, even if that one has been cut.
@@ -550,7 +555,12 @@ fn ClothShortages.stuck_on(edit self, book: Ledger, name: Name?, sail: Size) -> 
   claim @is_for(book.order)
   claim if result is some(panel) { panel < book.order.panels.size }
 
-  @left_out.get_or_insert_by(name, () => Layout.within(book, :only(name)).left_out).get(sail)
+  @left_out
+    .get_or_insert_by(
+      name,
+      () => Layout.search_for_panels(book, panel => panel.cloth == name).left_out,
+    )
+    .get(sail)
 }
 
 pub fn Layout.is_empty(self) -> Bool { @strips.all(each => each.rows.is_empty()) }

@@ -3,13 +3,13 @@ import ./samples { Sizes, area, ledger_of }
 
 // The panels that are planned on each roll.
 fn planned(book: Ledger) -> List<List<Size>> {
-  Layout.new(book).strips.map(each => {
+  Layout.search(book).strips.map(each => {
     each.rows.flat_map(row => row.panels.map(((panel, _)) => panel)).sorted()
   })
 }
 
 fn cut_all(edit book: Ledger) {
-  var layout = Layout.new(book)
+  var layout = Layout.search(book)
   while layout.take_next_row() is some((roll, row)) { book.take_row(roll, row.spots()) }
   for piece in 0..book.pieces.size { book.mark_cut(piece) }
 }
@@ -28,7 +28,7 @@ test "a sail still fits if its longer panels would take the widest one's only pl
 test "a sail that doesn't fit takes no cloth from those after it" {
   book = ledger_of([(250, 100)], [[(100, 100)], [(100, 100), (60, 100)], [(150, 100)]])
   expect planned(book) == [[0, 3]]
-  expect Layout.new(book).left_out == Map.of_pairs([(Size(1), Size(2))])
+  expect Layout.search(book).left_out == Map.of_pairs([(Size(1), Size(2))])
 }
 
 test "a pair isn't split, even if each half would fit on a roll of its own" {
@@ -55,7 +55,7 @@ test "a good mate is kept if the pair has nowhere to move to" {
 }
 
 test "the earliest sail's row is cut first" {
-  var layout = Layout.new(ledger_of([(100, 100), (100, 50)], [[(100, 50)], [(100, 100)]]))
+  var layout = Layout.search(ledger_of([(100, 100), (100, 50)], [[(100, 50)], [(100, 100)]]))
   expect layout.take_next_row()?.0 == 1 and layout.take_next_row()?.0 == 0
   expect layout.is_empty() and layout.take_next_row() is none
 }
@@ -64,7 +64,7 @@ test "the ledger accepts every row, and each sail is cut whole or not at all" (
   sample: samples.Sample,
 ) {
   var book = Ledger.new(sample.order())
-  left_out = Layout.new(book).left_out
+  left_out = Layout.search(book).left_out
   cut_all(edit book)
   expect book.pieces.all(piece => piece.is_good())
   for index, panel in book.order.panels {
@@ -74,7 +74,7 @@ test "the ledger accepts every row, and each sail is cut whole or not at all" (
 
 test "an early sail's recut takes a later sail's room" {
   var book = ledger_of([(200, 100)], [[(100, 100)], [(100, 100)]])
-  var layout = Layout.new(book)
+  var layout = Layout.search(book)
   (roll, row) = layout.take_next_row() else panic("there are two rows")
   book.take_row(roll, row.spots())
   book.scrap(0, :jammed)
@@ -117,7 +117,7 @@ fn check_revisions(seed: Int) {
   sails =
     List.filled_by(4, _ => List.filled_by(4, _ => Sizes((1 + rng.below(6), 1 + rng.below(6)))))
   var book = ledger_of([(14, 6), (14, 8), (14, 7)], sails, [(0, 1), (4, 6), (8, 9), (10, 11)])
-  var layout = Layout.new(book)
+  var layout = Layout.search(book)
   for _ in 0..12 {
     if layout.take_next_row() is some((roll, row)) { book.take_row(roll, row.spots()) }
     if rng.below(4) == 0 and not book.pieces.is_empty() {
@@ -172,7 +172,7 @@ fn check_halves_are_kept(seed: Int) {
   sails =
     List.filled_by(4, _ => List.filled_by(3, _ => Sizes((1 + rng.below(6), 1 + rng.below(6)))))
   var book = ledger_of([(16, 6), (16, 7), (500, 30)], sails, [(0, 1), (3, 4), (6, 7), (9, 10)])
-  var layout = Layout.new(book)
+  var layout = Layout.search(book)
   while layout.take_next_row() is some((roll, row)) {
     book.take_row(roll, row.spots())
 
@@ -236,7 +236,7 @@ test "every sail gets cloth if each panel has a row on the smallest roll that fi
   panels = sails.flat_map(sail => copy sail)
   var rolls = each(rolls_by_width(panels), rolls_by_length(panels))
   rng.shuffle(edit rolls)
-  expect Layout.new(ledger_of(rolls, sails)).left_out.is_empty()
+  expect Layout.search(ledger_of(rolls, sails)).left_out.is_empty()
 }
 
 test "the same goes for what's left to cut, once a flaw has spoiled a whole roll" (seed: Int) {
@@ -245,7 +245,7 @@ test "the same goes for what's left to cut, once a flaw has spoiled a whole roll
   panels = sails.flat_map(sail => copy sail)
   rolls = each(rolls_by_width(panels), rolls_by_length(panels))
   var book = ledger_of([Sizes((1000, 12))] + rolls, sails)
-  var layout = Layout.new(book)
+  var layout = Layout.search(book)
   book.add_flaw(0, area(0, 0, 1000, 12))
   layout.revise(book)
   expect layout.left_out.is_empty()

@@ -70,7 +70,7 @@ fn print(text: Str) {
 
 fn show_plan(file: cli.File) -> u8 {
   book = parse_order(file, read_file(file))
-  proposed = Layout.new(book)
+  proposed = Layout.search(book)
   print(report.plan(book, proposed))
   if proposed.left_out.is_empty() { complete } else { incomplete }
 }

@@ -91,7 +91,7 @@ test "the panel that doesn't fit is named, along with any mate" (
   blame =
     (if named.size == 2 { "the pair " } else { "" }) + named.map(index => "p{index}").join(" and ")
   book = Ledger.new(order)
-  expect plan(book, Layout.new(book)).ends_with("Left out: s{sail}, with no room for {blame}\n")
+  expect plan(book, Layout.search(book)).ends_with("Left out: s{sail}, with no room for {blame}\n")
   expect outcome(Foreman(book, 1).finish()).contains("  s{sail} (no room for {blame})\n")
 }
 
@@ -109,7 +109,7 @@ fn left_out_of_part(file: OrderFile, is_wanted: fn(Panel) -> Bool) -> List<Text>
   for index, edit piece in smaller.pieces { piece.piece = index + 1 }
 
   book = Ledger.new(samples.read_order(smaller))
-  Layout.new(book).left_out.keys().map(sail => "{book.order.sails[sail].name}")
+  Layout.search(book).left_out.keys().map(sail => "{book.order.sails[sail].name}")
 }
 
 // Why a panel may be named as having no room.
@@ -154,7 +154,7 @@ fn tight_ledger(seed: Int) -> Ledger {
     }
   }
 
-  var book = Ledger.new(samples.read_order(file)), proposed = Layout.new(book)
+  var book = Ledger.new(samples.read_order(file)), proposed = Layout.search(book)
   for _ in 0..rng.below(2) * rng.below(10) {
     if proposed.take_next_row() is some((roll, row)) { book.take_row(roll, row.spots()) }
   }
@@ -170,7 +170,7 @@ fn tight_ledger(seed: Int) -> Ledger {
 // Returns the grounds for each sail that's left out.
 fn check_blame(seed: Int) -> List<Grounds> {
   book = tight_ledger(seed)
-  proposed = Layout.new(book)
+  proposed = Layout.search(book)
   (planned, reported) = (plan(book, proposed), outcome(Foreman(book, 1).finish()))
   proposed.left_out.map((sail, stuck) => {
     (grounds, panels) = culprits(book, sail, stuck)

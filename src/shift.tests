@@ -383,7 +383,7 @@ fn play_shift(order: Order, moves: [(Station, Move)]) -> Outcome {
   }
 
   // There's nothing more for `plan` to lay on the saved file.
-  expect Layout.new(Ledger.new(samples.read_order(shift.saved_file()))).is_empty()
+  expect Layout.search(Ledger.new(samples.read_order(shift.saved_file()))).is_empty()
   ending = shift.boss.finish()
   shift.check_ending(ending)
   shift.check_report(report.outcome(ending))
