@@ -762,15 +762,15 @@ pub fn Foreman.to_inspect(self) -> List<Size> {
     + @stations.flat_map(station => station.pieces_to_inspect())
 }
 
-// How a run ended. `left_out` has the sails that the cloth ran out for, each with a panel that
-// found no room. `drops` has an item for each table, which is none unless it was dropped.
+// How a run ended. `no_room_for` has the sails that the cloth ran out for, each with the panel to
+// name. `drops` has an item for each table, which is none unless it was dropped.
 pub type Outcome {
   pub readonly book: Ledger,
-  pub readonly left_out: Map<Size, Size>,
+  pub readonly no_room_for: Map<Size, Size>,
   pub readonly drops: List<DropReason?>,
   pub readonly to_inspect: List<Size>,
 }
-  claim layout.is_within(@left_out, @book.order)
+  claim layout.is_within(@no_room_for, @book.order)
 
 pub fn Outcome.is_complete(self) -> Bool {
   claim result == every panel in 0..@book.order.panels.size {
@@ -800,6 +800,6 @@ pub fn Foreman.finish(take self) -> Outcome {
   @replan()
   drops = @stations.map(station => station.drop_reason())
   to_inspect = @to_inspect()
-  left_out = @plan.blame(@book)
-  Outcome { book: @book, left_out, drops, to_inspect }
+  no_room_for = @plan.panels_to_name(@book)
+  Outcome { book: @book, no_room_for, drops, to_inspect }
 }

@@ -2,16 +2,18 @@
 // ledger takes its rows.
 must not panic
 
+part layout/no_room
+
 import ./cloth { Area }
 import ./ledger { Ledger }
 import ./orders { Name, Order, Panel }
 import ./strip { Row, Strip }
 
-// `strips` has one for each roll. `left_out` has the sails that don't fit, each with the panel that
-// the search first got stuck on.
+// `strips` has one for each roll. `stuck_on` has the sails that are left out, each with the panel
+// that the search first got stuck on.
 pub type Layout {
   pub readonly strips: List<Strip>,
-  pub readonly left_out: Map<Size, Size> = Map(),
+  pub readonly stuck_on: Map<Size, Size> = Map(),
   choice: RollChoice,
 }
   // The search only moves panels about.
@@ -44,11 +46,11 @@ spec fn Layout.is_for(self, order: Order) -> Bool {
 pub spec fn Layout.is_rest_of(self, book: Ledger) -> Bool {
   @strips.size == book.used.size
     and every roll, each in @strips { each.is_rest_of(book, roll) }
-    and is_within(@left_out, book.order)
+    and is_within(@stuck_on, book.order)
 }
 
-pub spec fn is_within(left_out: Map<Size, Size>, order: Order) -> Bool {
-  every sail, panel in left_out { sail < order.sails.size and panel < order.panels.size }
+pub spec fn is_within(panels_by_sail: Map<Size, Size>, order: Order) -> Bool {
+  every sail, panel in panels_by_sail { sail < order.sails.size and panel < order.panels.size }
 }
 
 pub spec fn Layout.knows(self, flaws: [List<Area>]) -> Bool {
@@ -132,7 +134,7 @@ fn Layout.search_for_panels(book: Ledger, is_wanted: fn(Panel) -> Bool) -> Layou
   claim result.is_rest_of(book) and result.knows(book.flaws)
 
   var layout = Layout.search_by_choice(book, :cheapest, is_wanted)
-  if not layout.left_out.is_empty() { layout.try_small_rolls(book, is_wanted) }
+  if not layout.stuck_on.is_empty() { layout.try_small_rolls(book, is_wanted) }
   layout
 }
 
@@ -151,7 +153,7 @@ fn Layout.search_by_choice(
   if layout.halves_scrapped(book) == 0 { return layout }
 
   var other = Layout.empty(book, choice)
-  other.finish_pairs(book, layout.left_out, is_wanted)
+  other.finish_pairs(book, layout.stuck_on, is_wanted)
   other.fill(book, is_wanted)
   if other.losses(book) < layout.losses(book) { other } else { layout }
 }
@@ -201,7 +203,7 @@ fn Layout.mend(edit self, book: Ledger) {
 
 // Whether each sail is left out. The lesser of two such lists favors the earlier sails.
 fn Layout.shortages(self, order: Order) -> List<Bool> {
-  List.filled_by(order.sails.size, sail => @left_out.has(sail))
+  List.filled_by(order.sails.size, sail => @stuck_on.has(sail))
 }
 
 // How many good pieces will be scrapped, because their pairs are planned on another roll.
@@ -267,18 +269,18 @@ fn Layout.finish_pairs(
 // that it needs or none.
 fn Layout.fill(edit self, book: Ledger, is_wanted: fn(Panel) -> Bool) {
   proved require @is_for(book.order)
-  claim is_within(@left_out, book.order)
+  claim is_within(@stuck_on, book.order)
 
   order = book.order
   good_rolls = good_rolls_of(book)
   is_settled = @settled_panels(order, good_rolls)
   @retain(is_settled)
-  @left_out.clear()
+  @stuck_on.clear()
   for index, sail in order.sails {
     missing = sail.panels.filter(panel => not is_settled[panel])
     wanted = missing.filter(panel => is_wanted(order.panels[panel]))
     needs = wanted.filter_map(panel => need_of(order, good_rolls, panel))
-    @left_out[index] = @place_sail(order, needs) else continue
+    @stuck_on[index] = @place_sail(order, needs) else continue
     if missing.size < sail.panels.size { @retain(order.panels.map(panel => panel.sail != index)) }
   }
 }
@@ -469,98 +471,6 @@ fn Layout.take_back(edit self, trail: Trail) {
 
     @strips[roll].unplace(row)
   }
-}
-
-// The sails that are left out, each with the panel to name as having no room. The one that the
-// search got stuck on may only have been crowded out, so it's the last resort.
-pub fn Layout.blame(self, book: Ledger) -> Map<Size, Size> {
-  proved require @is_rest_of(book)
-  claim is_within(result, book.order)
-  claim every sail: Size { result.has(sail) == @left_out.has(sail) }
-
-  order = book.order
-  good_rolls = good_rolls_of(book)
-  var unused = Layout.empty(book, :cheapest), by_cloth = ClothShortages {}
-  var blamed = Map<Size, Size>()
-  for sail, stuck in @left_out {
-    // A pair comes where its first half does, even if that one has been cut.
-    needs = order.sails[sail].panels.filter_map(panel => {
-      need_of(order, good_rolls, panel)
-        else need_of(order, good_rolls, try order.panels[panel].mate)
-    })
-
-    blamed[sail] = unused.first_misfit(order, needs) else by_cloth.blame(book, sail, stuck)
-  }
-
-  blamed
-}
-
-// The panel of the first need that fits on no roll, even by itself.
-fn Layout.first_misfit(edit self, order: Order, needs: [Need]) -> Size? {
-  proved require @is_for(order) and every need in needs { need.is_in(order) }
-  claim if result is some(panel) { panel < order.panels.size }
-
-  for need in needs {
-    if not @has_room_for(order, need) { return need.panel() }
-  }
-
-  none
-}
-
-fn Layout.has_room_for(edit self, order: Order, need: Need) -> Bool {
-  proved require @is_for(order) and need.is_in(order)
-
-  for roll in 0..@strips.size {
-    fits = match need {
-      :single(panel) => @cost_on(order, roll, [panel]) is not none
-      :rejoin(panel, _, home) if home == roll => @cost_on(order, roll, [panel]) is not none
-      :pair(panel, mate) | :rejoin(panel, mate, _) => {
-        @cost_on(order, roll, [panel, mate]) is not none
-          or @cost_on(order, roll, [mate, panel]) is not none
-      }
-    }
-
-    if fits { return true }
-  }
-
-  false
-}
-
-// The sails that an order for just one cloth would leave out, for each cloth that has been tried.
-type ClothShortages { left_out: Map<Name?, Map<Size, Size>> = Map() }
-
-spec fn ClothShortages.is_for(self, order: Order) -> Bool {
-  every _, sails in @left_out { is_within(sails, order) }
-}
-
-// Prefers a panel of a cloth that's short. A sail of one cloth needs no further layout.
-fn ClothShortages.blame(edit self, book: Ledger, sail: Size, stuck: Size) -> Size {
-  proved require sail < book.order.sails.size and stuck < book.order.panels.size
-  proved require @is_for(book.order)
-  claim @is_for(book.order) and result < book.order.panels.size
-
-  own = book.order.panels[stuck].cloth
-  for panel in book.order.sails[sail].panels {
-    other = book.order.panels[panel].cloth
-    if other != own and @stuck_on(book, other, sail) is some(short) {
-      return if @stuck_on(book, own, sail) is none { short } else { stuck }
-    }
-  }
-
-  stuck
-}
-
-fn ClothShortages.stuck_on(edit self, book: Ledger, name: Name?, sail: Size) -> Size? {
-  proved require @is_for(book.order)
-  claim @is_for(book.order)
-  claim if result is some(panel) { panel < book.order.panels.size }
-
-  @left_out
-    .get_or_insert_by(
-      name,
-      () => Layout.search_for_panels(book, panel => panel.cloth == name).left_out,
-    )
-    .get(sail)
 }
 
 pub fn Layout.is_empty(self) -> Bool { @strips.all(each => each.rows.is_empty()) }

@@ -28,7 +28,7 @@ test "a sail still fits if its longer panels would take the widest one's only pl
 test "a sail that doesn't fit takes no cloth from those after it" {
   book = ledger_of([(250, 100)], [[(100, 100)], [(100, 100), (60, 100)], [(150, 100)]])
   expect planned(book) == [[0, 3]]
-  expect Layout.search(book).left_out == Map.of_pairs([(Size(1), Size(2))])
+  expect Layout.search(book).stuck_on == Map.of_pairs([(Size(1), Size(2))])
 }
 
 test "a pair isn't split, even if each half would fit on a roll of its own" {
@@ -64,7 +64,7 @@ test "the ledger accepts every row, and each sail is cut whole or not at all" (
   sample: samples.Sample,
 ) {
   var book = Ledger.new(sample.order())
-  left_out = Layout.search(book).left_out
+  left_out = Layout.search(book).stuck_on
   cut_all(edit book)
   expect book.pieces.all(piece => piece.is_good())
   for index, panel in book.order.panels {
@@ -79,7 +79,7 @@ test "an early sail's recut takes a later sail's room" {
   book.take_row(roll, row.spots())
   book.scrap(0, :jammed)
   layout.revise(book)
-  expect layout.left_out.keys() == [1] and layout.take_next_row()?.1.spots()[0].panel == 0
+  expect layout.stuck_on.keys() == [1] and layout.take_next_row()?.1.spots()[0].panel == 0
 }
 
 // A sail is planned whole or not at all, with each pair on one roll and no panel that's not needed.
@@ -94,7 +94,7 @@ fn Layout.check_is_whole(self, book: Ledger) {
   })
 
   for index, panel in book.order.panels {
-    if @left_out.has(panel.sail) {
+    if @stuck_on.has(panel.sail) {
       expect rolls[index].is_empty()
     } else if good[index] is some(roll)
         and panel.mate is some(mate)
@@ -236,7 +236,7 @@ test "every sail gets cloth if each panel has a row on the smallest roll that fi
   panels = sails.flat_map(sail => copy sail)
   var rolls = each(rolls_by_width(panels), rolls_by_length(panels))
   rng.shuffle(edit rolls)
-  expect Layout.search(ledger_of(rolls, sails)).left_out.is_empty()
+  expect Layout.search(ledger_of(rolls, sails)).stuck_on.is_empty()
 }
 
 test "the same goes for what's left to cut, once a flaw has spoiled a whole roll" (seed: Int) {
@@ -248,5 +248,5 @@ test "the same goes for what's left to cut, once a flaw has spoiled a whole roll
   var layout = Layout.search(book)
   book.add_flaw(0, area(0, 0, 1000, 12))
   layout.revise(book)
-  expect layout.left_out.is_empty()
+  expect layout.stuck_on.is_empty()
 }

@@ -72,7 +72,7 @@ fn show_plan(file: cli.File) -> u8 {
   book = parse_order(file, read_file(file))
   proposed = Layout.search(book)
   print(report.plan(book, proposed))
-  if proposed.left_out.is_empty() { complete } else { incomplete }
+  if proposed.stuck_on.is_empty() { complete } else { incomplete }
 }
 
 // `text` is what was read from the order's file.

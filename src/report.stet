@@ -27,7 +27,7 @@ pub fn plan(book: Ledger, proposed: Layout) -> Text {
     }
   }
 
-  for sail, panel in proposed.blame(book) {
+  for sail, panel in proposed.panels_to_name(book) {
     text.add("Left out: {order.sails[sail].name}, with {no_room_for(order, panel)}\n")
   }
 
@@ -88,7 +88,7 @@ fn incomplete_sail(ending: Outcome, index: Size) -> Text {
 
   book = ending.book
   sail = book.order.sails[index]
-  why = match ending.left_out.get(index) {
+  why = match ending.no_room_for.get(index) {
     some(panel) => no_room_for(book.order, panel)
     none => "the run stopped early"
   }

@@ -109,7 +109,7 @@ fn left_out_of_part(file: OrderFile, is_wanted: fn(Panel) -> Bool) -> List<Text>
   for index, edit piece in smaller.pieces { piece.piece = index + 1 }
 
   book = Ledger.new(samples.read_order(smaller))
-  Layout.search(book).left_out.keys().map(sail => "{book.order.sails[sail].name}")
+  Layout.search(book).stuck_on.keys().map(sail => "{book.order.sails[sail].name}")
 }
 
 // Why a panel may be named as having no room.
@@ -172,7 +172,7 @@ fn check_blame(seed: Int) -> List<Grounds> {
   book = tight_ledger(seed)
   proposed = Layout.search(book)
   (planned, reported) = (plan(book, proposed), outcome(Foreman(book, 1).finish()))
-  proposed.left_out.map((sail, stuck) => {
+  proposed.stuck_on.map((sail, stuck) => {
     (grounds, panels) = culprits(book, sail, stuck)
     reasons = panels.map(panel => no_room_for(book.order, panel))
     expect reasons.any(reason => planned.contains("Left out: s{sail}, with {reason}\n"))

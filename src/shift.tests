@@ -355,7 +355,7 @@ fn Shift.check_ending(self, ending: Outcome) {
 
   for index, sail in @order.sails {
     // A table was working to the end, so only a lack of cloth can leave a sail incomplete.
-    expect (book.bundle(sail.panels) is none) == ending.left_out.has(index)
+    expect (book.bundle(sail.panels) is none) == ending.no_room_for.has(index)
   }
 
   for index, panel in @order.panels {
@@ -540,7 +540,7 @@ test "a table gets work until it has ruined three pieces in a row, and none afte
 test "the same goes for any seed" (seed: Int) { expect jamming_shift(seed).is_complete() }
 
 fn shortages(ending: Outcome) -> List<Bool> {
-  List.filled_by(ending.book.order.sails.size, sail => ending.left_out.has(sail))
+  List.filled_by(ending.book.order.sails.size, sail => ending.no_room_for.has(sail))
 }
 
 test "a flaw that touches no panel costs no sail its cloth" {
