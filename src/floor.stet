@@ -50,7 +50,7 @@ fn direct(book: Ledger, tables: Size, patience: Duration, edit file: SaveFile) -
     invariant floor.is_stopping or floor.boss.leaves_none_waiting()
 
     // All the news comes first, so that no section is laid over a flaw that's waiting to be read.
-    if not floor.is_stopping and not floor.boss.is_finished() {
+    if not floor.is_stopping and floor.boss.look_for_work() {
       floor.wait_for_news()
     } else if floor.last_call() is :end {
       return floor.end(edit file)
@@ -100,7 +100,7 @@ fn Floor.last_call(edit self) -> Verdict {
   if news.is_empty() { return :end }
 
   @hear(news)
-  if @last_call_left <= 0s and (@is_stopping or @boss.is_finished()) { :end } else { :go_on }
+  if @last_call_left <= 0s and (@is_stopping or not @boss.look_for_work()) { :end } else { :go_on }
 }
 
 // Returns the news that comes until there's a lull, or no time is left.

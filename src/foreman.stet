@@ -724,25 +724,26 @@ fn instruction_for(book: Ledger, section: Section) -> Instruction {
   :section(protocol.Section { section: number, roll: order.rolls[roll].name, from, to, pieces })
 }
 
-// A run is over when no table holds cloth, and there's no work left or no table to do it.
-pub fn Foreman.is_finished(edit self) -> Bool {
-  claim if result {
+// Returns false if the run is over: no table holds cloth, and there's no work left or no table to
+// do it. To find out, it may have to revise the plan and then lay out the whole order afresh.
+pub fn Foreman.look_for_work(edit self) -> Bool {
+  claim if not result {
     @stations.all(station => station.status is not :cutting(_))
       and (@has_no_work() or @stations.all(station => station.status is :dropped(_)))
   }
 
   // Unless every table is gone, a new plan would lay nothing on the cloth that's left.
-  claim if result and not @stations.all(station => station.status is :dropped(_)) {
+  claim if not result and not @stations.all(station => station.status is :dropped(_)) {
     Layout.search(@book).is_empty()
   }
 
-  claim if not result and (old self).leaves_none_waiting() { @awaits_a_table() }
+  claim if result and (old self).leaves_none_waiting() { @awaits_a_table() }
 
-  if @is_any_table_cutting() { return false }
-  if @stations.all(station => station.status is :dropped(_)) { return true }
+  if @is_any_table_cutting() { return true }
+  if @stations.all(station => station.status is :dropped(_)) { return false }
 
   @replan()
-  @plan.is_empty() and @loose.all(section => section.to_cut.is_empty())
+  not @plan.is_empty() or @loose.any(section => not section.to_cut.is_empty())
 }
 
 // A piece is to be inspected just when the order says so, or the table that cut it made a bad

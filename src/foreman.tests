@@ -33,8 +33,8 @@ fn busy_tables() -> Foreman {
 test "the run isn't over until each table has finished, since it may yet find a flaw" {
   var foreman = busy_tables()
   expect foreman.after(0, [cut(1), cut(2), cut(2), :ready]) == ""
-  expect foreman.after(1, [cut(4), cut(3)]) == "" and not foreman.is_finished()
-  expect foreman.after(1, [:ready]) == "" and foreman.is_finished()
+  expect foreman.after(1, [cut(4), cut(3)]) == "" and foreman.look_for_work()
+  expect foreman.after(1, [:ready]) == "" and not foreman.look_for_work()
 }
 
 test "a flaw stops a piece on another table, and an idle table recuts it" {
@@ -92,8 +92,8 @@ test "a table that names the largest piece number is dropped, and the run goes o
 test "the run waits for a jammed table, but not once every table is dropped" {
   var foreman = busy_tables()
   foreman.drop_table(1, :lost("it hung up"))
-  expect foreman.after(0, [:jam(Jam {})]) == "1 is dropped" and not foreman.is_finished()
-  expect foreman.after(0, [:jam(Jam {})]) == "0 is dropped" and foreman.is_finished()
+  expect foreman.after(0, [:jam(Jam {})]) == "1 is dropped" and foreman.look_for_work()
+  expect foreman.after(0, [:jam(Jam {})]) == "0 is dropped" and not foreman.look_for_work()
 }
 
 test "a table is dropped once it has been quiet for too long, unless it's waiting for work" {

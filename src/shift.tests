@@ -378,7 +378,7 @@ fn play_shift(order: Order, moves: [(Station, Move)]) -> Outcome {
 
   // The run could be stopped here, as by Ctrl-C.
   shift.check_report(report.outcome((copy shift.boss).finish()))
-  while not shift.boss.is_finished() {
+  while shift.boss.look_for_work() {
     for station in 0..=spare { shift.play(station, :work) }
   }
 
