@@ -1,5 +1,8 @@
 // Decides what each table does next. It hears reports and answers with actions, but does no input
 // or output itself. Each `now` is the time that the run has spent listening to the tables.
+//
+// A station is the foreman's record of one table. The code names a table by the index of its
+// station, which counts from 0, while people number the tables from 1. So station 0 is "table 1".
 must not panic
 
 part foreman/dispatch, foreman/ending, foreman/reports, foreman/sections, foreman/stations
@@ -10,11 +13,6 @@ import ./ledger { Ledger, ScrapReason }
 import ./orders
 import ./protocol { Flaw, Instruction, Outline, PieceNumber, Report }
 import ./strip
-
-// What's to be done to a table. Their order matters, since a skip may follow its own section.
-pub type Action = send(station: Size, Instruction) | hang_up(station: Size)
-
-fn Action.sends_a_section(self) -> Bool { self is :send(_, :section(_)) }
 
 // `plan` is out of date while `needs_replan` is set. `good` has the pieces that haven't been
 // announced as scrap, and `loose` has the sections that jammed tables gave back.
@@ -97,16 +95,6 @@ pub type Foreman {
     if (old self).wants_no_flawed_piece() { @wants_no_flawed_piece() }
   }
 
-pub spec fn Foreman.wants_no_flawed_piece(self) -> Bool {
-  (every section in @loose { section.is_flawless(@book) }) and every station in @stations {
-    if station.status is :cutting(section) { section.is_flawless(@book) }
-  }
-}
-
-inline fn indexes_where<T>(items: [T], test: fn(T) -> Bool) -> List<Size> {
-  List.filled_by(items.size, index => Size(index)).filter(index => test(items[index]))
-}
-
 pub fn Foreman.new(take book: Ledger, tables: Size) -> Foreman {
   claim identical(result.book, old book) and result.stations.size == tables
   claim result.sections_made == result.book.order.given.sections
@@ -123,6 +111,11 @@ pub fn Foreman.new(take book: Ledger, tables: Size) -> Foreman {
     book,
   }
 }
+
+// What's to be done to a table. Their order matters, since a skip may follow its own section.
+pub type Action = send(station: Size, Instruction) | hang_up(station: Size)
+
+fn Action.sends_a_section(self) -> Bool { self is :send(_, :section(_)) }
 
 pub fn Foreman.take_actions(edit self) -> List<Action> {
   claim result == old @actions and identical(self, Foreman { ..old self, actions: [] })
@@ -175,4 +168,14 @@ fn Foreman.announce_scrap(edit self) {
       }
     }
   }
+}
+
+pub spec fn Foreman.wants_no_flawed_piece(self) -> Bool {
+  (every section in @loose { section.is_flawless(@book) }) and every station in @stations {
+    if station.status is :cutting(section) { section.is_flawless(@book) }
+  }
+}
+
+inline fn indexes_where<T>(items: [T], test: fn(T) -> Bool) -> List<Size> {
+  List.filled_by(items.size, index => Size(index)).filter(index => test(items[index]))
 }
