@@ -114,8 +114,7 @@ fn Layout.check_is_whole(self, book: Ledger) {
 // Cuts some rows from short rolls, with flaws and lost pieces between them.
 fn check_revisions(seed: Int) {
   var rng = random.new(seed)
-  sails =
-    List.filled_by(4, _ => List.filled_by(4, _ => Sizes((1 + rng.below(6), 1 + rng.below(6)))))
+  sails = samples.random_sails(edit rng, sails: 4, panels_each: 4)
   var book = ledger_of([(14, 6), (14, 8), (14, 7)], sails, [(0, 1), (4, 6), (8, 9), (10, 11)])
   var layout = Layout.search(book)
   for _ in 0..12 {
@@ -169,8 +168,7 @@ fn length_owed(book: Ledger, roll: Size) -> Int {
 // there's never a need to give up one's piece for another's sake.
 fn check_halves_are_kept(seed: Int) {
   var rng = random.new(seed)
-  sails =
-    List.filled_by(4, _ => List.filled_by(3, _ => Sizes((1 + rng.below(6), 1 + rng.below(6)))))
+  sails = samples.random_sails(edit rng, sails: 4, panels_each: 3)
   var book = ledger_of([(16, 6), (16, 7), (500, 30)], sails, [(0, 1), (3, 4), (6, 7), (9, 10)])
   var layout = Layout.search(book)
   while layout.take_next_row() is some((roll, row)) {
@@ -210,7 +208,7 @@ test "a long sail isn't left out while the sail that took its roll could use a r
 }
 
 // These orders are built from a known answer, in which each panel has a row of its own.
-fn random_sails(edit rng: random.Rng) -> List<List<Sizes>> {
+fn sails_of_any_size(edit rng: random.Rng) -> List<List<Sizes>> {
   List.filled_by(1 + rng.below(5), _ => {
     List.filled_by(2 + rng.below(3), _ => Sizes((1 + rng.below(12), 1 + rng.below(12))))
   })
@@ -232,7 +230,7 @@ fn rolls_by_length(panels: [Sizes]) -> List<Sizes> {
 
 test "every sail gets cloth if each panel has a row on the smallest roll that fits it" (seed: Int) {
   var rng = random.new(seed)
-  sails = random_sails(edit rng)
+  sails = sails_of_any_size(edit rng)
   panels = sails.flat_map(sail => copy sail)
   var rolls = each(rolls_by_width(panels), rolls_by_length(panels))
   rng.shuffle(edit rolls)
@@ -241,7 +239,7 @@ test "every sail gets cloth if each panel has a row on the smallest roll that fi
 
 test "the same goes for what's left to cut, once a flaw has spoiled a whole roll" (seed: Int) {
   var rng = random.new(seed)
-  sails = random_sails(edit rng)
+  sails = sails_of_any_size(edit rng)
   panels = sails.flat_map(sail => copy sail)
   rolls = each(rolls_by_width(panels), rolls_by_length(panels))
   var book = ledger_of([Sizes((1000, 12))] + rolls, sails)

@@ -141,18 +141,10 @@ fn tight_ledger(seed: Int) -> Ledger {
   var rng = random.new(seed)
   cloths: [Name?] = [none, "heavy", "red"]
   rolls = List.filled_by(6, _ => Sizes((4 + rng.below(10), 5 + rng.below(4))))
-  sails =
-    List.filled_by(4, _ => List.filled_by(4, _ => Sizes((1 + rng.below(6), 1 + rng.below(6)))))
+  sails = samples.random_sails(edit rng, sails: 4, panels_each: 4)
   var file = samples.file_of(rolls, sails, [(0, 2), (7, 4), (9, 10)])
   count = 1 + rng.below(3)
-  for index, edit roll in file.rolls { roll.cloth = cloths[index % count] }
-  for edit sail in file.sails {
-    of_pair = rng.below(count)
-    for edit panel in sail.panels {
-      is_paired = sail.pairs.any(pair => pair.0 == panel.name or pair.1 == panel.name)
-      panel.cloth = cloths[if is_paired { of_pair } else { rng.below(count) }]
-    }
-  }
+  samples.deal_cloths(edit file, edit rng, cloths[..count])
 
   var book = Ledger.new(samples.read_order(file)), proposed = Layout.search(book)
   for _ in 0..rng.below(2) * rng.below(10) {

@@ -1,7 +1,8 @@
 // Small orders for the tests of several modules.
+import random
 import ./cloth { Area, Extent }
 import ./ledger { Ledger }
-import ./orders { Order, OrderFile, PanelEntry, Roll, SailEntry }
+import ./orders { Name, Order, OrderFile, PanelEntry, Roll, SailEntry }
 
 pub type Sizes = (Extent, Extent)
 
@@ -87,4 +88,24 @@ pub fn Sample.order(self) -> Order {
   }
 
   read_order(file)
+}
+
+// Generated lists are mostly short, so larger orders are drawn from a seed.
+pub fn random_sails(edit rng: random.Rng, sails: Size, panels_each: Size) -> List<List<Sizes>> {
+  List.filled_by(sails, _ => {
+    List.filled_by(panels_each, _ => Sizes((1 + rng.below(6), 1 + rng.below(6))))
+  })
+}
+
+// Gives the rolls these cloths in turn, and each panel one at random. All the paired panels of a
+// sail get the same one.
+pub fn deal_cloths(edit file: OrderFile, edit rng: random.Rng, cloths: [Name?]) {
+  for index, edit roll in file.rolls { roll.cloth = cloths[index % cloths.size] }
+  for edit sail in file.sails {
+    of_pair = rng.below(cloths.size)
+    for edit panel in sail.panels {
+      is_paired = sail.pairs.any(pair => pair.0 == panel.name or pair.1 == panel.name)
+      panel.cloth = cloths[if is_paired { of_pair } else { rng.below(cloths.size) }]
+    }
+  }
 }

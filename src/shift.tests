@@ -6,11 +6,11 @@ import ./cloth { Area }
 import ./foreman { Foreman, Outcome }
 import ./layout { Layout }
 import ./ledger { Ledger, ScrapReason }
-import ./orders { Name, Order, OrderFile }
+import ./orders { Order, OrderFile }
 import ./progress
 import ./protocol { Flaw, Jam, Outline, PieceNumber, Section }
 import ./report
-import ./samples { Sample, SampleFlaw, Sizes }
+import ./samples { Sample, SampleFlaw }
 
 // Any of the first three tables may be dropped, so a spare one joins at the end to finish the
 // order.
@@ -396,8 +396,7 @@ test "whatever the tables do, the rules hold" (sample: Sample, moves: List<(Stat
 
 // Generated lists are mostly short, so larger orders and busier runs are made from a seed.
 fn random_file(edit rng: random.Rng, roll_length: Int) -> OrderFile {
-  sails =
-    List.filled_by(5, _ => List.filled_by(4, _ => Sizes((1 + rng.below(6), 1 + rng.below(6)))))
+  sails = samples.random_sails(edit rng, sails: 5, panels_each: 4)
   pairs = List.filled_by(5, sail => (Size(4 * sail), Size(4 * sail + 1 + sail % 3)))
   var file = samples.file_of([(roll_length, 6), (roll_length, 8), (roll_length, 11)], sails, pairs)
   for edit sail in file.sails {
@@ -463,21 +462,11 @@ test "the rules hold across runs from any seed" (seed: Int) {
   expect busy_shift(seed, 500, has_restarts: true).is_complete()
 }
 
-// Each roll has a twin, so that a pair can move. The halves of a pair have the same cloth.
+// Each roll has a twin of the same cloth, so that a pair can move.
 fn mixed_file(edit rng: random.Rng, roll_length: Int) -> OrderFile {
-  cloths: [Name?] = [none, "heavy", "Heavy"]
   var file = random_file(edit rng, roll_length)
-  for index, edit roll in file.rolls { roll.cloth = cloths[index] }
   file.rolls += file.rolls.map(roll => orders.Roll { ..roll, name: "{roll.name}2" })
-  for edit sail in file.sails {
-    (first, second) = sail.pairs[0]
-    of_pair = rng.below(3)
-    for edit panel in sail.panels {
-      is_paired = panel.name == first or panel.name == second
-      panel.cloth = cloths[if is_paired { of_pair } else { rng.below(3) }]
-    }
-  }
-
+  samples.deal_cloths(edit file, edit rng, [none, "heavy", "Heavy"])
   file
 }
 
