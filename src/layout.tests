@@ -138,7 +138,9 @@ test "a revised or mended layout still plans each sail whole, once, with its pai
   for seed in 0..200 { check_revisions(seed) }
 }
 
-test "a revised or mended layout is whole for any seed" (seed: Int) { check_revisions(seed) }
+test "from any seed, a revised or mended layout plans each sail whole and once" (seed: Int) {
+  check_revisions(seed)
+}
 
 // The panels that are planned although they have a good piece, which will then be scrapped.
 fn Layout.cut_twice(self, book: Ledger) -> List<Size> {
@@ -195,7 +197,9 @@ test "a good half is scrapped only if its roll is too short to finish its pairs"
   for seed in 0..500 { check_halves_are_kept(seed) }
 }
 
-test "good halves are kept for any seed" (seed: Int) { check_halves_are_kept(seed) }
+test "from any seed, a good half is scrapped only if its roll is too short" (seed: Int) {
+  check_halves_are_kept(seed)
+}
 
 test "a wide sail isn't left out while the sail that took its roll could use a narrow one" {
   sails: [List<Sizes>] = [[(2000, 700), (2000, 700)], [(2000, 1300)]]
@@ -237,7 +241,7 @@ test "every sail gets cloth if each panel has a row on the smallest roll that fi
   expect Layout.search(ledger_of(rolls, sails)).stuck_on.is_empty()
 }
 
-test "the same goes for what's left to cut, once a flaw has spoiled a whole roll" (seed: Int) {
+test "once a flaw spoils a whole roll, every sail still gets a row on the others" (seed: Int) {
   var rng = random.new(seed)
   sails = sails_of_any_size(edit rng)
   panels = sails.flat_map(sail => copy sail)

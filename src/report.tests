@@ -178,4 +178,6 @@ test "the plan and the report name a panel that fits no roll, or else one of a c
   expect Grounds.all.all(grounds => seen.has(grounds))
 }
 
-test "they name such a panel for any seed" (seed: Int) { _ = check_blame(seed) }
+test "from any seed, the panel that's named fits no roll, or else its cloth is short" (seed: Int) {
+  _ = check_blame(seed)
+}

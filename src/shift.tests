@@ -390,7 +390,10 @@ fn play_shift(order: Order, moves: [(Station, Move)]) -> Outcome {
   ending
 }
 
-test "whatever the tables do, the rules hold" (sample: Sample, moves: List<(Station, Move)>) {
+test "whatever the tables do, the sections and the report are right" (
+  sample: Sample,
+  moves: List<(Station, Move)>,
+) {
   _ = play_shift(sample.order(), moves)
 }
 
@@ -432,7 +435,7 @@ fn busy_shift(seed: Int, roll_length: Int, has_restarts: Bool = false) -> Outcom
   play_shift(order, busy_moves(edit rng, has_restarts))
 }
 
-test "the rules hold on busy runs that are short of cloth" {
+test "the sections and the report are right on busy runs that are short of cloth" {
   endings = List.filled_by(200, seed => busy_shift(seed, 20))
   expect endings.any(ending => ending.is_complete())
     and endings.any(ending => not ending.is_complete())
@@ -444,20 +447,22 @@ test "the rules hold on busy runs that are short of cloth" {
   }
 }
 
-test "the rules hold on a busy run from any seed" (seed: Int) { _ = busy_shift(seed, 20) }
+test "from any seed, a busy run's sections and report are right" (seed: Int) {
+  _ = busy_shift(seed, 20)
+}
 
 test "with cloth to spare, every sail is finished" {
   for seed in 0..100 { expect busy_shift(seed, 500).is_complete() }
 }
 
-test "the rules hold across runs that are killed, and go on from what they saved" {
+test "the sections and the report are right across runs that are killed, and go on" {
   endings = List.filled_by(200, seed => busy_shift(seed, 20 + seed % 40, has_restarts: true))
   reports = endings.map(ending => report.outcome(ending))
   expect reports.any(text => text.contains("scrapped in an earlier run"))
   expect reports.any(text => text.contains("inspect") and not text.contains("Dropped tables"))
 }
 
-test "the rules hold across runs from any seed" (seed: Int) {
+test "from any seed, the sections and the report are right across killed runs" (seed: Int) {
   _ = busy_shift(seed, 20, has_restarts: true)
   expect busy_shift(seed, 500, has_restarts: true).is_complete()
 }
@@ -493,7 +498,7 @@ test "each panel is of its own cloth, through recuts, kills and edits to the sav
   }))
 }
 
-test "the rules hold on several cloths from any seed" (seed: Int) {
+test "from any seed, each panel is of its own cloth through recuts, kills and edits" (seed: Int) {
   _ = mixed_shift(seed, 15, edits: 3)
   expect mixed_shift(seed, 500, edits: 0).is_complete()
 }
@@ -526,7 +531,9 @@ test "a table gets work until it has ruined three pieces in a row, and none afte
   }
 }
 
-test "the same goes for any seed" (seed: Int) { expect jamming_shift(seed).is_complete() }
+test "from any seed, a table gets no work after its third ruined piece in a row" (seed: Int) {
+  expect jamming_shift(seed).is_complete()
+}
 
 fn shortages(ending: Outcome) -> List<Bool> {
   List.filled_by(ending.book.order.sails.size, sail => ending.no_room_for.has(sail))
