@@ -2,41 +2,33 @@
 # Holds a run up, by not reading its log or by suspending it, and has a table report a flaw
 # meanwhile. Whether the run then ends by itself or by Ctrl-C, the flawed piece mustn't be listed as
 # good. It also replaces the saved file of a run that's held up, which that has to notice.
+import contextlib
 import json
 import os
 import signal
 import socket
-import subprocess
 import time
 
-program, port = os.environ["PROGRAM"], int(os.environ["PORT"])
-panel = {"name": "foot", "length": 2000, "width": 900, "thread": "length"}
-with open("order", "w") as file:
-    rolls = [{"name": "A", "length": 5000, "width": 900}]
-    json.dump({"rolls": rolls, "sails": [{"name": "jib", "panels": [panel]}]}, file)
+from one_table import cut, flaw, lines, listen, ready, start_run, take_section, write_order
 
-
-def flaw(along, across, side):
-    area = {"along": along, "across": across, "length": side, "width": side}
-    return {"type": "flaw", "roll": "A", "area": area}
-
-
-ready, cut = {"type": "ready"}, {"type": "cut", "piece": 1}
 harmless, in_piece = flaw(4000, 0, 10), flaw(5, 5, 5)
 
 
+# Starts a run whose log is a pipe that nothing reads yet.
+@contextlib.contextmanager
+def piped_run(listener, *options):
+    log, log_input = os.pipe()
+    with start_run(listener, *options, log=log_input) as (process, table):
+        table.setsockopt(socket.IPPROTO_TCP, socket.TCP_NODELAY, 1)
+        yield Run(process, table, log, log_input)
+
+
 class Run:
-    def __init__(self, listener, *options):
-        self.log, self.log_input = os.pipe()
-        command = [program, "run", "order", "--table", f"127.0.0.1:{port}", *options]
-        self.process = subprocess.Popen(command, stdout=subprocess.PIPE, stderr=self.log_input,
-                                        text=True)
-        self.table, _ = listener.accept()
-        self.table.setsockopt(socket.IPPROTO_TCP, socket.TCP_NODELAY, 1)
-        self.table.settimeout(30)
+    def __init__(self, process, table, log, log_input):
+        self.process, self.table, self.log, self.log_input = process, table, log, log_input
 
     def say(self, *reports, then_wait=0.5):
-        self.table.sendall("".join(json.dumps(report) + "\n" for report in reports).encode())
+        self.table.sendall(lines(*reports))
         time.sleep(then_wait)
 
     def fill_log(self):
@@ -111,10 +103,8 @@ def suspended_at_the_end(run):
 
 # Returns false if the run had hung up before it could be held up.
 def play(listener, hold_up, flaw_count):
-    run = Run(listener)
-    try:
-        run.say(ready)
-        assert b'"section"' in run.table.recv(1000)
+    with piped_run(listener) as run:
+        take_section(run.table)
         try:
             exit_code = hold_up(run)
             if run.has_hung_up():
@@ -123,8 +113,6 @@ def play(listener, hold_up, flaw_count):
             return False
         run.say(in_piece, then_wait=2)
         log, report = run.finish()
-    finally:
-        run.process.kill()
 
     assert "piece 1 (jib/foot): it crosses a flaw" in report, (hold_up.__name__, report)
     assert log.count("flaw on roll A") == flaw_count, (hold_up.__name__, log.strip())
@@ -134,11 +122,9 @@ def play(listener, hold_up, flaw_count):
 
 # The log's next line is about a section that's to be sent, or is its last before the report.
 def replace_file_during_log(listener, is_last_line):
-    run = Run(listener, "--save", "saved")
-    try:
+    with piped_run(listener, "--save", "saved") as run:
         if is_last_line:
-            run.say(ready)
-            assert b'"section"' in run.table.recv(1000)
+            take_section(run.table)
             run.say(cut)
         run.fill_log()
         run.say({"type": "nonsense"} if is_last_line else ready, then_wait=1)
@@ -147,16 +133,14 @@ def replace_file_during_log(listener, is_last_line):
         os.read(run.log, 1 << 20)
         assert run.table.recv(1000) == b""
         run.process.communicate(timeout=30)
-    finally:
-        run.process.kill()
 
     with open("saved") as file:
         assert run.process.returncode == 3 and file.read() == "my edit"
     os.remove("saved")
 
 
-with socket.create_server(("127.0.0.1", port)) as listener:
-    listener.settimeout(30)
+write_order(roll_length=5000, panel_length=2000, width=900)
+with listen() as listener:
     for hold_up in [log_full_before_the_cut, log_full_and_then_ctrl_c]:
         assert play(listener, hold_up, flaw_count=1)
     for hold_up in [log_full_after_the_cut, ctrl_c_just_before_the_cut, suspended_at_the_end]:
