@@ -1,33 +1,81 @@
 # sailcut
 
-Lays a sail order's panels in rows along rolls of cloth, and sends each row as a section to the next
-free cutting table. As the tables report cuts, flaws and jams, it lays out the rest again and finds
-room for recuts. It ends with a report of the bundles that are ready for sewing, the incomplete
-sails, the scrap, the cloth left on each roll and any tables that were dropped. A run can be saved
-as it goes, and continued later.
+sailcut is a command that directs the cutting in a sail loft. You give it an order, which lists
+your rolls of cloth and the panels of each sail. It lays the panels in rows along the rolls, and
+sends each row, as a *section*, to the next cutting table that's free. When a table reports a flaw
+or a jam, it lays out the rest again and finds room for the recuts. At the end it tells you which
+sails are ready for sewing, which are incomplete, what's scrap and how much cloth is left.
 
-## Running it
+## A first run
 
-Build it with `stet build`, which writes tmp/main. To see the layout without cutting anything:
+Build it with `stet build`, which writes tmp/main. The order in examples/order.json has two sails
+and two rolls. This shows where its panels would go, without cutting anything:
 
     tmp/main plan examples/order.json
 
-To cut the order on two pretend tables, which find flaws and jam:
+It prints the rows on each roll:
+
+    Roll A: 5600 of 14000 mm
+      row at 0-1300 mm
+        main/head: 0-1300 mm along, 90-950 mm across
+        main/clew-port: 0-600 mm along, 950-1400 mm across
+      row at 1300-1900 mm
+        main/clew-starboard: 1300-1900 mm along, 0-450 mm across
+      row at 1900-4100 mm
+        jib/foot: 1900-4100 mm along, 0-1300 mm across
+      row at 4100-5600 mm
+        jib/head: 4100-5600 mm along, 0-700 mm across
+    Roll B: 8500 of 9000 mm
+      row at 0-3100 mm
+        main/foot: 0-3100 mm along, 0-880 mm across
+      row at 3100-6100 mm
+        main/luff-tape: 3100-6100 mm along, 0-150 mm across
+        jib/leech-port: 3100-5100 mm along, 150-450 mm across
+        jib/leech-starboard: 3100-5100 mm along, 450-750 mm across
+      row at 6100-8500 mm
+        main/middle: 6100-8500 mm along, 0-880 mm across
+
+To cut the order, you need a table. These commands start a pretend one, which will find two flaws
+that the order doesn't know of, and then run the order on it:
 
     tmp/main table --listen 127.0.0.1:7001 --flaws examples/flaws.json &
-    tmp/main table --listen 127.0.0.1:7002 --flaws examples/flaws.json --jam-every 4 &
-    tmp/main run examples/order.json --table 127.0.0.1:7001 --table 127.0.0.1:7002
+    tmp/main run examples/order.json --table 127.0.0.1:7001
 
-Progress goes to standard error, and the report to standard output. The exit code is 0 if every sail
-is complete, 1 if any isn't, 2 for a wrong command line or order, and 3 if the report couldn't be
-written or a save failed during the run. Ctrl-C stops the run, which still prints the report, and
-then ends by that signal (130). A second Ctrl-C ends it at once, and the report may be lost.
+The run logs its progress to standard error. After a few seconds, it prints this report to standard
+output. A *piece* is one attempt at a panel, so the two recuts have new numbers.
 
-The run waits whenever nothing is reading its progress, as in a pager, and for each save. If it's
-still waiting 10 seconds after Ctrl-C, it ends with no report. **If the log fails, as on a full
-disk, cutting goes on, so only `--save` is a sure record.**
+    Ready for sewing:
+      main
+        foot: piece 1, roll B, 0-3100 mm along, 0-880 mm across
+        middle: piece 9, roll A, 3700-6100 mm along, 0-880 mm across
+        head: piece 2, roll A, 0-1300 mm along, 90-950 mm across
+        luff-tape: piece 4, roll B, 3100-6100 mm along, 0-150 mm across
+        clew-port: piece 3, roll A, 0-600 mm along, 950-1400 mm across
+        clew-starboard: piece 7, roll A, 1300-1900 mm along, 0-450 mm across
+      jib
+        foot: piece 10, roll A, 6100-8300 mm along, 0-1300 mm across
+        head: piece 11, roll A, 8300-9800 mm along, 0-700 mm across
+        leech-port: piece 12, roll B, 6100-8100 mm along, 0-300 mm across
+        leech-starboard: piece 6, roll B, 3100-5100 mm along, 450-750 mm across
+    Incomplete: none
+    Scrap, not to be sewn:
+      piece 5 (jib/leech-port): it crosses a flaw
+      piece 8 (main/middle): it crosses a flaw
+    Cloth:
+      A: 9800 mm used + 4200 mm left = 14000 mm
+      B: 8100 mm used + 900 mm left = 9000 mm
+
+Give `--table` once for each table, and they all work at the same time. A pretend table also jams if
+you give it `--jam-every 4`.
+
+The exit code is 0 if every sail is complete, 1 if any isn't, 2 for a wrong command line or order,
+and 3 if the report couldn't be written or a save failed during the run. Ctrl-C stops the run, which
+still prints the report, and then ends by that signal (130). A second Ctrl-C ends it at once, and
+the report may be lost.
 
 ## The order
+
+An order is a JSON file like this one:
 
     {"rolls": [{"name": "A", "length": 14000, "width": 1400,
                 "flaws": [{"along": 1200, "across": 0, "length": 40, "width": 90}]}],
@@ -65,13 +113,14 @@ cloth after its name, as in `B (heavy)`.
 
 ## Saving a run, and going on
 
+A run can be saved as it goes, and continued later:
+
     tmp/main run examples/order.json --save saved.json --table 127.0.0.1:7001
 
 This keeps saved.json as an order that says what's been done, with every known flaw. The file has to
 be new, or be the order itself. If it's neither, or can't be written at the start, no table is
 called and the exit code is 2. No section is sent, nothing that a table did is logged and no report
-is printed until the file has it. The file is always whole, even after a power cut, unless it's on a
-disk with no journal, such as FAT.
+is printed until the file has it. The file is always whole, even after a power cut.
 
 If the cloth ran short, add a roll to the `rolls` in saved.json once the run has ended, with its
 `cloth` unless it's plain:
@@ -107,10 +156,6 @@ piece:
 - is good, and its roll isn't of its panel's cloth;
 - is good, and an earlier good piece has the same panel, or is its mate on another roll.
 
-**A section that was made but never sent still counts as used,** and its pieces are scrap. That
-happens if a run is stopped or killed between saving a section and sending it. If it's the save that
-fails, the report counts that section, though the file may not.
-
 If a save fails, the run says why, sends no more sections and stops as for Ctrl-C, with exit code 3.
 The file still has all the cloth that was sent, but it may lack the last cuts, flaws and marks. So
 bring it up to date from the log and the report before you go on. A save also fails if you or
@@ -120,8 +165,8 @@ alone, which may then lack cloth that was sent. A file that has been removed is 
 
 ## What a table says
 
-The run connects to each table by TCP, and both send one JSON object on each line. A *piece* is one
-attempt at a panel, so a recut has a new number. An `area` is written like a flaw in the order.
+The run connects to each table by TCP, and both send one JSON object on each line. An `area` is
+written like a flaw in the order.
 
 | From | Message | Meaning |
 |-|-|-|
@@ -133,8 +178,7 @@ attempt at a panel, so a recut has a new number. An `area` is written like a fla
 | table | `{"type":"jam","ruined":1}` | The table gives its section back, for the next free table to finish. `ruined` is optional. |
 
 The run hangs up when it's over. Every report that has reached it by then counts, however long it
-was held up, though a table that never pauses may be cut off. **But nothing is read after a line
-that can't be read,** even a flaw.
+was held up, unless it follows a line that can't be read or its table never pauses.
 
 The run drops a table that can't be reached in about 10 seconds, hangs up, breaks this protocol, or
 says nothing for `--patience` (30 minutes) unless it's waiting for a section. The pieces which that
@@ -143,122 +187,92 @@ reason that the log gives.
 
 A table is also dropped at its third jam in a row that names a ruined piece, even if it's the last
 table. Its count starts again only when it cuts a piece that's still wanted. The rest of its section
-goes to the next free table, as after any jam. **A cut starts the count again even if a jam then
-ruins that piece.** So a table that reports each piece cut and then ruins it is never dropped, and
-can use up the cloth. **Flaws never drop a table,** so one that finds a flaw in every piece can too.
+goes to the next free table, as after any jam.
 
 A report that can't be read, or that breaks the protocol, may have been about a flaw. So when a
 table is dropped for one, each piece that it cut from the last section it was given is marked
 `inspect before sewing`, unless it's scrap. Marked pieces aren't recut, and don't change the exit
-code. **Pieces from earlier sections aren't marked,** even if the table had cut nothing from its
-last one. A table that says `ready` is often given its next section at once.
+code.
 
 A line that's still unfinished when its table is lost, or when the run ends, is a report that can't
 be read. But a whole report that lacks only its line ending counts.
 
-## What's proved, and what's only tested
+## Limits
 
-The proofs take the order's word for what's been done, and a table's word for what it cut. They
-can't tell if a saved file has been edited to say something that isn't so.
+### The layout
 
-**The order** (src/orders.stet):
+- The layout is greedy. It puts each panel where it takes the least cloth, and if that leaves a sail
+  out, it tries filling the narrowest rolls first, and then the shortest. So it may use more cloth
+  than the best layout would, or miss a fit, even with a tenth of the cloth to spare.
+- Each try treats all cloths alike, so now and then it misses a fit that a separate order for each
+  cloth would find.
+- A row is as long as its longest panel, and panels never lie end to end within one.
+- It may scrap the good half of a pair that a better layout would keep. It may also lose a fit after
+  going on from a saved file, even one that the first run had.
 
-- Apart from its pieces, an order whose fields can be read is refused only for these faults, and
-  always for them: a repeated name, a sail with no panels, a pair that isn't two of its sail's
-  panels, a panel in two pairs, a pair of two cloths, a flaw that's off its roll, more used than a
-  roll's length, or too many sections to number.
-- An accepted order has just the file's rolls, sails, panels and pairs, with their cloths.
-- A flaw that overhangs the left edge or the free end is trimmed to just the cloth that it covers.
+### The tables
 
-**What's been done** (src/progress.stet):
+- Nothing is read after a line that can't be read, even a flaw.
+- A table that never pauses may be cut off when the run ends.
+- A bad report marks no pieces from earlier sections, even if the table had cut nothing from its
+  last one. A table that says `ready` is often given its next section at once.
+- A faulty table can use up the cloth in two ways without being dropped. It can find a flaw in every
+  piece, since flaws never drop a table. Or it can report each piece cut and then ruin it, since the
+  cut starts its count of jams again.
 
-- An order's pieces are accepted exactly when none has a fault listed under "Saving a run, and going
-  on". The run begins with just those pieces, each good or scrap as described there, and with the
-  order's used cloth and flaws. So the rules below also hold when you go on from a saved file.
-- When the ledger is turned back into an order for saving, that order has every `cloth`, all the
-  used cloth, and every flaw and piece. A piece is given as cut exactly when it's recorded as cut,
-  and is marked if it's on the list of pieces to inspect.
+### The log and the saved file
 
-**The ledger** (src/ledger.stet) records every piece before a table gets it:
+- If the log fails, as on a full disk, cutting goes on, so only `--save` is a sure record.
+- The run waits for each save, and whenever nothing is reading its log, as in a pager. If it's still
+  waiting 10 seconds after Ctrl-C, it ends with no report.
+- A section that was made but never sent still counts as used, and its pieces are scrap. That
+  happens if a run is stopped or killed between saving a section and sending it. If it's the save
+  that fails, the report counts that section, though the file may not.
+- On a disk with no journal, such as FAT, a power cut may damage the saved file.
 
-- No two pieces overlap, and none hangs over its roll or is turned against its thread direction.
-- Recording a flaw scraps every piece that crosses it, cut or not, and no other. No flaw is
-  forgotten.
-- Every piece that isn't scrap, and so every piece in a bundle, is on a roll of its panel's cloth.
-- A panel has at most one piece that isn't scrap, and those of a matched pair are on the same roll.
-- Used and remaining millimeters add up to each roll's starting length, neither is negative, and
-  every piece lies in the used part.
-- Recording a row adds just that row's pieces, none of them yet cut. It scraps only the pieces that
-  they replace, and uses only that roll, only as far as the row's end.
-- Recording a cut or a scrap changes no other piece. No piece ever moves, and scrap stays scrap.
-- A sail has a bundle exactly when each of its panels has a piece that's recorded as cut and isn't
-  scrap, and the bundle holds one such piece for each panel and nothing else.
-
-**The layout** (src/layout.stet and src/strip.stet) chooses where the panels go. In every row that a
-run takes from it, each panel is on unused cloth of its own kind, within the roll, and clear of the
-other panels and of every recorded flaw.
-
-**The foreman** (src/foreman.stet) decides what each table does next. For any reports that have been
-read, in any order:
-
-- A piece counts as cut exactly when it isn't scrap, and either the order gives it as cut or a table
-  reported it cut while it had that section. If that table says that a jam ruined it, it's scrap.
-- A flaw on one of the rolls is recorded, even if its table was dropped after the report was read.
-- A section's message is addressed to the table that's recorded as having it. Its pieces have the
-  ledger's names and places, lie on cloth that counts as used, and cross no known flaw.
-- Cloth is used only in making a section, and is just that section's length.
-- Once sections have been handed out, no table is left waiting while there's a planned row or a
-  jammed section for it. The tables that have been quiet for longest are served first.
-- A table's count of ruined pieces goes up with each jam that names a piece of its section, starts
-  again when it cuts one that's still wanted, and changes in no other way.
-- A report drops its table exactly when it breaks the protocol or brings that count to three, and
-  drops no other table. A dropped table stays dropped, and is never given another section.
-- While any table is left, the work counts as finished only if a new layout would lay nothing on the
-  cloth that's left. That `plan` on the saved file then lays nothing is only tested.
-- The run ends with a list of every dropped table and its reason, and of no other table.
-- A piece is on the list to inspect exactly when the order marks it, or a table cut it from its last
-  section and was then dropped for a bad report. The report's line for such a piece ends with the
-  mark.
-- If a run stops between making a section and sending it, taking that section back leaves no
-  section to be sent, and changes no piece and no used cloth. Its table's last section is again the
-  one before.
-
-None of that code, nor the code that makes the report's text, can crash, as long as memory lasts and
-the foreman is given the number of a table that exists.
-
-**Where the proofs stop.** The rest is only tested:
-
-- That the layout finds room, serves earlier sails first, and plans each sail whole and each panel
-  once. The proofs would allow a layout that planned nothing, or one that never finished.
-- That no good piece is scrapped without need, as when a pair moves, a table is dropped or a run
-  stops.
-- When a table counts as waiting, how long it has been quiet, and when it's dropped for its silence,
-  its connection or a report that can't be read. That includes what becomes of an unfinished line.
-- That each new or jammed section is sent, and which pieces a table is told to skip.
-- Carrying reports and messages between the right table and the foreman (src/floor.stet), and
-  reading the last of them before the run hangs up. A flaw is known only once its report is read.
-- Saving (src/save_file.stet and src/floor.stet): that each save is given the latest ledger and
-  marks, that the file is written before anything is sent, logged or reported, that it's still there
-  for each section and the report, that it reads back as the same order, and what happens when a
-  save fails.
-- Which piece and which fault a refusal names.
-- The messages' JSON, and the order's field names.
-- What the log, the plan and the report say, including which lines they have and which panel is
-  named as having no room. The exit code and the pretend table.
-
-src/shift.tests plays random runs, and judges the messages and the printed report a millimeter at a
-time, without the ledger. Some are killed, and go on from what they'd have saved, perhaps with a
-panel's cloth changed. src/main.tests adds network faults, failing disks and power cuts, and test/
-uses real sockets.
-
-The layout is greedy. It puts each panel where it takes the least cloth, and if that leaves a sail
-out, it tries filling the narrowest rolls first, and then the shortest. So it may use more cloth
-than the best layout would, or miss a fit, even with a tenth of the cloth to spare. Each try treats
-all cloths alike, so now and then it misses a fit that a separate order for each cloth would find. A
-row is as long as its longest panel, and panels never lie end to end within one. **It may also scrap
-the good half of a pair that a better layout would keep, or lose a fit after going on** from a saved
-file, even one that the first run had.
+### Speed
 
 With frequent flaws and jams and too little cloth, a run of 2,000 panels takes a second or two of
 computing, and one of 6,000 about twenty. Each save writes the whole file, which is 2 MB for that
 one, so with `--save` it takes about half as long again.
+
+## What's proved, and what's only tested
+
+`stet prove` proves these rules of the run's own record, for any accepted order and any reports that
+have been read. It takes the order's word for what's been done, and a table's word for what it cut.
+
+- **Pieces lie properly.** None overlaps another, hangs over its roll or is turned against its
+  thread. Those that aren't scrap are of their panel's cloth, and a pair's are on one roll.
+- **Flawed pieces are scrap.** A flaw that's reported on a roll is recorded, even from a dropped
+  table, and scraps just the pieces that cross it. No section is handed out with such a piece.
+- **Bundles are whole.** A sail has a bundle exactly when each of its panels has a piece that isn't
+  scrap, and that its table or the order said was cut. The bundle has one for each panel.
+- **The cloth adds up.** Used and remaining millimeters equal each roll's length, and every piece
+  lies in the used part. A run uses cloth only for its sections.
+- **Bad tables are dropped.** A report drops its table exactly when it breaks the protocol or is the
+  third ruined piece in a row. That table gets no more sections, and the run ends with a list of
+  just the tables that were dropped.
+- **Doubtful pieces are marked.** A piece is to be inspected exactly when the order marks it, or a
+  table cut it from its last section and was then dropped for a bad report.
+- **The work isn't given up early.** No table is left waiting while a section is planned for it.
+  While any table is left, the work counts as finished only if a new layout would lay nothing.
+- **A begun order keeps these rules.** Its pieces are accepted exactly when none has a fault that's
+  listed under "Saving a run, and going on". The order that's made for saving has all the used
+  cloth, and every flaw and piece.
+
+It also proves that checking an order, laying it out, judging reports and making the report's text
+can't crash, as long as memory lasts and each report is from a table that exists.
+
+The rest is only tested, with `stet test --scripts`:
+
+- The layout finds room, serves earlier sails first, plans each sail whole and scraps no good piece
+  without need. The proofs would allow one that planned nothing, or never finished.
+- Each section and skip is sent to the right table, and each report is passed on, in the JSON that's
+  shown above. That includes the last reports before the run hangs up. A flaw is known only once its
+  report is read.
+- A table counts as waiting once it's ready, and is dropped for silence, a lost connection or a line
+  that can't be read.
+- The saved file is written with the latest record before anything is sent, logged or reported, it
+  reads back the same, and a failed save stops the run. After a finished run, `plan` lays no more.
+- The plan, the log, the report, the refusals and the exit code say the right things, including
+  which panel has no room. The pretend table does as it's told.
