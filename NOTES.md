@@ -77,8 +77,8 @@ These are the ones that neither SPEC.md nor README.md gives.
 - A jam counts toward a table's three whichever piece of its section it names, even one that's
   already cut or scrap. There's no limit on jams that ruin nothing. Each run begins the count at 0.
 - Time that the run spends suspended or busy doesn't count toward `--patience`.
-- A table is dropped once, for the first reason, and isn't called again during that run. Of the
-  reports that it had sent by then, only flaws still count, and a bad one marks nothing.
+- A table is dropped once, for the first reason, and isn't called again during that run. Of its
+  reports that are read after the drop, only flaws count, and a bad one marks nothing.
 
 ### Stopping and saving
 - Before a run ends, even by Ctrl-C, it listens for a pause of 20 ms. It gives up on one after about

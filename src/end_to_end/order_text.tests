@@ -1,6 +1,5 @@
 // Writes orders as their owner would. The JSON is spelled out here, and not left to the program's
-// encoder, so that the tests check its field names. An optional field is written only if it's
-// given.
+// encoder, so that the tests check its field names. Optional fields are written only if given.
 import server/scenarios { write_file }
 
 fn object(fields: [(Str, Text?)]) -> Text {
