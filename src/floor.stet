@@ -47,6 +47,7 @@ fn direct(book: Ledger, tables: Size, patience: Duration, edit file: SaveFile) -
   stations = List.filled_by(tables, station => Size(station))
   var floor = Floor { boss: Foreman(book, tables), stations, patience }
   loop {
+    // This is why, if there's work left, some table is busy or away, and is worth waiting for.
     invariant floor.is_stopping or floor.boss.leaves_none_waiting()
 
     // All the news comes first, so that no section is laid over a flaw that's waiting to be read.
